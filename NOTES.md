@@ -1,0 +1,40 @@
+# Notes
+
+## Open questions
+- **Is food still good on its use-by date?** We say yes, until midnight in the kitchen's time zone.
+- **May the manager set aside more than the forecast leaves over?** The brief says "that surplus", so we say no. To give away more, lower the food's weekly need.
+- **Which days does a week's need fall on?** The brief doesn't say. It's spread evenly over the days that the kitchen cooks, which are all seven until the manager chooses.
+- **What if a cook forgets to note a take until the date has passed?** It's refused, so those units have to be noted as thrown out, with a reason.
+- **Can there be several managers?** We say yes, so that one can go on holiday.
+
+## Rules that always hold
+### Who may do what
+- Nobody sees or changes the pantry unless a manager has invited them, and hasn't disabled them since.
+- Everyone in the kitchen sees the whole pantry, the forecast and the log. Only managers see email addresses.
+- A cook can add a food, record a delivery, take food and throw it out.
+- A cook can correct a delivery that they recorded, unless some of it is set aside or has been given away. They can undo only their own entries in the log.
+- Only a manager can set food aside, put it back or hand it over.
+- Only a manager can enter a weekly need, change or remove a food, choose the cooking days and the time zone, or manage people. A manager can also do all that a cook can, to anyone's deliveries and entries.
+
+### The shelves
+- Nobody can take units that are set aside, even from a screen that was opened earlier.
+- No more leaves a delivery than arrived in it.
+- Nothing is taken, set aside or handed over after its date.
+- Only what the forecast leaves over can be set aside.
+- Every delivery's counts agree with the log. Each entry is in the name of whoever made it, and is never removed or rewritten, only marked as undone.
+
+### The forecast
+- It never uses a unit after its date.
+- It never counts a unit twice: each is either used on one day, or left over.
+- It never uses more than the kitchen needs.
+- It uses the earliest dates first.
+- It leaves nothing over that the kitchen would have needed in time.
+
+## Other rules
+- Amounts are whole numbers of a food's unit, up to 100,000. The forecast rounds its running total down, so 3 a week is 3 after seven days, and none in the first two.
+- What has been taken today counts toward today's share of the week. Taking more or less than that doesn't change other days.
+- Of two deliveries with the same date, the one that was recorded first is used first.
+- A food has no forecast until it has a weekly need. A need of 0 means that all of it will be left over.
+- The forecast leaves out what's set aside, and expects no more deliveries.
+- A new delivery can't have a date that has passed, though a correction can give it one.
+- Two foods can't have the same name, whatever their capitals. A food can only be removed when none of it is on the shelves, and its entries stay in the log.
