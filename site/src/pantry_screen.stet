@@ -1,13 +1,12 @@
 // The first screen, which lists every food.
 import ../../src/foods
-import ./layout { Layout }
+import ./layout { KitchenLayout }
 
-view PantryScreen() at "/" in Layout {
+view PantryScreen() at "/" in KitchenLayout {
   live listed = await Server.foods.list()
 
   <header>
     <h1>"Pantry"</h1>
-    <button on.click={Server.sign_out("/")}>"Sign out"</button>
   </header>
   <ul class="list">
     for food in @listed { <li>{food.name}</li> }
