@@ -1,4 +1,7 @@
-// What a food is counted in.
+// Amounts of food, and what they're counted in.
+
+pub type Count = Int where 0 <= it <= 100_000, "Enter a whole number from 0 to 100,000."
+pub type Quantity = Int where 1 <= it <= 100_000, "Enter a whole number from 1 to 100,000."
 
 pub table Unit | one: Str  | many: Str {
   kg           | "kg"      | "kg"

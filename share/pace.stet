@@ -1,0 +1,52 @@
+// How fast the kitchen gets through a food.
+import time { Date }
+import ./units { Count }
+
+pub type Weekday = monday | tuesday | wednesday | thursday | friday | saturday | sunday
+pub type CookingDays = List<Weekday> where 1 <= it.size <= 7, "Choose at least one day."
+
+pub data Pace { today: Date, weekly_need: Count, cooking_days: CookingDays, taken_today: Size }
+
+// How many more units the kitchen needs in the next `days` days, of which today is the first.
+pub fn Pace.need_in(self, days: Int) -> Int {
+  claim result >= 0
+
+  if days <= 0 { return 0 }
+
+  // Shares are counted in fractions of a unit, so that rounding loses nothing over a week.
+  per_week = count_before(@cooking_days, 7)
+  already_met = min(@taken_today * per_week, @weekly_need * @cooking_days_in(1))
+  (@weekly_need * @cooking_days_in(days) - already_met) / per_week
+}
+
+// Whether the kitchen cooks on the day that's `offset` days after today.
+pub fn Pace.cooks_on(self, offset: Int) -> Bool {
+  @cooking_days_in(offset + 1) > @cooking_days_in(offset)
+}
+
+fn Pace.cooking_days_in(self, days: Int) -> Int {
+  since_monday = @today.weekday() - 1
+  count_from_monday(@cooking_days, since_monday + days)
+    - count_from_monday(@cooking_days, since_monday)
+}
+
+// Whole weeks are multiplied out, so a can that keeps for years costs no more than a lettuce.
+fn count_from_monday(cooking_days: CookingDays, days: Int) -> Int {
+  days / 7 * count_before(cooking_days, 7) + count_before(cooking_days, days % 7)
+}
+
+// Counts the cooking days among the first `days` of a week.
+fn count_before(cooking_days: CookingDays, days: Int) -> Int {
+  Weekday.all.count(day => Int(day) < days and cooking_days.has(day))
+}
+
+pub proof fn need_only_grows(pace: Pace, fewer: Int, more: Int) {
+  require fewer <= more
+  claim pace.need_in(fewer) <= pace.need_in(more)
+}
+
+// Whichever day it is, and whichever days the kitchen cooks.
+pub proof fn a_week_needs_the_weekly_need(pace: Pace) {
+  require pace.taken_today == 0
+  claim pace.need_in(7) == pace.weekly_need
+}

@@ -1,0 +1,30 @@
+fn on_wednesday(weekly_need: Count, cooking_days: CookingDays, taken_today: Size = 0) -> Pace {
+  Pace { today: Date { year: 2027, month: 3, day: 3 }, weekly_need, cooking_days, taken_today }
+}
+
+fn running_totals(pace: Pace) -> List<Int> { List.filled_by(8, i => pace.need_in(i + 1)) }
+
+const every_day: CookingDays = Weekday.all.map(day => day)
+
+test "a week's need is spread evenly, and its running total is rounded down" {
+  expect running_totals(on_wednesday(14, every_day)) == [2, 4, 6, 8, 10, 12, 14, 16]
+  expect running_totals(on_wednesday(3, every_day)) == [0, 0, 1, 1, 2, 2, 3, 3]
+}
+
+test "nothing is needed on a day when the kitchen doesn't cook" {
+  expect running_totals(on_wednesday(9, [:friday, :monday])) == [0, 0, 4, 4, 4, 9, 9, 9]
+}
+
+test "a cooking day that's listed twice counts once" {
+  expect running_totals(on_wednesday(8, [:monday, :friday, :monday])) == [0, 0, 4, 4, 4, 8, 8, 8]
+}
+
+test "what's been taken today counts toward today's share, and no other day's" {
+  expect running_totals(on_wednesday(14, every_day, taken_today: 1)) == [1, 3, 5, 7, 9, 11, 13, 15]
+  expect running_totals(on_wednesday(14, every_day, taken_today: 9)) == [0, 2, 4, 6, 8, 10, 12, 14]
+  expect running_totals(on_wednesday(6, [:thursday], taken_today: 9)) == [0, 6, 6, 6, 6, 6, 6, 6]
+}
+
+test "rounding loses nothing over many weeks" {
+  expect on_wednesday(10, [:monday, :tuesday, :sunday]).need_in(7 * 5_000) == 50_000
+}
