@@ -1,0 +1,106 @@
+// Plays one food's pace forward. Picture all that the kitchen will need as one queue of units, in
+// the order that they're needed. Each delivery, earliest date first, serves the next stretch of
+// that queue until it runs out or its date passes. Days are numbered from today, which is 0.
+import time { Date }
+import ./pace { Pace, need_only_grows }
+import ./units { Count }
+
+// What the cooks could still take of one delivery.
+pub data Lot { id: Text, use_by: Date, units: Count }
+
+// `ahead` is how many units are used from other lots before this one is opened.
+pub data Outlook { lot: Lot, ahead: Size, used: Count, left_over: Count }
+
+// Lots with the same date are used in the order that they're given.
+pub fn play(pace: Pace, lots: [Lot]) -> List<Outlook> {
+  // Each lot comes once, with the earliest dates first, and each unit is used or else left over.
+  claim is_permutation(result.map(outlook => outlook.lot), lots)
+  claim every i in 1..result.size {
+    last_day(pace, result[i - 1].lot) <= last_day(pace, result[i].lot)
+  }
+
+  claim every outlook in result { outlook.used + outlook.left_over == outlook.lot.units }
+
+  // No two lots serve the same part of the queue, and no part is skipped.
+  claim are_end_to_end(result)
+
+  // A lot serves only what's needed by its date, and has leftovers only if all of that is met.
+  claim every outlook in result {
+    outlook.ahead + outlook.used <= need_by_date(pace, outlook.lot)
+      and (outlook.left_over == 0
+        or outlook.ahead + outlook.used == need_by_date(pace, outlook.lot))
+  }
+
+  var outlooks = List<Outlook>(), ahead = 0
+  by_date = lots.sorted_by(lot => last_day(pace, lot))
+  for done, lot in by_date {
+    invariant outlooks.map(outlook => outlook.lot) == by_date[..done]
+    invariant ahead == outlooks.sum(outlook => outlook.used) and are_end_to_end(outlooks)
+
+    used = min(lot.units, need_by_date(pace, lot) - ahead)
+    outlooks.push(Outlook { lot, ahead, used, left_over: lot.units - used })
+    ahead += used
+  }
+
+  outlooks
+}
+
+spec fn are_end_to_end(outlooks: [Outlook]) -> Bool {
+  every i in 0..outlooks.size {
+    outlooks[i].ahead == outlooks[..i].sum(outlook => outlook.used)
+  }
+}
+
+pub fn last_day(pace: Pace, lot: Lot) -> Int { time.days_between(pace.today, lot.use_by) }
+
+fn need_by_date(pace: Pace, lot: Lot) -> Int { pace.need_in(last_day(pace, lot) + 1) }
+
+pub fn Outlook.used_on(self, pace: Pace, day: Int) -> Int {
+  @used_in(pace, day + 1) - @used_in(pace, day)
+}
+
+pub fn Outlook.used_in(self, pace: Pace, days: Int) -> Int {
+  (pace.need_in(days) - @ahead).clamp(0, @used)
+}
+
+// ## What must never happen
+
+pub proof fn nothing_is_used_after_its_date(pace: Pace, lots: [Lot], outlook: Outlook, day: Int) {
+  require play(pace, lots).has(outlook)
+  require pace.today.day_number() + day > outlook.lot.use_by.day_number()
+  claim outlook.used_on(pace, day) == 0
+
+  need_only_grows(pace, last_day(pace, outlook.lot) + 1, day)
+  need_only_grows(pace, day, day + 1)
+}
+
+// However far ahead one looks, a lot's days and its leftovers add up to no more than it holds.
+pub proof fn no_unit_is_counted_twice(pace: Pace, lots: [Lot], outlook: Outlook, days: Size) {
+  require play(pace, lots).has(outlook)
+  claim range_list(0, days).sum(day => outlook.used_on(pace, day)) + outlook.left_over
+    <= outlook.lot.units
+  claim outlook.used_on(pace, days) >= 0
+
+  days_add_up(pace, outlook, days)
+  need_only_grows(pace, days, days + 1)
+}
+
+pub proof fn no_more_is_used_than_is_needed(pace: Pace, lots: [Lot], days: Size) {
+  claim play(pace, lots).sum(outlook => outlook.used_in(pace, days)) <= pace.need_in(days)
+
+  lots_add_up(pace, play(pace, lots), days)
+}
+
+proof fn days_add_up(pace: Pace, outlook: Outlook, days: Size) {
+  claim range_list(0, days).sum(day => outlook.used_on(pace, day)) == outlook.used_in(pace, days)
+
+  if days > 0 { days_add_up(pace, outlook, days - 1) }
+}
+
+proof fn lots_add_up(pace: Pace, outlooks: [Outlook], days: Size) {
+  require are_end_to_end(outlooks)
+  claim outlooks.sum(outlook => outlook.used_in(pace, days))
+    == min(pace.need_in(days), outlooks.sum(outlook => outlook.used))
+
+  if outlooks.size > 0 { lots_add_up(pace, outlooks[..outlooks.size - 1], days) }
+}

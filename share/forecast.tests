@@ -1,0 +1,118 @@
+import ./pace { CookingDays, Weekday }
+
+const monday = Date { year: 2027, month: 3, day: 1 }
+
+fn date(offset: Int) -> Date { monday.plus_days(offset) else panic("that's a real date") }
+
+fn lot(id: Str, day: Int, units: Count) -> Lot { Lot { id, use_by: date(day), units } }
+
+fn daily(units: Count) -> Pace {
+  Pace {
+    today: monday,
+    weekly_need: units * 7,
+    cooking_days: Weekday.all.map(day => day),
+    taken_today: 0,
+  }
+}
+
+fn outcomes(pace: Pace, lots: [Lot]) -> List<Text> {
+  play(pace, lots).map(it => "{it.lot.id}: {it.used} used, {it.left_over} left")
+}
+
+test "the earliest date goes first, and delays the rest" {
+  expect outcomes(daily(2), [lot("late", 4, 9), lot("early", 2, 5)])
+    == ["early: 5 used, 0 left", "late: 5 used, 4 left"]
+}
+
+test "what's left over doesn't delay the next lot" {
+  expect outcomes(daily(2), [lot("a", 0, 50), lot("b", 2, 4)])
+    == ["a: 2 used, 48 left", "b: 4 used, 0 left"]
+}
+
+test "food is used on its date, and not after it" {
+  expect outcomes(daily(2), [lot("yesterday", -1, 3), lot("today", 0, 3)])
+    == ["yesterday: 0 used, 3 left", "today: 2 used, 1 left"]
+}
+
+test "lots with the same date share one need, in the order given" {
+  expect outcomes(daily(2), [lot("z", 1, 3), lot("a", 1, 3)])
+    == ["z: 3 used, 0 left", "a: 1 used, 2 left"]
+}
+
+test "the extremes" {
+  expect outcomes(daily(2), []).is_empty()
+  expect outcomes(daily(0), [lot("a", 900, 3)]) == ["a: 0 used, 3 left"]
+  forever = Lot { id: "a", use_by: Date { year: 9999, month: 12, day: 31 }, units: 100_000 }
+  expect outcomes(Pace { ..daily(0), weekly_need: 100_000 }, [forever])
+    == ["a: 100000 used, 0 left"]
+}
+
+// ## Generated kitchens
+// Their numbers are small, so that dates tie and lots run out.
+
+type Few = Int where 0 <= it <= 40
+type Day = Int where -2 <= it <= 24
+
+data Kitchen {
+  today: Weekday,
+  weekly_need: Few,
+  cooking_days: CookingDays,
+  taken_today: Few,
+  lots: List<(Day, Few)>,
+}
+
+fn set_up(kitchen: Kitchen) -> (Pace, List<Lot>) {
+  Kitchen { today, weekly_need, cooking_days, taken_today, lots } = kitchen
+  (
+    Pace { today: date(Int(today)), weekly_need, cooking_days, taken_today },
+    List.filled_by(lots.size, i => lot("{i}", Int(today) + lots[i].0, lots[i].1)),
+  )
+}
+
+// A cook who goes to the shelf for one unit at a time. Returns what's taken, by lot and day.
+fn cook_slowly(pace: Pace, edit shelf: List<Lot>) -> Map<(Text, Int), Int> {
+  parts_per_unit = Set.of(pace.cooking_days.map(day => day.name)).size
+  var taken = Map<(Text, Int), Int>(), parts_wanted = 0
+  for day in 0..30 {
+    today = pace.today.plus_days(day) else panic("that's a real date")
+    if pace.cooking_days.has(Weekday.all[today.weekday() - 1]) { parts_wanted += pace.weekly_need }
+    if day == 0 {
+      parts_wanted = max(0, parts_wanted - pace.taken_today * parts_per_unit)
+    }
+
+    while parts_wanted >= parts_per_unit {
+      parts_wanted -= parts_per_unit
+      good = shelf.filter(it => it.units > 0 and it.use_by >= today)
+      earliest = good.min_by(it => it.use_by) else continue
+      for edit other in shelf {
+        if other.id == earliest.id { other.units -= 1 }
+      }
+
+      taken.get_or_insert((earliest.id, day), 0) += 1
+    }
+  }
+
+  taken
+}
+
+test "each day matches a cook who takes one unit at a time" (kitchen: Kitchen) {
+  (pace, lots) = set_up(kitchen)
+  var shelf = copy lots
+  taken = cook_slowly(pace, edit shelf)
+  for outlook in play(pace, lots) {
+    expect shelf.has(Lot { ..outlook.lot, units: outlook.left_over })
+    for day in 0..30 {
+      expect outlook.used_on(pace, day) == (taken.get((outlook.lot.id, day)) else 0)
+    }
+  }
+}
+
+test "giving away any of the leftovers never leaves the kitchen short" (
+  kitchen: Kitchen,
+  most: Few,
+) {
+  (pace, lots) = set_up(kitchen)
+  before = play(pace, lots)
+  kept = before.map(it => Lot { ..it.lot, units: it.lot.units - min(most, it.left_over) })
+  expect play(pace, kept).map(it => it.used) == before.map(it => it.used)
+}
