@@ -3,7 +3,8 @@ import calls
 import unicode
 import server/backend { Tx, User }
 import ../share/units { Unit }
-import ./state { Food, FoodName, State }
+import ./rows { Food, FoodName }
+import ./state { State }
 
 pub data ListedFood { key id: Text, name: Text, unit: Unit }
 

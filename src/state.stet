@@ -1,32 +1,23 @@
-// What the server saves, and the rules that it follows. Rows are held in memory, and each change is
-// synced to a log on disk before the reply is sent.
-import unicode
+// What the server saves, and the rules that every change has to follow. Rows are held in memory,
+// and each change is synced to the disk before the reply is sent.
+import time { Date }
+import tzdata
 import server/members
 import server/saved_state
-import server/store
-import ../share/units { Unit }
+import server/store { InMemory, Table }
 import ./roles { Role }
-
-// A form shows the message that follows each `where`.
-pub type UserName = Text
-  where not it.is_blank() and it.char_count() <= 100, "Enter a name of up to 100 characters."
-
-pub type FoodName = Text
-  where not it.is_blank() and it.char_count() <= 60, "Enter a name of up to 60 characters."
-
-pub data Food { name: FoodName, unit: Unit }
-
-pub data FoodIndexes { name: store.Index<Text> }
-
-pub FoodIndexes is store.Indexes<Text, Food> {
-  fn add_keys(edit self, _id: Text, food: Food) { @name.add_unique(unicode.name_key(food.name)) }
+import ./rows {
+  Delivery, DeliveryIndexes, Entry, EntryIndexes, Food, FoodIndexes, Schedule, UserName,
 }
+import ./state_rules
 
 // Everyone in the kitchen may see all of these rows.
 pub type State {
-  // By user id. Show these to others, and not email addresses.
-  pub names: store.Table<Text, UserName> = store.Table(),
-  pub foods: store.Table<Text, Food, store.InMemory, FoodIndexes> = store.Table(),
+  pub schedule: Schedule = Schedule {},
+  pub names: Table<Text, UserName> = Table(),  // by user id
+  pub foods: Table<Text, Food, InMemory, FoodIndexes> = Table(),
+  pub deliveries: Table<Text, Delivery, InMemory, DeliveryIndexes> = Table(),
+  pub entries: Table<Text, Entry, InMemory, EntryIndexes> = Table(),
 }
 
 pub State is store.Tables
@@ -45,17 +36,75 @@ pub const store_options: saved_state.Options = saved_state.Options {
 pub State is saved_state.Stored {
   keeps_members = true
   keeps_jobs = true
-  staff_role = Role.manager.rank()  // The lowest rank for an export that takes `Staff`.
+  staff_role = Role.manager.rank()
 
-  // This runs after every change, whichever mutation, job or sign-up made it. If a rule is broken,
-  // nothing is saved. To add a rule, copy one of these, and test it in state.tests.
   fn rules(before: State, after: State, edit tx: saved_state.Tx) {
-    State { names, foods: _ } = after
+    // A new table won't compile until it's listed here, as a reminder to give it a rule.
+    State { schedule: _, names: _, foods: _, deliveries: _, entries: _ } = after
+    (is_manager, today) = (roles.is_manager(tx.role), before.today(tx.now))
 
-    only_own_name = names.all_changes(before.names, (member_id, _, _) => member_id == tx.user_id)
-    tx.guard_rule(
-      "only a manager can set someone else's name",
-      only_own_name or roles.is_manager(tx.role),
+    kept_gifts = tx.keeps_rule(
+      "only a manager can change what's set aside or given away",
+      is_manager or state_rules.keeps_gifts(before, after),
     )
+    proved require kept_gifts
+
+    kept_week = tx.keeps_rule(
+      "only a manager can say what a normal week needs",
+      is_manager or state_rules.keeps_the_week(before, after),
+    )
+    proved require kept_week
+
+    kept_names = tx.keeps_rule(
+      "only a manager can set someone else's name",
+      is_manager or state_rules.sets_only_own_name(before, after, tx.user_id),
+    )
+    proved require kept_names
+
+    kept_corrections = tx.keeps_rule(
+      "a cook only corrects their own, unpromised deliveries",
+      is_manager or state_rules.corrects_only_own(before, after, tx.user_id),
+    )
+    proved require kept_corrections
+
+    kept_entries = tx.keeps_rule(
+      "a cook only undoes their own entries",
+      is_manager or state_rules.undoes_only_own(before, after, tx.user_id),
+    )
+    proved require kept_entries
+
+    kept_dates = tx.keeps_rule(
+      "nothing is taken, set aside or handed over after its date",
+      state_rules.respects_dates(before, after, today),
+    )
+    proved require kept_dates
+
+    kept_surplus = tx.keeps_rule(
+      "only what will be left over is set aside",
+      state_rules.sets_aside_only_surplus(before, after, today),
+    )
+    proved require kept_surplus
+
+    kept_log = tx.keeps_rule(
+      "an entry is in its author's name, and is only ever undone",
+      state_rules.keeps_the_log(before, after, tx.user_id),
+    )
+    proved require kept_log
   }
+
+  fn invariants(before: State, after: State, edit checks: saved_state.Checks) {
+    kept_counts = checks.keeps_rule(
+      "every delivery's counts agree with the log",
+      state_rules.counts_agree(before, after),
+    )
+    proved require kept_counts
+  }
+}
+
+// Dates go by the kitchen's clock, whatever the server's or a cook's phone says.
+pub fn State.today(self, now: Moment) -> Date { date_in(@schedule.time_zone, now) }
+
+fn date_in(time_zone: Str, now: Moment) -> Date {
+  zone = tzdata.load(time_zone) else panic("a zone is checked before it's saved")
+  zone.to_local(now).date
 }

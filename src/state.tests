@@ -1,17 +1,139 @@
-// These tests break each rule in `State.rules` on purpose. The mutations never do, so nothing else
-// would notice if a rule were weakened or removed. The same works for a rule that you add.
+// These tests break each rule on purpose. The mutations never do, so nothing else would notice if
+// one were weakened.
+import ../share/entry_kinds { EntryKind }
 
-// Returns whether the rules let `user_id` make this edit.
-fn is_allowed(user_id: Str, role: Int = 0, make_edit: fn(edit State)) -> Bool {
-  before = State {}
-  var after = copy before, tx = saved_state.fake_tx(user_id, Moment.epoch(), role)
+const monday = Date { year: 2027, month: 3, day: 1 }
+const tuesday = Date { year: 2027, month: 3, day: 2 }
+
+// Ann has recorded 10 liters of milk that are good until Monday, and Mo, the manager, has set 2
+// aside. Monday needs 3, so 5 more will be left over.
+fn sample_state() -> State {
+  var db = State {}
+  db.foods.put("milk", Food { name: "Milk", unit: :liter, weekly_need: 21 })
+  db.deliveries.put("crate", Delivery {
+    food_id: "milk",
+    use_by: monday,
+    source: "",
+    recorded_by: "ann",
+    received: 0,
+  })
+
+  force(edit db, "ann", :delivered, 10)
+  force(edit db, "mo", :set_aside, 2)
+  db
+}
+
+// Logs an entry and changes the counts to match, with none of a mutation's checks.
+fn force(edit db: State, author_id: Str, kind: EntryKind, quantity: Int) {
+  entry = Entry {
+    kind,
+    delivery_id: "crate",
+    food_id: "milk",
+    quantity,
+    note: "",
+    author_id,
+    at: monday.start_of_day(),
+    day: monday,
+  }
+
+  db.entries.put("{db.entries.size()}", entry)
+  _ = db.deliveries.update("crate", it => {
+    if kind is :put_back | :given_away { it.set_aside -= quantity }
+    match kind {
+      :delivered | :corrected => it.received += quantity
+      :taken => it.taken += quantity
+      :set_aside => it.set_aside += quantity
+      :given_away => it.given_away += quantity
+      :thrown_out => it.thrown_out += quantity
+      :put_back => {}
+    }
+  })
+}
+
+// Returns the name of the rule that an edit breaks, or "".
+fn broken(
+  user_id: Str,
+  today: Date = monday,
+  before: State = sample_state(),
+  make_edit: fn(edit State),
+) -> Text {
+  role = if user_id == "mo" { Role.manager } else { Role.cook }
+  var after = copy before, tx = saved_state.fake_tx(user_id, today.start_of_day(), role.rank())
   make_edit(edit after)
   saved_state.run_rules(before, after, edit tx)
-  tx.broken_rule is none  // It's an Error, whose text() is the rule's message, or else its name.
+  if tx.broken_rule is some(rule) { "{rule.text()}" } else { "" }
 }
 
 test "only a manager can set someone else's name" {
-  expect is_allowed("ann", current => current.names.put("ann", "Ann"))
-  expect not is_allowed("bo", current => current.names.put("ann", "Ann"))
-  expect is_allowed("bo", Role.manager.rank(), current => current.names.put("ann", "Ann"))
+  expect broken(each("ann", "mo"), db => db.names.put("ann", "Ann")) == ""
+  expect broken("bo", db => db.names.put("ann", "Ann")).contains("else's name")
+}
+
+test "only a manager can say what a normal week needs" {
+  rice = Food { name: "Rice", unit: :kg }
+  expect broken("ann", db => db.foods.put("rice", rice)) == ""
+  expect broken("mo", db => db.foods.put("milk", rice)) == ""
+  expect broken("ann", db => db.foods.put("milk", rice)).contains("normal week")
+  expect broken("ann", db => db.foods.put("rice", Food { ..rice, weekly_need: 0 }))
+    .contains("normal week")
+  expect broken("ann", db => { db.schedule.cooking_days = [:friday] }).contains("normal week")
+}
+
+test "only a manager can change what's set aside or given away" {
+  kind: EntryKind = each(:set_aside, :put_back, :given_away)
+  expect broken("mo", db => force(edit db, "mo", kind, 1)) == ""
+  expect broken("ann", db => force(edit db, "ann", kind, 1)).contains("what's set aside")
+}
+
+test "a cook only corrects their own, unpromised deliveries" {
+  var unpromised = sample_state()
+  force(edit unpromised, "mo", :put_back, 2)
+  expect broken("ann", before: unpromised, db => force(edit db, "ann", :corrected, 1)) == ""
+  expect broken("bo", before: unpromised, db => force(edit db, "bo", :corrected, 1))
+    .contains("corrects")
+  expect broken("ann", db => force(edit db, "ann", :corrected, 1)).contains("corrects")
+}
+
+test "nothing is taken, set aside or handed over after its date" {
+  kind: EntryKind = each(:taken, :set_aside, :given_away)
+  expect broken("mo", today: monday, db => force(edit db, "mo", kind, 1)) == ""
+  expect broken("mo", today: tuesday, db => force(edit db, "mo", kind, 1)).contains("its date")
+  expect broken("bo", today: tuesday, db => force(edit db, "bo", :thrown_out, 1)) == ""
+}
+
+test "only what will be left over is set aside" {
+  expect broken("mo", db => force(edit db, "mo", :set_aside, 5)) == ""
+  expect broken("mo", db => force(edit db, "mo", :set_aside, 6)).contains("left over")
+}
+
+test "an entry is in its author's name, and is only ever undone" {
+  expect broken("mo", db => force(edit db, "bo", :taken, 1)).contains("author's name")
+  expect broken("mo", db => {
+    _ = db.entries.update("0", it => { it.note = "Oops" })
+  }).contains("only ever undone")
+}
+
+test "a cook only undoes their own entries" {
+  var before = sample_state()
+  force(edit before, "ann", :taken, 1)
+  user_id: Str = each("ann", "mo", "bo")
+  rule = broken(user_id, before: before, db => {
+    _ = db.entries.update("2", it => { it.undone_by = Text(user_id) })
+    _ = db.deliveries.update("crate", it => { it.taken = 0 })
+  })
+
+  expect rule == if user_id == "bo" { "a cook only undoes their own entries" } else { "" }
+}
+
+test "every delivery's counts agree with the log" {
+  saved = sample_state().deliveries.get("crate") else panic("it's in the sample")
+  for unlogged in [
+    Delivery { ..saved, received: 11 },
+    Delivery { ..saved, taken: 1 },
+    Delivery { ..saved, set_aside: 1 },
+    Delivery { ..saved, set_aside: 1, given_away: 1 },
+    Delivery { ..saved, thrown_out: 1 },
+  ] {
+    expect broken("mo", db => db.deliveries.put("crate", unlogged)).contains("agree with the log")
+  }
 }

@@ -1,0 +1,99 @@
+// The tests behind the rules in state.stet. Each compares the State before and after a change. In
+// `all_changes`, `was` is none for a new row, and `now` is none for one that's removed.
+import time { Date }
+import ./outlook
+import ./rows { Delivery, Entry }
+import ./state { State }
+
+// ## What a cook may change
+
+pub fn sets_only_own_name(before: State, after: State, user_id: Str) -> Bool {
+  after.names.all_changes(before.names, (id, _, _) => id == user_id)
+}
+
+pub fn keeps_the_week(before: State, after: State) -> Bool {
+  only_adds_foods = after.foods.all_changes(before.foods, (_, was, now) => {
+    was is none and now?.weekly_need is none
+  })
+
+  only_adds_foods and after.schedule == before.schedule
+}
+
+pub fn keeps_gifts(before: State, after: State) -> Bool {
+  after.deliveries.all_changes(before.deliveries, (_, was, now) => {
+    (now?.set_aside else 0) == (was?.set_aside else 0)
+      and (now?.given_away else 0) == (was?.given_away else 0)
+  })
+}
+
+pub fn corrects_only_own(before: State, after: State, user_id: Str) -> Bool {
+  after.deliveries.all_changes(before.deliveries, (_, was, now) => {
+    saved = now else return false
+    previous = was else return saved.recorded_by == user_id
+    may_correct = previous.recorded_by == user_id and previous.promised() == 0
+    saved.recorded_by == previous.recorded_by and (may_correct or has_same_details(saved, previous))
+  })
+}
+
+fn has_same_details(a: Delivery, b: Delivery) -> Bool {
+  a.food_id == b.food_id
+    and a.received == b.received
+    and a.use_by == b.use_by
+    and a.source == b.source
+}
+
+pub fn undoes_only_own(before: State, after: State, user_id: Str) -> Bool {
+  after.entries.all_old_rows(before.entries, entry => entry.author_id == user_id)
+}
+
+// ## What nobody may do
+
+pub fn respects_dates(before: State, after: State, today: Date) -> Bool {
+  after.deliveries.all_changes(before.deliveries, (_, was, now) => {
+    saved = now else return true
+    if today <= saved.use_by { return true }
+    previous = was else return false
+    saved.taken <= previous.taken
+      and saved.given_away <= previous.given_away
+      and saved.promised() <= previous.promised()
+  })
+}
+
+pub fn sets_aside_only_surplus(before: State, after: State, today: Date) -> Bool {
+  after.deliveries.all_changes(before.deliveries, (id, was, now) => {
+    added = (now?.promised() else 0) - (was?.promised() else 0)
+    added <= 0 or added <= outlook.surplus(before, id, today)
+  })
+}
+
+pub fn keeps_the_log(before: State, after: State, user_id: Str) -> Bool {
+  after.entries.all_changes(before.entries, (_, was, now) => {
+    saved = now else return false
+    previous = was else return saved.author_id == user_id and saved.undone_by is none
+    previous.undone_by is none and saved == Entry { ..previous, undone_by: Text(user_id) }
+  })
+}
+
+pub fn counts_agree(before: State, after: State) -> Bool {
+  agrees(before, after, it => it.received, it => it.amount_received())
+    and agrees(before, after, it => it.taken, it => it.amount_of(:taken))
+    and agrees(before, after, it => it.promised(), it => it.amount_promised())
+    and agrees(before, after, it => it.given_away, it => it.amount_of(:given_away))
+    and agrees(before, after, it => it.thrown_out, it => it.amount_of(:thrown_out))
+}
+
+inline fn agrees(
+  before: State,
+  after: State,
+  count: fn(Delivery) -> Int,
+  amount: fn(Entry) -> Int,
+) -> Bool {
+  after.entries.totals_match(
+    before.entries,
+    key: entry => entry.delivery_id,
+    amount: amount,
+    totals: after.deliveries,
+    totals_before: before.deliveries,
+    total: count,
+  )
+}
