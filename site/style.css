@@ -18,3 +18,6 @@
 .sign-in-again[open] { display: grid; gap: 1rem }
 .sign-in-again > .row { order: -1 }
 .sign-in-again::backdrop { background: var(--background) }
+
+.with-aside { display: grid; gap: 2rem; align-items: start; grid-template-columns: minmax(0, 1fr) }
+@media (width >= 60rem) { .with-aside { grid-template-columns: minmax(0, 1fr) 20rem } }

@@ -12,6 +12,7 @@ test "each route keeps out those who may not use it" with scenarios {
   access_test.run(play, set_up_users, [
     :shared("/_calls/reset/*"),
     :shared("/_calls/foods/*"),
+    :shared("/_calls/schedule/*"),
   ])
 }
 

@@ -37,6 +37,9 @@ pub view KitchenLayout(children: view()) in Layout {
       <a class="brand" href="/"><Icon name={icons.carrot}/>"Will We Use It"</a>
       <nav>
         <NavLink section="" href="/"><Icon name={icons.refrigerator}/>"Pantry"</NavLink>
+        <NavLink section="week" href="/week">
+          <Icon name={icons.calendar_days}/>"Normal week"
+        </NavLink>
       </nav>
       <div class="row"><AccountMenu me={@me}/></div>
     </header>

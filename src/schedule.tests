@@ -1,0 +1,45 @@
+import test_tabs
+import server/scenarios
+import ./account { signed_in }
+import ./main { play }
+import ./people { invited }
+
+with scenarios
+
+test "the manager chooses the days and the zone, and a cook reads them" with test_tabs {
+  play(() => {
+    tab = signed_in("admin").open_tab("/week")
+    for day in ["Tue", "Thu", "Sat", "Sun"] { tab.click(day) }
+    tab.type("Time zone", "new york")
+    tab.click("America/New_York")
+    tab.click("Save days")
+
+    cooks_tab = invited("ann").0.open_tab("/week")
+    expect cooks_tab.is_visible("Monday, Wednesday, and Friday")
+    expect cooks_tab.is_visible(
+      "Food is good until midnight on its use-by date, America/New_York time."
+    )
+    expect not cooks_tab.is_visible("Save days")
+  })
+}
+
+test "a zone that doesn't exist, or a week with no days, is explained" with test_tabs {
+  play(() => {
+    tab = signed_in("admin").open_tab("/week")
+    tab.type("Time zone", "Atlantis")
+    tab.click("Save days")
+    expect tab.is_visible("Choose a time zone from the list.")
+    for day in ["Mon", "Tue", "Wed", "Thu", "Fri", "Sat", "Sun"] { tab.click(day) }
+    tab.click("Save days")
+    expect tab.is_visible("Choose at least one day.")
+  })
+}
+
+test "a cook who calls the server can't change the schedule" {
+  play(() => {
+    usual = shown(rows.Schedule {})
+    change = Edit.of(usual, Schedule { ..usual, cooking_days: [:friday] })
+    expect invited("ann").0.send(Server.schedule.update(change)) fails e
+      and e.message == "Only a manager can change the kitchen's days or time zone."
+  })
+}
