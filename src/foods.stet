@@ -1,23 +1,73 @@
-// The foods that the kitchen keeps.
-import calls
+// The foods that the kitchen keeps, and how much of each a normal week needs.
+import calls { Edit }
+import fields
 import unicode
-import server/backend { Tx, User }
-import ../share/units { Unit }
-import ./rows { Food, FoodName }
+import server/backend { Now, Tx, User }
+import ../share/units { Count, Unit }
+import ./access
+import ./outlook
+import ./rows { Food }
 import ./state { State }
 
-pub data ListedFood { key id: Text, name: Text, unit: Unit }
+pub type FoodName = rows.FoodName
+pub data Naming { name: FoodName, unit: Unit = :kg }
 
-export query list(_user: User, db: State) -> List<ListedFood> {
+pub data ListedFood {
+  key id: Text,
+  name: FoodName,
+  unit: Unit,
+  weekly_need: Count?,
+  taken_this_week: Int,
+}
+
+pub ListedFood is fields.Fields
+
+export query list(_user: User, db: State, now: Now) -> List<ListedFood> {
+  today = db.today(now)
   db.foods.all_by(it => it.name).map(row => {
-    ListedFood { id: row.key(), name: row.value().name, unit: row.value().unit }
+    Food { name, unit, weekly_need, .. } = row.value()
+    taken_this_week = outlook.taken_in_last_days(db, row.key(), today, 7)
+    ListedFood { id: row.key(), name, unit, weekly_need, taken_this_week }
   })
 }
 
-export mutation add(edit db: State, edit tx: Tx, name: FoodName, unit: Unit) -> Text {
+// A cook may add one, since a donation can be anything. Returns its id.
+export mutation add(edit db: State, edit tx: Tx, naming: Naming) -> Text {
   id = tx.new_id()
-  db.foods.insert(id, Food { name: free_name(db, id, name), unit })
+  db.foods.insert(id, Food { name: free_name(db, id, naming.name), unit: naming.unit })
   id
+}
+
+export mutation rename(edit db: State, edit tx: Tx, id: Text, change: Edit<Naming>) -> Naming {
+  access.check_manager(tx, "change a food")
+  food = access.food(db, id)
+  typed = change.over(Naming { name: food.name, unit: food.unit })
+  (name, unit) = (free_name(db, id, typed.name), typed.unit)
+  db.foods.put(id, Food { ..food, name, unit })
+  Naming { name, unit }
+}
+
+export mutation set_weekly_need(
+  edit db: State,
+  edit tx: Tx,
+  id: Text,
+  change: Edit<Count?>,
+) -> Count? {
+  access.check_manager(tx, "say what a week needs")
+  food = access.food(db, id)
+  weekly_need = change.over(food.weekly_need)
+  db.foods.put(id, Food { ..food, weekly_need })
+  weekly_need
+}
+
+export mutation remove(edit db: State, edit tx: Tx, id: Text) {
+  access.check_manager(tx, "remove a food")
+  food = access.food(db, id)
+  if db.deliveries.count_by(it => it.on_shelf, id) > 0 {
+    fail calls.invalid("{food.name} can't be removed while some is on the shelves.")
+  }
+
+  db.foods.put(id, Food { ..food, is_removed: true })
 }
 
 // Trims a name for the food `id`, and refuses one that another food has.

@@ -1,14 +1,75 @@
-import server/scenarios
+import test_tabs { css }
+import server/scenarios { TestClient }
 import ./account { signed_in }
 import ./main { play }
+import ./people { invited }
 
 with scenarios
 
-test "two foods can't share a name, whatever its capitals and spaces" {
+// Returns the new food's id.
+pub fn add_food(manager: TestClient, name: FoodName, unit: Unit, weekly_need: Count?) -> Text {
+  id = manager.send(Server.foods.add(Naming { name, unit }))
+  _ = manager.send(Server.foods.set_weekly_need(id, Edit<Count?>.of(none, weekly_need)))
+  id
+}
+
+test "the manager adds a food, enters its need, renames it and removes it" with test_tabs {
   play(() => {
     manager = signed_in("admin")
-    _ = manager.send(Server.foods.add(" Crème fraîche ", :tub))
-    expect manager.send(Server.foods.add("CRÈME FRAÎCHE", :kg)) fails e
+    tab = manager.open_tab("/week")
+    tab.click("Add a food")
+    tab.type("Name", "Bred")
+    tab.click("Add")
+    tab.type("Weekly need for Bred", "-4")
+    tab.click("Save the need for Bred")
+    expect tab.is_visible("Enter a whole number from 0 to 100,000.")
+    tab.type("Weekly need for Bred", "40")
+    tab.click("Save the need for Bred")
+
+    tab.click("More for Bred")
+    tab.click("Change name or unit")
+    tab.type("Name", "Bread")
+    tab.type("Counted in", "loaves")
+    tab.click("Save")
+    cooks_tab = invited("ann").0.open_tab("/week")
+    expect cooks_tab.texts(css("tbody td, tbody th")) == ["Bread", "40 loaves", "0 loaves"]
+
+    tab.click("More for Bread")
+    tab.click("Remove")
+    tab.click("Remove it")
+    expect manager.send(Server.foods.list()).is_empty()
+  })
+}
+
+test "two foods can't share a name, whatever its capitals, until one is removed" {
+  play(() => {
+    manager = signed_in("admin")
+    id = add_food(manager, " Crème fraîche ", :tub, none)
+    expect add_food(manager, "CRÈME FRAÎCHE", :kg, none) fails e
       and e.message == "The pantry already has Crème fraîche."
+    manager.send(Server.foods.remove(id))
+    _ = add_food(manager, "CRÈME FRAÎCHE", :kg, none)
+  })
+}
+
+test "a need from an old screen doesn't overwrite a newer one" {
+  play(() => {
+    manager = signed_in("admin")
+    milk = add_food(manager, "Milk", :liter, 14)
+    expect manager.send(Server.foods.set_weekly_need(milk, Edit<Count?>.of(none, 7))) fails e
+      and e.code == "changed_elsewhere"
+  })
+}
+
+test "a cook can add a food, but can't set its need, change it or remove it" {
+  play(() => {
+    (ann, milk) = (invited("ann").0, Naming { name: "Milk", unit: :liter })
+    id = ann.send(Server.foods.add(milk))
+    expect ann.send(Server.foods.set_weekly_need(id, Edit<Count?>.of(none, 7))) fails e
+      and e.message == "Only a manager can say what a week needs."
+    expect ann.send(Server.foods.rename(id, Edit.of(milk, Naming { name: "Oat milk" }))) fails e
+      and e.message == "Only a manager can change a food."
+    expect ann.send(Server.foods.remove(id)) fails e
+      and e.message == "Only a manager can remove a food."
   })
 }

@@ -14,12 +14,15 @@ pub fn lots(db: State, food_id: Str) -> List<Lot> {
 }
 
 pub fn pace_of(db: State, food_id: Str, weekly_need: Count, today: Date) -> Pace {
-  taken_today = taken_on(db, food_id, today)
+  taken_today = taken_in_last_days(db, food_id, today, 1)
   Pace { today, weekly_need, cooking_days: db.schedule.cooking_days, taken_today }
 }
 
-pub fn taken_on(db: State, food_id: Str, day: Date) -> Int {
-  entries = db.entries.all_with_key(it => it.food_and_day, (Text(food_id), day)).values()
+// Today is the last of those days.
+pub fn taken_in_last_days(db: State, food_id: Str, today: Date, days: Int) -> Int {
+  first_day = today.plus_days(1 - days) else panic("today is long after the year 0")
+  by_day = db.entries.all_by(it => it.food_and_day)
+  entries = by_day.from((Text(food_id), first_day)).through((Text(food_id), today)).values()
   entries.sum(entry => entry.amount_of(:taken))
 }
 

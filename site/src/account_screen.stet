@@ -2,7 +2,8 @@
 import editing { Draft }
 import widgets/toasts
 import ../../src/account { UserName }
-import ./layout { Field, KitchenLayout }
+import ./layout { KitchenLayout }
+import ./parts { Field }
 
 view AccountScreen() at "/account" in KitchenLayout {
   live me = await Server.account.me()

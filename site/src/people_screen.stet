@@ -2,7 +2,8 @@
 import avatar { Avatar }
 import ../../src/people { Person }
 import ../../src/roles { Role }
-import ./layout { Field, KitchenLayout }
+import ./layout { KitchenLayout }
+import ./parts { Field }
 
 view PeopleScreen() at "/people" in KitchenLayout {
   live everyone = await Server.people.list()
