@@ -21,3 +21,25 @@
 
 .with-aside { display: grid; gap: 2rem; align-items: start; grid-template-columns: minmax(0, 1fr) }
 @media (width >= 60rem) { .with-aside { grid-template-columns: minmax(0, 1fr) 20rem } }
+
+.form-dialog { width: 28rem; text-align: start; white-space: normal; font-weight: normal }
+.pair { display: grid; grid-template-columns: repeat(2, minmax(0, 1fr)); gap: 1rem }
+.need .input { width: 9.5rem; flex: none }
+.food-name { font: 600 1.1rem var(--font-heading); overflow-wrap: anywhere }
+.use-by > * { white-space: nowrap }
+.use-by small { display: inline }
+
+/* Each fate has one color, wherever it's drawn. */
+.fate-used { --fate: light-dark(#5b9a56, #6fb269) }
+.fate-unknown { --fate: light-dark(#c4bfb6, #6b675f) }
+.fate-surplus { --fate: light-dark(#eba02f, #f0ae4a) }
+.fate-aside { --fate: light-dark(#7566cc, #a096ec) }
+.fate-expired { --fate: light-dark(#c5453b, #ea7c72) }
+
+.fates { display: grid; gap: 0.3rem; min-width: min(18rem, 60vw); padding-block: 0.35rem }
+.fate-bar { display: flex; gap: 2px; height: 0.6rem }
+.fate-bar span { min-width: 4px; border-radius: 1rem; background: var(--fate) }
+.fate-key { display: flex; flex-wrap: wrap; gap: 0 0.9rem; margin: 0; padding: 0; list-style: none }
+.fate-key li { margin: 0; font-size: 0.82rem; color: var(--muted-foreground) }
+.fate-key li::before { content: "● " / ""; color: var(--fate) }
+.fates li.fate-surplus { color: var(--foreground); font-weight: 600 }

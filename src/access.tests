@@ -11,7 +11,9 @@ test "each route keeps out those who may not use it" with scenarios {
   set_time_limit(5m)
   access_test.run(play, set_up_users, [
     :shared("/_calls/reset/*"),
+    :shared("/_calls/deliveries/*"),
     :shared("/_calls/foods/*"),
+    :shared("/_calls/pantry/*"),
     :shared("/_calls/schedule/*"),
   ])
 }

@@ -1,6 +1,7 @@
 // The foods that the kitchen keeps, and how much of each a normal week needs.
 import calls { Edit }
 import fields
+import time { Date }
 import unicode
 import server/backend { Now, Tx, User }
 import ../share/units { Count, Unit }
@@ -24,15 +25,21 @@ pub ListedFood is fields.Fields
 
 export query list(_user: User, db: State, now: Now) -> List<ListedFood> {
   today = db.today(now)
-  db.foods.all_by(it => it.name).map(row => {
-    Food { name, unit, weekly_need, .. } = row.value()
-    taken_this_week = outlook.taken_in_last_days(db, row.key(), today, 7)
-    ListedFood { id: row.key(), name, unit, weekly_need, taken_this_week }
-  })
+  db.foods.all_by(it => it.name).map(row => listed(db, row.key(), row.value(), today))
+}
+
+pub fn listed(db: State, id: Str, food: Food, today: Date) -> ListedFood {
+  Food { name, unit, weekly_need, .. } = food
+  taken_this_week = outlook.taken_in_last_days(db, id, today, 7)
+  ListedFood { id, name, unit, weekly_need, taken_this_week }
 }
 
 // A cook may add one, since a donation can be anything. Returns its id.
 export mutation add(edit db: State, edit tx: Tx, naming: Naming) -> Text {
+  create(edit db, edit tx, naming)
+}
+
+pub fn create(edit db: State, edit tx: Tx, naming: Naming) -> Text {
   id = tx.new_id()
   db.foods.insert(id, Food { name: free_name(db, id, naming.name), unit: naming.unit })
   id

@@ -5,17 +5,26 @@ import ../share/pace { Pace }
 import ../share/units { Count }
 import ./state { State }
 
+// How much will be left over of each of a food's deliveries, by id. It's empty until the food has
+// a weekly need.
+pub fn left_over(db: State, food_id: Str, today: Date) -> Map<Text, Count> {
+  weekly_need = db.foods.get(food_id)?.weekly_need else return Map()
+  taken_today = taken_in_last_days(db, food_id, today, 1)
+  usual = Pace { today, weekly_need, cooking_days: db.schedule.cooking_days, taken_today }
+  Map.of(forecast.play(usual, lots(db, food_id)), it => (it.lot.id, it.left_over))
+}
+
+pub fn surplus(db: State, delivery_id: Str, today: Date) -> Count {
+  delivery = db.deliveries.get(delivery_id) else return 0
+  left_over(db, delivery.food_id, today).get(delivery_id) else 0
+}
+
 // A food's deliveries in the order that they were recorded, without what's set aside.
-pub fn lots(db: State, food_id: Str) -> List<Lot> {
+fn lots(db: State, food_id: Str) -> List<Lot> {
   db.deliveries.all_with_key(it => it.on_shelf, food_id).map(row => {
     delivery = row.value()
     Lot { id: row.key(), use_by: delivery.use_by, units: delivery.free() }
   })
-}
-
-pub fn pace_of(db: State, food_id: Str, weekly_need: Count, today: Date) -> Pace {
-  taken_today = taken_in_last_days(db, food_id, today, 1)
-  Pace { today, weekly_need, cooking_days: db.schedule.cooking_days, taken_today }
 }
 
 // Today is the last of those days.
@@ -24,13 +33,4 @@ pub fn taken_in_last_days(db: State, food_id: Str, today: Date, days: Int) -> In
   by_day = db.entries.all_by(it => it.food_and_day)
   entries = by_day.from((Text(food_id), first_day)).through((Text(food_id), today)).values()
   entries.sum(entry => entry.amount_of(:taken))
-}
-
-// How much of a delivery will be left over. That's 0 until its food has a weekly need.
-pub fn surplus(db: State, delivery_id: Str, today: Date) -> Count {
-  delivery = db.deliveries.get(delivery_id) else return 0
-  weekly_need = db.foods.get(delivery.food_id)?.weekly_need else return 0
-  outlooks =
-    forecast.play(pace_of(db, delivery.food_id, weekly_need, today), lots(db, delivery.food_id))
-  outlooks.first_where(it => it.lot.id == delivery_id)?.left_over else 0
 }

@@ -3,7 +3,9 @@ import server/backend
 import server/http
 import ./account
 import ./account_mail
+import ./deliveries
 import ./foods
+import ./pantry
 import ./people
 import ./reset
 import ./schedule
@@ -19,7 +21,9 @@ pub fn config() -> http.Config {
 // A file's add_routes serves its queries and mutations.
 pub fn add(edit router: backend.Router) {
   account.add_routes(edit router)
+  deliveries.add_routes(edit router)
   foods.add_routes(edit router)
+  pantry.add_routes(edit router)
   people.add_routes(edit router)
   reset.add_routes(edit router)
   schedule.add_routes(edit router)

@@ -1,14 +1,104 @@
-// The first screen, which lists every food.
-import ../../src/foods
+// The first screen, which lists every food with the most urgent on top.
+import fields
+import icons { Icon }
+import locale
+import time { Date }
+import extra/data_table { column }
+import ../../src/pantry { Kitchen, Stock }
+import ./dates { UseBy }
+import ./delivery_forms { RecordButton }
+import ./fates { FateBar }
 import ./layout { KitchenLayout }
 
 view PantryScreen() at "/" in KitchenLayout {
-  live listed = await Server.foods.list()
+  live kitchen = await Server.pantry.kitchen()
+  live stocks = await Server.pantry.all()
 
+  <title>"Pantry"</title>
   <header>
-    <h1>"Pantry"</h1>
+    <hgroup><h1>"Pantry"</h1><p>{locale.date(@kitchen.today, :full)}</p></hgroup>
+    <RecordButton/>
   </header>
-  <ul class="list">
-    for food in @listed { <li>{food.name}</li> }
-  </ul>
+  if @stocks.is_empty() {
+    <EmptyPantry is_manager={@kitchen.is_manager}/>
+  } else {
+    if @kitchen.is_manager { <MissingNeeds stocks={@stocks}/> }
+    <StockTable stocks={@stocks} kitchen={@kitchen}/>
+  }
+}
+
+view EmptyPantry(is_manager: Bool) {
+  <div class="empty">
+    <Icon name={icons.shopping_basket}/>
+    <h2>"The shelves are empty"</h2>
+    <p>"Record what's in the kitchen now as a delivery, one for each food and use-by date."</p>
+    if is_manager {
+      <a href="/week">"Choose your cooking days and time zone first"</a>
+    }
+  </div>
+}
+
+pub view MissingNeeds(stocks: List<Stock>) {
+  waiting = stocks.filter(it => it.food.weekly_need is none and not it.deliveries.is_empty())
+
+  if waiting.is_empty() { return }
+  <p class="alert">
+    <span>
+      "There's no forecast for {locale.list(waiting.map(it => Text(it.food.name)))} until you "
+      <a href="/week">"enter what a week needs"</a>
+      "."
+    </span>
+  </p>
+}
+
+// A Stock, with the figures that the table sorts by.
+data Line { name: Text, available: Int, next_date: Date?, stock: Stock }
+
+Line is fields.Fields
+
+fn Line.new(stock: Stock) -> Line {
+  usable = stock.deliveries.filter(it => it.free > 0 and not it.is_expired)
+  Line {
+    name: stock.food.name,
+    available: usable.sum(it => it.free),
+    next_date: usable.first()?.use_by,
+    stock,
+  }
+}
+
+view StockTable(stocks: List<Stock>, kitchen: Kitchen) {
+  live columns = [
+    column("name", "Food", cell_class: "wrap"),
+    column("available", "Can be taken", searchable: false),
+    column("next_date", "Earliest date", searchable: false),
+    column("outlook", "Will we use it?", cell_class: "wrap", has_data: false),
+  ]
+  live table = data_table.table(
+    stocks.map(it => Line(it)),
+    line => line.stock.food.id,
+    @columns,
+    default_sort: "next_date",
+  )
+
+  <div class="stack">
+    <data_table.Search table={@table} label="Find a food"/>
+    <data_table.Table table={@table} label="Foods">
+      view cell(line, field) {
+        <StockCell line={line} field={field} kitchen={kitchen}/>
+      }
+    </data_table.Table>
+    if @table.page_count > 1 { <data_table.Footer table={@table}/> }
+  </div>
+}
+
+view StockCell(line: Line, field: Str, kitchen: Kitchen) {
+  Stock { food, deliveries, .. } = line.stock
+
+  match field {
+    "name" => <span class="food-name">{food.name}</span>
+    "available" => "{food.unit.amount(line.available)}"
+    "next_date" => if line.next_date is some(day) { <UseBy day={day} today={kitchen.today}/> }
+    "outlook" if deliveries.is_empty() => <span class="muted">"None on the shelves"</span>
+    else => <FateBar food={food} deliveries={deliveries}/>
+  }
 }

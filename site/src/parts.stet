@@ -1,5 +1,6 @@
 // Small views that several forms use.
 import widgets/dialog
+import ../../share/units { Unit }
 
 // An input and its label. If what's typed is refused, Stet puts the reason after the label, inside
 // the div.
@@ -16,4 +17,16 @@ pub view DialogButtons(accept: Str, on.cancel) {
     <button class="primary">{accept}</button>
     <button type="button" class="ghost" on.click={on.cancel()}>"Cancel"</button>
   </footer>
+}
+
+pub view QuantityField(label: Str, unit: Unit, ...input) {
+  <div>
+    <label>
+      {label}
+      <span class="input">
+        <input aria-label={label} inputmode="numeric" autocomplete="off" .../>
+        <span>{unit.many}</span>
+      </span>
+    </label>
+  </div>
 }

@@ -1,0 +1,83 @@
+// Recording a delivery.
+import icons { Icon }
+import text_search
+import widgets/combobox
+import widgets/toasts
+import ../../share/units { Unit }
+import ../../src/deliveries { Details, FoodChoice }
+import ../../src/foods { FoodName, ListedFood, Naming }
+import ./food_forms { UnitField }
+import ./parts { DialogButtons, Field, FormDialog, QuantityField }
+
+pub view RecordButton(food_name: Str = "") {
+  live known = Server.foods.list()
+  var is_open = false
+
+  <button class="primary" on.click={@is_open = true}>
+    <Icon name={icons.truck}/>"Record a delivery"
+  </button>
+  if @is_open and @known is some(known) {
+    <RecordDialog known={known} food_name={food_name} on.close={@is_open = false}/>
+  }
+}
+
+view RecordDialog(known: List<ListedFood>, food_name: Str, on.close) {
+  var typed = Text(food_name)
+  var new_unit = Unit.kg
+  live chosen = known.first_where(food => food.name.equals_no_case_ascii(@typed.trim()))
+  live unit = @chosen?.unit else @new_unit
+
+  fn record(name: FoodName, details: Details) {
+    summary = "Recorded {@unit.amount(details.quantity)} of {(@chosen?.name else name).trim()}."
+    choice: FoodChoice = if @chosen is some(food) {
+      :known(food.id)
+    } else {
+      :unlisted(Naming { name, unit: @unit })
+    }
+
+    _ = await Server.deliveries.record(choice, details)
+    toasts.show(summary, kind: :success)
+  }
+
+  <FormDialog title="Record a delivery" on.close={on.close()}>
+    <form
+      on.submit={
+        await record(form)
+        on.close()
+      }
+    >
+      <FoodField known={known} typed={edit @typed}/>
+      if @chosen is none and not @typed.is_blank() {
+        <p class="muted">"“{@typed.trim()}” will be added as a new food."</p>
+        <UnitField value={edit @new_unit}/>
+      }
+      <div class="pair">
+        <QuantityField label="How much" unit={@unit} name="quantity" required/>
+        <Field label="Use by" name="use_by" type="date" required/>
+      </div>
+      <Field label="From (optional)" name="source" placeholder="Food bank, market, a neighbor…"/>
+      <DialogButtons accept="Record" on.cancel={on.close()}/>
+    </form>
+  </FormDialog>
+}
+
+view FoodField(known: List<ListedFood>, edit typed: Text) {
+  live matches =
+    known.map(food => Text(food.name)).filter(name => text_search.contains(name, @typed.trim()))
+
+  <div>
+    <label>
+      "Which food"
+      <combobox.Combobox
+        name="name"
+        required
+        text={@typed}
+        options={@matches}
+        on.input={@typed = value}
+        on.pick={@typed = value}
+      >
+        view row(name) { {name} }
+      </combobox.Combobox>
+    </label>
+  </div>
+}

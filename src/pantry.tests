@@ -1,0 +1,40 @@
+import test_tabs { css }
+import server/scenarios
+import ./account { signed_in }
+import ./foods { add_food }
+import ./main { play }
+import ./sample_kitchen { Sample, deliver, march, milk_kitchen, shelved, table_rows }
+
+with scenarios
+
+test "the pantry shows each food's own forecast, with the earliest date on top" with test_tabs {
+  play(() => {
+    Sample { manager, ann, .. } = milk_kitchen()
+    _ = deliver(ann, add_food(manager, "Bread", :loaf, 7), 1, march(9))
+    _ = deliver(ann, add_food(manager, "Tofu", :pack, none), 6, march(2))
+    _ = add_food(manager, "Apples", :kg, 3)
+    tab = ann.open_tab("/")
+    expect table_rows(tab) == [
+      "Tofu | 6 packs | Tue, Mar 2 tomorrow | 6 with no forecast",
+      "Milk | 14 liters | Wed, Mar 3 in 2 days | 10 will be used 4 left over",
+      "Bread | 1 loaf | Tue, Mar 9 in 1 week | 1 will be used",
+      "Apples | 0 kg | None on the shelves",
+    ]
+    expect (tab.attribute(css(".fate-bar .fate-surplus"), "style") else "").contains("flex-grow: 4")
+    expect manager.open_tab("/").has_text(css(".alert"), "There's no forecast for Tofu until")
+  })
+}
+
+test "an empty pantry says how to begin" with test_tabs {
+  play(() => {
+    expect signed_in("admin").open_tab("/").is_visible("The shelves are empty")
+  })
+}
+
+test "of two deliveries with one date, the first that was recorded is used first" {
+  play(() => {
+    Sample { ann, milk, late, .. } = milk_kitchen()
+    newer = deliver(ann, milk, 3, march(5))
+    expect shelved(ann, late)?.surplus == 4 and shelved(ann, newer)?.surplus == 3
+  })
+}
