@@ -3,7 +3,7 @@
 import calls
 import server/backend { Tx }
 import ./roles
-import ./rows { Food }
+import ./rows { Delivery, Food }
 import ./state { State }
 
 pub fn check_manager(tx: Tx, action: Str) {
@@ -13,4 +13,8 @@ pub fn check_manager(tx: Tx, action: Str) {
 pub fn food(db: State, id: Str) -> Food {
   if db.foods.get(id) is some(saved) and not saved.is_removed { return saved }
   fail calls.not_found("That food isn't in the pantry any more.")
+}
+
+pub fn delivery(db: State, id: Str) -> Delivery {
+  db.deliveries.get(id) else fail calls.not_found("There's no such delivery.")
 }

@@ -15,6 +15,7 @@ test "each route keeps out those who may not use it" with scenarios {
     :shared("/_calls/foods/*"),
     :shared("/_calls/pantry/*"),
     :shared("/_calls/schedule/*"),
+    :shared("/_calls/shelves/*"),
   ])
 }
 

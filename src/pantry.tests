@@ -15,10 +15,10 @@ test "the pantry shows each food's own forecast, with the earliest date on top" 
     _ = add_food(manager, "Apples", :kg, 3)
     tab = ann.open_tab("/")
     expect table_rows(tab) == [
-      "Tofu | 6 packs | Tue, Mar 2 tomorrow | 6 with no forecast",
-      "Milk | 14 liters | Wed, Mar 3 in 2 days | 10 will be used 4 left over",
-      "Bread | 1 loaf | Tue, Mar 9 in 1 week | 1 will be used",
-      "Apples | 0 kg | None on the shelves",
+      "Tofu | 6 packs | Tue, Mar 2 tomorrow | 6 with no forecast | Take",
+      "Milk | 14 liters | Wed, Mar 3 in 2 days | 10 will be used 4 left over | Take",
+      "Bread | 1 loaf | Tue, Mar 9 in 1 week | 1 will be used | Take",
+      "Apples | 0 kg | None on the shelves | Take",
     ]
     expect (tab.attribute(css(".fate-bar .fate-surplus"), "style") else "").contains("flex-grow: 4")
     expect manager.open_tab("/").has_text(css(".alert"), "There's no forecast for Tofu until")

@@ -5,6 +5,7 @@ import tzdata
 import server/members
 import server/saved_state
 import server/store { InMemory, Table }
+import ../share/units { Unit }
 import ./roles { Role }
 import ./rows {
   Delivery, DeliveryIndexes, Entry, EntryIndexes, Food, FoodIndexes, Schedule, UserName,
@@ -99,6 +100,10 @@ pub State is saved_state.Stored {
     )
     proved require kept_counts
   }
+}
+
+pub fn State.unit_of(self, delivery: Delivery) -> Unit {
+  @foods.get(delivery.food_id)?.unit else panic("a food's row is never removed")
 }
 
 // Dates go by the kitchen's clock, whatever the server's or a cook's phone says.

@@ -1,6 +1,6 @@
 // Sorts the units on the shelves by what will become of them, and draws that.
 import ../../src/foods { ListedFood }
-import ../../src/pantry { ShelvedDelivery }
+import ../../src/pantry { ShelvedDelivery, Stock }
 
 pub table Fate | words: Str {
   used         | "will be used"
@@ -8,6 +8,11 @@ pub table Fate | words: Str {
   surplus      | "left over"
   aside        | "set aside"
   expired      | "past its date"
+}
+
+// The deliveries that a cook can take from, earliest date first.
+pub fn usable(stock: Stock) -> List<ShelvedDelivery> {
+  stock.deliveries.filter(it => it.free > 0 and not it.is_expired)
 }
 
 pub fn units_of(food: ListedFood, delivery: ShelvedDelivery, fate: Fate) -> Int {

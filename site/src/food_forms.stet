@@ -6,7 +6,7 @@ import widgets/menus
 import widgets/toasts
 import ../../share/units { Count, Unit }
 import ../../src/foods { ListedFood, Naming }
-import ./parts { DialogButtons, Field, FormDialog }
+import ./parts { DialogButtons, Field, FormDialog, QuantityInput }
 
 // `on.preview` hears each amount as it's typed, before it's saved.
 pub view NeedForm(id: Str, name: Str, unit: Unit, weekly_need: Count?, on.preview: Count?) {
@@ -28,15 +28,12 @@ pub view NeedForm(id: Str, name: Str, unit: Unit, weekly_need: Count?, on.previe
       toasts.show("Saved the weekly need for {name}.", kind: :success)
     }
   >
-    <div class="input">
-      <input
-        aria-label="Weekly need for {name}"
-        inputmode="numeric"
-        placeholder="Not set"
-        value={edit @draft}
-      />
-      <span>{unit.many}</span>
-    </div>
+    <QuantityInput
+      unit={unit}
+      aria-label="Weekly need for {name}"
+      placeholder="Not set"
+      value={edit @draft}
+    />
     <button class.primary={@typed != weekly_need} aria-label="Save the need for {name}">
       "Save"
     </button>

@@ -9,6 +9,7 @@ import ./dates { UseBy }
 import ./delivery_forms { RecordButton }
 import ./fates { FateBar }
 import ./layout { KitchenLayout }
+import ./take_form { TakeButton }
 
 view PantryScreen() at "/" in KitchenLayout {
   live kitchen = await Server.pantry.kitchen()
@@ -57,7 +58,7 @@ data Line { name: Text, available: Int, next_date: Date?, stock: Stock }
 Line is fields.Fields
 
 fn Line.new(stock: Stock) -> Line {
-  usable = stock.deliveries.filter(it => it.free > 0 and not it.is_expired)
+  usable = fates.usable(stock)
   Line {
     name: stock.food.name,
     available: usable.sum(it => it.free),
@@ -72,6 +73,7 @@ view StockTable(stocks: List<Stock>, kitchen: Kitchen) {
     column("available", "Can be taken", searchable: false),
     column("next_date", "Earliest date", searchable: false),
     column("outlook", "Will we use it?", cell_class: "wrap", has_data: false),
+    data_table.actions_column("Take", width: 90),
   ]
   live table = data_table.table(
     stocks.map(it => Line(it)),
@@ -99,6 +101,7 @@ view StockCell(line: Line, field: Str, kitchen: Kitchen) {
     "available" => "{food.unit.amount(line.available)}"
     "next_date" => if line.next_date is some(day) { <UseBy day={day} today={kitchen.today}/> }
     "outlook" if deliveries.is_empty() => <span class="muted">"None on the shelves"</span>
-    else => <FateBar food={food} deliveries={deliveries}/>
+    "outlook" => <FateBar food={food} deliveries={deliveries}/>
+    else => <TakeButton stock={line.stock} today={kitchen.today}/>
   }
 }

@@ -19,14 +19,12 @@ pub view DialogButtons(accept: Str, on.cancel) {
   </footer>
 }
 
-pub view QuantityField(label: Str, unit: Unit, ...input) {
-  <div>
-    <label>
-      {label}
-      <span class="input">
-        <input aria-label={label} inputmode="numeric" autocomplete="off" .../>
-        <span>{unit.many}</span>
-      </span>
-    </label>
-  </div>
+pub view QuantityField(label: Str, unit: Unit, ...QuantityInput) {
+  <div><label>{label} <QuantityInput unit={unit} aria-label={label} .../></label></div>
+}
+
+pub view QuantityInput(unit: Unit, ...input) {
+  <span class="input">
+    <input inputmode="numeric" autocomplete="off" .../><span>{unit.many}</span>
+  </span>
 }

@@ -1,0 +1,67 @@
+// Noting what a cook takes of one food.
+import time { Date }
+import widgets/toasts
+import ../../src/pantry { Stock }
+import ../../src/shelves { Pick }
+import ./dates { UseBy }
+import ./fates
+import ./parts { DialogButtons, FormDialog, QuantityInput }
+
+pub view TakeButton(stock: Stock, today: Date) {
+  var is_open = false
+
+  <button
+    aria-label="Take {stock.food.name}"
+    disabled={fates.usable(stock).is_empty()}
+    on.click={@is_open = true}
+  >
+    "Take"
+  </button>
+  if @is_open {
+    <TakeDialog stock={stock} today={today} on.close={@is_open = false}/>
+  }
+}
+
+view TakeDialog(stock: Stock, today: Date, on.close) {
+  // The lines are fixed when the dialog opens. If one went away with its delivery, what had been
+  // typed in it would be dropped with no word, and not refused.
+  var offered = fates.usable(stock)
+  live unit = stock.food.unit
+
+  fn save(picks: List<Pick>) {
+    summary = "You took {@unit.amount(picks.sum(it => it.quantity else 0))} of {stock.food.name}."
+    _ = await Server.shelves.take_food(picks)
+    toasts.show(summary, kind: :success)
+  }
+
+  <FormDialog title="How much {stock.food.name}?" on.close={on.close()}>
+    <form
+      data-never-store=""
+      on.submit={
+        await save(form)
+        on.close()
+      }
+    >
+      for i, delivery in @offered {
+        free = stock.deliveries.first_where(it => it.id == delivery.id)?.free else 0
+        <div class="pick">
+          <div>
+            <UseBy day={delivery.use_by} today={today}/>
+            if i == 0 and @offered.size > 1 { <span class="badge success">"Use first"</span> }
+            <p class="muted">
+              "{@unit.amount(free)} can be taken"
+              if not delivery.source.is_blank() { " · {delivery.source}" }
+            </p>
+          </div>
+          <input type="hidden" name="picks[{i}].delivery_id" value={delivery.id}/>
+          <QuantityInput
+            unit={@unit}
+            name="picks[{i}].quantity"
+            aria-label="Delivery {i + 1}, use by {dates.short(delivery.use_by, today)}"
+          />
+        </div>
+      }
+      <DialogButtons accept="Take it" on.cancel={on.close()}/>
+    </form>
+  </FormDialog>
+}

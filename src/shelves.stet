@@ -1,0 +1,52 @@
+// Taking food off the shelves. The cook's screen may be out of date, so the saved counts decide.
+import calls
+import server/backend { Tx }
+import ../share/units { Count, Quantity, Unit }
+import ./access
+import ./log
+import ./rows { Delivery }
+import ./state { State }
+
+// One line of the form, which may have been left blank.
+pub data Pick { delivery_id: Text, quantity: Count? }
+
+// Takes all of the picks or none of them, and returns the ids of their entries in the log.
+export mutation take_food(edit db: State, edit tx: Tx, picks: List<Pick>) -> List<Text> {
+  var entry_ids = List<Text>()
+  for i, pick in picks {
+    quantity = Quantity.of(pick.quantity else 0) else continue
+    entry_ids.push(take_from(edit db, edit tx, pick.delivery_id, quantity, "picks[{i}].quantity"))
+  }
+
+  if entry_ids.is_empty() { fail calls.invalid("Enter how much you're taking.") }
+  entry_ids
+}
+
+fn take_from(edit db: State, edit tx: Tx, id: Str, quantity: Quantity, field: Str) -> Text {
+  var delivery = access.delivery(db, id)
+  if delivery.use_by < db.today(tx.now) {
+    fail calls.invalid("That's past its date now, so it can't be used.", field: field)
+  }
+
+  check_free(delivery, quantity, db.unit_of(delivery), field)
+  delivery.taken += quantity
+  log.save(edit db, edit tx, id, delivery, :taken, quantity)
+}
+
+fn check_free(delivery: Delivery, quantity: Quantity, unit: Unit, field: Str) {
+  // The rules would hold if everything were refused, so this says just what is accepted.
+  claim succeeds
+    == (quantity + delivery.set_aside + delivery.taken + delivery.given_away + delivery.thrown_out
+      <= delivery.received)
+
+  if quantity > delivery.free() { fail calls.invalid(shortage(delivery, unit), field: field) }
+}
+
+fn shortage(delivery: Delivery, unit: Unit) -> Text {
+  match (delivery.free(), delivery.set_aside) {
+    (0, 0) => "None of that delivery is left."
+    (0, _) => "The manager has set the rest of that aside to give away."
+    (free, 0) => "That delivery has only {unit.amount(free)} left."
+    (free, aside) => "The manager has set {unit.amount(aside)} aside to give away, which leaves {unit.amount(free)}."
+  }
+}
