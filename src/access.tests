@@ -13,6 +13,7 @@ test "each route keeps out those who may not use it" with scenarios {
     :shared("/_calls/reset/*"),
     :shared("/_calls/deliveries/*"),
     :shared("/_calls/foods/*"),
+    :shared("/_calls/giving/*"),
     :shared("/_calls/pantry/*"),
     :shared("/_calls/schedule/*"),
     :shared("/_calls/shelves/*"),
@@ -34,6 +35,12 @@ test "only a manager can tell what someone's email address is" with scenarios {
   })
 }
 
+// What a cook may use comes after `except`, so that a route that's added later is refused too.
+const only_for_managers = """
+  /_calls/giving/* /_calls/foods/* /_calls/schedule/* except /_calls/foods/list /_calls/foods/add
+  /_calls/schedule/get /_calls/schedule/time_zones
+  """
+
 // This is called for each of two users, on one server. If the test can't make an export work, it
 // prints a line to add here, and a release waits for that.
 fn set_up_users(name: Str) -> Customer {
@@ -41,10 +48,10 @@ fn set_up_users(name: Str) -> Customer {
   expect signed_out.post("/_calls/sign_out", "").status() == 204
   (manager, (leaver, leaver_id)) = (signed_in("admin"), invited("left-{name}", :manager))
   Customer {
-    people: [cook],
+    people: [copy cook],
     staff: [copy manager],
     staff_only: ["/_calls/people/*"],
-    refused: [(signed_out, "/_calls/account/me")],
+    refused: [(signed_out, "/_calls/account/me"), (cook, only_for_managers)],
     leavers: [(leaver, manager.new_call(Server.people.set_disabled(leaver_id, true)))],
   }
 }

@@ -5,6 +5,7 @@ import ./account
 import ./account_mail
 import ./deliveries
 import ./foods
+import ./giving
 import ./pantry
 import ./people
 import ./reset
@@ -24,6 +25,7 @@ pub fn add(edit router: backend.Router) {
   account.add_routes(edit router)
   deliveries.add_routes(edit router)
   foods.add_routes(edit router)
+  giving.add_routes(edit router)
   pantry.add_routes(edit router)
   people.add_routes(edit router)
   reset.add_routes(edit router)

@@ -8,6 +8,7 @@ import ./pantry_screen
 import ./people_screen
 import ./reset_screens
 import ./sign_in { SignInForm }
+import ./surplus_screen
 import ./week_screen
 
 // The page's settings, which an ordinary app leaves as they are.

@@ -37,6 +37,9 @@ pub view KitchenLayout(children: view()) in Layout {
       <a class="brand" href="/"><Icon name={icons.carrot}/>"Will We Use It"</a>
       <nav>
         <NavLink section="" href="/"><Icon name={icons.refrigerator}/>"Pantry"</NavLink>
+        <NavLink section="surplus" href="/surplus">
+          <Icon name={icons.hand_heart}/>"Surplus"
+        </NavLink>
         <NavLink section="week" href="/week">
           <Icon name={icons.calendar_days}/>"Normal week"
         </NavLink>

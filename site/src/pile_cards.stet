@@ -1,0 +1,69 @@
+// A pile is the part of one delivery that shares a fate. Each gets a card, with what can be done.
+import ../../src/foods { ListedFood }
+import ../../src/pantry { Kitchen, ShelvedDelivery, Stock }
+import ./dates { UseBy }
+import ./fates { Fate }
+import ./moves { Move, MoveButton }
+
+pub data Pile { food: ListedFood, delivery: ShelvedDelivery, fate: Fate, units: Int }
+
+// The earliest date comes first.
+pub fn piles_of(stocks: [Stock], fate: Fate) -> List<Pile> {
+  var piles = List<Pile>()
+  for stock in stocks {
+    for delivery in stock.deliveries {
+      units = fates.units_of(stock.food, delivery, fate)
+      if units > 0 { piles.push(Pile { food: stock.food, delivery, fate, units }) }
+    }
+  }
+
+  piles.sorted_by(it => it.delivery.use_by)
+}
+
+pub view PileCards(piles: List<Pile>, kitchen: Kitchen) {
+  <ul class="piles">
+    for pile in piles key pile.delivery.id { <PileCard pile={pile} kitchen={kitchen}/> }
+  </ul>
+}
+
+view PileCard(pile: Pile, kitchen: Kitchen) {
+  Pile { food, delivery, fate, units } = pile
+
+  <li class="card pile fate-{fate.name}">
+    <h3 class="food-name">{food.name}</h3>
+    <p>
+      <strong>{food.unit.amount(units)}</strong>
+      <span class="muted">
+        " of {(delivery.free + delivery.set_aside).with_commas()} on the shelf"
+      </span>
+    </p>
+    <p>"Use by " <UseBy day={delivery.use_by} today={kitchen.today}/></p>
+    if not delivery.source.is_blank() { <p class="muted">"From {delivery.source}"</p> }
+    <PileButtons pile={pile} kitchen={kitchen}/>
+  </li>
+}
+
+view PileButtons(pile: Pile, kitchen: Kitchen) {
+  offered = moves_for(pile, kitchen.is_manager)
+
+  if offered.is_empty() { return }
+  <div class="row">
+    for move in offered {
+      <MoveButton
+        move={move}
+        food={pile.food}
+        delivery={pile.delivery}
+        suggested={pile.units}
+        today={kitchen.today}
+      />
+    }
+  </div>
+}
+
+fn moves_for(pile: Pile, is_manager: Bool) -> List<Move> {
+  match pile.fate {
+    :surplus if is_manager => [:set_aside]
+    :aside if is_manager => [:hand_over, :put_back]
+    else => []
+  }
+}

@@ -1,0 +1,42 @@
+// What the kitchen won't get to, across all of its foods.
+import ../../src/pantry
+import ./layout { KitchenLayout }
+import ./pantry_screen { MissingNeeds }
+import ./pile_cards { PileCards, piles_of }
+
+view SurplusScreen() at "/surplus" in KitchenLayout {
+  live kitchen = await Server.pantry.kitchen()
+  live stocks = await Server.pantry.all()
+  live surplus = piles_of(@stocks, :surplus)
+  live aside = piles_of(@stocks, :aside)
+
+  <title>"Surplus"</title>
+  <hgroup>
+    <h1>"Surplus"</h1>
+    <p>
+      "What we won't get to at our usual pace. "
+      if @kitchen.is_manager {
+        "Give it away while it's still good."
+      } else {
+        "Cook it if you can."
+      }
+    </p>
+  </hgroup>
+  if @kitchen.is_manager { <MissingNeeds stocks={@stocks}/> }
+  <section id="surplus">
+    <h2>"Will be left over"</h2>
+    if @surplus.is_empty() {
+      <p class="muted">"The forecast leaves nothing over."</p>
+    } else {
+      <PileCards piles={@surplus} kitchen={@kitchen}/>
+    }
+  </section>
+  <section id="aside">
+    <h2>"Set aside to give away"</h2>
+    if @aside.is_empty() {
+      <p class="muted">"Nothing is set aside."</p>
+    } else {
+      <PileCards piles={@aside} kitchen={@kitchen}/>
+    }
+  </section>
+}

@@ -1,0 +1,66 @@
+// Setting surplus aside, and giving it away. Only a manager may.
+import calls
+import server/backend { Tx }
+import ../share/units { Quantity, Unit }
+import ./access
+import ./deliveries { Note }
+import ./log
+import ./outlook
+import ./rows { Delivery }
+import ./state { State }
+
+// The forecast is worked out afresh, since cooks may have taken some since the manager looked.
+export mutation set_aside(edit db: State, edit tx: Tx, id: Text, quantity: Quantity) {
+  access.check_manager(tx, "set food aside")
+  var delivery = access.delivery(db, id)
+  check_still_good(db, tx, delivery)
+  surplus = outlook.surplus(db, id, db.today(tx.now))
+  if quantity > surplus {
+    left_over = if surplus == 0 { "none" } else { "only {db.unit_of(delivery).amount(surplus)}" }
+    fail calls.invalid("The forecast now leaves {left_over} of that over.", field: "quantity")
+  }
+
+  delivery.set_aside += quantity
+  _ = log.save(edit db, edit tx, id, delivery, :set_aside, quantity)
+}
+
+export mutation put_back(edit db: State, edit tx: Tx, id: Text, quantity: Quantity) {
+  access.check_manager(tx, "put back food that's set aside")
+  var delivery = access.delivery(db, id)
+  check_set_aside(delivery, quantity, db.unit_of(delivery))
+  delivery.set_aside -= quantity
+  _ = log.save(edit db, edit tx, id, delivery, :put_back, quantity)
+}
+
+export mutation hand_over(
+  edit db: State,
+  edit tx: Tx,
+  id: Text,
+  quantity: Quantity,
+  recipient: Note,
+) {
+  access.check_manager(tx, "give food away")
+  var delivery = access.delivery(db, id)
+  check_still_good(db, tx, delivery)
+  check_set_aside(delivery, quantity, db.unit_of(delivery))
+  delivery.set_aside -= quantity
+  delivery.given_away += quantity
+  _ = log.save(edit db, edit tx, id, delivery, :given_away, quantity, note: recipient)
+}
+
+fn check_still_good(db: State, tx: Tx, delivery: Delivery) {
+  if delivery.use_by < db.today(tx.now) {
+    fail calls.invalid("That's past its date now, so it can't be given away.")
+  }
+}
+
+fn check_set_aside(delivery: Delivery, quantity: Quantity, unit: Unit) {
+  if quantity <= delivery.set_aside { return }
+  amount = if delivery.set_aside == 0 {
+    "nothing"
+  } else {
+    "only {unit.amount(delivery.set_aside)}"
+  }
+
+  fail calls.invalid("That delivery has {amount} set aside.", field: "quantity")
+}

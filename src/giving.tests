@@ -1,0 +1,134 @@
+import tasks
+import test_tabs { BrowserTab, css }
+import server/scenarios { kill, start, wait }
+import ./foods { add_food }
+import ./main { play }
+import ./sample_kitchen { Sample, deliver, march, milk_kitchen, shelved, table_rows }
+import ./shelves { taking }
+
+with scenarios
+
+fn amounts(tab: BrowserTab, section: Str) -> List<Text> { tab.texts(css("#{section} strong")) }
+
+test "the manager sets surplus aside, puts some back and hands over the rest" with test_tabs {
+  play(() => {
+    tab = milk_kitchen().manager.open_tab("/surplus")
+    expect tab.texts(css("#surplus li p"))
+      == ["4 liters of 9 on the shelf", "Use by Fri, Mar 5 in 4 days", "From Hill Dairy"]
+    tab.click("Set aside Milk, use by Fri, Mar 5")
+    tab.click("Set it aside")
+    expect tab.is_visible("Set aside 4 liters of Milk.")
+    expect amounts(tab, "surplus").is_empty() and amounts(tab, "aside") == ["4 liters"]
+
+    tab.click("Put back Milk, use by Fri, Mar 5")
+    tab.type("How much", "5")
+    tab.click("Put it back")
+    expect tab.is_visible("That delivery has only 4 liters set aside.")
+    tab.type("How much", "1")
+    tab.click("Put it back")
+    expect amounts(tab, "surplus") == ["1 liter"] and amounts(tab, "aside") == ["3 liters"]
+    tab.click("Pantry")
+    expect table_rows(tab) == [
+      "Milk | 11 liters | Wed, Mar 3 in 2 days | 10 will be used 1 left over 3 set aside | Take",
+    ]
+
+    tab.click("Surplus")
+    tab.click("Hand over Milk, use by Fri, Mar 5")
+    tab.click("Hand it over")
+    expect amounts(tab, "aside").is_empty() and tab.is_visible("1 liter of 6 on the shelf")
+  })
+}
+
+test "a cook can't take what was set aside after their screen was opened" with test_tabs {
+  play(() => {
+    Sample { manager, ann, late, .. } = milk_kitchen()
+    tab = ann.open_tab("/")
+    tab.click("Take Milk")
+    tab.type("Delivery 2, use by Fri, Mar 5", "9")
+    tab.set_network(:late_request(2s))
+    tab.click("Take it")
+    manager.send(Server.giving.set_aside(late, 4))
+    wait(10s)
+    expect tab.is_visible("The manager has set 4 liters aside to give away, which leaves 5 liters.")
+    expect shelved(ann, late)?.free == 5 and shelved(ann, late)?.set_aside == 4
+  })
+}
+
+test "what's set aside stays out of reach after a restart, even for the manager" {
+  play(() => {
+    Sample { manager, ann, late, .. } = milk_kitchen()
+    manager.send(Server.giving.set_aside(late, 4))
+    kill()
+    start([])
+    _ = ann.send(taking(late, 5))
+    for someone in [ann, manager] {
+      expect someone.send(taking(late, 1)) fails e
+        and e.message == "The manager has set the rest of that aside to give away."
+    }
+  })
+}
+
+test "when a cook and the manager reach for the same units, just one gets them" {
+  play(() => {
+    Sample { manager, ann, late, .. } = milk_kitchen()
+    simulate(only: [], () => {
+      replies = tasks.map_index(2, i => {
+        if i == 0 {
+          ann.post_call(taking(late, 8))
+        } else {
+          manager.post_call(Server.giving.set_aside(late, 4))
+        }
+      })
+
+      counts = shelved(ann, late).map(it => (Int(it.free), Int(it.set_aside)))
+      expect replies.count(reply => reply.status() is 200 | 204) == 1
+      expect counts == if replies[0].status() == 200 { (1, 0) } else { (5, 4) }
+    })
+  })
+}
+
+test "a cook sees the surplus with no buttons, and the server refuses them too" with test_tabs {
+  play(() => {
+    Sample { manager, ann, late, .. } = milk_kitchen()
+    manager.send(Server.giving.set_aside(late, 3))
+    tab = ann.open_tab("/surplus")
+    expect amounts(tab, "surplus") == ["1 liter"] and amounts(tab, "aside") == ["3 liters"]
+    expect tab.count(css("main button")) == 0
+    for call in [
+      Server.giving.set_aside(late, 1),
+      Server.giving.put_back(late, 1),
+      Server.giving.hand_over(late, 1, ""),
+    ] {
+      expect ann.send(call) fails e and e.message.starts_with("Only a manager can")
+    }
+  })
+}
+
+test "only what the forecast now leaves over can be set aside" {
+  play(() => {
+    Sample { manager, ann, early, late, .. } = milk_kitchen()
+    unplanned = deliver(ann, add_food(manager, "Tofu", :pack, none), 6, march(2))
+    for id in [copy early, unplanned] {
+      expect manager.send(Server.giving.set_aside(id, 1)) fails e
+        and e.message == "The forecast now leaves none of that over."
+    }
+
+    _ = ann.send(taking(early, 5))
+    expect manager.send(Server.giving.set_aside(late, 4)) fails e
+      and e.message == "The forecast now leaves only 1 liter of that over."
+  })
+}
+
+test "food can be given away on its date, and not after it" {
+  play(() => {
+    Sample { manager, late, .. } = milk_kitchen()
+    wait(24h * 4)
+    manager.send(Server.giving.set_aside(late, 2))
+    manager.send(Server.giving.hand_over(late, 1, ""))
+    wait(24h)
+    for call in [Server.giving.set_aside(late, 1), Server.giving.hand_over(late, 1, "")] {
+      expect manager.send(call) fails e
+        and e.message == "That's past its date now, so it can't be given away."
+    }
+  })
+}
