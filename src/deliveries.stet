@@ -27,6 +27,7 @@ export mutation record(edit db: State, edit tx: Tx, food: FoodChoice, details: D
 
   _ = access.food(db, food_id)
   id = tx.new_id()
+  if db.deliveries.has(id) { panic("a new id isn't in use") }
   delivery = Delivery { food_id, use_by, source, recorded_by: tx.user_id, received: quantity }
   _ = log.save(edit db, edit tx, id, delivery, :delivered, quantity, note: source)
   id

@@ -15,6 +15,8 @@ pub fn left_over(db: State, food_id: Str, today: Date) -> Map<Text, Count> {
 }
 
 pub fn surplus(db: State, delivery_id: Str, today: Date) -> Count {
+  claim if db.deliveries.row(delivery_id) is none { result == 0 }
+
   delivery = db.deliveries.get(delivery_id) else return 0
   left_over(db, delivery.food_id, today).get(delivery_id) else 0
 }

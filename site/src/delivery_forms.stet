@@ -40,6 +40,7 @@ view RecordDialog(known: List<ListedFood>, food_name: Str, on.close) {
   }
 
   <FormDialog title="Record a delivery" on.close={on.close()}>
+    // allow(unchecked-edit): it adds a delivery, and only suggests the food.
     <form
       on.submit={
         await record(form)

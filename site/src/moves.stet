@@ -44,6 +44,7 @@ pub view MoveButton(
   </button>
   if @is_open {
     <FormDialog title="{move.verb} {food.name}" on.close={@is_open = false}>
+      // allow(unchecked-edit): the amount is a suggestion, which the server checks afresh.
       <form data-never-store="" on.submit={await save(form)}>
         <p class="muted">"Use by {@use_by}. {hint(move)}"</p>
         <QuantityField

@@ -35,6 +35,7 @@ view TakeDialog(stock: Stock, today: Date, on.close) {
   }
 
   <FormDialog title="How much {stock.food.name}?" on.close={on.close()}>
+    // allow(unchecked-edit): it replaces nothing, and the server checks each amount afresh.
     <form
       data-never-store=""
       on.submit={
