@@ -43,3 +43,14 @@
 .fate-key li { margin: 0; font-size: 0.82rem; color: var(--muted-foreground) }
 .fate-key li::before { content: "● " / ""; color: var(--fate) }
 .fates li.fate-surplus { color: var(--foreground); font-weight: 600 }
+
+.tinted {
+  border-color: color-mix(in srgb, var(--fate) 45%, var(--card));
+  background: color-mix(in srgb, var(--fate) 9%, var(--card));
+}
+
+.tallies { display: grid; grid-template-columns: repeat(3, minmax(0, 1fr)); gap: min(1rem, 2vw) }
+.tally { display: grid; align-content: start; padding: min(1rem, 2.5vw); color: inherit; text-decoration: none }
+.tally:hover { border-color: var(--fate) }
+.tally span { font-size: clamp(0.75rem, 3vw, 1em) }
+.tally strong { font-size: clamp(0.95rem, 3.6vw, 1.6rem); letter-spacing: -0.02em }

@@ -26,10 +26,7 @@ export mutation set_aside(edit db: State, edit tx: Tx, id: Text, quantity: Quant
 
 export mutation put_back(edit db: State, edit tx: Tx, id: Text, quantity: Quantity) {
   access.check_manager(tx, "put back food that's set aside")
-  var delivery = access.delivery(db, id)
-  check_set_aside(delivery, quantity, db.unit_of(delivery))
-  delivery.set_aside -= quantity
-  _ = log.save(edit db, edit tx, id, delivery, :put_back, quantity)
+  _ = release(edit db, edit tx, id, quantity)
 }
 
 export mutation hand_over(
@@ -46,6 +43,22 @@ export mutation hand_over(
   delivery.set_aside -= quantity
   delivery.given_away += quantity
   _ = log.save(edit db, edit tx, id, delivery, :given_away, quantity, note: recipient)
+}
+
+// For food that nobody collected in time.
+export mutation throw_out(edit db: State, edit tx: Tx, id: Text, quantity: Quantity, reason: Note) {
+  access.check_manager(tx, "throw out food that's set aside")
+  var delivery = release(edit db, edit tx, id, quantity)
+  delivery.thrown_out += quantity
+  _ = log.save(edit db, edit tx, id, delivery, :thrown_out, quantity, note: reason)
+}
+
+fn release(edit db: State, edit tx: Tx, id: Str, quantity: Quantity) -> Delivery {
+  var delivery = access.delivery(db, id)
+  check_set_aside(delivery, quantity, db.unit_of(delivery))
+  delivery.set_aside -= quantity
+  _ = log.save(edit db, edit tx, id, delivery, :put_back, quantity)
+  delivery
 }
 
 fn check_still_good(db: State, tx: Tx, delivery: Delivery) {

@@ -132,3 +132,24 @@ test "food can be given away on its date, and not after it" {
     }
   })
 }
+
+test "a cook throws out expired food, and only the manager what was set aside" with test_tabs {
+  play(() => {
+    Sample { manager, ann, late, .. } = milk_kitchen()
+    manager.send(Server.giving.set_aside(late, 4))
+    wait(24h * 5)
+    tab = ann.open_tab("/surplus")
+    expect amounts(tab, "expired") == ["5 liters", "9 liters"] and amounts(tab, "aside").is_empty()
+    tab.click("Throw out Milk, use by Fri, Mar 5")
+    tab.click("Throw it out")
+    expect amounts(tab, "expired") == ["5 liters", "4 liters"]
+    expect tab.texts(css("main button")) == ["Throw out"]
+    expect ann.send(Server.shelves.throw_out(late, 1, "")) fails e and e.message.contains("aside")
+    expect ann.send(Server.giving.throw_out(late, 1, "")) fails e and e.kind is :forbidden
+
+    office = manager.open_tab("/surplus")
+    office.click("Throw out uncollected Milk, use by Fri, Mar 5")
+    office.click("Throw it out")
+    expect amounts(office, "expired") == ["5 liters"]
+  })
+}

@@ -1,5 +1,5 @@
 import test_tabs { css }
-import server/scenarios
+import server/scenarios { wait }
 import ./account { signed_in }
 import ./foods { add_food }
 import ./main { play }
@@ -36,5 +36,21 @@ test "of two deliveries with one date, the first that was recorded is used first
     Sample { ann, milk, late, .. } = milk_kitchen()
     newer = deliver(ann, milk, 3, march(5))
     expect shelved(ann, late)?.surplus == 4 and shelved(ann, newer)?.surplus == 3
+  })
+}
+
+test "a screen that's left open overnight moves on to the new day" with test_tabs {
+  play(() => {
+    ann = milk_kitchen().ann
+    wait(62h + 50m)  // It's ten to midnight on Wednesday.
+    tab = ann.open_tab("/")
+    expect tab.texts(css(".tally strong")) == ["2 deliveries", "0 deliveries", "0 deliveries"]
+    wait(16m)
+    expect tab.is_visible("Thursday, March 4, 2027")
+    expect tab.texts(css(".tally strong")) == ["1 delivery", "0 deliveries", "1 delivery"]
+    expect tab.texts(css(".tally small")) == ["First: 5 liters of Milk", "First: 5 liters of Milk"]
+    expect table_rows(tab) == [
+      "Milk | 9 liters | Fri, Mar 5 tomorrow | 4 will be used 5 left over 5 past its date | Take",
+    ]
   })
 }

@@ -3,6 +3,7 @@ import calls
 import server/backend { Tx }
 import ../share/units { Count, Quantity, Unit }
 import ./access
+import ./deliveries { Note }
 import ./log
 import ./rows { Delivery }
 import ./state { State }
@@ -31,6 +32,14 @@ fn take_from(edit db: State, edit tx: Tx, id: Str, quantity: Quantity, field: St
   check_free(delivery, quantity, db.unit_of(delivery), field)
   delivery.taken += quantity
   log.save(edit db, edit tx, id, delivery, :taken, quantity)
+}
+
+// Food can spoil early, so this doesn't wait for its date.
+export mutation throw_out(edit db: State, edit tx: Tx, id: Text, quantity: Quantity, reason: Note) {
+  var delivery = access.delivery(db, id)
+  check_free(delivery, quantity, db.unit_of(delivery), "quantity")
+  delivery.thrown_out += quantity
+  _ = log.save(edit db, edit tx, id, delivery, :thrown_out, quantity, note: reason)
 }
 
 fn check_free(delivery: Delivery, quantity: Quantity, unit: Unit, field: Str) {

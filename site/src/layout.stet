@@ -32,6 +32,14 @@ pub view KitchenLayout(children: view()) in Layout {
 
   task live { await Server.follow_changes() }
 
+  // Nothing is saved at midnight, so a tablet on the kitchen wall would keep yesterday's forecast.
+  task follow_the_date {
+    loop {
+      await sleep(5m)
+      Server.refresh()
+    }
+  }
+
   <div class="shell">
     <header>
       <a class="brand" href="/"><Icon name={icons.carrot}/>"Will We Use It"</a>

@@ -5,30 +5,43 @@ import ../../share/units { Quantity }
 import ../../src/deliveries { Note }
 import ../../src/foods { ListedFood }
 import ../../src/giving
-import ../../src/pantry { ShelvedDelivery }
+import ../../src/pantry { Kitchen, ShelvedDelivery }
+import ../../src/shelves
 import ./dates
 import ./parts { DialogButtons, Field, FormDialog, QuantityField }
 
-pub table Move | verb: Str   | accept: Str    | done: Str   | note_label: Str? {
-  set_aside    | "Set aside" | "Set it aside" | "Set aside" | none
-  put_back     | "Put back"  | "Put it back"  | "Put back"  | none
-  hand_over    | "Hand over" | "Hand it over" | "Gave away" | "To whom (optional)"
+pub table Move          | verb: Str               | accept: Str    | done: Str   | note_label: Str? {
+  set_aside             | "Set aside"             | "Set it aside" | "Set aside" | none
+  put_back              | "Put back"              | "Put it back"  | "Put back"  | none
+  hand_over             | "Hand over"             | "Hand it over" | "Gave away" | "To whom (optional)"
+  throw_out             | "Throw out"             | "Throw it out" | "Threw out" | "Why (optional)"
+  throw_out_uncollected | "Throw out uncollected" | "Throw it out" | "Threw out" | "Why (optional)"
 }
 
 table hint(move: Move) -> Str {
   :set_aside => "Cooks won't be able to take it."
   :put_back  => "Cooks will be able to take it again."
-  :hand_over => "It leaves the pantry."
+  :hand_over or :throw_out or :throw_out_uncollected => "It leaves the pantry."
 }
 
-// `suggested` is the amount that the dialog starts with.
-pub view MoveButton(
-  move: Move,
-  food: ListedFood,
-  delivery: ShelvedDelivery,
-  suggested: Int,
-  today: Date,
-) {
+// The most that a move can take, which is what its dialog starts with.
+fn most(move: Move, delivery: ShelvedDelivery) -> Int {
+  match move {
+    :set_aside => delivery.surplus
+    :put_back | :hand_over => if delivery.is_expired { 0 } else { delivery.set_aside }
+    :throw_out => delivery.free
+    :throw_out_uncollected => if delivery.is_expired { delivery.set_aside } else { 0 }
+  }
+}
+
+// Draws those of `moves` that this person can make now.
+pub view MoveButtons(moves: [Move], food: ListedFood, delivery: ShelvedDelivery, kitchen: Kitchen) {
+  for move in moves if most(move, delivery) > 0 and (kitchen.is_manager or move is :throw_out) {
+    <MoveButton move={move} food={food} delivery={delivery} today={kitchen.today}/>
+  }
+}
+
+view MoveButton(move: Move, food: ListedFood, delivery: ShelvedDelivery, today: Date) {
   live use_by = dates.short(delivery.use_by, today)
   var is_open = false
 
@@ -51,7 +64,7 @@ pub view MoveButton(
           label="How much"
           unit={food.unit}
           name="quantity"
-          value="{suggested}"
+          value="{most(move, delivery)}"
           required
         />
         if move.note_label is some(label) { <Field label={label} name="note"/> }
@@ -66,5 +79,7 @@ fn send(move: Move, id: Text, quantity: Quantity, note: Note) {
     :set_aside => await Server.giving.set_aside(id, quantity)
     :put_back => await Server.giving.put_back(id, quantity)
     :hand_over => await Server.giving.hand_over(id, quantity, note)
+    :throw_out => await Server.shelves.throw_out(id, quantity, note)
+    :throw_out_uncollected => await Server.giving.throw_out(id, quantity, note)
   }
 }

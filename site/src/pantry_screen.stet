@@ -7,8 +7,9 @@ import extra/data_table { column }
 import ../../src/pantry { Kitchen, Stock }
 import ./dates { UseBy }
 import ./delivery_forms { RecordButton }
-import ./fates { FateBar }
+import ./fates { Fate, FateBar }
 import ./layout { KitchenLayout }
+import ./pile_cards
 import ./take_form { TakeButton }
 
 view PantryScreen() at "/" in KitchenLayout {
@@ -23,9 +24,33 @@ view PantryScreen() at "/" in KitchenLayout {
   if @stocks.is_empty() {
     <EmptyPantry is_manager={@kitchen.is_manager}/>
   } else {
+    <div class="tallies">
+      <Tally stocks={@stocks} fate={:surplus} label="Will have leftovers"/>
+      <Tally stocks={@stocks} fate={:aside} label="To give away"/>
+      <Tally stocks={@stocks} fate={:expired} label="Past its date"/>
+    </div>
     if @kitchen.is_manager { <MissingNeeds stocks={@stocks}/> }
     <StockTable stocks={@stocks} kitchen={@kitchen}/>
   }
+}
+
+// This counts deliveries, since liters and loaves can't be added up.
+view Tally(stocks: List<Stock>, fate: Fate, label: Str) {
+  live piles = pile_cards.piles_of(stocks, fate)
+
+  <a
+    class="card tally fate-{fate.name}"
+    class.tinted={not @piles.is_empty()}
+    href="/surplus#{fate.name}"
+  >
+    <span>{label}</span>
+    <strong>{@piles.size.with_noun("delivery", "deliveries")}</strong>
+    if @piles.first() is some(first) {
+      <small class="muted wide-only">
+        "First: {first.food.unit.amount(first.units)} of {first.food.name}"
+      </small>
+    }
+  </a>
 }
 
 view EmptyPantry(is_manager: Bool) {

@@ -12,13 +12,12 @@
   gap: 0.2rem;
   margin: 0;
   padding: 1rem;
-  border-color: color-mix(in srgb, var(--fate) 45%, var(--card));
-  background: color-mix(in srgb, var(--fate) 9%, var(--card));
   break-inside: avoid;
 }
 
 .pile > * { margin: 0; overflow-wrap: anywhere }
 .pile strong { font-size: 1.6rem; font-weight: 650; letter-spacing: -0.02em }
 .pile > .row { margin-top: auto; padding-top: 0.6rem }
+.pile > .row:empty { display: none }
 
 @media print { .pile > .row { display: none } }

@@ -3,7 +3,7 @@ import ../../src/foods { ListedFood }
 import ../../src/pantry { Kitchen, ShelvedDelivery, Stock }
 import ./dates { UseBy }
 import ./fates { Fate }
-import ./moves { Move, MoveButton }
+import ./moves { Move, MoveButtons }
 
 pub data Pile { food: ListedFood, delivery: ShelvedDelivery, fate: Fate, units: Int }
 
@@ -29,7 +29,7 @@ pub view PileCards(piles: List<Pile>, kitchen: Kitchen) {
 view PileCard(pile: Pile, kitchen: Kitchen) {
   Pile { food, delivery, fate, units } = pile
 
-  <li class="card pile fate-{fate.name}">
+  <li class="card pile tinted fate-{fate.name}">
     <h3 class="food-name">{food.name}</h3>
     <p>
       <strong>{food.unit.amount(units)}</strong>
@@ -39,31 +39,17 @@ view PileCard(pile: Pile, kitchen: Kitchen) {
     </p>
     <p>"Use by " <UseBy day={delivery.use_by} today={kitchen.today}/></p>
     if not delivery.source.is_blank() { <p class="muted">"From {delivery.source}"</p> }
-    <PileButtons pile={pile} kitchen={kitchen}/>
+    <div class="row">
+      <MoveButtons moves={moves_for(fate)} food={food} delivery={delivery} kitchen={kitchen}/>
+    </div>
   </li>
 }
 
-view PileButtons(pile: Pile, kitchen: Kitchen) {
-  offered = moves_for(pile, kitchen.is_manager)
-
-  if offered.is_empty() { return }
-  <div class="row">
-    for move in offered {
-      <MoveButton
-        move={move}
-        food={pile.food}
-        delivery={pile.delivery}
-        suggested={pile.units}
-        today={kitchen.today}
-      />
-    }
-  </div>
-}
-
-fn moves_for(pile: Pile, is_manager: Bool) -> List<Move> {
-  match pile.fate {
-    :surplus if is_manager => [:set_aside]
-    :aside if is_manager => [:hand_over, :put_back]
-    else => []
+fn moves_for(fate: Fate) -> List<Move> {
+  match fate {
+    :surplus => [:set_aside]
+    :aside => [:hand_over, :put_back]
+    :expired => [:throw_out, :throw_out_uncollected]
+    :used | :unknown => []
   }
 }

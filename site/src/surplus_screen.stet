@@ -9,6 +9,7 @@ view SurplusScreen() at "/surplus" in KitchenLayout {
   live stocks = await Server.pantry.all()
   live surplus = piles_of(@stocks, :surplus)
   live aside = piles_of(@stocks, :aside)
+  live expired = piles_of(@stocks, :expired)
 
   <title>"Surplus"</title>
   <hgroup>
@@ -39,4 +40,9 @@ view SurplusScreen() at "/surplus" in KitchenLayout {
       <PileCards piles={@aside} kitchen={@kitchen}/>
     }
   </section>
+  if not @expired.is_empty() {
+    <section id="expired">
+      <h2>"Past its date"</h2><PileCards piles={@expired} kitchen={@kitchen}/>
+    </section>
+  }
 }
