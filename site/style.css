@@ -30,9 +30,14 @@
 .use-by small { display: inline }
 
 /* Each fate has one color, wherever it's drawn. */
-.fate-used { --fate: light-dark(#5b9a56, #6fb269) }
-.fate-unknown { --fate: light-dark(#c4bfb6, #6b675f) }
-.fate-surplus { --fate: light-dark(#eba02f, #f0ae4a) }
+:root {
+  --unknown: light-dark(#c4bfb6, #6b675f);
+  --surplus: light-dark(#eba02f, #f0ae4a);
+}
+
+.fate-used { --fate: var(--primary) }
+.fate-unknown { --fate: var(--unknown) }
+.fate-surplus { --fate: var(--surplus) }
 .fate-aside { --fate: light-dark(#7566cc, #a096ec) }
 .fate-expired { --fate: light-dark(#c5453b, #ea7c72) }
 

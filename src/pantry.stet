@@ -41,6 +41,10 @@ export query all(user: User, db: State, now: Now) -> List<Stock> {
   db.foods.all_by(it => it.name).keys().map(id => stock_of(db, user, id, today))
 }
 
+export query one(user: User, db: State, now: Now, food_id: Text) -> Stock {
+  stock_of(db, user, food_id, db.today(now))
+}
+
 fn stock_of(db: State, _user: User, food_id: Str, today: Date) -> Stock {
   left_over = outlook.left_over(db, food_id, today)
   shelved = db.deliveries.all_with_key(it => it.on_shelf, food_id).map(row => {

@@ -4,6 +4,7 @@ import calls { CallError }
 import site
 import ./layout { VisitorLayout }
 import ./account_screen
+import ./food_screen
 import ./pantry_screen
 import ./people_screen
 import ./reset_screens

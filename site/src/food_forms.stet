@@ -9,8 +9,8 @@ import ../../src/foods { ListedFood, Naming }
 import ./parts { DialogButtons, Field, FormDialog, QuantityInput }
 
 // `on.preview` hears each amount as it's typed, before it's saved.
-pub view NeedForm(id: Str, name: Str, unit: Unit, weekly_need: Count?, on.preview: Count?) {
-  var draft = Draft.of(weekly_need)
+pub view NeedForm(food: ListedFood, on.preview: Count?) {
+  var draft = Draft.of(food.weekly_need)
   live typed = Count.of(@draft.text().trim().to_int() else -1)
 
   task preview {
@@ -18,6 +18,8 @@ pub view NeedForm(id: Str, name: Str, unit: Unit, weekly_need: Count?, on.previe
 
     on.preview(@typed)
   }
+
+  ListedFood { id, name, unit, weekly_need, .. } = food
 
   <form
     class="row need"

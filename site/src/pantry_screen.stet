@@ -9,6 +9,7 @@ import ./dates { UseBy }
 import ./delivery_forms { RecordButton }
 import ./fates { Fate, FateBar }
 import ./layout { KitchenLayout }
+import ./parts { FoodLink }
 import ./pile_cards
 import ./take_form { TakeButton }
 
@@ -122,7 +123,7 @@ view StockCell(line: Line, field: Str, kitchen: Kitchen) {
   Stock { food, deliveries, .. } = line.stock
 
   match field {
-    "name" => <span class="food-name">{food.name}</span>
+    "name" => <FoodLink food={food}/>
     "available" => "{food.unit.amount(line.available)}"
     "next_date" => if line.next_date is some(day) { <UseBy day={day} today={kitchen.today}/> }
     "outlook" if deliveries.is_empty() => <span class="muted">"None on the shelves"</span>

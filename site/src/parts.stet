@@ -1,6 +1,11 @@
-// Small views that several forms use.
+// Small views that several screens use.
 import widgets/dialog
 import ../../share/units { Unit }
+import ../../src/foods { ListedFood }
+
+pub view FoodLink(food: ListedFood) {
+  <a class="food-name" href="/foods/{food.id}">{food.name}</a>
+}
 
 // An input and its label. If what's typed is refused, Stet puts the reason after the label, inside
 // the div.

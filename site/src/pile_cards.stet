@@ -4,6 +4,7 @@ import ../../src/pantry { Kitchen, ShelvedDelivery, Stock }
 import ./dates { UseBy }
 import ./fates { Fate }
 import ./moves { Move, MoveButtons }
+import ./parts { FoodLink }
 
 pub data Pile { food: ListedFood, delivery: ShelvedDelivery, fate: Fate, units: Int }
 
@@ -30,7 +31,7 @@ view PileCard(pile: Pile, kitchen: Kitchen) {
   Pile { food, delivery, fate, units } = pile
 
   <li class="card pile tinted fate-{fate.name}">
-    <h3 class="food-name">{food.name}</h3>
+    <h3><FoodLink food={food}/></h3>
     <p>
       <strong>{food.unit.amount(units)}</strong>
       <span class="muted">

@@ -6,6 +6,7 @@ import ../../src/foods { ListedFood }
 import ../../src/schedule
 import ./food_forms { FoodMenu, NeedForm, NewFoodDialog }
 import ./layout { KitchenLayout }
+import ./parts { FoodLink }
 import ./schedule_form { ScheduleForm, ScheduleSummary }
 
 view WeekScreen() at "/week" in KitchenLayout {
@@ -43,13 +44,8 @@ view NeedsTable(listed: List<ListedFood>, is_manager: Bool) {
     <data_table.Table table={@table} label="Weekly needs" empty="There are no foods yet.">
       view cell(food, field) {
         match field {
-          "name" => "{food.name}"
-          "weekly_need" if is_manager => <NeedForm
-            id={food.id}
-            name={food.name}
-            unit={food.unit}
-            weekly_need={food.weekly_need}
-          />
+          "name" => <FoodLink food={food}/>
+          "weekly_need" if is_manager => <NeedForm food={food}/>
           "weekly_need" => "{food.weekly_need.map(need => food.unit.amount(need)) else "Not set"}"
           "taken_this_week" => "{food.unit.amount(food.taken_this_week)}"
           else => <FoodMenu food={food}/>

@@ -1,0 +1,8 @@
+.verdict { font-size: 1.35rem }
+.card { grid-template-columns: minmax(0, 1fr) }
+.shelved { display: grid; gap: 0.5rem 2rem; overflow-wrap: anywhere }
+
+@media (width >= 60rem) {
+  .shelved { grid-template-columns: 15rem minmax(0, 1fr) 24rem }
+  .shelved > .row { justify-content: end }
+}

@@ -1,0 +1,70 @@
+import calls { Edit }
+import test_tabs { BrowserTab, css }
+import server/scenarios
+import ./foods { add_food }
+import ./main { play }
+import ./sample_kitchen { Sample, deliver, march, milk_kitchen, shelved }
+import ./schedule { Schedule }
+import ./shelves { taking }
+import ./giving
+
+with scenarios, test_tabs
+
+// Writes a delivery's line of the timeline with a dot for each day that uses none of it.
+fn drawn(tab: BrowserTab, line: Int) -> Text {
+  days = tab.texts(css(".timeline > :nth-child({line + 1}) .day"))
+  days.map(it => if it.is_empty() { "." } else { it }).join("")
+}
+
+test "the timeline shows each day's use, and tries a need before it's saved" {
+  play(() => {
+    Sample { manager, late, .. } = milk_kitchen()
+    tab = manager.open_tab("/")
+    tab.click("Milk")
+    expect tab.is_visible("4 of 14 liters will be left over.")
+    expect drawn(tab, 1) == "221..........." and drawn(tab, 2) == "..122........."
+    expect tab.texts(css(".timeline .badge")) == ["None", "4 liters"]
+    expect tab.count(css(".on-shelf")) == 3 + 5
+    expect tab.attribute(css(".too-late"), "data-tip") == "4 liters left that night"
+
+    tab.type("Weekly need for Milk", "21")
+    expect tab.is_visible("We'll use all of it.") and tab.is_visible("Not saved yet")
+    expect drawn(tab, 1) == "32............" and drawn(tab, 2) == ".1332........."
+    expect shelved(manager, late)?.surplus == 4
+    tab.click("Save the need for Milk")
+    expect shelved(manager, late)?.surplus == 0 and not tab.is_visible("Not saved yet")
+  })
+}
+
+test "the timeline and the server both allow for closed days, today's takes and what's set aside" {
+  play(() => {
+    Sample { manager, ann, milk, early, late } = milk_kitchen()
+    usual = manager.send(Server.schedule.get())
+    twice_a_week = Schedule { ..usual, cooking_days: [:monday, :saturday] }
+    _ = manager.send(Server.schedule.update(Edit.of(usual, twice_a_week)))
+    _ = ann.send(taking(early, 1))
+    manager.send(Server.giving.set_aside(late, 3))
+
+    // Today needs 7 liters and has had 1. Both dates pass before Saturday.
+    tab = ann.open_tab("/foods/{milk}")
+    expect tab.is_visible("1 liter taken today, and 1 in the last 7 days")
+    expect tab.is_visible("4 of 10 liters will be left over.")
+    expect drawn(tab, 1) == "4............." and drawn(tab, 2) == "2............."
+    expect tab.texts(css(".date:not(.closed) b")) == ["1", "6", "8", "13"]
+    expect tab.texts(css(".shelved .fate-key li"))
+      == ["4 will be used", "2 will be used", "4 left over", "3 set aside"]
+    expect not tab.is_visible("Weekly need for Milk")
+  })
+}
+
+test "the timeline goes on for as long as a food is being used" {
+  play(() => {
+    Sample { manager, ann, .. } = milk_kitchen()
+    rice = add_food(manager, "Rice", :kg, 7)
+    _ = deliver(ann, rice, 30, march(17))
+    tab = ann.open_tab("/foods/{rice}")
+    tab.click("Later")
+    expect tab.texts(css(".date b"))[0] == "15" and drawn(tab, 1) == "111..........."
+    expect tab.is_disabled("Later") and tab.is_visible("13 of 30 kg will be left over.")
+  })
+}
