@@ -16,5 +16,27 @@ pub fn food(db: State, id: Str) -> Food {
 }
 
 pub fn delivery(db: State, id: Str) -> Delivery {
-  db.deliveries.get(id) else fail calls.not_found("There's no such delivery.")
+  if db.deliveries.get(id) is some(saved) and saved.received > 0 {
+    _ = food(db, saved.food_id)  // Units that came back to a removed food would be on no screen.
+    return saved
+  }
+
+  fail calls.not_found("That delivery has been removed.")
+}
+
+// Returns why someone may not correct or remove this delivery, or none if they may.
+pub fn correction_refusal(user_id: Str, rank: Int, saved: Delivery) -> Str? {
+  if roles.is_manager(rank) { return none }
+  if saved.recorded_by != user_id { return "Only a manager can correct someone else's delivery." }
+  if saved.promised() > 0 {
+    return "Some of that was set aside, so only a manager can correct it."
+  }
+
+  none
+}
+
+pub fn delivery_to_correct(db: State, tx: Tx, id: Str) -> Delivery {
+  saved = delivery(db, id)
+  if correction_refusal(tx.user_id, tx.role, saved) is some(reason) { fail calls.forbidden(reason) }
+  saved
 }

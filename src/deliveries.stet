@@ -1,5 +1,5 @@
-// Recording what arrives.
-import calls
+// Recording what arrives, and correcting it.
+import calls { Edit, Seen }
 import time { Date }
 import server/backend { Tx }
 import ../share/units { Quantity }
@@ -11,6 +11,7 @@ import ./state { State }
 
 pub type Note = rows.Note
 pub data Details { quantity: Quantity, use_by: Date, source: Note = "" }
+pub data Recorded { id: Text, details: Details }
 pub type FoodChoice = known(id: Text) | unlisted(Naming)
 
 // Returns the delivery's id.
@@ -31,4 +32,41 @@ export mutation record(edit db: State, edit tx: Tx, food: FoodChoice, details: D
   delivery = Delivery { food_id, use_by, source, recorded_by: tx.user_id, received: quantity }
   _ = log.save(edit db, edit tx, id, delivery, :delivered, quantity, note: source)
   id
+}
+
+export mutation correct(edit db: State, edit tx: Tx, id: Text, change: Edit<Details>) -> Details {
+  saved = access.delivery_to_correct(db, tx, id)
+  details = change.over(details_of(saved))
+  if details == details_of(saved) { return details }
+
+  Details { quantity, use_by, source } = details
+  (unit, accounted_for) = (db.unit_of(saved), saved.received - saved.free())
+  if quantity < accounted_for {
+    fail calls.invalid(
+      "The log already accounts for {unit.amount(accounted_for)}.",
+      field: "quantity",
+    )
+  }
+
+  corrected = Delivery { ..saved, received: quantity, use_by, source }
+  note = "Was {unit.amount(saved.received)}, use by {saved.use_by}"
+  _ = log.save(edit db, edit tx, id, corrected, :corrected, quantity - saved.received, note: note)
+  details
+}
+
+// A delivery that never came is corrected to nothing, so that the log still has its story.
+export mutation remove(edit db: State, edit tx: Tx, seen: Seen<Recorded>) {
+  id = seen.value.id
+  saved = access.delivery_to_correct(db, tx, id)
+  seen.check_unchanged(Recorded { id, details: details_of(saved) })
+  if saved.free() < saved.received {
+    fail calls.invalid("That can't be removed, since some was taken, set aside or thrown out.")
+  }
+
+  emptied = Delivery { ..saved, received: 0 }
+  _ = log.save(edit db, edit tx, id, emptied, :corrected, -saved.received, note: "Never came")
+}
+
+fn details_of(saved: Delivery) -> Details {
+  Details { quantity: saved.received, use_by: saved.use_by, source: saved.source }
 }

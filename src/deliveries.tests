@@ -1,8 +1,11 @@
-import test_tabs { role }
+import test_tabs { css, role }
 import server/scenarios { wait }
 import ./foods { add_food }
+import ./giving
 import ./main { play }
+import ./people { invited }
 import ./sample_kitchen { Sample, deliver, march, milk_kitchen, shelved, table_rows }
+import ./shelves { taking }
 
 with scenarios
 
@@ -49,5 +52,75 @@ test "a food can't be removed while it's in stock, or be delivered once it's rem
     manager.send(Server.foods.remove(rice))
     expect deliver(ann, rice, 1, march(9)) fails e
       and e.message == "That food isn't in the pantry any more."
+  })
+}
+
+// ## Corrections
+
+fn late_details() -> Details {
+  Details { quantity: 9, use_by: march(5), source: "Hill Dairy" }
+}
+
+test "a cook corrects one of their deliveries, and removes another" with test_tabs {
+  play(() => {
+    Sample { ann, milk, early, late, .. } = milk_kitchen()
+    _ = ann.send(taking(late, 3))
+    tab = ann.open_tab("/foods/{milk}")
+    tab.click("Fix the delivery for Fri, Mar 5")
+    tab.click("Correct the details")
+    tab.type("How much came", "2")
+    tab.click("Save the correction")
+    expect tab.is_visible("The log already accounts for 3 liters.")
+    tab.type("How much came", "19")
+    tab.type(css("[type=date]"), "2027-03-06")
+    tab.click("Save the correction")
+    expect tab.is_visible("11 of 21 liters will be left over.")
+
+    tab.click("Fix the delivery for Wed, Mar 3")
+    tab.click("Recorded by mistake")
+    tab.click("Remove it")
+    expect tab.is_visible("6 of 16 liters will be left over.")
+    expect ann.send(taking(early, 1)) fails e and e.message == "That delivery has been removed."
+  })
+}
+
+test "a cook can't correct another's delivery, or one that has some set aside" with test_tabs {
+  play(() => {
+    Sample { manager, ann, milk, late, .. } = milk_kitchen()
+    manager.send(Server.giving.set_aside(late, 4))
+    inflating = Server.deliveries.correct(late, Edit.of(late_details(), Details {
+      ..late_details(),
+      quantity: 13,
+    }))
+
+    removing = Server.deliveries.remove(Seen.of(Recorded { id: late, details: late_details() }))
+    for (cook, reason) in [(ann, "was set aside"), (invited("bo").0, "someone else's")] {
+      expect not cook.open_tab("/foods/{milk}").is_visible("Fix the delivery for Fri, Mar 5")
+      expect cook.send(inflating) fails e and e.message.contains(reason)
+      expect cook.send(removing) fails e and e.message.contains(reason)
+    }
+
+    expect manager.send(removing) fails e and e.message.starts_with("That can't be removed")
+    _ = manager.send(inflating)
+    expect shelved(manager, late)?.free == 9 and shelved(manager, late)?.set_aside == 4
+  })
+}
+
+test "a delivery that has been corrected can't be changed from an old screen" {
+  play(() => {
+    Sample { manager, ann, late, .. } = milk_kitchen()
+    seen = late_details()
+    _ = manager.send(Server.deliveries.correct(late, Edit.of(seen, Details {
+      ..seen,
+      quantity: 90,
+    })))
+
+    expect ann.send(Server.deliveries.correct(late, Edit.of(seen, Details {
+      ..seen,
+      quantity: 8,
+    }))) fails e and e.code == "changed_elsewhere"
+
+    expect ann.send(Server.deliveries.remove(Seen.of(Recorded { id: late, details: seen }))) fails e
+      and e.code == "changed_elsewhere"
   })
 }

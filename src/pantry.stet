@@ -21,6 +21,7 @@ pub data ShelvedDelivery {
   free: Count,
   surplus: Count,
   set_aside: Count,
+  may_correct: Bool,
 }
 
 // The deliveries are in the order that the forecast uses them.
@@ -45,7 +46,7 @@ export query one(user: User, db: State, now: Now, food_id: Text) -> Stock {
   stock_of(db, user, food_id, db.today(now))
 }
 
-fn stock_of(db: State, _user: User, food_id: Str, today: Date) -> Stock {
+fn stock_of(db: State, user: User, food_id: Str, today: Date) -> Stock {
   left_over = outlook.left_over(db, food_id, today)
   shelved = db.deliveries.all_with_key(it => it.on_shelf, food_id).map(row => {
     (id, saved) = (row.key(), row.value())
@@ -59,6 +60,7 @@ fn stock_of(db: State, _user: User, food_id: Str, today: Date) -> Stock {
       free: saved.free(),
       surplus: if is_expired { 0 } else { left_over.get(id) else 0 },
       set_aside: saved.set_aside,
+      may_correct: access.correction_refusal(user.id, user.role, saved) is none,
     }
   })
 

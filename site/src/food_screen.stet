@@ -4,6 +4,7 @@ import ../../share/pace { Pace }
 import ../../share/units { Count }
 import ../../src/foods { ListedFood }
 import ../../src/pantry { Kitchen, ShelvedDelivery, Stock }
+import ./correction_form { CorrectionMenu }
 import ./dates { UseBy }
 import ./delivery_forms { RecordButton }
 import ./fates { FateBar }
@@ -99,6 +100,13 @@ view DeliveryRow(food: ListedFood, delivery: ShelvedDelivery, kitchen: Kitchen) 
     <FateBar food={food} deliveries={[delivery]}/>
     <div class="row">
       <MoveButtons moves={Move.all} food={food} delivery={delivery} kitchen={kitchen}/>
+      if delivery.may_correct {
+        <CorrectionMenu
+          delivery={delivery}
+          unit={food.unit}
+          use_by={dates.short(delivery.use_by, kitchen.today)}
+        />
+      }
     </div>
   </li>
 }
