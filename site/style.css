@@ -33,13 +33,15 @@
 :root {
   --unknown: light-dark(#c4bfb6, #6b675f);
   --surplus: light-dark(#eba02f, #f0ae4a);
+  --aside: light-dark(#7566cc, #a096ec);
+  --expired: light-dark(#c5453b, #ea7c72);
 }
 
 .fate-used { --fate: var(--primary) }
 .fate-unknown { --fate: var(--unknown) }
 .fate-surplus { --fate: var(--surplus) }
-.fate-aside { --fate: light-dark(#7566cc, #a096ec) }
-.fate-expired { --fate: light-dark(#c5453b, #ea7c72) }
+.fate-aside { --fate: var(--aside) }
+.fate-expired { --fate: var(--expired) }
 
 .fates { display: grid; gap: 0.3rem; min-width: min(18rem, 60vw); padding-block: 0.35rem }
 .fate-bar { display: flex; gap: 2px; height: 0.6rem }

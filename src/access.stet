@@ -2,8 +2,9 @@
 // these functions too, so that the page offers only what the server would allow.
 import calls
 import server/backend { Tx }
+import ../share/entry_kinds { EntryKind }
 import ./roles
-import ./rows { Delivery, Food }
+import ./rows { Delivery, Entry, Food }
 import ./state { State }
 
 pub fn check_manager(tx: Tx, action: Str) {
@@ -38,5 +39,27 @@ pub fn correction_refusal(user_id: Str, rank: Int, saved: Delivery) -> Str? {
 pub fn delivery_to_correct(db: State, tx: Tx, id: Str) -> Delivery {
   saved = delivery(db, id)
   if correction_refusal(tx.user_id, tx.role, saved) is some(reason) { fail calls.forbidden(reason) }
+  saved
+}
+
+// Returns why someone may not undo this entry, or none if they may.
+pub fn undo_refusal(user_id: Str, rank: Int, saved: Entry) -> Str? {
+  if saved.undone_by is not none { return "That has already been undone." }
+  undo_rules(saved.kind, roles.is_manager(rank), is_author: saved.author_id == user_id)
+}
+
+// The first row that matches wins.
+table undo_rules(kind: EntryKind, is_manager: Bool, is_author: Bool) -> Str? {
+  :delivered or :corrected | _    | _     => "Correct the delivery instead."
+  :set_aside or :put_back  | _    | _     => "A manager can change that under Surplus."
+  _                        | true | _     => none
+  :given_away              | _    | _     => "Only a manager can undo a gift."
+  _                        | _    | true  => none
+  _                        | _    | false => "Only a manager can undo someone else's entry."
+}
+
+pub fn entry_to_undo(db: State, tx: Tx, id: Str) -> Entry {
+  saved = db.entries.get(id) else fail calls.not_found("There's no such entry in the log.")
+  if undo_refusal(tx.user_id, tx.role, saved) is some(reason) { fail calls.forbidden(reason) }
   saved
 }

@@ -14,6 +14,7 @@ test "each route keeps out those who may not use it" with scenarios {
     :shared("/_calls/deliveries/*"),
     :shared("/_calls/foods/*"),
     :shared("/_calls/giving/*"),
+    :shared("/_calls/log/for_month"),
     :shared("/_calls/pantry/*"),
     :shared("/_calls/schedule/*"),
     :shared("/_calls/shelves/*"),

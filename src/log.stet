@@ -1,8 +1,79 @@
 // The log of all that has happened to the deliveries.
-import server/backend { Tx }
+import fields
+import time { YearMonth }
+import server/backend { Now, Tx, User }
 import ../share/entry_kinds { EntryKind }
+import ../share/units { Unit }
+import ./access
+import ./account
 import ./rows { Delivery, Difference, Entry }
 import ./state { State }
+
+// `food`, `author` and `undone_by` are names.
+pub data LoggedEntry {
+  key id: Text,
+  kind: EntryKind,
+  food: Text,
+  unit: Unit,
+  quantity: Int,
+  note: Text,
+  author: Text,
+  at: Moment,
+  undone_by: Text?,
+  may_undo: Bool,
+}
+
+pub LoggedEntry is fields.Fields
+
+pub data MonthLog { month: YearMonth, is_latest: Bool, time_zone: Text, entries: List<LoggedEntry> }
+
+// With no month, this gives the current one. The newest entry comes first.
+export query for_month(user: User, db: State, now: Now, wanted: YearMonth?) -> MonthLog {
+  today = db.today(now)
+  month = wanted else today.year_month()
+  in_month = db.entries.all_by(it => it.day).from(month.first_day()).through(month.last_day())
+  saved = in_month.reversed().to_list()
+  MonthLog {
+    month,
+    is_latest: today <= month.last_day(),
+    time_zone: db.schedule.time_zone,
+    entries: saved.map(((id, entry)) => logged(db, user, id, entry)),
+  }
+}
+
+fn logged(db: State, user: User, id: Str, entry: Entry) -> LoggedEntry {
+  food = db.food_row(entry.food_id)
+  LoggedEntry {
+    id,
+    kind: entry.kind,
+    food: food.name,
+    unit: food.unit,
+    quantity: entry.quantity,
+    note: entry.note,
+    author: account.name_of(db, entry.author_id),
+    at: entry.at,
+    undone_by: entry.undone_by.map(it => Text(account.name_of(db, it))),
+    may_undo: access.undo_refusal(user.id, user.role, entry) is none,
+  }
+}
+
+// The units go back to where they were, so a gift that's undone is still out of the cooks' reach.
+export mutation undo(edit db: State, edit tx: Tx, id: Text) {
+  entry = access.entry_to_undo(db, tx, id)
+  var delivery = access.delivery(db, entry.delivery_id)
+  match entry.kind {
+    :taken => delivery.taken -= entry.quantity
+    :thrown_out => delivery.thrown_out -= entry.quantity
+    :given_away => {
+      delivery.given_away -= entry.quantity
+      delivery.set_aside += entry.quantity
+    }
+    else => panic("entry_to_undo refuses the other kinds")
+  }
+
+  db.deliveries.put(entry.delivery_id, delivery)
+  db.entries.put(id, Entry { ..entry, undone_by: Text(tx.user_id) })
+}
 
 // Saves a delivery together with the entry that accounts for its new counts, and returns that
 // entry's id.

@@ -6,6 +6,7 @@ import ./account_mail
 import ./deliveries
 import ./foods
 import ./giving
+import ./log
 import ./pantry
 import ./people
 import ./reset
@@ -26,6 +27,7 @@ pub fn add(edit router: backend.Router) {
   deliveries.add_routes(edit router)
   foods.add_routes(edit router)
   giving.add_routes(edit router)
+  log.add_routes(edit router)
   pantry.add_routes(edit router)
   people.add_routes(edit router)
   reset.add_routes(edit router)

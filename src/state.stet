@@ -102,9 +102,12 @@ pub State is saved_state.Stored {
   }
 }
 
-pub fn State.unit_of(self, delivery: Delivery) -> Unit {
-  @foods.get(delivery.food_id)?.unit else panic("a food's row is never removed")
+// For the food that a delivery or an entry names, which may have left the pantry.
+pub fn State.food_row(self, id: Str) -> Food {
+  @foods.get(id) else panic("a food's row is never removed")
 }
+
+pub fn State.unit_of(self, delivery: Delivery) -> Unit { @food_row(delivery.food_id).unit }
 
 // Dates go by the kitchen's clock, whatever the server's or a cook's phone says.
 pub fn State.today(self, now: Moment) -> Date { date_in(@schedule.time_zone, now) }

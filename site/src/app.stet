@@ -5,6 +5,7 @@ import site
 import ./layout { VisitorLayout }
 import ./account_screen
 import ./food_screen
+import ./log_screen
 import ./pantry_screen
 import ./people_screen
 import ./reset_screens

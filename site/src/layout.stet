@@ -51,6 +51,7 @@ pub view KitchenLayout(children: view()) in Layout {
         <NavLink section="week" href="/week">
           <Icon name={icons.calendar_days}/>"Normal week"
         </NavLink>
+        <NavLink section="log" href="/log"><Icon name={icons.notebook_text}/>"Log"</NavLink>
       </nav>
       <div class="row"><AccountMenu me={@me}/></div>
     </header>

@@ -1,6 +1,7 @@
 // Noting what a cook takes of one food.
 import time { Date }
 import widgets/toasts
+import ../../src/log
 import ../../src/pantry { Stock }
 import ../../src/shelves { Pick }
 import ./dates { UseBy }
@@ -30,8 +31,8 @@ view TakeDialog(stock: Stock, today: Date, on.close) {
 
   fn save(picks: List<Pick>) {
     summary = "You took {@unit.amount(picks.sum(it => it.quantity else 0))} of {stock.food.name}."
-    _ = await Server.shelves.take_food(picks)
-    toasts.show(summary, kind: :success)
+    entry_ids = await Server.shelves.take_food(picks)
+    offer_undo(summary, entry_ids)
   }
 
   <FormDialog title="How much {stock.food.name}?" on.close={on.close()}>
@@ -65,4 +66,13 @@ view TakeDialog(stock: Stock, today: Date, on.close) {
       <DialogButtons accept="Take it" on.cancel={on.close()}/>
     </form>
   </FormDialog>
+}
+
+// This is outside the dialog, so that it goes on once that has closed.
+action offer_undo(summary: Text, entry_ids: List<Text>) {
+  overlap if running
+
+  if await toasts.show_with_button(summary, "Undo", kind: :success) {
+    for id in entry_ids { await Server.log.undo(id) }
+  }
 }

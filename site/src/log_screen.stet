@@ -1,0 +1,28 @@
+// All that has happened in the pantry, a month at a time.
+import icons { Icon }
+import locale
+import time { YearMonth }
+import ../../src/log
+import ./layout { KitchenLayout }
+import ./log_tables { EntriesTable }
+
+view LogScreen(month: YearMonth? = none) at "/log" in KitchenLayout {
+  live page = await Server.log.for_month(month)
+  live name = "{locale.month_name(@page.month.month)} {@page.month.year}"
+
+  <title>"Log"</title>
+  <header>
+    <hgroup><h1>"Log"</h1><p>{@name}</p></hgroup>
+    if @page.month.plus_months(-1) is some(earlier) {
+      <a class="button ghost" href="/log?month={earlier}">
+        <Icon name={icons.chevron_left}/>{locale.month_name(earlier.month)}
+      </a>
+    }
+    if not @page.is_latest and @page.month.plus_months(1) is some(later) {
+      <a class="button ghost" href="/log?month={later}">
+        {locale.month_name(later.month)}<Icon name={icons.chevron_right}/>
+      </a>
+    }
+  </header>
+  <EntriesTable entries={@page.entries} time_zone={@page.time_zone}/>
+}

@@ -1,0 +1,48 @@
+// The tables on the log's screen.
+import locale
+import extra/data_table { DataTable, FilterOption, column }
+import ../../share/entry_kinds { EntryKind }
+import ../../src/log { LoggedEntry }
+
+pub view EntriesTable(entries: List<LoggedEntry>, time_zone: Str) {
+  live kinds = EntryKind.all.map(kind => FilterOption { value: kind.name, label: kind.label })
+  live columns = [
+    column("food", "Food", filter: true, cell_class: "wrap"),
+    column("kind", "What", options: @kinds),
+    column("quantity", "Amount"),
+    column("author", "Who", filter: true),
+    column("at", "When", searchable: false),
+    column("note", "Note", sortable: false, cell_class: "wrap"),
+    data_table.actions_column("Undo", width: 80),
+  ]
+  live table = data_table.table(entries, entry => entry.id, @columns, default_sort: "-at")
+
+  <DataTable table={@table} label="Entries" empty="Nothing was noted in this month.">
+    view cell(entry, field) {
+      <EntryCell entry={entry} field={field} time_zone={time_zone}/>
+    }
+  </DataTable>
+}
+
+view EntryCell(entry: LoggedEntry, field: Str, time_zone: Str) {
+  sign = if entry.kind is :corrected and entry.quantity > 0 { "+" } else { "" }
+  amount = "{sign}{entry.unit.amount(entry.quantity)}"
+
+  match field {
+    "food" => "{entry.food}"
+    "kind" => <span class="badge kind-{entry.kind.name}">{entry.kind.label}</span>
+    "quantity" => if entry.undone_by is none { "{amount}" } else { <del>{amount}</del> }
+    "author" => "{entry.author}"
+    "at" => "{locale.date_time(entry.at, zone: time_zone)}"
+    "note" => if entry.undone_by is some(name) { <i>"Undone by {name}"</i> } else { "{entry.note}" }
+    else => if entry.may_undo {
+      <button
+        class="ghost small"
+        aria-label="Undo {amount} of {entry.food}"
+        on.click={await Server.log.undo(entry.id)}
+      >
+        "Undo"
+      </button>
+    }
+  }
+}
