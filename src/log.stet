@@ -25,7 +25,25 @@ pub data LoggedEntry {
 
 pub LoggedEntry is fields.Fields
 
-pub data MonthLog { month: YearMonth, is_latest: Bool, time_zone: Text, entries: List<LoggedEntry> }
+pub data FoodTotals {
+  key id: Text,
+  food: Text,
+  unit: Unit,
+  delivered: Int,
+  taken: Int,
+  given_away: Int,
+  thrown_out: Int,
+}
+
+pub FoodTotals is fields.Fields
+
+pub data MonthLog {
+  month: YearMonth,
+  is_latest: Bool,
+  time_zone: Text,
+  entries: List<LoggedEntry>,
+  totals: List<FoodTotals>,
+}
 
 // With no month, this gives the current one. The newest entry comes first.
 export query for_month(user: User, db: State, now: Now, wanted: YearMonth?) -> MonthLog {
@@ -38,6 +56,7 @@ export query for_month(user: User, db: State, now: Now, wanted: YearMonth?) -> M
     is_latest: today <= month.last_day(),
     time_zone: db.schedule.time_zone,
     entries: saved.map(((id, entry)) => logged(db, user, id, entry)),
+    totals: totals(db, saved.map(((_, entry)) => entry)),
   }
 }
 
@@ -55,6 +74,20 @@ fn logged(db: State, user: User, id: Str, entry: Entry) -> LoggedEntry {
     undone_by: entry.undone_by.map(it => Text(account.name_of(db, it))),
     may_undo: access.undo_refusal(user.id, user.role, entry) is none,
   }
+}
+
+fn totals(db: State, entries: [Entry]) -> List<FoodTotals> {
+  var by_food = Map<Text, List<Entry>>()
+  for entry in entries { by_food.get_or_insert(entry.food_id, []).push(entry) }
+  by_food.map((id, own) => FoodTotals {
+    id,
+    food: db.food_row(id).name,
+    unit: db.food_row(id).unit,
+    delivered: own.sum(it => it.amount_received()),
+    taken: own.sum(it => it.amount_of(:taken)),
+    given_away: own.sum(it => it.amount_of(:given_away)),
+    thrown_out: own.sum(it => it.amount_of(:thrown_out)),
+  })
 }
 
 // The units go back to where they were, so a gift that's undone is still out of the cooks' reach.

@@ -1,9 +1,13 @@
+import calls { Edit }
 import test_tabs { css }
 import server/scenarios { wait }
+import ./account { signed_in }
+import ./deliveries { Details }
+import ./foods { add_food }
 import ./giving
 import ./main { play }
 import ./people { invited }
-import ./sample_kitchen { Sample, milk_kitchen, shelved, table_rows }
+import ./sample_kitchen { Sample, deliver, march, milk_kitchen, shelved, table_rows }
 import ./shelves { taking }
 
 with scenarios
@@ -74,5 +78,31 @@ test "a manager who's made a cook can't undo what they set aside or gave away" {
       expect not entry.may_undo
       expect bo.send(Server.log.undo(entry.id)) fails e and e.kind is :forbidden
     }
+  })
+}
+
+test "a month's totals count corrections, but not what was undone or other months" with test_tabs {
+  play(() => {
+    Sample { manager, ann, late, .. } = milk_kitchen()
+    manager.send(Server.giving.set_aside(late, 4))
+    manager.send(Server.giving.hand_over(late, 3, ""))
+    ann.send(Server.log.undo(ann.send(taking(late, 4))[0]))
+    _ = ann.send(taking(late, 2))
+    sack = Details { quantity: 50, use_by: time.Date { year: 2028, month: 1, day: 1 } }
+    rice = deliver(ann, add_food(manager, "Rice", :kg, 7), sack.quantity, sack.use_by)
+    _ = ann.send(Server.deliveries.correct(rice, Edit.of(sack, Details { ..sack, quantity: 25 })))
+
+    wait(24h * 30)  // It's March 31, and Ann's session has ended.
+    ann_again = signed_in("ann")
+    ann_again.send(Server.shelves.throw_out(late, 1, ""))
+    wait(24h)
+    _ = ann_again.send(taking(rice, 6))
+
+    tab = ann_again.open_tab("/log")
+    tab.click("Totals by food")
+    expect table_rows(tab) == ["Rice | 0 kg | 6 kg | 0 kg | 0 kg"]
+    tab.click("March")
+    expect table_rows(tab)
+      == ["Milk | 14 liters | 2 liters | 3 liters | 1 liter", "Rice | 25 kg | 0 kg | 0 kg | 0 kg"]
   })
 }

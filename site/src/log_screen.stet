@@ -2,13 +2,20 @@
 import icons { Icon }
 import locale
 import time { YearMonth }
+import widgets/tabs
 import ../../src/log
 import ./layout { KitchenLayout }
-import ./log_tables { EntriesTable }
+import ./log_tables { EntriesTable, TotalsTable }
+
+table Part | label: Str {
+  entries  | "Entries"
+  totals   | "Totals by food"
+}
 
 view LogScreen(month: YearMonth? = none) at "/log" in KitchenLayout {
   live page = await Server.log.for_month(month)
   live name = "{locale.month_name(@page.month.month)} {@page.month.year}"
+  var shown = Part.entries
 
   <title>"Log"</title>
   <header>
@@ -24,5 +31,19 @@ view LogScreen(month: YearMonth? = none) at "/log" in KitchenLayout {
       </a>
     }
   </header>
-  <EntriesTable entries={@page.entries} time_zone={@page.time_zone}/>
+  <tabs.Tabs
+    id="log"
+    aria-label="Log"
+    items={Part.all}
+    selected={@shown}
+    on.select={@shown = value}
+  >
+    view label(tab) { {tab.label} }
+  </tabs.Tabs>
+  <tabs.Panel id="log">
+    match @shown {
+      :entries => <EntriesTable entries={@page.entries} time_zone={@page.time_zone}/>
+      :totals => <TotalsTable totals={@page.totals}/>
+    }
+  </tabs.Panel>
 }

@@ -2,7 +2,7 @@
 import locale
 import extra/data_table { DataTable, FilterOption, column }
 import ../../share/entry_kinds { EntryKind }
-import ../../src/log { LoggedEntry }
+import ../../src/log { FoodTotals, LoggedEntry }
 
 pub view EntriesTable(entries: List<LoggedEntry>, time_zone: Str) {
   live kinds = EntryKind.all.map(kind => FilterOption { value: kind.name, label: kind.label })
@@ -45,4 +45,27 @@ view EntryCell(entry: LoggedEntry, field: Str, time_zone: Str) {
       </button>
     }
   }
+}
+
+pub view TotalsTable(totals: List<FoodTotals>) {
+  live columns = [
+    column("food", "Food", cell_class: "wrap"),
+    column("delivered", "Delivered"),
+    column("taken", "Taken"),
+    column("given_away", "Given away"),
+    column("thrown_out", "Thrown out"),
+  ]
+  live table = data_table.table(totals, line => line.id, @columns, default_sort: "food")
+
+  <DataTable table={@table} label="Totals" empty="Nothing was noted in this month.">
+    view cell(line, field) {
+      match field {
+        "food" => "{line.food}"
+        "delivered" => "{line.unit.amount(line.delivered)}"
+        "taken" => "{line.unit.amount(line.taken)}"
+        "given_away" => "{line.unit.amount(line.given_away)}"
+        else => "{line.unit.amount(line.thrown_out)}"
+      }
+    }
+  </DataTable>
 }
