@@ -9,8 +9,10 @@
 }
 
 .brand { font-family: var(--font-heading) }
+main.flow > section { border-top: 1px solid var(--border) }
+.alert { max-width: none }
 
-.visitor { padding-top: 12vh }
+.visitor { max-width: 28rem; margin-inline: auto; padding: 12vh 1rem 2rem }
 .sign-in { width: 100%; max-width: 24rem; margin-inline: auto }
 .sign-in > svg { width: 2.5rem; height: 2.5rem; color: var(--primary-text) }
 .signed-out { visibility: hidden }
@@ -23,9 +25,19 @@
 @media (width >= 60rem) { .with-aside { grid-template-columns: minmax(0, 1fr) 20rem } }
 
 .form-dialog { width: 28rem; text-align: start; white-space: normal; font-weight: normal }
+.form-dialog p { margin: 0 }
 .pair { display: grid; grid-template-columns: repeat(2, minmax(0, 1fr)); gap: 1rem }
-.need .input { width: 9.5rem; flex: none }
+.need { justify-content: end }
+.need > label { width: 9.5rem; flex: none }
+.need > .field-error { order: 1; flex-basis: 100%; white-space: normal }
+
+@media (width < 40rem) {
+  .need { justify-content: start }
+  .need > label { width: 6.6rem }
+}
+
 .food-name { font: 600 1.1rem var(--font-heading); overflow-wrap: anywhere }
+.food-name:not(:hover) { text-decoration: none }
 .use-by > * { white-space: nowrap }
 .use-by small { display: inline }
 

@@ -23,7 +23,7 @@ test "the timeline shows each day's use, and tries a need before it's saved" {
     tab.click("Milk")
     expect tab.is_visible("4 of 14 liters will be left over.")
     expect drawn(tab, 1) == "221..........." and drawn(tab, 2) == "..122........."
-    expect tab.texts(css(".timeline .badge")) == ["None", "4 liters"]
+    expect tab.texts(css(".timeline .badge")) == ["All used", "4 left over"]
     expect tab.count(css(".on-shelf")) == 3 + 5
     expect tab.attribute(css(".too-late"), "data-tip") == "4 liters left that night"
 

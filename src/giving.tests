@@ -50,6 +50,7 @@ test "a cook can't take what was set aside after their screen was opened" with t
     manager.send(Server.giving.set_aside(late, 4))
     wait(10s)
     expect tab.is_visible("The manager has set 4 liters aside to give away, which leaves 5 liters.")
+    expect tab.is_visible("Leave 4 liters to give away")
     expect shelved(ann, late)?.free == 5 and shelved(ann, late)?.set_aside == 4
   })
 }

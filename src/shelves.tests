@@ -25,7 +25,7 @@ test "a cook takes from two deliveries, and the forecast follows on every screen
     tab.type("Delivery 2, use by Fri, Mar 5", "10")
     tab.click("Take it")
     expect tab.is_visible("That delivery has only 9 liters left.")
-    expect tab.is_visible("5 liters can be taken · Food bank")
+    expect tab.is_visible("5 liters can be taken") and tab.is_visible("From Food bank")
 
     tab.type("Delivery 2, use by Fri, Mar 5", "1")
     tab.click("Take it")

@@ -23,6 +23,7 @@ pub view NeedForm(food: ListedFood, on.preview: Count?) {
 
   <form
     class="row need"
+    data-never-store=""
     edits={edit @draft}
     key={id}
     on.submit={

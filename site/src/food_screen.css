@@ -3,6 +3,6 @@
 .shelved { display: grid; gap: 0.5rem 2rem; overflow-wrap: anywhere }
 
 @media (width >= 60rem) {
-  .shelved { grid-template-columns: 15rem minmax(0, 1fr) 24rem }
+  .shelved { grid-template-columns: 15rem minmax(0, 1fr) 27rem }
   .shelved > .row { justify-content: end }
 }

@@ -46,7 +46,12 @@ view FoodScreen(id: Text) at "/foods/{id}" in KitchenLayout {
 view Forecast(stock: Stock, kitchen: Kitchen) {
   live food = stock.food
   var typed_need: Count? = none
-  live need = if @typed_need is none { @food.weekly_need } else { @typed_need }
+  live need = if @typed_need is none or not kitchen.is_manager {
+    @food.weekly_need
+  } else {
+    @typed_need
+  }
+
   live lots = fates.usable(stock).map(it => Lot { id: it.id, use_by: it.use_by, units: it.free })
   live pace = @need.map(weekly_need => Pace {
     today: kitchen.today,

@@ -10,7 +10,7 @@ import ../../src/account { Me }
 import ./sign_in { SignInAgain }
 
 // Goes around every screen.
-view Layout(children: view()) {
+pub view Layout(children: view()) {
   <title>"Will We Use It"</title>
   if Server.session_ended { <SignInAgain/> }
 
@@ -23,7 +23,7 @@ view Layout(children: view()) {
 
 // Goes around the screens that a visitor can see.
 pub view VisitorLayout(children: view()) in Layout {
-  <main class="flow narrow visitor">children()</main>
+  <main class="visitor stack">children()</main>
 }
 
 // Goes around the screens that need an account.
@@ -44,14 +44,16 @@ pub view KitchenLayout(children: view()) in Layout {
     <header>
       <a class="brand" href="/"><Icon name={icons.carrot}/>"Will We Use It"</a>
       <nav>
-        <NavLink section="" href="/"><Icon name={icons.refrigerator}/>"Pantry"</NavLink>
-        <NavLink section="surplus" href="/surplus">
+        <NavLink sections={["", "foods"]} href="/">
+          <Icon name={icons.refrigerator}/>"Pantry"
+        </NavLink>
+        <NavLink sections={["surplus"]} href="/surplus">
           <Icon name={icons.hand_heart}/>"Surplus"
         </NavLink>
-        <NavLink section="week" href="/week">
+        <NavLink sections={["week"]} href="/week">
           <Icon name={icons.calendar_days}/>"Normal week"
         </NavLink>
-        <NavLink section="log" href="/log"><Icon name={icons.notebook_text}/>"Log"</NavLink>
+        <NavLink sections={["log"]} href="/log"><Icon name={icons.notebook_text}/>"Log"</NavLink>
       </nav>
       <div class="row"><AccountMenu me={@me}/></div>
     </header>
@@ -62,8 +64,8 @@ pub view KitchenLayout(children: view()) in Layout {
   <tooltips.Tooltips/>
 }
 
-view NavLink(section: Str, children: view(), ...a) {
-  <a aria-current={if (router.segments().first() else "") == section { "page" }} ...>
+view NavLink(sections: [Str], children: view(), ...a) {
+  <a aria-current={if sections.has(router.segments().first() else "") { "page" }} ...>
     children()
   </a>
 }

@@ -8,7 +8,7 @@ pub view EntriesTable(entries: List<LoggedEntry>, time_zone: Str) {
   live kinds = EntryKind.all.map(kind => FilterOption { value: kind.name, label: kind.label })
   live columns = [
     column("food", "Food", filter: true, cell_class: "wrap"),
-    column("kind", "What", options: @kinds),
+    column("kind", "What", options: @kinds, cell_class: "card-top"),
     column("quantity", "Amount"),
     column("author", "Who", filter: true),
     column("at", "When", searchable: false),

@@ -26,7 +26,7 @@ view PantryScreen() at "/" in KitchenLayout {
     <EmptyPantry is_manager={@kitchen.is_manager}/>
   } else {
     <div class="tallies">
-      <Tally stocks={@stocks} fate={:surplus} label="Will have leftovers"/>
+      <Tally stocks={@stocks} fate={:surplus} label="With surplus"/>
       <Tally stocks={@stocks} fate={:aside} label="To give away"/>
       <Tally stocks={@stocks} fate={:expired} label="Past its date"/>
     </div>

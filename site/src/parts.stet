@@ -24,12 +24,16 @@ pub view DialogButtons(accept: Str, on.cancel) {
   </footer>
 }
 
-pub view QuantityField(label: Str, unit: Unit, ...QuantityInput) {
-  <div><label>{label} <QuantityInput unit={unit} aria-label={label} .../></label></div>
+pub view QuantityField(label: Str, unit: Unit, ...input) {
+  <div><QuantityInput unit={unit} label={label} aria-label={label} .../></div>
 }
 
-pub view QuantityInput(unit: Unit, ...input) {
-  <span class="input">
-    <input inputmode="numeric" autocomplete="off" .../><span>{unit.many}</span>
-  </span>
+// Even with no words, the label keeps a refusal from being drawn inside the box.
+pub view QuantityInput(unit: Unit, label: Str = "", ...input) {
+  <label>
+    {label}
+    <span class="input">
+      <input inputmode="numeric" autocomplete="off" .../><span>{unit.many}</span>
+    </span>
+  </label>
 }

@@ -12,8 +12,8 @@ view PeopleScreen() at "/people" in KitchenLayout {
   <header>
     <hgroup><h1>"People"</h1><p>"Only those whom a manager invites can see the pantry."</p></hgroup>
   </header>
-  <div class="columns">
-    <ul class="list wide">
+  <div class="with-aside">
+    <ul class="list">
       for person in @everyone { <PersonRow person={person}/> }
     </ul>
     <InviteForm/>

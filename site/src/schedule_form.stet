@@ -52,7 +52,7 @@ view ZoneField(edit zone: Draft<Text>) {
     >
       view row(name) { {name} }
     </combobox.Combobox>
-    <small>"Food is good until midnight there on its use-by date."</small>
+    <small>"On its date, food is good until midnight in this zone."</small>
   </label>
   if locale.zone_name() is some(here) and here != @typed {
     <button type="button" class="link" on.click={@zone.set(here)}>

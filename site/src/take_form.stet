@@ -1,8 +1,9 @@
 // Noting what a cook takes of one food.
 import time { Date }
 import widgets/toasts
+import ../../share/units { Unit }
 import ../../src/log
-import ../../src/pantry { Stock }
+import ../../src/pantry { ShelvedDelivery, Stock }
 import ../../src/shelves { Pick }
 import ./dates { UseBy }
 import ./fates
@@ -44,16 +45,17 @@ view TakeDialog(stock: Stock, today: Date, on.close) {
         on.close()
       }
     >
+      if @offered.size > 1 {
+        <p class="muted">"Start with the earliest date if you can."</p>
+      }
       for i, delivery in @offered {
-        free = stock.deliveries.first_where(it => it.id == delivery.id)?.free else 0
         <div class="pick">
           <div>
             <UseBy day={delivery.use_by} today={today}/>
-            if i == 0 and @offered.size > 1 { <span class="badge success">"Use first"</span> }
-            <p class="muted">
-              "{@unit.amount(free)} can be taken"
-              if not delivery.source.is_blank() { " · {delivery.source}" }
-            </p>
+            <Availability
+              current={stock.deliveries.first_where(it => it.id == delivery.id)}
+              unit={@unit}
+            />
           </div>
           <input type="hidden" name="picks[{i}].delivery_id" value={delivery.id}/>
           <QuantityInput
@@ -66,6 +68,19 @@ view TakeDialog(stock: Stock, today: Date, on.close) {
       <DialogButtons accept="Take it" on.cancel={on.close()}/>
     </form>
   </FormDialog>
+}
+
+view Availability(current: ShelvedDelivery?, unit: Unit) {
+  free = if current?.is_expired == true { 0 } else { current?.free else 0 }
+
+  <p class="detail">"{unit.amount(free)} can be taken"</p>
+
+  delivery = current else return
+
+  if not delivery.source.is_blank() { <p class="detail">"From {delivery.source}"</p> }
+  if delivery.set_aside > 0 {
+    <p class="detail promised">"Leave {unit.amount(delivery.set_aside)} to give away"</p>
+  }
 }
 
 // This is outside the dialog, so that it goes on once that has closed.

@@ -20,3 +20,12 @@
 .day.on-shelf { background: linear-gradient(var(--unknown), var(--unknown)) center / 100% 4px no-repeat }
 .day.used { border-radius: 6px; background: var(--primary); color: var(--primary-foreground) }
 .day.too-late { border-inline-end: 8px solid var(--surplus); border-radius: 6px }
+
+/* On a phone, a delivery's words go above its days, which leaves room for a week of them. */
+@media (width < 40rem) {
+  .timeline { grid-template-columns: repeat(14, minmax(max-content, 1fr)) }
+  .heading > :nth-child(-n + 2) { display: none }
+  .delivery { row-gap: 0.25rem }
+  .delivery > :first-child { grid-column: 1 / 5; padding: 0 }
+  .delivery > :nth-child(2) { grid-column: 5 / -1 }
+}

@@ -19,7 +19,7 @@ pub view Timeline(pace: Pace, lots: List<Lot>, unit: Unit) {
   <div class="timeline" role="table" aria-label="Units used each day" tabindex="0">
     <div class="line heading" role="row">
       <div role="columnheader">"Use by"</div>
-      <div role="columnheader">"Left over"</div>
+      <div role="columnheader">"Outcome"</div>
       for day in @days { <DayHeading pace={pace} day={day}/> }
     </div>
     for outlook in @outlooks key outlook.lot.id {
@@ -71,9 +71,9 @@ view DeliveryLine(pace: Pace, outlook: Outlook, days: List<Int>, unit: Unit) {
     </div>
     <div role="cell">
       if outlook.left_over == 0 {
-        <span class="badge">"None"</span>
+        <span class="badge">"All used"</span>
       } else {
-        <span class="badge warning">{unit.amount(outlook.left_over)}</span>
+        <span class="badge warning">"{outlook.left_over.with_commas()} left over"</span>
       }
     </div>
     for day in days {
