@@ -61,7 +61,6 @@ pub DeliveryIndexes is store.Indexes<Text, Delivery> {
   }
 }
 
-// Only a correction's can be zero or less.
 pub type Difference = Int where -100_000 <= it <= 100_000
 
 // A line of the log. `day` is the date that it was in the kitchen.
@@ -75,7 +74,7 @@ pub data Entry {
   at: Moment,
   day: Date,
   undone_by: Text? = none,
-}
+} where quantity > 0 or kind is :corrected
 
 pub fn Entry.amount_of(self, kind: EntryKind) -> Int {
   if @kind == kind and @undone_by is none { @quantity } else { 0 }
