@@ -24,6 +24,7 @@ test "the log says who did what, newest first, and a mistake can be undone" with
     tab = manager.open_tab("/log")
     expect tab.is_visible("The shelter") and tab.count(css("tbody button")) == 2
     tab.click("Undo 3 liters of Milk")
+    tab.click("Undo it")
     expect table_rows(tab) == [
       "Milk | Thrown out | 1 liter | ann | Mar 1, 2027, 10:00 AM | Leaking | Undo",
       "Milk | Given away | 3 liters | Manager | Mar 1, 2027, 10:00 AM | Undone by Manager",
@@ -32,6 +33,7 @@ test "the log says who did what, newest first, and a mistake can be undone" with
       "Milk | Delivered | 9 liters | ann | Mar 1, 2027, 9:00 AM | Hill Dairy",
     ]
     tab.click("Undo 1 liter of Milk")
+    tab.click("Undo it")
     expect shelved(ann, late)?.set_aside == 4 and shelved(ann, early)?.free == 5
 
     tab.click("February")

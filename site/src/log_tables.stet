@@ -1,6 +1,7 @@
 // The tables on the log's screen.
 import locale
 import extra/data_table { DataTable, FilterOption, column }
+import widgets/dialog
 import ../../share/entry_kinds { EntryKind }
 import ../../src/log { FoodTotals, LoggedEntry }
 
@@ -35,16 +36,29 @@ view EntryCell(entry: LoggedEntry, field: Str, time_zone: Str) {
     "author" => "{entry.author}"
     "at" => "{locale.date_time(entry.at, zone: time_zone)}"
     "note" => if entry.undone_by is some(name) { <i>"Undone by {name}"</i> } else { "{entry.note}" }
-    else => if entry.may_undo {
-      <button
-        class="ghost small"
-        aria-label="Undo {amount} of {entry.food}"
-        on.click={await Server.log.undo(entry.id)}
-      >
-        "Undo"
-      </button>
-    }
+    else => if entry.may_undo { <UndoButton entry={entry}/> }
   }
+}
+
+// This asks first, since food that's past its date couldn't be noted as taken again.
+view UndoButton(entry: LoggedEntry) {
+  live what = "{entry.unit.amount(entry.quantity)} of {entry.food}"
+
+  <button
+    class="ghost small"
+    aria-label="Undo {@what}"
+    on.click={
+      if await dialog.confirm(
+        "Undo this entry?",
+        detail: "That returns {@what} to the shelves.",
+        accept: "Undo it",
+      ) {
+        await Server.log.undo(entry.id)
+      }
+    }
+  >
+    "Undo"
+  </button>
 }
 
 pub view TotalsTable(totals: List<FoodTotals>) {
