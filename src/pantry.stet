@@ -27,12 +27,13 @@ pub data ShelvedDelivery {
 // The deliveries are in the order that the forecast uses them.
 pub data Stock { food: ListedFood, taken_today: Size, deliveries: List<ShelvedDelivery> }
 
-pub data Kitchen { today: Date, cooking_days: CookingDays, is_manager: Bool }
+pub data Kitchen { today: Date, cooking_days: CookingDays, time_zone: Text, is_manager: Bool }
 
 export query kitchen(user: User, db: State, now: Now) -> Kitchen {
   Kitchen {
     today: db.today(now),
     cooking_days: db.schedule.cooking_days,
+    time_zone: db.schedule.time_zone,
     is_manager: roles.is_manager(user.role),
   }
 }

@@ -1,8 +1,9 @@
-import test_tabs
+import test_tabs { open_blank_tab }
 import server/scenarios
-import ./account { signed_in }
+import ./account { sign_in_by_form, signed_in }
 import ./main { play }
 import ./people { invited }
+import ./sample_kitchen { milk_kitchen }
 
 with scenarios
 
@@ -41,5 +42,19 @@ test "a cook who calls the server can't change the schedule" {
     change = Edit.of(usual, Schedule { ..usual, cooking_days: [:friday] })
     expect invited("ann").0.send(Server.schedule.update(change)) fails e
       and e.message == "Only a manager can change the kitchen's days or time zone."
+  })
+}
+
+test "a manager who isn't on UTC is reminded until they choose a zone" with test_tabs {
+  play(() => {
+    (_, tab) = (milk_kitchen(), open_blank_tab())
+    tab.set_time_zone("America/Chicago")
+    tab.visit("/")
+    sign_in_by_form(tab, "admin", "a-password")
+    tab.click("choose the kitchen's time zone")
+    tab.click("Use America/Chicago, as this device does")
+    tab.click("Save days")
+    tab.click("Pantry")
+    expect tab.is_visible("Milk") and not tab.is_visible("choose the kitchen's time zone")
   })
 }

@@ -11,6 +11,7 @@ import ./fates { Fate, FateBar }
 import ./layout { KitchenLayout }
 import ./parts { FoodLink }
 import ./pile_cards
+import ./reminders { Reminders }
 import ./take_form { TakeButton }
 
 view PantryScreen() at "/" in KitchenLayout {
@@ -30,7 +31,7 @@ view PantryScreen() at "/" in KitchenLayout {
       <Tally stocks={@stocks} fate={:aside} label="To give away"/>
       <Tally stocks={@stocks} fate={:expired} label="Past its date"/>
     </div>
-    if @kitchen.is_manager { <MissingNeeds stocks={@stocks}/> }
+    <Reminders stocks={@stocks} kitchen={@kitchen}/>
     <StockTable stocks={@stocks} kitchen={@kitchen}/>
   }
 }
@@ -63,19 +64,6 @@ view EmptyPantry(is_manager: Bool) {
       <a href="/week">"Choose your cooking days and time zone first"</a>
     }
   </div>
-}
-
-pub view MissingNeeds(stocks: List<Stock>) {
-  waiting = stocks.filter(it => it.food.weekly_need is none and not it.deliveries.is_empty())
-
-  if waiting.is_empty() { return }
-  <p class="alert">
-    <span>
-      "There's no forecast for {locale.list(waiting.map(it => Text(it.food.name)))} until you "
-      <a href="/week">"enter what a week needs"</a>
-      "."
-    </span>
-  </p>
 }
 
 // A Stock, with the figures that the table sorts by.

@@ -1,8 +1,8 @@
 // What the kitchen won't get to, across all of its foods.
 import ../../src/pantry
 import ./layout { KitchenLayout }
-import ./pantry_screen { MissingNeeds }
 import ./pile_cards { PileCards, piles_of }
+import ./reminders { Reminders }
 
 view SurplusScreen() at "/surplus" in KitchenLayout {
   live kitchen = await Server.pantry.kitchen()
@@ -23,7 +23,7 @@ view SurplusScreen() at "/surplus" in KitchenLayout {
       }
     </p>
   </hgroup>
-  if @kitchen.is_manager { <MissingNeeds stocks={@stocks}/> }
+  <Reminders stocks={@stocks} kitchen={@kitchen}/>
   <section id="surplus">
     <h2>"Will be left over"</h2>
     if @surplus.is_empty() {
