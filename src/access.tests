@@ -2,8 +2,14 @@ import server/access_test { Customer }
 import server/scenarios { anonymous }
 import server/two_worlds
 import ./account { signed_in }
+import ./foods { add_food }
 import ./main { play }
 import ./people { invited }
+import ./sample_kitchen { Sample, deliver, march, milk_kitchen, shelved }
+import ./shelves { taking }
+import ./giving
+import ./pantry
+import ./log
 
 // This finds each export by itself. It fails if a visitor or someone who has left can use one, or
 // if a cook can use what's only for managers. The pantry itself is shared.
@@ -27,12 +33,37 @@ test "only a manager can tell what someone's email address is" with scenarios {
   set_time_limit(5m)
   two_worlds.run(play, worlds => {
     (admin, (bo, _)) = (signed_in("admin"), invited("bo"))
+
+    // This gives the routes for giving food away something to be tried on.
+    spare = deliver(bo, add_food(admin, "Milk", :liter, 0), 900, march(9))
+    admin.send(Server.giving.set_aside(spare, 500))
     _ = worlds.secretly_either(
       owner: admin,
       outsiders: [bo, anonymous()],
       () => admin.post_call(Server.people.invite("Ann", "ann@example.com", :cook)),
       () => admin.post_call(Server.people.invite("Ann", "amy@example.com", :cook)),
     )
+  })
+}
+
+test "a visitor, or a cook who has left, can't see or take anything" with scenarios {
+  play(() => {
+    Sample { manager, milk, late, .. } = milk_kitchen()
+    (bo, bo_id) = invited("bo")
+    manager.send(Server.people.set_disabled(bo_id, true))
+    for stranger in [anonymous(), bo] {
+      replies = [
+        stranger.post_call(Server.pantry.all()),
+        stranger.post_call(Server.pantry.one(milk)),
+        stranger.post_call(Server.foods.list()),
+        stranger.post_call(Server.log.for_month(none)),
+        stranger.post_call(taking(late, 1)),
+        stranger.post_call(Server.giving.set_aside(late, 1)),
+      ]
+      expect replies.all(reply => reply.status() == 401)
+    }
+
+    expect shelved(manager, late)?.free == 9
   })
 }
 
