@@ -1,9 +1,9 @@
 import calls { Edit }
 import test_tabs { BrowserTab, css }
-import server/scenarios
+import server/scenarios { wait }
 import ./foods { add_food }
 import ./main { play }
-import ./sample_kitchen { Sample, deliver, march, milk_kitchen, shelved }
+import ./sample_kitchen { Sample, deliver, march, milk_kitchen, shelved, table_rows }
 import ./schedule { Schedule }
 import ./shelves { taking }
 import ./giving
@@ -66,5 +66,18 @@ test "the timeline goes on for as long as a food is being used" {
     tab.click("Later")
     expect tab.texts(css(".date b"))[0] == "15" and drawn(tab, 1) == "111..........."
     expect tab.is_disabled("Later") and tab.is_visible("13 of 30 kg will be left over.")
+  })
+}
+
+test "yesterday's take counts toward the last 7 days, but not toward today's share" {
+  play(() => {
+    Sample { ann, milk, early, .. } = milk_kitchen()
+    _ = ann.send(taking(early, 2))
+    wait(24h)
+    tab = ann.open_tab("/foods/{milk}")
+    expect tab.is_visible("0 liters taken today, and 2 in the last 7 days")
+    expect drawn(tab, 1) == "21............" and tab.is_visible("5 liters came from Food bank")
+    tab.click("Normal week")
+    expect table_rows(tab) == ["Milk | 14 liters | 2 liters"]
   })
 }

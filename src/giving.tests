@@ -154,3 +154,17 @@ test "a cook throws out expired food, and only the manager what was set aside" w
     expect amounts(office, "expired") == ["5 liters"]
   })
 }
+
+test "surplus is listed and tallied across foods, with the earliest date first" with test_tabs {
+  play(() => {
+    Sample { manager, ann, late, .. } = milk_kitchen()
+    _ = deliver(ann, add_food(manager, "Apples", :kg, 7), 20, march(9))
+    _ = deliver(ann, add_food(manager, "Yogurt", :tub, 7), 8, march(2))
+    manager.send(Server.giving.set_aside(late, 1))
+    tab = ann.open_tab("/")
+    expect tab.texts(css(".tally strong")) == ["3 deliveries", "1 delivery", "0 deliveries"]
+    expect tab.texts(css(".tally small")) == ["First: 6 tubs of Yogurt", "First: 1 liter of Milk"]
+    tab.click("Surplus")
+    expect amounts(tab, "surplus") == ["6 tubs", "3 liters", "11 kg"]
+  })
+}

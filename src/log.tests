@@ -8,6 +8,7 @@ import ./giving
 import ./main { play }
 import ./people { invited }
 import ./sample_kitchen { Sample, deliver, march, milk_kitchen, shelved, table_rows }
+import ./schedule { Schedule }
 import ./shelves { taking }
 
 with scenarios
@@ -106,5 +107,18 @@ test "a month's totals count corrections, but not what was undone or other month
     tab.click("March")
     expect table_rows(tab)
       == ["Milk | 14 liters | 2 liters | 3 liters | 1 liter", "Rice | 25 kg | 0 kg | 0 kg | 0 kg"]
+  })
+}
+
+test "a correction shows what changed, at the kitchen's time of day" with test_tabs {
+  play(() => {
+    Sample { manager, ann, early, .. } = milk_kitchen()
+    usual = manager.send(Server.schedule.get())
+    in_chicago = Schedule { ..usual, time_zone: "America/Chicago" }
+    _ = manager.send(Server.schedule.update(Edit.of(usual, in_chicago)))
+    was = Details { quantity: 5, use_by: march(3), source: "Food bank" }
+    _ = ann.send(Server.deliveries.correct(early, Edit.of(was, Details { ..was, quantity: 7 })))
+    expect table_rows(ann.open_tab("/log"))[0]
+      == "Milk | Corrected | +2 liters | ann | Mar 1, 2027, 3:00 AM | Was 5 liters, use by 2027-03-03"
   })
 }
