@@ -37,6 +37,14 @@ pub fn play(pace: Pace, lots: [Lot]) -> List<Outlook> {
     invariant outlooks.map(outlook => outlook.lot) == by_date[..done]
     invariant ahead == outlooks.sum(outlook => outlook.used) and are_end_to_end(outlooks)
 
+    invariant every later in by_date[done..] { ahead <= need_by_date(pace, later) }
+
+    prove every later in by_date[done..] {
+      need_by_date(pace, lot) <= need_by_date(pace, later)
+    } by {
+      need_only_grows(pace, last_day(pace, lot) + 1, last_day(pace, later) + 1)
+    }
+
     used = min(lot.units, need_by_date(pace, lot) - ahead)
     outlooks.push(Outlook { lot, ahead, used, left_over: lot.units - used })
     ahead += used
@@ -89,6 +97,13 @@ pub proof fn no_more_is_used_than_is_needed(pace: Pace, lots: [Lot], days: Size)
   claim play(pace, lots).sum(outlook => outlook.used_in(pace, days)) <= pace.need_in(days)
 
   lots_add_up(pace, play(pace, lots), days)
+}
+
+// If some of a lot is left over, the kitchen has had all that it needs, up to and on that date.
+pub proof fn nothing_needed_is_left_over(pace: Pace, lots: [Lot], outlook: Outlook, day: Int) {
+  require play(pace, lots).has(outlook) and outlook.left_over > 0
+  require pace.today.day_number() + day == outlook.lot.use_by.day_number()
+  claim outlook.ahead + outlook.used == pace.need_in(day + 1)
 }
 
 proof fn days_add_up(pace: Pace, outlook: Outlook, days: Size) {

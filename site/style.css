@@ -41,6 +41,9 @@ main.flow > section { border-top: 1px solid var(--border) }
 .use-by > * { white-space: nowrap }
 .use-by small { display: inline }
 
+/* On a tablet, this leaves room for the pantry's last column. */
+@media (48rem < width < 64rem) { td > .use-by small { display: block } }
+
 /* Each fate has one color, wherever it's drawn. */
 :root {
   --unknown: light-dark(#c4bfb6, #6b675f);
@@ -55,7 +58,8 @@ main.flow > section { border-top: 1px solid var(--border) }
 .fate-aside { --fate: var(--aside) }
 .fate-expired { --fate: var(--expired) }
 
-.fates { display: grid; gap: 0.3rem; min-width: min(18rem, 60vw); padding-block: 0.35rem }
+.fates { display: grid; gap: 0.3rem; padding-block: 0.35rem }
+@media (width < 40rem) or (width >= 64rem) { td > .fates { min-width: min(20rem, 60vw) } }
 .fate-bar { display: flex; gap: 2px; height: 0.6rem }
 .fate-bar span { min-width: 4px; border-radius: 1rem; background: var(--fate) }
 .fate-key { display: flex; flex-wrap: wrap; gap: 0 0.9rem; margin: 0; padding: 0; list-style: none }

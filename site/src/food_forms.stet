@@ -34,7 +34,7 @@ pub view NeedForm(food: ListedFood, on.preview: Count?) {
     <QuantityInput
       unit={unit}
       aria-label="Weekly need for {name}"
-      placeholder="Not set"
+      placeholder="?"
       value={edit @draft}
     />
     <button class.primary={@typed != weekly_need} aria-label="Save the need for {name}">
