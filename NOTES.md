@@ -38,3 +38,10 @@
 - The forecast leaves out what's set aside, and expects no more deliveries.
 - A new delivery can't have a date that has passed, though a correction can give it one.
 - Two foods can't have the same name, whatever their capitals. A food can only be removed when none of it is on the shelves, and its entries stay in the log.
+- Changing a food's unit only changes the word, and converts no amounts.
+- A take from several deliveries is saved whole or not at all.
+- Food can be thrown out before its date. What's set aside can only be thrown out by a manager, even once its date has passed.
+- A delivery can't be corrected to less than the log accounts for, or be removed once any of it is taken, set aside or thrown out.
+- A take, a gift or a throwing out can be undone, once. A gift that's undone is set aside again.
+- A month's totals go by the day that each entry was made, so a correction counts in its own month. They leave out what was undone.
+- A screen that's left open moves on to a new day within five minutes of midnight.
