@@ -15,6 +15,7 @@ pub fn left_over(db: State, food_id: Str, today: Date) -> Map<Text, Count> {
 }
 
 pub fn surplus(db: State, delivery_id: Str, today: Date) -> Count {
+  // Having a claim also lets the prover see that the mutation and its rule get the same answer.
   claim if db.deliveries.row(delivery_id) is none { result == 0 }
 
   delivery = db.deliveries.get(delivery_id) else return 0
