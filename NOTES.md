@@ -32,7 +32,7 @@
 
 ## Other rules
 - Amounts are whole numbers of a food's unit, up to 100,000. The forecast rounds its running total down, so 3 a week is 3 after seven days, and none in the first two.
-- What has been taken today counts toward today's share of the week. Taking more or less than that doesn't change other days.
+- What has been taken today counts toward today's share of the week. Taking more or less than that doesn't change other days' shares, though it can change which of them are rounded up.
 - Of two deliveries with the same date, the one that was recorded first is used first.
 - A food has no forecast until it has a weekly need. A need of 0 means that all of it will be left over.
 - The forecast leaves out what's set aside, and expects no more deliveries.

@@ -10,6 +10,7 @@ pub data Pace { today: Date, weekly_need: Count, cooking_days: CookingDays, take
 // How many more units the kitchen needs in the next `days` days, of which today is the first.
 pub fn Pace.need_in(self, days: Int) -> Int {
   claim result >= 0
+  claim if days <= 0 { result == 0 }
 
   if days <= 0 { return 0 }
 
@@ -49,4 +50,43 @@ pub proof fn need_only_grows(pace: Pace, fewer: Int, more: Int) {
 pub proof fn a_week_needs_the_weekly_need(pace: Pace) {
   require pace.taken_today == 0
   claim pace.need_in(7) == pace.weekly_need
+}
+
+// ## How the need falls on single days
+// These go by the calendar, and share none of the counting above.
+
+spec fn is_cooking_day(pace: Pace, offset: Int) -> Bool {
+  pace.cooking_days.has(Weekday.all[(pace.today.weekday() - 1 + offset).floor_mod(7)])
+}
+
+spec fn days_per_week(pace: Pace) -> Int { Weekday.all.count(day => pace.cooking_days.has(day)) }
+
+spec fn need_on(pace: Pace, day: Size) -> Int { pace.need_in(day + 1) - pace.need_in(day) }
+
+pub proof fn a_closed_day_needs_nothing(pace: Pace, day: Size) {
+  claim if not is_cooking_day(pace, day) { need_on(pace, day) == 0 }
+  claim pace.cooks_on(day) == is_cooking_day(pace, day)
+}
+
+// It may be rounded up or down. That holds however far ahead it is, and whatever was taken today.
+pub proof fn a_later_cooking_day_needs_an_even_share(pace: Pace, day: Size) {
+  require day > 0 and is_cooking_day(pace, day)
+  claim (need_on(pace, day) * days_per_week(pace) - pace.weekly_need).abs() < days_per_week(pace)
+}
+
+pub proof fn today_needs_the_rest_of_its_share(pace: Pace) {
+  require is_cooking_day(pace, 0)
+  claim pace.need_in(1) == max(0, pace.weekly_need / days_per_week(pace) - pace.taken_today)
+}
+
+// So rounding never builds up.
+pub proof fn every_later_week_needs_the_weekly_need(pace: Pace, first_day: Size) {
+  require first_day > 0
+  claim pace.need_in(first_day + 7) - pace.need_in(first_day) == pace.weekly_need
+}
+
+// A claim says nothing of a call that panics. No two dates are this far apart.
+pub proof fn every_date_has_a_need(pace: Pace, days: Int) {
+  require days <= 10_000_000
+  claim pace.need_in(days) returns _
 }

@@ -25,6 +25,10 @@ test "what's been taken today counts toward today's share, and no other day's" {
   expect running_totals(on_wednesday(6, [:thursday], taken_today: 9)) == [0, 6, 6, 6, 6, 6, 6, 6]
 }
 
+test "a take covers today's fraction of a unit too, so the next whole one comes later" {
+  expect running_totals(on_wednesday(3, every_day, taken_today: 1)) == [0, 0, 0, 1, 1, 2, 2, 3]
+}
+
 test "rounding loses nothing over many weeks" {
   expect on_wednesday(10, [:monday, :tuesday, :sunday]).need_in(7 * 5_000) == 50_000
 }
