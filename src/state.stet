@@ -91,6 +91,12 @@ pub State is saved_state.Stored {
       state_rules.keeps_the_log(before, after, tx.user_id),
     )
     proved require kept_log
+
+    kept_days = tx.keeps_rule(
+      "a new entry is dated now, by the kitchen's clock",
+      state_rules.dates_new_entries(before, after, tx.now, today),
+    )
+    proved require kept_days
   }
 
   fn invariants(before: State, after: State, edit checks: saved_state.Checks) {
@@ -99,6 +105,12 @@ pub State is saved_state.Stored {
       state_rules.counts_agree(before, after),
     )
     proved require kept_counts
+
+    kept_foods = checks.keeps_rule(
+      "every entry names its delivery's food",
+      state_rules.foods_agree(before, after),
+    )
+    proved require kept_foods
   }
 }
 

@@ -24,7 +24,7 @@ fn sample_state() -> State {
 }
 
 // Logs an entry and changes the counts to match, with none of a mutation's checks.
-fn force(edit db: State, author_id: Str, kind: EntryKind, quantity: Int) {
+fn force(edit db: State, author_id: Str, kind: EntryKind, quantity: Int, day: Date = monday) {
   entry = Entry {
     kind,
     delivery_id: "crate",
@@ -32,8 +32,8 @@ fn force(edit db: State, author_id: Str, kind: EntryKind, quantity: Int) {
     quantity,
     note: "",
     author_id,
-    at: monday.start_of_day(),
-    day: monday,
+    at: day.start_of_day(),
+    day,
   }
 
   db.entries.put("{db.entries.size()}", entry)
@@ -97,8 +97,10 @@ test "a cook only corrects their own, unpromised deliveries" {
 test "nothing is taken, set aside or handed over after its date" {
   kind: EntryKind = each(:taken, :set_aside, :given_away)
   expect broken("mo", today: monday, db => force(edit db, "mo", kind, 1)) == ""
-  expect broken("mo", today: tuesday, db => force(edit db, "mo", kind, 1)).contains("its date")
-  expect broken("bo", today: tuesday, db => force(edit db, "bo", :thrown_out, 1)) == ""
+  expect broken("mo", today: tuesday, db => force(edit db, "mo", kind, 1, day: tuesday))
+    .contains("its date")
+  expect broken("bo", today: tuesday, db => force(edit db, "bo", :thrown_out, 1, day: tuesday))
+    == ""
 }
 
 test "only what will be left over is set aside" {
@@ -136,4 +138,31 @@ test "every delivery's counts agree with the log" {
   ] {
     expect broken("mo", db => db.deliveries.put("crate", unlogged)).contains("agree with the log")
   }
+}
+
+test "a new entry is dated now, by the kitchen's clock" {
+  expect broken("ann", db => force(edit db, "ann", :taken, 1)) == ""
+  for (day, at) in [(tuesday, monday), (monday, tuesday)] {
+    expect broken("ann", db => {
+      force(edit db, "ann", :taken, 1, day: day)
+      _ = db.entries.update("2", it => { it.at = at.start_of_day() })
+    }).contains("dated now")
+  }
+
+  // Monday has begun in UTC, but it's still Sunday in Chicago.
+  var in_chicago = sample_state()
+  in_chicago.schedule.time_zone = "America/Chicago"
+  expect broken("ann", before: in_chicago, db => force(edit db, "ann", :taken, 1))
+    .contains("dated now")
+}
+
+test "every entry names its delivery's food" {
+  expect broken("mo", db => {
+    force(edit db, "mo", :taken, 1)
+    _ = db.entries.update("2", it => { it.food_id = "rice" })
+  }).contains("its delivery's food")
+
+  expect broken("mo", db => {
+    _ = db.deliveries.update("crate", it => { it.food_id = "rice" })
+  }).contains("its delivery's food")
 }

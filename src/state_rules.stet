@@ -74,6 +74,27 @@ pub fn keeps_the_log(before: State, after: State, user_id: Str) -> Bool {
   })
 }
 
+// The forecast finds what was taken today by an entry's day and food, so these two keep them true.
+pub fn dates_new_entries(before: State, after: State, moment: Moment, today: Date) -> Bool {
+  after.entries.all_changes(before.entries, (_, was, now) => {
+    was is not none or (now?.at == moment and now?.day == today)
+  })
+}
+
+pub fn foods_agree(before: State, after: State) -> Bool {
+  entries_match = after.entries.all_new_values(
+    before.entries,
+    entry => (entry.delivery_id, entry.food_id),
+    ((delivery_id, food_id)) => after.deliveries.get(delivery_id)?.food_id == food_id,
+  )
+
+  deliveries_keep_their_food = after.deliveries.all_changes(before.deliveries, (_, was, now) => {
+    was is none or now?.food_id == was?.food_id
+  })
+
+  entries_match and deliveries_keep_their_food
+}
+
 pub fn counts_agree(before: State, after: State) -> Bool {
   agrees(before, after, it => it.received, it => it.amount_received())
     and agrees(before, after, it => it.taken, it => it.amount_of(:taken))
