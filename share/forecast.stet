@@ -31,6 +31,9 @@ pub fn play(pace: Pace, lots: [Lot]) -> List<Outlook> {
         or outlook.ahead + outlook.used == need_by_date(pace, outlook.lot))
   }
 
+  // The server gives its lots in the order of their ids, which settles any tie.
+  claim if are_in_id_order(lots) { is_played(pace, result) }
+
   var outlooks = List<Outlook>(), ahead = 0
   by_date = lots.sorted_by(lot => last_day(pace, lot))
   for done, lot in by_date {
@@ -51,6 +54,29 @@ pub fn play(pace: Pace, lots: [Lot]) -> List<Outlook> {
   }
 
   outlooks
+}
+
+pub spec fn are_in_id_order(lots: [Lot]) -> Bool {
+  every j in 0..lots.size {
+    every i in 0..j { lots[i].id < lots[j].id }
+  }
+}
+
+// Whether these outlooks are the forecast for their own lots. That leaves just one answer.
+pub spec fn is_played(pace: Pace, outlooks: [Outlook]) -> Bool {
+  (every j in 0..outlooks.size {
+    every i in 0..j { goes_first(outlooks[i].lot, outlooks[j].lot) }
+  })
+    and are_end_to_end(outlooks)
+    and every it in outlooks {
+      it.used == min(it.lot.units, need_by_date(pace, it.lot) - it.ahead)
+        and it.used + it.left_over == it.lot.units
+    }
+}
+
+pub spec fn goes_first(a: Lot, b: Lot) -> Bool {
+  days_apart = b.use_by.day_number() - a.use_by.day_number()
+  days_apart > 0 or (days_apart == 0 and a.id < b.id)
 }
 
 spec fn are_end_to_end(outlooks: [Outlook]) -> Bool {

@@ -1,32 +1,111 @@
-// Feeds the saved rows to the forecast.
+// Feeds the saved rows to the forecast. The claims read those rows for themselves, with none of the
+// indexes or methods that the code uses.
 import time { Date }
-import ../share/forecast { Lot }
+import ../share/forecast { Lot, Outlook }
 import ../share/pace { Pace }
 import ../share/units { Count }
+import ./rows { Entry }
 import ./state { State }
 
-// How much will be left over of each of a food's deliveries, by id. It's empty until the food has
-// a weekly need.
+// A food's forecast, which is empty until it has a weekly need.
+pub fn of_food(db: State, food_id: Str, today: Date) -> List<Outlook> {
+  // Each delivery that's on the shelf comes once, with just its free units.
+  claim result.all_distinct(it => it.lot.id)
+  claim every outlook in result { is_on_shelf(db, food_id, outlook.lot) }
+  claim if usual_pace(db, food_id, today) is some(usual) {
+    forecast.is_played(usual, result) and every lot: Lot {
+      if is_on_shelf(db, food_id, lot) {
+        any outlook in result { outlook.lot == lot }
+      }
+    }
+  } else {
+    result.is_empty()
+  }
+
+  pace = usual_pace(db, food_id, today) else return []
+  forecast.play(pace, lots(db, food_id))
+}
+
+// How much will be left over of each of a food's deliveries, by id.
 pub fn left_over(db: State, food_id: Str, today: Date) -> Map<Text, Count> {
-  weekly_need = db.foods.get(food_id)?.weekly_need else return Map()
-  taken_today = taken_in_last_days(db, food_id, today, 1)
-  usual = Pace { today, weekly_need, cooking_days: db.schedule.cooking_days, taken_today }
-  Map.of(forecast.play(usual, lots(db, food_id)), it => (it.lot.id, it.left_over))
+  claim every id: Text {
+    is_own_answer(of_food(db, food_id, today), id, result.get(id) else 0)
+  }
+
+  Map.of(of_food(db, food_id, today), it => (it.lot.id, it.left_over))
 }
 
 pub fn surplus(db: State, delivery_id: Str, today: Date) -> Count {
-  // Having a claim also lets the prover see that the mutation and its rule get the same answer.
   claim if db.deliveries.row(delivery_id) is none { result == 0 }
+  claim if db.deliveries.row(delivery_id) is some(saved) {
+    is_own_answer(of_food(db, saved.food_id, today), delivery_id, result)
+      and result + saved.taken + saved.set_aside + saved.given_away + saved.thrown_out
+        <= saved.received
+  }
 
   delivery = db.deliveries.get(delivery_id) else return 0
   left_over(db, delivery.food_id, today).get(delivery_id) else 0
 }
 
+// A delivery gets what its own lot has left over, or nothing if it has no lot.
+pub spec fn is_own_answer(outlooks: [Outlook], delivery_id: Str, units: Int) -> Bool {
+  (every it in outlooks {
+    if it.lot.id == delivery_id { units == it.left_over }
+  }) and (units == 0 or any it in outlooks { it.lot.id == delivery_id })
+}
+
+pub fn usual_pace(db: State, food_id: Str, today: Date) -> Pace? {
+  claim result?.weekly_need == db.foods.row(food_id)?.weekly_need
+  claim if result is some(usual) {
+    usual.today == today
+      and usual.cooking_days == db.schedule.cooking_days
+      and usual.taken_today == logged_takes(db, food_id, today)
+  }
+
+  weekly_need = try db.foods.get(food_id)?.weekly_need
+  taken_today = taken_on(db, food_id, today)
+  Pace { today, weekly_need, cooking_days: db.schedule.cooking_days, taken_today }
+}
+
 // A food's deliveries in the order that they were recorded, without what's set aside.
 fn lots(db: State, food_id: Str) -> List<Lot> {
-  db.deliveries.all_with_key(it => it.on_shelf, food_id).map(row => {
-    delivery = row.value()
-    Lot { id: row.key(), use_by: delivery.use_by, units: delivery.free() }
+  claim every lot in result { is_on_shelf(db, food_id, lot) }
+  claim every lot: Lot {
+    if is_on_shelf(db, food_id, lot) { result.has(lot) }
+  }
+
+  claim forecast.are_in_id_order(result)
+
+  db.deliveries
+    .all_with_key(it => it.on_shelf, food_id)
+    .to_list()
+    .map(((id, delivery)) => { Lot { id, use_by: delivery.use_by, units: delivery.free() } })
+}
+
+pub spec fn is_on_shelf(db: State, food_id: Str, lot: Lot) -> Bool {
+  saved = db.deliveries.row(lot.id) else return false
+  gone = saved.taken + saved.given_away + saved.thrown_out
+  saved.food_id == food_id
+    and gone < saved.received
+    and lot.use_by == saved.use_by
+    and lot.units + saved.set_aside + gone == saved.received
+}
+
+pub fn taken_on(db: State, food_id: Str, day: Date) -> Int {
+  claim result == logged_takes(db, food_id, day)
+
+  found = db.entries.all_with_key(it => it.food_and_day, (Text(food_id), day)).to_list()
+  spec wanted = db.entries.entries().filter(row => row.1.food_id == food_id and row.1.day == day)
+  prove every row in found { wanted.has(row) }
+  prove every row in wanted { found.has(row) }
+  proof same_members_sorted(found, wanted, (a, b) => a.0 < b.0)
+  found.sum(((_, entry)) => entry.amount_of(:taken))
+}
+
+pub spec fn logged_takes(db: State, food_id: Str, day: Date) -> Int {
+  db.entries.entries().sum(((_, entry)) => {
+    is_take = entry.kind is :taken and entry.undone_by is none
+    if is_take and entry.food_id == food_id and entry.day == day { entry.quantity } else { 0 }
   })
 }
 

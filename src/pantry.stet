@@ -67,7 +67,7 @@ fn stock_of(db: State, user: User, food_id: Str, today: Date) -> Stock {
 
   Stock {
     food: foods.listed(db, food_id, access.food(db, food_id), today),
-    taken_today: outlook.taken_in_last_days(db, food_id, today, 1),
+    taken_today: outlook.taken_on(db, food_id, today),
     deliveries: shelved.sorted_by(it => it.use_by),
   }
 }
