@@ -1,6 +1,7 @@
 // What's on the shelves, and what the forecast makes of it.
 import time { Date }
 import server/backend { Now, User }
+import ../share/forecast { Lot }
 import ../share/pace { CookingDays }
 import ../share/units { Count }
 import ./access
@@ -24,6 +25,8 @@ pub data ShelvedDelivery {
   may_correct: Bool,
 }
 
+pub fn ShelvedDelivery.lot(self) -> Lot { Lot { id: @id, use_by: @use_by, units: @free } }
+
 // The deliveries are in the order that the forecast uses them.
 pub data Stock { food: ListedFood, taken_today: Size, deliveries: List<ShelvedDelivery> }
 
@@ -39,18 +42,39 @@ export query kitchen(user: User, db: State, now: Now) -> Kitchen {
 }
 
 export query all(user: User, db: State, now: Now) -> List<Stock> {
+  claim if succeeds {
+    every stock in result { is_true_to_the_shelves(db, db.today(now), stock) }
+  }
+
   today = db.today(now)
   db.foods.all_by(it => it.name).keys().map(id => stock_of(db, user, id, today))
 }
 
 export query one(user: User, db: State, now: Now, food_id: Text) -> Stock {
+  claim if succeeds {
+    result.food.id == food_id and is_true_to_the_shelves(db, db.today(now), result)
+  }
+
   stock_of(db, user, food_id, db.today(now))
 }
 
 fn stock_of(db: State, user: User, food_id: Str, today: Date) -> Stock {
+  claim if succeeds {
+    result.food.id == food_id and is_true_to_the_shelves(db, today, result)
+  }
+
+  Stock {
+    food: foods.listed(db, food_id, access.food(db, food_id), today),
+    taken_today: outlook.taken_on(db, food_id, today),
+    deliveries: deliveries_of(db, user, food_id, today),
+  }
+}
+
+fn deliveries_of(db: State, user: User, food_id: Str, today: Date) -> List<ShelvedDelivery> {
+  claim lists_the_shelf(db, food_id, today, result)
+
   left_over = outlook.left_over(db, food_id, today)
-  shelved = db.deliveries.all_with_key(it => it.on_shelf, food_id).map(row => {
-    (id, saved) = (row.key(), row.value())
+  shelved = db.deliveries.all_with_key(it => it.on_shelf, food_id).to_list().map(((id, saved)) => {
     is_expired = saved.use_by < today
     ShelvedDelivery {
       id,
@@ -65,9 +89,54 @@ fn stock_of(db: State, user: User, food_id: Str, today: Date) -> Stock {
     }
   })
 
-  Stock {
-    food: foods.listed(db, food_id, access.food(db, food_id), today),
-    taken_today: outlook.taken_on(db, food_id, today),
-    deliveries: shelved.sorted_by(it => it.use_by),
+  prove every it in shelved { outlook.is_on_shelf(db, food_id, it.lot()) }
+  prove every it in shelved {
+    it.is_expired == (it.use_by.day_number() < today.day_number())
   }
+
+  prove every it in shelved { has_own_figures(db, food_id, today, it) }
+  prove every lot: Lot {
+    if outlook.is_on_shelf(db, food_id, lot) {
+      any it in shelved { it.lot() == lot }
+    }
+  }
+
+  prove every j in 0..shelved.size {
+    every i in 0..j { shelved[i].id < shelved[j].id }
+  }
+
+  shelved.sorted_by(it => it.use_by)
+}
+
+// ## What a stock has to show
+
+spec fn is_true_to_the_shelves(db: State, today: Date, stock: Stock) -> Bool {
+  stock.food.weekly_need == db.foods.row(stock.food.id)?.weekly_need
+    and stock.taken_today == outlook.logged_takes(db, stock.food.id, today)
+    and lists_the_shelf(db, stock.food.id, today, stock.deliveries)
+}
+
+// Each of the food's deliveries comes once, in the forecast's order.
+spec fn lists_the_shelf(db: State, food_id: Str, today: Date, listed: [ShelvedDelivery]) -> Bool {
+  (every it in listed { has_own_figures(db, food_id, today, it) })
+    and (every lot: Lot {
+      if outlook.is_on_shelf(db, food_id, lot) {
+        any it in listed { it.lot() == lot }
+      }
+    })
+    and every j in 0..listed.size {
+      every i in 0..j { forecast.goes_first(listed[i].lot(), listed[j].lot()) }
+    }
+}
+
+spec fn has_own_figures(db: State, food_id: Str, today: Date, shown: ShelvedDelivery) -> Bool {
+  outlook.is_on_shelf(db, food_id, shown.lot())
+    and db.deliveries.row(shown.id)?.set_aside == shown.set_aside
+    and shown.is_expired == (shown.use_by.day_number() < today.day_number())
+    and shown.surplus <= shown.free
+    and if shown.is_expired {
+      shown.surplus == 0
+    } else {
+      outlook.is_own_answer(outlook.of_food(db, food_id, today), shown.id, shown.surplus)
+    }
 }
