@@ -132,6 +132,54 @@ pub proof fn nothing_needed_is_left_over(pace: Pace, lots: [Lot], outlook: Outlo
   claim outlook.ahead + outlook.used == pace.need_in(day + 1)
 }
 
+// `fewer` has the lots of `full` with none, some or all of their leftovers taken away. A lot that
+// was never going to be opened may be missing.
+pub spec fn lacks_only_leftovers(full: [Outlook], fewer: [Outlook]) -> Bool {
+  (every kept in fewer {
+    any it in full {
+      is_same_delivery(it.lot, kept.lot) and it.used <= kept.lot.units <= it.lot.units
+    }
+  })
+    and every it in full {
+      it.used == 0 or any kept in fewer { is_same_delivery(it.lot, kept.lot) }
+    }
+}
+
+pub spec fn is_same_delivery(a: Lot, b: Lot) -> Bool { a.id == b.id and a.use_by == b.use_by }
+
+// Every lot still serves the same stretch of the queue, so every day gets what it did.
+pub proof fn leftovers_are_never_missed(pace: Pace, full: [Outlook], fewer: [Outlook]) {
+  require is_played(pace, full) and is_played(pace, fewer) and lacks_only_leftovers(full, fewer)
+  claim fewer.sum(it => it.used) == full.sum(it => it.used)
+  claim every kept in fewer {
+    any it in full {
+      is_same_delivery(it.lot, kept.lot) and it.ahead == kept.ahead and it.used == kept.used
+    }
+  }
+
+  if full.size == 0 {
+    prove if fewer.size > 0 { fewer.has(fewer[0]) }
+    return
+  }
+
+  (earlier, last) = (full[..full.size - 1], full[full.size - 1])
+  prove is_played(pace, earlier)
+  if fewer.size > 0 and is_same_delivery(last.lot, fewer[fewer.size - 1].lot) {
+    prove is_played(pace, fewer[..fewer.size - 1])
+    prove lacks_only_leftovers(earlier, fewer[..fewer.size - 1])
+    leftovers_are_never_missed(pace, earlier, fewer[..fewer.size - 1])
+    prove last.used <= fewer[fewer.size - 1].lot.units <= last.lot.units
+    prove fewer[fewer.size - 1].ahead == last.ahead
+    prove fewer[fewer.size - 1].used == last.used
+  } else {
+    prove if fewer.size > 0 { goes_first(fewer[fewer.size - 1].lot, last.lot) }
+    prove every kept in fewer { goes_first(kept.lot, last.lot) }
+    prove last.used == 0
+    prove lacks_only_leftovers(earlier, fewer)
+    leftovers_are_never_missed(pace, earlier, fewer)
+  }
+}
+
 proof fn days_add_up(pace: Pace, outlook: Outlook, days: Size) {
   claim range_list(0, days).sum(day => outlook.used_on(pace, day)) == outlook.used_in(pace, days)
 

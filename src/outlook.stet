@@ -103,9 +103,15 @@ pub fn taken_on(db: State, food_id: Str, day: Date) -> Int {
 }
 
 pub spec fn logged_takes(db: State, food_id: Str, day: Date) -> Int {
-  db.entries.entries().sum(((_, entry)) => {
-    is_take = entry.kind is :taken and entry.undone_by is none
-    if is_take and entry.food_id == food_id and entry.day == day { entry.quantity } else { 0 }
+  takes_on(db, food_id, day).sum(((_, entry)) => entry.quantity)
+}
+
+pub spec fn takes_on(db: State, food_id: Str, day: Date) -> [(Text, Entry)] {
+  db.entries.entries().filter(((_, entry)) => {
+    entry.kind is :taken
+      and entry.undone_by is none
+      and entry.food_id == food_id
+      and entry.day == day
   })
 }
 

@@ -15,6 +15,10 @@ pub data Pick { delivery_id: Text, quantity: Count? }
 export mutation take_food(edit db: State, edit tx: Tx, picks: List<Pick>) -> List<Text> {
   var entry_ids = List<Text>()
   for i, pick in picks {
+    invariant every id: Text {
+      db.deliveries.row(id)?.promised() == (old db).deliveries.row(id)?.promised()
+    }
+
     quantity = Quantity.of(pick.quantity else 0) else continue
     entry_ids.push(take_from(edit db, edit tx, pick.delivery_id, quantity, "picks[{i}].quantity"))
   }

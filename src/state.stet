@@ -86,6 +86,12 @@ pub State is saved_state.Stored {
     )
     proved require kept_surplus
 
+    kept_enough = tx.keeps_rule(
+      "setting food aside never leaves the forecast short",
+      state_rules.leaves_enough(before, after, today),
+    )
+    proved require kept_enough
+
     kept_log = tx.keeps_rule(
       "an entry is in its author's name, and is only ever undone",
       state_rules.keeps_the_log(before, after, tx.user_id),

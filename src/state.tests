@@ -108,6 +108,20 @@ test "only what will be left over is set aside" {
   expect broken("mo", db => force(edit db, "mo", :set_aside, 6)).contains("left over")
 }
 
+test "setting food aside never leaves the forecast short" {
+  // All 5 were surplus, but the same change loses one of the 3 that Monday needs.
+  expect broken("mo", db => {
+    force(edit db, "mo", :set_aside, 5)
+    force(edit db, "mo", :thrown_out, 1)
+  }).contains("forecast short")
+
+  // It would notice too large a surplus by itself.
+  (before, quantity) = (sample_state(), each(5, 6))
+  var after = copy before
+  force(edit after, "mo", :set_aside, quantity)
+  expect state_rules.leaves_enough(before, after, monday) == (quantity == 5)
+}
+
 test "an entry is in its author's name, and is only ever undone" {
   expect broken("mo", db => force(edit db, "bo", :taken, 1)).contains("author's name")
   expect broken("mo", db => {

@@ -3,6 +3,7 @@
 import time { Date }
 import ./outlook
 import ./rows { Delivery, Entry }
+import ./shortfall
 import ./state { State }
 
 // ## What a cook may change
@@ -63,6 +64,14 @@ pub fn sets_aside_only_surplus(before: State, after: State, today: Date) -> Bool
   after.deliveries.all_changes(before.deliveries, (id, was, now) => {
     added = (now?.promised() else 0) - (was?.promised() else 0)
     added <= 0 or added <= outlook.surplus(before, id, today)
+  })
+}
+
+// This doesn't ask what the surplus was. It plays the forecast again, on the new rows.
+pub fn leaves_enough(before: State, after: State, today: Date) -> Bool {
+  after.deliveries.all_changes(before.deliveries, (id, was, now) => {
+    (now?.promised() else 0) <= (was?.promised() else 0)
+      or shortfall.between(before, after, id, today) <= 0
   })
 }
 
