@@ -29,7 +29,7 @@ export mutation record(edit db: State, edit tx: Tx, food: FoodChoice, details: D
   _ = access.food(db, food_id)
   id = tx.new_id()
   if db.deliveries.has(id) { panic("a new id isn't in use") }
-  delivery = Delivery { food_id, use_by, source, recorded_by: tx.user_id, received: quantity }
+  delivery = Delivery(food_id, use_by, source, recorded_by: tx.user_id, received: quantity)
   _ = log.save(edit db, edit tx, id, delivery, :delivered, quantity, note: source)
   id
 }
@@ -48,7 +48,10 @@ export mutation correct(edit db: State, edit tx: Tx, id: Text, change: Edit<Deta
     )
   }
 
-  corrected = Delivery { ..saved, received: quantity, use_by, source }
+  var corrected = copy saved
+  corrected.apply(:corrected, quantity - saved.received)
+  corrected.use_by = use_by
+  corrected.source = source
   note = "Was {unit.amount(saved.received)}, use by {saved.use_by}"
   _ = log.save(edit db, edit tx, id, corrected, :corrected, quantity - saved.received, note: note)
   details
@@ -63,7 +66,8 @@ export mutation remove(edit db: State, edit tx: Tx, seen: Seen<Recorded>) {
     fail calls.invalid("That can't be removed, since some was taken, set aside or thrown out.")
   }
 
-  emptied = Delivery { ..saved, received: 0 }
+  var emptied = copy saved
+  emptied.apply(:corrected, -saved.received)
   _ = log.save(edit db, edit tx, id, emptied, :corrected, -saved.received, note: "Never came")
 }
 

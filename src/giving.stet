@@ -20,7 +20,7 @@ export mutation set_aside(edit db: State, edit tx: Tx, id: Text, quantity: Quant
     fail calls.invalid("The forecast now leaves {left_over} of that over.", field: "quantity")
   }
 
-  delivery.set_aside += quantity
+  delivery.apply(:set_aside, quantity)
   _ = log.save(edit db, edit tx, id, delivery, :set_aside, quantity)
 }
 
@@ -40,8 +40,7 @@ export mutation hand_over(
   var delivery = access.delivery(db, id)
   check_still_good(db, tx, delivery)
   check_set_aside(delivery, quantity, db.unit_of(delivery))
-  delivery.set_aside -= quantity
-  delivery.given_away += quantity
+  delivery.apply(:given_away, quantity)
   _ = log.save(edit db, edit tx, id, delivery, :given_away, quantity, note: recipient)
 }
 
@@ -49,14 +48,14 @@ export mutation hand_over(
 export mutation throw_out(edit db: State, edit tx: Tx, id: Text, quantity: Quantity, reason: Note) {
   access.check_manager(tx, "throw out food that's set aside")
   var delivery = release(edit db, edit tx, id, quantity)
-  delivery.thrown_out += quantity
+  delivery.apply(:thrown_out, quantity)
   _ = log.save(edit db, edit tx, id, delivery, :thrown_out, quantity, note: reason)
 }
 
 fn release(edit db: State, edit tx: Tx, id: Str, quantity: Quantity) -> Delivery {
   var delivery = access.delivery(db, id)
   check_set_aside(delivery, quantity, db.unit_of(delivery))
-  delivery.set_aside -= quantity
+  delivery.apply(:put_back, quantity)
   _ = log.save(edit db, edit tx, id, delivery, :put_back, quantity)
   delivery
 }

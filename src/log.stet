@@ -90,20 +90,10 @@ fn totals(db: State, entries: [Entry]) -> List<FoodTotals> {
   })
 }
 
-// The units go back to where they were, so a gift that's undone is still out of the cooks' reach.
 export mutation undo(edit db: State, edit tx: Tx, id: Text) {
   entry = access.entry_to_undo(db, tx, id)
   var delivery = access.delivery(db, entry.delivery_id)
-  match entry.kind {
-    :taken => delivery.taken -= entry.quantity
-    :thrown_out => delivery.thrown_out -= entry.quantity
-    :given_away => {
-      delivery.given_away -= entry.quantity
-      delivery.set_aside += entry.quantity
-    }
-    else => panic("entry_to_undo refuses the other kinds")
-  }
-
+  delivery.undo(entry)
   db.deliveries.put(entry.delivery_id, delivery)
   db.entries.put(id, Entry { ..entry, undone_by: Text(tx.user_id) })
 }

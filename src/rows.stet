@@ -32,19 +32,67 @@ pub FoodIndexes is store.Indexes<Text, Food> {
   }
 }
 
-// Each unit that was received is free or is in just one of the other four counts. So a unit that's
-// set aside can't also be taken.
-pub data Delivery {
-  food_id: Text,
+pub type Delivery {
+  pub readonly food_id: Text,
+  pub use_by: Date,
+  pub source: Note,
+  pub readonly recorded_by: Text,
+  pub readonly received: Count,
+  pub readonly taken: Count = 0,
+  pub readonly set_aside: Count = 0,
+  pub readonly given_away: Count = 0,
+  pub readonly thrown_out: Count = 0,
+}
+  // Each unit that was received is free or is in just one of the other four counts. So a unit
+  // that's set aside can't also be taken. All code that changes a Delivery has to prove this.
+  claim @taken + @set_aside + @given_away + @thrown_out <= @received
+
+pub Delivery is store.Row
+
+pub fn Delivery.new(
+  food_id: Str,
   use_by: Date,
   source: Note,
-  recorded_by: Text,
+  recorded_by: Str,
   received: Count,
-  taken: Count = 0,
-  set_aside: Count = 0,
-  given_away: Count = 0,
-  thrown_out: Count = 0,
-} where taken + set_aside + given_away + thrown_out <= received
+) -> Delivery {
+  Delivery { food_id, use_by, source, recorded_by, received }
+}
+
+// Changes the counts as an entry of this kind says.
+pub fn Delivery.apply(edit self, kind: EntryKind, quantity: Difference) {
+  // Every route has to prove that it has refused an amount that isn't there.
+  proved require match kind {
+    :delivered | :corrected => -quantity <= @free()
+    :taken | :set_aside | :thrown_out => 0 < quantity <= @free()
+    :put_back | :given_away => 0 < quantity <= @set_aside
+  }
+
+  match kind {
+    :delivered | :corrected => @received += quantity
+    :taken => @taken += quantity
+    :set_aside => @set_aside += quantity
+    :thrown_out => @thrown_out += quantity
+    :put_back => @set_aside -= quantity
+    :given_away => {
+      @set_aside -= quantity
+      @given_away += quantity
+    }
+  }
+}
+
+// The units go back to where they were, so a gift that's undone is still out of the cooks' reach.
+pub fn Delivery.undo(edit self, entry: Entry) {
+  match entry.kind {
+    :taken => @taken -= entry.quantity
+    :thrown_out => @thrown_out -= entry.quantity
+    :given_away => {
+      @given_away -= entry.quantity
+      @set_aside += entry.quantity
+    }
+    else => panic("entry_to_undo refuses the other kinds")
+  }
+}
 
 pub fn Delivery.on_shelf(self) -> Count { @received - @taken - @given_away - @thrown_out }
 pub fn Delivery.free(self) -> Count { @on_shelf() - @set_aside }

@@ -34,7 +34,7 @@ fn take_from(edit db: State, edit tx: Tx, id: Str, quantity: Quantity, field: St
   }
 
   check_free(delivery, quantity, db.unit_of(delivery), field)
-  delivery.taken += quantity
+  delivery.apply(:taken, quantity)
   log.save(edit db, edit tx, id, delivery, :taken, quantity)
 }
 
@@ -42,7 +42,7 @@ fn take_from(edit db: State, edit tx: Tx, id: Str, quantity: Quantity, field: St
 export mutation throw_out(edit db: State, edit tx: Tx, id: Text, quantity: Quantity, reason: Note) {
   var delivery = access.delivery(db, id)
   check_free(delivery, quantity, db.unit_of(delivery), "quantity")
-  delivery.thrown_out += quantity
+  delivery.apply(:thrown_out, quantity)
   _ = log.save(edit db, edit tx, id, delivery, :thrown_out, quantity, note: reason)
 }
 

@@ -10,14 +10,7 @@ const tuesday = Date { year: 2027, month: 3, day: 2 }
 fn sample_state() -> State {
   var db = State {}
   db.foods.put("milk", Food { name: "Milk", unit: :liter, weekly_need: 21 })
-  db.deliveries.put("crate", Delivery {
-    food_id: "milk",
-    use_by: monday,
-    source: "",
-    recorded_by: "ann",
-    received: 0,
-  })
-
+  db.deliveries.put("crate", Delivery("milk", monday, "", recorded_by: "ann", received: 0))
   force(edit db, "ann", :delivered, 10)
   force(edit db, "mo", :set_aside, 2)
   db
@@ -37,17 +30,7 @@ fn force(edit db: State, author_id: Str, kind: EntryKind, quantity: Int, day: Da
   }
 
   db.entries.put("{db.entries.size()}", entry)
-  _ = db.deliveries.update("crate", it => {
-    if kind is :put_back | :given_away { it.set_aside -= quantity }
-    match kind {
-      :delivered | :corrected => it.received += quantity
-      :taken => it.taken += quantity
-      :set_aside => it.set_aside += quantity
-      :given_away => it.given_away += quantity
-      :thrown_out => it.thrown_out += quantity
-      :put_back => {}
-    }
-  })
+  _ = db.deliveries.update("crate", it => it.apply(kind, quantity))
 }
 
 // Returns the name of the rule that an edit breaks, or "".
@@ -133,25 +116,19 @@ test "a cook only undoes their own entries" {
   var before = sample_state()
   force(edit before, "ann", :taken, 1)
   user_id: Str = each("ann", "mo", "bo")
+  entry = before.entries.get("2") else panic("it was just logged")
   rule = broken(user_id, before: before, db => {
     _ = db.entries.update("2", it => { it.undone_by = Text(user_id) })
-    _ = db.deliveries.update("crate", it => { it.taken = 0 })
+    _ = db.deliveries.update("crate", it => it.undo(entry))
   })
 
   expect rule == if user_id == "bo" { "a cook only undoes their own entries" } else { "" }
 }
 
 test "every delivery's counts agree with the log" {
-  saved = sample_state().deliveries.get("crate") else panic("it's in the sample")
-  for unlogged in [
-    Delivery { ..saved, received: 11 },
-    Delivery { ..saved, taken: 1 },
-    Delivery { ..saved, set_aside: 1 },
-    Delivery { ..saved, set_aside: 1, given_away: 1 },
-    Delivery { ..saved, thrown_out: 1 },
-  ] {
-    expect broken("mo", db => db.deliveries.put("crate", unlogged)).contains("agree with the log")
-  }
+  kind: EntryKind = each(:corrected, :taken, :set_aside, :put_back, :given_away, :thrown_out)
+  expect broken("mo", db => { _ = db.deliveries.update("crate", it => it.apply(kind, 1)) })
+    .contains("agree with the log")
 }
 
 test "a new entry is dated now, by the kitchen's clock" {
@@ -176,7 +153,7 @@ test "every entry names its delivery's food" {
     _ = db.entries.update("2", it => { it.food_id = "rice" })
   }).contains("its delivery's food")
 
-  expect broken("mo", db => {
-    _ = db.deliveries.update("crate", it => { it.food_id = "rice" })
-  }).contains("its delivery's food")
+  var as_rice = Delivery("rice", monday, "", recorded_by: "ann", received: 10)
+  as_rice.apply(:set_aside, 2)
+  expect broken("mo", db => db.deliveries.put("crate", as_rice)).contains("its delivery's food")
 }
