@@ -74,6 +74,12 @@ pub State is saved_state.Stored {
     )
     proved require kept_entries
 
+    kept_aside = tx.keeps_rule(
+      "nobody takes units that were set aside",
+      state_rules.takes_only_free_units(before, after),
+    )
+    proved require kept_aside
+
     kept_dates = tx.keeps_rule(
       "nothing is taken, set aside or handed over after its date",
       state_rules.respects_dates(before, after, today),

@@ -77,6 +77,14 @@ test "a cook only corrects their own, unpromised deliveries" {
   expect broken("ann", db => force(edit db, "ann", :corrected, 1)).contains("corrects")
 }
 
+test "nobody takes units that were set aside" {
+  expect broken("ann", db => force(edit db, "ann", :taken, 8)) == ""
+  expect broken("mo", db => {
+    force(edit db, "mo", :put_back, 1)
+    force(edit db, "mo", :taken, 9)
+  }).contains("nobody takes")
+}
+
 test "nothing is taken, set aside or handed over after its date" {
   kind: EntryKind = each(:taken, :set_aside, :given_away)
   expect broken("mo", today: monday, db => force(edit db, "mo", kind, 1)) == ""

@@ -49,6 +49,16 @@ pub fn undoes_only_own(before: State, after: State, user_id: Str) -> Bool {
 
 // ## What nobody may do
 
+// Delivery's own bound would let a manager's take dip into what's set aside, if it lowered that
+// too.
+pub fn takes_only_free_units(before: State, after: State) -> Bool {
+  after.deliveries.all_changes(before.deliveries, (_, was, now) => {
+    (some(previous), some(saved)) = (was, now) else return true
+    saved.taken <= previous.taken
+      or saved.taken + saved.thrown_out + previous.set_aside + previous.given_away <= saved.received
+  })
+}
+
 pub fn respects_dates(before: State, after: State, today: Date) -> Bool {
   after.deliveries.all_changes(before.deliveries, (_, was, now) => {
     saved = now else return true
