@@ -1,6 +1,7 @@
 // Who may do what. Everyone who's signed in was invited, and may see the whole pantry. A query asks
 // these functions too, so that the page offers only what the server would allow.
 import calls
+import time { Date }
 import server/backend { Tx }
 import ../share/entry_kinds { EntryKind }
 import ./roles
@@ -23,6 +24,12 @@ pub fn delivery(db: State, id: Str) -> Delivery {
   }
 
   fail calls.not_found("That delivery has been removed.")
+}
+
+// For claims about what's accepted. Neither the delivery nor its food is removed, and it's in date.
+pub spec fn is_still_good(db: State, id: Str, today: Date) -> Bool {
+  saved = db.deliveries.row(id) else return false
+  saved.received > 0 and today <= saved.use_by and db.foods.row(saved.food_id)?.is_removed == false
 }
 
 // Returns why someone may not correct or remove this delivery, or none if they may.

@@ -6,11 +6,20 @@ import ./access
 import ./deliveries { Note }
 import ./log
 import ./outlook
+import ./roles
 import ./rows { Delivery }
 import ./state { State }
 
 // The forecast is worked out afresh, since cooks may have taken some since the manager looked.
 export mutation set_aside(edit db: State, edit tx: Tx, id: Text, quantity: Quantity) {
+  // The rules would hold if everything were refused, so this says just what is accepted.
+  spec today = old db.today(tx.now)
+  claim succeeds
+    == (roles.is_manager(old tx.role)
+      and access.is_still_good(old db, id, today)
+      and quantity <= outlook.surplus(old db, id, today))
+  claim if succeeds { units_aside(db, id) == units_aside(old db, id) + quantity }
+
   access.check_manager(tx, "set food aside")
   var delivery = access.delivery(db, id)
   check_still_good(db, tx, delivery)
@@ -36,6 +45,13 @@ export mutation hand_over(
   quantity: Quantity,
   recipient: Note,
 ) {
+  spec today = old db.today(tx.now)
+  claim succeeds
+    == (roles.is_manager(old tx.role)
+      and access.is_still_good(old db, id, today)
+      and quantity <= units_aside(old db, id))
+  claim if succeeds { units_aside(db, id) == units_aside(old db, id) - quantity }
+
   access.check_manager(tx, "give food away")
   var delivery = access.delivery(db, id)
   check_still_good(db, tx, delivery)
@@ -59,6 +75,8 @@ fn release(edit db: State, edit tx: Tx, id: Str, quantity: Quantity) -> Delivery
   _ = log.save(edit db, edit tx, id, delivery, :put_back, quantity)
   delivery
 }
+
+spec fn units_aside(db: State, id: Str) -> Int { db.deliveries.row(id)?.set_aside else 0 }
 
 fn check_still_good(db: State, tx: Tx, delivery: Delivery) {
   if delivery.use_by < db.today(tx.now) {

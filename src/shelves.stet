@@ -1,5 +1,6 @@
 // Taking food off the shelves. The cook's screen may be out of date, so the saved counts decide.
 import calls
+import time { Date }
 import server/backend { Tx }
 import ../share/units { Count, Quantity, Unit }
 import ./access
@@ -28,14 +29,23 @@ export mutation take_food(edit db: State, edit tx: Tx, picks: List<Pick>) -> Lis
 }
 
 fn take_from(edit db: State, edit tx: Tx, id: Str, quantity: Quantity, field: Str) -> Text {
-  var delivery = access.delivery(db, id)
-  if delivery.use_by < db.today(tx.now) {
+  var delivery = delivery_to_take(db, id, quantity, db.today(tx.now), field)
+  delivery.apply(:taken, quantity)
+  log.save(edit db, edit tx, id, delivery, :taken, quantity)
+}
+
+fn delivery_to_take(db: State, id: Str, quantity: Quantity, today: Date, field: Str) -> Delivery {
+  spec saved = db.deliveries.row(id)
+  claim succeeds == (access.is_still_good(db, id, today) and quantity <= (saved?.free() else 0))
+  claim if succeeds { saved == result }
+
+  delivery = access.delivery(db, id)
+  if delivery.use_by < today {
     fail calls.invalid("That's past its date now, so it can't be used.", field: field)
   }
 
   check_free(delivery, quantity, db.unit_of(delivery), field)
-  delivery.apply(:taken, quantity)
-  log.save(edit db, edit tx, id, delivery, :taken, quantity)
+  delivery
 }
 
 // Food can spoil early, so this doesn't wait for its date.
