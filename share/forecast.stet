@@ -31,8 +31,9 @@ pub fn play(pace: Pace, lots: [Lot]) -> List<Outlook> {
         or outlook.ahead + outlook.used == need_by_date(pace, outlook.lot))
   }
 
-  // The server gives its lots in the order of their ids, which settles any tie.
-  claim if are_in_id_order(lots) { is_played(pace, result) }
+  // Ids sort as their deliveries were recorded, so this is how both the server and the page call
+  // it.
+  claim if has_ties_in_id_order(lots) { is_played(pace, result) }
 
   var outlooks = List<Outlook>(), ahead = 0
   by_date = lots.sorted_by(lot => last_day(pace, lot))
@@ -56,9 +57,11 @@ pub fn play(pace: Pace, lots: [Lot]) -> List<Outlook> {
   outlooks
 }
 
-pub spec fn are_in_id_order(lots: [Lot]) -> Bool {
+pub spec fn has_ties_in_id_order(lots: [Lot]) -> Bool {
   every j in 0..lots.size {
-    every i in 0..j { lots[i].id < lots[j].id }
+    every i in 0..j {
+      lots[i].use_by.day_number() != lots[j].use_by.day_number() or lots[i].id < lots[j].id
+    }
   }
 }
 

@@ -74,7 +74,9 @@ fn lots(db: State, food_id: Str) -> List<Lot> {
     if is_on_shelf(db, food_id, lot) { result.has(lot) }
   }
 
-  claim forecast.are_in_id_order(result)
+  claim every j in 0..result.size {
+    every i in 0..j { result[i].id < result[j].id }
+  }
 
   db.deliveries
     .all_with_key(it => it.on_shelf, food_id)

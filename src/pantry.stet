@@ -2,37 +2,22 @@
 import time { Date }
 import server/backend { Now, User }
 import ../share/forecast { Lot }
-import ../share/pace { CookingDays }
+import ../share/shelf { Kitchen, ShelvedDelivery }
 import ../share/units { Count }
 import ./access
-import ./deliveries { Note }
 import ./foods { ListedFood }
 import ./outlook
 import ./roles
 import ./state { State }
 
-// `free` is what's on the shelf and isn't set aside. `surplus` is how much of that is still good
-// but will be left over.
-pub data ShelvedDelivery {
-  key id: Text,
-  use_by: Date,
-  is_expired: Bool,
-  source: Note,
-  received: Count,
-  free: Count,
-  surplus: Count,
-  set_aside: Count,
-  may_correct: Bool,
-}
-
-pub fn ShelvedDelivery.lot(self) -> Lot { Lot { id: @id, use_by: @use_by, units: @free } }
-
 // The deliveries are in the order that the forecast uses them.
 pub data Stock { food: ListedFood, taken_today: Size, deliveries: List<ShelvedDelivery> }
 
-pub data Kitchen { today: Date, cooking_days: CookingDays, time_zone: Text, is_manager: Bool }
-
 export query kitchen(user: User, db: State, now: Now) -> Kitchen {
+  claim succeeds
+    and result.today == db.today(now)
+    and result.cooking_days == db.schedule.cooking_days
+
   Kitchen {
     today: db.today(now),
     cooking_days: db.schedule.cooking_days,
@@ -124,9 +109,7 @@ spec fn lists_the_shelf(db: State, food_id: Str, today: Date, listed: [ShelvedDe
         any it in listed { it.lot() == lot }
       }
     })
-    and every j in 0..listed.size {
-      every i in 0..j { forecast.goes_first(listed[i].lot(), listed[j].lot()) }
-    }
+    and shelf.are_in_order_of_use(listed)
 }
 
 spec fn has_own_figures(db: State, food_id: Str, today: Date, shown: ShelvedDelivery) -> Bool {
@@ -139,4 +122,45 @@ spec fn has_own_figures(db: State, food_id: Str, today: Date, shown: ShelvedDeli
     } else {
       outlook.is_own_answer(outlook.of_food(db, food_id, today), shown.id, shown.surplus)
     }
+}
+
+// The queries above claim the first two things that this requires. The page leaves out deliveries
+// that are past their date or have nothing free, and the server doesn't.
+pub proof fn a_foods_screen_gives_the_servers_figures(
+  db: State,
+  kitchen: Kitchen,
+  stock: Stock,
+  need: Count,
+) {
+  require kitchen.cooking_days == db.schedule.cooking_days
+  require is_true_to_the_shelves(db, kitchen.today, stock) and stock.food.weekly_need == need
+
+  require shelf.replay(kitchen, need, stock.taken_today, stock.deliveries) returns _
+  require outlook.of_food(db, stock.food.id, kitchen.today) returns _
+
+  spec drawn = shelf.replay(kitchen, need, stock.taken_today, stock.deliveries)
+  spec served = outlook.of_food(db, stock.food.id, kitchen.today)
+
+  // Each line of the timeline is one of the server's, at the same pace, and so has the same days.
+  claim outlook.usual_pace(db, stock.food.id, kitchen.today) == drawn.pace
+  claim every line in drawn.outlooks { served.has(line) }
+  claim drawn.outlooks.sum(it => it.used) == served.sum(it => it.used)
+
+  // Each delivery's surplus is what its line leaves over.
+  claim every it in stock.deliveries { outlook.is_own_answer(drawn.outlooks, it.id, it.surplus) }
+
+  prove outlook.usual_pace(db, stock.food.id, kitchen.today) == drawn.pace
+  prove every line in drawn.outlooks { outlook.is_on_shelf(db, stock.food.id, line.lot) }
+  prove every line in drawn.outlooks {
+    any it in served { it.lot == line.lot }
+  }
+
+  prove every it in served {
+    any shown in stock.deliveries {
+      shown.lot() == it.lot and (it.used == 0 or shown.is_usable())
+    }
+  }
+
+  forecast.leftovers_are_never_missed(drawn.pace, served, drawn.outlooks)
+  prove every line in drawn.outlooks { served.has(line) }
 }

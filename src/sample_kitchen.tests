@@ -2,11 +2,12 @@
 import test_tabs { BrowserTab, css }
 import time { Date }
 import server/scenarios { TestClient }
+import ../share/shelf { ShelvedDelivery }
 import ../share/units { Quantity }
 import ./account { signed_in }
 import ./deliveries { Details, Note }
 import ./foods { add_food }
-import ./pantry { ShelvedDelivery }
+import ./pantry
 import ./people { invited }
 
 pub data Sample { manager: TestClient, ann: TestClient, milk: Text, early: Text, late: Text }

@@ -4,9 +4,9 @@ import editing { Draft }
 import icons { Icon }
 import widgets/dialog
 import widgets/menus
+import ../../share/shelf { ShelvedDelivery }
 import ../../share/units { Unit }
 import ../../src/deliveries { Details, Recorded }
-import ../../src/pantry { ShelvedDelivery }
 import ./parts { DialogButtons, Field, FormDialog, QuantityField }
 
 pub view CorrectionMenu(delivery: ShelvedDelivery, unit: Unit, use_by: Str) {

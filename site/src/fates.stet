@@ -1,6 +1,7 @@
 // Sorts the units on the shelves by what will become of them, and draws that.
+import ../../share/shelf { ShelvedDelivery }
 import ../../src/foods { ListedFood }
-import ../../src/pantry { ShelvedDelivery, Stock }
+import ../../src/pantry { Stock }
 
 pub table Fate | words: Str {
   used         | "will be used"
@@ -12,7 +13,7 @@ pub table Fate | words: Str {
 
 // The deliveries that a cook can take from, earliest date first.
 pub fn usable(stock: Stock) -> List<ShelvedDelivery> {
-  stock.deliveries.filter(it => it.free > 0 and not it.is_expired)
+  stock.deliveries.filter(it => it.is_usable())
 }
 
 pub fn units_of(food: ListedFood, delivery: ShelvedDelivery, fate: Fate) -> Int {

@@ -1,9 +1,8 @@
 // One food: its forecast, day by day, and its deliveries.
-import ../../share/forecast { Lot }
-import ../../share/pace { Pace }
+import ../../share/shelf { Kitchen, Replay, ShelvedDelivery }
 import ../../share/units { Count }
 import ../../src/foods { ListedFood }
-import ../../src/pantry { Kitchen, ShelvedDelivery, Stock }
+import ../../src/pantry { Stock }
 import ./correction_form { CorrectionMenu }
 import ./dates { UseBy }
 import ./delivery_forms { RecordButton }
@@ -52,18 +51,12 @@ view Forecast(stock: Stock, kitchen: Kitchen) {
     @typed_need
   }
 
-  live lots = fates.usable(stock).map(it => Lot { id: it.id, use_by: it.use_by, units: it.free })
-  live pace = @need.map(weekly_need => Pace {
-    today: kitchen.today,
-    weekly_need,
-    cooking_days: kitchen.cooking_days,
-    taken_today: stock.taken_today,
-  })
+  live replay = @need.map(need => shelf.replay(kitchen, need, stock.taken_today, stock.deliveries))
 
   <div class="card stack">
     <div class="row">
       <hgroup>
-        <h2 class="verdict">{verdict(@food, @pace, @lots)}</h2>
+        <h2 class="verdict">{verdict(stock, @replay)}</h2>
         if @need is some(need) {
           <p>
             "At {@food.unit.amount(need)} a week, earliest dates first. "
@@ -78,19 +71,19 @@ view Forecast(stock: Stock, kitchen: Kitchen) {
         </div>
       }
     </div>
-    if @pace is some(pace) and not @lots.is_empty() {
-      <Timeline pace={pace} lots={@lots} unit={@food.unit}/>
+    if @replay is some(replay) and not replay.outlooks.is_empty() {
+      <Timeline pace={replay.pace} outlooks={replay.outlooks} unit={@food.unit}/>
     }
   </div>
 }
 
-fn verdict(food: ListedFood, pace: Pace?, lots: [Lot]) -> Text {
-  if lots.is_empty() { return "There's none to use." }
-  known = pace else return "There's no forecast until the manager enters a weekly need."
-  (left_over, total) =
-    (forecast.play(known, lots).sum(it => it.left_over), lots.sum(it => it.units))
+fn verdict(stock: Stock, replay: Replay?) -> Text {
+  if fates.usable(stock).is_empty() { return "There's none to use." }
+  outlooks =
+    replay?.outlooks else return "There's no forecast until the manager enters a weekly need."
+  (left_over, total) = (outlooks.sum(it => it.left_over), outlooks.sum(it => it.lot.units))
   if left_over == 0 { return "We'll use all of it." }
-  "{left_over.with_commas()} of {food.unit.amount(total)} will be left over."
+  "{left_over.with_commas()} of {stock.food.unit.amount(total)} will be left over."
 }
 
 view DeliveryRow(food: ListedFood, delivery: ShelvedDelivery, kitchen: Kitchen) {

@@ -1,11 +1,11 @@
 // The buttons that move some of a delivery's units, each with a dialog that asks how many.
 import time { Date }
 import widgets/toasts
+import ../../share/shelf { Kitchen, ShelvedDelivery }
 import ../../share/units { Quantity }
 import ../../src/deliveries { Note }
 import ../../src/foods { ListedFood }
 import ../../src/giving
-import ../../src/pantry { Kitchen, ShelvedDelivery }
 import ../../src/shelves
 import ./dates
 import ./parts { DialogButtons, Field, FormDialog, QuantityField }

@@ -4,7 +4,8 @@ import icons { Icon }
 import locale
 import time { Date }
 import extra/data_table { column }
-import ../../src/pantry { Kitchen, Stock }
+import ../../share/shelf { Kitchen }
+import ../../src/pantry { Stock }
 import ./dates { UseBy }
 import ./delivery_forms { RecordButton }
 import ./fates { Fate, FateBar }

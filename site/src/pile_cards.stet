@@ -1,6 +1,7 @@
 // A pile is the part of one delivery that shares a fate. Each gets a card, with what can be done.
+import ../../share/shelf { Kitchen, ShelvedDelivery }
 import ../../src/foods { ListedFood }
-import ../../src/pantry { Kitchen, ShelvedDelivery, Stock }
+import ../../src/pantry { Stock }
 import ./dates { UseBy }
 import ./fates { Fate }
 import ./moves { Move, MoveButtons }

@@ -1,6 +1,7 @@
 // What a manager still has to enter for the forecast to be right.
 import locale
-import ../../src/pantry { Kitchen, Stock }
+import ../../share/shelf { Kitchen }
+import ../../src/pantry { Stock }
 
 pub view Reminders(stocks: List<Stock>, kitchen: Kitchen) {
   if not kitchen.is_manager { return }

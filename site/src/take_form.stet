@@ -1,9 +1,10 @@
 // Noting what a cook takes of one food.
 import time { Date }
 import widgets/toasts
+import ../../share/shelf { ShelvedDelivery }
 import ../../share/units { Unit }
 import ../../src/log
-import ../../src/pantry { ShelvedDelivery, Stock }
+import ../../src/pantry { Stock }
 import ../../src/shelves { Pick }
 import ./dates { UseBy }
 import ./fates

@@ -3,18 +3,17 @@
 import icons { Icon }
 import locale
 import time { Date }
-import ../../share/forecast { Lot, Outlook }
+import ../../share/forecast { Outlook }
 import ../../share/pace { Pace }
 import ../../share/units { Unit }
 import ./dates
 
 const days_shown = 14
 
-pub view Timeline(pace: Pace, lots: List<Lot>, unit: Unit) {
-  live outlooks = forecast.play(pace, lots)
+pub view Timeline(pace: Pace, outlooks: List<Outlook>, unit: Unit) {
   var first_day = 0
   live days = List.filled_by(days_shown, i => @first_day + i)
-  live has_later = @outlooks.any(it => it.used_in(pace, @first_day + days_shown) < it.used)
+  live has_later = outlooks.any(it => it.used_in(pace, @first_day + days_shown) < it.used)
 
   <div class="timeline" role="table" aria-label="Units used each day" tabindex="0">
     <div class="line heading" role="row">
@@ -22,7 +21,7 @@ pub view Timeline(pace: Pace, lots: List<Lot>, unit: Unit) {
       <div role="columnheader">"Outcome"</div>
       for day in @days { <DayHeading pace={pace} day={day}/> }
     </div>
-    for outlook in @outlooks key outlook.lot.id {
+    for outlook in outlooks key outlook.lot.id {
       <DeliveryLine pace={pace} outlook={outlook} days={@days} unit={unit}/>
     }
   </div>
