@@ -1,0 +1,234 @@
+// Runs generated days in the kitchen on the real server and on a plain model of NOTES.md, and
+// compares them after every step. The model calls none of the program's code.
+import calls { Edit }
+import server/scenarios { TestClient, kill, start, wait }
+import ../share/units { Count }
+import ./account { signed_in }
+import ./deliveries { Details }
+import ./foods { add_food }
+import ./main { play }
+import ./people { invited }
+import ./sample_kitchen { deliver, march }
+import ./shelves { taking }
+
+// ## The model
+
+type Place = free | aside | taken | given_away | thrown_out
+
+// A delivery, with a place for each of its units. Its date is a day of March.
+data Crate { id: Text, food: Int, use_by: Int, is_by_manager: Bool, units: List<Place> }
+
+fn Crate.count(self, place: Place) -> Int { @units.count(it => it == place) }
+
+fn Crate.move(edit self, quantity: Int, source: Place, target: Place) {
+  for _ in 0..quantity {
+    @units[@units.find(source) else panic("they were counted")] = target
+  }
+}
+
+table Move              | source: Place | target: Place | is_for_managers: Bool | needs_good_food: Bool {
+  cook                  | :free         | :taken        | false                 | true
+  throw_out             | :free         | :thrown_out   | false                 | false
+  set_aside             | :free         | :aside        | true                  | true
+  put_back              | :aside        | :free         | true                  | false
+  hand_over             | :aside        | :given_away   | true                  | true
+  throw_out_uncollected | :aside        | :thrown_out   | true                  | false
+}
+
+// Units that left the kitchen, by an entry that hasn't been undone.
+data Exit { entry_id: Text, crate: Int, quantity: Int, place: Place, day: Int, is_by_manager: Bool }
+
+data Model {
+  today: Int = 1,
+  weekly_needs: List<Count?> = [10, 3],
+  crates: List<Crate> = [],
+  exits: List<Exit> = [],
+}
+
+// Cooks one unit at a time until the crate's date has passed, and counts what's still in it.
+fn Model.surplus(self, index: Int) -> Int {
+  Crate { food, use_by, .. } = @crates[index]
+  weekly_need = @weekly_needs[food] else return 0
+  if use_by < @today { return 0 }
+
+  takes =
+    @exits.filter(it => it.place is :taken and it.day == @today and @crates[it.crate].food == food)
+  var crates = copy @crates, sevenths = -min(weekly_need, 7 * takes.sum(it => it.quantity))
+  for day in @today..=use_by {
+    sevenths += weekly_need
+    while sevenths >= 7 {
+      sevenths -= 7
+      good = List.filled_by(crates.size, i => i).filter(i => {
+        crates[i].food == food and crates[i].use_by >= day and crates[i].count(:free) > 0
+      })
+
+      if good.min_by(i => (crates[i].use_by, i)) is some(i) { crates[i].move(1, :free, :taken) }
+    }
+  }
+
+  crates[index].count(:free)
+}
+
+fn Model.allows(self, is_manager: Bool, move: Move, index: Int, quantity: Int) -> Bool {
+  if move.is_for_managers and not is_manager { return false }
+  if move.needs_good_food and @crates[index].use_by < @today { return false }
+  quantity <= if move is :set_aside { @surplus(index) } else { @crates[index].count(move.source) }
+}
+
+// ## The steps
+// Their numbers are small, so that dates tie, deliveries run out and people pick the same one.
+
+type FoodIndex = Int where 0 <= it <= 1
+type Few = Int where 0 <= it <= 3
+type Amount = Int where 1 <= it <= 9
+
+type Step =
+  | record(food: FoodIndex, quantity: Amount, days_left: Few)
+  | move(Move, crate: Few, quantity: Amount)
+  | correct(crate: Few, quantity: Amount, days_from_yesterday: Few)
+  | undo(exit: Few)
+  | set_need(food: FoodIndex, need: Amount?)
+  | next_day
+  | crash
+
+data Turn { is_manager: Bool, step: Step }
+type Turns = List<Turn> where 15 <= it.size <= 25
+
+data Trial { manager: TestClient, cook: TestClient, food_ids: List<Text>, model: Model }
+
+fn Trial.take_turn(edit self, turn: Turn) {
+  Turn { is_manager, step } = turn
+  client = if is_manager { copy @manager } else { copy @cook }
+  edit model = @model
+  match step {
+    :record(food, quantity, days_left) => {
+      use_by = model.today + days_left
+      id = deliver(client, @food_ids[food], quantity, march(use_by))
+      units = List.filled(quantity, Place.free)
+      model.crates.push(Crate { id, food, use_by, is_by_manager: is_manager, units })
+    }
+    :move(move, choice, quantity) => {
+      index = choice % model.crates.size
+      is_allowed = model.allows(is_manager, move, index, quantity)
+      if not is_saved(send(client, move, model.crates[index].id, quantity), is_allowed) { return }
+      model.crates[index].move(quantity, move.source, move.target)
+      if move.target is :free | :aside { return }
+      entry_id = client.send(Server.log.for_month(none)).entries[0].id
+      model.exits.push(Exit {
+        entry_id,
+        crate: index,
+        quantity,
+        place: move.target,
+        day: model.today,
+        is_by_manager: is_manager,
+      })
+    }
+    :correct(choice, quantity, days_from_yesterday) => {
+      edit crate = model.crates[choice % model.crates.size]
+      use_by = max(1, model.today - 1 + days_from_yesterday)
+      was = Details { quantity: crate.units.size, use_by: march(crate.use_by) }
+      call = Server.deliveries.correct(crate.id, Edit.of(was, Details {
+        quantity,
+        use_by: march(use_by),
+      }))
+
+      logged = crate.units.filter(it => it is not :free)
+      is_cooks = not crate.is_by_manager and not logged.any(it => it is :aside | :given_away)
+      is_allowed = (is_manager or is_cooks) and quantity >= logged.size
+      if not is_saved(client.post_call(call).status(), is_allowed) { return }
+      crate.units = List.filled(quantity - logged.size, Place.free) + logged
+      crate.use_by = use_by
+    }
+    :undo(choice) => {
+      if model.exits.is_empty() { return }
+      exit = copy model.exits[choice % model.exits.size]
+      status = client.post_call(Server.log.undo(exit.entry_id)).status()
+      if not is_saved(status, is_manager or not exit.is_by_manager) { return }
+      home = if exit.place is :given_away { Place.aside } else { Place.free }
+      model.crates[exit.crate].move(exit.quantity, exit.place, home)
+      model.exits.retain(it => it != exit)
+    }
+    :set_need(food, amount) => {
+      need: Count? = amount.map(it => Count(it * 2))
+      call = Server.foods.set_weekly_need(
+        @food_ids[food],
+        Edit<Count?>.of(model.weekly_needs[food], need),
+      )
+      if is_saved(client.post_call(call).status(), is_manager) { model.weekly_needs[food] = need }
+    }
+    :next_day => {
+      wait(24h)
+      model.today += 1
+    }
+    :crash => {
+      kill()
+      start([])
+    }
+  }
+}
+
+// Returns the reply's status.
+fn send(client: TestClient, move: Move, id: Str, quantity: Amount) -> Int {
+  reply = match move {
+    :cook => client.post_call(taking(id, quantity))
+    :throw_out => client.post_call(Server.shelves.throw_out(id, quantity, ""))
+    :set_aside => client.post_call(Server.giving.set_aside(id, quantity))
+    :put_back => client.post_call(Server.giving.put_back(id, quantity))
+    :hand_over => client.post_call(Server.giving.hand_over(id, quantity, ""))
+    :throw_out_uncollected => client.post_call(Server.giving.throw_out(id, quantity, ""))
+  }
+
+  reply.status()
+}
+
+// Returns whether the call was saved. A refusal has to be the route's own, and not a rule's 500.
+fn is_saved(status: Int, is_allowed: Bool) -> Bool {
+  expect status / 100 == if is_allowed { 2 } else { 4 }
+  is_allowed
+}
+
+fn Trial.compare_shelves(self) {
+  shown = @cook.send(Server.pantry.all()).flat_map(it => it.deliveries)
+  expect shown.size == @model.crates.count(it => it.count(:free) + it.count(:aside) > 0)
+  for delivery in shown {
+    index = @model.crates.find_where(it => it.id == delivery.id) else panic("it was recorded")
+    crate = @model.crates[index]
+    expect delivery.use_by == march(crate.use_by) and delivery.received == crate.units.size
+    expect delivery.free == crate.count(:free) and delivery.set_aside == crate.count(:aside)
+    expect delivery.surplus == @model.surplus(index)
+  }
+
+  for totals in @cook.send(Server.log.for_month(none)).totals {
+    own = @model.crates.filter(it => @food_ids[it.food] == totals.id)
+    expect totals.delivered == own.sum(it => it.units.size)
+    expect totals.taken == own.sum(it => it.count(:taken))
+    expect totals.given_away == own.sum(it => it.count(:given_away))
+    expect totals.thrown_out == own.sum(it => it.count(:thrown_out))
+  }
+}
+
+// Without this, few generated steps would find anything that's set aside or can be undone.
+const opening: List<Turn> = [
+  Turn { is_manager: false, step: :record(0, 9, 2) },
+  Turn { is_manager: false, step: :record(0, 9, 1) },
+  Turn { is_manager: true, step: :record(1, 9, 3) },
+  Turn { is_manager: true, step: :move(:set_aside, 1, 6) },
+  Turn { is_manager: true, step: :move(:hand_over, 1, 1) },
+  Turn { is_manager: false, step: :move(:cook, 0, 1) },
+]
+
+test "the server agrees with a plain model of the kitchen" (turns: Turns) with scenarios {
+  set_time_limit(5m)
+  play(() => {
+    (manager, cook) = (signed_in("admin"), invited("ann").0)
+    food_ids: List<Text> = [
+      add_food(manager, "Milk", :liter, 10),
+      add_food(manager, "Rice", :kg, 3),
+    ]
+    var trial = Trial { manager, cook, food_ids, model: Model {} }
+    for turn in opening + turns {
+      trial.take_turn(turn)
+      trial.compare_shelves()
+    }
+  })
+}
