@@ -30,6 +30,15 @@ pub fn units_of(food: ListedFood, delivery: ShelvedDelivery, fate: Fate) -> Int 
   }
 }
 
+// What this requires follows from the claims in src/pantry.stet.
+pub proof fn each_unit_has_one_fate(food: ListedFood, delivery: ShelvedDelivery) {
+  require delivery.surplus <= delivery.free
+  require delivery.surplus == 0 or (food.weekly_need is not none and not delivery.is_expired)
+  claim Fate.all.sum(fate => units_of(food, delivery, fate)) == delivery.free + delivery.set_aside
+  claim every fate: Fate { units_of(food, delivery, fate) >= 0 }
+  claim units_of(food, delivery, :surplus) == delivery.surplus
+}
+
 pub view FateBar(food: ListedFood, deliveries: [ShelvedDelivery]) {
   live shares = Fate.all
     .map(fate => (fate, deliveries.sum(it => units_of(food, it, fate))))
