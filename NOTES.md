@@ -20,8 +20,9 @@
 - Nobody can take units that are set aside, even from a screen that was opened earlier.
 - No more leaves a delivery than arrived in it.
 - Nothing is taken, set aside or handed over after its date.
-- Only what the forecast leaves over can be set aside.
+- Only what the forecast leaves over can be set aside, and setting it aside never leaves the forecast short.
 - Every delivery's counts agree with the log. Each entry is in the name of whoever made it, and is never removed or rewritten, only marked as undone.
+- Each entry has the kitchen's date when it was made, and names its delivery's food. A delivery never changes its food.
 
 ### The forecast
 - It never uses a unit after its date.
@@ -29,13 +30,18 @@
 - It never uses more than the kitchen needs.
 - It uses the earliest dates first.
 - It leaves nothing over that the kitchen would have needed in time.
+- It counts each delivery once, and only its units that are on the shelf and not set aside.
+- It needs nothing on a day when the kitchen doesn't cook, and an even share of the week on one when it does.
+- A food's screen gives the server's figures, unless the manager is trying a need that isn't saved.
 
 ## Other rules
 - Amounts are whole numbers of a food's unit, up to 100,000. The forecast rounds its running total down, so 3 a week is 3 after seven days, and none in the first two.
 - What has been taken today counts toward today's share of the week. Taking more or less than that doesn't change other days' shares, though it can change which of them are rounded up.
 - Of two deliveries with the same date, the one that was recorded first is used first.
 - A food has no forecast until it has a weekly need. A need of 0 means that all of it will be left over.
-- The forecast leaves out what's set aside, and expects no more deliveries.
+- The forecast expects no more deliveries.
+- What's set aside stays so until a manager puts it back, even if a higher need, a correction or spoiled food later leaves the kitchen short.
+- Changing the time zone doesn't change the days of entries that are already in the log.
 - A new delivery can't have a date that has passed, though a correction can give it one.
 - Two foods can't have the same name, whatever their capitals. A food can only be removed when none of it is on the shelves, and its entries stay in the log.
 - Changing a food's unit only changes the word, and converts no amounts.

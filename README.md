@@ -17,25 +17,40 @@ Sign in at http://127.0.0.1:8080 as that first manager, and invite the cooks fro
 `stet test` runs the tests, which need Node 22.15 or later and Chromium, and `stet prove` checks the proofs. NOTES.md has the rules and the open questions. Start reading at share/forecast.stet and src/state.stet.
 
 ## What's proved and what's tested
-**Proved of the forecast,** for any pace and deliveries that it's given:
+**Proved of the forecast,** for any pace and deliveries (share/forecast.stet and pace.stet):
 - No unit is used after its date, or counted twice.
 - The earliest dates go first, no more is used than is needed, and nothing is left over that was needed in time.
-- With nothing taken yet today, the next seven days need exactly the weekly need.
+- A day when the kitchen doesn't cook needs nothing. Today needs what's left of its share after its takes, and each later cooking day needs an even share, rounded up or down.
+- Any seven days in a row after today need exactly the weekly need. So do the seven from today, if nothing is taken yet.
 
-**Proved of every change that the server can save:**
+**Proved of the figures that people are shown** (src/outlook.stet, src/pantry.stet and site/src/fates.stet):
+- The forecast gets each of a food's deliveries once, without what's taken, set aside, given away or thrown out. It goes by the saved need and cooking days, and by all of that food's takes today that weren't undone.
+- A food lists each delivery that's on its shelf once. Its surplus is what the forecast leaves of that very delivery, or none once its date has passed.
+- At the saved need, the forecast that a food's screen works out has the server's days and leftovers. That supposes that the screen's two queries saw the same date and cooking days, which may not be so just as either changes.
+- The page counts each unit on the shelf under just one heading, such as "will be used" or "left over".
+
+**Proved of every change that the server can save,** and checked on each save too (src/state.stet and rows.stet):
+- Nobody takes units that were set aside, and a cook can't throw them out or correct them away. No more leaves a delivery than came in it.
 - Only a manager can change what's set aside or given away, a weekly need, the cooking days or the time zone.
-- Nothing is taken, set aside or handed over after its date, and no more is set aside than the server works out as surplus.
+- Nothing is taken, set aside or handed over after its date.
+- Only a delivery's surplus is set aside, and the forecast then uses as much of that food as it did before.
 - A cook corrects only their own deliveries, and undoes only their own entries.
-- Each delivery's counts agree with the log, whose entries are never removed or rewritten, only marked as undone.
+- Each delivery's counts agree with the log, whose entries are never removed or rewritten, only marked as undone. A new entry has today's date and its delivery's food.
 
-It's also proved that the check on a take accepts just those amounts that are on the shelf and not set aside. That no more leaves a delivery than came in it is checked on every save.
+**Proved to be accepted** (src/shelves.stet and giving.stet): while a delivery is good, the check on each line of a take passes any amount that's free, and a manager can set aside any of its surplus and hand over any of that.
+
+**Where the proofs stop:**
+- They say nothing of a call that panics, which saves nothing. They take Stet's word for its store, and for who is signed in.
+- They take "today" from `State.today`, which is only tested.
+- Of rows that an earlier release saved, a start checks the counts and the foods, but not the entries' days.
+- They end at the figures. Passing those to a view and drawing them is only tested.
 
 **Only tested:**
-- How a week's need falls on single days, and that giving surplus away never leaves the forecast short. Both are tried on generated kitchens.
-- Finding today's date, passing the saved rows to the forecast, and reading the surplus from its answer.
-- That what's allowed is saved as it was asked for, and just once, through races, lost replies and crashes.
-- That strangers see nothing, and cooks see no email addresses. No table is private, since the whole kitchen shares them all.
-- Everything on the page.
+- That the other requests are accepted when they should be, and that they and takes are saved as they were asked for. src/routes.tests compares the server with a plain model over generated days.
+- That a request is saved just once, through races, lost replies and crashes.
+- That the pantry lists every food, that the first of two deliveries with one date is used first, the takes of the last 7 days, and each month's totals.
+- That strangers see nothing, only managers manage people, and cooks see no email addresses. No table is private, since the whole kitchen shares them all.
+- The rest of the page.
 
 ## Stet's parts
 The page uses the starter's look, data_table, dialog, toasts, tabs, menus, tooltips, combobox and icons. The timeline doesn't use data_table, since it's a chart whose rows have to stay in date order, and in line with the days on a phone. Weekly needs don't use its grid, since each is a form that has to notice another manager's change. There are no shortcuts, as cooks will mostly be on phones and tablets.

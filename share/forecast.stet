@@ -31,8 +31,7 @@ pub fn play(pace: Pace, lots: [Lot]) -> List<Outlook> {
         or outlook.ahead + outlook.used == need_by_date(pace, outlook.lot))
   }
 
-  // Ids sort as their deliveries were recorded, so this is how both the server and the page call
-  // it.
+  // The server and the page both give their lots in such an order.
   claim if has_ties_in_id_order(lots) { is_played(pace, result) }
 
   var outlooks = List<Outlook>(), ahead = 0

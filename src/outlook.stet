@@ -81,9 +81,10 @@ fn lots(db: State, food_id: Str) -> List<Lot> {
   db.deliveries
     .all_with_key(it => it.on_shelf, food_id)
     .to_list()
-    .map(((id, delivery)) => { Lot { id, use_by: delivery.use_by, units: delivery.free() } })
+    .map(((id, delivery)) => Lot { id, use_by: delivery.use_by, units: delivery.free() })
 }
 
+// Whether this lot is exactly the free units of one of the food's deliveries that isn't all gone.
 pub spec fn is_on_shelf(db: State, food_id: Str, lot: Lot) -> Bool {
   saved = db.deliveries.row(lot.id) else return false
   gone = saved.taken + saved.given_away + saved.thrown_out
@@ -104,6 +105,7 @@ pub fn taken_on(db: State, food_id: Str, day: Date) -> Int {
   found.sum(((_, entry)) => entry.amount_of(:taken))
 }
 
+// This reads the whole log, so an entry that the index missed would count.
 pub spec fn logged_takes(db: State, food_id: Str, day: Date) -> Int {
   takes_on(db, food_id, day).sum(((_, entry)) => entry.quantity)
 }

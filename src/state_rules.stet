@@ -49,8 +49,7 @@ pub fn undoes_only_own(before: State, after: State, user_id: Str) -> Bool {
 
 // ## What nobody may do
 
-// Delivery's own bound would let a manager's take dip into what's set aside, if it lowered that
-// too.
+// Delivery's own claim would allow a take that made room for itself by lowering `set_aside`.
 pub fn takes_only_free_units(before: State, after: State) -> Bool {
   after.deliveries.all_changes(before.deliveries, (_, was, now) => {
     (some(previous), some(saved)) = (was, now) else return true
