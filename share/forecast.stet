@@ -96,6 +96,8 @@ pub fn Outlook.used_on(self, pace: Pace, day: Int) -> Int {
 }
 
 pub fn Outlook.used_in(self, pace: Pace, days: Int) -> Int {
+  claim 0 <= result <= @used
+
   (pace.need_in(days) - @ahead).clamp(0, @used)
 }
 
@@ -117,7 +119,11 @@ pub proof fn no_unit_is_counted_twice(pace: Pace, lots: [Lot], outlook: Outlook,
     <= outlook.lot.units
   claim outlook.used_on(pace, days) >= 0
 
-  days_add_up(pace, outlook, days)
+  prove outlook.used + outlook.left_over == outlook.lot.units
+  prove range_list(0, days).sum(day => outlook.used_on(pace, day)) <= outlook.used by {
+    days_add_up(pace, outlook, days)
+  }
+
   need_only_grows(pace, days, days + 1)
 }
 
