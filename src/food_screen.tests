@@ -81,3 +81,18 @@ test "yesterday's take counts toward the last 7 days, but not toward today's sha
     expect table_rows(tab) == ["Milk | 14 liters | 2 liters"]
   })
 }
+
+test "the need that's tried is the one that would be saved, however it's typed" {
+  play(() => {
+    Sample { manager, milk, .. } = milk_kitchen()
+    tab = manager.open_tab("/foods/{milk}")
+    for (typed, need) in [("1,000", "1,000"), ("２８", "28"), (" 7 ", "7")] {
+      tab.type("Weekly need for Milk", typed)
+      expect tab.has_text(css(".card hgroup p"), "At {need} liters a week")
+      expect tab.is_visible("Not saved yet")
+      tab.click("Save the need for Milk")
+      expect tab.has_text(css(".card hgroup p"), "At {need} liters a week")
+      expect not tab.is_visible("Not saved yet")
+    }
+  })
+}
