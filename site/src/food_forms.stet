@@ -11,7 +11,7 @@ import ./parts { DialogButtons, Field, FormDialog, QuantityInput }
 // `on.preview` hears each amount as it's typed, before it's saved.
 pub view NeedForm(food: ListedFood, on.preview: Count?) {
   var draft = Draft.of(food.weekly_need)
-  live typed = Count.of(@draft.text().trim().to_int() else -1)
+  live typed = @draft.value() else none
 
   task preview {
     restart on @typed
