@@ -43,6 +43,21 @@ test "a new food is added with its delivery, just once, though the reply is lost
   })
 }
 
+test "a food is found by its name, whatever its capitals, in any alphabet" with test_tabs {
+  (name, typed) = each(("Éclairs", "éclairs"), ("Борщ", "борщ\u{a0}"), ("Café", "Cafe\u{301}"))
+  play(() => {
+    Sample { manager, ann, .. } = milk_kitchen()
+    _ = add_food(manager, name, :tray, 3)
+    tab = ann.open_tab("/")
+    tab.click("Record a delivery")
+    tab.type("Which food", typed)
+    tab.type("How much", "3")
+    tab.type("Use by", "2027-03-02")
+    tab.click("Record")
+    expect tab.is_visible("Recorded 3 trays of {name}.")
+  })
+}
+
 test "a food can't be removed while it's in stock, or be delivered once it's removed" {
   play(() => {
     Sample { manager, ann, milk, .. } = milk_kitchen()
