@@ -1,6 +1,7 @@
 // Recording a delivery.
 import icons { Icon }
 import text_search
+import unicode
 import widgets/combobox
 import widgets/toasts
 import ../../share/units { Unit }
@@ -24,7 +25,7 @@ pub view RecordButton(food_name: Str = "") {
 view RecordDialog(known: List<ListedFood>, food_name: Str, on.close) {
   var typed = Text(food_name)
   var new_unit = Unit.kg
-  live chosen = known.first_where(food => food.name.equals_no_case_ascii(@typed.trim()))
+  live chosen = known.first_where(food => unicode.name_key(food.name) == unicode.name_key(@typed))
   live unit = @chosen?.unit else @new_unit
 
   fn record(name: FoodName, details: Details) {
