@@ -58,6 +58,28 @@ test "a food is found by its name, whatever its capitals, in any alphabet" with 
   })
 }
 
+test "12 bunches aren't saved as 12 crates if someone else adds that food first" with test_tabs {
+  play(() => {
+    Sample { manager, ann, .. } = milk_kitchen()
+    tab = ann.open_tab("/")
+    tab.click("Record a delivery")
+    tab.type("Which food", "Kale")
+    tab.type("Counted in", "bunches")
+    tab.type("How much", "12")
+    tab.type("Use by", "2027-03-02")
+    _ = add_food(manager, "Kale", :crate, 3)
+    wait(5s)
+    tab.click("Record")
+    expect tab.is_visible("The pantry already has Kale.")
+
+    tab.type("Which food", "Kal")
+    tab.click(role(:option, "Kale"))
+    tab.type("How much", "1")
+    tab.click("Record")
+    expect tab.is_visible("Recorded 1 crate of Kale.")
+  })
+}
+
 test "a food can't be removed while it's in stock, or be delivered once it's removed" {
   play(() => {
     Sample { manager, ann, milk, .. } = milk_kitchen()

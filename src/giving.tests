@@ -55,6 +55,20 @@ test "a cook can't take what was set aside after their screen was opened" with t
   })
 }
 
+test "a gift doesn't grow because more is set aside while its dialog is open" with test_tabs {
+  play(() => {
+    Sample { manager, late, .. } = milk_kitchen()
+    manager.send(Server.giving.set_aside(late, 1))
+    tab = manager.open_tab("/surplus")
+    tab.click("Hand over Milk, use by Fri, Mar 5")
+    tab.type("To whom (optional)", "The shelter")
+    manager.send(Server.giving.set_aside(late, 3))
+    wait(5s)
+    tab.click("Hand it over")
+    expect tab.is_visible("Gave away 1 liter of Milk.") and shelved(manager, late)?.set_aside == 3
+  })
+}
+
 test "what's set aside stays out of reach after a restart, even for the manager" {
   play(() => {
     Sample { manager, ann, late, .. } = milk_kitchen()
