@@ -25,7 +25,12 @@ pub view RecordButton(food_name: Str = "") {
 view RecordDialog(known: List<ListedFood>, food_name: Str, on.close) {
   var typed = Text(food_name)
   var new_unit = Unit.kg
-  live chosen = known.first_where(food => unicode.name_key(food.name) == unicode.name_key(@typed))
+
+  // The food is settled as its name is entered, since it may then be renamed or removed. One that
+  // someone else adds meanwhile will only do if it's counted in the same unit.
+  var entered = named(known, food_name)
+  live added = named(known.filter(food => food.unit == @new_unit), @typed)
+  live chosen = if @entered is none { @added } else { @entered }
   live unit = @chosen?.unit else @new_unit
 
   fn record(name: FoodName, details: Details) {
@@ -48,7 +53,7 @@ view RecordDialog(known: List<ListedFood>, food_name: Str, on.close) {
         on.close()
       }
     >
-      <FoodField known={known} typed={edit @typed}/>
+      <FoodField known={known} typed={@typed} on.enter={@typed = value; @entered = named(known, value)}/>
       if @chosen is none and not @typed.is_blank() {
         <p class="muted">"“{@typed.trim()}” will be added as a new food."</p>
         <UnitField value={edit @new_unit}/>
@@ -63,9 +68,14 @@ view RecordDialog(known: List<ListedFood>, food_name: Str, on.close) {
   </FormDialog>
 }
 
-view FoodField(known: List<ListedFood>, edit typed: Text) {
+fn named(known: [ListedFood], name: Str) -> ListedFood? {
+  wanted = unicode.name_key(name)
+  known.first_where(food => unicode.name_key(food.name) == wanted)
+}
+
+view FoodField(known: List<ListedFood>, typed: Str, on.enter: Text) {
   live matches =
-    known.map(food => Text(food.name)).filter(name => text_search.contains(name, @typed.trim()))
+    known.map(food => Text(food.name)).filter(name => text_search.contains(name, typed.trim()))
 
   <div>
     <label>
@@ -73,10 +83,10 @@ view FoodField(known: List<ListedFood>, edit typed: Text) {
       <combobox.Combobox
         name="name"
         required
-        text={@typed}
+        text={typed}
         options={@matches}
-        on.input={@typed = value}
-        on.pick={@typed = value}
+        on.input={on.enter(value)}
+        on.pick={on.enter(value)}
       >
         view row(name) { {name} }
       </combobox.Combobox>

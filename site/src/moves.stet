@@ -45,6 +45,14 @@ view MoveButton(move: Move, food: ListedFood, delivery: ShelvedDelivery, today: 
   live use_by = dates.short(delivery.use_by, today)
   var is_open = false
 
+  // This is fixed when the dialog opens, so that nobody else's change alters what will be saved.
+  var suggested = 0
+
+  fn open() {
+    @suggested = most(move, delivery)
+    @is_open = true
+  }
+
   fn save(quantity: Quantity, note: Note = "") {
     summary = "{move.done} {food.unit.amount(quantity)} of {food.name}."
     await send(move, delivery.id, quantity, note)
@@ -52,7 +60,7 @@ view MoveButton(move: Move, food: ListedFood, delivery: ShelvedDelivery, today: 
     @is_open = false
   }
 
-  <button aria-label="{move.verb} {food.name}, use by {@use_by}" on.click={@is_open = true}>
+  <button aria-label="{move.verb} {food.name}, use by {@use_by}" on.click={open()}>
     {move.verb}
   </button>
   if @is_open {
@@ -64,7 +72,7 @@ view MoveButton(move: Move, food: ListedFood, delivery: ShelvedDelivery, today: 
           label="How much"
           unit={food.unit}
           name="quantity"
-          value="{most(move, delivery)}"
+          value="{@suggested}"
           required
         />
         if move.note_label is some(label) { <Field label={label} name="note"/> }
