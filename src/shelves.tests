@@ -1,7 +1,8 @@
 import calls { Edit, ExportCall }
 import tasks
-import test_tabs
+import test_tabs { css }
 import server/scenarios { TestClient, kill, start, wait }
+import ./deliveries { Details }
 import ./main { play }
 import ./people { invited }
 import ./sample_kitchen { Sample, march, milk_kitchen, shelved, table_rows }
@@ -32,6 +33,19 @@ test "a cook takes from two deliveries, and the forecast follows on every screen
     expect tab.is_visible("You took 6 liters of Milk.")
     wait(5s)
     expect table_rows(office) == ["Milk | 8 liters | Fri, Mar 5 in 4 days | 8 will be used | Take"]
+  })
+}
+
+test "a cook who is about to take food sees a correction of its date" with test_tabs {
+  play(() => {
+    Sample { manager, ann, late, .. } = milk_kitchen()
+    tab = ann.open_tab("/")
+    tab.click("Take Milk")
+    was = Details { quantity: 9, use_by: march(5), source: "Hill Dairy" }
+    change = Edit.of(was, Details { ..was, use_by: march(1) })
+    _ = manager.send(Server.deliveries.correct(late, change))
+    wait(5s)
+    expect tab.texts(css(".pick .use-by")) == ["Wed, Mar 3 in 2 days", "Mon, Mar 1 today"]
   })
 }
 
