@@ -118,3 +118,17 @@ test "a dialog saves just what it showed when it was filled in, or says why it c
     }
   })
 }
+
+test "an open Take dialog says of each delivery what a new one would" {
+  set_time_limit(2m)
+  meanwhile = each(Meanwhile.all)
+  play(() => {
+    scene = Scene()
+    (early_tab, late_tab) = (scene.manager.open_tab("/"), scene.manager.open_tab("/"))
+    early_tab.click("Take Milk")
+    scene.let_happen(meanwhile)
+    late_tab.click("Take Milk")
+    expect late_tab.count(css(".pick")) == 2
+    expect early_tab.texts(css(".pick")) == late_tab.texts(css(".pick"))
+  })
+}
