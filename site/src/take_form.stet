@@ -50,19 +50,19 @@ view TakeDialog(stock: Stock, today: Date, on.close) {
         <p class="muted">"Start with the earliest date if you can."</p>
       }
       for i, delivery in @offered {
+        current = stock.deliveries.first_where(it => it.id == delivery.id)
+        use_by = current?.use_by else delivery.use_by
+
         <div class="pick">
           <div>
-            <UseBy day={delivery.use_by} today={today}/>
-            <Availability
-              current={stock.deliveries.first_where(it => it.id == delivery.id)}
-              unit={@unit}
-            />
+            <UseBy day={use_by} today={today}/>
+            <Availability current={current} unit={@unit}/>
           </div>
           <input type="hidden" name="picks[{i}].delivery_id" value={delivery.id}/>
           <QuantityInput
             unit={@unit}
             name="picks[{i}].quantity"
-            aria-label="Delivery {i + 1}, use by {dates.short(delivery.use_by, today)}"
+            aria-label="Delivery {i + 1}, use by {dates.short(use_by, today)}"
           />
         </div>
       }
