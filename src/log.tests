@@ -1,6 +1,6 @@
 import calls { Edit }
-import test_tabs { css }
-import server/scenarios { wait }
+import test_tabs { BrowserTab, css }
+import server/scenarios { TestClient, wait }
 import ./account { signed_in }
 import ./deliveries { Details }
 import ./foods { add_food }
@@ -42,16 +42,33 @@ test "the log says who did what, newest first, and a mistake can be undone" with
   })
 }
 
+fn take_all_milk(cook: TestClient) -> BrowserTab {
+  tab = cook.open_tab("/")
+  tab.click("Take Milk")
+  tab.type("Delivery 1, use by Wed, Mar 3", "5")
+  tab.type("Delivery 2, use by Fri, Mar 5", "9")
+  tab.click("Take it")
+  tab
+}
+
 test "a take can be undone from its toast" with test_tabs {
   play(() => {
-    tab = milk_kitchen().ann.open_tab("/")
-    tab.click("Take Milk")
-    tab.type("Delivery 1, use by Wed, Mar 3", "5")
-    tab.type("Delivery 2, use by Fri, Mar 5", "9")
-    tab.click("Take it")
+    tab = take_all_milk(milk_kitchen().ann)
     expect tab.is_visible("None on the shelves")
     tab.click("Undo")
     expect tab.is_visible("14 liters") and tab.is_visible("4 left over")
+  })
+}
+
+test "a take isn't left half undone if the signal drops just after Undo" with test_tabs {
+  play(() => {
+    Sample { manager, ann, early, late, .. } = milk_kitchen()
+    tab = take_all_milk(ann)
+    tab.set_network(:late_reply(1s))
+    tab.click("Undo")
+    tab.set_network(:offline)
+    wait(2m)
+    expect shelved(manager, early)?.free == 5 and shelved(manager, late)?.free == 9
   })
 }
 
