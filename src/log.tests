@@ -1,4 +1,5 @@
 import calls { Edit }
+import test_server { NetworkMode }
 import test_tabs { BrowserTab, css }
 import server/scenarios { TestClient, wait }
 import ./account { signed_in }
@@ -70,6 +71,30 @@ test "a take isn't left half undone if the signal drops just after Undo" with te
     wait(2m)
     expect shelved(manager, early)?.free == 5 and shelved(manager, late)?.free == 9
   })
+}
+
+test "Undo returns all that's left of a take, or none if it never arrives" with test_tabs {
+  set_time_limit(2m)
+  fault: NetworkMode = each(:lost_request(1), :lost_reply(1), :late_reply(1s), :repeat(1s))
+  (goes_offline, undone_first) = (each(false, true), each(none, some(0), some(1)))
+  play(() => {
+    Sample { manager, ann, .. } = milk_kitchen()
+    tab = take_all_milk(ann)
+    if undone_first is some(i) { manager.send(Server.log.undo(standing_takes(manager)[i])) }
+    standing = standing_takes(manager)
+
+    tab.set_network(fault)
+    tab.click("Undo")
+    if goes_offline { tab.set_network(:offline) }
+    wait(45s)
+    never_arrived = goes_offline and fault is :lost_request(_)
+    expect standing_takes(manager) == if never_arrived { standing } else { [] }
+  })
+}
+
+fn standing_takes(client: TestClient) -> List<Text> {
+  entries = client.send(Server.log.for_month(none)).entries
+  entries.filter(it => it.kind is :taken and it.undone_by is none).map(it => it.id)
 }
 
 test "an entry is undone just once, and not by another cook" {
