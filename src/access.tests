@@ -2,7 +2,7 @@ import server/access_test { Customer }
 import server/scenarios { anonymous }
 import server/two_worlds
 import ./account { signed_in }
-import ./foods { add_food }
+import ./foods { Naming, add_food }
 import ./main { play }
 import ./people { invited }
 import ./sample_kitchen { Sample, deliver, march, milk_kitchen, shelved }
@@ -79,6 +79,11 @@ fn set_up_users(name: Str) -> Customer {
   ((cook, _), (signed_out, _)) = (invited(name), invited("old-{name}"))
   expect signed_out.post("/_calls/sign_out", "").status() == 204
   (manager, (leaver, leaver_id)) = (signed_in("admin"), invited("left-{name}", :manager))
+
+  // This gives the test a second entry to try undo_take on.
+  sack = deliver(cook, cook.send(Server.foods.add(Naming { name })), 9, march(9))
+  _ = cook.send(taking(sack, 1))
+
   Customer {
     people: [copy cook],
     staff: [copy manager],

@@ -1,4 +1,5 @@
 // The log of all that has happened to the deliveries.
+import calls
 import fields
 import time { YearMonth }
 import server/backend { Now, Tx, User }
@@ -90,7 +91,26 @@ fn totals(db: State, entries: [Entry]) -> List<FoodTotals> {
   })
 }
 
-export mutation undo(edit db: State, edit tx: Tx, id: Text) {
+export mutation undo(edit db: State, edit tx: Tx, id: Text) { undo_entry(edit db, edit tx, id) }
+
+// Undoes all of a take's entries or none of them. Someone may have undone a few already.
+export mutation undo_take(edit db: State, edit tx: Tx, entry_ids: List<Text>) {
+  standing = entry_ids.filter(id => db.entries.get(id)?.undone_by is none)
+  if standing.is_empty() { fail calls.invalid("That has already been undone.") }
+  for id in standing {
+    invariant every other: Text {
+      was = (old db).entries.row(other)
+      db.entries.row(other) == was
+        or (was is some(entry)
+          and entry.undone_by is none
+          and db.entries.row(other) == Entry { ..entry, undone_by: Text(tx.user_id) })
+    }
+
+    undo_entry(edit db, edit tx, id)
+  }
+}
+
+fn undo_entry(edit db: State, edit tx: Tx, id: Str) {
   entry = access.entry_to_undo(db, tx, id)
   var delivery = access.delivery(db, entry.delivery_id)
   delivery.undo(entry)

@@ -98,10 +98,17 @@ fn standing_takes(client: TestClient) -> List<Text> {
 }
 
 test "an entry is undone just once, and not by another cook" {
+  is_from_toast = each(false, true)
   play(() => {
     Sample { manager, ann, early, .. } = milk_kitchen()
     _ = ann.send(taking(early, 2))
-    undoing = Server.log.undo(ann.send(taking(early, 2))[0])
+    entry_ids = ann.send(taking(early, 2))
+    undoing = if is_from_toast {
+      Server.log.undo_take(entry_ids)
+    } else {
+      Server.log.undo(entry_ids[0])
+    }
+
     expect invited("bo").0.send(undoing) fails e
       and e.message == "Only a manager can undo someone else's entry."
     ann.send(undoing)

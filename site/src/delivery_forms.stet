@@ -53,7 +53,14 @@ view RecordDialog(known: List<ListedFood>, food_name: Str, on.close) {
         on.close()
       }
     >
-      <FoodField known={known} typed={@typed} on.enter={@typed = value; @entered = named(known, value)}/>
+      <FoodField
+        known={known}
+        typed={@typed}
+        on.enter={
+          @typed = value
+          @entered = named(known, value)
+        }
+      />
       if @chosen is none and not @typed.is_blank() {
         <p class="muted">"“{@typed.trim()}” will be added as a new food."</p>
         <UnitField value={edit @new_unit}/>

@@ -89,6 +89,6 @@ action offer_undo(summary: Text, entry_ids: List<Text>) {
   overlap if running
 
   if await toasts.show_with_button(summary, "Undo", kind: :success) {
-    for id in entry_ids { await Server.log.undo(id) }
+    await Server.log.undo_take(entry_ids)
   }
 }
