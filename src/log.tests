@@ -117,6 +117,16 @@ test "an entry is undone just once, and not by another cook" {
   })
 }
 
+test "the log doesn't offer to undo a take of a food that has been removed" with test_tabs {
+  play(() => {
+    Sample { manager, ann, milk, .. } = milk_kitchen()
+    _ = take_all_milk(ann)
+    manager.send(Server.foods.remove(milk))
+    tab = ann.open_tab("/log")
+    expect table_rows(tab).size == 4 and tab.count(css("tbody button")) == 0
+  })
+}
+
 test "a manager who's made a cook can't undo what they set aside or gave away" {
   play(() => {
     Sample { manager, late, .. } = milk_kitchen()
