@@ -26,10 +26,14 @@ pub fn delivery(db: State, id: Str) -> Delivery {
   fail calls.not_found("That delivery has been removed.")
 }
 
-// For claims about what's accepted. Neither the delivery nor its food is removed, and it's in date.
-pub spec fn is_still_good(db: State, id: Str, today: Date) -> Bool {
+// For claims about what's accepted. Neither the delivery nor its food is removed.
+spec fn is_in_pantry(db: State, id: Str) -> Bool {
   saved = db.deliveries.row(id) else return false
-  saved.received > 0 and today <= saved.use_by and db.foods.row(saved.food_id)?.is_removed == false
+  saved.received > 0 and db.foods.row(saved.food_id)?.is_removed == false
+}
+
+pub spec fn is_still_good(db: State, id: Str, today: Date) -> Bool {
+  is_in_pantry(db, id) and db.deliveries.row(id) is some(saved) and today <= saved.use_by
 }
 
 // Returns why someone may not correct or remove this delivery, or none if they may.
@@ -69,4 +73,9 @@ pub fn entry_to_undo(db: State, tx: Tx, id: Str) -> Entry {
   saved = db.entries.get(id) else fail calls.not_found("There's no such entry in the log.")
   if undo_refusal(tx.user_id, tx.role, saved) is some(reason) { fail calls.forbidden(reason) }
   saved
+}
+
+// For claims that the log offers to undo just what the server would.
+pub spec fn can_undo(db: State, user_id: Str, rank: Int, saved: Entry) -> Bool {
+  undo_refusal(user_id, rank, saved) is none and is_in_pantry(db, saved.delivery_id)
 }

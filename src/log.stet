@@ -62,6 +62,8 @@ export query for_month(user: User, db: State, now: Now, wanted: YearMonth?) -> M
 }
 
 fn logged(db: State, user: User, id: Str, entry: Entry) -> LoggedEntry {
+  claim result.may_undo == access.can_undo(db, user.id, user.role, entry)
+
   food = db.food_row(entry.food_id)
   LoggedEntry {
     id,
@@ -91,7 +93,13 @@ fn totals(db: State, entries: [Entry]) -> List<FoodTotals> {
   })
 }
 
-export mutation undo(edit db: State, edit tx: Tx, id: Text) { undo_entry(edit db, edit tx, id) }
+export mutation undo(edit db: State, edit tx: Tx, id: Text) {
+  claim succeeds
+    == ((old db).entries.row(id) is some(entry)
+      and access.can_undo(old db, old tx.user_id, old tx.role, entry))
+
+  undo_entry(edit db, edit tx, id)
+}
 
 // Undoes all of a take's entries or none of them. Someone may have undone a few already.
 export mutation undo_take(edit db: State, edit tx: Tx, entry_ids: List<Text>) {
