@@ -54,7 +54,7 @@ pub fn delivery_to_correct(db: State, tx: Tx, id: Str) -> Delivery {
 }
 
 // Returns why someone may not undo this entry, or none if they may.
-pub fn undo_refusal(user_id: Str, rank: Int, saved: Entry) -> Str? {
+fn undo_refusal(user_id: Str, rank: Int, saved: Entry) -> Str? {
   if saved.undone_by is not none { return "That has already been undone." }
   undo_rules(saved.kind, roles.is_manager(rank), is_author: saved.author_id == user_id)
 }
@@ -73,6 +73,12 @@ pub fn entry_to_undo(db: State, tx: Tx, id: Str) -> Entry {
   saved = db.entries.get(id) else fail calls.not_found("There's no such entry in the log.")
   if undo_refusal(tx.user_id, tx.role, saved) is some(reason) { fail calls.forbidden(reason) }
   saved
+}
+
+pub fn may_undo(db: State, user_id: Str, rank: Int, saved: Entry) -> Bool {
+  if undo_refusal(user_id, rank, saved) is not none { return false }
+  _ = delivery(db, saved.delivery_id) catch _ { return false }
+  true
 }
 
 // For claims that the log offers to undo just what the server would.

@@ -75,7 +75,7 @@ fn logged(db: State, user: User, id: Str, entry: Entry) -> LoggedEntry {
     author: account.name_of(db, entry.author_id),
     at: entry.at,
     undone_by: entry.undone_by.map(it => Text(account.name_of(db, it))),
-    may_undo: access.undo_refusal(user.id, user.role, entry) is none,
+    may_undo: access.may_undo(db, user.id, user.role, entry),
   }
 }
 
