@@ -5,9 +5,10 @@ import server/scenarios { TestClient, kill, start, wait }
 import ./deliveries { Details }
 import ./main { play }
 import ./people { invited }
-import ./sample_kitchen { Sample, march, milk_kitchen, shelved, table_rows }
+import ./sample_kitchen { Sample, deliver, march, milk_kitchen, shelved, table_rows }
 import ./schedule { Schedule }
 import ./foods
+import ./log
 
 with scenarios
 
@@ -97,6 +98,28 @@ test "naming a delivery twice doesn't get more out of it" {
     three = Pick { delivery_id: early, quantity: 3 }
     expect ann.send(Server.shelves.take_food([three, three])) fails e and e.kind is :invalid
     expect shelved(ann, early)?.free == 5
+  })
+}
+
+test "one take can't flood the log" {
+  play(() => {
+    Sample { ann, milk, .. } = milk_kitchen()
+    sip = Pick { delivery_id: deliver(ann, milk, 1_000, march(9)), quantity: 1 }
+    expect ann.send(Server.shelves.take_food(List.filled(each(51, 1_000), sip))) fails e
+      and e.message == "Take from at most 50 deliveries at a time."
+    expect ann.send(Server.log.for_month(none)).entries.size == 3
+  })
+}
+
+test "a take can be from 50 deliveries, however many other lines are left blank" {
+  play(() => {
+    Sample { ann, milk, .. } = milk_kitchen()
+    picks = List.filled_by(60, i => Pick {
+      delivery_id: deliver(ann, milk, 1, march(9)),
+      quantity: if i < 5 { none } else if i < 10 { 0 } else { 1 },
+    })
+
+    expect ann.send(Server.shelves.take_food(picks)).size == 50
   })
 }
 
