@@ -109,6 +109,10 @@ pub State is saved_state.Stored {
       state_rules.dates_new_entries(before, after, tx.now, today),
     )
     proved require kept_days
+
+    kept_size =
+      tx.keeps_rule("no change floods the log", state_rules.adds_few_entries(before, after))
+    proved require kept_size
   }
 
   fn invariants(before: State, after: State, edit checks: saved_state.Checks) {

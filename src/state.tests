@@ -165,3 +165,12 @@ test "every entry names its delivery's food" {
   as_rice.apply(:set_aside, 2)
   expect broken("mo", db => db.deliveries.put("crate", as_rice)).contains("its delivery's food")
 }
+
+test "no change floods the log" {
+  count = each(50, 51)
+  rule = broken("mo", db => {
+    for _ in 0..count { force(edit db, "mo", :corrected, 1) }
+  })
+
+  expect rule == if count == 50 { "" } else { "no change floods the log" }
+}

@@ -92,6 +92,13 @@ pub fn keeps_the_log(before: State, after: State, user_id: Str) -> Bool {
   })
 }
 
+// Entries are never removed, and a month's are read together.
+pub const max_new_entries = 50
+
+pub fn adds_few_entries(before: State, after: State) -> Bool {
+  after.entries.size() - before.entries.size() <= max_new_entries
+}
+
 // The forecast finds what was taken today by an entry's day and food, so these two keep them true.
 pub fn dates_new_entries(before: State, after: State, moment: Moment, today: Date) -> Bool {
   after.entries.all_changes(before.entries, (_, was, now) => {
