@@ -8,6 +8,7 @@ import ./deliveries { Note }
 import ./log
 import ./rows { Delivery }
 import ./state { State }
+import ./state_rules { max_new_entries }
 
 // One line of the form, which may have been left blank.
 pub data Pick { delivery_id: Text, quantity: Count? }
@@ -20,7 +21,14 @@ export mutation take_food(edit db: State, edit tx: Tx, picks: List<Pick>) -> Lis
       db.deliveries.row(id)?.promised() == (old db).deliveries.row(id)?.promised()
     }
 
+    invariant entry_ids.size <= max_new_entries
+    invariant db.entries.size() == (old db).entries.size() + entry_ids.size
+
     quantity = Quantity.of(pick.quantity else 0) else continue
+    if entry_ids.size == max_new_entries {
+      fail calls.invalid("Take from at most {max_new_entries} deliveries at a time.")
+    }
+
     entry_ids.push(take_from(edit db, edit tx, pick.delivery_id, quantity, "picks[{i}].quantity"))
   }
 
