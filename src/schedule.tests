@@ -1,9 +1,10 @@
 import test_tabs { open_blank_tab }
-import server/scenarios
+import server/scenarios { wait }
 import ./account { sign_in_by_form, signed_in }
 import ./main { play }
 import ./people { invited }
-import ./sample_kitchen { milk_kitchen }
+import ./sample_kitchen { Sample, milk_kitchen, shelved }
+import ./shelves { taking }
 
 with scenarios
 
@@ -56,5 +57,22 @@ test "a manager who isn't on UTC is reminded until they choose a zone" with test
     tab.click("Save days")
     tab.click("Pantry")
     expect tab.is_visible("Milk") and not tab.is_visible("choose the kitchen's time zone")
+  })
+}
+
+fn move_to(zone: Str) {
+  manager = signed_in("admin")
+  usual = manager.send(Server.schedule.get())
+  _ = manager.send(Server.schedule.update(Edit.of(usual, Schedule { ..usual, time_zone: zone })))
+}
+
+test "choosing the zone after dinner doesn't make tomorrow's milk into surplus" {
+  play(() => {
+    Sample { ann, early, late, .. } = milk_kitchen()
+    wait(16h)  // It's 19:00 on Monday in Chicago, and Tuesday in UTC.
+    _ = ann.send(taking(early, 2))
+    move_to("America/Chicago")
+    wait(12h)
+    expect shelved(ann, early)?.surplus == 0 and shelved(ann, late)?.surplus == 4
   })
 }
