@@ -2,8 +2,9 @@ import test_tabs { open_blank_tab }
 import server/scenarios { wait }
 import ./account { sign_in_by_form, signed_in }
 import ./main { play }
+import ./pantry
 import ./people { invited }
-import ./sample_kitchen { Sample, milk_kitchen, shelved }
+import ./sample_kitchen { Sample, deliver, march, milk_kitchen, shelved }
 import ./shelves { taking }
 
 with scenarios
@@ -74,5 +75,44 @@ test "choosing the zone after dinner doesn't make tomorrow's milk into surplus" 
     move_to("America/Chicago")
     wait(12h)
     expect shelved(ann, early)?.surplus == 0 and shelved(ann, late)?.surplus == 4
+  })
+}
+
+// None of these zones moves its clocks.
+table Place  | zone: Str            | minutes_ahead: Int {
+  pago_pago  | "Pacific/Pago_Pago"  | -660
+  phoenix    | "America/Phoenix"    | -420
+  greenwich  | "UTC"                | 0
+  kathmandu  | "Asia/Kathmandu"     | 345
+  kiritimati | "Pacific/Kiritimati" | 840
+}
+
+// `hours` counts from the start of a scene, which is at 09:00 UTC on March 1.
+fn Place.day_of_march(self, hours: Int) -> Int {
+  1 + ((9 + hours) * 60 + @minutes_ahead).floor_div(24 * 60)
+}
+
+type Pause = Int where 0 <= it <= 50
+type Journey = List<(Pause, Place)> where 8 <= it.size <= 12
+
+test "takes count by the kitchen's clock, whichever zone they were noted in" (journey: Journey) {
+  set_time_limit(5m)
+  play(() => {
+    Sample { ann, milk, .. } = milk_kitchen()
+    crate = deliver(ann, milk, 12, march(31))
+    var hours = 0, taken_at = List<Int>()
+    for (pause, place) in journey {
+      wait(1h * pause)
+      hours += pause
+      _ = ann.send(taking(crate, 1))
+      taken_at.push(hours)
+      move_to(place.zone)
+
+      (today, days) = (place.day_of_march(hours), taken_at.map(it => place.day_of_march(it)))
+      stock = ann.send(Server.pantry.all())[0]
+      expect ann.send(Server.pantry.kitchen()).today == march(1).plus_days(today - 1)
+      expect stock.taken_today == days.count(day => day == today)
+      expect stock.food.taken_this_week == days.count(day => day > today - 7)
+    }
   })
 }
