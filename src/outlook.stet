@@ -4,7 +4,7 @@ import time { Date }
 import ../share/forecast { Lot, Outlook }
 import ../share/pace { Pace }
 import ../share/units { Count }
-import ./rows { Entry }
+import ./rows { Entry, utc_day }
 import ./state { State }
 
 // A food's forecast, which is empty until it has a weekly need.
@@ -97,32 +97,53 @@ pub spec fn is_on_shelf(db: State, food_id: Str, lot: Lot) -> Bool {
 pub fn taken_on(db: State, food_id: Str, day: Date) -> Int {
   claim result == logged_takes(db, food_id, day)
 
-  found = db.entries.all_with_key(it => it.food_and_day, (Text(food_id), day)).to_list()
-  spec wanted = db.entries.entries().filter(row => row.1.food_id == food_id and row.1.day == day)
-  prove every row in found { wanted.has(row) }
-  prove every row in wanted { found.has(row) }
-  proof same_members_sorted(found, wanted, (a, b) => a.0 < b.0)
-  found.sum(((_, entry)) => entry.amount_of(:taken))
-}
-
-// This reads the whole log, so an entry that the index missed would count.
-pub spec fn logged_takes(db: State, food_id: Str, day: Date) -> Int {
-  takes_on(db, food_id, day).sum(((_, entry)) => entry.quantity)
-}
-
-pub spec fn takes_on(db: State, food_id: Str, day: Date) -> [(Text, Entry)] {
-  db.entries.entries().filter(((_, entry)) => {
-    entry.kind is :taken
-      and entry.undone_by is none
-      and entry.food_id == food_id
-      and entry.day == day
-  })
+  taken_between(db, food_id, db.start_of(day), db.start_of(day, offset: 1))
 }
 
 // Today is the last of those days.
 pub fn taken_in_last_days(db: State, food_id: Str, today: Date, days: Int) -> Int {
-  first_day = today.plus_days(1 - days) else panic("today is long after the year 0")
-  by_day = db.entries.all_by(it => it.food_and_day)
-  entries = by_day.from((Text(food_id), first_day)).through((Text(food_id), today)).values()
-  entries.sum(entry => entry.amount_of(:taken))
+  taken_between(db, food_id, db.start_of(today, offset: 1 - days), db.start_of(today, offset: 1))
+}
+
+fn taken_between(db: State, food_id: Str, start: Moment, end: Moment) -> Int {
+  spec takes = takes_between(db, food_id, start, end)
+  claim result == takes.sum(row => row.1.quantity)
+
+  var total = 0
+  for day in utc_day(start)..=utc_day(end) {
+    invariant total == takes.sum(row => if utc_day(row.1.at) < day { row.1.quantity } else { 0 })
+
+    total += part_taken_on(db, food_id, start, end, day)
+  }
+
+  total
+}
+
+// The part of those takes that falls on one day of UTC, which is how the index files them.
+fn part_taken_on(db: State, food_id: Str, start: Moment, end: Moment, day: Int) -> Int {
+  claim result == takes_between(db, food_id, start, end)
+    .sum(row => if utc_day(row.1.at) == day { row.1.quantity } else { 0 })
+
+  found = db.entries.all_with_key(it => it.food_and_utc_day, (Text(food_id), day)).to_list()
+  spec wanted =
+    db.entries.entries().filter(row => row.1.food_id == food_id and utc_day(row.1.at) == day)
+  prove every row in found { wanted.has(row) }
+  prove every row in wanted { found.has(row) }
+  proof same_members_sorted(found, wanted, (a, b) => a.0 < b.0)
+  found.sum(((_, entry)) => if start <= entry.at < end { entry.amount_of(:taken) } else { 0 })
+}
+
+// This reads the whole log, so an entry that the index missed would count.
+pub spec fn logged_takes(db: State, food_id: Str, day: Date) -> Int {
+  takes_between(db, food_id, db.start_of(day), db.start_of(day, offset: 1))
+    .sum(((_, entry)) => entry.quantity)
+}
+
+pub spec fn takes_between(db: State, food_id: Str, start: Moment, end: Moment) -> [(Text, Entry)] {
+  db.entries.entries().filter(((_, entry)) => {
+    entry.kind is :taken
+      and entry.undone_by is none
+      and entry.food_id == food_id
+      and start <= entry.at < end
+  })
 }

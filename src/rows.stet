@@ -111,7 +111,8 @@ pub DeliveryIndexes is store.Indexes<Text, Delivery> {
 
 pub type Difference = Int where -100_000 <= it <= 100_000
 
-// A line of the log. `day` is the date that it was in the kitchen.
+// A line of the log. `day` is the date that it was in the kitchen, which keeps the entry in its
+// month. The forecast goes by `at`, since the time zone may have changed.
 pub data Entry {
   kind: EntryKind,
   delivery_id: Text,
@@ -131,11 +132,13 @@ pub fn Entry.amount_of(self, kind: EntryKind) -> Int {
 pub fn Entry.amount_received(self) -> Int { @amount_of(:delivered) + @amount_of(:corrected) }
 pub fn Entry.amount_promised(self) -> Int { @amount_of(:set_aside) - @amount_of(:put_back) }
 
-pub data EntryIndexes { day: store.Index<Date>, food_and_day: store.Index<(Text, Date)> }
+pub data EntryIndexes { day: store.Index<Date>, food_and_utc_day: store.Index<(Text, Int)> }
 
 pub EntryIndexes is store.Indexes<Text, Entry> {
   fn add_keys(edit self, _id: Text, entry: Entry) {
     @day.add(entry.day)
-    @food_and_day.add((entry.food_id, entry.day))
+    @food_and_utc_day.add((entry.food_id, utc_day(entry.at)))
   }
 }
+
+pub fn utc_day(at: Moment) -> Int { at.ms().floor_div(24h.ms()) }

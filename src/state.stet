@@ -2,6 +2,7 @@
 // and each change is synced to the disk before the reply is sent.
 import time { Date }
 import tzdata
+import zone { Zone }
 import server/members
 import server/saved_state
 import server/store { InMemory, Table }
@@ -140,7 +141,17 @@ pub fn State.unit_of(self, delivery: Delivery) -> Unit { @food_row(delivery.food
 // Dates go by the kitchen's clock, whatever the server's or a cook's phone says.
 pub fn State.today(self, now: Moment) -> Date { date_in(@schedule.time_zone, now) }
 
-fn date_in(time_zone: Str, now: Moment) -> Date {
-  zone = tzdata.load(time_zone) else panic("a zone is checked before it's saved")
-  zone.to_local(now).date
+// The moment that the kitchen's day starts, `offset` days after `day`.
+pub fn State.start_of(self, day: Date, offset: Int = 0) -> Moment {
+  start_in(
+    @schedule.time_zone,
+    day.plus_days(offset) else panic("today is far from the years 0 and 9999"),
+  )
+}
+
+fn date_in(time_zone: Str, now: Moment) -> Date { saved_zone(time_zone).to_local(now).date }
+fn start_in(time_zone: Str, day: Date) -> Moment { saved_zone(time_zone).start_of_day(day) }
+
+fn saved_zone(name: Str) -> Zone {
+  tzdata.load(name) else panic("a zone is checked before it's saved")
 }

@@ -99,7 +99,7 @@ pub fn adds_few_entries(before: State, after: State) -> Bool {
   after.entries.size() - before.entries.size() <= max_new_entries
 }
 
-// The forecast finds what was taken today by an entry's day and food, so these two keep them true.
+// The forecast finds what was taken today by an entry's time and food, which these two keep true.
 pub fn dates_new_entries(before: State, after: State, moment: Moment, today: Date) -> Bool {
   after.entries.all_changes(before.entries, (_, was, now) => {
     was is not none or (now?.at == moment and now?.day == today)
