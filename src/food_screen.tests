@@ -96,3 +96,17 @@ test "the need that's tried is the one that would be saved, however it's typed" 
     }
   })
 }
+
+test "a screen that opens just at midnight doesn't mix two days" {
+  play(() => {
+    Sample { ann, early, .. } = milk_kitchen()
+    _ = ann.send(taking(early, 2))  // So 4 liters are left over, on Monday and on Tuesday.
+    wait(14h + 59m)
+    tab = ann.open_tab("/week")
+    wait(march(2).start_of_day() - Clock.now() - 500ms)
+    tab.set_network(:late_request(1s), only: "/_calls/pantry/one")
+    tab.click("Milk")
+    while tab.count(css(".verdict")) == 0 { wait(50ms) }
+    expect tab.texts(css(".verdict, .today b")) == ["4 of 12 liters will be left over.", "2"]
+  })
+}
