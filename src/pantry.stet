@@ -124,32 +124,32 @@ spec fn has_own_figures(db: State, food_id: Str, today: Date, shown: ShelvedDeli
     }
 }
 
-// The queries above claim the first two things that this requires. The page leaves out deliveries
-// that are past their date or have nothing free, and the server doesn't.
+// This requires only what `one` claims. The page leaves out deliveries that are past their date or
+// have nothing free, and the server doesn't.
 pub proof fn a_foods_screen_gives_the_servers_figures(
   db: State,
+  today: Date,
   kitchen: Kitchen,
   stock: Stock,
   need: Count,
 ) {
-  require kitchen.cooking_days == db.schedule.cooking_days
-  require is_true_to_the_shelves(db, kitchen.today, stock) and stock.food.weekly_need == need
+  require is_true_to_the_shelves(db, today, stock) and stock.food.weekly_need == need
 
   require shelf.replay(kitchen, need, stock.taken_today, stock.deliveries) returns _
-  require outlook.of_food(db, stock.food.id, kitchen.today) returns _
+  require outlook.of_food(db, stock.food.id, today) returns _
 
   spec drawn = shelf.replay(kitchen, need, stock.taken_today, stock.deliveries)
-  spec served = outlook.of_food(db, stock.food.id, kitchen.today)
+  spec served = outlook.of_food(db, stock.food.id, today)
 
   // Each line of the timeline is one of the server's, at the same pace, and so has the same days.
-  claim outlook.usual_pace(db, stock.food.id, kitchen.today) == drawn.pace
+  claim outlook.usual_pace(db, stock.food.id, today) == drawn.pace
   claim every line in drawn.outlooks { served.has(line) }
   claim drawn.outlooks.sum(it => it.used) == served.sum(it => it.used)
 
   // Each delivery's surplus is what its line leaves over.
   claim every it in stock.deliveries { outlook.is_own_answer(drawn.outlooks, it.id, it.surplus) }
 
-  prove outlook.usual_pace(db, stock.food.id, kitchen.today) == drawn.pace
+  prove outlook.usual_pace(db, stock.food.id, today) == drawn.pace
   prove every line in drawn.outlooks { outlook.is_on_shelf(db, stock.food.id, line.lot) }
   prove every line in drawn.outlooks {
     any it in served { it.lot == line.lot }
