@@ -13,13 +13,20 @@ import ./state { State }
 // The deliveries are in the order that the forecast uses them.
 pub data Stock { food: ListedFood, taken_today: Size, deliveries: List<ShelvedDelivery> }
 
+// A food's screen plays the forecast itself, so it needs both of these as they were at one moment.
+pub data FoodPage { kitchen: Kitchen, stock: Stock }
+
 export query kitchen(user: User, db: State, now: Now) -> Kitchen {
   claim succeeds
     and result.today == db.today(now)
     and result.cooking_days == db.schedule.cooking_days
 
+  kitchen_on(db, user, db.today(now))
+}
+
+fn kitchen_on(db: State, user: User, today: Date) -> Kitchen {
   Kitchen {
-    today: db.today(now),
+    today,
     cooking_days: db.schedule.cooking_days,
     time_zone: db.schedule.time_zone,
     is_manager: roles.is_manager(user.role),
@@ -35,12 +42,13 @@ export query all(user: User, db: State, now: Now) -> List<Stock> {
   db.foods.all_by(it => it.name).keys().map(id => stock_of(db, user, id, today))
 }
 
-export query one(user: User, db: State, now: Now, food_id: Text) -> Stock {
+export query one(user: User, db: State, now: Now, food_id: Text) -> FoodPage {
   claim if succeeds {
-    result.food.id == food_id and is_true_to_the_shelves(db, db.today(now), result)
+    result.stock.food.id == food_id and is_true_to_the_day(db, db.today(now), result)
   }
 
-  stock_of(db, user, food_id, db.today(now))
+  today = db.today(now)
+  FoodPage { kitchen: kitchen_on(db, user, today), stock: stock_of(db, user, food_id, today) }
 }
 
 fn stock_of(db: State, user: User, food_id: Str, today: Date) -> Stock {
@@ -95,6 +103,12 @@ fn deliveries_of(db: State, user: User, food_id: Str, today: Date) -> List<Shelv
 
 // ## What a stock has to show
 
+spec fn is_true_to_the_day(db: State, today: Date, page: FoodPage) -> Bool {
+  page.kitchen.today == today
+    and page.kitchen.cooking_days == db.schedule.cooking_days
+    and is_true_to_the_shelves(db, today, page.stock)
+}
+
 spec fn is_true_to_the_shelves(db: State, today: Date, stock: Stock) -> Bool {
   stock.food.weekly_need == db.foods.row(stock.food.id)?.weekly_need
     and stock.taken_today == outlook.logged_takes(db, stock.food.id, today)
@@ -133,7 +147,8 @@ pub proof fn a_foods_screen_gives_the_servers_figures(
   stock: Stock,
   need: Count,
 ) {
-  require is_true_to_the_shelves(db, today, stock) and stock.food.weekly_need == need
+  require is_true_to_the_day(db, today, FoodPage { kitchen, stock })
+  require stock.food.weekly_need == need
 
   require shelf.replay(kitchen, need, stock.taken_today, stock.deliveries) returns _
   require outlook.of_food(db, stock.food.id, today) returns _

@@ -14,8 +14,9 @@ import ./take_form { TakeButton }
 import ./timeline { Timeline }
 
 view FoodScreen(id: Text) at "/foods/{id}" in KitchenLayout {
-  live kitchen = await Server.pantry.kitchen()
-  live stock = await Server.pantry.one(id)
+  live page = await Server.pantry.one(id)
+  live kitchen = @page.kitchen
+  live stock = @page.stock
   live food = @stock.food
 
   <title>{@food.name}</title>
