@@ -1,5 +1,5 @@
 import calls { Edit }
-import test_tabs { BrowserTab, css }
+import test_tabs { BrowserTab, css, role }
 import server/scenarios { wait }
 import ./foods { add_food }
 import ./main { play }
@@ -108,5 +108,18 @@ test "a screen that opens just at midnight doesn't mix two days" {
     tab.click("Milk")
     while tab.count(css(".verdict")) == 0 { wait(50ms) }
     expect tab.texts(css(".verdict, .today b")) == ["4 of 12 liters will be left over.", "2"]
+  })
+}
+
+test "the keyboard can find out what's left each night" {
+  play(() => {
+    Sample { ann, milk, .. } = milk_kitchen()
+    tab = ann.open_tab("/foods/{milk}")
+    tab.focus(css(".timeline"))
+    for left in ["3 liters", "1 liter", "0 liters", "8 liters", "6 liters", "4 liters"] {
+      tab.press("tab")
+      wait(1s)
+      expect tab.texts(role(:tooltip)) == ["{left} left that night"]
+    }
   })
 }
