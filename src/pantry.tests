@@ -54,3 +54,20 @@ test "a screen that's left open overnight moves on to the new day" with test_tab
     ]
   })
 }
+
+test "every tooltip on every screen can be reached by the keyboard" with test_tabs {
+  play(() => {
+    Sample { manager, milk, .. } = milk_kitchen()
+    out_of_reach = css(`[data-tip]:not(a[href], button, input, select, [tabindex="0"])`)
+    addresses: List<Text> = [
+      "/",
+      "/foods/{milk}",
+      "/surplus",
+      "/week",
+      "/log",
+      "/people",
+      "/account",
+    ]
+    for address in addresses { expect manager.open_tab(address).count(out_of_reach) == 0 }
+  })
+}
