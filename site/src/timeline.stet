@@ -85,14 +85,19 @@ view DayCell(pace: Pace, outlook: Outlook, day: Int, unit: Unit) {
   (used, last_day) = (outlook.used_on(pace, day), forecast.last_day(pace, outlook.lot))
   in_morning = outlook.lot.units - outlook.used_in(pace, day)
   is_on_shelf = day <= last_day and in_morning > 0
+  is_too_late = day == last_day and outlook.left_over > 0
+
+  // Each tooltip is a stop for the Tab key, so a day when nothing happens has none.
+  has_tip = used > 0 or is_too_late
 
   <div
     role="cell"
     class="day"
     class.on-shelf={is_on_shelf}
     class.used={used > 0}
-    class.too-late={day == last_day and outlook.left_over > 0}
-    data-tip={if is_on_shelf { "{unit.amount(in_morning - used)} left that night" }}
+    class.too-late={is_too_late}
+    tabindex={if has_tip { 0 }}
+    data-tip={if has_tip { "{unit.amount(in_morning - used)} left that night" }}
   >
     if used > 0 { {used.with_commas()} }
   </div>
