@@ -38,6 +38,14 @@ export query all(user: User, db: State, now: Now) -> List<Stock> {
     every stock in result { is_true_to_the_shelves(db, db.today(now), stock) }
   }
 
+  claim if succeeds {
+    every id: Text {
+      if db.foods.row(id)?.is_removed == false {
+        any stock in result { stock.food.id == id }
+      }
+    }
+  }
+
   today = db.today(now)
   db.foods.all_by(it => it.name).keys().map(id => stock_of(db, user, id, today))
 }
@@ -129,6 +137,7 @@ spec fn lists_the_shelf(db: State, food_id: Str, today: Date, listed: [ShelvedDe
 spec fn has_own_figures(db: State, food_id: Str, today: Date, shown: ShelvedDelivery) -> Bool {
   outlook.is_on_shelf(db, food_id, shown.lot())
     and db.deliveries.row(shown.id)?.set_aside == shown.set_aside
+    and db.deliveries.row(shown.id)?.received == shown.received
     and shown.is_expired == (shown.use_by.day_number() < today.day_number())
     and shown.surplus <= shown.free
     and if shown.is_expired {

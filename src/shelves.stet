@@ -19,6 +19,7 @@ export mutation take_food(edit db: State, edit tx: Tx, picks: List<Pick>) -> Lis
   for i, pick in picks {
     invariant every id: Text {
       db.deliveries.row(id)?.promised() == (old db).deliveries.row(id)?.promised()
+        and db.deliveries.row(id)?.use_by == (old db).deliveries.row(id)?.use_by
     }
 
     invariant entry_ids.size <= max_new_entries

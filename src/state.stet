@@ -99,6 +99,12 @@ pub State is saved_state.Stored {
     )
     proved require kept_enough
 
+    kept_in_sight = tx.keeps_rule(
+      "a removed food has nothing on the shelves",
+      state_rules.hides_no_stock(before, after),
+    )
+    proved require kept_in_sight
+
     kept_log = tx.keeps_rule(
       "an entry is in its author's name, and is only ever undone",
       state_rules.keeps_the_log(before, after, tx.user_id),

@@ -94,6 +94,29 @@ test "nothing is taken, set aside or handed over after its date" {
     == ""
 }
 
+test "a change can't move a date that has passed, and use the food too" {
+  kind: EntryKind = each(:corrected, :taken, :set_aside, :given_away)
+  rule = broken("mo", today: tuesday, db => {
+    _ = db.deliveries.update("crate", it => { it.use_by = tuesday })
+    force(edit db, "mo", kind, 1, day: tuesday)
+  })
+
+  expect if kind is :corrected { rule == "" } else { rule.contains("its date") }
+}
+
+test "a removed food has nothing on the shelves" {
+  removed = Food { name: "Milk", unit: :liter, is_removed: true }
+  expect broken("mo", db => db.foods.put("milk", removed)).contains("removed food")
+
+  var emptied = sample_state()
+  force(edit emptied, "mo", :given_away, 2)
+  force(edit emptied, "mo", :taken, 8)
+  expect broken("mo", before: emptied, db => db.foods.put("milk", removed)) == ""
+  emptied.foods.put("milk", removed)
+  expect broken("mo", before: emptied, db => force(edit db, "mo", :corrected, 1))
+    .contains("removed food")
+}
+
 test "only what will be left over is set aside" {
   expect broken("mo", db => force(edit db, "mo", :set_aside, 5)) == ""
   expect broken("mo", db => force(edit db, "mo", :set_aside, 6)).contains("left over")
@@ -163,7 +186,10 @@ test "every entry names its delivery's food" {
 
   var as_rice = Delivery("rice", monday, "", recorded_by: "ann", received: 10)
   as_rice.apply(:set_aside, 2)
-  expect broken("mo", db => db.deliveries.put("crate", as_rice)).contains("its delivery's food")
+  expect broken("mo", db => {
+    db.foods.put("rice", Food { name: "Rice", unit: :kg })
+    db.deliveries.put("crate", as_rice)
+  }).contains("its delivery's food")
 }
 
 test "no change floods the log" {

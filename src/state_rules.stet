@@ -61,7 +61,9 @@ pub fn takes_only_free_units(before: State, after: State) -> Bool {
 pub fn respects_dates(before: State, after: State, today: Date) -> Bool {
   after.deliveries.all_changes(before.deliveries, (_, was, now) => {
     saved = now else return true
-    if today <= saved.use_by { return true }
+
+    // Both dates count, so that a change can't make food good and use it at once.
+    if today <= saved.use_by and today <= (was?.use_by else saved.use_by) { return true }
     previous = was else return false
     saved.taken <= previous.taken
       and saved.given_away <= previous.given_away
@@ -82,6 +84,20 @@ pub fn leaves_enough(before: State, after: State, today: Date) -> Bool {
     (now?.promised() else 0) <= (was?.promised() else 0)
       or shortfall.between(before, after, id, today) <= 0
   })
+}
+
+// A removed food is on no screen, so its units would expire unseen.
+pub fn hides_no_stock(before: State, after: State) -> Bool {
+  removes_only_empty_foods = after.foods.all_changes(before.foods, (id, _, now) => {
+    now?.is_removed == false or after.deliveries.count_by(it => it.on_shelf, id) == 0
+  })
+
+  stocks_only_listed_foods = after.deliveries.all_changes(before.deliveries, (_, _, now) => {
+    saved = now else return true
+    saved.on_shelf() == 0 or after.foods.get(saved.food_id)?.is_removed == false
+  })
+
+  removes_only_empty_foods and stocks_only_listed_foods
 }
 
 pub fn keeps_the_log(before: State, after: State, user_id: Str) -> Bool {
