@@ -1,11 +1,18 @@
 # Notes
 
 ## Open questions
+The first five each allow a harm, so they need the owner's answer before a release.
+- **May a cook move a date that has passed?** They can, on their own delivery, to mend a typing mistake. So they can also re-date milk that's a week too old and then take it, which only the log shows. The alternative is to leave that to a manager.
+- **Should a manager be warned before handing over food that's needed again?** They aren't. If the early milk spoils, what was set aside of the later milk can still be given away, and the kitchen runs short. The alternatives are a warning or a refusal.
+- **Should a slow food's need be rounded up?** It's rounded down. At 1 tub a week, the only tub is all surplus with five days to go, and can be given away. Rounding up would keep it, and risk wasting a unit.
+- **May a cook choose any name?** They can, even "Manager", and the log then shows all of their entries under it. The alternatives are names that have to differ, or that only a manager sets.
+- **Should an account have a daily quota?** None has. A cook with a script can add 280,000 entries in under a minute, and that month's log then never opens again, though the pantry does. Nothing limits foods or deliveries either.
 - **Is food still good on its use-by date?** We say yes, until midnight in the kitchen's time zone.
 - **May the manager set aside more than the forecast leaves over?** The brief says "that surplus", so we say no. To give away more, lower the food's weekly need.
 - **Which days does a week's need fall on?** The brief doesn't say. It's spread evenly over the days that the kitchen cooks, which are all seven until the manager chooses.
 - **What if a cook forgets to note a take until the date has passed?** It's refused, so those units have to be noted as thrown out, with a reason.
 - **Can there be several managers?** We say yes, so that one can go on holiday.
+- **What if food spoils early, while it's set aside?** On the page, the manager puts it back and then throws it out, and a cook could take it in between. The alternative is one more button.
 
 ## Rules that always hold
 ### Who may do what
@@ -19,10 +26,12 @@
 ### The shelves
 - Nobody can take units that are set aside, even from a screen that was opened earlier.
 - No more leaves a delivery than arrived in it.
+- A removed food has nothing on the shelves.
 - Nothing is taken, set aside or handed over after its date.
 - Only what the forecast leaves over can be set aside, and setting it aside never leaves the forecast short.
 - Every delivery's counts agree with the log. Each entry is in the name of whoever made it, and is never removed or rewritten, only marked as undone.
 - Each entry has the kitchen's date when it was made, and names its delivery's food. A delivery never changes its food.
+- No request adds more than 50 entries to the log.
 
 ### The forecast
 - It never uses a unit after its date.
@@ -41,13 +50,14 @@
 - A food has no forecast until it has a weekly need. A need of 0 means that all of it will be left over.
 - The forecast expects no more deliveries.
 - What's set aside stays so until a manager puts it back, even if a higher need, a correction or spoiled food later leaves the kitchen short.
-- Changing the time zone doesn't change the days of entries that are already in the log.
+- Today's takes, and those of the last 7 days, go by the time zone that the kitchen has now. Changing it doesn't move an entry to another month of the log.
 - A new delivery can't have a date that has passed, though a correction can give it one.
 - Two foods can't have the same name, whatever their capitals. A food can only be removed when none of it is on the shelves, and its entries stay in the log.
 - Changing a food's unit only changes the word, and converts no amounts.
-- A take from several deliveries is saved whole or not at all.
+- A take can be from up to 50 deliveries. It's saved whole or not at all, and so is the Undo that's offered just after it.
+- A dialog saves the amount and the food that it was filled in with, or is refused, whatever others have done meanwhile.
 - Food can be thrown out before its date. What's set aside can only be thrown out by a manager, even once its date has passed.
 - A delivery can't be corrected to less than the log accounts for, or be removed once any of it is taken, set aside or thrown out.
-- A take, a gift or a throwing out can be undone, once. A gift that's undone is set aside again.
+- A take, a gift or a throwing out can be undone, once, unless its food has been removed. A gift that's undone is set aside again.
 - A month's totals go by the day that each entry was made, so a correction counts in its own month. They leave out what was undone.
 - A screen that's left open moves on to a new day within five minutes of midnight.

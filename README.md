@@ -20,35 +20,38 @@ Sign in at http://127.0.0.1:8080 as that first manager, and invite the cooks fro
 **Proved of the forecast,** for any pace and deliveries (share/forecast.stet and pace.stet):
 - No unit is used after its date, or counted twice.
 - The earliest dates go first, no more is used than is needed, and nothing is left over that was needed in time.
-- A day when the kitchen doesn't cook needs nothing. Today needs what's left of its share after its takes, and each later cooking day needs an even share, rounded up or down.
+- A day when the kitchen doesn't cook needs nothing. Today needs what's left of its share, rounded down, after its takes, and each later cooking day needs an even share, rounded up or down.
 - Any seven days in a row after today need exactly the weekly need. So do the seven from today, if nothing is taken yet.
 
 **Proved of the figures that people are shown** (src/outlook.stet, src/pantry.stet and site/src/fates.stet):
 - The forecast gets each of a food's deliveries once, without what's taken, set aside, given away or thrown out. It goes by the saved need and cooking days, and by all of that food's takes today that weren't undone.
-- A food lists each delivery that's on its shelf once. Its surplus is what the forecast leaves of that very delivery, or none once its date has passed.
-- At the saved need, the forecast that a food's screen works out has the server's days and leftovers. That supposes that the screen's two queries saw the same date and cooking days, which may not be so just as either changes.
+- The pantry lists every food that isn't removed. A food lists each delivery that's on its shelf once. Its surplus is what the forecast leaves of that very delivery, or none once its date has passed.
+- At the saved need, the forecast that a food's screen works out has the server's days and leftovers.
 - The page counts each unit on the shelf under just one heading, such as "will be used" or "left over".
 
 **Proved of every change that the server can save,** and checked on each save too (src/state.stet and rows.stet):
 - Nobody takes units that were set aside, and a cook can't throw them out or correct them away. No more leaves a delivery than came in it.
 - Only a manager can change what's set aside or given away, a weekly need, the cooking days or the time zone.
-- Nothing is taken, set aside or handed over after its date.
-- Only a delivery's surplus is set aside, and the forecast then uses as much of that food as it did before.
+- Nothing is taken, set aside or handed over after the date that's on record. A correction can move that date, even once it has passed.
+- Only a delivery's surplus is set aside, and the forecast then uses as much of that food as it did before. A later change can still leave the kitchen short.
+- A food isn't removed while any is on the shelves, and gets none back afterward.
 - A cook corrects only their own deliveries, and undoes only their own entries.
 - Each delivery's counts agree with the log, whose entries are never removed or rewritten, only marked as undone. A new entry has today's date and its delivery's food.
+- No change adds more than 50 entries. Nothing limits how many changes there are.
 
-**Proved to be accepted** (src/shelves.stet and giving.stet): while a delivery is good, the check on each line of a take passes any amount that's free, and a manager can set aside any of its surplus and hand over any of that.
+**Proved to be accepted** (src/shelves.stet, giving.stet and log.stet): while a delivery is good, the check on each line of a take passes any amount that's free, and a manager can set aside any of its surplus and hand over any of that. The log offers to undo an entry just when the server would accept that.
 
 **Where the proofs stop:**
 - They say nothing of a call that panics, which saves nothing. They take Stet's word for its store, and for who is signed in.
-- They take "today" from `State.today`, which is only tested.
-- Of rows that an earlier release saved, a start checks the counts and the foods, but not the entries' days.
+- They take today's date from `State.today`, and when it starts and ends from `State.start_of`. Those are only tested, over generated changes of time zone.
+- Of rows that an earlier release saved, a start checks the counts and the foods, but not the entries' days and times, or that removed foods have no stock.
 - They end at the figures. Passing those to a view and drawing them is only tested.
 
 **Only tested:**
 - That the other requests are accepted when they should be, and that they and takes are saved as they were asked for. src/routes.tests compares the server with a plain model over generated days.
 - That a request is saved just once, through races, lost replies and crashes.
-- That the pantry lists every food, that the first of two deliveries with one date is used first, the takes of the last 7 days, and each month's totals.
+- That a dialog saves what it showed, whatever others change while it's open (src/open_dialogs.tests), and that a take is undone whole.
+- That the first of two deliveries with one date is used first, the takes of the last 7 days, and each month's totals.
 - That strangers see nothing, only managers manage people, and cooks see no email addresses. No table is private, since the whole kitchen shares them all.
 - The rest of the page.
 
