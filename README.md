@@ -39,7 +39,7 @@ Sign in at http://127.0.0.1:8080 as that first manager, and invite the cooks fro
 - Each delivery's counts agree with the log, whose entries are never removed or rewritten, only marked as undone. A new entry has today's date and its delivery's food.
 - No change adds more than 50 entries. Nothing limits how many changes there are.
 
-**Proved to be accepted** (src/shelves.stet, giving.stet and log.stet): while a delivery is good, the check on each line of a take passes any amount that's free, and a manager can set aside any of its surplus and hand over any of that. The log offers to undo an entry just when the server would accept that.
+**Proved to be accepted** (src/shelves.stet, giving.stet and log.stet): while a delivery is good, the check on each line of a take passes any amount that's free, and a manager can set aside any of its surplus and hand over any of that. The log offers to undo an entry just when the server would accept that. Which entries those are is only tested.
 
 **Where the proofs stop:**
 - They say nothing of a call that panics, which saves nothing. They take Stet's word for its store, and for who is signed in.
