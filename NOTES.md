@@ -7,16 +7,12 @@ The first five each allow a harm, so they need the owner's answer before a relea
 - **Should a slow food's need be rounded up?** It's rounded down. At 1 tub a week, the only tub is all surplus with five days to go, and can be given away. Rounding up would keep it, and risk wasting a unit.
 - **May a cook choose any name?** They can, even "Manager", and the log then shows all of their entries under it. The alternatives are names that have to differ, or that only a manager sets.
 - **Should an account have a daily quota?** None has. A cook with a script can add 280,000 entries in under a minute, and that month's log then never opens again, though the pantry does. Nothing limits foods or deliveries either.
-- **Is food still good on its use-by date?** We say yes, until midnight in the kitchen's time zone.
-- **May the manager set aside more than the forecast leaves over?** The brief says "that surplus", so we say no. To give away more, lower the food's weekly need.
-- **Which days does a week's need fall on?** The brief doesn't say. It's spread evenly over the days that the kitchen cooks, which are all seven until the manager chooses.
-- **What if a cook forgets to note a take until the date has passed?** It's refused, so those units have to be noted as thrown out, with a reason.
-- **Can there be several managers?** We say yes, so that one can go on holiday.
 - **What if food spoils early, while it's set aside?** On the page, the manager puts it back and then throws it out, and a cook could take it in between. The alternative is one more button.
 
 ## Rules that always hold
 ### Who may do what
 - Nobody sees or changes the pantry unless a manager has invited them, and hasn't disabled them since.
+- There can be several managers.
 - Everyone in the kitchen sees the whole pantry, the forecast and the log. Only managers see email addresses.
 - A cook can add a food, record a delivery, take food and throw it out.
 - A cook can correct a delivery that they recorded, unless some of it is set aside or has been given away. They can undo only their own entries in the log.
@@ -27,8 +23,9 @@ The first five each allow a harm, so they need the owner's answer before a relea
 - Nobody can take units that are set aside, even from a screen that was opened earlier.
 - No more leaves a delivery than arrived in it.
 - A removed food has nothing on the shelves.
-- Nothing is taken, set aside or handed over after its date.
-- Only what the forecast leaves over can be set aside, and setting it aside never leaves the forecast short.
+- Food is good through its use-by date, until midnight in the kitchen's time zone.
+- Nothing is taken, set aside or handed over after its date. So a take that's noted too late is refused, and those units have to be noted as thrown out.
+- Only what the forecast leaves over can be set aside, and setting it aside never leaves the forecast short. To give away more, lower the food's weekly need.
 - Every delivery's counts agree with the log. Each entry is in the name of whoever made it, and is never removed or rewritten, only marked as undone.
 - Each entry has the kitchen's date when it was made, and names its delivery's food. A delivery never changes its food.
 - No request adds more than 50 entries to the log.
@@ -40,7 +37,7 @@ The first five each allow a harm, so they need the owner's answer before a relea
 - It uses the earliest dates first.
 - It leaves nothing over that the kitchen would have needed in time.
 - It counts each delivery once, and only its units that are on the shelf and not set aside.
-- It needs nothing on a day when the kitchen doesn't cook, and an even share of the week on one when it does.
+- It spreads a week's need evenly over the days that the kitchen cooks, which are all seven until a manager chooses. Other days need nothing.
 - A food's screen gives the server's figures, unless the manager is trying a need that isn't saved.
 
 ## Other rules
