@@ -1,13 +1,14 @@
 // Setting surplus aside, and giving it away. Only a manager may.
 import calls
 import server/backend { Tx }
-import ../share/units { Quantity, Unit }
+import ../share/units { Count, Quantity, Unit }
 import ./access
 import ./deliveries { Note }
 import ./log
 import ./outlook
 import ./roles
 import ./rows { Delivery }
+import ./shortfall
 import ./state { State }
 
 // The forecast is worked out afresh, since cooks may have taken some since the manager looked.
@@ -44,6 +45,7 @@ export mutation hand_over(
   id: Text,
   quantity: Quantity,
   recipient: Note,
+  confirmed_shortfall: Count = 0,
 ) {
   spec today = old db.today(tx.now)
   claim succeeds
@@ -51,6 +53,7 @@ export mutation hand_over(
       and access.is_still_good(old db, id, today)
       and quantity <= units_aside(old db, id))
   claim if succeeds { units_aside(db, id) == units_aside(old db, id) - quantity }
+  claim if succeeds { shortfall.of_gift(old db, db, id, today) <= confirmed_shortfall }
 
   access.check_manager(tx, "give food away")
   var delivery = access.delivery(db, id)

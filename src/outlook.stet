@@ -7,14 +7,15 @@ import ../share/units { Count }
 import ./rows { Entry, utc_day }
 import ./state { State }
 
-// A food's forecast, which is empty until it has a weekly need.
-pub fn of_food(db: State, food_id: Str, today: Date) -> List<Outlook> {
+// A food's forecast, which is empty until it has a weekly need. With `put_back`, it imagines that
+// all that's set aside is free again. It still uses none of that after its date.
+pub fn of_food(db: State, food_id: Str, today: Date, put_back: Bool = false) -> List<Outlook> {
   // Each delivery that's on the shelf comes once, with just its free units.
   claim result.all_distinct(it => it.lot.id)
-  claim every outlook in result { is_on_shelf(db, food_id, outlook.lot) }
+  claim every outlook in result { is_lot_of(db, food_id, outlook.lot, put_back) }
   claim if usual_pace(db, food_id, today) is some(usual) {
     forecast.is_played(usual, result) and every lot: Lot {
-      if is_on_shelf(db, food_id, lot) {
+      if is_lot_of(db, food_id, lot, put_back) {
         any outlook in result { outlook.lot == lot }
       }
     }
@@ -23,7 +24,7 @@ pub fn of_food(db: State, food_id: Str, today: Date) -> List<Outlook> {
   }
 
   pace = usual_pace(db, food_id, today) else return []
-  forecast.play(pace, lots(db, food_id))
+  forecast.play(pace, lots(db, food_id, put_back))
 }
 
 // How much will be left over of each of a food's deliveries, by id.
@@ -67,11 +68,11 @@ pub fn usual_pace(db: State, food_id: Str, today: Date) -> Pace? {
   Pace { today, weekly_need, cooking_days: db.schedule.cooking_days, taken_today }
 }
 
-// A food's deliveries in the order that they were recorded, without what's set aside.
-fn lots(db: State, food_id: Str) -> List<Lot> {
-  claim every lot in result { is_on_shelf(db, food_id, lot) }
+// A food's deliveries in the order that they were recorded.
+fn lots(db: State, food_id: Str, put_back: Bool) -> List<Lot> {
+  claim every lot in result { is_lot_of(db, food_id, lot, put_back) }
   claim every lot: Lot {
-    if is_on_shelf(db, food_id, lot) { result.has(lot) }
+    if is_lot_of(db, food_id, lot, put_back) { result.has(lot) }
   }
 
   claim every j in 0..result.size {
@@ -81,17 +82,23 @@ fn lots(db: State, food_id: Str) -> List<Lot> {
   db.deliveries
     .all_with_key(it => it.on_shelf, food_id)
     .to_list()
-    .map(((id, delivery)) => Lot { id, use_by: delivery.use_by, units: delivery.free() })
+    .map(((id, delivery)) => Lot { id, use_by: delivery.use_by, units: if put_back { delivery.on_shelf() } else { delivery.free() } })
 }
 
 // Whether this lot is exactly the free units of one of the food's deliveries that isn't all gone.
 pub spec fn is_on_shelf(db: State, food_id: Str, lot: Lot) -> Bool {
+  is_lot_of(db, food_id, lot, put_back: false)
+}
+
+// The same, but with `put_back` the units that are set aside count as free.
+pub spec fn is_lot_of(db: State, food_id: Str, lot: Lot, put_back: Bool) -> Bool {
   saved = db.deliveries.row(lot.id) else return false
   gone = saved.taken + saved.given_away + saved.thrown_out
+  aside = if put_back { 0 } else { saved.set_aside }
   saved.food_id == food_id
     and gone < saved.received
     and lot.use_by == saved.use_by
-    and lot.units + saved.set_aside + gone == saved.received
+    and lot.units + aside + gone == saved.received
 }
 
 pub fn taken_on(db: State, food_id: Str, day: Date) -> Int {

@@ -187,4 +187,8 @@ pub proof fn a_foods_screen_gives_the_servers_figures(
 
   forecast.leftovers_are_never_missed(drawn.pace, served, drawn.outlooks)
   prove every line in drawn.outlooks { served.has(line) }
+  prove every line in drawn.outlooks { today.day_number() <= line.lot.use_by.day_number() }
+  prove every it in stock.deliveries {
+    every line in drawn.outlooks { line.lot.id != it.id or line.lot.use_by == it.use_by }
+  }
 }

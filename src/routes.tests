@@ -45,16 +45,14 @@ data Model {
   exits: List<Exit> = [],
 }
 
-// Cooks one unit at a time until the crate's date has passed, and counts what's still in it.
-fn Model.surplus(self, index: Int) -> Int {
-  Crate { food, use_by, .. } = @crates[index]
-  weekly_need = @weekly_needs[food] else return 0
-  if use_by < @today { return 0 }
-
+// Cooks one unit at a time until every date has passed, and returns the crates as they'd be then.
+fn Model.cook_ahead(self, food: Int) -> List<Crate> {
+  weekly_need = @weekly_needs[food] else 0
+  last_date = @crates.map(it => it.use_by).max() else @today
   takes =
     @exits.filter(it => it.place is :taken and it.day == @today and @crates[it.crate].food == food)
   var crates = copy @crates, sevenths = -min(weekly_need, 7 * takes.sum(it => it.quantity))
-  for day in @today..=use_by {
+  for day in @today..=last_date {
     sevenths += weekly_need
     while sevenths >= 7 {
       sevenths -= 7
@@ -66,7 +64,31 @@ fn Model.surplus(self, index: Int) -> Int {
     }
   }
 
-  crates[index].count(:free)
+  crates
+}
+
+fn Model.surplus(self, index: Int) -> Int {
+  Crate { food, use_by, .. } = @crates[index]
+  if @weekly_needs[food] is none or use_by < @today { return 0 }
+  @cook_ahead(food)[index].count(:free)
+}
+
+fn Model.ever_cooked(self, food: Int) -> Int { @cook_ahead(food).sum(it => it.count(:taken)) }
+
+fn Model.with_good_food_put_back(self) -> Model {
+  var imagined = copy self
+  for edit crate in imagined.crates {
+    if crate.use_by >= @today { crate.move(crate.count(:aside), :aside, :free) }
+  }
+
+  imagined
+}
+
+fn Model.shortfall(self, index: Int, quantity: Int) -> Int {
+  (food, imagined) = (@crates[index].food, @with_good_food_put_back())
+  var without_gift = copy imagined
+  without_gift.crates[index].move(quantity, :free, :given_away)
+  imagined.ever_cooked(food) - without_gift.ever_cooked(food)
 }
 
 fn Model.allows(self, is_manager: Bool, move: Move, index: Int, quantity: Int) -> Bool {
@@ -110,7 +132,19 @@ fn Trial.take_turn(edit self, turn: Turn) {
     :move(move, choice, quantity) => {
       index = choice % model.crates.size
       is_allowed = model.allows(is_manager, move, index, quantity)
-      if not is_saved(send(client, move, model.crates[index].id, quantity), is_allowed) { return }
+      id = copy model.crates[index].id
+      shortfall = if is_allowed and move is :hand_over {
+        model.shortfall(index, quantity)
+      } else {
+        0
+      }
+
+      if shortfall > 0 {
+        expect client.send(Server.giving.hand_over(id, quantity, "", shortfall - 1)) fails e
+          and e.message.starts_with("That leaves the kitchen {shortfall} short")
+      }
+
+      if not is_saved(send(client, move, id, quantity, shortfall), is_allowed) { return }
       model.crates[index].move(quantity, move.source, move.target)
       if move.target is :free | :aside { return }
       entry_id = client.send(Server.log.for_month(none)).entries[0].id
@@ -168,13 +202,13 @@ fn Trial.take_turn(edit self, turn: Turn) {
 }
 
 // Returns the reply's status.
-fn send(client: TestClient, move: Move, id: Str, quantity: Amount) -> Int {
+fn send(client: TestClient, move: Move, id: Str, quantity: Amount, shortfall: Count) -> Int {
   reply = match move {
     :cook => client.post_call(taking(id, quantity))
     :throw_out => client.post_call(Server.shelves.throw_out(id, quantity, ""))
     :set_aside => client.post_call(Server.giving.set_aside(id, quantity))
     :put_back => client.post_call(Server.giving.put_back(id, quantity))
-    :hand_over => client.post_call(Server.giving.hand_over(id, quantity, ""))
+    :hand_over => client.post_call(Server.giving.hand_over(id, quantity, "", shortfall))
     :throw_out_uncollected => client.post_call(Server.giving.throw_out(id, quantity, ""))
   }
 
@@ -207,7 +241,8 @@ fn Trial.compare_shelves(self) {
   }
 }
 
-// Without this, few generated steps would find anything that's set aside or can be undone.
+// Without this, few generated steps would find anything that's set aside, is needed again or can
+// be undone.
 const opening: List<Turn> = [
   Turn { is_manager: false, step: :record(0, 9, 2) },
   Turn { is_manager: false, step: :record(0, 9, 1) },
@@ -215,6 +250,9 @@ const opening: List<Turn> = [
   Turn { is_manager: true, step: :move(:set_aside, 1, 6) },
   Turn { is_manager: true, step: :move(:hand_over, 1, 1) },
   Turn { is_manager: false, step: :move(:cook, 0, 1) },
+  Turn { is_manager: true, step: :move(:set_aside, 2, 7) },
+  Turn { is_manager: true, step: :set_need(1, 7) },
+  Turn { is_manager: true, step: :move(:hand_over, 2, 2) },
 ]
 
 test "the server agrees with a plain model of the kitchen" (turns: Turns) with scenarios {

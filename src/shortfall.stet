@@ -27,6 +27,13 @@ pub fn between(before: State, after: State, id: Str, today: Date) -> Int {
   full.sum(it => it.used) - fewer.sum(it => it.used)
 }
 
+// The same, if all that's set aside were put back both before and after.
+pub spec fn of_gift(before: State, after: State, id: Str, today: Date) -> Int {
+  food_id = before.deliveries.row(id)?.food_id else return 0
+  outlook.of_food(before, food_id, today, put_back: true).sum(it => it.used)
+    - outlook.of_food(after, food_id, today, put_back: true).sum(it => it.used)
+}
+
 // Some of one delivery's surplus is set aside, and all else that the forecast reads is as it was.
 spec fn only_marks_surplus(before: State, after: State, id: Str, today: Date) -> Bool {
   was = before.deliveries.row(id) else return false
