@@ -1,9 +1,7 @@
 # Notes
 
 ## Open questions
-The first five each allow a harm, so they need the owner's answer before a release.
 - **May a cook move a date that has passed?** They can, on their own delivery, to mend a typing mistake. So they can also re-date milk that's a week too old and then take it, which only the log shows. The alternative is to leave that to a manager.
-- **Should a manager be warned before handing over food that's needed again?** They aren't. If the early milk spoils, what was set aside of the later milk can still be given away, and the kitchen runs short. The alternatives are a warning or a refusal.
 - **Should a slow food's need be rounded up?** It's rounded down. At 1 tub a week, the only tub is all surplus with five days to go, and can be given away. Rounding up would keep it, and risk wasting a unit.
 - **May a cook choose any name?** They can, even "Manager", and the log then shows all of their entries under it. The alternatives are names that have to differ, or that only a manager sets.
 - **Should an account have a daily quota?** None has. A cook with a script can add 280,000 entries in under a minute, and that month's log then never opens again, though the pantry does. Nothing limits foods or deliveries either.
@@ -26,6 +24,7 @@ The first five each allow a harm, so they need the owner's answer before a relea
 - Food is good through its use-by date, until midnight in the kitchen's time zone.
 - Nothing is taken, set aside or handed over after its date. So a take that's noted too late is refused, and those units have to be noted as thrown out.
 - Only what the forecast leaves over can be set aside, and setting it aside never leaves the forecast short. To give away more, lower the food's weekly need.
+- No hand-over has a larger shortfall than its manager confirmed, even from a screen that was opened earlier.
 - Every delivery's counts agree with the log. Each entry is in the name of whoever made it, and is never removed or rewritten, only marked as undone.
 - Each entry has the kitchen's date when it was made, and names its delivery's food. A delivery never changes its food.
 - No request adds more than 50 entries to the log.
@@ -47,6 +46,8 @@ The first five each allow a harm, so they need the owner's answer before a relea
 - A food has no forecast until it has a weekly need. A need of 0 means that all of it will be left over.
 - The forecast expects no more deliveries.
 - What's set aside stays so until a manager puts it back, even if a higher need, a correction or spoiled food later leaves the kitchen short.
+- Imagine all of a food's set-aside units that are still good put back. The extra units that its forecast would then use are "needed again". Surplus and the food's screen tell everyone how many, at the saved need.
+- A hand-over's shortfall is how many fewer units that imagined forecast would use without those handed over. It's judged when saving. If it's more than the manager has confirmed, nothing is saved, and they're told the number and may confirm or cancel.
 - Today's takes, and those of the last 7 days, go by the time zone that the kitchen has now. Changing it doesn't move an entry to another month of the log.
 - A new delivery can't have a date that has passed, though a correction can give it one.
 - Two foods can't have the same name, whatever their capitals. A food can only be removed when none of it is on the shelves, and its entries stay in the log.

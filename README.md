@@ -3,7 +3,7 @@
 A shared pantry list for a community kitchen. It plays each food's usual pace forward, earliest dates first, to show how much of each delivery will expire before anyone gets to it.
 
 - **Pantry:** cooks record deliveries and note what they take. Each food has a day-by-day forecast, where the manager can try another weekly need before saving it.
-- **Surplus:** the manager sets aside what will be left over, and notes who it was given to. Cooks can't take it.
+- **Surplus:** the manager sets aside what will be left over, and notes who it was given to. Cooks can't take it. If some is needed again, the screen says how much, and a hand-over that would leave the kitchen short asks first.
 - **Normal week:** how much of each food a week needs, and which days the kitchen cooks.
 - **Log:** who did what, with Undo for mistakes, and each month's totals.
 
@@ -26,6 +26,7 @@ Sign in at http://127.0.0.1:8080 as that first manager, and invite the cooks fro
 **Proved of the figures that people are shown** (src/outlook.stet, src/pantry.stet and site/src/fates.stet):
 - The forecast gets each of a food's deliveries once, without what's taken, set aside, given away or thrown out. It goes by the saved need and cooking days, and by all of that food's takes today that weren't undone.
 - The pantry lists every food that isn't removed. A food lists each delivery that's on its shelf once. Its surplus is what the forecast leaves of that very delivery, or none once its date has passed.
+- What's needed again is how many more units the forecast would use with all that's set aside put back, or none if nothing is set aside.
 - At the saved need, the forecast that a food's screen works out has the server's days and leftovers.
 - The page counts each unit on the shelf under just one heading, such as "will be used" or "left over".
 
@@ -39,7 +40,9 @@ Sign in at http://127.0.0.1:8080 as that first manager, and invite the cooks fro
 - Each delivery's counts agree with the log, whose entries are never removed or rewritten, only marked as undone. A new entry has today's date and its delivery's food.
 - No change adds more than 50 entries. Nothing limits how many changes there are.
 
-**Proved to be accepted** (src/shelves.stet, giving.stet and log.stet): while a delivery is good, the check on each line of a take passes any amount that's free, and a manager can set aside any of its surplus and hand over any of that. The log offers to undo an entry just when the server would accept that. Which entries those are is only tested.
+**Checked on every hand-over** (src/giving.stet): its shortfall is worked out from the rows that would be saved, and it's proved to be refused if that's more than was confirmed. That claim is about this one route, which is the only one that gives food away. That the page sends the number that the manager saw is only tested.
+
+**Proved to be accepted** (src/shelves.stet, giving.stet and log.stet): while a delivery is good, the check on each line of a take passes any amount that's free, and a manager can set aside any of its surplus and hand over any of that, once they've confirmed any shortfall. The log offers to undo an entry just when the server would accept that. Which entries those are is only tested.
 
 **Where the proofs stop:**
 - They say nothing of a call that panics, which saves nothing. They take Stet's word for its store, and for who is signed in.

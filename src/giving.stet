@@ -1,7 +1,8 @@
 // Setting surplus aside, and giving it away. Only a manager may.
 import calls
 import server/backend { Tx }
-import ../share/units { Count, Quantity, Unit }
+import ../share/shortfall_warning
+import ../share/units { Quantity, Unit }
 import ./access
 import ./deliveries { Note }
 import ./log
@@ -39,28 +40,34 @@ export mutation put_back(edit db: State, edit tx: Tx, id: Text, quantity: Quanti
   _ = release(edit db, edit tx, id, quantity)
 }
 
+// The food may be needed again by now. It may also be promised, so the manager can confirm that.
 export mutation hand_over(
   edit db: State,
   edit tx: Tx,
   id: Text,
   quantity: Quantity,
   recipient: Note,
-  confirmed_shortfall: Count = 0,
+  confirmed_shortfall: Size = 0,
 ) {
   spec today = old db.today(tx.now)
-  claim succeeds
-    == (roles.is_manager(old tx.role)
-      and access.is_still_good(old db, id, today)
-      and quantity <= units_aside(old db, id))
-  claim if succeeds { units_aside(db, id) == units_aside(old db, id) - quantity }
-  claim if succeeds { shortfall.of_gift(old db, db, id, today) <= confirmed_shortfall }
+  spec can_give = roles.is_manager(old tx.role)
+    and access.is_still_good(old db, id, today)
+    and quantity <= units_aside(old db, id)
+  claim succeeds == (can_give and shortfall.of_gift(old db, db, id, today) <= confirmed_shortfall)
+  claim if can_give { units_aside(db, id) == units_aside(old db, id) - quantity }
 
   access.check_manager(tx, "give food away")
   var delivery = access.delivery(db, id)
   check_still_good(db, tx, delivery)
   check_set_aside(delivery, quantity, db.unit_of(delivery))
+  used_before = outlook.units_used(db, delivery.food_id, db.today(tx.now), put_back: true)
   delivery.apply(:given_away, quantity)
   _ = log.save(edit db, edit tx, id, delivery, :given_away, quantity, note: recipient)
+
+  // This goes by the very rows that would be saved. If it fails, none of them are.
+  short_by =
+    used_before - outlook.units_used(db, delivery.food_id, db.today(tx.now), put_back: true)
+  if short_by > confirmed_shortfall { fail shortfall_warning.of(short_by) }
 }
 
 // For food that nobody collected in time.

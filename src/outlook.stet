@@ -27,6 +27,10 @@ pub fn of_food(db: State, food_id: Str, today: Date, put_back: Bool = false) -> 
   forecast.play(pace, lots(db, food_id, put_back))
 }
 
+pub fn units_used(db: State, food_id: Str, today: Date, put_back: Bool = false) -> Int {
+  of_food(db, food_id, today, put_back: put_back).sum(it => it.used)
+}
+
 // How much will be left over of each of a food's deliveries, by id.
 pub fn left_over(db: State, food_id: Str, today: Date) -> Map<Text, Count> {
   claim every id: Text {
@@ -79,10 +83,11 @@ fn lots(db: State, food_id: Str, put_back: Bool) -> List<Lot> {
     every i in 0..j { result[i].id < result[j].id }
   }
 
-  db.deliveries
-    .all_with_key(it => it.on_shelf, food_id)
-    .to_list()
-    .map(((id, delivery)) => Lot { id, use_by: delivery.use_by, units: if put_back { delivery.on_shelf() } else { delivery.free() } })
+  db.deliveries.all_with_key(it => it.on_shelf, food_id).to_list().map(((id, delivery)) => Lot {
+    id,
+    use_by: delivery.use_by,
+    units: if put_back { delivery.on_shelf() } else { delivery.free() },
+  })
 }
 
 // Whether this lot is exactly the free units of one of the food's deliveries that isn't all gone.

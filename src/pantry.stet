@@ -10,8 +10,15 @@ import ./outlook
 import ./roles
 import ./state { State }
 
-// The deliveries are in the order that the forecast uses them.
-pub data Stock { food: ListedFood, taken_today: Size, deliveries: List<ShelvedDelivery> }
+// The deliveries are in the order that the forecast uses them. `needed_again` is how many more
+// units it would use if all that's set aside were put back. Any of several deliveries might meet
+// that need, so it belongs to the food.
+pub data Stock {
+  food: ListedFood,
+  taken_today: Size,
+  deliveries: List<ShelvedDelivery>,
+  needed_again: Int,
+}
 
 // A food's screen plays the forecast itself, so it needs both of these as they were at one moment.
 pub data FoodPage { kitchen: Kitchen, stock: Stock }
@@ -64,11 +71,15 @@ fn stock_of(db: State, user: User, food_id: Str, today: Date) -> Stock {
     result.food.id == food_id and is_true_to_the_shelves(db, today, result)
   }
 
-  Stock {
-    food: foods.listed(db, food_id, access.food(db, food_id), today),
-    taken_today: outlook.taken_on(db, food_id, today),
-    deliveries: deliveries_of(db, user, food_id, today),
+  food = foods.listed(db, food_id, access.food(db, food_id), today)
+  deliveries = deliveries_of(db, user, food_id, today)
+  needed_again = if deliveries.any(it => it.set_aside > 0) {
+    outlook.units_used(db, food_id, today, put_back: true) - outlook.units_used(db, food_id, today)
+  } else {
+    0
   }
+
+  Stock { food, taken_today: outlook.taken_on(db, food_id, today), deliveries, needed_again }
 }
 
 fn deliveries_of(db: State, user: User, food_id: Str, today: Date) -> List<ShelvedDelivery> {
@@ -121,6 +132,13 @@ spec fn is_true_to_the_shelves(db: State, today: Date, stock: Stock) -> Bool {
   stock.food.weekly_need == db.foods.row(stock.food.id)?.weekly_need
     and stock.taken_today == outlook.logged_takes(db, stock.food.id, today)
     and lists_the_shelf(db, stock.food.id, today, stock.deliveries)
+    and says_what_is_needed_again(db, today, stock)
+}
+
+spec fn says_what_is_needed_again(db: State, today: Date, stock: Stock) -> Bool {
+  if stock.deliveries.all(it => it.set_aside == 0) { return stock.needed_again == 0 }
+  stock.needed_again + outlook.of_food(db, stock.food.id, today).sum(it => it.used)
+    == outlook.of_food(db, stock.food.id, today, put_back: true).sum(it => it.used)
 }
 
 // Each of the food's deliveries comes once, in the forecast's order.

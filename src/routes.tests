@@ -84,6 +84,10 @@ fn Model.with_good_food_put_back(self) -> Model {
   imagined
 }
 
+fn Model.needed_again(self, food: Int) -> Int {
+  @with_good_food_put_back().ever_cooked(food) - @ever_cooked(food)
+}
+
 fn Model.shortfall(self, index: Int, quantity: Int) -> Int {
   (food, imagined) = (@crates[index].food, @with_good_food_put_back())
   var without_gift = copy imagined
@@ -222,7 +226,12 @@ fn is_saved(status: Int, is_allowed: Bool) -> Bool {
 }
 
 fn Trial.compare_shelves(self) {
-  shown = @cook.send(Server.pantry.all()).flat_map(it => it.deliveries)
+  stocks = @cook.send(Server.pantry.all())
+  for food, id in @food_ids {
+    expect stocks.first_where(it => it.food.id == id)?.needed_again == @model.needed_again(food)
+  }
+
+  shown = stocks.flat_map(it => it.deliveries)
   expect shown.size == @model.crates.count(it => it.count(:free) + it.count(:aside) > 0)
   for delivery in shown {
     index = @model.crates.find_where(it => it.id == delivery.id) else panic("it was recorded")

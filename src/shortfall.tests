@@ -1,5 +1,6 @@
+import tasks
 import test_tabs { BrowserTab, css }
-import server/scenarios { TestClient }
+import server/scenarios { TestClient, wait }
 import ./account { signed_in }
 import ./foods { add_food }
 import ./giving
@@ -7,6 +8,8 @@ import ./main { play }
 import ./people { invited }
 import ./sample_kitchen { deliver, march, shelved }
 import ./shelves { taking }
+import ./log
+import ./pantry
 
 with scenarios
 
@@ -46,5 +49,79 @@ test "milk that's needed again is shown, and isn't handed over unwarned" with te
     expect office.is_visible("This leaves the kitchen 3 liters short")
     office.click(css("[role=alertdialog] button", text: "Cancel"))
     expect shelved(ann, spare)?.set_aside == 10
+  })
+}
+
+test "a shortfall is judged when saving, and again when it's confirmed" with test_tabs {
+  play(() => {
+    Scene { manager, ann, kept, spare, .. } = Scene()
+    office = manager.open_tab("/surplus")
+    office.click("Hand over Milk, use by Fri, Mar 5")
+    ann.send(Server.shelves.throw_out(kept, 6, ""))
+    office.click("Hand it over")
+    expect office.is_visible("This leaves the kitchen 6 liters short")
+    expect shelved(ann, spare)?.set_aside == 14
+
+    ann.send(Server.shelves.throw_out(kept, 4, ""))
+    office.click("Hand it over anyway")
+    expect office.is_visible("This leaves the kitchen 10 liters short")
+    expect shelved(ann, spare)?.set_aside == 14 and gifts(ann).is_empty()
+
+    office.set_network(:lost_reply(1), only: "/_calls/giving/hand_over")
+    office.click("Hand it over anyway")
+    wait(45s)
+    expect gifts(ann) == [14] and office.is_visible("Nothing is set aside.")
+  })
+}
+
+fn gifts(client: TestClient) -> List<Int> {
+  entries = client.send(Server.log.for_month(none)).entries
+  entries.filter(it => it.kind is :given_away).map(it => it.quantity)
+}
+
+test "a need that either of two deliveries could meet is counted once" with test_tabs {
+  play(() => {
+    (manager, ann) = (signed_in("admin"), invited("ann").0)
+    milk = add_food(manager, "Milk", :liter, 14)
+    ids = List.filled_by(3, _ => deliver(ann, milk, 6, march(3)))
+    for id in ids[1..] { manager.send(Server.giving.set_aside(id, 6)) }
+    ann.send(Server.shelves.throw_out(ids[0], 6, ""))
+    office = manager.open_tab("/surplus")
+    expect office.texts(css(".needed-again b")) == ["Needed again: 6 liters of Milk."]
+
+    manager.send(Server.giving.hand_over(ids[1], 6, ""))
+    wait(5s)
+    office.click("Hand over Milk, use by Wed, Mar 3")
+    office.click("Hand it over")
+    expect office.is_visible("This leaves the kitchen 6 liters short")
+    office.click(css("[role=alertdialog] button", text: "Cancel"))
+    office.click("Cancel")
+    expect gifts(ann) == [6]
+  })
+}
+
+test "what's set aside isn't needed again once its date has passed" {
+  play(() => {
+    Scene { ann, milk, kept, .. } = Scene()
+    ann.send(Server.shelves.throw_out(kept, 10, ""))
+    wait(24h * 4)
+    expect ann.send(Server.pantry.one(milk)).stock.needed_again == 2
+    wait(24h)
+    expect ann.send(Server.pantry.one(milk)).stock.needed_again == 0
+  })
+}
+
+test "two managers each hand over the 4 liters that aren't needed, and one is warned" {
+  play(() => {
+    Scene { manager, ann, kept, spare, .. } = Scene()
+    ann.send(Server.shelves.throw_out(kept, 10, ""))
+    managers = [manager, invited("bo", :manager).0]
+    simulate(only: [], () => {
+      replies =
+        tasks.map_index(2, i => managers[i].post_call(Server.giving.hand_over(spare, 4, "")))
+      expect replies.count(reply => reply.contains("leaves the kitchen 4 short")) == 1
+    })
+
+    expect gifts(ann) == [4]
   })
 }

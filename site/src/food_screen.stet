@@ -10,6 +10,7 @@ import ./fates { FateBar }
 import ./food_forms { NeedForm }
 import ./layout { KitchenLayout }
 import ./moves { Move, MoveButtons }
+import ./needed_again { NeededAgain }
 import ./take_form { TakeButton }
 import ./timeline { Timeline }
 
@@ -34,6 +35,7 @@ view FoodScreen(id: Text) at "/foods/{id}" in KitchenLayout {
   if not @stock.deliveries.is_empty() {
     <section>
       <h2>"On the shelves"</h2>
+      <NeededAgain stock={@stock}/>
       <ul class="list">
         for delivery in @stock.deliveries {
           <DeliveryRow food={@food} delivery={delivery} kitchen={@kitchen}/>

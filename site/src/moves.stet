@@ -1,7 +1,9 @@
 // The buttons that move some of a delivery's units, each with a dialog that asks how many.
 import time { Date }
+import widgets/dialog
 import widgets/toasts
 import ../../share/shelf { Kitchen, ShelvedDelivery }
+import ../../share/shortfall_warning
 import ../../share/units { Quantity }
 import ../../src/deliveries { Note }
 import ../../src/foods { ListedFood }
@@ -55,7 +57,7 @@ view MoveButton(move: Move, food: ListedFood, delivery: ShelvedDelivery, today: 
 
   fn save(quantity: Quantity, note: Note = "") {
     summary = "{move.done} {food.unit.amount(quantity)} of {food.name}."
-    await send(move, delivery.id, quantity, note)
+    if not await send(move, food, delivery.id, quantity, note) { return }
     toasts.show(summary, kind: :success)
     @is_open = false
   }
@@ -82,12 +84,38 @@ view MoveButton(move: Move, food: ListedFood, delivery: ShelvedDelivery, today: 
   }
 }
 
-fn send(move: Move, id: Text, quantity: Quantity, note: Note) {
+// Returns false if the manager was warned, and canceled.
+fn send(move: Move, food: ListedFood, id: Text, quantity: Quantity, note: Note) -> Bool {
   match move {
     :set_aside => await Server.giving.set_aside(id, quantity)
     :put_back => await Server.giving.put_back(id, quantity)
-    :hand_over => await Server.giving.hand_over(id, quantity, note)
+    :hand_over => return await hand_over(food, id, quantity, note)
     :throw_out => await Server.shelves.throw_out(id, quantity, note)
     :throw_out_uncollected => await Server.giving.throw_out(id, quantity, note)
+  }
+
+  true
+}
+
+// The shortfall can grow while the manager reads the warning, and then they're asked again.
+fn hand_over(food: ListedFood, id: Text, quantity: Quantity, recipient: Note) -> Bool {
+  var confirmed: Size = 0
+  loop {
+    await Server.giving.hand_over(id, quantity, recipient, confirmed) catch refusal {
+      shortfall = shortfall_warning.units_in(refusal) else fail refusal
+      if not await dialog.confirm(
+        "This leaves the kitchen {food.unit.amount(shortfall)} short",
+        detail: "That much {food.name} is needed again, and would be used in time if you put it back.",
+        accept: "Hand it over anyway",
+        is_destructive: true,
+      ) {
+        return false
+      }
+
+      confirmed = shortfall
+      continue
+    }
+
+    return true
   }
 }

@@ -1,6 +1,7 @@
 // What the kitchen won't get to, across all of its foods.
 import ../../src/pantry
 import ./layout { KitchenLayout }
+import ./needed_again { NeededAgain }
 import ./pile_cards { PileCards, piles_of }
 import ./reminders { Reminders }
 
@@ -34,6 +35,7 @@ view SurplusScreen() at "/surplus" in KitchenLayout {
   </section>
   <section id="aside">
     <h2>"Set aside to give away"</h2>
+    for stock in @stocks key stock.food.id { <NeededAgain stock={stock}/> }
     if @aside.is_empty() {
       <p class="muted">"Nothing is set aside."</p>
     } else {
