@@ -1,5 +1,6 @@
-import test_tabs { css, role }
+import test_tabs { BrowserTab, css, role }
 import server/scenarios { wait }
+import ./account { signed_in }
 import ./foods { add_food }
 import ./giving
 import ./main { play }
@@ -159,5 +160,47 @@ test "a delivery that has been corrected can't be changed from an old screen" {
 
     expect ann.send(Server.deliveries.remove(Seen.of(Recorded { id: late, details: seen }))) fails e
       and e.code == "changed_elsewhere"
+  })
+}
+
+fn open_correction(tab: BrowserTab, use_by: Str) {
+  tab.click("Fix the delivery for {use_by}")
+  tab.click("Correct the details")
+}
+
+fn save_date(tab: BrowserTab, day: Int) {
+  tab.type(css("[type=date]"), "{march(day)}")
+  tab.click("Save the correction")
+}
+
+test "once a date has passed, only a manager can change it" with test_tabs {
+  play(() => {
+    (manager, ann) = (signed_in("admin"), invited("ann").0)
+    milk = add_food(manager, "Milk", :liter, 14)
+    crate = deliver(ann, milk, 5, march(2))
+    wait(24h)
+    tab = ann.open_tab("/foods/{milk}")
+    open_correction(tab, "Tue, Mar 2")
+    save_date(tab, 3)
+    wait(24h)
+    open_correction(tab, "Wed, Mar 3")
+    wait(24h)
+    fresh_tab = ann.open_tab("/foods/{milk}")
+    open_correction(fresh_tab, "Wed, Mar 3")
+    for either in [fresh_tab, copy tab] {
+      save_date(either, 5)
+      expect either.is_visible("The date on record has passed, so ask a manager to change it.")
+    }
+
+    tab.type("How much came", "4")
+    tab.type("From (optional)", "Hill Dairy")
+    save_date(tab, 3)
+    saved = shelved(ann, crate) else panic("it's on the shelf")
+    expect saved.received == 4 and saved.source == "Hill Dairy" and saved.is_expired
+
+    office = manager.open_tab("/foods/{milk}")
+    open_correction(office, "Wed, Mar 3")
+    save_date(office, 5)
+    _ = ann.send(taking(crate, 4))
   })
 }
