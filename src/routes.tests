@@ -172,7 +172,8 @@ fn Trial.take_turn(edit self, turn: Turn) {
 
       logged = crate.units.filter(it => it is not :free)
       is_cooks = not crate.is_by_manager and not logged.any(it => it is :aside | :given_away)
-      is_allowed = (is_manager or is_cooks) and quantity >= logged.size
+      moves_passed_date = crate.use_by < model.today and use_by != crate.use_by
+      is_allowed = (is_manager or (is_cooks and not moves_passed_date)) and quantity >= logged.size
       if not is_saved(client.post_call(call).status(), is_allowed) { return }
       crate.units = List.filled(quantity - logged.size, Place.free) + logged
       crate.use_by = use_by

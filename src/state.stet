@@ -69,6 +69,12 @@ pub State is saved_state.Stored {
     )
     proved require kept_corrections
 
+    kept_expired = tx.keeps_rule(
+      "only a manager can change a date that has passed",
+      is_manager or state_rules.keeps_passed_dates(before, after, today),
+    )
+    proved require kept_expired
+
     kept_entries = tx.keeps_rule(
       "a cook only undoes their own entries",
       is_manager or state_rules.undoes_only_own(before, after, tx.user_id),

@@ -77,6 +77,22 @@ test "a cook only corrects their own, unpromised deliveries" {
   expect broken("ann", db => force(edit db, "ann", :corrected, 1)).contains("corrects")
 }
 
+test "only a manager can change a date that has passed" {
+  var unpromised = sample_state()
+  force(edit unpromised, "mo", :put_back, 2)
+  user_id: Str = each("ann", "mo")
+  (today, use_by) = (each(monday, tuesday), each(tuesday, Date { year: 2027, month: 2, day: 1 }))
+  rule = broken(user_id, today: today, before: unpromised, db => {
+    _ = db.deliveries.update("crate", it => { it.use_by = use_by })
+  })
+
+  expect if user_id == "ann" and today == tuesday {
+    rule.contains("has passed")
+  } else {
+    rule == ""
+  }
+}
+
 test "nobody takes units that were set aside" {
   expect broken("ann", db => force(edit db, "ann", :taken, 8)) == ""
   expect broken("mo", db => {

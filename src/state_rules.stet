@@ -43,6 +43,13 @@ fn has_same_details(a: Delivery, b: Delivery) -> Bool {
     and a.source == b.source
 }
 
+pub fn keeps_passed_dates(before: State, after: State, today: Date) -> Bool {
+  after.deliveries.all_changes(before.deliveries, (_, was, now) => {
+    previous = was else return true
+    today <= previous.use_by or now?.use_by == previous.use_by
+  })
+}
+
 pub fn undoes_only_own(before: State, after: State, user_id: Str) -> Bool {
   after.entries.all_old_rows(before.entries, entry => entry.author_id == user_id)
 }
