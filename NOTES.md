@@ -1,7 +1,6 @@
 # Notes
 
 ## Open questions
-- **May a cook move a date that has passed?** They can, on their own delivery, to mend a typing mistake. So they can also re-date milk that's a week too old and then take it, which only the log shows. The alternative is to leave that to a manager.
 - **Should a slow food's need be rounded up?** It's rounded down. At 1 tub a week, the only tub is all surplus with five days to go, and can be given away. Rounding up would keep it, and risk wasting a unit.
 - **May a cook choose any name?** They can, even "Manager", and the log then shows all of their entries under it. The alternatives are names that have to differ, or that only a manager sets.
 - **Should an account have a daily quota?** None has. A cook with a script can add 280,000 entries in under a minute, and that month's log then never opens again, though the pantry does. Nothing limits foods or deliveries either.
@@ -14,6 +13,7 @@
 - Everyone in the kitchen sees the whole pantry, the forecast and the log. Only managers see email addresses.
 - A cook can add a food, record a delivery, take food and throw it out.
 - A cook can correct a delivery that they recorded, unless some of it is set aside or has been given away. They can undo only their own entries in the log.
+- Once a delivery's date on record has passed, only a manager can change that date. Its cook can still correct the amount and the source.
 - Only a manager can set food aside, put it back or hand it over.
 - Only a manager can enter a weekly need, change or remove a food, choose the cooking days and the time zone, or manage people. A manager can also do all that a cook can, to anyone's deliveries and entries.
 

@@ -33,7 +33,7 @@ Sign in at http://127.0.0.1:8080 as that first manager, and invite the cooks fro
 **Proved of every change that the server can save,** and checked on each save too (src/state.stet and rows.stet):
 - Nobody takes units that were set aside, and a cook can't throw them out or correct them away. No more leaves a delivery than came in it.
 - Only a manager can change what's set aside or given away, a weekly need, the cooking days or the time zone.
-- Nothing is taken, set aside or handed over after the date that's on record. A correction can move that date, even once it has passed.
+- Nothing is taken, set aside or handed over after the date that's on record. Once that date has passed, only a manager can change it.
 - Only a delivery's surplus is set aside, and the forecast then uses as much of that food as it did before. A later change can still leave the kitchen short.
 - A food isn't removed while any is on the shelves, and gets none back afterward.
 - A cook corrects only their own deliveries, and undoes only their own entries.

@@ -53,6 +53,12 @@ pub fn delivery_to_correct(db: State, tx: Tx, id: Str) -> Delivery {
   saved
 }
 
+// A cook could otherwise make expired food good again, and take it.
+pub fn check_may_change_date(db: State, tx: Tx, saved: Delivery) {
+  if roles.is_manager(tx.role) or db.today(tx.now) <= saved.use_by { return }
+  fail calls.forbidden("The date on record has passed, so ask a manager to change it.")
+}
+
 // Returns why someone may not undo this entry, or none if they may.
 fn undo_refusal(user_id: Str, rank: Int, saved: Entry) -> Str? {
   if saved.undone_by is not none { return "That has already been undone." }

@@ -40,6 +40,7 @@ export mutation correct(edit db: State, edit tx: Tx, id: Text, change: Edit<Deta
   if details == details_of(saved) { return details }
 
   Details { quantity, use_by, source } = details
+  if use_by != saved.use_by { access.check_may_change_date(db, tx, saved) }
   (unit, accounted_for) = (db.unit_of(saved), saved.received - saved.free())
   if quantity < accounted_for {
     fail calls.invalid(
