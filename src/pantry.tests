@@ -1,9 +1,13 @@
+import calls { Edit }
 import test_tabs { css }
 import server/scenarios { wait }
 import ./account { signed_in }
 import ./foods { add_food }
 import ./main { play }
+import ./people { invited }
 import ./sample_kitchen { Sample, deliver, march, milk_kitchen, shelved, table_rows }
+import ./schedule { Schedule }
+import ./shelves { taking }
 
 with scenarios
 
@@ -36,6 +40,28 @@ test "of two deliveries with one date, the first that was recorded is used first
     Sample { ann, milk, late, .. } = milk_kitchen()
     newer = deliver(ann, milk, 3, march(5))
     expect shelved(ann, late)?.surplus == 4 and shelved(ann, newer)?.surplus == 3
+  })
+}
+
+test "a slow food's only unit will be used once over half of one is needed by its date" {
+  (day, surplus) = each((3, 1), (4, 0), (6, 0))
+  play(() => {
+    manager = signed_in("admin")
+    tub = deliver(manager, add_food(manager, "Yogurt", :tub, 1), 1, march(day))
+    expect shelved(manager, tub)?.surplus == surplus
+  })
+}
+
+test "half a unit is rounded up, after today's takes have come off today's share" {
+  play(() => {
+    manager = signed_in("admin")
+    usual = manager.send(Server.schedule.get())
+    twice_a_week = Schedule { ..usual, cooking_days: [:monday, :thursday] }
+    _ = manager.send(Server.schedule.update(Edit.of(usual, twice_a_week)))
+    tubs = deliver(manager, add_food(manager, "Yogurt", :tub, 3), 5, march(1))
+    expect shelved(manager, tubs)?.surplus == 3
+    _ = invited("ann").0.send(taking(tubs, 1))
+    expect shelved(manager, tubs)?.surplus == 3
   })
 }
 
