@@ -80,7 +80,8 @@ fn cook_slowly(pace: Pace, edit shelf: List<Lot>) -> Map<(Text, Int), Int> {
       parts_wanted = max(0, parts_wanted - pace.taken_today * parts_per_unit)
     }
 
-    while parts_wanted >= parts_per_unit {
+    // A unit is fetched once half of it is wanted.
+    while 2 * parts_wanted >= parts_per_unit {
       parts_wanted -= parts_per_unit
       good = shelf.filter(it => it.units > 0 and it.use_by >= today)
       earliest = good.min_by(it => it.use_by) else continue

@@ -48,7 +48,7 @@ pub proof fn need_only_grows(pace: Pace, fewer: Int, more: Int) {
 
 // Whichever day it is, and whichever days the kitchen cooks.
 pub proof fn a_week_needs_the_weekly_need(pace: Pace) {
-  require pace.taken_today == 0
+  require pace.taken_today == 0 or not is_cooking_day(pace, 0)
   claim pace.need_in(7) == pace.weekly_need
 }
 
@@ -76,7 +76,39 @@ pub proof fn a_later_cooking_day_needs_an_even_share(pace: Pace, day: Size) {
 
 pub proof fn today_needs_the_rest_of_its_share(pace: Pace) {
   require is_cooking_day(pace, 0)
-  claim pace.need_in(1) == max(0, pace.weekly_need / days_per_week(pace) - pace.taken_today)
+
+  spec (need, days) = (pace.weekly_need, days_per_week(pace))
+  spec share = need / days + if 2 * (need % days) >= days { 1 } else { 0 }
+  claim pace.need_in(1) == max(0, share - pace.taken_today)
+}
+
+// It's never half a unit too low, so a unit that's mostly needed isn't left over. Nor is it more
+// than half a unit too high. This counts in parts, of which `days_per_week` make a unit.
+pub proof fn the_running_total_is_the_nearest_unit(pace: Pace, days: Size) {
+  require days > 0
+
+  spec unit = days_per_week(pace)
+  spec today = if is_cooking_day(pace, 0) {
+    max(0, pace.weekly_need - pace.taken_today * unit)
+  } else {
+    0
+  }
+
+  spec exact = today + pace.weekly_need * later_cooking_days(pace, days)
+  claim -unit < 2 * (pace.need_in(days) * unit - exact) <= unit
+
+  cooking_days_add_up(pace, days)
+}
+
+spec fn later_cooking_days(pace: Pace, days: Size) -> Int {
+  range_list(1, days).count(day => is_cooking_day(pace, day))
+}
+
+proof fn cooking_days_add_up(pace: Pace, days: Size) {
+  require days > 0
+  claim pace.cooking_days_in(days) == pace.cooking_days_in(1) + later_cooking_days(pace, days)
+
+  if days > 1 { cooking_days_add_up(pace, days - 1) }
 }
 
 // So rounding never builds up.

@@ -54,7 +54,7 @@ fn Model.cook_ahead(self, food: Int) -> List<Crate> {
   var crates = copy @crates, sevenths = -min(weekly_need, 7 * takes.sum(it => it.quantity))
   for day in @today..=last_date {
     sevenths += weekly_need
-    while sevenths >= 7 {
+    while 2 * sevenths >= 7 {
       sevenths -= 7
       good = List.filled_by(crates.size, i => i).filter(i => {
         crates[i].food == food and crates[i].use_by >= day and crates[i].count(:free) > 0
