@@ -1,7 +1,6 @@
 # Notes
 
 ## Open questions
-- **Should a slow food's need be rounded up?** It's rounded down. At 1 tub a week, the only tub is all surplus with five days to go, and can be given away. Rounding up would keep it, and risk wasting a unit.
 - **May a cook choose any name?** They can, even "Manager", and the log then shows all of their entries under it. The alternatives are names that have to differ, or that only a manager sets.
 - **Should an account have a daily quota?** None has. A cook with a script can add 280,000 entries in under a minute, and that month's log then never opens again, though the pantry does. Nothing limits foods or deliveries either.
 - **What if food spoils early, while it's set aside?** On the page, the manager puts it back and then throws it out, and a cook could take it in between. The alternative is one more button.
@@ -40,7 +39,7 @@
 - A food's screen gives the server's figures, unless the manager is trying a need that isn't saved.
 
 ## Other rules
-- Amounts are whole numbers of a food's unit, up to 100,000. The forecast rounds its running total down, so 3 a week is 3 after seven days, and none in the first two.
+- Amounts are whole numbers of a food's unit, up to 100,000. The forecast rounds its running total to the nearest unit, with halves going up, after today's takes have come off today's share. So at 1 a week, it needs a unit on the fourth day.
 - What has been taken today counts toward today's share of the week. Taking more or less than that doesn't change other days' shares, though it can change which of them are rounded up.
 - Of two deliveries with the same date, the one that was recorded first is used first.
 - A food has no forecast until it has a weekly need. A need of 0 means that all of it will be left over.

@@ -20,8 +20,8 @@ Sign in at http://127.0.0.1:8080 as that first manager, and invite the cooks fro
 **Proved of the forecast,** for any pace and deliveries (share/forecast.stet and pace.stet):
 - No unit is used after its date, or counted twice.
 - The earliest dates go first, no more is used than is needed, and nothing is left over that was needed in time.
-- A day when the kitchen doesn't cook needs nothing. Today needs what's left of its share, rounded down, after its takes, and each later cooking day needs an even share, rounded up or down.
-- Any seven days in a row after today need exactly the weekly need. So do the seven from today, if nothing is taken yet.
+- A day when the kitchen doesn't cook needs nothing. Today needs what's left of its share after its takes, and each later cooking day needs an even share. Their running total is rounded to the nearest unit, with halves going up.
+- Any seven days in a row after today need exactly the weekly need. So do the seven from today, if nothing is taken yet or the kitchen doesn't cook today.
 
 **Proved of the figures that people are shown** (src/outlook.stet, src/pantry.stet and site/src/fates.stet):
 - The forecast gets each of a food's deliveries once, without what's taken, set aside, given away or thrown out. It goes by the saved need and cooking days, and by all of that food's takes today that weren't undone.

@@ -191,7 +191,11 @@ pub proof fn leftovers_are_never_missed(pace: Pace, full: [Outlook], fewer: [Out
 proof fn days_add_up(pace: Pace, outlook: Outlook, days: Size) {
   claim range_list(0, days).sum(day => outlook.used_on(pace, day)) == outlook.used_in(pace, days)
 
-  if days > 0 { days_add_up(pace, outlook, days - 1) }
+  if days == 0 { return }
+  days_add_up(pace, outlook, days - 1)
+  prove range_list(0, days).sum(day => outlook.used_on(pace, day))
+    == range_list(0, days - 1).sum(day => outlook.used_on(pace, day))
+      + outlook.used_on(pace, days - 1)
 }
 
 proof fn lots_add_up(pace: Pace, outlooks: [Outlook], days: Size) {

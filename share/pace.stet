@@ -17,7 +17,10 @@ pub fn Pace.need_in(self, days: Int) -> Int {
   // Shares are counted in fractions of a unit, so that rounding loses nothing over a week.
   per_week = count_before(@cooking_days, 7)
   already_met = min(@taken_today * per_week, @weekly_need * @cooking_days_in(1))
-  (@weekly_need * @cooking_days_in(days) - already_met) / per_week
+  parts = @weekly_need * @cooking_days_in(days) - already_met
+
+  // This is the nearest whole unit, and a half goes up.
+  (parts + per_week / 2) / per_week
 }
 
 // Whether the kitchen cooks on the day that's `offset` days after today.

@@ -6,13 +6,13 @@ fn running_totals(pace: Pace) -> List<Int> { List.filled_by(8, i => pace.need_in
 
 const every_day: CookingDays = Weekday.all.map(day => day)
 
-test "a week's need is spread evenly, and its running total is rounded down" {
+test "a week's need is spread evenly, and its running total is rounded to the nearest unit" {
   expect running_totals(on_wednesday(14, every_day)) == [2, 4, 6, 8, 10, 12, 14, 16]
-  expect running_totals(on_wednesday(3, every_day)) == [0, 0, 1, 1, 2, 2, 3, 3]
+  expect running_totals(on_wednesday(3, every_day)) == [0, 1, 1, 2, 2, 3, 3, 3]
 }
 
 test "nothing is needed on a day when the kitchen doesn't cook" {
-  expect running_totals(on_wednesday(9, [:friday, :monday])) == [0, 0, 4, 4, 4, 9, 9, 9]
+  expect running_totals(on_wednesday(9, [:friday, :monday])) == [0, 0, 5, 5, 5, 9, 9, 9]
 }
 
 test "a cooking day that's listed twice counts once" {
@@ -26,7 +26,7 @@ test "what's been taken today counts toward today's share, and no other day's" {
 }
 
 test "a take covers today's fraction of a unit too, so the next whole one comes later" {
-  expect running_totals(on_wednesday(3, every_day, taken_today: 1)) == [0, 0, 0, 1, 1, 2, 2, 3]
+  expect running_totals(on_wednesday(3, every_day, taken_today: 1)) == [0, 0, 1, 1, 2, 2, 3, 3]
 }
 
 test "rounding loses nothing over many weeks" {
