@@ -1,5 +1,5 @@
 // Scenes get their users from `signed_in`, and from `invited` in people.tests.
-import test_tabs { BrowserTab, open_tab }
+import test_tabs { BrowserTab, css, open_tab }
 import server/scenarios {
   Checkpoint, TestClient, anonymous, as_user, becomes_true, checkpoint, last_as_reply,
 }
@@ -47,5 +47,18 @@ test "the first manager gives their own name" with scenarios, test_tabs {
     tab.type("Your name", "Marta")
     tab.click("Change name")
     expect manager.send(Server.account.me()) == Me { name: "Marta", is_manager: true }
+  })
+}
+
+test "a cook sees their name, and can't change it" with scenarios, test_tabs {
+  play(() => {
+    ann = invited("ann").0
+    for name in ["Manager", "Annie", "ann"] {
+      expect ann.send(Server.account.rename(Edit<UserName>.of("ann", name))) fails e
+        and e.message == "Only a manager can change a name."
+    }
+
+    tab = ann.open_tab("/account")
+    expect tab.texts(css(".own-name")) == ["ann"] and not tab.is_visible("Change name")
   })
 }
