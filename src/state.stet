@@ -58,8 +58,8 @@ pub State is saved_state.Stored {
     proved require kept_week
 
     kept_names = tx.keeps_rule(
-      "only a manager can set someone else's name",
-      is_manager or state_rules.sets_only_own_name(before, after, tx.user_id),
+      "only a manager can set or change a name",
+      is_manager or state_rules.keeps_names(before, after),
     )
     proved require kept_names
 

@@ -47,9 +47,13 @@ fn broken(
   if tx.broken_rule is some(rule) { "{rule.text()}" } else { "" }
 }
 
-test "only a manager can set someone else's name" {
-  expect broken(each("ann", "mo"), db => db.names.put("ann", "Ann")) == ""
-  expect broken("bo", db => db.names.put("ann", "Ann")).contains("else's name")
+test "only a manager can set or change a name" {
+  var named = sample_state()
+  named.names.put("ann", "Annie")
+  (before, cook) = (each(sample_state(), copy named), each("ann", "bo"))
+  expect broken("mo", before: before, db => db.names.put("ann", "Ann")) == ""
+  expect broken(cook, before: before, db => db.names.put("ann", "Ann")).contains("a name")
+  expect broken(cook, before: named, db => db.names.remove("ann")).contains("a name")
 }
 
 test "only a manager can say what a normal week needs" {

@@ -8,8 +8,8 @@ import ./state { State }
 
 // ## What a cook may change
 
-pub fn sets_only_own_name(before: State, after: State, user_id: Str) -> Bool {
-  after.names.all_changes(before.names, (id, _, _) => id == user_id)
+pub fn keeps_names(before: State, after: State) -> Bool {
+  after.names.all_changes(before.names, (_, _, _) => false)
 }
 
 pub fn keeps_the_week(before: State, after: State) -> Bool {
