@@ -1,7 +1,6 @@
 # Notes
 
 ## Open questions
-- **May a cook choose any name?** They can, even "Manager", and the log then shows all of their entries under it. The alternatives are names that have to differ, or that only a manager sets.
 - **Should an account have a daily quota?** None has. A cook with a script can add 280,000 entries in under a minute, and that month's log then never opens again, though the pantry does. Nothing limits foods or deliveries either.
 - **What if food spoils early, while it's set aside?** On the page, the manager puts it back and then throws it out, and a cook could take it in between. The alternative is one more button.
 
@@ -14,6 +13,7 @@
 - A cook can correct a delivery that they recorded, unless some of it is set aside or has been given away. They can undo only their own entries in the log.
 - Once a delivery's date on record has passed, only a manager can change that date. Its cook can still correct the amount and the source.
 - Only a manager can set food aside, put it back or hand it over.
+- Only a manager can set or change a person's name, their own or anyone's.
 - Only a manager can enter a weekly need, change or remove a food, choose the cooking days and the time zone, or manage people. A manager can also do all that a cook can, to anyone's deliveries and entries.
 
 ### The shelves
@@ -56,5 +56,6 @@
 - Food can be thrown out before its date. What's set aside can only be thrown out by a manager, even once its date has passed.
 - A delivery can't be corrected to less than the log accounts for, or be removed once any of it is taken, set aside or thrown out.
 - A take, a gift or a throwing out can be undone, once, unless its food has been removed. A gift that's undone is set aside again.
+- The log shows each entry under the name that its author has now.
 - A month's totals go by the day that each entry was made, so a correction counts in its own month. They leave out what was undone.
 - A screen that's left open moves on to a new day within five minutes of midnight.

@@ -12,7 +12,7 @@ A shared pantry list for a community kitchen. It plays each food's usual pace fo
     stet build
     ADMIN_EMAIL=you@example.com ADMIN_PASSWORD=a-long-password SMTP=log MAIL_FROM=kitchen@example.com tmp/main
 
-Sign in at http://127.0.0.1:8080 as that first manager, and invite the cooks from People, in the menu under your name. With SMTP=log their links are printed, and not mailed. The server also starts with no settings, but then nobody can sign in. Any manager can demote or disable another.
+Sign in at http://127.0.0.1:8080 as that first manager, and invite the cooks from People, in the menu under your name. With SMTP=log their links are printed, and not mailed. The server also starts with no settings, but then nobody can sign in. Any manager can rename anyone there, and demote or disable another manager.
 
 `stet test` runs the tests, which need Node 22.15 or later and Chromium, and `stet prove` checks the proofs. NOTES.md has the rules and the open questions. Start reading at share/forecast.stet and src/state.stet.
 
@@ -32,7 +32,7 @@ Sign in at http://127.0.0.1:8080 as that first manager, and invite the cooks fro
 
 **Proved of every change that the server can save,** and checked on each save too (src/state.stet and rows.stet):
 - Nobody takes units that were set aside, and a cook can't throw them out or correct them away. No more leaves a delivery than came in it.
-- Only a manager can change what's set aside or given away, a weekly need, the cooking days or the time zone.
+- Only a manager can change what's set aside or given away, a person's name, a weekly need, the cooking days or the time zone.
 - Nothing is taken, set aside or handed over after the date that's on record. Once that date has passed, only a manager can change it.
 - Only a delivery's surplus is set aside, and the forecast then uses as much of that food as it did before. A later change can still leave the kitchen short.
 - A food isn't removed while any is on the shelves, and gets none back afterward.

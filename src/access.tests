@@ -87,7 +87,7 @@ fn set_up_users(name: Str) -> Customer {
   Customer {
     people: [copy cook],
     staff: [copy manager],
-    staff_only: ["/_calls/people/*"],
+    staff_only: ["/_calls/people/*", "/_calls/account/rename"],
     refused: [(signed_out, "/_calls/account/me"), (cook, only_for_managers)],
     leavers: [(leaver, manager.new_call(Server.people.set_disabled(leaver_id, true)))],
   }

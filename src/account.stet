@@ -1,6 +1,7 @@
 // Signing in, and a user's own account. Nobody joins by themselves: people.stet invites them.
 import calls { Edit }
-import server/backend { Password, Session, User }
+import server/backend { Password, Session, Tx, User }
+import ./access
 import ./roles
 import ./rows
 import ./state { database, State }
@@ -15,9 +16,20 @@ export query me(user: User, db: State) -> Me {
   Me { name: name_of(db, user.id), is_manager: roles.is_manager(user.role) }
 }
 
-export mutation rename(user: User, edit db: State, change: Edit<UserName>) -> UserName {
-  name = change.over(name_of(db, user.id))
-  db.names.put(user.id, name)
+export mutation rename(
+  user: User,
+  edit db: State,
+  edit tx: Tx,
+  change: Edit<UserName>,
+) -> UserName {
+  set_name(edit db, tx, user.id, change)
+}
+
+// The log shows every entry under its author's present name, so a cook mustn't choose theirs.
+pub fn set_name(edit db: State, tx: Tx, user_id: Str, change: Edit<UserName>) -> UserName {
+  access.check_manager(tx, "change a name")
+  name = change.over(name_of(db, user_id))
+  db.names.put(user_id, name)
   name
 }
 

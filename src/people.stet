@@ -1,8 +1,9 @@
 // What managers do to other people's accounts. They can demote or disable each other, but nobody
-// can change their own account, so a manager is always left.
+// can do that to themselves, so a manager is always left.
 //
 // Nothing here sets a password or an address, since whoever can do that can sign in as anyone, and
 // read what's private to them. People choose their own passwords, by a link that's mailed to them.
+import calls { Edit }
 import server/backend { After, Staff, Tx }
 import server/members
 import server/password_reset
@@ -21,13 +22,16 @@ pub fn add_first_manager() {
     "ADMIN_PASSWORD",
     database,
     Role.manager.rank(),
-    (draft, manager) => { draft.state.names.insert(manager.id, "Manager") },
+    (draft, manager) => {
+      if not roles.is_manager(draft.tx.role) { panic("this change is the new manager's own") }
+      draft.state.names.insert(manager.id, "Manager")
+    },
   )
 }
 
 pub data Person {
   key id: Text,
-  name: Text,
+  name: UserName,
   email: Text,
   role: Role,
   is_invited: Bool,
@@ -69,6 +73,17 @@ Invitation is backend.Change {
 export mutation withdraw(staff: Staff, edit db: State, edit tx: Tx, id: Text) {
   members.withdraw_invitation(edit tx, id, members.as_staff(staff), database)
   db.names.remove(id)
+}
+
+export mutation rename(
+  _: Staff,
+  edit db: State,
+  edit tx: Tx,
+  id: Text,
+  change: Edit<UserName>,
+) -> UserName {
+  if tx.members.get(id) is none { fail calls.not_found("That person doesn't have an account.") }
+  account.set_name(edit db, tx, id, change)
 }
 
 export mutation set_role(staff: Staff, edit _db: State, edit tx: Tx, id: Text, role: Role) {

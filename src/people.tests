@@ -5,6 +5,7 @@ import ./main { play }
 import ./people
 import ./reset
 import ./roles { Role }
+import ./sample_kitchen { milk_kitchen, table_rows }
 
 // Returns someone whom the first manager has invited, and their account's id.
 pub fn invited(name: Str, role: Role = :cook) -> (TestClient, Text) {
@@ -58,5 +59,38 @@ test "a manager can disable another, even the first, but not themselves" with sc
     ann.send(Server.people.set_disabled(id_of(ann, "admin"), true))
     expect first.send(Server.people.list()) fails e and e.kind is :signed_out
     expect ann.send(Server.people.set_disabled(ann_id, true)) fails e and e.kind is :forbidden
+  })
+}
+
+test "a manager renames a cook and themselves, and the log follows" with scenarios, test_tabs {
+  play(() => {
+    kitchen = milk_kitchen()
+    office = kitchen.manager.open_tab("/people")
+    for (person, name) in [("ann", "Evening cook"), ("admin", "Marta")] {
+      office.click("Rename {person}@example.com")
+      office.type("Name", name)
+      office.click("Change name")
+    }
+
+    expect kitchen.manager.send(Server.account.me()).name == "Marta"
+    office.click("Log")
+    expect table_rows(office) == [
+      "Milk | Delivered | 5 liters | Evening cook | Mar 1, 2027, 9:00 AM | Food bank",
+      "Milk | Delivered | 9 liters | Evening cook | Mar 1, 2027, 9:00 AM | Hill Dairy",
+    ]
+  })
+}
+
+test "a name isn't changed by a cook, from an old screen, or for no account" with scenarios {
+  play(() => {
+    (manager, (ann, ann_id), (_, bo_id)) = (signed_in("admin"), invited("ann"), invited("bo"))
+    change = Edit<UserName>.of("ann", "Manager")
+    for id in [ann_id, copy bo_id] {
+      expect ann.send(Server.people.rename(id, change)) fails e and e.kind is :forbidden
+    }
+
+    expect manager.send(Server.people.rename(bo_id, change)) fails e
+      and e.code == "changed_elsewhere"
+    expect manager.send(Server.people.rename("nobody", change)) fails e and e.kind is :not_found
   })
 }

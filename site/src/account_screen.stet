@@ -10,7 +10,16 @@ view AccountScreen() at "/account" in KitchenLayout {
 
   <title>"Your account"</title>
   <h1>"Your account"</h1>
-  <div class="columns"><NameForm name={@me.name}/><PasswordForm/></div>
+  <div class="columns">
+    if @me.is_manager { <NameForm name={@me.name}/> } else { <NameCard name={@me.name}/> }
+    <PasswordForm/>
+  </div>
+}
+
+view NameCard(name: UserName) {
+  <div class="card stack">
+    <hgroup><h2 class="own-name">{name}</h2><p>"Only a manager can change your name."</p></hgroup>
+  </div>
 }
 
 view NameForm(name: UserName) {

@@ -1,9 +1,10 @@
 // The manager's list of accounts. For a cook the query is refused, and they get the error page.
 import avatar { Avatar }
+import editing { Draft }
 import ../../src/people { Person }
 import ../../src/roles { Role }
 import ./layout { KitchenLayout }
-import ./parts { Field }
+import ./parts { DialogButtons, Field, FormDialog }
 
 view PeopleScreen() at "/people" in KitchenLayout {
   live everyone = await Server.people.list()
@@ -53,8 +54,39 @@ view PersonRow(person: Person) {
         if person.is_disabled { ", disabled" }
       </small>
     </div>
+    <RenameButton person={person}/>
     if person.may_change { <PersonButtons person={person}/> }
   </li>
+}
+
+view RenameButton(person: Person) {
+  var is_open = false
+
+  <button class="small" aria-label="Rename {person.email}" on.click={@is_open = true}>
+    "Rename"
+  </button>
+  if @is_open {
+    <RenameDialog person={person} on.close={@is_open = false}/>
+  }
+}
+
+view RenameDialog(person: Person, on.close) {
+  var draft = Draft.of(person.name)
+
+  <FormDialog title="Rename {person.name}" on.close={on.close()}>
+    <form
+      edits={edit @draft}
+      key={person.id}
+      on.submit={
+        await Server.people.rename(person.id, form)
+        on.close()
+      }
+    >
+      <Field label="Name" value={edit @draft} required autocomplete="off"/>
+      <p class="muted">"The log will show their earlier entries under this name too."</p>
+      <DialogButtons accept="Change name" on.cancel={on.close()}/>
+    </form>
+  </FormDialog>
 }
 
 view PersonButtons(person: Person) {
