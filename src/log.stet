@@ -48,6 +48,9 @@ pub data MonthLog {
 
 // With no month, this gives the current one. The newest entry comes first.
 export query for_month(user: User, db: State, now: Now, wanted: YearMonth?) -> MonthLog {
+  // No month, however full, makes a reply that's too large to send.
+  claim if succeeds { result.entries.size <= 10_000 }
+
   today = db.today(now)
   month = wanted else today.year_month()
   in_month = db.entries.all_by(it => it.day).from(month.first_day()).through(month.last_day())
