@@ -1,7 +1,6 @@
 # Notes
 
 ## Open questions
-- **Should an account have a daily quota?** None has. A cook with a script can add 280,000 entries in under a minute, and that month's log then never opens again, though the pantry does. Nothing limits foods or deliveries either.
 - **What if food spoils early, while it's set aside?** On the page, the manager puts it back and then throws it out, and a cook could take it in between. The alternative is one more button.
 
 ## Rules that always hold
@@ -57,5 +56,7 @@
 - A delivery can't be corrected to less than the log accounts for, or be removed once any of it is taken, set aside or thrown out.
 - A take, a gift or a throwing out can be undone, once, unless its food has been removed. A gift that's undone is set aside again.
 - The log shows each entry under the name that its author has now.
+- No account has a quota.
+- A month of over 10,000 entries comes in parts of that size, counted from its newest entry, and the screen says so. Search, filters and sorting cover the part that's shown, and the totals cover the month.
 - A month's totals go by the day that each entry was made, so a correction counts in its own month. They leave out what was undone.
 - A screen that's left open moves on to a new day within five minutes of midnight.

@@ -44,6 +44,8 @@ Sign in at http://127.0.0.1:8080 as that first manager, and invite the cooks fro
 
 **Proved to be accepted** (src/shelves.stet, giving.stet and log.stet): while a delivery is good, the check on each line of a take passes any amount that's free, and a manager can set aside any of its surplus and hand over any of that, once they've confirmed any shortfall. The log offers to undo an entry just when the server would accept that. Which entries those are is only tested.
 
+**Proved of the Log** (src/log.stet): no reply has more than 10,000 entries. That a month's parts have each of its entries once is only tested.
+
 **Where the proofs stop:**
 - They say nothing of a call that panics, which saves nothing. They take Stet's word for its store, and for who is signed in.
 - They take today's date from `State.today`, and when it starts and ends from `State.start_of`. Those are only tested, over generated changes of time zone.
@@ -58,8 +60,15 @@ Sign in at http://127.0.0.1:8080 as that first manager, and invite the cooks fro
 - That strangers see nothing, only managers manage people, and cooks see no email addresses. No table is private, since the whole kitchen shares them all.
 - The rest of the page.
 
+## Limits
+Nobody has a quota, so these are what the server can bear. The figures are from one run on an 8-core machine.
+- The Log shows 10,000 of a month's entries at a time, and a search covers just those.
+- It reads the whole month for its totals, in about 0.3 s for each million entries. A month of 5 million opened. A request gets 10 s, so one of some 30 million wouldn't.
+- Every entry stays in memory, at about 300 MB for each million, and they have to fit in half of the server's.
+- The forecast reads one food's entries for a day all at once. That worked with 500,000 in a day, and not with a million. The screens that list foods then fail until that day is a week old, though the Log still opens.
+
 ## Stet's parts
-The page uses the starter's look, data_table, dialog, toasts, tabs, menus, tooltips, combobox and icons. The timeline doesn't use data_table, since it's a chart whose rows have to stay in date order, and in line with the days on a phone. Weekly needs don't use its grid, since each is a form that has to notice another manager's change. There are no shortcuts, as cooks will mostly be on phones and tablets.
+The page uses the starter's look, data_table and its pagination, dialog, toasts, tabs, menus, tooltips, combobox and icons. The timeline doesn't use data_table, since it's a chart whose rows have to stay in date order, and in line with the days on a phone. Weekly needs don't use its grid, since each is a form that has to notice another manager's change. There are no shortcuts, as cooks will mostly be on phones and tablets.
 
 ## Putting it online
 Stet's pages are experimental, and `stet doc KNOWN.pages` lists their known bugs.

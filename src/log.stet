@@ -1,7 +1,7 @@
 // The log of all that has happened to the deliveries.
 import calls
 import fields
-import time { YearMonth }
+import time { Date, YearMonth }
 import server/backend { Now, Tx, User }
 import ../share/entry_kinds { EntryKind }
 import ../share/units { Unit }
@@ -30,37 +30,69 @@ pub data FoodTotals {
   key id: Text,
   food: Text,
   unit: Unit,
-  delivered: Int,
-  taken: Int,
-  given_away: Int,
-  thrown_out: Int,
+  delivered: Int = 0,
+  taken: Int = 0,
+  given_away: Int = 0,
+  thrown_out: Int = 0,
 }
 
 pub FoodTotals is fields.Fields
 
+// `entries` is one part of the month, which comes after `newer_count` others. The other counts and
+// the totals are for all of it.
 pub data MonthLog {
   month: YearMonth,
   is_latest: Bool,
   time_zone: Text,
+  entry_count: Size,
+  part_count: Size,
+  newer_count: Size,
   entries: List<LoggedEntry>,
   totals: List<FoodTotals>,
 }
 
-// With no month, this gives the current one. The newest entry comes first.
-export query for_month(user: User, db: State, now: Now, wanted: YearMonth?) -> MonthLog {
+pub type PartSize = Int where 1 <= it <= 10_000
+
+// With no month, this gives the current one. The newest entry comes first, in part 1.
+export query for_month(
+  user: User,
+  db: State,
+  now: Now,
+  wanted: YearMonth?,
+  part: Size = 1,
+  wanted_size: PartSize? = none,
+) -> MonthLog {
   // No month, however full, makes a reply that's too large to send.
   claim if succeeds { result.entries.size <= 10_000 }
 
   today = db.today(now)
-  month = wanted else today.year_month()
+  (month, part_size) = (wanted else today.year_month(), wanted_size else 10_000)
   in_month = db.entries.all_by(it => it.day).from(month.first_day()).through(month.last_day())
-  saved = in_month.reversed().to_list()
+  entry_count = in_month.count()
+  part_count = max(1, entry_count.ceil_div(part_size))
+  if not (1 <= part <= part_count) { fail calls.not_found("That month's log has no such part.") }
+
+  // A whole month may not fit in a request's memory, so this reads a row at a time.
+  newer_count = (part - 1) * part_size
+  var entries = List<LoggedEntry>(), totals = Map<Text, FoodTotals>(), position = 0
+  for row in in_month.reversed() {
+    invariant entries.size == (position - newer_count).clamp(0, part_size)
+
+    entry = row.value()
+    add_to_totals(db, edit totals, entry)
+    if 0 <= position - newer_count < part_size { entries.push(logged(db, user, row.key(), entry)) }
+    position += 1
+  }
+
   MonthLog {
     month,
     is_latest: today <= month.last_day(),
     time_zone: db.schedule.time_zone,
-    entries: saved.map(((id, entry)) => logged(db, user, id, entry)),
-    totals: totals(db, saved.map(((_, entry)) => entry)),
+    entry_count,
+    part_count,
+    newer_count,
+    entries,
+    totals: totals.values(),
   }
 }
 
@@ -82,18 +114,18 @@ fn logged(db: State, user: User, id: Str, entry: Entry) -> LoggedEntry {
   }
 }
 
-fn totals(db: State, entries: [Entry]) -> List<FoodTotals> {
-  var by_food = Map<Text, List<Entry>>()
-  for entry in entries { by_food.get_or_insert(entry.food_id, []).push(entry) }
-  by_food.map((id, own) => FoodTotals {
-    id,
-    food: db.food_row(id).name,
-    unit: db.food_row(id).unit,
-    delivered: own.sum(it => it.amount_received()),
-    taken: own.sum(it => it.amount_of(:taken)),
-    given_away: own.sum(it => it.amount_of(:given_away)),
-    thrown_out: own.sum(it => it.amount_of(:thrown_out)),
-  })
+fn add_to_totals(db: State, edit totals: Map<Text, FoodTotals>, entry: Entry) {
+  id = entry.food_id
+  if not totals.has(id) {
+    food = db.food_row(id)
+    totals[id] = FoodTotals { id, food: food.name, unit: food.unit }
+  }
+
+  edit line = totals[id]
+  line.delivered += entry.amount_received()
+  line.taken += entry.amount_of(:taken)
+  line.given_away += entry.amount_of(:given_away)
+  line.thrown_out += entry.amount_of(:thrown_out)
 }
 
 export mutation undo(edit db: State, edit tx: Tx, id: Text) {

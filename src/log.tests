@@ -2,15 +2,17 @@ import calls { Edit }
 import test_server { NetworkMode }
 import test_tabs { BrowserTab, css }
 import server/scenarios { TestClient, wait }
+import ../share/units { Quantity }
 import ./account { signed_in }
 import ./deliveries { Details }
 import ./foods { add_food }
 import ./giving
 import ./main { play }
 import ./people { invited }
+import ./rows { Food }
 import ./sample_kitchen { Sample, deliver, march, milk_kitchen, shelved, table_rows }
 import ./schedule { Schedule }
-import ./shelves { taking }
+import ./shelves { Pick, taking }
 
 with scenarios
 
@@ -180,4 +182,93 @@ test "a correction shows what changed, at the kitchen's time of day" with test_t
     expect table_rows(ann.open_tab("/log"))[0]
       == "Milk | Corrected | +2 liters | ann | Mar 1, 2027, 3:00 AM | Was 5 liters, use by 2027-03-03"
   })
+}
+
+// ## Months that come in parts
+
+test "a month that outgrows one part says so, and each entry is within reach" with test_tabs {
+  play(() => {
+    manager = signed_in("admin")
+    sack = deliver(manager, add_food(manager, "Rice", :kg, none), 100, march(9), "The mill")
+    _ = manager.send(Server.shelves.take_food(List.filled(29, Pick {
+      delivery_id: sack,
+      quantity: 1,
+    })))
+
+    tab = manager.open_tab("/log?part_size=30")
+    tab.type(css("[type=search]"), "mill")
+    wait(1s)
+    expect tab.count(css(".parts")) == 0 and tab.is_visible("The mill")
+
+    _ = manager.send(taking(sack, 7))
+    wait(5s)
+    expect tab.has_text(
+      css(".parts p"),
+      "in 2 parts, newest first. This one has entries 1 to 30 of 31.",
+    )
+    expect tab.has_text(css(".parts p"), "Search, filters and sorting cover only this part.")
+    expect not tab.is_visible("The mill")
+    tab.click(css(".parts button", text: "2"))
+    expect tab.has_text(css(".parts p"), "This one has entries 31 to 31 of 31.")
+    expect tab.is_visible("The mill") and tab.value(css("[type=search]")) == "mill"
+    tab.click("Totals by food")
+    expect table_rows(tab) == ["Rice | 100 kg | 36 kg | 0 kg | 0 kg"]
+    tab.click("February")
+    expect tab.is_visible("Nothing was noted in this month.")
+
+    newest = manager.open_tab("/log?part_size=30")
+    newest.click("Undo 7 kg of Rice")
+    newest.click("Undo it")
+    expect shelved(manager, sack)?.free == 100 - 29
+  })
+}
+
+type DayOffset = Int where -3 <= it <= 33
+
+// Its day counts from March 1. A change of time zone can give a later entry an earlier day.
+data Noted { day: DayOffset, is_rice: Bool, quantity: Quantity }
+type Notebook = List<Noted> where it.size <= 60
+
+test "the parts have each of a month's entries once, and all of its totals" (
+  noted: Notebook,
+  part_size: PartSize,
+) {
+  var db = State {}, in_march = List<(Int, Text)>(), taken = Map<Text, Int>()
+  for name in ["Milk", "Rice"] { db.foods.put(name, Food { name, unit: :kg }) }
+  for i, it in noted {
+    (id, food_id) = (i.zero_pad(2), if it.is_rice { "Rice" } else { "Milk" })
+    day = march(1).plus_days(it.day) else panic("that's a real date")
+    db.entries.put(id, Entry {
+      kind: :taken,
+      delivery_id: "",
+      food_id,
+      quantity: it.quantity,
+      note: "",
+      author_id: "",
+      at: day.start_of_day(),
+      day,
+    })
+
+    if 0 <= it.day <= 30 {
+      in_march.push((it.day, id))
+      taken.get_or_insert(food_id, 0) += it.quantity
+    }
+  }
+
+  (user, now) = (backend.fake_user("ann"), march(1).start_of_day())
+  part_count = for_month(user, db, now, none, 1, part_size).part_count
+  var ids = List<Text>()
+  for part in 1..=part_count {
+    shown = for_month(user, db, now, none, part, part_size)
+    expect shown.newer_count == ids.size and shown.entry_count == in_march.size
+    expect shown.entries.is_empty() == in_march.is_empty()
+    expect Map.of(shown.totals, it => (it.food, it.taken)) == taken
+    ids += shown.entries.map(it => it.id)
+  }
+
+  expect ids == in_march.sorted().reversed().map(it => it.1)
+  for part in [0, part_count + 1, 1 << 56] {
+    expect for_month(user, db, now, none, part, part_size) fails calls.CallError(e)
+      and e.kind is :not_found
+  }
 }

@@ -25,6 +25,7 @@ def fill_month():
 
 def parts_of(month):
     first = call("log/for_month", wanted=month)
+    assert len(first["entries"]) == min(first["entry_count"], 10_000)
     yield first
     for part in range(2, first["part_count"] + 1):
         yield call("log/for_month", wanted=month, part=part)

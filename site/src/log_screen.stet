@@ -2,20 +2,22 @@
 import icons { Icon }
 import locale
 import time { YearMonth }
+import extra/data_table/pagination
 import widgets/tabs
-import ../../src/log
+import ../../src/log { MonthLog, PartSize }
 import ./layout { KitchenLayout }
 import ./log_tables { EntriesTable, TotalsTable }
 
-table Part | label: Str {
+table Tab | label: Str {
   entries  | "Entries"
   totals   | "Totals by food"
 }
 
-view LogScreen(month: YearMonth? = none) at "/log" in KitchenLayout {
-  live page = await Server.log.for_month(month)
+// No link gives a `part_size`. It lets a test see parts without making 10,000 entries.
+view LogScreen(edit month: YearMonth? = none, edit part: Size = 1, part_size: PartSize? = none) at "/log" in KitchenLayout {
+  live page = await Server.log.for_month(@month, @part, part_size)
   live name = "{locale.month_name(@page.month.month)} {@page.month.year}"
-  var shown = Part.entries
+  var shown = Tab.entries
 
   <title>"Log"</title>
   <header>
@@ -34,7 +36,7 @@ view LogScreen(month: YearMonth? = none) at "/log" in KitchenLayout {
   <tabs.Tabs
     id="log"
     aria-label="Log"
-    items={Part.all}
+    items={Tab.all}
     selected={@shown}
     on.select={@shown = value}
   >
@@ -42,8 +44,29 @@ view LogScreen(month: YearMonth? = none) at "/log" in KitchenLayout {
   </tabs.Tabs>
   <tabs.Panel id="log">
     match @shown {
-      :entries => <EntriesTable entries={@page.entries} time_zone={@page.time_zone}/>
+      :entries => {
+        if @page.part_count > 1 { <PartChooser page={@page} part={@part} on.choose={(@month, @part) = (@page.month, value)}/> }
+        <EntriesTable entries={@page.entries} part={@part} time_zone={@page.time_zone}/>
+      }
       :totals => <TotalsTable totals={@page.totals}/>
     }
   </tabs.Panel>
+}
+
+view PartChooser(page: MonthLog, part: Size, on.choose: Size) {
+  (first, last) = (page.newer_count + 1, page.newer_count + page.entries.size)
+
+  <div class="parts stack">
+    <p class="alert" role="status">
+      "This month comes in {page.part_count.with_commas()} parts, newest first. "
+      "This one has entries {first.with_commas()} to {last.with_commas()} of {page.entry_count.with_commas()}. "
+      "Search, filters and sorting cover only this part. The totals cover the whole month."
+    </p>
+    <pagination.Pagination
+      page={part}
+      page_count={page.part_count}
+      label="Parts of the month"
+      on.change={on.choose(value)}
+    />
+  </div>
 }

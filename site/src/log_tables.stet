@@ -5,7 +5,7 @@ import widgets/dialog
 import ../../share/entry_kinds { EntryKind }
 import ../../src/log { FoodTotals, LoggedEntry }
 
-pub view EntriesTable(entries: List<LoggedEntry>, time_zone: Str) {
+pub view EntriesTable(entries: List<LoggedEntry>, part: Size, time_zone: Str) {
   live kinds = EntryKind.all.map(kind => FilterOption { value: kind.name, label: kind.label })
   live columns = [
     column("food", "Food", filter: true, cell_class: "wrap"),
@@ -17,6 +17,13 @@ pub view EntriesTable(entries: List<LoggedEntry>, time_zone: Str) {
     data_table.actions_column("Undo", width: 80),
   ]
   live table = data_table.table(entries, entry => entry.id, @columns, default_sort: "-at")
+
+  // Another part starts at its first page. The search stays, so that it can be tried on each.
+  task start_at_the_top {
+    restart on part
+
+    @table.show(@table.shown_query.with_page(1))
+  }
 
   <DataTable table={@table} label="Entries" empty="Nothing was noted in this month.">
     view cell(entry, field) {

@@ -1,0 +1,1 @@
+.parts { margin-bottom: 1rem }
