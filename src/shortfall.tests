@@ -97,6 +97,15 @@ test "a need that either of two deliveries could meet is counted once" with test
     office.click(css("[role=alertdialog] button", text: "Cancel"))
     office.click("Cancel")
     expect gifts(ann) == [6]
+
+    // It has spoiled, and throwing it out needs no warning.
+    for call in [Server.giving.throw_out(ids[2], 6, ""), Server.shelves.throw_out(ids[2], 6, "")] {
+      expect ann.send(call) fails e and e.message.contains("aside")
+    }
+
+    office.click("Throw out uncollected Milk, use by Wed, Mar 3")
+    office.click("Throw it out")
+    expect office.is_visible("Threw out 6 liters of Milk.") and shelved(ann, ids[2]) is none
   })
 }
 
