@@ -1,3 +1,4 @@
+import calls { ExportCall }
 import tasks
 import test_tabs { BrowserTab, css }
 import server/scenarios { kill, start, wait }
@@ -180,5 +181,41 @@ test "surplus is listed and tallied across foods, with the earliest date first" 
     expect tab.texts(css(".tally small")) == ["First: 6 tubs of Yogurt", "First: 1 liter of Milk"]
     tab.click("Surplus")
     expect amounts(tab, "surplus") == ["6 tubs", "3 liters", "11 kg"]
+  })
+}
+
+table Offer | button: Str {
+  set_aside | "Set aside"
+  put_back  | "Put back"
+  hand_over | "Hand over"
+  throw_out | "Throw out uncollected"
+}
+
+fn Offer.call(self, id: Str) -> ExportCall<()> {
+  match self {
+    :set_aside => Server.giving.set_aside(id, 1)
+    :put_back => Server.giving.put_back(id, 1)
+    :hand_over => Server.giving.hand_over(id, 1, "")
+    :throw_out => Server.giving.throw_out(id, 1, "")
+  }
+}
+
+test "both screens offer just the ways of moving surplus that the server accepts" with test_tabs {
+  set_time_limit(2m)
+  (is_manager, days_later) = (each(true, false), each(0, 4, 5))
+  play(() => {
+    Sample { manager, ann, milk, late, .. } = milk_kitchen()
+    manager.send(Server.giving.set_aside(late, 3))
+    wait(24h * days_later)
+    person = if is_manager { manager } else { ann }
+    tabs = [person.open_tab("/surplus"), person.open_tab("/foods/{milk}")]
+    for offer in Offer.all {
+      offered = tabs.map(tab => tab.is_visible("{offer.button} Milk, use by Fri, Mar 5"))
+      is_accepted = person.post_call(offer.call(late)).status() is 200 | 204
+
+      // Nobody could take expired food that was put back.
+      is_useful = days_later < 5 or offer is not :put_back
+      expect offered.all(it => it == (is_accepted and is_useful))
+    }
   })
 }
