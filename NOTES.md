@@ -1,7 +1,7 @@
 # Notes
 
 ## Open questions
-- **What if food spoils early, while it's set aside?** On the page, the manager puts it back and then throws it out, and a cook could take it in between. The alternative is one more button.
+- **If a manager throws out set-aside food and then undoes that, should it be set aside again?** It comes back free, so a cook can take it, though it may be promised. The log has it as put back and then thrown out, and only the second is undone. The alternative needs an exception to the rule that only surplus is set aside.
 
 ## Rules that always hold
 ### Who may do what
@@ -52,7 +52,7 @@
 - Changing a food's unit only changes the word, and converts no amounts.
 - A take can be from up to 50 deliveries. It's saved whole or not at all, and so is the Undo that's offered just after it.
 - A dialog saves the amount and the food that it was filled in with, or is refused, whatever others have done meanwhile.
-- Food can be thrown out before its date. What's set aside can only be thrown out by a manager, even once its date has passed.
+- Food can be thrown out before its date. What's set aside can only be thrown out by a manager, before or after its date. That takes one step, and gives no warning.
 - A delivery can't be corrected to less than the log accounts for, or be removed once any of it is taken, set aside or thrown out.
 - A take, a gift or a throwing out can be undone, once, unless its food has been removed. A gift that's undone is set aside again.
 - The log shows each entry under the name that its author has now.

@@ -23,7 +23,8 @@ pub table Move          | verb: Str               | accept: Str    | done: Str  
 table hint(move: Move) -> Str {
   :set_aside => "Cooks won't be able to take it."
   :put_back  => "Cooks will be able to take it again."
-  :hand_over or :throw_out or :throw_out_uncollected => "It leaves the pantry."
+  :hand_over or :throw_out => "It leaves the pantry."
+  :throw_out_uncollected => "It comes out of what's set aside, and leaves the pantry."
 }
 
 // The most that a move can take, which is what its dialog starts with.
@@ -32,7 +33,7 @@ fn most(move: Move, delivery: ShelvedDelivery) -> Int {
     :set_aside => delivery.surplus
     :put_back | :hand_over => if delivery.is_expired { 0 } else { delivery.set_aside }
     :throw_out => delivery.free
-    :throw_out_uncollected => if delivery.is_expired { delivery.set_aside } else { 0 }
+    :throw_out_uncollected => delivery.set_aside
   }
 }
 

@@ -50,7 +50,7 @@ view PileCard(pile: Pile, kitchen: Kitchen) {
 fn moves_for(fate: Fate) -> List<Move> {
   match fate {
     :surplus => [:set_aside]
-    :aside => [:hand_over, :put_back]
+    :aside => [:hand_over, :put_back, :throw_out_uncollected]
     :expired => [:throw_out, :throw_out_uncollected]
     :used | :unknown => []
   }
