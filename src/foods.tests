@@ -1,4 +1,4 @@
-import test_tabs { css }
+import test_tabs { css, role }
 import server/scenarios { TestClient }
 import ./account { signed_in }
 import ./main { play }
@@ -49,6 +49,28 @@ test "two foods can't share a name, whatever its capitals, until one is removed"
       and e.message == "The pantry already has Crème fraîche."
     manager.send(Server.foods.remove(id))
     _ = add_food(manager, "CRÈME FRAÎCHE", :kg, none)
+  })
+}
+
+test "a name with two spaces is the same food as with one" with test_tabs {
+  play(() => {
+    manager = signed_in("admin")
+    _ = add_food(manager, "Oat milk", :liter, none)
+    rice = add_food(manager, "Rice", :kg, none)
+    spaced = Naming { name: "oat  milk" }
+    expect manager.send(Server.foods.add(spaced)) fails e
+      and e.message == "The pantry already has Oat milk."
+    expect manager.send(Server.foods.rename(rice, Edit.of(Naming { name: "Rice" }, spaced))) fails e
+      and e.message == "The pantry already has Oat milk."
+
+    tab = manager.open_tab("/")
+    tab.click("Record a delivery")
+    tab.type("Which food", "oat  milk")
+    expect tab.texts(role(:option)) == ["Oat milk"]
+    tab.type("How much", "3")
+    tab.type("Use by", "2027-03-02")
+    tab.click("Record")
+    expect tab.is_visible("Recorded 3 liters of Oat milk.")
   })
 }
 
