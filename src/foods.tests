@@ -1,8 +1,10 @@
 import test_tabs { css, role }
+import server/saved_state
 import server/scenarios { TestClient }
 import ./account { signed_in }
 import ./main { play }
 import ./people { invited }
+import ./roles { Role }
 
 with scenarios
 
@@ -94,4 +96,62 @@ test "a cook can add a food, but can't set its need, change it or remove it" {
     expect ann.send(Server.foods.remove(id)) fails e
       and e.message == "Only a manager can remove a food."
   })
+}
+
+// ## Generated names
+
+table Gap  | text: Str {
+  one      | " "
+  two      | "  "
+  three    | "   "
+  no_break | " \u{a0}"
+}
+
+table Product     | first: Str | second: Str {
+  oat_milk        | "Oat"      | "milk"
+  oat_bran        | "Oat"      | "bran"
+  split_elsewhere | "Oatm"     | "ilk"
+}
+
+data Spelling { product: Product, gap: Gap, is_in_capitals: Bool }
+
+fn Spelling.name(self) -> FoodName {
+  name = "{@product.first}{@gap.text}{@product.second}"
+  if @is_in_capitals { name.upper_ascii() } else { name }
+}
+
+// An earlier release saved names as they were typed, so some may differ only in their spaces.
+test "a typed name has single spaces and makes no twin, whatever names are saved" (
+  earlier: List<Spelling>,
+  typed: Spelling,
+  is_new: Bool,
+) {
+  var db = State {}, saved = List<Spelling>()
+  for it in earlier {
+    if saved.any(other => other.product == it.product and other.gap == it.gap) { continue }
+    db.foods.put("{saved.size}", Food { name: it.name(), unit: :kg })
+    saved.push(it)
+  }
+
+  var tx = saved_state.fake_tx("mo", Moment.epoch(), Role.manager.rank())
+  (naming, plain) = (Naming { name: typed.name(), unit: :tub }, Spelling { ..typed, gap: :one })
+  twins = saved.filter(it => it.product == typed.product)
+  if is_new or saved.is_empty() {
+    id = add(edit db, edit tx, naming) catch _ { "" }
+    expect db.foods.get(id)?.name == if twins.is_empty() { plain.name() } else { none }
+    return
+  }
+
+  own = saved[0]
+  change = Edit.of(Naming { name: own.name() }, naming)
+  renamed = some(rename(edit db, edit tx, "0", change).name) catch _ { none }
+  has_that_name = own.product == typed.product and own.gap is :one
+  expect renamed
+    == if typed == own {
+      own.name()
+    } else if has_that_name or twins.all(it => it == own) {
+      plain.name()
+    } else {
+      none
+    }
 }
