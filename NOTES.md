@@ -49,6 +49,7 @@
 - Today's takes, and those of the last 7 days, go by the time zone that the kitchen has now. Changing it doesn't move an entry to another month of the log.
 - A new delivery can't have a date that has passed, though a correction can give it one.
 - Two foods can't have the same name, whatever their capitals. A food can only be removed when none of it is on the shelves, and its entries stay in the log.
+- In a food's name that's typed, a run of spaces counts as one. Saved names stay until they're edited, so two foods may still differ only in their spaces. A delivery then goes to the one whose exact name was picked or typed, or else to the one with single spaces.
 - Changing a food's unit only changes the word, and converts no amounts.
 - A take can be from up to 50 deliveries. It's saved whole or not at all, and so is the Undo that's offered just after it.
 - A dialog saves the amount and the food that it was filled in with, or is refused, whatever others have done meanwhile.

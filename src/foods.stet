@@ -4,6 +4,7 @@ import fields
 import time { Date }
 import unicode
 import server/backend { Now, Tx, User }
+import ../share/food_names
 import ../share/units { Count, Unit }
 import ./access
 import ./outlook
@@ -77,12 +78,17 @@ export mutation remove(edit db: State, edit tx: Tx, id: Text) {
   db.foods.put(id, Food { ..food, is_removed: true })
 }
 
-// Trims a name for the food `id`, and refuses one that another food has.
+// Tidies a name for the food `id`, and refuses one that another food has. A food can keep the name
+// that it has, even if an earlier release let that differ from another's only in its spaces.
 fn free_name(db: State, id: Str, typed: FoodName) -> FoodName {
-  if db.foods.find(it => it.name, unicode.name_key(typed)) is some((other_id, other))
-      and other_id != id {
-    fail calls.invalid("The pantry already has {other.name}.", field: "name")
+  (own, wanted) = (db.foods.get(id)?.name, food_names.key_of(typed))
+  if own == typed { return typed }
+  if own.map(name => unicode.name_key(name)) != wanted {
+    for row in db.foods.all_with_key(it => it.tidy_name, wanted) {
+      if row.key() == id { continue }
+      fail calls.invalid("The pantry already has {row.value().name}.", field: "name")
+    }
   }
 
-  FoodName.of(Text(unicode.trim(typed))) else fail calls.invalid("Enter a name.", field: "name")
+  FoodName.of(food_names.tidy(typed)) else fail calls.invalid("Enter a name.", field: "name")
 }

@@ -3,6 +3,7 @@ import time { Date }
 import unicode
 import server/store
 import ../share/entry_kinds { EntryKind }
+import ../share/food_names
 import ../share/pace { CookingDays }
 import ../share/units { Count, Unit }
 
@@ -24,11 +25,14 @@ pub data Schedule {
 // A food that's removed keeps its row, since the log still names it.
 pub data Food { name: FoodName, unit: Unit, weekly_need: Count? = none, is_removed: Bool = false }
 
-pub data FoodIndexes { name: store.Index<Text> }
+// `tidy_name` can't be unique, since an earlier release saved names that differ only in spaces.
+pub data FoodIndexes { name: store.Index<Text>, tidy_name: store.Index<Text> }
 
 pub FoodIndexes is store.Indexes<Text, Food> {
   fn add_keys(edit self, _id: Text, food: Food) {
-    if not food.is_removed { @name.add_unique(unicode.name_key(food.name)) }
+    if food.is_removed { return }
+    @name.add_unique(unicode.name_key(food.name))
+    @tidy_name.add(food_names.key_of(food.name))
   }
 }
 

@@ -1,9 +1,9 @@
 // Recording a delivery.
 import icons { Icon }
 import text_search
-import unicode
 import widgets/combobox
 import widgets/toasts
+import ../../share/food_names
 import ../../share/units { Unit }
 import ../../src/deliveries { Details, FoodChoice }
 import ../../src/foods { FoodName, ListedFood, Naming }
@@ -34,7 +34,8 @@ view RecordDialog(known: List<ListedFood>, food_name: Str, on.close) {
   live unit = @chosen?.unit else @new_unit
 
   fn record(name: FoodName, details: Details) {
-    summary = "Recorded {@unit.amount(details.quantity)} of {(@chosen?.name else name).trim()}."
+    summary =
+      "Recorded {@unit.amount(details.quantity)} of {food_names.tidy(@chosen?.name else name)}."
     choice: FoodChoice = if @chosen is some(food) {
       :known(food.id)
     } else {
@@ -62,7 +63,7 @@ view RecordDialog(known: List<ListedFood>, food_name: Str, on.close) {
         }
       />
       if @chosen is none and not @typed.is_blank() {
-        <p class="muted">"“{@typed.trim()}” will be added as a new food."</p>
+        <p class="muted">"“{food_names.tidy(@typed)}” will be added as a new food."</p>
         <UnitField value={edit @new_unit}/>
       }
       <div class="pair">
@@ -76,13 +77,13 @@ view RecordDialog(known: List<ListedFood>, food_name: Str, on.close) {
 }
 
 fn named(known: [ListedFood], name: Str) -> ListedFood? {
-  wanted = unicode.name_key(name)
-  known.first_where(food => unicode.name_key(food.name) == wanted)
+  known[try food_names.find(known.map(food => Text(food.name)), name)]
 }
 
 view FoodField(known: List<ListedFood>, typed: Str, on.enter: Text) {
-  live matches =
-    known.map(food => Text(food.name)).filter(name => text_search.contains(name, typed.trim()))
+  live matches = known
+    .map(food => Text(food.name))
+    .filter(name => text_search.contains(food_names.tidy(name), food_names.tidy(typed)))
 
   <div>
     <label>
