@@ -1,1 +1,2 @@
 .list > li { gap: 0.75rem; align-items: center }
+.list small { white-space: normal; overflow-wrap: anywhere }
