@@ -57,6 +57,7 @@ Sign in at http://127.0.0.1:8080 as that first manager, and invite the cooks fro
 - That a request is saved just once, through races, lost replies and crashes.
 - That a dialog saves what it showed, whatever others change while it's open (src/open_dialogs.tests), and that a take is undone whole.
 - That the first of two deliveries with one date is used first, the takes of the last 7 days, and each month's totals.
+- That no name which is typed makes a second food by its capitals or its spaces.
 - That strangers see nothing, only managers manage people, and cooks see no email addresses. No table is private, since the whole kitchen shares them all.
 - The rest of the page.
 

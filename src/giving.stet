@@ -70,7 +70,8 @@ export mutation hand_over(
   if short_by > confirmed_shortfall { fail shortfall_warning.of(short_by) }
 }
 
-// For food that nobody collected in time.
+// For food that has spoiled, or that nobody collected in time. It's one change, so no cook can take
+// it in between.
 export mutation throw_out(edit db: State, edit tx: Tx, id: Text, quantity: Quantity, reason: Note) {
   access.check_manager(tx, "throw out food that's set aside")
   var delivery = release(edit db, edit tx, id, quantity)

@@ -1,7 +1,7 @@
 // The log of all that has happened to the deliveries.
 import calls
 import fields
-import time { Date, YearMonth }
+import time { YearMonth }
 import server/backend { Now, Tx, User }
 import ../share/entry_kinds { EntryKind }
 import ../share/units { Unit }

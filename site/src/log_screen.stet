@@ -9,12 +9,16 @@ import ./layout { KitchenLayout }
 import ./log_tables { EntriesTable, TotalsTable }
 
 table Tab | label: Str {
-  entries  | "Entries"
-  totals   | "Totals by food"
+  entries | "Entries"
+  totals  | "Totals by food"
 }
 
 // No link gives a `part_size`. It lets a test see parts without making 10,000 entries.
-view LogScreen(edit month: YearMonth? = none, edit part: Size = 1, part_size: PartSize? = none) at "/log" in KitchenLayout {
+view LogScreen(
+  edit month: YearMonth? = none,
+  edit part: Size = 1,
+  part_size: PartSize? = none,
+) at "/log" in KitchenLayout {
   live page = await Server.log.for_month(@month, @part, part_size)
   live name = "{locale.month_name(@page.month.month)} {@page.month.year}"
   var shown = Tab.entries
@@ -33,19 +37,19 @@ view LogScreen(edit month: YearMonth? = none, edit part: Size = 1, part_size: Pa
       </a>
     }
   </header>
-  <tabs.Tabs
-    id="log"
-    aria-label="Log"
-    items={Tab.all}
-    selected={@shown}
-    on.select={@shown = value}
-  >
+  <tabs.Tabs id="log" aria-label="Log" items={Tab.all} selected={@shown} on.select={@shown = value}>
     view label(tab) { {tab.label} }
   </tabs.Tabs>
   <tabs.Panel id="log">
     match @shown {
       :entries => {
-        if @page.part_count > 1 { <PartChooser page={@page} part={@part} on.choose={(@month, @part) = (@page.month, value)}/> }
+        if @page.part_count > 1 {
+          <PartChooser
+            page={@page}
+            part={@part}
+            on.choose={(@month, @part) = (@page.month, value)}
+          />
+        }
         <EntriesTable entries={@page.entries} part={@part} time_zone={@page.time_zone}/>
       }
       :totals => <TotalsTable totals={@page.totals}/>

@@ -21,10 +21,10 @@ pub table Move          | verb: Str               | accept: Str    | done: Str  
 }
 
 table hint(move: Move) -> Str {
-  :set_aside => "Cooks won't be able to take it."
-  :put_back  => "Cooks will be able to take it again."
+  :set_aside               => "Cooks won't be able to take it."
+  :put_back                => "Cooks will be able to take it again."
   :hand_over or :throw_out => "It leaves the pantry."
-  :throw_out_uncollected => "It comes out of what's set aside, and leaves the pantry."
+  :throw_out_uncollected   => "It comes out of what's set aside, and leaves the pantry."
 }
 
 // The most that a move can take, which is what its dialog starts with.
