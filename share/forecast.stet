@@ -45,6 +45,7 @@ pub fn play(pace: Pace, lots: [Lot]) -> List<Outlook> {
     prove every later in by_date[done..] {
       need_by_date(pace, lot) <= need_by_date(pace, later)
     } by {
+      prove last_day(pace, lot) <= last_day(pace, later)
       need_only_grows(pace, last_day(pace, lot) + 1, last_day(pace, later) + 1)
     }
 
