@@ -62,6 +62,12 @@ pub fn check_may_change_date(db: State, tx: Tx, saved: Delivery) {
 // Returns why someone may not undo this entry, or none if they may.
 fn undo_refusal(user_id: Str, rank: Int, saved: Entry) -> Str? {
   if saved.undone_by is not none { return "That has already been undone." }
+
+  // Its author may have become a cook since.
+  if saved.put_back_id is not none and not roles.is_manager(rank) {
+    return "Only a manager can undo that, since the food was set aside."
+  }
+
   undo_rules(saved.kind, roles.is_manager(rank), is_author: saved.author_id == user_id)
 }
 

@@ -74,17 +74,28 @@ export mutation hand_over(
 // it in between.
 export mutation throw_out(edit db: State, edit tx: Tx, id: Text, quantity: Quantity, reason: Note) {
   access.check_manager(tx, "throw out food that's set aside")
-  var delivery = release(edit db, edit tx, id, quantity)
-  delivery.apply(:thrown_out, quantity)
-  _ = log.save(edit db, edit tx, id, delivery, :thrown_out, quantity, note: reason)
+  (released, put_back_id) = release(edit db, edit tx, id, quantity)
+  var delivery = released
+  delivery.throw_out_uncollected(quantity)
+  _ = log.save(
+    edit db,
+    edit tx,
+    id,
+    delivery,
+    :thrown_out,
+    quantity,
+    note: reason,
+    put_back_id: put_back_id,
+  )
 }
 
-fn release(edit db: State, edit tx: Tx, id: Str, quantity: Quantity) -> Delivery {
+// Returns the delivery as it's saved, and the id of the entry.
+fn release(edit db: State, edit tx: Tx, id: Str, quantity: Quantity) -> (Delivery, Text) {
   var delivery = access.delivery(db, id)
   check_set_aside(delivery, quantity, db.unit_of(delivery))
   delivery.apply(:put_back, quantity)
-  _ = log.save(edit db, edit tx, id, delivery, :put_back, quantity)
-  delivery
+  entry_id = log.save(edit db, edit tx, id, delivery, :put_back, quantity)
+  (delivery, entry_id)
 }
 
 spec fn units_aside(db: State, id: Str) -> Int { db.deliveries.row(id)?.set_aside else 0 }

@@ -3,7 +3,9 @@ import tasks
 import test_tabs { BrowserTab, css }
 import server/scenarios { kill, start, wait }
 import ./foods { add_food }
+import ./log
 import ./main { play }
+import ./people { invited }
 import ./sample_kitchen { Sample, deliver, march, milk_kitchen, shelved, table_rows }
 import ./shelves { taking }
 
@@ -167,6 +169,35 @@ test "a cook throws out expired food, and only the manager what was set aside" w
     office.click("Throw out uncollected Milk, use by Fri, Mar 5")
     office.click("Throw it out")
     expect amounts(office, "expired") == ["5 liters"]
+  })
+}
+
+test "set-aside food that's thrown out is set aside again by Undo, even after its date" {
+  days_later = each(0, 5)
+  play(() => {
+    Sample { manager, late, .. } = milk_kitchen()
+    manager.send(Server.giving.set_aside(late, 4))
+    manager.send(Server.giving.throw_out(late, 3, ""))
+    wait(24h * days_later)
+    manager.send(Server.log.undo(manager.send(Server.log.for_month(none)).entries[0].id))
+    expect shelved(manager, late)?.set_aside == 4 and shelved(manager, late)?.free == 5
+    undone = manager.send(Server.log.for_month(none)).entries.filter(it => it.undone_by is not none)
+    expect undone.map(it => it.kind) == [:thrown_out, :put_back]
+  })
+}
+
+test "someone who threw out set-aside food can't undo that once they're a cook" {
+  play(() => {
+    Sample { manager, late, .. } = milk_kitchen()
+    (bo, bo_id) = invited("bo", :manager)
+    bo.send(Server.giving.set_aside(late, 4))
+    bo.send(Server.giving.throw_out(late, 4, ""))
+    manager.send(Server.people.set_role(bo_id, :cook))
+    entry = bo.send(Server.log.for_month(none)).entries[0]
+    expect not entry.may_undo
+    for call in [Server.log.undo(entry.id), Server.log.undo_take([entry.id])] {
+      expect bo.send(call) fails e and e.kind is :forbidden
+    }
   })
 }
 

@@ -159,6 +159,18 @@ fn undo_entry(edit db: State, edit tx: Tx, id: Str) {
   delivery.undo(entry)
   db.deliveries.put(entry.delivery_id, delivery)
   db.entries.put(id, Entry { ..entry, undone_by: Text(tx.user_id) })
+
+  // Food that's set aside again mustn't stand in the log as put back.
+  put_back_id = entry.put_back_id else return
+  put_back = db.entries.get(put_back_id) else panic("an entry is never removed")
+  if not are_a_pair(put_back, entry) { panic("they're saved together, and undone together") }
+  db.entries.put(put_back_id, Entry { ..put_back, undone_by: Text(tx.user_id) })
+}
+
+fn are_a_pair(put_back: Entry, thrown_out: Entry) -> Bool {
+  thrown_out.kind is :thrown_out
+    and put_back.delivery_id == thrown_out.delivery_id
+    and put_back.amount_of(:put_back) == thrown_out.quantity
 }
 
 // Saves a delivery together with the entry that accounts for its new counts, and returns that
@@ -171,6 +183,7 @@ pub fn save(
   kind: EntryKind,
   quantity: Difference,
   note: Str = "",
+  put_back_id: Text? = none,
 ) -> Text {
   entry = Entry {
     kind,
@@ -181,6 +194,7 @@ pub fn save(
     author_id: tx.user_id,
     at: tx.now,
     day: db.today(tx.now),
+    put_back_id,
   }
 
   id = tx.new_id()

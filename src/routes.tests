@@ -36,7 +36,15 @@ table Move              | source: Place | target: Place | is_for_managers: Bool 
 }
 
 // Units that left the kitchen, by an entry that hasn't been undone.
-data Exit { entry_id: Text, crate: Int, quantity: Int, place: Place, day: Int, is_by_manager: Bool }
+data Exit {
+  entry_id: Text,
+  crate: Int,
+  quantity: Int,
+  source: Place,
+  place: Place,
+  day: Int,
+  is_by_manager: Bool,
+}
 
 data Model {
   today: Int = 1,
@@ -156,6 +164,7 @@ fn Trial.take_turn(edit self, turn: Turn) {
         entry_id,
         crate: index,
         quantity,
+        source: move.source,
         place: move.target,
         day: model.today,
         is_by_manager: is_manager,
@@ -183,8 +192,7 @@ fn Trial.take_turn(edit self, turn: Turn) {
       exit = copy model.exits[choice % model.exits.size]
       status = client.post_call(Server.log.undo(exit.entry_id)).status()
       if not is_saved(status, is_manager or not exit.is_by_manager) { return }
-      home = if exit.place is :given_away { Place.aside } else { Place.free }
-      model.crates[exit.crate].move(exit.quantity, exit.place, home)
+      model.crates[exit.crate].move(exit.quantity, exit.place, exit.source)
       model.exits.retain(it => it != exit)
     }
     :set_need(food, amount) => {
@@ -260,6 +268,7 @@ const opening: List<Turn> = [
   Turn { is_manager: true, step: :move(:set_aside, 1, 6) },
   Turn { is_manager: true, step: :move(:hand_over, 1, 1) },
   Turn { is_manager: false, step: :move(:cook, 0, 1) },
+  Turn { is_manager: true, step: :move(:throw_out_uncollected, 1, 1) },
   Turn { is_manager: true, step: :move(:set_aside, 2, 7) },
   Turn { is_manager: true, step: :set_need(1, 7) },
   Turn { is_manager: true, step: :move(:hand_over, 2, 2) },

@@ -46,6 +46,7 @@ pub type Delivery {
   pub readonly set_aside: Count = 0,
   pub readonly given_away: Count = 0,
   pub readonly thrown_out: Count = 0,
+  pub readonly uncollected: Count = 0,  // the part of `thrown_out` that Undo would set aside again
 }
   // Each unit that was received is free or is in just one of the other four counts. So a unit
   // that's set aside can't also be taken. All code that changes a Delivery has to prove this.
@@ -85,11 +86,25 @@ pub fn Delivery.apply(edit self, kind: EntryKind, quantity: Difference) {
   }
 }
 
-// The units go back to where they were, so a gift that's undone is still out of the cooks' reach.
+// For units that were put back only to be thrown out.
+pub fn Delivery.throw_out_uncollected(edit self, quantity: Difference) {
+  proved require 0 < quantity <= @free()
+
+  @thrown_out += quantity
+  @uncollected += quantity
+}
+
+// The units go back to where they were, so what was set aside is still out of the cooks' reach.
 pub fn Delivery.undo(edit self, entry: Entry) {
   match entry.kind {
     :taken => @taken -= entry.quantity
-    :thrown_out => @thrown_out -= entry.quantity
+    :thrown_out => {
+      @thrown_out -= entry.quantity
+      if entry.put_back_id is not none {
+        @uncollected -= entry.quantity
+        @set_aside += entry.quantity
+      }
+    }
     :given_away => {
       @given_away -= entry.quantity
       @set_aside += entry.quantity
@@ -103,6 +118,9 @@ pub fn Delivery.free(self) -> Count { @on_shelf() - @set_aside }
 
 // What has been marked for giving away, whether or not it's been collected.
 pub fn Delivery.promised(self) -> Int { @set_aside + @given_away }
+
+// What's set aside, or would be again after an Undo. Only a new setting aside adds to this.
+pub fn Delivery.earmarked(self) -> Int { @promised() + @uncollected }
 
 // `on_shelf` finds a food's deliveries that aren't all gone.
 pub data DeliveryIndexes { on_shelf: store.Index<Text> }
@@ -127,6 +145,9 @@ pub data Entry {
   at: Moment,
   day: Date,
   undone_by: Text? = none,
+
+  // If this threw out food that was set aside, the entry that put it back in the same change.
+  put_back_id: Text? = none,
 } where quantity > 0 or kind is :corrected
 
 pub fn Entry.amount_of(self, kind: EntryKind) -> Int {
@@ -135,6 +156,10 @@ pub fn Entry.amount_of(self, kind: EntryKind) -> Int {
 
 pub fn Entry.amount_received(self) -> Int { @amount_of(:delivered) + @amount_of(:corrected) }
 pub fn Entry.amount_promised(self) -> Int { @amount_of(:set_aside) - @amount_of(:put_back) }
+
+pub fn Entry.amount_uncollected(self) -> Int {
+  if @put_back_id is none { 0 } else { @amount_of(:thrown_out) }
+}
 
 pub data EntryIndexes { day: store.Index<Date>, food_and_utc_day: store.Index<(Text, Int)> }
 

@@ -18,7 +18,7 @@ export mutation take_food(edit db: State, edit tx: Tx, picks: List<Pick>) -> Lis
   var entry_ids = List<Text>()
   for i, pick in picks {
     invariant every id: Text {
-      db.deliveries.row(id)?.promised() == (old db).deliveries.row(id)?.promised()
+      db.deliveries.row(id)?.earmarked() == (old db).deliveries.row(id)?.earmarked()
         and db.deliveries.row(id)?.use_by == (old db).deliveries.row(id)?.use_by
     }
 

@@ -156,6 +156,22 @@ test "setting food aside never leaves the forecast short" {
   expect state_rules.leaves_enough(before, after, monday) == (quantity == 5)
 }
 
+test "what was thrown out while it was free can't come back as set aside" {
+  var before = sample_state()
+  force(edit before, "mo", :thrown_out, 8)
+  entry = before.entries.get("2") else panic("it was just logged")
+  expect broken("mo", before: before, db => {
+    _ = db.entries.update("2", it => { it.undone_by = "mo" })
+    _ = db.deliveries.update("crate", it => it.undo(entry))
+    force(edit db, "mo", :set_aside, 8)
+  }).contains("left over")
+
+  expect broken("mo", db => {
+    force(edit db, "mo", :thrown_out, 1)
+    _ = db.entries.update("2", it => { it.put_back_id = "1" })
+  }).contains("agree with the log")
+}
+
 test "an entry is in its author's name, and is only ever undone" {
   expect broken("mo", db => force(edit db, "bo", :taken, 1)).contains("author's name")
   expect broken("mo", db => {

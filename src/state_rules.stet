@@ -24,6 +24,7 @@ pub fn keeps_gifts(before: State, after: State) -> Bool {
   after.deliveries.all_changes(before.deliveries, (_, was, now) => {
     (now?.set_aside else 0) == (was?.set_aside else 0)
       and (now?.given_away else 0) == (was?.given_away else 0)
+      and (now?.uncollected else 0) == (was?.uncollected else 0)
   })
 }
 
@@ -74,13 +75,13 @@ pub fn respects_dates(before: State, after: State, today: Date) -> Bool {
     previous = was else return false
     saved.taken <= previous.taken
       and saved.given_away <= previous.given_away
-      and saved.promised() <= previous.promised()
+      and saved.earmarked() <= previous.earmarked()
   })
 }
 
 pub fn sets_aside_only_surplus(before: State, after: State, today: Date) -> Bool {
   after.deliveries.all_changes(before.deliveries, (id, was, now) => {
-    added = (now?.promised() else 0) - (was?.promised() else 0)
+    added = (now?.earmarked() else 0) - (was?.earmarked() else 0)
     added <= 0 or added <= outlook.surplus(before, id, today)
   })
 }
@@ -88,7 +89,7 @@ pub fn sets_aside_only_surplus(before: State, after: State, today: Date) -> Bool
 // This doesn't ask what the surplus was. It plays the forecast again, on the new rows.
 pub fn leaves_enough(before: State, after: State, today: Date) -> Bool {
   after.deliveries.all_changes(before.deliveries, (id, was, now) => {
-    (now?.promised() else 0) <= (was?.promised() else 0)
+    (now?.earmarked() else 0) <= (was?.earmarked() else 0)
       or shortfall.between(before, after, id, today) <= 0
   })
 }
@@ -149,6 +150,7 @@ pub fn counts_agree(before: State, after: State) -> Bool {
     and agrees(before, after, it => it.promised(), it => it.amount_promised())
     and agrees(before, after, it => it.given_away, it => it.amount_of(:given_away))
     and agrees(before, after, it => it.thrown_out, it => it.amount_of(:thrown_out))
+    and agrees(before, after, it => it.uncollected, it => it.amount_uncollected())
 }
 
 inline fn agrees(
