@@ -1,3 +1,4 @@
+import ./food_plan { Dates, FoodPlan, MealNeed, Timing }
 import ./pace { CookingDays, Weekday }
 
 const monday = Date { year: 2027, month: 3, day: 1 }
@@ -53,20 +54,49 @@ test "the extremes" {
 type Few = Int where 0 <= it <= 40
 type Day = Int where -2 <= it <= 24
 
+data Meal { day: Day, is_weekly: Bool, skipped: List<Day>, amount: Few }
+
 data Kitchen {
   today: Weekday,
   weekly_need: Few,
   cooking_days: CookingDays,
   taken_today: Few,
   lots: List<(Day, Few)>,
+  meals: List<Meal>,
+  closed: List<Day>,
 }
 
 fn set_up(kitchen: Kitchen) -> (Pace, List<Lot>) {
-  Kitchen { today, weekly_need, cooking_days, taken_today, lots } = kitchen
+  Kitchen { today, weekly_need, cooking_days, taken_today, lots, meals, closed } = kitchen
+  plan = FoodPlan {
+    meals: meals.map(it => MealNeed {
+      name: "",
+      timing: Timing {
+        date: date(Int(today) + it.day),
+        is_weekly: it.is_weekly,
+        skipped: dates(today, it.skipped),
+      },
+      amount: 1 + it.amount / 4,
+    }),
+    closed: dates(today, closed),
+  }
+
   (
-    Pace { today: date(Int(today)), weekly_need, cooking_days, taken_today },
+    Pace { today: date(Int(today)), weekly_need, cooking_days, taken_today, plan },
     List.filled_by(lots.size, i => lot("{i}", Int(today) + lots[i].0, lots[i].1)),
   )
+}
+
+fn dates(today: Weekday, days: [Day]) -> Dates {
+  List
+    .filled_by(27, i => i - 2)
+    .filter(day => days.any(it => it == day))
+    .map(day => date(Int(today) + day))
+}
+
+fn is_on_the_menu(timing: Timing, day: Date) -> Bool {
+  comes_again = timing.is_weekly and timing.date < day and timing.date.weekday() == day.weekday()
+  (timing.date == day or comes_again) and not timing.skipped.has(day)
 }
 
 // A cook who goes to the shelf for one unit at a time. Returns what's taken, by lot and day.
@@ -75,7 +105,12 @@ fn cook_slowly(pace: Pace, edit shelf: List<Lot>) -> Map<(Text, Int), Int> {
   var taken = Map<(Text, Int), Int>(), parts_wanted = 0
   for day in 0..30 {
     today = pace.today.plus_days(day) else panic("that's a real date")
+    if pace.plan.closed.has(today) { continue }
     if pace.cooking_days.has(Weekday.all[today.weekday() - 1]) { parts_wanted += pace.weekly_need }
+    for meal in pace.plan.meals {
+      if is_on_the_menu(meal.timing, today) { parts_wanted += meal.amount * parts_per_unit }
+    }
+
     if day == 0 {
       parts_wanted = max(0, parts_wanted - pace.taken_today * parts_per_unit)
     }

@@ -1,3 +1,6 @@
+import ./food_plan { MealNeed, Timing }
+import ./units { Quantity }
+
 fn on_wednesday(weekly_need: Count, cooking_days: CookingDays, taken_today: Size = 0) -> Pace {
   Pace { today: Date { year: 2027, month: 3, day: 3 }, weekly_need, cooking_days, taken_today }
 }
@@ -31,4 +34,34 @@ test "a take covers today's fraction of a unit too, so the next whole one comes 
 
 test "rounding loses nothing over many weeks" {
   expect on_wednesday(10, [:monday, :tuesday, :sunday]).need_in(7 * 5_000) == 50_000
+}
+
+// ## With a plan
+
+fn march(day: Int) -> Date { Date.of(2027, 3, day) else panic("March has no such day") }
+
+fn stew(amount: Quantity, timing: Timing) -> MealNeed { MealNeed { name: "Stew", timing, amount } }
+
+test "a meal is needed on top of its day's share, even on a day off, unless it has passed" {
+  plan = FoodPlan { meals: [2, 4, 6].map(day => stew(10, Timing { date: march(day) })) }
+  expect running_totals(Pace { ..on_wednesday(3, [:thursday]), plan })
+    == [0, 13, 13, 23, 23, 23, 23, 23]
+}
+
+test "a closed date drops its share and its meals, and no other day makes up for them" {
+  plan = FoodPlan { meals: [stew(10, Timing { date: march(4) })], closed: [march(2), march(4)] }
+  expect running_totals(Pace { ..on_wednesday(14, every_day), plan }) == [2, 2, 4, 6, 8, 10, 12, 14]
+}
+
+test "a date that's both skipped and closed is only dropped once" {
+  timing = Timing { date: march(1), is_weekly: true, skipped: [march(1), march(8), march(15)] }
+  plan = FoodPlan { meals: [stew(10, timing)], closed: [march(15), march(22)] }
+  expect Pace { ..on_wednesday(0, every_day), plan }.need_in(7 * 5_000) == 10 * (5_000 - 3)
+}
+
+test "today's takes come off its share and meals together, down to nothing" {
+  plan = FoodPlan { meals: [3, 4].map(day => stew(6, Timing { date: march(day) })) }
+  (taken, rest) = each((0, 8), (5, 3), (9, 0))
+  pace = Pace { ..on_wednesday(14, every_day, taken_today: taken), plan }
+  expect running_totals(pace)[..2] == [rest, rest + 8]
 }
