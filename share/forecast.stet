@@ -102,6 +102,20 @@ pub fn Outlook.used_in(self, pace: Pace, days: Int) -> Int {
   (pace.need_in(days) - @ahead).clamp(0, @used)
 }
 
+// The lots serve the start of the queue, so all that's needed after their last unit is short.
+pub fn short_on(pace: Pace, outlooks: [Outlook], day: Int) -> Int {
+  served = outlooks.sum(outlook => outlook.used)
+  max(served, pace.need_in(day + 1)) - max(served, pace.need_in(day))
+}
+
+// What's short on each of the seven days from `first_day`.
+pub fn short_in_week(pace: Pace, outlooks: [Outlook], first_day: Int) -> List<Int> {
+  claim result.size == 7
+  claim every i in 0..7 { result[i] == short_on(pace, outlooks, first_day + i) }
+
+  List.filled_by(7, i => short_on(pace, outlooks, first_day + i))
+}
+
 // ## What must never happen
 
 pub proof fn nothing_is_used_after_its_date(pace: Pace, lots: [Lot], outlook: Outlook, day: Int) {
@@ -139,6 +153,26 @@ pub proof fn nothing_needed_is_left_over(pace: Pace, lots: [Lot], outlook: Outlo
   require play(pace, lots).has(outlook) and outlook.left_over > 0
   require pace.today.day_number() + day == outlook.lot.use_by.day_number()
   claim outlook.ahead + outlook.used == pace.need_in(day + 1)
+}
+
+pub proof fn what_is_needed_is_used_or_short(pace: Pace, lots: [Lot], day: Size) {
+  spec outlooks = play(pace, lots)
+  claim outlooks.sum(outlook => outlook.used_on(pace, day)) + short_on(pace, outlooks, day)
+    == pace.need_in(day + 1) - pace.need_in(day)
+  claim short_on(pace, outlooks, day) >= 0
+}
+
+pub proof fn no_day_is_short_of_food_that_is_there(
+  pace: Pace,
+  lots: [Lot],
+  outlook: Outlook,
+  day: Size,
+) {
+  require play(pace, lots).has(outlook) and short_on(pace, play(pace, lots), day) > 0
+  require pace.today.day_number() + day <= outlook.lot.use_by.day_number()
+
+  // Every unit of that lot has been used by the end of that day.
+  claim outlook.left_over == 0 and outlook.used_in(pace, day + 1) == outlook.lot.units
 }
 
 // `fewer` has the lots of `full` with none, some or all of their leftovers taken away. A lot that

@@ -99,7 +99,8 @@ fn is_on_the_menu(timing: Timing, day: Date) -> Bool {
   (timing.date == day or comes_again) and not timing.skipped.has(day)
 }
 
-// A cook who goes to the shelf for one unit at a time. Returns what's taken, by lot and day.
+// A cook who goes to the shelf for one unit at a time. Returns what's taken, by lot and day, with
+// what couldn't be found under "short".
 fn cook_slowly(pace: Pace, edit shelf: List<Lot>) -> Map<(Text, Int), Int> {
   parts_per_unit = Set.of(pace.cooking_days.map(day => day.name)).size
   var taken = Map<(Text, Int), Int>(), parts_wanted = 0
@@ -119,12 +120,12 @@ fn cook_slowly(pace: Pace, edit shelf: List<Lot>) -> Map<(Text, Int), Int> {
     while 2 * parts_wanted >= parts_per_unit {
       parts_wanted -= parts_per_unit
       good = shelf.filter(it => it.units > 0 and it.use_by >= today)
-      earliest = good.min_by(it => it.use_by) else continue
+      earliest: Text = good.min_by(it => it.use_by)?.id else "short"
       for edit other in shelf {
-        if other.id == earliest.id { other.units -= 1 }
+        if other.id == earliest { other.units -= 1 }
       }
 
-      taken.get_or_insert((earliest.id, day), 0) += 1
+      taken.get_or_insert((earliest, day), 0) += 1
     }
   }
 
@@ -141,6 +142,24 @@ test "each day matches a cook who takes one unit at a time" (kitchen: Kitchen) {
       expect outlook.used_on(pace, day) == (taken.get((outlook.lot.id, day)) else 0)
     }
   }
+}
+
+test "a day is short of just what that cook couldn't find" (kitchen: Kitchen) {
+  (pace, lots) = set_up(kitchen)
+  var shelf = copy lots
+  (taken, outlooks) = (cook_slowly(pace, edit shelf), play(pace, lots))
+  for day in 0..30 {
+    expect short_on(pace, outlooks, day) == (taken.get(("short", day)) else 0)
+  }
+}
+
+test "a food is short once it runs out, once its date passes, or if there's none" {
+  (lots, short): (List<Lot>, List<Int>) = each(
+    ([lot("a", 30, 5)], [0, 0, 1, 2, 2, 2, 2]),
+    ([lot("a", 3, 50)], [0, 0, 0, 0, 2, 2, 2]),
+    ([], [2, 2, 2, 2, 2, 2, 2]),
+  )
+  expect short_in_week(daily(2), play(daily(2), lots), 0) == short
 }
 
 test "giving away any of the leftovers never leaves the kitchen short" (
