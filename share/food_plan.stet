@@ -1,5 +1,6 @@
 // The meals that need one food, and the dates when the kitchen is closed. A `day` here is a date's
 // `day_number()`.
+import calls
 import time { Date }
 import ./units { Quantity }
 
@@ -20,6 +21,14 @@ pub fn are_ascending(dates: [Date]) -> Bool {
   }
 
   true
+}
+
+// Whether a date can be newly entered in the plan.
+pub fn is_in_reach(date: Date, today: Date) -> Bool { 0 <= time.days_between(today, date) <= 365 }
+
+pub fn check_in_reach(date: Date, today: Date, field: Str) {
+  if is_in_reach(date, today) { return }
+  fail calls.invalid("Choose a date from today to 365 days ahead.", field: field)
 }
 
 pub fn has_day(dates: [Date], day: Int) -> Bool { dates.any(it => it.day_number() == day) }

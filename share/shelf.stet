@@ -1,6 +1,7 @@
 // What the server tells the page about the shelves, and the figures that the page works out from
 // that. They're here so that src/pantry.stet can prove that those are the server's own.
 import time { Date }
+import ./food_plan { FoodPlan }
 import ./forecast { Lot, Outlook }
 import ./pace { CookingDays, Pace }
 import ./units { Count }
@@ -31,10 +32,11 @@ pub fn replay(
   kitchen: Kitchen,
   weekly_need: Count,
   taken_today: Size,
+  plan: FoodPlan,
   deliveries: [ShelvedDelivery],
 ) -> Replay {
   claim result.pace
-    == Pace { today: kitchen.today, weekly_need, cooking_days: kitchen.cooking_days, taken_today }
+    == Pace { today: kitchen.today, weekly_need, cooking_days: kitchen.cooking_days, taken_today, plan }
   claim every it in result.outlooks {
     any shown in deliveries { shown.is_usable() and shown.lot() == it.lot }
   }
@@ -52,6 +54,7 @@ pub fn replay(
     weekly_need,
     cooking_days: kitchen.cooking_days,
     taken_today,
+    plan,
   }
 
   lots = deliveries.filter(it => it.is_usable()).map(it => it.lot())

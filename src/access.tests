@@ -17,6 +17,7 @@ test "each route keeps out those who may not use it" with scenarios {
   set_time_limit(5m)
   access_test.run(play, set_up_users, [
     :shared("/_calls/reset/*"),
+    :shared("/_calls/closed_dates/*"),
     :shared("/_calls/deliveries/*"),
     :shared("/_calls/foods/*"),
     :shared("/_calls/giving/*"),
@@ -69,8 +70,8 @@ test "a visitor, or a cook who has left, can't see or take anything" with scenar
 
 // What a cook may use comes after `except`, so that a route that's added later is refused too.
 const only_for_managers = """
-  /_calls/giving/* /_calls/foods/* /_calls/schedule/* except /_calls/foods/list /_calls/foods/add
-  /_calls/schedule/get /_calls/schedule/time_zones
+  /_calls/giving/* /_calls/foods/* /_calls/schedule/* /_calls/closed_dates/*
+  except /_calls/foods/list /_calls/foods/add /_calls/schedule/get /_calls/schedule/time_zones
   """
 
 // This is called for each of two users, on one server. If the test can't make an export work, it

@@ -1,12 +1,14 @@
 // What's on the shelves, and what the forecast makes of it.
 import time { Date }
 import server/backend { Now, User }
+import ../share/food_plan { FoodPlan }
 import ../share/forecast { Lot }
 import ../share/shelf { Kitchen, ShelvedDelivery }
 import ../share/units { Count }
 import ./access
 import ./foods { ListedFood }
 import ./outlook
+import ./planned
 import ./roles
 import ./state { State }
 
@@ -20,8 +22,8 @@ pub data Stock {
   needed_again: Int,
 }
 
-// A food's screen plays the forecast itself, so it needs both of these as they were at one moment.
-pub data FoodPage { kitchen: Kitchen, stock: Stock }
+// A food's screen plays the forecast itself, so it needs all of these as they were at one moment.
+pub data FoodPage { kitchen: Kitchen, stock: Stock, plan: FoodPlan }
 
 export query kitchen(user: User, db: State, now: Now) -> Kitchen {
   claim succeeds
@@ -63,7 +65,7 @@ export query one(user: User, db: State, now: Now, food_id: Text) -> FoodPage {
   }
 
   today = db.today(now)
-  FoodPage { kitchen: kitchen_on(db, user, today), stock: stock_of(db, user, food_id, today) }
+  FoodPage { kitchen: kitchen_on(db, user, today), stock: stock_of(db, user, food_id, today), plan: planned.for_food(db, today) }
 }
 
 fn stock_of(db: State, user: User, food_id: Str, today: Date) -> Stock {
@@ -125,6 +127,7 @@ fn deliveries_of(db: State, user: User, food_id: Str, today: Date) -> List<Shelv
 spec fn is_true_to_the_day(db: State, today: Date, page: FoodPage) -> Bool {
   page.kitchen.today == today
     and page.kitchen.cooking_days == db.schedule.cooking_days
+    and page.plan == planned.for_food(db, today)
     and is_true_to_the_shelves(db, today, page.stock)
 }
 
@@ -172,15 +175,16 @@ pub proof fn a_foods_screen_gives_the_servers_figures(
   today: Date,
   kitchen: Kitchen,
   stock: Stock,
+  plan: FoodPlan,
   need: Count,
 ) {
-  require is_true_to_the_day(db, today, FoodPage { kitchen, stock })
+  require is_true_to_the_day(db, today, FoodPage { kitchen, stock, plan })
   require stock.food.weekly_need == need
 
-  require shelf.replay(kitchen, need, stock.taken_today, stock.deliveries) returns _
+  require shelf.replay(kitchen, need, stock.taken_today, plan, stock.deliveries) returns _
   require outlook.of_food(db, stock.food.id, today) returns _
 
-  spec drawn = shelf.replay(kitchen, need, stock.taken_today, stock.deliveries)
+  spec drawn = shelf.replay(kitchen, need, stock.taken_today, plan, stock.deliveries)
   spec served = outlook.of_food(db, stock.food.id, today)
 
   // Each line of the timeline is one of the server's, at the same pace, and so has the same days.

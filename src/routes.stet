@@ -3,6 +3,7 @@ import server/backend
 import server/http
 import ./account
 import ./account_mail
+import ./closed_dates
 import ./deliveries
 import ./foods
 import ./giving
@@ -24,6 +25,7 @@ pub fn config() -> http.Config {
 // A file's add_routes serves its queries and mutations.
 pub fn add(edit router: backend.Router) {
   account.add_routes(edit router)
+  closed_dates.add_routes(edit router)
   deliveries.add_routes(edit router)
   foods.add_routes(edit router)
   giving.add_routes(edit router)

@@ -171,3 +171,8 @@ pub EntryIndexes is store.Indexes<Text, Entry> {
 }
 
 pub fn utc_day(at: Moment) -> Int { at.ms().floor_div(24h.ms()) }
+
+// ## The plan
+
+// Its key is the date, and there's no more to say about it.
+pub data Closing {}

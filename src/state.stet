@@ -9,7 +9,7 @@ import server/store { InMemory, Table }
 import ../share/units { Unit }
 import ./roles { Role }
 import ./rows {
-  Delivery, DeliveryIndexes, Entry, EntryIndexes, Food, FoodIndexes, Schedule, UserName,
+  Closing, Delivery, DeliveryIndexes, Entry, EntryIndexes, Food, FoodIndexes, Schedule, UserName,
 }
 import ./state_rules
 
@@ -20,6 +20,7 @@ pub type State {
   pub foods: Table<Text, Food, InMemory, FoodIndexes> = Table(),
   pub deliveries: Table<Text, Delivery, InMemory, DeliveryIndexes> = Table(),
   pub entries: Table<Text, Entry, InMemory, EntryIndexes> = Table(),
+  pub closed_dates: Table<Date, Closing> = Table(),
 }
 
 pub State is store.Tables
@@ -42,7 +43,7 @@ pub State is saved_state.Stored {
 
   fn rules(before: State, after: State, edit tx: saved_state.Tx) {
     // A new table won't compile until it's listed here, as a reminder to give it a rule.
-    State { schedule: _, names: _, foods: _, deliveries: _, entries: _ } = after
+    State { schedule: _, names: _, foods: _, deliveries: _, entries: _, closed_dates: _ } = after
     (is_manager, today) = (roles.is_manager(tx.role), before.today(tx.now))
 
     kept_gifts = tx.keeps_rule(
@@ -56,6 +57,18 @@ pub State is saved_state.Stored {
       is_manager or state_rules.keeps_the_week(before, after),
     )
     proved require kept_week
+
+    kept_plan = tx.keeps_rule(
+      "only a manager changes the plan",
+      is_manager or state_rules.keeps_the_plan(before, after),
+    )
+    proved require kept_plan
+
+    kept_in_reach = tx.keeps_rule(
+      "a new date in the plan is from today to 365 days ahead",
+      state_rules.plans_within_a_year(before, after, today),
+    )
+    proved require kept_in_reach
 
     kept_names = tx.keeps_rule(
       "only a manager can set or change a name",

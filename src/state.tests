@@ -236,3 +236,23 @@ test "no change floods the log" {
 
   expect rule == if count == 50 { "" } else { "no change floods the log" }
 }
+
+test "only a manager closes or reopens a date" {
+  var closed = sample_state()
+  closed.closed_dates.put(monday, Closing {})
+  (user_id, rule): (Str, Str) = each(("mo", ""), ("ann", "only a manager changes the plan"))
+  expect broken(user_id, db => db.closed_dates.put(monday, Closing {})) == rule
+  expect broken(user_id, before: closed, db => db.closed_dates.remove(monday)) == rule
+}
+
+test "a new date in the plan is from today to 365 days ahead" {
+  offset = each(-1, 0, 365, 366)
+  date = monday.plus_days(offset) else panic("that's a real date")
+  rule = if offset is 0 | 365 {
+    ""
+  } else {
+    "a new date in the plan is from today to 365 days ahead"
+  }
+
+  expect broken("mo", db => db.closed_dates.put(date, Closing {})) == rule
+}

@@ -20,6 +20,10 @@ pub fn keeps_the_week(before: State, after: State) -> Bool {
   only_adds_foods and after.schedule == before.schedule
 }
 
+pub fn keeps_the_plan(before: State, after: State) -> Bool {
+  after.closed_dates.all_changes(before.closed_dates, (_, _, _) => false)
+}
+
 pub fn keeps_gifts(before: State, after: State) -> Bool {
   after.deliveries.all_changes(before.deliveries, (_, was, now) => {
     (now?.set_aside else 0) == (was?.set_aside else 0)
@@ -106,6 +110,16 @@ pub fn hides_no_stock(before: State, after: State) -> Bool {
   })
 
   removes_only_empty_foods and stocks_only_listed_foods
+}
+
+pub fn plans_within_a_year(before: State, after: State, today: Date) -> Bool {
+  after.closed_dates.all_changes(before.closed_dates, (date, _, now) => {
+    now is none or is_within_a_year(date, today)
+  })
+}
+
+fn is_within_a_year(date: Date, today: Date) -> Bool {
+  today <= date and date.day_number() <= today.day_number() + 365
 }
 
 pub fn keeps_the_log(before: State, after: State, user_id: Str) -> Bool {

@@ -1,4 +1,5 @@
 // One food: its forecast, day by day, and its deliveries.
+import ../../share/food_plan { FoodPlan }
 import ../../share/shelf { Kitchen, Replay, ShelvedDelivery }
 import ../../share/units { Count }
 import ../../src/foods { ListedFood }
@@ -31,7 +32,7 @@ view FoodScreen(id: Text) at "/foods/{id}" in KitchenLayout {
     <TakeButton stock={@stock} today={@kitchen.today}/>
     <RecordButton food_name={@food.name}/>
   </header>
-  <Forecast stock={@stock} kitchen={@kitchen}/>
+  <Forecast stock={@stock} plan={@page.plan} kitchen={@kitchen}/>
   if not @stock.deliveries.is_empty() {
     <section>
       <h2>"On the shelves"</h2>
@@ -45,7 +46,7 @@ view FoodScreen(id: Text) at "/foods/{id}" in KitchenLayout {
   }
 }
 
-view Forecast(stock: Stock, kitchen: Kitchen) {
+view Forecast(stock: Stock, plan: FoodPlan, kitchen: Kitchen) {
   live food = stock.food
   var typed_need: Count? = none
   live need = if @typed_need is none or not kitchen.is_manager {
@@ -54,7 +55,7 @@ view Forecast(stock: Stock, kitchen: Kitchen) {
     @typed_need
   }
 
-  live replay = @need.map(need => shelf.replay(kitchen, need, stock.taken_today, stock.deliveries))
+  live replay = @need.map(need => shelf.replay(kitchen, need, stock.taken_today, plan, stock.deliveries))
 
   <div class="card stack">
     <div class="row">
