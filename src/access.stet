@@ -5,7 +5,7 @@ import time { Date }
 import server/backend { Tx }
 import ../share/entry_kinds { EntryKind }
 import ./roles
-import ./rows { Delivery, Entry, Food }
+import ./rows { Delivery, Entry, Food, Meal }
 import ./state { State }
 
 pub fn check_manager(tx: Tx, action: Str) {
@@ -15,6 +15,10 @@ pub fn check_manager(tx: Tx, action: Str) {
 pub fn food(db: State, id: Str) -> Food {
   if db.foods.get(id) is some(saved) and not saved.is_removed { return saved }
   fail calls.not_found("That food isn't in the pantry any more.")
+}
+
+pub fn meal(db: State, id: Str) -> Meal {
+  db.meals.get(id) else fail calls.not_found("That meal has been removed.")
 }
 
 pub fn delivery(db: State, id: Str) -> Delivery {

@@ -4,6 +4,7 @@ import server/two_worlds
 import ./account { signed_in }
 import ./foods { Naming, add_food }
 import ./main { play }
+import ./meals { stew }
 import ./people { invited }
 import ./sample_kitchen { Sample, deliver, march, milk_kitchen, shelved }
 import ./shelves { taking }
@@ -22,6 +23,7 @@ test "each route keeps out those who may not use it" with scenarios {
     :shared("/_calls/foods/*"),
     :shared("/_calls/giving/*"),
     :shared("/_calls/log/for_month"),
+    :shared("/_calls/meals/*"),
     :shared("/_calls/pantry/*"),
     :shared("/_calls/schedule/*"),
     :shared("/_calls/shelves/*"),
@@ -35,9 +37,13 @@ test "only a manager can tell what someone's email address is" with scenarios {
   two_worlds.run(play, worlds => {
     (admin, (bo, _)) = (signed_in("admin"), invited("bo"))
 
-    // This gives the routes for giving food away something to be tried on.
-    spare = deliver(bo, add_food(admin, "Milk", :liter, 0), 900, march(9))
-    admin.send(Server.giving.set_aside(spare, 500))
+    // This gives the routes for giving food away, and for meals, something to be tried on.
+    milk = add_food(admin, "Milk", :liter, 0)
+    admin.send(Server.giving.set_aside(deliver(bo, milk, 900, march(9)), 500))
+    for caller in [copy admin, copy bo, anonymous()] {
+      _ = caller.post_call(Server.meals.add(stew(milk, 1, march(4))))
+    }
+
     _ = worlds.secretly_either(
       owner: admin,
       outsiders: [bo, anonymous()],
@@ -70,7 +76,7 @@ test "a visitor, or a cook who has left, can't see or take anything" with scenar
 
 // What a cook may use comes after `except`, so that a route that's added later is refused too.
 const only_for_managers = """
-  /_calls/giving/* /_calls/foods/* /_calls/schedule/* /_calls/closed_dates/*
+  /_calls/giving/* /_calls/foods/* /_calls/schedule/* /_calls/closed_dates/* /_calls/meals/*
   except /_calls/foods/list /_calls/foods/add /_calls/schedule/get /_calls/schedule/time_zones
   """
 

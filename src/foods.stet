@@ -8,6 +8,7 @@ import ../share/food_names
 import ../share/units { Count, Unit }
 import ./access
 import ./outlook
+import ./planned
 import ./rows { Food }
 import ./state { State }
 
@@ -73,6 +74,10 @@ export mutation remove(edit db: State, edit tx: Tx, id: Text) {
   food = access.food(db, id)
   if db.deliveries.count_by(it => it.on_shelf, id) > 0 {
     fail calls.invalid("{food.name} can't be removed while some is on the shelves.")
+  }
+
+  if planned.meals_with(db, id, db.today(tx.now)).first() is some(meal) {
+    fail calls.invalid("{food.name} can't be removed while it's planned for {meal.name}.")
   }
 
   db.foods.put(id, Food { ..food, is_removed: true })

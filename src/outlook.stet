@@ -66,12 +66,12 @@ pub fn usual_pace(db: State, food_id: Str, today: Date) -> Pace? {
     usual.today == today
       and usual.cooking_days == db.schedule.cooking_days
       and usual.taken_today == logged_takes(db, food_id, today)
-      and usual.plan == planned.for_food(db, today)
+      and usual.plan == planned.for_food(db, food_id, today)
   }
 
   weekly_need = try db.foods.get(food_id)?.weekly_need
   taken_today = taken_on(db, food_id, today)
-  Pace { today, weekly_need, cooking_days: db.schedule.cooking_days, taken_today, plan: planned.for_food(db, today) }
+  Pace { today, weekly_need, cooking_days: db.schedule.cooking_days, taken_today, plan: planned.for_food(db, food_id, today) }
 }
 
 // A food's deliveries in the order that they were recorded.

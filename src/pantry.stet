@@ -65,7 +65,7 @@ export query one(user: User, db: State, now: Now, food_id: Text) -> FoodPage {
   }
 
   today = db.today(now)
-  FoodPage { kitchen: kitchen_on(db, user, today), stock: stock_of(db, user, food_id, today), plan: planned.for_food(db, today) }
+  FoodPage { kitchen: kitchen_on(db, user, today), stock: stock_of(db, user, food_id, today), plan: planned.for_food(db, food_id, today) }
 }
 
 fn stock_of(db: State, user: User, food_id: Str, today: Date) -> Stock {
@@ -127,7 +127,7 @@ fn deliveries_of(db: State, user: User, food_id: Str, today: Date) -> List<Shelv
 spec fn is_true_to_the_day(db: State, today: Date, page: FoodPage) -> Bool {
   page.kitchen.today == today
     and page.kitchen.cooking_days == db.schedule.cooking_days
-    and page.plan == planned.for_food(db, today)
+    and page.plan == planned.for_food(db, page.stock.food.id, today)
     and is_true_to_the_shelves(db, today, page.stock)
 }
 

@@ -1,9 +1,25 @@
 // Reads one food's part of the plan from the saved rows, for its forecast.
 import time { Date }
-import ../share/food_plan { Dates, FoodPlan }
+import ../share/food_plan { Dates, FoodPlan, MealNeed }
+import ./rows { Meal }
 import ./state { State }
 
-pub fn for_food(db: State, today: Date) -> FoodPlan { FoodPlan { closed: closed_from(db, today) } }
+pub fn for_food(db: State, food_id: Str, today: Date) -> FoodPlan {
+  FoodPlan {
+    meals: meals_with(db, food_id, today).map(meal => need_of(meal, food_id)),
+    closed: closed_from(db, today),
+  }
+}
+
+// The meals that name a food, and are weekly, today or later.
+pub fn meals_with(db: State, food_id: Str, today: Date) -> List<Meal> {
+  db.meals.all_with_key(it => it.food, food_id).values().filter(it => it.is_to_come(today))
+}
+
+fn need_of(meal: Meal, food_id: Str) -> MealNeed {
+  amount = meal.ingredients.sum(it => if it.food_id == food_id { it.amount } else { 0 })
+  MealNeed { name: meal.name, timing: meal.timing, amount }
+}
 
 fn closed_from(db: State, today: Date) -> Dates {
   claim every date: Date {

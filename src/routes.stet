@@ -8,6 +8,7 @@ import ./deliveries
 import ./foods
 import ./giving
 import ./log
+import ./meals
 import ./pantry
 import ./people
 import ./reset
@@ -30,6 +31,7 @@ pub fn add(edit router: backend.Router) {
   foods.add_routes(edit router)
   giving.add_routes(edit router)
   log.add_routes(edit router)
+  meals.add_routes(edit router)
   pantry.add_routes(edit router)
   people.add_routes(edit router)
   reset.add_routes(edit router)

@@ -4,8 +4,9 @@ import unicode
 import server/store
 import ../share/entry_kinds { EntryKind }
 import ../share/food_names
+import ../share/food_plan { Timing }
 import ../share/pace { CookingDays }
-import ../share/units { Count, Unit }
+import ../share/units { Count, Quantity, Unit }
 
 pub type UserName = Text
   where not it.is_blank() and it.char_count() <= 100, "Enter a name of up to 100 characters."
@@ -173,6 +174,23 @@ pub EntryIndexes is store.Indexes<Text, Entry> {
 pub fn utc_day(at: Moment) -> Int { at.ms().floor_div(24h.ms()) }
 
 // ## The plan
+
+pub type MealName = Text
+  where not it.is_blank() and it.char_count() <= 60, "Enter a name of up to 60 characters."
+
+pub data Ingredient { food_id: Text, amount: Quantity }
+pub type Ingredients = List<Ingredient> where 1 <= it.size <= 20
+pub data Meal { name: MealName, timing: Timing, ingredients: Ingredients }
+
+pub fn Meal.is_to_come(self, today: Date) -> Bool { @timing.is_weekly or today <= @timing.date }
+
+pub data MealIndexes { food: store.Index<Text> }
+
+pub MealIndexes is store.Indexes<Text, Meal> {
+  fn add_keys(edit self, _id: Text, meal: Meal) {
+    for ingredient in meal.ingredients { @food.add(ingredient.food_id) }
+  }
+}
 
 // Its key is the date, and there's no more to say about it.
 pub data Closing {}

@@ -47,6 +47,8 @@ spec fn only_marks_surplus(before: State, after: State, id: Str, today: Date) ->
     })
     and after.foods.row(was.food_id) == before.foods.row(was.food_id)
     and after.schedule == before.schedule
+    and identical(after.meals, before.meals)
+    and identical(after.closed_dates, before.closed_dates)
     and has_same_takes(before, after)
 }
 

@@ -9,7 +9,8 @@ import server/store { InMemory, Table }
 import ../share/units { Unit }
 import ./roles { Role }
 import ./rows {
-  Closing, Delivery, DeliveryIndexes, Entry, EntryIndexes, Food, FoodIndexes, Schedule, UserName,
+  Closing, Delivery, DeliveryIndexes, Entry, EntryIndexes, Food, FoodIndexes, Meal, MealIndexes,
+  Schedule, UserName,
 }
 import ./state_rules
 
@@ -20,6 +21,7 @@ pub type State {
   pub foods: Table<Text, Food, InMemory, FoodIndexes> = Table(),
   pub deliveries: Table<Text, Delivery, InMemory, DeliveryIndexes> = Table(),
   pub entries: Table<Text, Entry, InMemory, EntryIndexes> = Table(),
+  pub meals: Table<Text, Meal, InMemory, MealIndexes> = Table(),
   pub closed_dates: Table<Date, Closing> = Table(),
 }
 
@@ -43,7 +45,16 @@ pub State is saved_state.Stored {
 
   fn rules(before: State, after: State, edit tx: saved_state.Tx) {
     // A new table won't compile until it's listed here, as a reminder to give it a rule.
-    State { schedule: _, names: _, foods: _, deliveries: _, entries: _, closed_dates: _ } = after
+    State {
+      schedule: _,
+      names: _,
+      foods: _,
+      deliveries: _,
+      entries: _,
+      meals: _,
+      closed_dates: _,
+    } = after
+
     (is_manager, today) = (roles.is_manager(tx.role), before.today(tx.now))
 
     kept_gifts = tx.keeps_rule(
@@ -123,6 +134,12 @@ pub State is saved_state.Stored {
       state_rules.hides_no_stock(before, after),
     )
     proved require kept_in_sight
+
+    kept_foods = tx.keeps_rule(
+      "no meal is planned with a removed food",
+      state_rules.plans_no_removed_food(before, after, today),
+    )
+    proved require kept_foods
 
     kept_log = tx.keeps_rule(
       "an entry is in its author's name, and is only ever undone",

@@ -1,6 +1,8 @@
 // These tests break each rule on purpose. The mutations never do, so nothing else would notice if
 // one were weakened.
 import ../share/entry_kinds { EntryKind }
+import ../share/food_plan { Timing }
+import ./rows { Ingredient }
 
 const monday = Date { year: 2027, month: 3, day: 1 }
 const tuesday = Date { year: 2027, month: 3, day: 2 }
@@ -255,4 +257,42 @@ test "a new date in the plan is from today to 365 days ahead" {
   }
 
   expect broken("mo", db => db.closed_dates.put(date, Closing {})) == rule
+  for timing in [Timing { date }, Timing { date: monday, is_weekly: true, skipped: [date] }] {
+    expect broken("mo", db => db.meals.put("stew", stew("milk", timing))) == rule
+  }
+}
+
+fn stew(food_id: Str, timing: Timing = Timing { date: monday }) -> Meal {
+  Meal { name: "Stew", timing, ingredients: [Ingredient { food_id, amount: 2 }] }
+}
+
+test "only a manager adds, changes or removes a meal" {
+  var planned = sample_state()
+  planned.meals.put("stew", stew("milk", Timing { date: tuesday }))
+  (user_id, rule): (Str, Str) = each(("mo", ""), ("ann", "only a manager changes the plan"))
+  expect broken(user_id, db => db.meals.put("stew", stew("milk"))) == rule
+  expect broken(user_id, before: planned, db => db.meals.put("stew", stew("milk"))) == rule
+  expect broken(user_id, before: planned, db => db.meals.remove("stew")) == rule
+}
+
+test "nothing that the forecast uses for a meal is set aside" {
+  var planned = sample_state()
+  planned.meals.put("stew", stew("milk"))
+  expect broken("mo", before: planned, db => force(edit db, "mo", :set_aside, 3)) == ""
+  expect broken("mo", before: planned, db => force(edit db, "mo", :set_aside, 4))
+    .contains("left over")
+}
+
+test "no meal is planned with a removed food" {
+  rice = Food { name: "Rice", unit: :kg }
+  (removed, rule) = (Food { ..rice, is_removed: true }, "no meal is planned with a removed food")
+  (today, is_weekly) = (each(monday, tuesday), each(true, false))
+  var before = sample_state()
+  before.foods.put("rice", removed)
+  expect broken("mo", before: before, db => db.meals.put("stew", stew("rice"))) == rule
+
+  before.foods.put("rice", rice)
+  before.meals.put("stew", stew("rice", Timing { date: monday, is_weekly }))
+  expect broken("mo", today: today, before: before, db => db.foods.put("rice", removed))
+    == if is_weekly or today == monday { rule } else { "" }
 }
