@@ -9,7 +9,7 @@ import ./units { Count }
 pub data Kitchen { today: Date, cooking_days: CookingDays, time_zone: Text, is_manager: Bool }
 
 // `free` is what's on the shelf and isn't set aside. `surplus` is how much of that is still good
-// but will be left over.
+// but will be left over. If the food has no weekly need, those units count as `no_forecast`.
 pub data ShelvedDelivery {
   key id: Text,
   use_by: Date,
@@ -18,6 +18,7 @@ pub data ShelvedDelivery {
   received: Count,
   free: Count,
   surplus: Count,
+  no_forecast: Count,
   set_aside: Count,
   may_correct: Bool,
 }

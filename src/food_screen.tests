@@ -1,8 +1,11 @@
 import calls { Edit }
 import test_tabs { BrowserTab, css, role }
 import server/scenarios { wait }
+import ../share/units { Count }
+import ./account { signed_in }
 import ./foods { add_food }
 import ./main { play }
+import ./meals { stew }
 import ./sample_kitchen { Sample, deliver, march, milk_kitchen, shelved, table_rows }
 import ./schedule { Schedule }
 import ./shelves { taking }
@@ -121,5 +124,39 @@ test "the keyboard can find out what's left each night" {
       wait(1s)
       expect tab.texts(role(:tooltip)) == ["{left} left that night"]
     }
+  })
+}
+
+test "with no weekly need, what meals use will be used, and the rest can't be set aside" {
+  play(() => {
+    manager = signed_in("admin")
+    yogurt = add_food(manager, "Yogurt", :tub, none)
+    tubs = deliver(manager, yogurt, 48, march(4))
+    for (amount, day) in [(18, 2), (12, 2), (10, 5)] {
+      _ = manager.send(Server.meals.add(stew(yogurt, amount, march(day))))
+    }
+
+    tab = manager.open_tab("/foods/{yogurt}")
+    expect tab.is_visible("Meals will use 30 of 48 tubs. The rest has no forecast.")
+    expect tab.texts(css(".shelved .fate-key li")) == ["30 will be used", "18 with no forecast"]
+    expect drawn(tab, 1) == ".30............" and tab.count(css(".too-late")) == 0
+    expect tab.texts(css(".timeline .badge")) == ["18 with no forecast"]
+    expect manager.send(Server.giving.set_aside(tubs, 1)) fails e and e.kind is :invalid
+
+    _ = manager.send(Server.foods.set_weekly_need(yogurt, Edit<Count?>.of(none, 0)))
+    wait(5s)
+    expect tab.texts(css(".shelved .fate-key li")) == ["30 will be used", "18 left over"]
+    manager.send(Server.giving.set_aside(tubs, 18))
+  })
+}
+
+test "a manager isn't told that a food has no forecast if meals use all of it" {
+  (amount, reminders) = each((5, 1), (6, 0))
+  play(() => {
+    manager = signed_in("admin")
+    tofu = add_food(manager, "Tofu", :pack, none)
+    _ = deliver(manager, tofu, 6, march(4))
+    _ = manager.send(Server.meals.add(stew(tofu, amount, march(4))))
+    expect manager.open_tab("/surplus").count("enter what a week needs") == reminders
   })
 }

@@ -8,24 +8,20 @@ import ./planned
 import ./rows { Entry, utc_day }
 import ./state { State }
 
-// A food's forecast, which is empty until it has a weekly need. With `put_back`, it imagines that
-// all that's set aside is free again. It still uses none of that after its date.
+// A food's forecast. With `put_back`, it imagines that all that's set aside is free again. It still
+// uses none of that after its date.
 pub fn of_food(db: State, food_id: Str, today: Date, put_back: Bool = false) -> List<Outlook> {
   // Each delivery that's on the shelf comes once, with just its free units.
   claim result.all_distinct(it => it.lot.id)
   claim every outlook in result { is_lot_of(db, food_id, outlook.lot, put_back) }
-  claim if usual_pace(db, food_id, today) is some(usual) {
-    forecast.is_played(usual, result) and every lot: Lot {
-      if is_lot_of(db, food_id, lot, put_back) {
-        any outlook in result { outlook.lot == lot }
-      }
+  claim forecast.is_played(usual_pace(db, food_id, today), result)
+  claim every lot: Lot {
+    if is_lot_of(db, food_id, lot, put_back) {
+      any outlook in result { outlook.lot == lot }
     }
-  } else {
-    result.is_empty()
   }
 
-  pace = usual_pace(db, food_id, today) else return []
-  forecast.play(pace, lots(db, food_id, put_back))
+  forecast.play(usual_pace(db, food_id, today), lots(db, food_id, put_back))
 }
 
 pub fn units_used(db: State, food_id: Str, today: Date, put_back: Bool = false) -> Int {
@@ -41,15 +37,17 @@ pub fn left_over(db: State, food_id: Str, today: Date) -> Map<Text, Count> {
   Map.of(of_food(db, food_id, today), it => (it.lot.id, it.left_over))
 }
 
+// A food with no weekly need has none, since nobody has said that only its meals use it.
 pub fn surplus(db: State, delivery_id: Str, today: Date) -> Count {
   claim if db.deliveries.row(delivery_id) is none { result == 0 }
   claim if db.deliveries.row(delivery_id) is some(saved) {
-    is_own_answer(of_food(db, saved.food_id, today), delivery_id, result)
+    (if db.foods.row(saved.food_id)?.weekly_need is none { result == 0 } else { is_own_answer(of_food(db, saved.food_id, today), delivery_id, result) })
       and result + saved.taken + saved.set_aside + saved.given_away + saved.thrown_out
         <= saved.received
   }
 
   delivery = db.deliveries.get(delivery_id) else return 0
+  if db.foods.get(delivery.food_id)?.weekly_need is none { return 0 }
   left_over(db, delivery.food_id, today).get(delivery_id) else 0
 }
 
@@ -60,16 +58,15 @@ pub spec fn is_own_answer(outlooks: [Outlook], delivery_id: Str, units: Int) -> 
   }) and (units == 0 or any it in outlooks { it.lot.id == delivery_id })
 }
 
-pub fn usual_pace(db: State, food_id: Str, today: Date) -> Pace? {
-  claim result?.weekly_need == db.foods.row(food_id)?.weekly_need
-  claim if result is some(usual) {
-    usual.today == today
-      and usual.cooking_days == db.schedule.cooking_days
-      and usual.taken_today == logged_takes(db, food_id, today)
-      and usual.plan == planned.for_food(db, food_id, today)
-  }
+// With no weekly need, only the food's meals need any.
+pub fn usual_pace(db: State, food_id: Str, today: Date) -> Pace {
+  claim result.today == today
+    and result.weekly_need == (db.foods.row(food_id)?.weekly_need else 0)
+    and result.cooking_days == db.schedule.cooking_days
+    and result.taken_today == logged_takes(db, food_id, today)
+    and result.plan == planned.for_food(db, food_id, today)
 
-  weekly_need = try db.foods.get(food_id)?.weekly_need
+  weekly_need = db.foods.get(food_id)?.weekly_need else 0
   taken_today = taken_on(db, food_id, today)
   Pace { today, weekly_need, cooking_days: db.schedule.cooking_days, taken_today, plan: planned.for_food(db, food_id, today) }
 }

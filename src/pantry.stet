@@ -65,7 +65,11 @@ export query one(user: User, db: State, now: Now, food_id: Text) -> FoodPage {
   }
 
   today = db.today(now)
-  FoodPage { kitchen: kitchen_on(db, user, today), stock: stock_of(db, user, food_id, today), plan: planned.for_food(db, food_id, today) }
+  FoodPage {
+    kitchen: kitchen_on(db, user, today),
+    stock: stock_of(db, user, food_id, today),
+    plan: planned.for_food(db, food_id, today),
+  }
 }
 
 fn stock_of(db: State, user: User, food_id: Str, today: Date) -> Stock {
@@ -88,8 +92,10 @@ fn deliveries_of(db: State, user: User, food_id: Str, today: Date) -> List<Shelv
   claim lists_the_shelf(db, food_id, today, result)
 
   left_over = outlook.left_over(db, food_id, today)
+  has_need = db.foods.get(food_id)?.weekly_need is not none
   shelved = db.deliveries.all_with_key(it => it.on_shelf, food_id).to_list().map(((id, saved)) => {
     is_expired = saved.use_by < today
+    unused = if is_expired { 0 } else { left_over.get(id) else 0 }
     ShelvedDelivery {
       id,
       use_by: saved.use_by,
@@ -97,7 +103,8 @@ fn deliveries_of(db: State, user: User, food_id: Str, today: Date) -> List<Shelv
       source: saved.source,
       received: saved.received,
       free: saved.free(),
-      surplus: if is_expired { 0 } else { left_over.get(id) else 0 },
+      surplus: if has_need { unused } else { 0 },
+      no_forecast: if has_need { 0 } else { unused },
       set_aside: saved.set_aside,
       may_correct: access.correction_refusal(user.id, user.role, saved) is none,
     }
@@ -156,15 +163,17 @@ spec fn lists_the_shelf(db: State, food_id: Str, today: Date, listed: [ShelvedDe
 }
 
 spec fn has_own_figures(db: State, food_id: Str, today: Date, shown: ShelvedDelivery) -> Bool {
+  unused = shown.surplus + shown.no_forecast
   outlook.is_on_shelf(db, food_id, shown.lot())
     and db.deliveries.row(shown.id)?.set_aside == shown.set_aside
     and db.deliveries.row(shown.id)?.received == shown.received
     and shown.is_expired == (shown.use_by.day_number() < today.day_number())
-    and shown.surplus <= shown.free
+    and unused <= shown.free
+    and shown.surplus == (if db.foods.row(food_id)?.weekly_need is none { 0 } else { unused })
     and if shown.is_expired {
-      shown.surplus == 0
+      unused == 0
     } else {
-      outlook.is_own_answer(outlook.of_food(db, food_id, today), shown.id, shown.surplus)
+      outlook.is_own_answer(outlook.of_food(db, food_id, today), shown.id, unused)
     }
 }
 
@@ -179,7 +188,7 @@ pub proof fn a_foods_screen_gives_the_servers_figures(
   need: Count,
 ) {
   require is_true_to_the_day(db, today, FoodPage { kitchen, stock, plan })
-  require stock.food.weekly_need == need
+  require (stock.food.weekly_need else 0) == need
 
   require shelf.replay(kitchen, need, stock.taken_today, plan, stock.deliveries) returns _
   require outlook.of_food(db, stock.food.id, today) returns _
@@ -192,8 +201,10 @@ pub proof fn a_foods_screen_gives_the_servers_figures(
   claim every line in drawn.outlooks { served.has(line) }
   claim drawn.outlooks.sum(it => it.used) == served.sum(it => it.used)
 
-  // Each delivery's surplus is what its line leaves over.
-  claim every it in stock.deliveries { outlook.is_own_answer(drawn.outlooks, it.id, it.surplus) }
+  // Each delivery's surplus, or what has no forecast, is what its line leaves over.
+  claim every it in stock.deliveries {
+    outlook.is_own_answer(drawn.outlooks, it.id, it.surplus + it.no_forecast)
+  }
 
   prove outlook.usual_pace(db, stock.food.id, today) == drawn.pace
   prove every line in drawn.outlooks { outlook.is_on_shelf(db, stock.food.id, line.lot) }

@@ -11,8 +11,8 @@ pub fn between(before: State, after: State, id: Str, today: Date) -> Int {
   food_id = before.deliveries.get(id)?.food_id else return 0
   (full, fewer) = (outlook.of_food(before, food_id, today), outlook.of_food(after, food_id, today))
   proof {
-    if only_marks_surplus(before, after, id, today)
-        and outlook.usual_pace(before, food_id, today) is some(pace) {
+    if only_marks_surplus(before, after, id, today) {
+      pace = outlook.usual_pace(before, food_id, today)
       takes_add_up_the_same(before, after, food_id, today)
       prove outlook.usual_pace(after, food_id, today) == pace
       prove every kept in fewer {

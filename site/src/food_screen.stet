@@ -55,12 +55,12 @@ view Forecast(stock: Stock, plan: FoodPlan, kitchen: Kitchen) {
     @typed_need
   }
 
-  live replay = @need.map(need => shelf.replay(kitchen, need, stock.taken_today, plan, stock.deliveries))
+  live replay = shelf.replay(kitchen, @need else 0, stock.taken_today, plan, stock.deliveries)
 
   <div class="card stack">
     <div class="row">
       <hgroup>
-        <h2 class="verdict">{verdict(stock, @replay)}</h2>
+        <h2 class="verdict">{verdict(stock, @replay, has_need: @need is not none)}</h2>
         if @need is some(need) {
           <p>
             "At {@food.unit.amount(need)} a week, earliest dates first. "
@@ -75,18 +75,22 @@ view Forecast(stock: Stock, plan: FoodPlan, kitchen: Kitchen) {
         </div>
       }
     </div>
-    if @replay is some(replay) and not replay.outlooks.is_empty() {
-      <Timeline pace={replay.pace} outlooks={replay.outlooks} unit={@food.unit}/>
+    if (@need is not none or not plan.meals.is_empty()) and not @replay.outlooks.is_empty() {
+      <Timeline pace={@replay.pace} outlooks={@replay.outlooks} unit={@food.unit} unused={if @need is none { :unknown } else { :surplus }}/>
     }
   </div>
 }
 
-fn verdict(stock: Stock, replay: Replay?) -> Text {
+fn verdict(stock: Stock, replay: Replay, has_need: Bool) -> Text {
   if fates.usable(stock).is_empty() { return "There's none to use." }
-  outlooks =
-    replay?.outlooks else return "There's no forecast until the manager enters a weekly need."
+  outlooks = replay.outlooks
   (left_over, total) = (outlooks.sum(it => it.left_over), outlooks.sum(it => it.lot.units))
   if left_over == 0 { return "We'll use all of it." }
+  if not has_need {
+    if left_over == total { return "There's no forecast until the manager enters a weekly need." }
+    return "Meals will use {(total - left_over).with_commas()} of {stock.food.unit.amount(total)}. The rest has no forecast."
+  }
+
   "{left_over.with_commas()} of {stock.food.unit.amount(total)} will be left over."
 }
 
@@ -99,7 +103,7 @@ view DeliveryRow(food: ListedFood, delivery: ShelvedDelivery, kitchen: Kitchen) 
         if not delivery.source.is_blank() { " from {delivery.source}" }
       </small>
     </div>
-    <FateBar food={food} deliveries={[delivery]}/>
+    <FateBar deliveries={[delivery]}/>
     <div class="row">
       <MoveButtons moves={Move.all} food={food} delivery={delivery} kitchen={kitchen}/>
       if delivery.may_correct {

@@ -116,7 +116,7 @@ view StockCell(line: Line, field: Str, kitchen: Kitchen) {
     "available" => "{food.unit.amount(line.available)}"
     "next_date" => if line.next_date is some(day) { <UseBy day={day} today={kitchen.today}/> }
     "outlook" if deliveries.is_empty() => <span class="muted">"None on the shelves"</span>
-    "outlook" => <FateBar food={food} deliveries={deliveries}/>
+    "outlook" => <FateBar deliveries={deliveries}/>
     else => <TakeButton stock={line.stock} today={kitchen.today}/>
   }
 }

@@ -14,7 +14,7 @@ pub fn piles_of(stocks: [Stock], fate: Fate) -> List<Pile> {
   var piles = List<Pile>()
   for stock in stocks {
     for delivery in stock.deliveries {
-      units = fates.units_of(stock.food, delivery, fate)
+      units = fates.units_of(delivery, fate)
       if units > 0 { piles.push(Pile { food: stock.food, delivery, fate, units }) }
     }
   }

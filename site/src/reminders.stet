@@ -2,6 +2,7 @@
 import locale
 import ../../share/shelf { Kitchen }
 import ../../src/pantry { Stock }
+import ./fates
 
 pub view Reminders(stocks: List<Stock>, kitchen: Kitchen) {
   if not kitchen.is_manager { return }
@@ -19,7 +20,7 @@ pub view Reminders(stocks: List<Stock>, kitchen: Kitchen) {
 }
 
 view MissingNeeds(stocks: List<Stock>) {
-  waiting = stocks.filter(it => it.food.weekly_need is none and not it.deliveries.is_empty())
+  waiting = stocks.filter(it => it.food.weekly_need is none and not is_all_used(it))
 
   if waiting.is_empty() { return }
   <p class="alert">
@@ -29,4 +30,8 @@ view MissingNeeds(stocks: List<Stock>) {
       "."
     </span>
   </p>
+}
+
+fn is_all_used(stock: Stock) -> Bool {
+  stock.deliveries.all(it => fates.units_of(it, :used) == it.free + it.set_aside)
 }

@@ -7,10 +7,12 @@ import ../../share/forecast { Outlook }
 import ../../share/pace { Pace }
 import ../../share/units { Unit }
 import ./dates
+import ./fates { Fate }
 
 const days_shown = 14
 
-pub view Timeline(pace: Pace, outlooks: List<Outlook>, unit: Unit) {
+// `unused` is the fate of what the forecast doesn't use.
+pub view Timeline(pace: Pace, outlooks: List<Outlook>, unit: Unit, unused: Fate) {
   var first_day = 0
   live days = List.filled_by(days_shown, i => @first_day + i)
   live has_later = outlooks.any(it => it.used_in(pace, @first_day + days_shown) < it.used)
@@ -22,14 +24,14 @@ pub view Timeline(pace: Pace, outlooks: List<Outlook>, unit: Unit) {
       for day in @days { <DayHeading pace={pace} day={day}/> }
     </div>
     for outlook in outlooks key outlook.lot.id {
-      <DeliveryLine pace={pace} outlook={outlook} days={@days} unit={unit}/>
+      <DeliveryLine pace={pace} outlook={outlook} days={@days} unit={unit} unused={unused}/>
     }
   </div>
   <div class="row">
     <ul class="fate-key">
       <li class="fate-used">"used that day"</li>
       <li class="fate-unknown">"waiting on the shelf"</li>
-      <li class="fate-surplus">"its date comes with some left over"</li>
+      if unused is :surplus { <li class="fate-surplus">"its date comes with some left over"</li> }
     </ul>
     if @first_day > 0 or @has_later {
       <button
@@ -62,7 +64,7 @@ view DayHeading(pace: Pace, day: Int) {
   </div>
 }
 
-view DeliveryLine(pace: Pace, outlook: Outlook, days: List<Int>, unit: Unit) {
+view DeliveryLine(pace: Pace, outlook: Outlook, days: List<Int>, unit: Unit, unused: Fate) {
   <div class="line delivery" role="row">
     <div role="rowheader">
       <b>{dates.short(outlook.lot.use_by, pace.today)}</b>
@@ -72,20 +74,20 @@ view DeliveryLine(pace: Pace, outlook: Outlook, days: List<Int>, unit: Unit) {
       if outlook.left_over == 0 {
         <span class="badge">"All used"</span>
       } else {
-        <span class="badge warning">"{outlook.left_over.with_commas()} left over"</span>
+        <span class="badge" class.warning={unused is :surplus}>"{outlook.left_over.with_commas()} {unused.words}"</span>
       }
     </div>
     for day in days {
-      <DayCell pace={pace} outlook={outlook} day={day} unit={unit}/>
+      <DayCell pace={pace} outlook={outlook} day={day} unit={unit} unused={unused}/>
     }
   </div>
 }
 
-view DayCell(pace: Pace, outlook: Outlook, day: Int, unit: Unit) {
+view DayCell(pace: Pace, outlook: Outlook, day: Int, unit: Unit, unused: Fate) {
   (used, last_day) = (outlook.used_on(pace, day), forecast.last_day(pace, outlook.lot))
   in_morning = outlook.lot.units - outlook.used_in(pace, day)
   is_on_shelf = day <= last_day and in_morning > 0
-  is_too_late = day == last_day and outlook.left_over > 0
+  is_too_late = day == last_day and outlook.left_over > 0 and unused is :surplus
 
   // Each tooltip is a stop for the Tab key, so a day when nothing happens has none.
   has_tip = used > 0 or is_too_late
