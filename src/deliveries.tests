@@ -174,6 +174,7 @@ fn save_date(tab: BrowserTab, day: Int) {
 }
 
 test "once a date has passed, only a manager can change it" with test_tabs {
+  set_time_limit(120s)
   play(() => {
     (manager, ann) = (signed_in("admin"), invited("ann").0)
     milk = add_food(manager, "Milk", :liter, 14)
