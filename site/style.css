@@ -59,7 +59,7 @@ main.flow > section { border-top: 1px solid var(--border) }
 .fate-expired { --fate: var(--expired) }
 
 .fates { display: grid; gap: 0.3rem; padding-block: 0.35rem }
-@media (width < 40rem) or (width >= 64rem) { td > .fates { min-width: min(20rem, 60vw) } }
+@media (width < 40rem) or (width >= 64rem) { td .fates { min-width: min(20rem, 60vw) } }
 .fate-bar { display: flex; gap: 2px; height: 0.6rem }
 .fate-bar span { min-width: 4px; border-radius: 1rem; background: var(--fate) }
 .fate-key { display: flex; flex-wrap: wrap; gap: 0 0.9rem; margin: 0; padding: 0; list-style: none }

@@ -32,7 +32,7 @@ test "the manager sets surplus aside, puts some back and hands over the rest" wi
     expect amounts(tab, "surplus") == ["1 liter"] and amounts(tab, "aside") == ["3 liters"]
     tab.click("Pantry")
     expect table_rows(tab) == [
-      "Milk | 11 liters | Wed, Mar 3 in 2 days | 10 will be used 1 left over 3 set aside | Take",
+      "Milk | 11 liters | Wed, Mar 3 in 2 days | 10 will be used 1 left over 3 set aside First short on Sat, Mar 6 | Take",
     ]
 
     tab.click("Surplus")

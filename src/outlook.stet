@@ -28,6 +28,12 @@ pub fn units_used(db: State, food_id: Str, today: Date, put_back: Bool = false) 
   of_food(db, food_id, today, put_back: put_back).sum(it => it.used)
 }
 
+// What a food is short of on each of the seven days from `first_day`. Its caller has the pace
+// already, which takes a read of today's log.
+pub fn short_in_week(db: State, food_id: Str, usual: Pace, first_day: Int) -> List<Int> {
+  forecast.short_in_week(usual, forecast.play(usual, lots(db, food_id, put_back: false)), first_day)
+}
+
 // How much will be left over of each of a food's deliveries, by id.
 pub fn left_over(db: State, food_id: Str, today: Date) -> Map<Text, Count> {
   claim every id: Text {

@@ -14,12 +14,13 @@ import ./state { State }
 
 // The deliveries are in the order that the forecast uses them. `needed_again` is how many more
 // units it would use if all that's set aside were put back. Any of several deliveries might meet
-// that need, so it belongs to the food.
+// that need, so it belongs to the food. `first_short_day` is none unless it's in the next seven.
 pub data Stock {
   food: ListedFood,
   taken_today: Size,
   deliveries: List<ShelvedDelivery>,
   needed_again: Int,
+  first_short_day: Date?,
 }
 
 // A food's screen plays the forecast itself, so it needs all of these as they were at one moment.
@@ -85,7 +86,10 @@ fn stock_of(db: State, user: User, food_id: Str, today: Date) -> Stock {
     0
   }
 
-  Stock { food, taken_today: outlook.taken_on(db, food_id, today), deliveries, needed_again }
+  usual = outlook.usual_pace(db, food_id, today)
+  days_until_short = outlook.short_in_week(db, food_id, usual, 0).find_where(it => it > 0)
+  first_short_day = days_until_short.map(days => Date.from_day_number(today.day_number() + days))
+  Stock { food, taken_today: usual.taken_today, deliveries, needed_again, first_short_day }
 }
 
 fn deliveries_of(db: State, user: User, food_id: Str, today: Date) -> List<ShelvedDelivery> {

@@ -20,12 +20,21 @@ test "the pantry shows each food's own forecast, with the earliest date on top" 
     tab = ann.open_tab("/")
     expect table_rows(tab) == [
       "Tofu | 6 packs | Tue, Mar 2 tomorrow | 6 with no forecast | Take",
-      "Milk | 14 liters | Wed, Mar 3 in 2 days | 10 will be used 4 left over | Take",
-      "Bread | 1 loaf | Tue, Mar 9 in 1 week | 1 will be used | Take",
-      "Apples | 0 kg | None on the shelves | Take",
+      "Milk | 14 liters | Wed, Mar 3 in 2 days | 10 will be used 4 left over First short on Sat, Mar 6 | Take",
+      "Bread | 1 loaf | Tue, Mar 9 in 1 week | 1 will be used First short on Tue, Mar 2 | Take",
+      "Apples | 0 kg | None on the shelves First short on Tue, Mar 2 | Take",
     ]
     expect (tab.attribute(css(".fate-bar .fate-surplus"), "style") else "").contains("flex-grow: 4")
     expect manager.open_tab("/").has_text(css(".alert"), "There's no forecast for Tofu until")
+  })
+}
+
+test "a first short day is only given if it's within the seven from today" {
+  (kilos, first_short_day): (Int, Date?) = each((6, some(march(7))), (7, none))
+  play(() => {
+    manager = signed_in("admin")
+    _ = deliver(manager, add_food(manager, "Rice", :kg, 7), kilos, march(30))
+    expect manager.send(Server.pantry.all())[0].first_short_day == first_short_day
   })
 }
 
@@ -76,7 +85,7 @@ test "a screen that's left open overnight moves on to the new day" with test_tab
     expect tab.texts(css(".tally strong")) == ["1 delivery", "0 deliveries", "1 delivery"]
     expect tab.texts(css(".tally small")) == ["First: 5 liters of Milk", "First: 5 liters of Milk"]
     expect table_rows(tab) == [
-      "Milk | 9 liters | Fri, Mar 5 tomorrow | 4 will be used 5 left over 5 past its date | Take",
+      "Milk | 9 liters | Fri, Mar 5 tomorrow | 4 will be used 5 left over 5 past its date First short on Sat, Mar 6 | Take",
     ]
   })
 }

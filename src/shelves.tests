@@ -33,7 +33,9 @@ test "a cook takes from two deliveries, and the forecast follows on every screen
     tab.click("Take it")
     expect tab.is_visible("You took 6 liters of Milk.")
     wait(5s)
-    expect table_rows(office) == ["Milk | 8 liters | Fri, Mar 5 in 4 days | 8 will be used | Take"]
+    expect table_rows(office) == [
+      "Milk | 8 liters | Fri, Mar 5 in 4 days | 8 will be used First short on Sat, Mar 6 | Take",
+    ]
   })
 }
 

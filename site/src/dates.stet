@@ -1,4 +1,4 @@
-// How use-by dates are worded.
+// How dates are worded.
 import locale
 import time { Date }
 
@@ -6,6 +6,10 @@ import time { Date }
 pub fn short(day: Date, today: Date) -> Text {
   if day.year != today.year { return locale.date(day) }
   "{locale.weekday_name(day.weekday(), short: true)}, {locale.date(day, :month_and_day)}"
+}
+
+pub fn first_short(day: Date, today: Date) -> Text {
+  if day == today { "First short today" } else { "First short on {short(day, today)}" }
 }
 
 pub view UseBy(day: Date, today: Date) {

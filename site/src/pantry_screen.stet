@@ -109,14 +109,26 @@ view StockTable(stocks: List<Stock>, kitchen: Kitchen) {
 }
 
 view StockCell(line: Line, field: Str, kitchen: Kitchen) {
-  Stock { food, deliveries, .. } = line.stock
+  food = line.stock.food
 
   match field {
     "name" => <FoodLink food={food}/>
     "available" => "{food.unit.amount(line.available)}"
     "next_date" => if line.next_date is some(day) { <UseBy day={day} today={kitchen.today}/> }
-    "outlook" if deliveries.is_empty() => <span class="muted">"None on the shelves"</span>
-    "outlook" => <FateBar deliveries={deliveries}/>
+    "outlook" => <StockOutlook stock={line.stock} today={kitchen.today}/>
     else => <TakeButton stock={line.stock} today={kitchen.today}/>
   }
+}
+
+view StockOutlook(stock: Stock, today: Date) {
+  <div>
+    if stock.deliveries.is_empty() {
+      <div class="muted">"None on the shelves"</div>
+    } else {
+      <FateBar deliveries={stock.deliveries}/>
+    }
+    if stock.first_short_day is some(day) {
+      <span class="badge danger">{dates.first_short(day, today)}</span>
+    }
+  </div>
 }
