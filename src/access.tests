@@ -10,6 +10,7 @@ import ./sample_kitchen { Sample, deliver, march, milk_kitchen, shelved }
 import ./shelves { taking }
 import ./giving
 import ./pantry
+import ./plan
 import ./log
 
 // This finds each export by itself. It fails if a visitor or someone who has left can use one, or
@@ -25,6 +26,7 @@ test "each route keeps out those who may not use it" with scenarios {
     :shared("/_calls/log/for_month"),
     :shared("/_calls/meals/*"),
     :shared("/_calls/pantry/*"),
+    :shared("/_calls/plan/*"),
     :shared("/_calls/schedule/*"),
     :shared("/_calls/shelves/*"),
   ])
@@ -62,6 +64,7 @@ test "a visitor, or a cook who has left, can't see or take anything" with scenar
       replies = [
         stranger.post_call(Server.pantry.all()),
         stranger.post_call(Server.pantry.one(milk)),
+        stranger.post_call(Server.plan.week()),
         stranger.post_call(Server.foods.list()),
         stranger.post_call(Server.log.for_month(none)),
         stranger.post_call(taking(late, 1)),

@@ -97,6 +97,7 @@ test "every tooltip on every screen can be reached by the keyboard" with test_ta
     addresses: List<Text> = [
       "/",
       "/foods/{milk}",
+      "/plan",
       "/surplus",
       "/week",
       "/log",

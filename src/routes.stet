@@ -11,6 +11,7 @@ import ./log
 import ./meals
 import ./pantry
 import ./people
+import ./plan
 import ./reset
 import ./schedule
 import ./shelves
@@ -34,6 +35,7 @@ pub fn add(edit router: backend.Router) {
   meals.add_routes(edit router)
   pantry.add_routes(edit router)
   people.add_routes(edit router)
+  plan.add_routes(edit router)
   reset.add_routes(edit router)
   schedule.add_routes(edit router)
   shelves.add_routes(edit router)

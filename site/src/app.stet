@@ -8,6 +8,7 @@ import ./food_screen
 import ./log_screen
 import ./pantry_screen
 import ./people_screen
+import ./plan_screen
 import ./reset_screens
 import ./sign_in { SignInForm }
 import ./surplus_screen

@@ -47,6 +47,7 @@ pub view KitchenLayout(children: view()) in Layout {
         <NavLink sections={["", "foods"]} href="/">
           <Icon name={icons.refrigerator}/>"Pantry"
         </NavLink>
+        <NavLink sections={["plan"]} href="/plan"><Icon name={icons.cooking_pot}/>"Plan"</NavLink>
         <NavLink sections={["surplus"]} href="/surplus">
           <Icon name={icons.hand_heart}/>"Surplus"
         </NavLink>

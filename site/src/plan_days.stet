@@ -1,0 +1,54 @@
+// One day of the plan, with its meals.
+import ../../share/food_plan { Timing }
+import ../../src/meals { Line, PlannedMeal }
+import ../../src/plan { PlanDay, PlanWeek }
+import ./dates
+
+// `offset` is the day's place in the week.
+pub view DayRow(week: PlanWeek, day: PlanDay, offset: Int) {
+  live label = dates.short(day.date, week.today)
+  live due = week.meals.filter(meal => {
+    Timing { date: meal.details.date, is_weekly: meal.details.is_weekly }.falls_on(day.date.day_number())
+  })
+
+  <section class="plan-day" aria-label={@label}>
+    <div class="row">
+      <h2>{@label}</h2>
+      if day.date == week.today { <span class="badge primary">"Today"</span> }
+      if day.is_closed { <span class="badge warning">"Closed"</span> }
+      if @due.is_empty() and not day.is_closed { <span class="muted">"No meals"</span> }
+    </div>
+    for meal in @due { <MealCard week={week} day={day} offset={offset} meal={meal}/> }
+  </section>
+}
+
+view MealCard(week: PlanWeek, day: PlanDay, offset: Int, meal: PlannedMeal) {
+  live is_skipped = meal.details.skipped.has(day.date)
+  live is_cooked = not @is_skipped and not day.is_closed
+
+  <div class="card meal" class.off={not @is_cooked}>
+    <div class="row">
+      <h3>{meal.details.name}</h3>
+      if meal.details.is_weekly { <span class="badge">"Weekly"</span> }
+      if @is_skipped { <span class="badge warning">"Skipped"</span> }
+      if day.is_closed { <span class="badge warning">"Off"</span> }
+    </div>
+    <ul>
+      for line in meal.details.lines {
+        short = week.short_foods.first_where(it => it.food.id == line.food_id)?.by_day[offset] else 0
+
+        <MealFood week={week} line={line} short={if @is_cooked { short } else { 0 }}/>
+      }
+    </ul>
+  </div>
+}
+
+// `short` is for the whole day, which may have a share and other meals too.
+view MealFood(week: PlanWeek, line: Line, short: Int) {
+  food = week.foods.first_where(it => it.id == line.food_id) else return
+
+  <li>
+    "{food.unit.amount(line.amount)} of " <a href="/foods/{food.id}">{food.name}</a>
+    if short > 0 { " " <span class="badge danger">"{short.with_commas()} short that day"</span> }
+  </li>
+}

@@ -1,0 +1,68 @@
+// Seven days of meals, and the shopping list for them.
+import icons { Icon }
+import router
+import time { Date }
+import ../../src/plan { ShortFood }
+import ./dates
+import ./layout { KitchenLayout }
+import ./plan_days { DayRow }
+
+view PlanScreen(from: Date?) at "/plan" in KitchenLayout {
+  live week = await Server.plan.week(from)
+  live first = @week.days[0].date
+
+  <title>"Plan"</title>
+  <header>
+    <hgroup>
+      <h1>"Plan"</h1>
+      <p>"{dates.short(@first, @week.today)} to {dates.short(@week.days[6].date, @week.today)}"</p>
+    </hgroup>
+  </header>
+  <WeekChooser first={@first} today={@week.today}/>
+  <div class="plan">
+    <ShoppingList short_foods={@week.short_foods} today={@week.today}/>
+    <div>
+      for offset, day in @week.days { <DayRow week={@week} day={day} offset={offset}/> }
+    </div>
+  </div>
+}
+
+view WeekChooser(first: Date, today: Date) {
+  fn show(from: Date?) {
+    if from is some(date) and date > today { router.push("/plan?from={date}") } else { router.push("/plan") }
+  }
+
+  <div class="row chooser">
+    <button class="ghost small" disabled={first == today} on.click={show(first.plus_days(-7))}>
+      <Icon name={icons.chevron_left}/>"Earlier"
+    </button>
+    <button class="ghost small" on.click={show(first.plus_days(7))}>
+      "Later"<Icon name={icons.chevron_right}/>
+    </button>
+    <form class="row end" data-never-store="" on.submit={show(form)}>
+      <input type="date" name="from" aria-label="Go to a date" min="{today}"/>
+      <button>"Go"</button>
+    </form>
+  </div>
+}
+
+view ShoppingList(short_foods: List<ShortFood>, today: Date) {
+  <section id="short" class="card stack">
+    <h2>"Running short"</h2>
+    if short_foods.is_empty() {
+      <p class="muted">"Nothing is short in these seven days."</p>
+    } else {
+      <ul class="list">
+        for short in short_foods key short.food.id {
+          <li>
+            <div>
+              <a class="food-name" href="/foods/{short.food.id}">{short.food.name}</a>
+              <small>{dates.first_short(short.first_day, today)}</small>
+            </div>
+            <strong>{short.food.unit.amount(short.total)}</strong>
+          </li>
+        }
+      </ul>
+    }
+  </section>
+}

@@ -1,0 +1,87 @@
+// Seven days of the plan, and where they'll run short.
+import calls
+import time { Date }
+import extra/text_order
+import server/backend { Now, User }
+import ../share/units { Unit }
+import ./meals { PlannedMeal }
+import ./outlook
+import ./roles
+import ./state { State }
+
+pub data PlanDay { key date: Date, is_closed: Bool }
+
+// A meal whose day had passed may name a removed food, and a new time zone may bring that day back.
+pub data PlanFood { key id: Text, name: Text, unit: Unit, is_removed: Bool }
+
+// `by_day` has what's short on each of the seven days.
+pub data ShortFood { food: PlanFood, by_day: List<Int>, total: Int, first_day: Date }
+
+// `meals` has those that fall on any of the days, in the order that they were planned.
+pub data PlanWeek {
+  today: Date,
+  is_manager: Bool,
+  days: List<PlanDay>,
+  meals: List<PlannedMeal>,
+  foods: List<PlanFood>,
+  short_foods: List<ShortFood>,
+}
+
+// This starts today, unless a later date is wanted.
+export query week(user: User, db: State, now: Now, wanted: Date? = none) -> PlanWeek {
+  today = db.today(now)
+  first = if wanted is some(date) and date > today { date } else { today }
+  if first.plus_days(6) is none {
+    fail calls.not_found("The calendar ends before that week does.")
+  }
+
+  days = List
+    .filled_by(7, i => day_after(first, i))
+    .map(date => PlanDay { date, is_closed: db.closed_dates.has(date) })
+  foods = foods_by_name(db)
+  PlanWeek {
+    today,
+    is_manager: roles.is_manager(user.role),
+    days,
+    meals: meals_on(db, days),
+    foods,
+    short_foods: foods
+      .filter_map(food => short_food(db, food, today, first))
+      .sorted_by(it => it.first_day),
+  }
+}
+
+fn day_after(first: Date, days: Int) -> Date { Date.from_day_number(first.day_number() + days) }
+
+fn foods_by_name(db: State) -> List<PlanFood> {
+  db.foods.all()
+    .to_list()
+    .map(((id, food)) => PlanFood {
+      id,
+      name: food.name,
+      unit: food.unit,
+      is_removed: food.is_removed,
+    })
+    .sorted_by(it => text_order.sort_key(it.name))
+}
+
+fn meals_on(db: State, days: [PlanDay]) -> List<PlannedMeal> {
+  var found = List<PlannedMeal>()
+  for row in db.meals.all() {
+    meal = row.value()
+    if days.any(day => meal.timing.falls_on(day.date.day_number())) {
+      found.push(PlannedMeal { id: row.key(), details: meals.details_of(meal) })
+    }
+  }
+
+  found
+}
+
+// Returns none if the food isn't short on any of the seven days.
+fn short_food(db: State, food: PlanFood, today: Date, first: Date) -> ShortFood? {
+  if food.is_removed { return none }
+  usual = outlook.usual_pace(db, food.id, today)
+  by_day = outlook.short_in_week(db, food.id, usual, time.days_between(today, first))
+  first_day = day_after(first, try by_day.find_where(it => it > 0))
+  ShortFood { food, by_day, total: by_day.sum(), first_day }
+}

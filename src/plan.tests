@@ -1,0 +1,120 @@
+import calls { Edit }
+import test_tabs { BrowserTab, css }
+import server/scenarios { wait }
+import ./account { signed_in }
+import ./closed_dates
+import ./foods { add_food }
+import ./main { play }
+import ./meals { MealDetails, line_of, stew }
+import ./people { invited }
+import ./sample_kitchen { Sample, deliver, march, milk_kitchen }
+import ./schedule { Schedule }
+
+with scenarios, test_tabs
+
+pub fn shopping_list(tab: BrowserTab) -> List<Text> {
+  tab.texts(css("#short a, #short small, #short strong")).chunks(3).map(it => it.join(" | "))
+}
+
+// The names, badges and foods of one day's meals.
+pub fn meals_shown(tab: BrowserTab, day: Str) -> List<Text> {
+  meal = "[aria-label='{day}'] .meal"
+  tab.texts(css("{meal} h3, {meal} > .row > .badge, {meal} li"))
+}
+
+test "with an empty plan, Plan and the Pantry say where each food runs short" {
+  play(() => {
+    (manager, ann) = (signed_in("admin"), invited("ann").0)
+    tab = ann.open_tab("/plan")
+    expect tab.is_visible("Nothing is short in these seven days.")
+    _ = deliver(ann, add_food(manager, "Rice", :kg, 25), 10, march(30))
+    _ = add_food(manager, "Eggs", :dozen, 10)
+    wait(5s)
+    expect shopping_list(tab)
+      == ["Eggs | First short today | 10 dozen", "Rice | First short on Wed, Mar 3 | 15 kg"]
+    tab.click("Pantry")
+    expect tab.texts(css("tbody .food-name, tbody .badge"))
+      == ["Rice", "First short on Wed, Mar 3", "Eggs", "First short today"]
+  })
+}
+
+test "short foods are listed earliest first, and then by name" {
+  play(() => {
+    manager = signed_in("admin")
+    _ = add_food(manager, "Apples", :kg, 1)
+    for name in ["Zucchini", "beans", "Éclairs"] { _ = add_food(manager, Text(name), :kg, 7) }
+    manager.send(Server.foods.remove(add_food(manager, "Dates", :kg, 7)))
+    expect manager.open_tab("/plan").texts(css("#short a"))
+      == ["beans", "Éclairs", "Zucchini", "Apples"]
+  })
+}
+
+test "each day shows its meals, and marks just the foods that are short that day" {
+  play(() => {
+    Sample { manager, ann, milk, .. } = milk_kitchen()
+    yogurt = add_food(manager, "Yogurt", :tub, none)
+    _ = deliver(ann, yogurt, 48, march(4))
+    for amount in [18, 12] {
+      _ = manager.send(Server.meals.add(stew(yogurt, amount, march(2))))
+    }
+
+    _ = manager.send(Server.meals.add(MealDetails {
+      name: "Lassi",
+      date: march(5),
+      lines: [line_of(yogurt, 10), line_of(milk, 1)],
+    }))
+
+    tab = ann.open_tab("/plan")
+    expect meals_shown(tab, "Tue, Mar 2")
+      == ["Stew", "18 tubs of Yogurt", "Stew", "12 tubs of Yogurt"]
+    expect meals_shown(tab, "Fri, Mar 5")
+      == ["Lassi", "10 tubs of Yogurt 10 short that day", "1 liter of Milk"]
+    expect shopping_list(tab) == [
+      "Yogurt | First short on Fri, Mar 5 | 10 tubs",
+      "Milk | First short on Sat, Mar 6 | 4 liters",
+    ]
+    expect tab.count(css(".meal")) == 3
+  })
+}
+
+test "a later week has its own meals and totals" {
+  play(() => {
+    Sample { manager, ann, milk, .. } = milk_kitchen()
+    _ = manager.send(Server.meals.add(stew(milk, 3, march(14), is_weekly: true)))
+    manager.send(Server.closed_dates.close(march(8)))
+    tab = ann.open_tab("/plan?from=2027-02-01")
+    expect tab.is_visible("Mon, Mar 1 to Sun, Mar 7") and tab.is_disabled("Earlier")
+    expect tab.count(css(".meal")) == 0
+    tab.click("Later")
+    expect shopping_list(tab) == ["Milk | First short on Tue, Mar 9 | 15 liters"]
+    expect meals_shown(tab, "Sun, Mar 14")
+      == ["Stew", "Weekly", "3 liters of Milk 5 short that day"]
+    tab.click("Earlier")
+    expect tab.address() == "/plan"
+
+    tab.type("Go to a date", "9999-12-25")
+    tab.click("Go")
+    expect shopping_list(tab) == ["Milk | First short on Dec 25, 9999 | 17 liters"]
+    tab.visit("/plan?from=9999-12-26")
+    expect tab.is_visible("The calendar ends before that week does.")
+  })
+}
+
+test "a meal that a new time zone brings back still names its removed food" {
+  play(() => {
+    manager = signed_in("admin")
+    eggs = add_food(manager, "Eggs", :dozen, 10)
+    _ = manager.send(Server.meals.add(stew(eggs, 2, march(1))))
+    wait(16h)
+    manager.send(Server.foods.remove(eggs))
+    usual = manager.send(Server.schedule.get())
+    _ = manager.send(Server.schedule.update(Edit.of(usual, Schedule {
+      ..usual,
+      time_zone: "America/Chicago",
+    })))
+
+    tab = manager.open_tab("/plan")
+    expect meals_shown(tab, "Mon, Mar 1") == ["Stew", "2 dozen of Eggs"]
+      and shopping_list(tab).is_empty()
+  })
+}
