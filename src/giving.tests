@@ -5,6 +5,7 @@ import server/scenarios { kill, start, wait }
 import ./foods { add_food }
 import ./log
 import ./main { play }
+import ./meals { stew }
 import ./people { invited }
 import ./sample_kitchen { Sample, deliver, march, milk_kitchen, shelved, table_rows }
 import ./shelves { taking }
@@ -69,6 +70,19 @@ test "a gift doesn't grow because more is set aside while its dialog is open" wi
     wait(5s)
     tab.click("Hand it over")
     expect tab.is_visible("Gave away 1 liter of Milk.") and shelved(manager, late)?.set_aside == 3
+  })
+}
+
+test "Set aside stays open when the surplus goes, and says why it's refused" with test_tabs {
+  is_on_food_screen = each(true, false)
+  play(() => {
+    Sample { manager, milk, .. } = milk_kitchen()
+    tab = manager.open_tab(if is_on_food_screen { "/foods/{milk}" } else { "/surplus" })
+    tab.click("Set aside Milk, use by Fri, Mar 5")
+    _ = manager.send(Server.meals.add(stew(milk, 4, march(5))))
+    wait(5s)
+    tab.click("Set it aside")
+    expect tab.is_visible("The forecast now leaves none of that over.")
   })
 }
 

@@ -10,7 +10,7 @@ import ./delivery_forms { RecordButton }
 import ./fates { FateBar }
 import ./food_forms { NeedForm }
 import ./layout { KitchenLayout }
-import ./moves { Move, MoveButtons }
+import ./moves { Move, MoveButtons, MoveDialog, OpenMove }
 import ./needed_again { NeededAgain }
 import ./take_form { TakeButton }
 import ./timeline { Timeline }
@@ -20,6 +20,7 @@ view FoodScreen(id: Text) at "/foods/{id}" in KitchenLayout {
   live kitchen = @page.kitchen
   live stock = @page.stock
   live food = @stock.food
+  var opened: OpenMove? = none
 
   <title>{@food.name}</title>
   <header>
@@ -32,6 +33,9 @@ view FoodScreen(id: Text) at "/foods/{id}" in KitchenLayout {
     <TakeButton stock={@stock} today={@kitchen.today}/>
     <RecordButton food_name={@food.name}/>
   </header>
+  if @opened is some(opened) {
+    <MoveDialog opened={opened} stocks={[@stock]} today={@kitchen.today} on.close={@opened = none}/>
+  }
   <Forecast stock={@stock} plan={@page.plan} kitchen={@kitchen}/>
   if not @stock.deliveries.is_empty() {
     <section>
@@ -39,7 +43,7 @@ view FoodScreen(id: Text) at "/foods/{id}" in KitchenLayout {
       <NeededAgain stock={@stock}/>
       <ul class="list">
         for delivery in @stock.deliveries {
-          <DeliveryRow food={@food} delivery={delivery} kitchen={@kitchen}/>
+          <DeliveryRow food={@food} delivery={delivery} kitchen={@kitchen} on.open={@opened = value}/>
         }
       </ul>
     </section>
@@ -94,7 +98,7 @@ fn verdict(stock: Stock, replay: Replay, has_need: Bool) -> Text {
   "{left_over.with_commas()} of {stock.food.unit.amount(total)} will be left over."
 }
 
-view DeliveryRow(food: ListedFood, delivery: ShelvedDelivery, kitchen: Kitchen) {
+view DeliveryRow(food: ListedFood, delivery: ShelvedDelivery, kitchen: Kitchen, on.open: OpenMove) {
   <li class="shelved">
     <div>
       <UseBy day={delivery.use_by} today={kitchen.today}/>
@@ -105,7 +109,7 @@ view DeliveryRow(food: ListedFood, delivery: ShelvedDelivery, kitchen: Kitchen) 
     </div>
     <FateBar deliveries={[delivery]}/>
     <div class="row">
-      <MoveButtons moves={Move.all} food={food} delivery={delivery} kitchen={kitchen}/>
+      <MoveButtons moves={Move.all} food={food} delivery={delivery} kitchen={kitchen} on.open={on.open(value)}/>
       if delivery.may_correct {
         <CorrectionMenu
           delivery={delivery}

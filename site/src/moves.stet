@@ -8,6 +8,7 @@ import ../../share/units { Quantity }
 import ../../src/deliveries { Note }
 import ../../src/foods { ListedFood }
 import ../../src/giving
+import ../../src/pantry { Stock }
 import ../../src/shelves
 import ./dates
 import ./parts { DialogButtons, Field, FormDialog, QuantityField }
@@ -37,52 +38,50 @@ fn most(move: Move, delivery: ShelvedDelivery) -> Int {
   }
 }
 
+// This is fixed when the dialog opens, so that nobody else's change alters what will be saved.
+pub data OpenMove { move: Move, food: ListedFood, delivery: ShelvedDelivery }
+
 // Draws those of `moves` that this person can make now.
-pub view MoveButtons(moves: [Move], food: ListedFood, delivery: ShelvedDelivery, kitchen: Kitchen) {
+pub view MoveButtons(moves: [Move], food: ListedFood, delivery: ShelvedDelivery, kitchen: Kitchen, on.open: OpenMove) {
+  use_by = dates.short(delivery.use_by, kitchen.today)
+
   for move in moves if most(move, delivery) > 0 and (kitchen.is_manager or move is :throw_out) {
-    <MoveButton move={move} food={food} delivery={delivery} today={kitchen.today}/>
+    <button aria-label="{move.verb} {food.name}, use by {use_by}" on.click={on.open(OpenMove { move, food, delivery })}>
+      {move.verb}
+    </button>
   }
 }
 
-view MoveButton(move: Move, food: ListedFood, delivery: ShelvedDelivery, today: Date) {
-  live use_by = dates.short(delivery.use_by, today)
-  var is_open = false
-
-  // This is fixed when the dialog opens, so that nobody else's change alters what will be saved.
-  var suggested = 0
-
-  fn open() {
-    @suggested = most(move, delivery)
-    @is_open = true
-  }
+// The screen draws this, since a change of plan can take away the button and its whole card. The
+// dialog then stays, and its save is refused with the reason.
+pub view MoveDialog(opened: OpenMove, stocks: [Stock], today: Date, on.close) {
+  live move = opened.move
+  live stock = stocks.first_where(it => it.food.id == opened.food.id)
+  live food = @stock?.food else opened.food
+  live current = @stock?.deliveries.first_where(it => it.id == opened.delivery.id) else opened.delivery
 
   fn save(quantity: Quantity, note: Note = "") {
-    summary = "{move.done} {food.unit.amount(quantity)} of {food.name}."
-    if not await send(move, food, delivery.id, quantity, note) { return }
+    summary = "{@move.done} {@food.unit.amount(quantity)} of {@food.name}."
+    if not await send(@move, @food, opened.delivery.id, quantity, note) { return }
     toasts.show(summary, kind: :success)
-    @is_open = false
+    on.close()
   }
 
-  <button aria-label="{move.verb} {food.name}, use by {@use_by}" on.click={open()}>
-    {move.verb}
-  </button>
-  if @is_open {
-    <FormDialog title="{move.verb} {food.name}" on.close={@is_open = false}>
-      // allow(unchecked-edit): the amount is a suggestion, which the server checks afresh.
-      <form data-never-store="" on.submit={await save(form)}>
-        <p class="muted">"Use by {@use_by}. {hint(move)}"</p>
-        <QuantityField
-          label="How much"
-          unit={food.unit}
-          name="quantity"
-          value="{@suggested}"
-          required
-        />
-        if move.note_label is some(label) { <Field label={label} name="note"/> }
-        <DialogButtons accept={move.accept} on.cancel={@is_open = false}/>
-      </form>
-    </FormDialog>
-  }
+  <FormDialog title="{@move.verb} {@food.name}" on.close={on.close()}>
+    // allow(unchecked-edit): the amount is a suggestion, which the server checks afresh.
+    <form data-never-store="" on.submit={await save(form)}>
+      <p class="muted">"Use by {dates.short(@current.use_by, today)}. {hint(@move)}"</p>
+      <QuantityField
+        label="How much"
+        unit={@food.unit}
+        name="quantity"
+        value="{most(@move, opened.delivery)}"
+        required
+      />
+      if @move.note_label is some(label) { <Field label={label} name="note"/> }
+      <DialogButtons accept={@move.accept} on.cancel={on.close()}/>
+    </form>
+  </FormDialog>
 }
 
 // Returns false if the manager was warned, and canceled.

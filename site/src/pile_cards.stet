@@ -4,7 +4,7 @@ import ../../src/foods { ListedFood }
 import ../../src/pantry { Stock }
 import ./dates { UseBy }
 import ./fates { Fate }
-import ./moves { Move, MoveButtons }
+import ./moves { Move, MoveButtons, OpenMove }
 import ./parts { FoodLink }
 
 pub data Pile { food: ListedFood, delivery: ShelvedDelivery, fate: Fate, units: Int }
@@ -22,13 +22,13 @@ pub fn piles_of(stocks: [Stock], fate: Fate) -> List<Pile> {
   piles.sorted_by(it => it.delivery.use_by)
 }
 
-pub view PileCards(piles: List<Pile>, kitchen: Kitchen) {
+pub view PileCards(piles: List<Pile>, kitchen: Kitchen, on.open: OpenMove) {
   <ul class="piles">
-    for pile in piles key pile.delivery.id { <PileCard pile={pile} kitchen={kitchen}/> }
+    for pile in piles key pile.delivery.id { <PileCard pile={pile} kitchen={kitchen} on.open={on.open(value)}/> }
   </ul>
 }
 
-view PileCard(pile: Pile, kitchen: Kitchen) {
+view PileCard(pile: Pile, kitchen: Kitchen, on.open: OpenMove) {
   Pile { food, delivery, fate, units } = pile
 
   <li class="card pile tinted fate-{fate.name}">
@@ -42,7 +42,7 @@ view PileCard(pile: Pile, kitchen: Kitchen) {
     <p>"Use by " <UseBy day={delivery.use_by} today={kitchen.today}/></p>
     if not delivery.source.is_blank() { <p class="muted">"From {delivery.source}"</p> }
     <div class="row">
-      <MoveButtons moves={moves_for(fate)} food={food} delivery={delivery} kitchen={kitchen}/>
+      <MoveButtons moves={moves_for(fate)} food={food} delivery={delivery} kitchen={kitchen} on.open={on.open(value)}/>
     </div>
   </li>
 }

@@ -1,6 +1,7 @@
 // What the kitchen won't get to, across all of its foods.
 import ../../src/pantry
 import ./layout { KitchenLayout }
+import ./moves { MoveDialog, OpenMove }
 import ./needed_again { NeededAgain }
 import ./pile_cards { PileCards, piles_of }
 import ./reminders { Reminders }
@@ -11,6 +12,7 @@ view SurplusScreen() at "/surplus" in KitchenLayout {
   live surplus = piles_of(@stocks, :surplus)
   live aside = piles_of(@stocks, :aside)
   live expired = piles_of(@stocks, :expired)
+  var opened: OpenMove? = none
 
   <title>"Surplus"</title>
   <hgroup>
@@ -24,13 +26,16 @@ view SurplusScreen() at "/surplus" in KitchenLayout {
       }
     </p>
   </hgroup>
+  if @opened is some(opened) {
+    <MoveDialog opened={opened} stocks={@stocks} today={@kitchen.today} on.close={@opened = none}/>
+  }
   <Reminders stocks={@stocks} kitchen={@kitchen}/>
   <section id="surplus">
     <h2>"Will be left over"</h2>
     if @surplus.is_empty() {
       <p class="muted">"The forecast leaves nothing over."</p>
     } else {
-      <PileCards piles={@surplus} kitchen={@kitchen}/>
+      <PileCards piles={@surplus} kitchen={@kitchen} on.open={@opened = value}/>
     }
   </section>
   <section id="aside">
@@ -39,12 +44,12 @@ view SurplusScreen() at "/surplus" in KitchenLayout {
     if @aside.is_empty() {
       <p class="muted">"Nothing is set aside."</p>
     } else {
-      <PileCards piles={@aside} kitchen={@kitchen}/>
+      <PileCards piles={@aside} kitchen={@kitchen} on.open={@opened = value}/>
     }
   </section>
   if not @expired.is_empty() {
     <section id="expired">
-      <h2>"Past its date"</h2><PileCards piles={@expired} kitchen={@kitchen}/>
+      <h2>"Past its date"</h2><PileCards piles={@expired} kitchen={@kitchen} on.open={@opened = value}/>
     </section>
   }
 }
