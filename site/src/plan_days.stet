@@ -1,11 +1,16 @@
 // One day of the plan, with its meals.
+import calls
+import icons { Icon }
+import time { Date }
+import widgets/dialog
+import widgets/menus
 import ../../share/food_plan { Timing }
 import ../../src/meals { Line, PlannedMeal }
 import ../../src/plan { PlanDay, PlanWeek }
 import ./dates
 
 // `offset` is the day's place in the week.
-pub view DayRow(week: PlanWeek, day: PlanDay, offset: Int) {
+pub view DayRow(week: PlanWeek, day: PlanDay, offset: Int, on.add, on.open: PlannedMeal) {
   live label = dates.short(day.date, week.today)
   live due = week.meals.filter(meal => {
     Timing { date: meal.details.date, is_weekly: meal.details.is_weekly }.falls_on(day.date.day_number())
@@ -17,12 +22,17 @@ pub view DayRow(week: PlanWeek, day: PlanDay, offset: Int) {
       if day.date == week.today { <span class="badge primary">"Today"</span> }
       if day.is_closed { <span class="badge warning">"Closed"</span> }
       if @due.is_empty() and not day.is_closed { <span class="muted">"No meals"</span> }
+      if week.is_manager {
+        <button class="ghost icon end" aria-label="Plan a meal for {@label}" on.click={on.add()}>
+          <Icon name={icons.plus}/>
+        </button>
+      }
     </div>
-    for meal in @due { <MealCard week={week} day={day} offset={offset} meal={meal}/> }
+    for meal in @due { <MealCard week={week} day={day} offset={offset} meal={meal} on.open={on.open(meal)}/> }
   </section>
 }
 
-view MealCard(week: PlanWeek, day: PlanDay, offset: Int, meal: PlannedMeal) {
+view MealCard(week: PlanWeek, day: PlanDay, offset: Int, meal: PlannedMeal, on.open) {
   live is_skipped = meal.details.skipped.has(day.date)
   live is_cooked = not @is_skipped and not day.is_closed
 
@@ -33,6 +43,7 @@ view MealCard(week: PlanWeek, day: PlanDay, offset: Int, meal: PlannedMeal) {
       if @is_skipped { <span class="badge warning">"Skipped"</span> }
       if day.is_closed { <span class="badge warning">"Off"</span> }
     </div>
+    if week.is_manager { <MealMenu meal={meal} date={day.date} today={week.today} on.open={on.open()}/> }
     <ul>
       for line in meal.details.lines {
         short = week.short_foods.first_where(it => it.food.id == line.food_id)?.by_day[offset] else 0
@@ -51,4 +62,29 @@ view MealFood(week: PlanWeek, line: Line, short: Int) {
     "{food.unit.amount(line.amount)} of " <a href="/foods/{food.id}">{food.name}</a>
     if short > 0 { " " <span class="badge danger">"{short.with_commas()} short that day"</span> }
   </li>
+}
+
+view MealMenu(meal: PlannedMeal, date: Date, today: Date, on.open) {
+  live decision = calls.deciding_on(meal)
+
+  fn remove() {
+    if await dialog.confirm(
+      "Remove {meal.details.name}{if meal.details.is_weekly { " from every week" } else { "" }}?",
+      accept: "Remove it",
+      is_destructive: true,
+    ) {
+      await Server.meals.remove(@decision.seen)
+    }
+  }
+
+  <menus.Menu class="ghost icon" aria-label="More for {meal.details.name} on {dates.short(date, today)}">
+    view label() { <Icon name={icons.ellipsis}/> }
+    <menus.MenuItem on.click={on.open()}>"Change"</menus.MenuItem>
+    if meal.details.skipped.has(date) {
+      <menus.MenuItem on.click={await Server.meals.restore(meal.id, date)}>"Restore this date"</menus.MenuItem>
+    } else if meal.details.is_weekly and food_plan.is_in_reach(date, today) {
+      <menus.MenuItem on.click={await Server.meals.skip(meal.id, date)}>"Skip this date"</menus.MenuItem>
+    }
+    <menus.MenuItem on.click={await remove()}>"Remove"</menus.MenuItem>
+  </menus.Menu>
 }

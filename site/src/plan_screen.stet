@@ -2,14 +2,20 @@
 import icons { Icon }
 import router
 import time { Date }
+import ../../src/meals { PlannedMeal }
 import ../../src/plan { ShortFood }
 import ./dates
 import ./layout { KitchenLayout }
+import ./meal_form { ChangeMealDialog, NewMealDialog }
 import ./plan_days { DayRow }
 
 view PlanScreen(from: Date?) at "/plan" in KitchenLayout {
   live week = await Server.plan.week(from)
   live first = @week.days[0].date
+
+  // These are here, and not in a day's row, so that a form outlasts a change of its meal's day.
+  var adding_on: Date? = none
+  var changing: PlannedMeal? = none
 
   <title>"Plan"</title>
   <header>
@@ -17,12 +23,17 @@ view PlanScreen(from: Date?) at "/plan" in KitchenLayout {
       <h1>"Plan"</h1>
       <p>"{dates.short(@first, @week.today)} to {dates.short(@week.days[6].date, @week.today)}"</p>
     </hgroup>
+    if @week.is_manager {
+      <button class="primary" on.click={@adding_on = @first}><Icon name={icons.plus}/>"Plan a meal"</button>
+    }
   </header>
+  if @adding_on is some(date) { <NewMealDialog week={@week} date={date} on.close={@adding_on = none}/> }
+  if @changing is some(meal) { <ChangeMealDialog week={@week} opened={meal} on.close={@changing = none}/> }
   <WeekChooser first={@first} today={@week.today}/>
   <div class="plan">
     <ShoppingList short_foods={@week.short_foods} today={@week.today}/>
     <div>
-      for offset, day in @week.days { <DayRow week={@week} day={day} offset={offset}/> }
+      for offset, day in @week.days { <DayRow week={@week} day={day} offset={offset} on.add={@adding_on = day.date} on.open={@changing = value}/> }
     </div>
   </div>
 }
