@@ -1,8 +1,15 @@
-import server/scenarios { kill, start }
+import test_tabs
+import server/scenarios { TestClient, kill, start }
+import ./account { signed_in }
+import ./foods { add_food }
 import ./giving
 import ./main { play }
+import ./meal_form { choose_for_stew }
+import ./meals { stew }
 import ./pantry
-import ./sample_kitchen { Sample, march, milk_kitchen, shelved }
+import ./people { invited }
+import ./plan { meals_shown, shopping_list }
+import ./sample_kitchen { Sample, deliver, march, milk_kitchen, shelved }
 import ./shelves { taking }
 
 with scenarios
@@ -55,4 +62,43 @@ test "food can be taken and handed over on a closed date, and no other day needs
     _ = ann.send(taking(early, 3))
     expect shelved(ann, late)?.surplus == 2
   })
+}
+
+test "a weekly meal is skipped and closed over, and then brought back" with test_tabs {
+  play(() => {
+    manager = signed_in("admin")
+    chicken = add_food(manager, "Chicken", :kg, 0)
+    crates = [deliver(manager, chicken, 30, march(10)), deliver(manager, chicken, 50, march(18))]
+    _ = manager.send(Server.meals.add(stew(chicken, 20, march(4), is_weekly: true)))
+    tab = manager.open_tab("/plan")
+    for _ in 0..3 {
+      expect shopping_list(tab).is_empty()
+      tab.click("Later")
+    }
+
+    expect shopping_list(tab) == ["Chicken | First short on Thu, Mar 25 | 20 kg"]
+    expect surpluses(manager, crates) == [10, 10]
+    tab.visit("/plan?from=2027-03-08")
+    choose_for_stew(tab, "Thu, Mar 11", "Skip this date")
+    expect surpluses(manager, crates) == [10, 30]
+    expect meals_shown(tab, "Thu, Mar 11") == ["Stew", "Weekly", "Skipped", "20 kg of Chicken"]
+
+    tab.click("Earlier")
+    tab.click("Close dates")
+    tab.type("First date", "2027-03-04")
+    tab.click("Close them")
+    expect surpluses(manager, crates) == [30, 30]
+    kitchen = invited("ann").0.open_tab("/plan")
+    expect meals_shown(kitchen, "Thu, Mar 4") == ["Stew", "Weekly", "Off", "20 kg of Chicken"]
+    expect kitchen.is_visible("Closed") and not kitchen.is_visible("Reopen Thu, Mar 4")
+
+    tab.click("Reopen Thu, Mar 4")
+    tab.click("Later")
+    choose_for_stew(tab, "Thu, Mar 11", "Restore this date")
+    expect surpluses(manager, crates) == [10, 10]
+  })
+}
+
+fn surpluses(client: TestClient, ids: [Text]) -> List<Int> {
+  ids.filter_map(id => shelved(client, id).map(it => Int(it.surplus)))
 }

@@ -5,6 +5,7 @@ import time { Date }
 import widgets/dialog
 import widgets/menus
 import ../../share/food_plan { Timing }
+import ../../src/closed_dates
 import ../../src/meals { Line, PlannedMeal }
 import ../../src/plan { PlanDay, PlanWeek }
 import ./dates
@@ -23,6 +24,11 @@ pub view DayRow(week: PlanWeek, day: PlanDay, offset: Int, on.add, on.open: Plan
       if day.is_closed { <span class="badge warning">"Closed"</span> }
       if @due.is_empty() and not day.is_closed { <span class="muted">"No meals"</span> }
       if week.is_manager {
+        if day.is_closed {
+          <button class="small" aria-label="Reopen {@label}" on.click={await Server.closed_dates.reopen(day.date)}>
+            "Reopen"
+          </button>
+        }
         <button class="ghost icon end" aria-label="Plan a meal for {@label}" on.click={on.add()}>
           <Icon name={icons.plus}/>
         </button>

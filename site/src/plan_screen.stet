@@ -2,11 +2,14 @@
 import icons { Icon }
 import router
 import time { Date }
+import widgets/toasts
+import ../../src/closed_dates
 import ../../src/meals { PlannedMeal }
 import ../../src/plan { ShortFood }
 import ./dates
 import ./layout { KitchenLayout }
 import ./meal_form { ChangeMealDialog, NewMealDialog }
+import ./parts { DialogButtons, Field, FormDialog }
 import ./plan_days { DayRow }
 
 view PlanScreen(from: Date?) at "/plan" in KitchenLayout {
@@ -16,6 +19,7 @@ view PlanScreen(from: Date?) at "/plan" in KitchenLayout {
   // These are here, and not in a day's row, so that a form outlasts a change of its meal's day.
   var adding_on: Date? = none
   var changing: PlannedMeal? = none
+  var is_closing = false
 
   <title>"Plan"</title>
   <header>
@@ -24,11 +28,13 @@ view PlanScreen(from: Date?) at "/plan" in KitchenLayout {
       <p>"{dates.short(@first, @week.today)} to {dates.short(@week.days[6].date, @week.today)}"</p>
     </hgroup>
     if @week.is_manager {
+      <button on.click={@is_closing = true}>"Close dates"</button>
       <button class="primary" on.click={@adding_on = @first}><Icon name={icons.plus}/>"Plan a meal"</button>
     }
   </header>
   if @adding_on is some(date) { <NewMealDialog week={@week} date={date} on.close={@adding_on = none}/> }
   if @changing is some(meal) { <ChangeMealDialog week={@week} opened={meal} on.close={@changing = none}/> }
+  if @is_closing { <CloseDialog on.close={@is_closing = false}/> }
   <WeekChooser first={@first} today={@week.today}/>
   <div class="plan">
     <ShoppingList short_foods={@week.short_foods} today={@week.today}/>
@@ -76,4 +82,24 @@ view ShoppingList(short_foods: List<ShortFood>, today: Date) {
       </ul>
     }
   </section>
+}
+
+view CloseDialog(on.close) {
+  <FormDialog title="Close the kitchen" on.close={on.close()}>
+    <form
+      data-never-store=""
+      on.submit={
+        await Server.closed_dates.close(form)
+        toasts.show("The closed dates are saved.", kind: :success)
+        on.close()
+      }
+    >
+      <p class="muted">"A closed date needs nothing. Its meals are kept, and are off."</p>
+      <div class="pair">
+        <Field label="First date" name="first" type="date" required/>
+        <Field label="Last date (optional)" name="last" type="date"/>
+      </div>
+      <DialogButtons accept="Close them" on.cancel={on.close()}/>
+    </form>
+  </FormDialog>
 }
