@@ -9,14 +9,18 @@ import ./meals { stew }
 import ./sample_kitchen { Sample, deliver, march, milk_kitchen, shelved, table_rows }
 import ./schedule { Schedule }
 import ./shelves { taking }
+import ./closed_dates
 import ./giving
 
 with scenarios, test_tabs
 
 // Writes a delivery's line of the timeline with a dot for each day that uses none of it.
 fn drawn(tab: BrowserTab, line: Int) -> Text {
-  days = tab.texts(css(".timeline > :nth-child({line + 1}) .day"))
-  days.map(it => if it.is_empty() { "." } else { it }).join("")
+  cells(tab, ".timeline > :nth-child({line + 1})").replace(" ", "")
+}
+
+fn cells(tab: BrowserTab, line: Str) -> Text {
+  tab.texts(css("{line} .day")).map(it => if it.is_empty() { "." } else { it }).join(" ")
 }
 
 test "the timeline shows each day's use, and tries a need before it's saved" {
@@ -141,6 +145,7 @@ test "with no weekly need, what meals use will be used, and the rest can't be se
     expect tab.texts(css(".shelved .fate-key li")) == ["30 will be used", "18 with no forecast"]
     expect drawn(tab, 1) == ".30............" and tab.count(css(".too-late")) == 0
     expect tab.texts(css(".timeline .badge")) == ["18 with no forecast"]
+    expect cells(tab, ".shortage") == ". . . . 10 . . . . . . . . ."
     expect manager.send(Server.giving.set_aside(tubs, 1)) fails e and e.kind is :invalid
 
     _ = manager.send(Server.foods.set_weekly_need(yogurt, Edit<Count?>.of(none, 0)))
@@ -158,5 +163,65 @@ test "a manager isn't told that a food has no forecast if meals use all of it" {
     _ = deliver(manager, tofu, 6, march(4))
     _ = manager.send(Server.meals.add(stew(tofu, amount, march(4))))
     expect manager.open_tab("/surplus").count("enter what a week needs") == reminders
+  })
+}
+
+test "closed dates drop their share, and a meal is needed even on a day off" {
+  play(() => {
+    manager = signed_in("admin")
+    bread = add_food(manager, "Bread", :loaf, 10)
+    loaves = deliver(manager, bread, 20, march(7))
+    expect shelved(manager, loaves)?.surplus == 10
+    manager.send(Server.closed_dates.close(march(2), march(3)))
+    tab = manager.open_tab("/foods/{bread}")
+    expect drawn(tab, 1) == "1..2121......." and shelved(manager, loaves)?.surplus == 13
+    expect tab.texts(css(".date.closed small, .date.closed b")) == ["Closed", "2", "Closed", "3"]
+
+    usual = manager.send(Server.schedule.get())
+    weekdays = Schedule {
+      ..usual,
+      cooking_days: [:monday, :tuesday, :wednesday, :thursday, :friday],
+    }
+
+    _ = manager.send(Server.schedule.update(Edit.of(usual, weekdays)))
+    expect shelved(manager, loaves)?.surplus == 14
+    _ = manager.send(Server.meals.add(stew(bread, 5, march(6))))
+    wait(5s)
+    expect shelved(manager, loaves)?.surplus == 9
+      and tab.is_visible("9 of 20 loaves will be left over.")
+    expect tab.texts(css(".date.closed b")) == ["2", "3", "7", "13", "14"]
+  })
+}
+
+test "the timeline shows meals and what's short, at the need that's being tried" {
+  play(() => {
+    manager = signed_in("admin")
+    chicken = add_food(manager, "Chicken", :kg, 0)
+    _ = deliver(manager, chicken, 50, march(18))
+    id = manager.send(Server.meals.add(stew(chicken, 20, march(4), is_weekly: true)))
+    manager.send(Server.meals.skip(id, march(11)))
+    manager.send(Server.closed_dates.close(march(4)))
+    tab = manager.open_tab("/foods/{chicken}")
+    expect tab.texts(css(".meal b")) == ["Stew"] and tab.count(css(".shortage")) == 0
+    expect cells(tab, ".meal") == ". . . Off . . . . . . Skipped . . ."
+    tab.click("Later")
+    expect cells(tab, ".meal") == ". . . 20 . . . . . . 20 . . ."
+    expect cells(tab, ".shortage") == ". . . . . . . . . . 20 . . ."
+    tab.type("Weekly need for Chicken", "7")
+    expect cells(tab, ".shortage") == ". . . . 1 1 1 1 1 1 21 1 1 1"
+    expect tab.is_visible("13 of 50 kg will be left over.") and tab.is_visible("30 kg")
+  })
+}
+
+test "the timeline shows a food that has run out, and goes as far as a first short day" {
+  play(() => {
+    manager = signed_in("admin")
+    eggs = add_food(manager, "Eggs", :dozen, 10)
+    tab = manager.open_tab("/foods/{eggs}")
+    expect cells(tab, ".shortage") == "1 2 1 2 1 2 1 1 2 1 2 1 2 1"
+    _ = deliver(manager, eggs, 20, march(30))
+    wait(5s)
+    tab.click("Later")
+    expect cells(tab, ".shortage") == "1 2 1 2 1 2 1 1 2 1 2 1 2 1" and tab.is_disabled("Later")
   })
 }

@@ -79,7 +79,7 @@ view Forecast(stock: Stock, plan: FoodPlan, kitchen: Kitchen) {
         </div>
       }
     </div>
-    if (@need is not none or not plan.meals.is_empty()) and not @replay.outlooks.is_empty() {
+    if @need is not none or not plan.meals.is_empty() or not plan.closed.is_empty() {
       <Timeline pace={@replay.pace} outlooks={@replay.outlooks} unit={@food.unit} unused={if @need is none { :unknown } else { :surplus }}/>
     }
   </div>

@@ -20,12 +20,16 @@
 .day.on-shelf { background: linear-gradient(var(--unknown), var(--unknown)) center / 100% 4px no-repeat }
 .day.used { border-radius: 6px; background: var(--primary); color: var(--primary-foreground) }
 .day.too-late { border-inline-end: 8px solid var(--surplus); border-radius: 6px }
+.day.short { border-radius: 6px; background: var(--expired); color: var(--card) }
+.day.due { border: 1px solid var(--unknown); border-radius: 6px; padding-inline: 2px }
+.day small { font-weight: normal; color: var(--muted-foreground) }
+.meal b { max-width: 11rem; overflow-wrap: anywhere }
 
-/* On a phone, a delivery's words go above its days, which leaves room for a week of them. */
+/* On a phone, a line's words go above its days, which leaves room for a week of them. */
 @media (width < 40rem) {
   .timeline { grid-template-columns: repeat(14, minmax(max-content, 1fr)) }
   .heading > :nth-child(-n + 2) { display: none }
-  .delivery { row-gap: 0.25rem }
-  .delivery > :first-child { grid-column: 1 / 5; padding: 0 }
-  .delivery > :nth-child(2) { grid-column: 5 / -1 }
+  .line:not(.heading) { row-gap: 0.25rem }
+  .line:not(.heading) > :first-child { grid-column: 1 / 5; padding: 0 }
+  .line:not(.heading) > :nth-child(2) { grid-column: 5 / -1 }
 }

@@ -3,6 +3,7 @@
 import icons { Icon }
 import locale
 import time { Date }
+import ../../share/food_plan { MealNeed }
 import ../../share/forecast { Outlook }
 import ../../share/pace { Pace }
 import ../../share/units { Unit }
@@ -15,7 +16,7 @@ const days_shown = 14
 pub view Timeline(pace: Pace, outlooks: List<Outlook>, unit: Unit, unused: Fate) {
   var first_day = 0
   live days = List.filled_by(days_shown, i => @first_day + i)
-  live has_later = outlooks.any(it => it.used_in(pace, @first_day + days_shown) < it.used)
+  live has_later = goes_on(pace, outlooks, @first_day + days_shown)
 
   <div class="timeline" role="table" aria-label="Units used each day" tabindex="0">
     <div class="line heading" role="row">
@@ -26,6 +27,8 @@ pub view Timeline(pace: Pace, outlooks: List<Outlook>, unit: Unit, unused: Fate)
     for outlook in outlooks key outlook.lot.id {
       <DeliveryLine pace={pace} outlook={outlook} days={@days} unit={unit} unused={unused}/>
     }
+    <ShortLine pace={pace} outlooks={outlooks} days={@days} unit={unit}/>
+    for i, meal in pace.plan.meals key i { <MealLine pace={pace} meal={meal} days={@days}/> }
   </div>
   <div class="row">
     <ul class="fate-key">
@@ -48,15 +51,27 @@ pub view Timeline(pace: Pace, outlooks: List<Outlook>, unit: Unit, unused: Fate)
   </div>
 }
 
+// Whether any use, meal or closed date comes after the first `days`, or the first short day does.
+fn goes_on(pace: Pace, outlooks: [Outlook], days: Int) -> Bool {
+  next = date_of(pace, days)
+  outlooks.any(it => it.used_in(pace, days) < it.used)
+    or pace.plan.meals.any(it => it.timing.is_weekly or it.timing.date >= next)
+    or pace.plan.closed.any(it => it >= next)
+    or (pace.weekly_need > 0 and pace.need_in(days) <= outlooks.sum(it => it.used))
+}
+
 view DayHeading(pace: Pace, day: Int) {
   date = date_of(pace, day)
+  is_closed = pace.plan.closed.has(date)
+  has_meal = pace.plan.need_between(date.day_number(), date.day_number() + 1) > 0
 
   <div
     role="columnheader"
     class="date"
-    class.closed={not pace.cooks_on(day)}
+    class.closed={is_closed or not (pace.cooks_on(day) or has_meal)}
     class.today={day == 0}
   >
+    if is_closed { <small>"Closed"</small> }
     <span>
       if day == 0 { "Today" } else { {locale.weekday_name(date.weekday(), short: true)} }
     </span>
@@ -65,7 +80,7 @@ view DayHeading(pace: Pace, day: Int) {
 }
 
 view DeliveryLine(pace: Pace, outlook: Outlook, days: List<Int>, unit: Unit, unused: Fate) {
-  <div class="line delivery" role="row">
+  <div class="line" role="row">
     <div role="rowheader">
       <b>{dates.short(outlook.lot.use_by, pace.today)}</b>
       <small class="muted">{unit.amount(outlook.lot.units)}</small>
@@ -102,6 +117,44 @@ view DayCell(pace: Pace, outlook: Outlook, day: Int, unit: Unit, unused: Fate) {
     data-tip={if has_tip { "{unit.amount(in_morning - used)} left that night" }}
   >
     if used > 0 { {used.with_commas()} }
+  </div>
+}
+
+view ShortLine(pace: Pace, outlooks: List<Outlook>, days: List<Int>, unit: Unit) {
+  live by_day = days.map(day => forecast.short_on(pace, outlooks, day))
+
+  if @by_day.sum() == 0 { return }
+  <div class="line shortage" role="row">
+    <div role="rowheader"><b>"Short"</b></div>
+    <div role="cell" class="danger">{unit.amount(@by_day.sum())}</div>
+    for i, short in @by_day key i {
+      <div role="cell" class="day" class.short={short > 0}>
+        if short > 0 { {short.with_commas()} }
+      </div>
+    }
+  </div>
+}
+
+view MealLine(pace: Pace, meal: MealNeed, days: List<Int>) {
+  live shown = days.map(day => date_of(pace, day))
+
+  if not @shown.any(date => meal.timing.falls_on(date.day_number())) { return }
+  <div class="line meal" role="row">
+    <div role="rowheader"><b>{meal.name}</b></div>
+    <div role="cell" class="muted">{if meal.timing.is_weekly { "Weekly meal" } else { "Meal" }}</div>
+    for date in @shown key date {
+      is_due = meal.timing.falls_on(date.day_number())
+
+      <div role="cell" class="day" class.due={is_due}>
+        if is_due and pace.plan.closed.has(date) {
+          <small>"Off"</small>
+        } else if is_due and meal.timing.skipped.has(date) {
+          <small>"Skipped"</small>
+        } else if is_due {
+          {meal.amount.with_commas()}
+        }
+      </div>
+    }
   </div>
 }
 
