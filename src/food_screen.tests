@@ -225,3 +225,16 @@ test "the timeline shows a food that has run out, and goes as far as a first sho
     expect cells(tab, ".shortage") == "1 2 1 2 1 2 1 1 2 1 2 1 2 1" and tab.is_disabled("Later")
   })
 }
+
+test "a delivery's whole source is shown" {
+  (width, word): (Int, Str) = (each(390, 1280), each("Supermarket ", "Supermarkets"))
+  play(() => {
+    manager = signed_in("admin")
+    rice = add_food(manager, "Rice", :kg, 7)
+    _ = deliver(manager, rice, 5, march(9), word.repeat(10))
+    tab = manager.open_tab("/foods/{rice}")
+    tab.resize(width, 800)
+    expect not tab.overflows_horizontally(css(".shelved > div > small"))
+    expect not tab.overflows_horizontally(css(".shelved"))
+  })
+}
