@@ -44,6 +44,9 @@ main.flow > section { border-top: 1px solid var(--border) }
 /* On a tablet, this leaves room for the pantry's last column. */
 @media (48rem < width < 64rem) { td > .use-by small { display: block } }
 
+/* And this for all five links in the top bar. */
+@media (48rem < width < 64rem) { .shell > header > nav svg { display: none } }
+
 /* Each fate has one color, wherever it's drawn. */
 :root {
   --unknown: light-dark(#c4bfb6, #6b675f);

@@ -118,3 +118,20 @@ test "a meal that a new time zone brings back still names its removed food" {
       and shopping_list(tab).is_empty()
   })
 }
+
+test "the shopping list fits a phone, and every link fits a tablet's top bar" {
+  width = each(320, 800)
+  play(() => {
+    manager = signed_in("admin")
+    food = add_food(manager, "W".repeat(60), :portion, 100_000)
+    _ = manager.send(Server.meals.add(MealDetails {
+      ..stew(food, 100_000, march(1)),
+      name: "W".repeat(60),
+    }))
+
+    tab = manager.open_tab("/plan")
+    tab.resize(width, 800)
+    parts: List<Text> = ["main", "nav", "#short li", "#short li > div", ".meal"]
+    for part in parts { expect not tab.overflows_horizontally(css(part)) }
+  })
+}

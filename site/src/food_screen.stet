@@ -67,7 +67,9 @@ view Forecast(stock: Stock, plan: FoodPlan, kitchen: Kitchen) {
         <h2 class="verdict">{verdict(stock, @replay, has_need: @need is not none)}</h2>
         if @need is some(need) {
           <p>
-            "At {@food.unit.amount(need)} a week, earliest dates first. "
+            "At {@food.unit.amount(need)} a week"
+            if not plan.meals.is_empty() { " plus its meals" }
+            ", earliest dates first. "
             if need != @food.weekly_need { <span class="badge warning">"Not saved yet"</span> }
           </p>
         }
