@@ -1,12 +1,14 @@
 // Runs generated days in the kitchen on the real server and on a plain model of NOTES.md, and
 // compares them after every step. The model calls none of the program's code.
-import calls { Edit }
+import calls { Edit, Seen }
+import time
 import server/scenarios { TestClient, kill, start, wait }
 import ../share/units { Count }
 import ./account { signed_in }
 import ./deliveries { Details }
 import ./foods { add_food }
 import ./main { play }
+import ./meals { MealDetails, PlannedMeal, line_of }
 import ./people { invited }
 import ./sample_kitchen { deliver, march }
 import ./shelves { taking }
@@ -46,42 +48,74 @@ data Exit {
   is_by_manager: Bool,
 }
 
+// A meal, which needs the same amount of each of its foods.
+data Dish {
+  id: Text,
+  foods: List<Int>,
+  amount: Int,
+  day: Int,
+  is_weekly: Bool,
+  skipped: List<Int> = [],
+}
+
+fn Dish.is_due(self, day: Int) -> Bool {
+  day == @day or (@is_weekly and day > @day and @is_due(day - 7))
+}
+
 data Model {
   today: Int = 1,
   weekly_needs: List<Count?> = [10, 3],
   crates: List<Crate> = [],
   exits: List<Exit> = [],
+  dishes: List<Dish> = [],
+  closed: List<Int> = [],
 }
 
-// Cooks one unit at a time until every date has passed, and returns the crates as they'd be then.
-fn Model.cook_ahead(self, food: Int) -> List<Crate> {
+// Cooks one unit at a time until every date has passed, and returns the crates as they'd be then,
+// and the day of each unit that was missing.
+fn Model.cook_ahead(self, food: Int) -> (List<Crate>, List<Int>) {
   weekly_need = @weekly_needs[food] else 0
-  last_date = @crates.map(it => it.use_by).max() else @today
+  last_date = max(@today + 13, @crates.map(it => it.use_by).max() else 0)
   takes =
     @exits.filter(it => it.place is :taken and it.day == @today and @crates[it.crate].food == food)
-  var crates = copy @crates, sevenths = -min(weekly_need, 7 * takes.sum(it => it.quantity))
+  var crates = copy @crates, sevenths = 0, missed = List<Int>()
   for day in @today..=last_date {
+    if @closed.has(day) { continue }
     sevenths += weekly_need
+    for dish in @dishes {
+      if dish.foods.has(food) and dish.is_due(day) and not dish.skipped.has(day) {
+        sevenths += 7 * dish.amount
+      }
+    }
+
+    if day == @today {
+      sevenths = max(0, sevenths - 7 * takes.sum(it => it.quantity))
+    }
+
     while 2 * sevenths >= 7 {
       sevenths -= 7
       good = List.filled_by(crates.size, i => i).filter(i => {
         crates[i].food == food and crates[i].use_by >= day and crates[i].count(:free) > 0
       })
 
-      if good.min_by(i => (crates[i].use_by, i)) is some(i) { crates[i].move(1, :free, :taken) }
+      if good.min_by(i => (crates[i].use_by, i)) is some(i) {
+        crates[i].move(1, :free, :taken)
+      } else {
+        missed.push(day)
+      }
     }
   }
 
-  crates
+  (crates, missed)
 }
 
 fn Model.surplus(self, index: Int) -> Int {
   Crate { food, use_by, .. } = @crates[index]
   if @weekly_needs[food] is none or use_by < @today { return 0 }
-  @cook_ahead(food)[index].count(:free)
+  @cook_ahead(food).0[index].count(:free)
 }
 
-fn Model.ever_cooked(self, food: Int) -> Int { @cook_ahead(food).sum(it => it.count(:taken)) }
+fn Model.ever_cooked(self, food: Int) -> Int { @cook_ahead(food).0.sum(it => it.count(:taken)) }
 
 fn Model.with_good_food_put_back(self) -> Model {
   var imagined = copy self
@@ -116,12 +150,26 @@ type FoodIndex = Int where 0 <= it <= 1
 type Few = Int where 0 <= it <= 3
 type Amount = Int where 1 <= it <= 9
 
+data Recipe {
+  food: FoodIndex,
+  has_both: Bool,
+  amount: Amount,
+  days_from_yesterday: Few,
+  is_weekly: Bool,
+}
+
 type Step =
   | record(food: FoodIndex, quantity: Amount, days_left: Few)
   | move(Move, crate: Few, quantity: Amount)
   | correct(crate: Few, quantity: Amount, days_from_yesterday: Few)
   | undo(exit: Few)
   | set_need(food: FoodIndex, need: Amount?)
+  | plan(Recipe)
+  | replan(dish: Few, Recipe)
+  | unplan(dish: Few)
+  | skip(dish: Few, is_second_week: Bool, is_skipped: Bool)
+  | close(days_from_today: Few, more_days: Few)
+  | reopen(days_from_today: Few)
   | next_day
   | crash
 
@@ -203,6 +251,63 @@ fn Trial.take_turn(edit self, turn: Turn) {
       )
       if is_saved(client.post_call(call).status(), is_manager) { model.weekly_needs[food] = need }
     }
+    :plan(recipe) => {
+      dish = recipe.dish("", model.today)
+      reply = client.post_call(Server.meals.add(dish.details(@food_ids)))
+      if not is_saved(reply.status(), is_manager and dish.day >= model.today) { return }
+      id = client.send(Server.plan.week()).meals.last()?.id else panic("it's in this week")
+      model.dishes.push(Dish { ..dish, id })
+    }
+    :replan(choice, recipe) => {
+      if model.dishes.is_empty() { return }
+      edit dish = model.dishes[choice % model.dishes.size]
+      wanted = recipe.dish(dish.id, model.today)
+      call =
+        Server.meals.update(dish.id, Edit.of(dish.details(@food_ids), wanted.details(@food_ids)))
+      is_allowed = is_manager and (wanted.day == dish.day or wanted.day >= model.today)
+      if not is_saved(client.post_call(call).status(), is_allowed) { return }
+      dish = Dish {
+        ..wanted,
+        skipped: dish.skipped.filter(day => wanted.is_weekly and wanted.is_due(day)),
+      }
+    }
+    :unplan(choice) => {
+      if model.dishes.is_empty() { return }
+      dish = copy model.dishes[choice % model.dishes.size]
+      call =
+        Server.meals.remove(Seen.of(PlannedMeal { id: dish.id, details: dish.details(@food_ids) }))
+      if is_saved(client.post_call(call).status(), is_manager) {
+        model.dishes.retain(it => it != dish)
+      }
+    }
+    :skip(choice, is_second_week, is_skipped) => {
+      if model.dishes.is_empty() { return }
+      edit dish = model.dishes[choice % model.dishes.size]
+      day = if is_second_week { dish.day + 7 } else { dish.day }
+      call = if is_skipped {
+        Server.meals.skip(dish.id, date_of(day))
+      } else {
+        Server.meals.restore(dish.id, date_of(day))
+      }
+
+      is_allowed = is_manager and (not is_skipped or (dish.is_weekly and day >= model.today))
+      if not is_saved(client.post_call(call).status(), is_allowed) { return }
+      dish.skipped.retain(it => it != day)
+      if is_skipped { dish.skipped.push(day) }
+    }
+    :close(days_from_today, more_days) => {
+      first = model.today + days_from_today
+      call = Server.closed_dates.close(date_of(first), date_of(first + more_days))
+      if not is_saved(client.post_call(call).status(), is_manager) { return }
+      for day in first..=first + more_days { model.closed.push(day) }
+    }
+    :reopen(days_from_today) => {
+      day = model.today + days_from_today
+      call = Server.closed_dates.reopen(date_of(day))
+      if is_saved(client.post_call(call).status(), is_manager) {
+        model.closed.retain(it => it != day)
+      }
+    }
     :next_day => {
       wait(24h)
       model.today += 1
@@ -211,6 +316,24 @@ fn Trial.take_turn(edit self, turn: Turn) {
       kill()
       start([])
     }
+  }
+}
+
+// The plan can run on past the end of March.
+fn date_of(day: Int) -> time.Date { march(1).plus_days(day - 1) else panic("that's a real date") }
+
+fn Recipe.dish(self, id: Str, today: Int) -> Dish {
+  foods: List<Int> = if @has_both { [@food, 1 - @food] } else { [@food] }
+  Dish { id, foods, amount: @amount, day: today - 1 + @days_from_yesterday, is_weekly: @is_weekly }
+}
+
+fn Dish.details(self, food_ids: [Text]) -> MealDetails {
+  MealDetails {
+    name: "Stew",
+    date: date_of(@day),
+    is_weekly: @is_weekly,
+    lines: @foods.map(food => line_of(food_ids[food], @amount)),
+    skipped: @skipped.sorted().map(date_of),
   }
 }
 
@@ -259,8 +382,28 @@ fn Trial.compare_shelves(self) {
   }
 }
 
-// Without this, few generated steps would find anything that's set aside, is needed again or can
-// be undone.
+fn Trial.compare_short_days(self) {
+  stocks = @cook.send(Server.pantry.all())
+  for first in [@model.today, @model.today + 7] {
+    listed = @cook.send(Server.plan.week(date_of(first))).short_foods
+    for food, id in @food_ids {
+      missed = @model.cook_ahead(food).1.filter(day => first <= day < first + 7)
+      (short, first_day) =
+        (listed.first_where(it => it.food.id == id), missed.first().map(day => date_of(day)))
+      expect (short?.total else 0) == missed.size and short?.first_day == first_day
+      for i in 0..7 {
+        expect (short?.by_day[i] else 0) == missed.count(day => day == first + i)
+      }
+
+      if first == @model.today {
+        expect stocks.first_where(it => it.food.id == id)?.first_short_day == first_day
+      }
+    }
+  }
+}
+
+// Without this, few generated steps would find anything that's set aside, is needed again, is
+// skipped or can be undone.
 const opening: List<Turn> = [
   Turn { is_manager: false, step: :record(0, 9, 2) },
   Turn { is_manager: false, step: :record(0, 9, 1) },
@@ -272,6 +415,17 @@ const opening: List<Turn> = [
   Turn { is_manager: true, step: :move(:set_aside, 2, 7) },
   Turn { is_manager: true, step: :set_need(1, 7) },
   Turn { is_manager: true, step: :move(:hand_over, 2, 2) },
+  Turn {
+    is_manager: true,
+    step: :plan(Recipe {
+      food: 0,
+      has_both: true,
+      amount: 2,
+      days_from_yesterday: 1,
+      is_weekly: true,
+    }),
+  },
+  Turn { is_manager: true, step: :skip(0, true, true) },
 ]
 
 test "the server agrees with a plain model of the kitchen" (turns: Turns) with scenarios {
@@ -286,6 +440,7 @@ test "the server agrees with a plain model of the kitchen" (turns: Turns) with s
     for turn in opening + turns {
       trial.take_turn(turn)
       trial.compare_shelves()
+      trial.compare_short_days()
     }
   })
 }

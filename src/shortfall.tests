@@ -5,7 +5,9 @@ import ./account { signed_in }
 import ./foods { add_food }
 import ./giving
 import ./main { play }
+import ./meals { stew }
 import ./people { invited }
+import ./plan { meals_shown, shopping_list }
 import ./sample_kitchen { deliver, march, shelved }
 import ./shelves { taking }
 import ./log
@@ -132,5 +134,34 @@ test "two managers each hand over the 4 liters that aren't needed, and one is wa
     })
 
     expect gifts(ann) == [4]
+  })
+}
+
+test "a new meal puts nothing back, but is needed again and warned of" with test_tabs {
+  play(() => {
+    (manager, bo, ann) = (signed_in("admin"), invited("bo", :manager).0, invited("ann").0)
+    milk = add_food(manager, "Milk", :liter, 14)
+    crate = deliver(ann, milk, 20, march(5))
+    manager.send(Server.giving.set_aside(crate, 10))
+    office = manager.open_tab("/surplus")
+    office.click("Hand over Milk, use by Fri, Mar 5")
+    _ = bo.send(Server.meals.add(stew(milk, 6, march(3))))
+    expect shelved(ann, crate)?.set_aside == 10
+    expect ann.send(Server.pantry.one(milk)).stock.needed_again == 6
+    tab = ann.open_tab("/plan")
+    expect shopping_list(tab) == ["Milk | First short on Wed, Mar 3 | 10 liters"]
+    expect meals_shown(tab, "Wed, Mar 3") == ["Stew", "6 liters of Milk 2 short that day"]
+
+    office.click("Hand it over")
+    expect office.is_visible("This leaves the kitchen 6 liters short")
+    office.click(css("[role=alertdialog] button", text: "Cancel"))
+    manager.send(Server.giving.put_back(crate, 6))
+    wait(5s)
+    expect shopping_list(tab) == ["Milk | First short on Sat, Mar 6 | 4 liters"]
+
+    manager.send(Server.giving.throw_out(crate, 4, ""))
+    manager.send(Server.log.undo(manager.send(Server.log.for_month(none)).entries[0].id))
+    expect shelved(ann, crate)?.set_aside == 4
+    expect ann.send(taking(crate, 17)) fails e and e.message.contains("which leaves 16 liters")
   })
 }
