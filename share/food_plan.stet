@@ -31,8 +31,6 @@ pub fn check_in_reach(date: Date, today: Date, field: Str) {
   fail calls.invalid("Choose a date from today to 365 days ahead.", field: field)
 }
 
-pub fn has_day(dates: [Date], day: Int) -> Bool { dates.any(it => it.day_number() == day) }
-
 // Counts the dates from the day `start` until just before `end` whose days pass the test.
 pub inline fn count_between(dates: [Date], start: Int, end: Int, counts: fn(Int) -> Bool) -> Int {
   dates.count(it => start <= it.day_number() < end and counts(it.day_number()))
@@ -55,10 +53,14 @@ fn Timing.times_cooked(self, closed: Dates, start: Int, end: Int) -> Int {
     return if is_cooked { 1 } else { 0 }
   }
 
+  skipped_too = @skipped.count(it => {
+    start <= it.day_number() < end and @falls_on(it.day_number()) and not closed.has(it)
+  })
+
   weeks_begun(end - first)
     - weeks_begun(start - first)
     - count_between(closed, start, end, day => @falls_on(day))
-    - count_between(@skipped, start, end, day => @falls_on(day) and not has_day(closed, day))
+    - skipped_too
 }
 
 fn weeks_begun(days: Int) -> Int { (max(0, days) + 6) / 7 }
