@@ -43,7 +43,12 @@ view FoodScreen(id: Text) at "/foods/{id}" in KitchenLayout {
       <NeededAgain stock={@stock}/>
       <ul class="list">
         for delivery in @stock.deliveries {
-          <DeliveryRow food={@food} delivery={delivery} kitchen={@kitchen} on.open={@opened = value}/>
+          <DeliveryRow
+            food={@food}
+            delivery={delivery}
+            kitchen={@kitchen}
+            on.open={@opened = value}
+          />
         }
       </ul>
     </section>
@@ -82,7 +87,12 @@ view Forecast(stock: Stock, plan: FoodPlan, kitchen: Kitchen) {
       }
     </div>
     if @need is not none or not plan.meals.is_empty() or not plan.closed.is_empty() {
-      <Timeline pace={@replay.pace} outlooks={@replay.outlooks} unit={@food.unit} unused={if @need is none { :unknown } else { :surplus }}/>
+      <Timeline
+        pace={@replay.pace}
+        outlooks={@replay.outlooks}
+        unit={@food.unit}
+        unused={if @need is none { :unknown } else { :surplus }}
+      />
     }
   </div>
 }
@@ -93,7 +103,10 @@ fn verdict(stock: Stock, replay: Replay, has_need: Bool) -> Text {
   (left_over, total) = (outlooks.sum(it => it.left_over), outlooks.sum(it => it.lot.units))
   if left_over == 0 { return "We'll use all of it." }
   if not has_need {
-    if left_over == total { return "There's no forecast until the manager enters a weekly need." }
+    if left_over == total {
+      return "There's no forecast until the manager enters a weekly need."
+    }
+
     return "Meals will use {(total - left_over).with_commas()} of {stock.food.unit.amount(total)}. The rest has no forecast."
   }
 
@@ -111,7 +124,13 @@ view DeliveryRow(food: ListedFood, delivery: ShelvedDelivery, kitchen: Kitchen, 
     </div>
     <FateBar deliveries={[delivery]}/>
     <div class="row">
-      <MoveButtons moves={Move.all} food={food} delivery={delivery} kitchen={kitchen} on.open={on.open(value)}/>
+      <MoveButtons
+        moves={Move.all}
+        food={food}
+        delivery={delivery}
+        kitchen={kitchen}
+        on.open={on.open(value)}
+      />
       if delivery.may_correct {
         <CorrectionMenu
           delivery={delivery}

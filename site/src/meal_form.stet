@@ -66,7 +66,9 @@ pub view ChangeMealDialog(week: PlanWeek, opened: PlannedMeal, on.close) {
           }
         </p>
       }
-      if @draft.is_weekly.value() == false and @draft.date.value() == @saved.date and @saved.date < week.today {
+      if @draft.is_weekly.value() == false
+          and @draft.date.value() == @saved.date
+          and @saved.date < week.today {
         <p class="alert warning">"That date has passed, so the meal will leave the plan."</p>
       }
       <DialogButtons accept="Save the meal" on.cancel={on.close()}/>
@@ -81,7 +83,18 @@ view MealFields(edit meal: Draft<MealDetails>, foods: List<PlanFood>) {
   </div>
   <label><input type="checkbox" checked={edit @meal.is_weekly}/>"Every week from that date"</label>
   for i, line in @meal.lines {
-    <LineFields line={edit @meal.lines[i]} number={i + 1} foods={foods} is_only={@meal.lines.size == 1} on.remove={_ = @meal.lines.remove(i)}/>
+    <div class="meal-line">
+      <LineFields line={edit @meal.lines[i]} number="{i + 1}" foods={foods}/>
+      <button
+        type="button"
+        class="ghost icon"
+        aria-label="Remove food {i + 1}"
+        disabled={@meal.lines.size == 1}
+        on.click={_ = @meal.lines.remove(i)}
+      >
+        <Icon name={icons.x}/>
+      </button>
+    </div>
   }
   <div>
     <button
@@ -95,7 +108,7 @@ view MealFields(edit meal: Draft<MealDetails>, foods: List<PlanFood>) {
   </div>
 }
 
-view LineFields(edit line: Draft<Line>, number: Int, foods: List<PlanFood>, is_only: Bool, on.remove) {
+view LineFields(edit line: Draft<Line>, number: Str, foods: List<PlanFood>) {
   var typed = ""
   live chosen_id = @line.food_id.value() else none
   live chosen = foods.first_where(it => it.id == @chosen_id)
@@ -103,30 +116,31 @@ view LineFields(edit line: Draft<Line>, number: Int, foods: List<PlanFood>, is_o
     not it.is_removed and text_search.contains(food_names.tidy(it.name), food_names.tidy(@typed))
   })
 
-  <div class="meal-line">
-    <div>
-      <combobox.SelectField
-        aria-label="Food {number}"
-        placeholder="Which food"
-        required
-        value={edit @line.food_id}
-        options={@matches.map(option_for)}
-        saved={@chosen.map(it => option_for(it))}
-        no_options="No food has that name. Add it under Normal week."
-        on.search={@typed = value}
-      />
-    </div>
-    <div>
-      <label>
-        <span class="input">
-          <input aria-label="Amount {number}" inputmode="numeric" autocomplete="off" required value={edit @line.amount}/>
-          <span>{@chosen?.unit.many else ""}</span>
-        </span>
-      </label>
-    </div>
-    <button type="button" class="ghost icon" aria-label="Remove food {number}" disabled={is_only} on.click={on.remove()}>
-      <Icon name={icons.x}/>
-    </button>
+  <div>
+    <combobox.SelectField
+      aria-label="Food {number}"
+      placeholder="Which food"
+      required
+      value={edit @line.food_id}
+      options={@matches.map(option_for)}
+      saved={@chosen.map(it => option_for(it))}
+      no_options="No food has that name. Add it under Normal week."
+      on.search={@typed = value}
+    />
+  </div>
+  <div>
+    <label>
+      <span class="input">
+        <input
+          aria-label="Amount {number}"
+          inputmode="numeric"
+          autocomplete="off"
+          required
+          value={edit @line.amount}
+        />
+        <span>{@chosen?.unit.many else ""}</span>
+      </span>
+    </label>
   </div>
 }
 

@@ -42,11 +42,20 @@ fn most(move: Move, delivery: ShelvedDelivery) -> Int {
 pub data OpenMove { move: Move, food: ListedFood, delivery: ShelvedDelivery }
 
 // Draws those of `moves` that this person can make now.
-pub view MoveButtons(moves: [Move], food: ListedFood, delivery: ShelvedDelivery, kitchen: Kitchen, on.open: OpenMove) {
+pub view MoveButtons(
+  moves: [Move],
+  food: ListedFood,
+  delivery: ShelvedDelivery,
+  kitchen: Kitchen,
+  on.open: OpenMove,
+) {
   use_by = dates.short(delivery.use_by, kitchen.today)
 
   for move in moves if most(move, delivery) > 0 and (kitchen.is_manager or move is :throw_out) {
-    <button aria-label="{move.verb} {food.name}, use by {use_by}" on.click={on.open(OpenMove { move, food, delivery })}>
+    <button
+      aria-label="{move.verb} {food.name}, use by {use_by}"
+      on.click={on.open(OpenMove { move, food, delivery })}
+    >
       {move.verb}
     </button>
   }
@@ -58,7 +67,8 @@ pub view MoveDialog(opened: OpenMove, stocks: [Stock], today: Date, on.close) {
   live move = opened.move
   live stock = stocks.first_where(it => it.food.id == opened.food.id)
   live food = @stock?.food else opened.food
-  live current = @stock?.deliveries.first_where(it => it.id == opened.delivery.id) else opened.delivery
+  live current =
+    @stock?.deliveries.first_where(it => it.id == opened.delivery.id) else opened.delivery
 
   fn save(quantity: Quantity, note: Note = "") {
     summary = "{@move.done} {@food.unit.amount(quantity)} of {@food.name}."

@@ -24,7 +24,9 @@ pub fn piles_of(stocks: [Stock], fate: Fate) -> List<Pile> {
 
 pub view PileCards(piles: List<Pile>, kitchen: Kitchen, on.open: OpenMove) {
   <ul class="piles">
-    for pile in piles key pile.delivery.id { <PileCard pile={pile} kitchen={kitchen} on.open={on.open(value)}/> }
+    for pile in piles key pile.delivery.id {
+      <PileCard pile={pile} kitchen={kitchen} on.open={on.open(value)}/>
+    }
   </ul>
 }
 
@@ -42,7 +44,13 @@ view PileCard(pile: Pile, kitchen: Kitchen, on.open: OpenMove) {
     <p>"Use by " <UseBy day={delivery.use_by} today={kitchen.today}/></p>
     if not delivery.source.is_blank() { <p class="muted">"From {delivery.source}"</p> }
     <div class="row">
-      <MoveButtons moves={moves_for(fate)} food={food} delivery={delivery} kitchen={kitchen} on.open={on.open(value)}/>
+      <MoveButtons
+        moves={moves_for(fate)}
+        food={food}
+        delivery={delivery}
+        kitchen={kitchen}
+        on.open={on.open(value)}
+      />
     </div>
   </li>
 }

@@ -10,11 +10,12 @@ import ../../src/meals { Line, PlannedMeal }
 import ../../src/plan { PlanDay, PlanWeek }
 import ./dates
 
-// `offset` is the day's place in the week.
-pub view DayRow(week: PlanWeek, day: PlanDay, offset: Int, on.add, on.open: PlannedMeal) {
+pub view DayRow(week: PlanWeek, day: PlanDay, on.add, on.open: PlannedMeal) {
   live label = dates.short(day.date, week.today)
   live due = week.meals.filter(meal => {
-    Timing { date: meal.details.date, is_weekly: meal.details.is_weekly }.falls_on(day.date.day_number())
+    Timing { date: meal.details.date, is_weekly: meal.details.is_weekly }.falls_on(
+      day.date.day_number()
+    )
   })
 
   <section class="plan-day" aria-label={@label}>
@@ -25,7 +26,11 @@ pub view DayRow(week: PlanWeek, day: PlanDay, offset: Int, on.add, on.open: Plan
       if @due.is_empty() and not day.is_closed { <span class="muted">"No meals"</span> }
       if week.is_manager {
         if day.is_closed {
-          <button class="small" aria-label="Reopen {@label}" on.click={await Server.closed_dates.reopen(day.date)}>
+          <button
+            class="small"
+            aria-label="Reopen {@label}"
+            on.click={await Server.closed_dates.reopen(day.date)}
+          >
             "Reopen"
           </button>
         }
@@ -34,11 +39,14 @@ pub view DayRow(week: PlanWeek, day: PlanDay, offset: Int, on.add, on.open: Plan
         </button>
       }
     </div>
-    for meal in @due { <MealCard week={week} day={day} offset={offset} meal={meal} on.open={on.open(meal)}/> }
+    for meal in @due {
+      <MealCard week={week} day={day} meal={meal} on.open={on.open(meal)}/>
+    }
   </section>
 }
 
-view MealCard(week: PlanWeek, day: PlanDay, offset: Int, meal: PlannedMeal, on.open) {
+view MealCard(week: PlanWeek, day: PlanDay, meal: PlannedMeal, on.open) {
+  live offset = time.days_between(week.days[0].date, day.date)
   live is_skipped = meal.details.skipped.has(day.date)
   live is_cooked = not @is_skipped and not day.is_closed
 
@@ -49,10 +57,13 @@ view MealCard(week: PlanWeek, day: PlanDay, offset: Int, meal: PlannedMeal, on.o
       if @is_skipped { <span class="badge warning">"Skipped"</span> }
       if day.is_closed { <span class="badge warning">"Off"</span> }
     </div>
-    if week.is_manager { <MealMenu meal={meal} date={day.date} today={week.today} on.open={on.open()}/> }
+    if week.is_manager {
+      <MealMenu meal={meal} date={day.date} today={week.today} on.open={on.open()}/>
+    }
     <ul>
       for line in meal.details.lines {
-        short = week.short_foods.first_where(it => it.food.id == line.food_id)?.by_day[offset] else 0
+        short =
+          week.short_foods.first_where(it => it.food.id == line.food_id)?.by_day[@offset] else 0
 
         <MealFood week={week} line={line} short={if @is_cooked { short } else { 0 }}/>
       }
@@ -66,7 +77,9 @@ view MealFood(week: PlanWeek, line: Line, short: Int) {
 
   <li>
     "{food.unit.amount(line.amount)} of " <a href="/foods/{food.id}">{food.name}</a>
-    if short > 0 { " " <span class="badge danger">"{short.with_commas()} short that day"</span> }
+    if short > 0 {
+      " " <span class="badge danger">"{short.with_commas()} short that day"</span>
+    }
   </li>
 }
 
@@ -83,13 +96,20 @@ view MealMenu(meal: PlannedMeal, date: Date, today: Date, on.open) {
     }
   }
 
-  <menus.Menu class="ghost icon" aria-label="More for {meal.details.name} on {dates.short(date, today)}">
+  <menus.Menu
+    class="ghost icon"
+    aria-label="More for {meal.details.name} on {dates.short(date, today)}"
+  >
     view label() { <Icon name={icons.ellipsis}/> }
     <menus.MenuItem on.click={on.open()}>"Change"</menus.MenuItem>
     if meal.details.skipped.has(date) {
-      <menus.MenuItem on.click={await Server.meals.restore(meal.id, date)}>"Restore this date"</menus.MenuItem>
+      <menus.MenuItem on.click={await Server.meals.restore(meal.id, date)}>
+        "Restore this date"
+      </menus.MenuItem>
     } else if meal.details.is_weekly and food_plan.is_in_reach(date, today) {
-      <menus.MenuItem on.click={await Server.meals.skip(meal.id, date)}>"Skip this date"</menus.MenuItem>
+      <menus.MenuItem on.click={await Server.meals.skip(meal.id, date)}>
+        "Skip this date"
+      </menus.MenuItem>
     }
     <menus.MenuItem on.click={await remove()}>"Remove"</menus.MenuItem>
   </menus.Menu>

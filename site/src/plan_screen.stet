@@ -29,24 +29,36 @@ view PlanScreen(from: Date?) at "/plan" in KitchenLayout {
     </hgroup>
     if @week.is_manager {
       <button on.click={@is_closing = true}>"Close dates"</button>
-      <button class="primary" on.click={@adding_on = @first}><Icon name={icons.plus}/>"Plan a meal"</button>
+      <button class="primary" on.click={@adding_on = @first}>
+        <Icon name={icons.plus}/>"Plan a meal"
+      </button>
     }
   </header>
-  if @adding_on is some(date) { <NewMealDialog week={@week} date={date} on.close={@adding_on = none}/> }
-  if @changing is some(meal) { <ChangeMealDialog week={@week} opened={meal} on.close={@changing = none}/> }
+  if @adding_on is some(date) {
+    <NewMealDialog week={@week} date={date} on.close={@adding_on = none}/>
+  }
+  if @changing is some(meal) {
+    <ChangeMealDialog week={@week} opened={meal} on.close={@changing = none}/>
+  }
   if @is_closing { <CloseDialog on.close={@is_closing = false}/> }
   <WeekChooser first={@first} today={@week.today}/>
   <div class="plan">
     <ShoppingList short_foods={@week.short_foods} today={@week.today}/>
     <div>
-      for offset, day in @week.days { <DayRow week={@week} day={day} offset={offset} on.add={@adding_on = day.date} on.open={@changing = value}/> }
+      for day in @week.days {
+        <DayRow week={@week} day={day} on.add={@adding_on = day.date} on.open={@changing = value}/>
+      }
     </div>
   </div>
 }
 
 view WeekChooser(first: Date, today: Date) {
   fn show(from: Date?) {
-    if from is some(date) and date > today { router.push("/plan?from={date}") } else { router.push("/plan") }
+    if from is some(date) and date > today {
+      router.push("/plan?from={date}")
+    } else {
+      router.push("/plan")
+    }
   }
 
   <div class="row chooser">

@@ -49,7 +49,8 @@ view SurplusScreen() at "/surplus" in KitchenLayout {
   </section>
   if not @expired.is_empty() {
     <section id="expired">
-      <h2>"Past its date"</h2><PileCards piles={@expired} kitchen={@kitchen} on.open={@opened = value}/>
+      <h2>"Past its date"</h2>
+      <PileCards piles={@expired} kitchen={@kitchen} on.open={@opened = value}/>
     </section>
   }
 }

@@ -34,7 +34,9 @@ pub view Timeline(pace: Pace, outlooks: List<Outlook>, unit: Unit, unused: Fate)
     <ul class="fate-key">
       <li class="fate-used">"used that day"</li>
       <li class="fate-unknown">"waiting on the shelf"</li>
-      if unused is :surplus { <li class="fate-surplus">"its date comes with some left over"</li> }
+      if unused is :surplus {
+        <li class="fate-surplus">"its date comes with some left over"</li>
+      }
     </ul>
     if @first_day > 0 or @has_later {
       <button
@@ -63,7 +65,7 @@ fn goes_on(pace: Pace, outlooks: [Outlook], days: Int) -> Bool {
 view DayHeading(pace: Pace, day: Int) {
   date = date_of(pace, day)
   is_closed = pace.plan.closed.has(date)
-  has_meal = pace.plan.need_between(date.day_number(), date.day_number() + 1) > 0
+  has_meal = pace.plan.need_in(date, 1) > 0
 
   <div
     role="columnheader"
@@ -89,7 +91,9 @@ view DeliveryLine(pace: Pace, outlook: Outlook, days: List<Int>, unit: Unit, unu
       if outlook.left_over == 0 {
         <span class="badge">"All used"</span>
       } else {
-        <span class="badge" class.warning={unused is :surplus}>"{outlook.left_over.with_commas()} {unused.words}"</span>
+        <span class="badge" class.warning={unused is :surplus}>
+          "{outlook.left_over.with_commas()} {unused.words}"
+        </span>
       }
     </div>
     for day in days {
@@ -141,7 +145,9 @@ view MealLine(pace: Pace, meal: MealNeed, days: List<Int>) {
   if not @shown.any(date => meal.timing.falls_on(date.day_number())) { return }
   <div class="line meal" role="row">
     <div role="rowheader"><b>{meal.name}</b></div>
-    <div role="cell" class="muted">{if meal.timing.is_weekly { "Weekly meal" } else { "Meal" }}</div>
+    <div role="cell" class="muted">
+      {if meal.timing.is_weekly { "Weekly meal" } else { "Meal" }}
+    </div>
     for date in @shown key date {
       is_due = meal.timing.falls_on(date.day_number())
 
