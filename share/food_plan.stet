@@ -4,6 +4,8 @@ import calls
 import time { Date }
 import ./units { Quantity }
 
+pub type Days = Int where it >= 0
+
 // No date comes twice, so none is taken off a need twice.
 pub type Dates = List<Date> where are_ascending(it)
 
@@ -31,9 +33,9 @@ pub fn check_in_reach(date: Date, today: Date, field: Str) {
   fail calls.invalid("Choose a date from today to 365 days ahead.", field: field)
 }
 
-// Counts the dates from the day `start` until just before `end` whose days pass the test.
-pub inline fn count_between(dates: [Date], start: Int, end: Int, counts: fn(Int) -> Bool) -> Int {
-  dates.count(it => start <= it.day_number() < end and counts(it.day_number()))
+// Counts the dates that are among the `days` days from `today`, and pass the test.
+pub fn count_in(dates: [Date], today: Date, days: Days, counts: fn(Date) -> Bool) -> Int {
+  dates.count(it => 0 <= time.days_between(today, it) < days and counts(it))
 }
 
 // When a meal happens: once, or weekly from its date with no end.
@@ -46,21 +48,17 @@ pub fn Timing.falls_on(self, day: Int) -> Bool {
 }
 
 // Weeks are divided out, so a can that keeps for years costs no more than a lettuce.
-fn Timing.times_cooked(self, closed: Dates, start: Int, end: Int) -> Int {
-  first = @date.day_number()
+fn Timing.times_in(self, closed: Dates, today: Date, days: Days) -> Int {
+  first = time.days_between(today, @date)
   if not @is_weekly {
-    is_cooked = start <= first < end and not closed.has(@date) and not @skipped.has(@date)
+    is_cooked = 0 <= first < days and not closed.has(@date) and not @skipped.has(@date)
     return if is_cooked { 1 } else { 0 }
   }
 
-  skipped_too = @skipped.count(it => {
-    start <= it.day_number() < end and @falls_on(it.day_number()) and not closed.has(it)
-  })
-
-  weeks_begun(end - first)
-    - weeks_begun(start - first)
-    - count_between(closed, start, end, day => @falls_on(day))
-    - skipped_too
+  weeks_begun(days - first)
+    - weeks_begun(-first)
+    - count_in(closed, today, days, it => @falls_on(it.day_number()))
+    - count_in(@skipped, today, days, it => @falls_on(it.day_number()) and not closed.has(it))
 }
 
 fn weeks_begun(days: Int) -> Int { (max(0, days) + 6) / 7 }
@@ -68,9 +66,27 @@ fn weeks_begun(days: Int) -> Int { (max(0, days) + 6) / 7 }
 pub data MealNeed { name: Text, timing: Timing, amount: Quantity }
 pub data FoodPlan { meals: List<MealNeed> = [], closed: Dates = [] }
 
-// What the meals need from the day `start` until just before `end`.
-pub fn FoodPlan.need_between(self, start: Int, end: Int) -> Int {
-  @meals.sum(meal => meal.amount * meal.timing.times_cooked(@closed, start, end))
+// What the meals need in the next `days` days, of which today is the first.
+pub fn FoodPlan.need_in(self, today: Date, days: Days) -> Int {
+  claim result == need_day_by_day(self, today, days) and result >= 0
+
+  proof meals_add_up(self, today, days)
+  var need = 0
+  for done, meal in @meals {
+    invariant need == @meals[..done].sum(it => one_meals_need(it, @closed, today, days))
+    invariant need >= 0 and (days > 10_000_000 or need <= done * 1_000_000_000_000)
+
+    need += meal.need_in(@closed, today, days)
+  }
+
+  need
+}
+
+fn MealNeed.need_in(self, closed: Dates, today: Date, days: Days) -> Int {
+  claim result == one_meals_need(self, closed, today, days) and 0 <= result <= 100_000 * days
+
+  proof times_add_up(self, closed, today, days)
+  @amount * @timing.times_in(closed, today, days)
 }
 
 // ## What a single day's meals need
@@ -86,14 +102,93 @@ spec fn is_cooked_on(timing: Timing, closed: Dates, day: Int) -> Bool {
   is_due and not is_among(timing.skipped, day) and not is_among(closed, day)
 }
 
-pub spec fn need_on(plan: FoodPlan, day: Int) -> Int {
-  claim result >= 0
-
-  plan.meals.sum(meal => if is_cooked_on(meal.timing, plan.closed, day) { meal.amount } else { 0 })
+spec fn amount_on(meal: MealNeed, closed: Dates, day: Int) -> Int {
+  if is_cooked_on(meal.timing, closed, day) { meal.amount } else { 0 }
 }
 
-pub proof fn each_day_adds_its_meals(plan: FoodPlan, start: Int, day: Int) {
-  require start <= day
-  claim plan.need_between(start, start) == 0
-  claim plan.need_between(start, day + 1) == plan.need_between(start, day) + need_on(plan, day)
+pub spec fn need_on(plan: FoodPlan, day: Int) -> Int {
+  opaque
+
+  claim 0 <= result <= 100_000 * plan.meals.size
+  claim if is_among(plan.closed, day) or plan.meals.is_empty() { result == 0 }
+
+  plan.meals.sum(meal => amount_on(meal, plan.closed, day))
+}
+
+pub spec fn need_day_by_day(plan: FoodPlan, today: Date, days: Int) -> Int {
+  range_list(0, days).sum(offset => need_on(plan, today.day_number() + offset))
+}
+
+spec fn one_meals_need(meal: MealNeed, closed: Dates, today: Date, days: Int) -> Int {
+  range_list(0, days).sum(offset => amount_on(meal, closed, today.day_number() + offset))
+}
+
+proof fn meals_add_up(plan: FoodPlan, today: Date, days: Days) {
+  claim plan.meals.sum(it => one_meals_need(it, plan.closed, today, days))
+    == need_day_by_day(plan, today, days)
+
+  if days == 0 { return }
+  meals_add_up(plan, today, days - 1)
+  prove every it in plan.meals {
+    one_meals_need(it, plan.closed, today, days)
+      == one_meals_need(it, plan.closed, today, days - 1)
+        + amount_on(it, plan.closed, today.day_number() + days - 1)
+  }
+}
+
+proof fn times_add_up(meal: MealNeed, closed: Dates, today: Date, days: Days) {
+  claim meal.amount * meal.timing.times_in(closed, today, days)
+    == one_meals_need(meal, closed, today, days)
+  claim 0 <= meal.timing.times_in(closed, today, days) <= days
+
+  if days == 0 { return }
+  times_add_up(meal, closed, today, days - 1)
+  each_day_adds_its_time(meal.timing, closed, today, days)
+}
+
+proof fn each_day_adds_its_time(timing: Timing, closed: Dates, today: Date, days: Days) {
+  require days > 0
+
+  spec added = if is_cooked_on(timing, closed, today.day_number() + days - 1) { 1 } else { 0 }
+  claim timing.times_in(closed, today, days) == timing.times_in(closed, today, days - 1) + added
+
+  prove every date: Date { closed.has(date) == is_among(closed, date.day_number()) }
+  prove timing.skipped.has(timing.date) == is_among(timing.skipped, timing.date.day_number())
+  a_date_counts_once(closed, today, days, it => timing.falls_on(it.day_number()))
+  a_date_counts_once(
+    timing.skipped,
+    today,
+    days,
+    it => timing.falls_on(it.day_number()) and not closed.has(it),
+  )
+}
+
+pub proof fn a_date_counts_once(dates: [Date], today: Date, days: Days, counts: fn(Date) -> Bool) {
+  require are_ascending(dates) and days > 0
+
+  spec is_counted = any it in dates {
+    it.day_number() == today.day_number() + days - 1 and counts(it)
+  }
+
+  claim count_in(dates, today, days, counts)
+    == count_in(dates, today, days - 1, counts) + if is_counted { 1 } else { 0 }
+
+  if dates.size > 0 {
+    a_date_counts_once(dates[..dates.size - 1], today, days, counts)
+  }
+}
+
+pub proof fn meals_fit(plan: FoodPlan, today: Date, days: Days) {
+  require days <= 10_000_000 and plan.meals.size <= 1_000_000
+  claim plan.need_in(today, days) returns _
+
+  prove bounded_need(plan, today, days) returns _
+}
+
+// This is only here for its claim, since `never panics` can't have a condition.
+fn bounded_need(plan: FoodPlan, today: Date, days: Days) -> Int {
+  require days <= 10_000_000 and plan.meals.size <= 1_000_000
+  claim never panics
+
+  plan.need_in(today, days)
 }

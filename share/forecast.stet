@@ -2,7 +2,7 @@
 // the order that they're needed. Each delivery, earliest date first, serves the next stretch of
 // that queue until it runs out or its date passes. Days are numbered from today, which is 0.
 import time { Date }
-import ./pace { Pace, need_only_grows }
+import ./pace { Pace, need_before, need_only_grows }
 import ./units { Count }
 
 // What the cooks could still take of one delivery.
@@ -36,6 +36,16 @@ pub fn play(pace: Pace, lots: [Lot]) -> List<Outlook> {
 
   var outlooks = List<Outlook>(), ahead = 0
   by_date = lots.sorted_by(lot => last_day(pace, lot))
+  prove if has_ties_in_id_order(lots) {
+    every j in 0..by_date.size {
+      every i in 0..j { goes_first(by_date[i], by_date[j]) }
+    }
+  }
+
+  prove every lot in by_date { need_by_date(pace, lot) >= 0 } by {
+    need_only_grows(pace, last_day(pace, lot), last_day(pace, lot) + 1)
+  }
+
   for done, lot in by_date {
     invariant outlooks.map(outlook => outlook.lot) == by_date[..done]
     invariant ahead == outlooks.sum(outlook => outlook.used) and are_end_to_end(outlooks)
@@ -49,7 +59,7 @@ pub fn play(pace: Pace, lots: [Lot]) -> List<Outlook> {
       need_only_grows(pace, last_day(pace, lot) + 1, last_day(pace, later) + 1)
     }
 
-    used = min(lot.units, need_by_date(pace, lot) - ahead)
+    used = min(lot.units, pace.need_in(last_day(pace, lot) + 1) - ahead)
     outlooks.push(Outlook { lot, ahead, used, left_over: lot.units - used })
     ahead += used
   }
@@ -90,28 +100,46 @@ spec fn are_end_to_end(outlooks: [Outlook]) -> Bool {
 
 pub fn last_day(pace: Pace, lot: Lot) -> Int { time.days_between(pace.today, lot.use_by) }
 
-fn need_by_date(pace: Pace, lot: Lot) -> Int { pace.need_in(last_day(pace, lot) + 1) }
+spec fn need_by_date(pace: Pace, lot: Lot) -> Int { need_before(pace, last_day(pace, lot) + 1) }
 
 pub fn Outlook.used_on(self, pace: Pace, day: Int) -> Int {
+  claim result == @drawn_on(pace, day)
+
   @used_in(pace, day + 1) - @used_in(pace, day)
 }
 
+// The same, for a claim that adds up days or lots, where it can't call code that might overflow.
+spec fn Outlook.drawn_on(self, pace: Pace, day: Int) -> Int {
+  @drawn_in(pace, day + 1) - @drawn_in(pace, day)
+}
+
+spec fn Outlook.drawn_in(self, pace: Pace, days: Int) -> Int {
+  min(max(need_before(pace, days) - @ahead, 0), @used)
+}
+
 pub fn Outlook.used_in(self, pace: Pace, days: Int) -> Int {
-  claim 0 <= result <= @used
+  claim 0 <= result <= @used and result == @drawn_in(pace, days)
 
   (pace.need_in(days) - @ahead).clamp(0, @used)
 }
 
 // The lots serve the start of the queue, so all that's needed after their last unit is short.
 pub fn short_on(pace: Pace, outlooks: [Outlook], day: Int) -> Int {
+  claim result == unserved_on(pace, outlooks, day)
+
   served = outlooks.sum(outlook => outlook.used)
   max(served, pace.need_in(day + 1)) - max(served, pace.need_in(day))
+}
+
+pub spec fn unserved_on(pace: Pace, outlooks: [Outlook], day: Int) -> Int {
+  served = outlooks.sum(outlook => outlook.used)
+  max(0, need_before(pace, day + 1) - served) - max(0, need_before(pace, day) - served)
 }
 
 // What's short on each of the seven days from `first_day`.
 pub fn short_in_week(pace: Pace, outlooks: [Outlook], first_day: Int) -> List<Int> {
   claim result.size == 7
-  claim every i in 0..7 { result[i] == short_on(pace, outlooks, first_day + i) }
+  claim every i in 0..7 { result[i] == unserved_on(pace, outlooks, first_day + i) }
 
   List.filled_by(7, i => short_on(pace, outlooks, first_day + i))
 }
@@ -130,12 +158,12 @@ pub proof fn nothing_is_used_after_its_date(pace: Pace, lots: [Lot], outlook: Ou
 // However far ahead one looks, a lot's days and its leftovers add up to no more than it holds.
 pub proof fn no_unit_is_counted_twice(pace: Pace, lots: [Lot], outlook: Outlook, days: Size) {
   require play(pace, lots).has(outlook)
-  claim range_list(0, days).sum(day => outlook.used_on(pace, day)) + outlook.left_over
+  claim range_list(0, days).sum(day => outlook.drawn_on(pace, day)) + outlook.left_over
     <= outlook.lot.units
   claim outlook.used_on(pace, days) >= 0
 
   prove outlook.used + outlook.left_over == outlook.lot.units
-  prove range_list(0, days).sum(day => outlook.used_on(pace, day)) <= outlook.used by {
+  prove range_list(0, days).sum(day => outlook.drawn_on(pace, day)) <= outlook.used by {
     days_add_up(pace, outlook, days)
   }
 
@@ -143,9 +171,10 @@ pub proof fn no_unit_is_counted_twice(pace: Pace, lots: [Lot], outlook: Outlook,
 }
 
 pub proof fn no_more_is_used_than_is_needed(pace: Pace, lots: [Lot], days: Size) {
-  claim play(pace, lots).sum(outlook => outlook.used_in(pace, days)) <= pace.need_in(days)
+  claim play(pace, lots).sum(outlook => outlook.drawn_in(pace, days)) <= need_before(pace, days)
 
   lots_add_up(pace, play(pace, lots), days)
+  need_only_grows(pace, 0, days)
 }
 
 // If some of a lot is left over, the kitchen has had all that it needs, up to and on that date.
@@ -157,9 +186,15 @@ pub proof fn nothing_needed_is_left_over(pace: Pace, lots: [Lot], outlook: Outlo
 
 pub proof fn what_is_needed_is_used_or_short(pace: Pace, lots: [Lot], day: Size) {
   spec outlooks = play(pace, lots)
-  claim outlooks.sum(outlook => outlook.used_on(pace, day)) + short_on(pace, outlooks, day)
-    == pace.need_in(day + 1) - pace.need_in(day)
-  claim short_on(pace, outlooks, day) >= 0
+  claim outlooks.sum(outlook => outlook.drawn_on(pace, day)) + unserved_on(pace, outlooks, day)
+    == need_before(pace, day + 1) - need_before(pace, day)
+  claim unserved_on(pace, outlooks, day) >= 0
+
+  lots_add_up(pace, outlooks, day)
+  lots_add_up(pace, outlooks, day + 1)
+  need_only_grows(pace, day, day + 1)
+  prove outlooks.sum(it => it.drawn_on(pace, day))
+    == outlooks.sum(it => it.drawn_in(pace, day + 1)) - outlooks.sum(it => it.drawn_in(pace, day))
 }
 
 pub proof fn no_day_is_short_of_food_that_is_there(
@@ -168,11 +203,15 @@ pub proof fn no_day_is_short_of_food_that_is_there(
   outlook: Outlook,
   day: Size,
 ) {
-  require play(pace, lots).has(outlook) and short_on(pace, play(pace, lots), day) > 0
+  require play(pace, lots).has(outlook) and unserved_on(pace, play(pace, lots), day) > 0
   require pace.today.day_number() + day <= outlook.lot.use_by.day_number()
 
   // Every unit of that lot has been used by the end of that day.
   claim outlook.left_over == 0 and outlook.used_in(pace, day + 1) == outlook.lot.units
+
+  prove outlook.ahead + outlook.used <= play(pace, lots).sum(it => it.used)
+
+  need_only_grows(pace, day + 1, last_day(pace, outlook.lot) + 1)
 }
 
 // `fewer` has the lots of `full` with none, some or all of their leftovers taken away. A lot that
@@ -224,19 +263,19 @@ pub proof fn leftovers_are_never_missed(pace: Pace, full: [Outlook], fewer: [Out
 }
 
 proof fn days_add_up(pace: Pace, outlook: Outlook, days: Size) {
-  claim range_list(0, days).sum(day => outlook.used_on(pace, day)) == outlook.used_in(pace, days)
+  claim range_list(0, days).sum(day => outlook.drawn_on(pace, day)) == outlook.drawn_in(pace, days)
 
   if days == 0 { return }
   days_add_up(pace, outlook, days - 1)
-  prove range_list(0, days).sum(day => outlook.used_on(pace, day))
-    == range_list(0, days - 1).sum(day => outlook.used_on(pace, day))
-      + outlook.used_on(pace, days - 1)
+  prove range_list(0, days).sum(day => outlook.drawn_on(pace, day))
+    == range_list(0, days - 1).sum(day => outlook.drawn_on(pace, day))
+      + outlook.drawn_on(pace, days - 1)
 }
 
-proof fn lots_add_up(pace: Pace, outlooks: [Outlook], days: Size) {
+proof fn lots_add_up(pace: Pace, outlooks: [Outlook], days: Int) {
   require are_end_to_end(outlooks)
-  claim outlooks.sum(outlook => outlook.used_in(pace, days))
-    == min(pace.need_in(days), outlooks.sum(outlook => outlook.used))
+  claim outlooks.sum(outlook => outlook.drawn_in(pace, days))
+    == min(max(0, need_before(pace, days)), outlooks.sum(outlook => outlook.used))
 
   if outlooks.size > 0 { lots_add_up(pace, outlooks[..outlooks.size - 1], days) }
 }

@@ -36,8 +36,14 @@ pub fn replay(
   plan: FoodPlan,
   deliveries: [ShelvedDelivery],
 ) -> Replay {
-  claim result.pace
-    == Pace { today: kitchen.today, weekly_need, cooking_days: kitchen.cooking_days, taken_today, plan }
+  claim result.pace == Pace {
+    today: kitchen.today,
+    weekly_need,
+    cooking_days: kitchen.cooking_days,
+    taken_today,
+    plan,
+  }
+
   claim every it in result.outlooks {
     any shown in deliveries { shown.is_usable() and shown.lot() == it.lot }
   }

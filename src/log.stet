@@ -133,6 +133,15 @@ export mutation undo(edit db: State, edit tx: Tx, id: Text) {
     == ((old db).entries.row(id) is some(entry)
       and access.can_undo(old db, old tx.user_id, old tx.role, entry))
 
+  // Food that was set aside when it left never comes back within a cook's reach.
+  claim if succeeds
+      and (old db).entries.row(id) is some(entry)
+      and (entry.kind is :given_away or entry.put_back_id is not none) {
+    (was, now) = ((old db).deliveries.row(entry.delivery_id), db.deliveries.row(entry.delivery_id))
+    now?.free() == was?.free()
+      and (now?.set_aside else 0) == (was?.set_aside else 0) + entry.quantity
+  }
+
   undo_entry(edit db, edit tx, id)
 }
 

@@ -1,7 +1,6 @@
 import tasks
 import server/scenarios { TestClient, kill, start, wait }
 import ./account { signed_in }
-import ./closed_dates
 import ./foods { add_food }
 import ./log
 import ./main { play }

@@ -28,33 +28,49 @@ pub fn units_used(db: State, food_id: Str, today: Date, put_back: Bool = false) 
   of_food(db, food_id, today, put_back: put_back).sum(it => it.used)
 }
 
-// What a food is short of on each of the seven days from `first_day`. Its caller has the pace
-// already, which takes a read of today's log.
-pub fn short_in_week(db: State, food_id: Str, usual: Pace, first_day: Int) -> List<Int> {
-  forecast.short_in_week(usual, forecast.play(usual, lots(db, food_id, put_back: false)), first_day)
+pub spec fn short_on(db: State, food_id: Str, today: Date, day: Int) -> Int {
+  forecast.unserved_on(usual_pace(db, food_id, today), of_food(db, food_id, today), day)
+}
+
+// Whether `found` is the first short day of the seven from `first_day`, or none if there isn't one.
+pub spec fn is_first_short_day(
+  db: State,
+  food_id: Str,
+  today: Date,
+  first_day: Int,
+  found: Date?,
+) -> Bool {
+  date = found else return every i in 0..7 { short_on(db, food_id, today, first_day + i) <= 0 }
+  place = date.day_number() - today.day_number() - first_day
+  0 <= place < 7
+    and short_on(db, food_id, today, first_day + place) > 0
+    and every i in 0..place { short_on(db, food_id, today, first_day + i) <= 0 }
 }
 
 // How much will be left over of each of a food's deliveries, by id.
-pub fn left_over(db: State, food_id: Str, today: Date) -> Map<Text, Count> {
-  claim every id: Text {
-    is_own_answer(of_food(db, food_id, today), id, result.get(id) else 0)
-  }
+pub fn left_over(outlooks: [Outlook]) -> Map<Text, Count> {
+  proved require outlooks.all_distinct(it => it.lot.id)
+  claim every id: Text { is_own_answer(outlooks, id, result.get(id) else 0) }
 
-  Map.of(of_food(db, food_id, today), it => (it.lot.id, it.left_over))
+  Map.of(outlooks, it => (it.lot.id, it.left_over))
 }
 
 // A food with no weekly need has none, since nobody has said that only its meals use it.
 pub fn surplus(db: State, delivery_id: Str, today: Date) -> Count {
   claim if db.deliveries.row(delivery_id) is none { result == 0 }
   claim if db.deliveries.row(delivery_id) is some(saved) {
-    (if db.foods.row(saved.food_id)?.weekly_need is none { result == 0 } else { is_own_answer(of_food(db, saved.food_id, today), delivery_id, result) })
+    (if db.foods.row(saved.food_id)?.weekly_need is none {
+      result == 0
+    } else {
+      is_own_answer(of_food(db, saved.food_id, today), delivery_id, result)
+    })
       and result + saved.taken + saved.set_aside + saved.given_away + saved.thrown_out
         <= saved.received
   }
 
   delivery = db.deliveries.get(delivery_id) else return 0
   if db.foods.get(delivery.food_id)?.weekly_need is none { return 0 }
-  left_over(db, delivery.food_id, today).get(delivery_id) else 0
+  left_over(of_food(db, delivery.food_id, today)).get(delivery_id) else 0
 }
 
 // A delivery gets what its own lot has left over, or nothing if it has no lot.
@@ -74,7 +90,13 @@ pub fn usual_pace(db: State, food_id: Str, today: Date) -> Pace {
 
   weekly_need = db.foods.get(food_id)?.weekly_need else 0
   taken_today = taken_on(db, food_id, today)
-  Pace { today, weekly_need, cooking_days: db.schedule.cooking_days, taken_today, plan: planned.for_food(db, food_id, today) }
+  Pace {
+    today,
+    weekly_need,
+    cooking_days: db.schedule.cooking_days,
+    taken_today,
+    plan: planned.for_food(db, food_id, today),
+  }
 }
 
 // A food's deliveries in the order that they were recorded.

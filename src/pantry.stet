@@ -79,25 +79,35 @@ fn stock_of(db: State, user: User, food_id: Str, today: Date) -> Stock {
   }
 
   food = foods.listed(db, food_id, access.food(db, food_id), today)
-  deliveries = deliveries_of(db, user, food_id, today)
+  (usual, outlooks) = (outlook.usual_pace(db, food_id, today), outlook.of_food(db, food_id, today))
+  deliveries = deliveries_of(db, user, food_id, today, outlook.left_over(outlooks))
   needed_again = if deliveries.any(it => it.set_aside > 0) {
     outlook.units_used(db, food_id, today, put_back: true) - outlook.units_used(db, food_id, today)
   } else {
     0
   }
 
-  usual = outlook.usual_pace(db, food_id, today)
-  days_until_short = outlook.short_in_week(db, food_id, usual, 0).find_where(it => it > 0)
+  days_until_short = forecast.short_in_week(usual, outlooks, 0).find_where(it => it > 0)
   first_short_day = days_until_short.map(days => Date.from_day_number(today.day_number() + days))
   Stock { food, taken_today: usual.taken_today, deliveries, needed_again, first_short_day }
 }
 
-fn deliveries_of(db: State, user: User, food_id: Str, today: Date) -> List<ShelvedDelivery> {
+fn deliveries_of(
+  db: State,
+  user: User,
+  food_id: Str,
+  today: Date,
+  left_over: Map<Text, Count>,
+) -> List<ShelvedDelivery> {
+  proved require every id: Text {
+    outlook.is_own_answer(outlook.of_food(db, food_id, today), id, left_over.get(id) else 0)
+  }
+
   claim lists_the_shelf(db, food_id, today, result)
 
-  left_over = outlook.left_over(db, food_id, today)
   has_need = db.foods.get(food_id)?.weekly_need is not none
-  shelved = db.deliveries.all_with_key(it => it.on_shelf, food_id).to_list().map(((id, saved)) => {
+  found = db.deliveries.all_with_key(it => it.on_shelf, food_id).to_list()
+  shelved = found.map(((id, saved)) => {
     is_expired = saved.use_by < today
     unused = if is_expired { 0 } else { left_over.get(id) else 0 }
     ShelvedDelivery {
@@ -114,18 +124,22 @@ fn deliveries_of(db: State, user: User, food_id: Str, today: Date) -> List<Shelv
     }
   })
 
+  prove every i in 0..found.size {
+    shelved[i].lot() == Lot { id: found[i].0, use_by: found[i].1.use_by, units: found[i].1.free() }
+  }
+
   prove every it in shelved { outlook.is_on_shelf(db, food_id, it.lot()) }
   prove every it in shelved {
     it.is_expired == (it.use_by.day_number() < today.day_number())
   }
 
-  prove every it in shelved { has_own_figures(db, food_id, today, it) }
   prove every lot: Lot {
     if outlook.is_on_shelf(db, food_id, lot) {
       any it in shelved { it.lot() == lot }
     }
   }
 
+  prove every it in shelved { has_own_figures(db, food_id, today, it) }
   prove every j in 0..shelved.size {
     every i in 0..j { shelved[i].id < shelved[j].id }
   }
@@ -147,6 +161,7 @@ spec fn is_true_to_the_shelves(db: State, today: Date, stock: Stock) -> Bool {
     and stock.taken_today == outlook.logged_takes(db, stock.food.id, today)
     and lists_the_shelf(db, stock.food.id, today, stock.deliveries)
     and says_what_is_needed_again(db, today, stock)
+    and outlook.is_first_short_day(db, stock.food.id, today, 0, stock.first_short_day)
 }
 
 spec fn says_what_is_needed_again(db: State, today: Date, stock: Stock) -> Bool {

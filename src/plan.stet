@@ -3,6 +3,7 @@ import calls
 import time { Date }
 import extra/text_order
 import server/backend { Now, User }
+import ../share/forecast
 import ../share/units { Unit }
 import ./meals { PlannedMeal }
 import ./outlook
@@ -29,6 +30,8 @@ pub data PlanWeek {
 
 // This starts today, unless a later date is wanted.
 export query week(user: User, db: State, now: Now, wanted: Date? = none) -> PlanWeek {
+  claim if succeeds { lists_every_short_food(db, db.today(now), result) }
+
   today = db.today(now)
   first = if wanted is some(date) and date > today { date } else { today }
   if first.plus_days(6) is none {
@@ -51,9 +54,23 @@ export query week(user: User, db: State, now: Now, wanted: Date? = none) -> Plan
   }
 }
 
+spec fn lists_every_short_food(db: State, today: Date, shown: PlanWeek) -> Bool {
+  first = shown.days.first() else return false
+  ahead = first.date.day_number() - today.day_number()
+  every id: Text {
+    db.foods.row(id)?.is_removed != false
+      or outlook.is_first_short_day(db, id, today, ahead, none)
+      or any it in shown.short_foods { it.food.id == id }
+  }
+}
+
 fn day_after(first: Date, days: Int) -> Date { Date.from_day_number(first.day_number() + days) }
 
 fn foods_by_name(db: State) -> List<PlanFood> {
+  claim every id: Text {
+    db.foods.row(id)?.is_removed != false or any it in result { it.id == id and not it.is_removed }
+  }
+
   db.foods.all()
     .to_list()
     .map(((id, food)) => PlanFood {
@@ -79,9 +96,21 @@ fn meals_on(db: State, days: [PlanDay]) -> List<PlannedMeal> {
 
 // Returns none if the food isn't short on any of the seven days.
 fn short_food(db: State, food: PlanFood, today: Date, first: Date) -> ShortFood? {
+  spec ahead = first.day_number() - today.day_number()
+  claim food.is_removed or outlook.is_first_short_day(db, food.id, today, ahead, result?.first_day)
+  claim if result is some(short) {
+    short.food == food
+      and short.by_day.size == 7
+      and short.total == short.by_day.sum()
+      and every i in 0..7 {
+        short.by_day[i] == outlook.short_on(db, food.id, today, ahead + i)
+      }
+  }
+
   if food.is_removed { return none }
   usual = outlook.usual_pace(db, food.id, today)
-  by_day = outlook.short_in_week(db, food.id, usual, time.days_between(today, first))
+  outlooks = outlook.of_food(db, food.id, today)
+  by_day = forecast.short_in_week(usual, outlooks, time.days_between(today, first))
   first_day = day_after(first, try by_day.find_where(it => it > 0))
   ShortFood { food, by_day, total: by_day.sum(), first_day }
 }

@@ -13,7 +13,17 @@ pub fn for_food(db: State, food_id: Str, today: Date) -> FoodPlan {
 
 // The meals that name a food, and are weekly, today or later.
 pub fn meals_with(db: State, food_id: Str, today: Date) -> List<Meal> {
-  db.meals.all_with_key(it => it.food, food_id).values().filter(it => it.is_to_come(today))
+  // This reads the whole table, so a meal that the index missed would count.
+  spec naming =
+    db.meals.entries().filter(row => any it in row.1.ingredients { it.food_id == food_id })
+  claim result
+    == naming.map(row => row.1).filter(it => it.timing.is_weekly or today <= it.timing.date)
+
+  found = db.meals.all_with_key(it => it.food, food_id).to_list()
+  prove every row in found { naming.has(row) }
+  prove every row in naming { found.has(row) }
+  proof same_members_sorted(found, naming, (a, b) => a.0 < b.0)
+  found.map(row => row.1).filter(it => it.is_to_come(today))
 }
 
 fn need_of(meal: Meal, food_id: Str) -> MealNeed {
@@ -26,5 +36,5 @@ fn closed_from(db: State, today: Date) -> Dates {
     result.has(date) == (today <= date and db.closed_dates.row(date) is not none)
   }
 
-  db.closed_dates.all().from(today).keys()
+  db.closed_dates.all().to_list().map(row => row.0).filter(date => today <= date)
 }

@@ -188,7 +188,18 @@ pub data MealIndexes { food: store.Index<Text> }
 
 pub MealIndexes is store.Indexes<Text, Meal> {
   fn add_keys(edit self, _id: Text, meal: Meal) {
-    for ingredient in meal.ingredients { @food.add(ingredient.food_id) }
+    claim every id: Text {
+      @food.has(id) == ((old @food).has(id) or any it in meal.ingredients { it.food_id == id })
+    }
+
+    for done, ingredient in meal.ingredients {
+      invariant every id: Text {
+        @food.has(id)
+          == ((old @food).has(id) or any it in meal.ingredients[..done] { it.food_id == id })
+      }
+
+      @food.add(ingredient.food_id)
+    }
   }
 }
 

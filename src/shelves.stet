@@ -18,7 +18,8 @@ export mutation take_food(edit db: State, edit tx: Tx, picks: List<Pick>) -> Lis
   var entry_ids = List<Text>()
   for i, pick in picks {
     invariant every id: Text {
-      db.deliveries.row(id)?.earmarked() == (old db).deliveries.row(id)?.earmarked()
+      db.deliveries.row(id)?.promised() == (old db).deliveries.row(id)?.promised()
+        and db.deliveries.row(id)?.uncollected == (old db).deliveries.row(id)?.uncollected
         and db.deliveries.row(id)?.use_by == (old db).deliveries.row(id)?.use_by
     }
 

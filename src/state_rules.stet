@@ -116,16 +116,19 @@ pub fn hides_no_stock(before: State, after: State) -> Bool {
 pub fn plans_no_removed_food(before: State, after: State, today: Date) -> Bool {
   removes_only_unplanned_foods = after.foods.all_changes(before.foods, (id, _, now) => {
     now?.is_removed == false
-      or after.meals.all_with_key(it => it.food, id).to_list().all(((_, meal)) => {
-        not meal.timing.is_weekly and meal.timing.date < today
-      })
+      or after.meals
+        .all_with_key(it => it.food, id)
+        .to_list()
+        .all(((_, meal)) => { not meal.timing.is_weekly and meal.timing.date < today })
   })
 
   // A skip changes none of these parts, and the test above keeps a weekly meal's foods listed.
   plans_only_listed_foods = after.meals.all_new_values(
     before.meals,
     meal => (meal.name, meal.timing.date, meal.timing.is_weekly, meal.ingredients),
-    ((_, _, _, ingredients)) => ingredients.all(it => after.foods.get(it.food_id)?.is_removed == false),
+    ((_, _, _, ingredients)) => ingredients.all(
+      it => after.foods.get(it.food_id)?.is_removed == false
+    ),
   )
 
   removes_only_unplanned_foods and plans_only_listed_foods
@@ -139,7 +142,9 @@ pub fn plans_within_a_year(before: State, after: State, today: Date) -> Bool {
   meals_fit = after.meals.all_changes(before.meals, (_, was, now) => {
     timing = now?.timing else return true
     (was?.timing.date == timing.date or is_within_a_year(timing.date, today))
-      and timing.skipped.all(it => is_within_a_year(it, today) or was?.timing.skipped.has(it) == true)
+      and timing.skipped.all(
+        it => is_within_a_year(it, today) or was?.timing.skipped.has(it) == true
+      )
   })
 
   closings_fit and meals_fit
