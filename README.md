@@ -1,8 +1,9 @@
 # Will We Use It
 
-A shared pantry list for a community kitchen. It plays each food's usual pace forward, earliest dates first, to show how much of each delivery will expire before anyone gets to it.
+A shared pantry list for a community kitchen. It plays each food's usual pace forward, earliest dates first, with the meals that are planned, to show how much of each delivery will expire before anyone gets to it, and where the kitchen will run short.
 
 - **Pantry:** cooks record deliveries and note what they take. Each food has a day-by-day forecast, where the manager can try another weekly need before saving it.
+- **Plan:** seven days at a time, with their meals and closed dates, and a shopping list of what runs short. Everyone sees it, and only managers change it.
 - **Surplus:** the manager sets aside what will be left over, and notes who it was given to. Cooks can't take it. If some is needed again, the screen says how much, and a hand-over that would leave the kitchen short asks first.
 - **Normal week:** how much of each food a week needs, and which days the kitchen cooks.
 - **Log:** who did what, with Undo for mistakes, and each month's totals.
@@ -17,37 +18,40 @@ Sign in at http://127.0.0.1:8080 as that first manager, and invite the cooks fro
 `stet test` runs the tests, which need Node 22.15 or later and Chromium, and `stet prove` checks the proofs. NOTES.md has the rules and the open questions. Start reading at share/forecast.stet and src/state.stet.
 
 ## What's proved and what's tested
-**Proved of the forecast,** for any pace and deliveries (share/forecast.stet and pace.stet):
+**Proved of the forecast,** for any pace, plan and deliveries (share/forecast.stet, pace.stet and food_plan.stet):
 - No unit is used after its date, or counted twice.
 - The earliest dates go first, no more is used than is needed, and nothing is left over that was needed in time.
-- A day when the kitchen doesn't cook needs nothing. Today needs what's left of its share after its takes, and each later cooking day needs an even share. Their running total is rounded to the nearest unit, with halves going up.
-- Any seven days in a row after today need exactly the weekly need. So do the seven from today, if nothing is taken yet or the kitchen doesn't cook today.
+- On every day, what's used plus what's short is exactly what's needed. On a short day, every free unit that's still good has been used by that night.
+- A closed date needs nothing. Any other day needs its meals that aren't skipped, and an even share if it's a cooking day. Today's takes come off today's need alone, down to nothing. The running total is rounded to the nearest unit, with halves going up.
+- With an empty plan, any seven days in a row after today need exactly the weekly need. So do the seven from today, if nothing is taken yet or the kitchen doesn't cook today.
 
 **Proved of the figures that people are shown** (src/outlook.stet, src/pantry.stet and site/src/fates.stet):
-- The forecast gets each of a food's deliveries once, without what's taken, set aside, given away or thrown out. It goes by the saved need and cooking days, and by all of that food's takes today that weren't undone.
-- The pantry lists every food that isn't removed. A food lists each delivery that's on its shelf once. Its surplus is what the forecast leaves of that very delivery, or none once its date has passed.
+- The forecast gets each of a food's deliveries once, without what's taken, set aside, given away or thrown out. It goes by the saved need and cooking days, and by all of that food's takes today that weren't undone. It gets every closed date from today on, and each meal that names the food and is weekly, today or later, once. Reading that meal's amount and dates from its row is only tested.
+- The pantry lists every food that isn't removed. A food lists each delivery that's on its shelf once. Its surplus is what the forecast leaves of that very delivery, or none once its date has passed or if the food has no weekly need.
+- The Pantry's first short day is the forecast's, within seven days. Plan lists every food that's short in its seven days and isn't removed, and the function that makes each line gives the forecast's figures. The list's order, and which days and meals Plan shows, are only tested.
 - What's needed again is how many more units the forecast would use with all that's set aside put back, or none if nothing is set aside.
 - At the saved need, the forecast that a food's screen works out has the server's days and leftovers.
 - The page counts each unit on the shelf under just one heading, such as "will be used" or "left over".
 
 **Proved of every change that the server can save,** and checked on each save too (src/state.stet and rows.stet):
 - Nobody takes units that were set aside, and a cook can't throw them out or correct them away. No more leaves a delivery than came in it.
-- Only a manager can change what's set aside or given away, a person's name, a weekly need, the cooking days or the time zone.
-- Nothing is taken, set aside or handed over after the date that's on record. Once that date has passed, only a manager can change it.
-- Only a delivery's surplus is set aside, and the forecast then uses as much of that food as it did before. A later change can still leave the kitchen short.
-- A food isn't removed while any is on the shelves, and gets none back afterward.
+- Only a manager can change what's set aside or given away, a person's name, a weekly need, the plan, the cooking days or the time zone.
+- Nothing is taken, set aside or handed over after the date that's on record. Once that date has passed, only a manager can change it. Undoing a gift, or the throwing out of set-aside food, doesn't count as setting aside, here or in the next line.
+- Only a delivery's surplus is set aside, and the forecast then uses as much of that food as it did before, for meals too. A later change can still leave the kitchen short.
+- A food isn't removed while any is on the shelves, and gets none back afterward. Nor is it removed while a meal that's weekly, today or later names it, and no meal is added or changed to have a removed food.
+- A new date in the plan is from today to 365 days ahead.
 - A cook corrects only their own deliveries, and undoes only their own entries.
 - Each delivery's counts agree with the log, whose entries are never removed or rewritten, only marked as undone. A new entry has today's date and its delivery's food.
 - No change adds more than 50 entries. Nothing limits how many changes there are.
 
 **Checked on every hand-over** (src/giving.stet): its shortfall is worked out from the rows that would be saved, and it's proved to be refused if that's more than was confirmed. That claim is about this one route, which is the only one that gives food away. That the page sends the number that the manager saw is only tested.
 
-**Proved to be accepted** (src/shelves.stet, giving.stet and log.stet): while a delivery is good, the check on each line of a take passes any amount that's free, and a manager can set aside any of its surplus and hand over any of that, once they've confirmed any shortfall. The log offers to undo an entry just when the server would accept that. Which entries those are is only tested.
+**Proved to be accepted** (src/shelves.stet, giving.stet and log.stet): while a delivery is good, the check on each line of a take passes any amount that's free, and a manager can set aside any of its surplus and hand over any of that, once they've confirmed any shortfall. The log offers to undo an entry just when the server would accept that. Which entries those are is only tested. Undoing a gift, or a throwing out that's recorded as of set-aside food, sets all of it aside again and frees none.
 
 **Proved of the Log** (src/log.stet): no reply has more than 10,000 entries. That a month's parts have each of its entries once is only tested.
 
 **Where the proofs stop:**
-- They say nothing of a call that panics, which saves nothing. They take Stet's word for its store, and for who is signed in.
+- They say nothing of a call that panics, which saves nothing. Working out a need is proved not to, for any date and up to a million meals of one food. They take Stet's word for its store, and for who is signed in.
 - They take today's date from `State.today`, and when it starts and ends from `State.start_of`. Those are only tested, over generated changes of time zone.
 - Of rows that an earlier release saved, a start checks the counts and the foods, but not the entries' days and times, or that removed foods have no stock.
 - They end at the figures. Passing those to a view and drawing them is only tested.
@@ -55,6 +59,7 @@ Sign in at http://127.0.0.1:8080 as that first manager, and invite the cooks fro
 **Only tested:**
 - That the other requests are accepted when they should be, and that they and takes are saved as they were asked for. src/routes.tests compares the server with a plain model over generated days.
 - That a request is saved just once, through races, lost replies and crashes.
+- That a meal's change or removal doesn't overwrite another manager's, that its foods differ, and that changing the plan puts nothing back.
 - That a dialog saves what it showed, whatever others change while it's open (src/open_dialogs.tests), and that a take is undone whole.
 - That the first of two deliveries with one date is used first, the takes of the last 7 days, and each month's totals.
 - That no name which is typed makes a second food by its capitals or its spaces.
@@ -67,9 +72,10 @@ Nobody has a quota, so these are what the server can bear. The figures are from 
 - It reads the whole month for its totals, in about 0.3 s for each million entries. A month of 5 million opened. A request gets 10 s, so one of some 30 million wouldn't.
 - Every entry stays in memory, at about 300 MB for each million, and they have to fit in half of the server's.
 - The forecast reads one food's entries for a day all at once. That worked with 500,000 in a day, and not with a million. The screens that list foods then fail until that day is a week old, though the Log still opens.
+- With 1,095 one-off and 70 weekly meals of 20 foods each, every second week skipped and 351 dates closed, the Pantry and Plan take about 1 s (test/full_plan.py). Nearly all of that grows with the weekly meals times the closed dates. Meals that have passed are kept, and are read too.
 
 ## Stet's parts
-The page uses the starter's look, data_table and its pagination, dialog, toasts, tabs, menus, tooltips, combobox and icons. The timeline doesn't use data_table, since it's a chart whose rows have to stay in date order, and in line with the days on a phone. Weekly needs don't use its grid, since each is a form that has to notice another manager's change. There are no shortcuts, as cooks will mostly be on phones and tablets.
+The page uses the starter's look, data_table and its pagination, dialog, toasts, tabs, menus, tooltips, combobox and icons. The timeline doesn't use data_table, since it's a chart whose rows have to stay in date order, and in line with the days on a phone. Weekly needs don't use its grid, since each is a form that has to notice another manager's change. The shopping list doesn't use it either, since it has one order, and a line for each food reads better on a phone than a card. A meal's foods use the combobox, but not its MultiSelect, since each has an amount. There are no shortcuts, as cooks will mostly be on phones and tablets.
 
 ## Putting it online
 Stet's pages are experimental, and `stet doc KNOWN.pages` lists their known bugs.
