@@ -171,3 +171,25 @@ test "the form says what becomes of a weekly meal's skips, and of a first date t
       == [MealDetails { ..stew(milk, 7, march(4), is_weekly: true), skipped: [march(18)] }]
   })
 }
+
+test "a meal's foods are changed, and a skip that's made meanwhile is kept" {
+  play(() => {
+    Sample { manager, milk, .. } = milk_kitchen()
+    rice = add_food(manager, "Rice", :kg, none)
+    weekly = stew(milk, 1, march(4), is_weekly: true)
+    id = manager.send(Server.meals.add(weekly))
+    tab = invited("bo", :manager).0.open_tab("/plan")
+    choose_for_stew(tab, "Thu, Mar 4", "Change")
+    fill_in_line(tab, 1, "Rice", "5")
+    tab.click("Add another food")
+    fill_in_line(tab, 2, "Milk", "6")
+    manager.send(Server.meals.skip(id, march(11)))
+    wait(5s)
+    tab.click("Save the meal")
+    expect tab.has_text(css("dialog"), "changed")
+    tab.click("Save the meal")
+    expect saved_meals(manager) == [
+      MealDetails { ..weekly, lines: [line_of(rice, 5), line_of(milk, 6)], skipped: [march(11)] },
+    ]
+  })
+}
