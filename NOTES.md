@@ -63,7 +63,7 @@
 - In a food's name that's typed, a run of spaces counts as one. Saved names stay until they're edited, so two foods may still differ only in their spaces. A delivery then goes to the one whose exact name was picked or typed, or else to the one with single spaces.
 - Changing a food's unit only changes the word, and converts no amounts.
 - A take can be from up to 50 deliveries. It's saved whole or not at all, and so is the Undo that's offered just after it.
-- A dialog saves the amount and the food that it was filled in with, or is refused, whatever others have done meanwhile.
+- A dialog saves the amount and the food that it was filled in with, or is refused, whatever others have done meanwhile. One that sets aside, puts back, hands over or throws out stays open even if its button has gone.
 - Food can be thrown out before its date. What's set aside can only be thrown out by a manager, before or after its date. That takes one step, and gives no warning.
 - A delivery can't be corrected to less than the log accounts for, or be removed once any of it is taken, set aside or thrown out.
 - A take, a gift or a throwing out can be undone, once, unless its food has been removed.
