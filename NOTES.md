@@ -1,7 +1,7 @@
 # Notes
 
 ## Open questions
-- **When a weekly meal moves to another weekday, should its skips move with it?** A skip is of one date, so it's dropped once the meal no longer falls on that date. A meal that was skipped on Thursday the 11th and then moved to Fridays is needed on the 12th. Its form says so.
+- **Should food be taken for a meal that comes after its use-by date?** For now it can be, while it's still good, since a cook may cook or freeze it at once. So chicken for use by Wednesday can be taken that day for Saturday's stew, with no warning, and Saturday is then not short of it.
 
 ## Rules that always hold
 ### Who may do what
@@ -34,6 +34,12 @@
 - A food can't be removed while a meal that's weekly, today or later names it. No meal is saved with a removed food.
 - A date that's newly entered, for a meal, a skip or a closing, is from today to 365 days ahead.
 
+### Takes for meals
+- A take for a meal never comes off another meal, another date or a day's share.
+- With no takes for meals, every figure is what the other rules give.
+- A take can only be for a meal that names its food, on a date in the seven from today when that meal isn't skipped or off. That's judged when saving.
+- A take isn't a change to its meal, so it doesn't stop a manager's open form.
+
 ### The forecast
 - It never uses a unit after its date.
 - It never counts a unit twice: each is either used on one day, or left over.
@@ -44,13 +50,13 @@
 - It leaves nothing over that the kitchen would have needed in time.
 - It counts each delivery once, and only its units that are on the shelf and not set aside.
 - It spreads a week's need evenly over the days that the kitchen cooks, which are all seven until a manager chooses. Other days have no share.
-- A meal's amounts are needed on its day, on top of any share, unless that date is skipped. Days that have passed need nothing.
+- A meal's amounts are needed on its day, on top of any share, unless that date is skipped. What was taken for that meal on that date comes off, down to nothing. Days that have passed need nothing.
 - A closed date needs nothing. Its share is dropped, and isn't moved to other days.
 - A food's screen gives the server's figures, unless the manager is trying a need that isn't saved.
 
 ## Other rules
-- Amounts are whole numbers of a food's unit, up to 100,000. The forecast rounds its running total to the nearest unit, with halves going up, after today's takes have come off today's share and meals. So at 1 a week, it needs a unit on the fourth day.
-- What has been taken today comes off today's share and meals together, down to nothing. Taking more or less than that doesn't change other days' needs, though it can change which of them are rounded up.
+- Amounts are whole numbers of a food's unit, up to 100,000. The forecast rounds its running total to the nearest unit, with halves going up, after the takes have come off. So at 1 a week, it needs a unit on the fourth day.
+- What has been taken today for no meal comes off today's share and what its meals still need, together, down to nothing. Taking more or less than that doesn't change other days' needs, though it can change which of them are rounded up.
 - Of two deliveries with the same date, the one that was recorded first is used first.
 - Of a food with no weekly need, what meals use "will be used". The rest has no forecast, and can't be set aside. A need of 0 means that the rest will be left over.
 - The forecast expects no more deliveries.
@@ -78,11 +84,18 @@
 - A meal has a name of up to 60 characters, a date, and 1 to 20 different foods, each with an amount from 1 to 100,000. It happens once, or weekly from that date with no end.
 - A meal reserves nothing, so cooks can take any free unit.
 - A change to a weekly meal is to all of its dates. It can keep a first date that has passed. If it's then made a one-off, it leaves the plan, and its form says so.
-- One date of a weekly meal can be skipped, and restored. A change drops the skips that the meal no longer falls on, or all of them if it's no longer weekly.
+- One date of a weekly meal can be skipped, and restored. Skips stay with their dates, so a change drops those that the meal no longer falls on, or all of them if it's no longer weekly.
 - A run of dates is closed whole or not at all, and is reopened a date at a time. A closed date's meals are kept, and shown as off. Takes and hand-overs are still allowed.
 - Closing, reopening, skipping or restoring a date that's already so changes nothing, and isn't refused.
 - A food is short on a day by that day's need, less what the forecast uses on it, even if it has nothing on the shelves.
-- Plan shows seven days, from today or from any later date. It marks a meal's foods that are short that day, unless the meal is skipped or off. It lists each food that's short in those days, with its total and its first short day among them, earliest first and then by name.
+- Plan shows seven days, from today or from any later date. It marks a meal's foods that are short that day, unless the meal is skipped or off, or all of that food has been taken for it. It lists each food that's short in those days, with its total and its first short day among them, earliest first and then by name.
 - If a change of time zone brings back the day of a meal whose food has since been removed, the meal is shown, but that food isn't listed as short.
 - The Pantry gives a food's first short day, if that's within the seven from today.
-- A food's screen shows each day's meals, what's short and closed dates, at the need that's being tried, and each delivery's whole source.
+- A food's screen shows each day's meals, what's short and closed dates, at the need that's being tried, and each delivery's whole source. Its total of what's short is for the 14 days that are shown, and says through which date it runs.
+
+### Taking food for a meal
+- Anyone can choose one meal for a whole take. None is chosen at first. The units leave the shelves at once, and may be more than the meal needs.
+- The take counts whenever that meal is on that date, at the meal's amount then. If the meal is moved, skipped, closed or removed, nothing goes back on the shelves, and the take comes off no other need.
+- An open Take dialog follows the plan, but keeps the meal that was chosen, so that the take is refused and isn't saved for no meal.
+- Plan and a food's screen show all that has been taken for a meal on a date, even if that's more than it needs, or it's skipped or off.
+- The Log gives the meal's name and date as they were when the food was taken, even once that's undone. The take counts in every total of what's taken, on the day that it was made.
