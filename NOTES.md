@@ -91,7 +91,7 @@
 - Plan shows seven days, from today or from any later date. It marks a meal's foods that are short that day, unless the meal is skipped or off, or all of that food has been taken for it. It lists each food that's short in those days, with its total and its first short day among them, earliest first and then by name.
 - If a change of time zone brings back the day of a meal whose food has since been removed, the meal is shown, but that food isn't listed as short.
 - The Pantry gives a food's first short day, if that's within the seven from today.
-- A food's screen shows each day's meals, what's short and closed dates, at the need that's being tried, and each delivery's whole source. Its total of what's short is for the 14 days that are shown, and says through which date it runs.
+- A food's screen shows each day's meals, what's short and closed dates, at the need that's being tried, and each delivery's whole source. Its total of what's short is for the 14 days that are shown, and says through which date it runs, and from which if that isn't today.
 
 ### Taking food for a meal
 - Anyone can choose one meal for a whole take. None is chosen at first. The units leave the shelves at once, and may be more than the meal needs.

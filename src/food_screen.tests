@@ -238,3 +238,23 @@ test "a delivery's whole source is shown" {
     expect not tab.overflows_horizontally(css(".shelved"))
   })
 }
+
+test "a phone shows through which date the short total runs, with no scrolling sideways" {
+  width = each(320, 390)
+  play(() => {
+    manager = signed_in("admin")
+    chicken = add_food(manager, "Chicken", :kg, 0)
+    _ = deliver(manager, chicken, 21, march(5))
+    _ = manager.send(Server.meals.add(stew(chicken, 21, march(4), is_weekly: true)))
+    tab = manager.open_tab("/foods/{chicken}")
+    tab.resize(width, 800)
+    expect tab.texts(css(".shortage .danger")) == ["21 kg through Sun, Mar 14"]
+    frame = tab.bounding_box(css(".timeline"))
+    boxes = tab.bounding_boxes(css(".shortage .danger > *"))
+    expect boxes.size == 2 and boxes.all(it => it.x + it.width <= frame.x + frame.width)
+    expect not tab.overflows_horizontally(css("main"))
+
+    tab.click("Later")
+    expect tab.texts(css(".shortage .danger")) == ["42 kg from Mon, Mar 15 through Sun, Mar 28"]
+  })
+}

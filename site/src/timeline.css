@@ -32,4 +32,8 @@
   .line:not(.heading) { row-gap: 0.25rem }
   .line:not(.heading) > :first-child { grid-column: 1 / 5; padding: 0 }
   .line:not(.heading) > :nth-child(2) { grid-column: 5 / -1 }
+
+  /* The short days may be out of sight, so their total and its last date mustn't be. */
+  .line.shortage > :first-child { grid-column: 1 / 3 }
+  .line.shortage > :nth-child(2) { grid-column: 3 / -1 }
 }

@@ -126,11 +126,16 @@ view DayCell(pace: Pace, outlook: Outlook, day: Int, unit: Unit, unused: Fate) {
 
 view ShortLine(pace: Pace, outlooks: List<Outlook>, days: List<Int>, unit: Unit) {
   live by_day = days.map(day => forecast.short_on(pace, outlooks, day))
+  live last_date = date_of(pace, days[days.size - 1])
 
   if @by_day.sum() == 0 { return }
   <div class="line shortage" role="row">
     <div role="rowheader"><b>"Short"</b></div>
-    <div role="cell" class="danger">{unit.amount(@by_day.sum())}</div>
+    <div role="cell" class="danger">
+      <span>"{unit.amount(@by_day.sum())} "</span>
+      if days[0] > 0 { <small>"from {dates.short(date_of(pace, days[0]), pace.today)} "</small> }
+      <small>"through {dates.short(@last_date, pace.today)}"</small>
+    </div>
     for i, short in @by_day key i {
       <div role="cell" class="day" class.short={short > 0}>
         if short > 0 { {short.with_commas()} }
