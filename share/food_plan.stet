@@ -47,6 +47,11 @@ pub fn Timing.falls_on(self, day: Int) -> Bool {
   since == 0 or (@is_weekly and since > 0 and since % 7 == 0)
 }
 
+// Whether the meal is on that date, and isn't skipped or off.
+pub fn Timing.is_on(self, closed: Dates, date: Date) -> Bool {
+  @falls_on(date.day_number()) and not @skipped.has(date) and not closed.has(date)
+}
+
 // Weeks are divided out, so a can that keeps for years costs no more than a lettuce.
 fn Timing.times_in(self, closed: Dates, today: Date, days: Days) -> Int {
   first = time.days_between(today, @date)
@@ -63,10 +68,16 @@ fn Timing.times_in(self, closed: Dates, today: Date, days: Days) -> Int {
 
 fn weeks_begun(days: Int) -> Int { (max(0, days) + 6) / 7 }
 
-pub data MealNeed { name: Text, timing: Timing, amount: Quantity }
+// All of the food that has been taken for one meal on one date.
+pub data MealTake { meal_id: Text, date: Date, quantity: Size }
+
+// One meal's. No date comes twice, so no more than the meal's amount comes off any.
+pub type Takes = List<MealTake> where are_ascending(it.map(taken => taken.date))
+
+pub data MealNeed { name: Text, timing: Timing, amount: Quantity, takes: Takes = [] }
 pub data FoodPlan { meals: List<MealNeed> = [], closed: Dates = [] }
 
-// What the meals need in the next `days` days, of which today is the first.
+// What the meals still need in the next `days` days, of which today is the first.
 pub fn FoodPlan.need_in(self, today: Date, days: Days) -> Int {
   claim result == need_day_by_day(self, today, days) and result >= 0
 
@@ -86,7 +97,15 @@ fn MealNeed.need_in(self, closed: Dates, today: Date, days: Days) -> Int {
   claim result == one_meals_need(self, closed, today, days) and 0 <= result <= 100_000 * days
 
   proof times_add_up(self, closed, today, days)
-  @amount * @timing.times_in(closed, today, days)
+  @amount * @timing.times_in(closed, today, days) - @met_in(closed, today, days)
+}
+
+// How much of the meal's need in those days has been taken already.
+fn MealNeed.met_in(self, closed: Dates, today: Date, days: Days) -> Int {
+  @takes.sum(it => {
+    counts = 0 <= time.days_between(today, it.date) < days and @timing.is_on(closed, it.date)
+    if counts { min(it.quantity, @amount) } else { 0 }
+  })
 }
 
 // ## What a single day's meals need
@@ -102,8 +121,12 @@ spec fn is_cooked_on(timing: Timing, closed: Dates, day: Int) -> Bool {
   is_due and not is_among(timing.skipped, day) and not is_among(closed, day)
 }
 
+spec fn taken_for(takes: [MealTake], day: Int) -> Int {
+  takes.sum(it => if it.date.day_number() == day { it.quantity } else { 0 })
+}
+
 spec fn amount_on(meal: MealNeed, closed: Dates, day: Int) -> Int {
-  if is_cooked_on(meal.timing, closed, day) { meal.amount } else { 0 }
+  if is_cooked_on(meal.timing, closed, day) { max(0, meal.amount - taken_for(meal.takes, day)) } else { 0 }
 }
 
 pub spec fn need_on(plan: FoodPlan, day: Int) -> Int {
@@ -137,7 +160,7 @@ proof fn meals_add_up(plan: FoodPlan, today: Date, days: Days) {
 }
 
 proof fn times_add_up(meal: MealNeed, closed: Dates, today: Date, days: Days) {
-  claim meal.amount * meal.timing.times_in(closed, today, days)
+  claim meal.amount * meal.timing.times_in(closed, today, days) - meal.met_in(closed, today, days)
     == one_meals_need(meal, closed, today, days)
   claim 0 <= meal.timing.times_in(closed, today, days) <= days
 

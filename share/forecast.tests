@@ -1,4 +1,4 @@
-import ./food_plan { Dates, FoodPlan, MealNeed, Timing }
+import ./food_plan { Dates, FoodPlan, MealNeed, MealTake, Timing }
 import ./pace { CookingDays, Weekday }
 
 const monday = Date { year: 2027, month: 3, day: 1 }
@@ -53,8 +53,9 @@ test "the extremes" {
 
 type Few = Int where 0 <= it <= 40
 type Day = Int where -2 <= it <= 24
+type Week = Int where -1 <= it <= 2  // counted from a meal's first date
 
-data Meal { day: Day, is_weekly: Bool, skipped: List<Day>, amount: Few }
+data Meal { day: Day, is_weekly: Bool, skipped: List<Day>, amount: Few, takes: List<(Week, Few)> }
 
 data Kitchen {
   today: Weekday,
@@ -77,6 +78,7 @@ fn set_up(kitchen: Kitchen) -> (Pace, List<Lot>) {
         skipped: dates(today, it.skipped),
       },
       amount: 1 + it.amount / 4,
+      takes: takes_of(today, it),
     }),
     closed: dates(today, closed),
   }
@@ -85,6 +87,13 @@ fn set_up(kitchen: Kitchen) -> (Pace, List<Lot>) {
     Pace { today: date(Int(today)), weekly_need, cooking_days, taken_today, plan },
     List.filled_by(lots.size, i => lot("{i}", Int(today) + lots[i].0, lots[i].1)),
   )
+}
+
+fn takes_of(today: Weekday, meal: Meal) -> List<MealTake> {
+  [-1, 0, 1, 2].filter_map(week => {
+    (_, quantity) = try meal.takes.first_where(it => it.0 == week)
+    MealTake { meal_id: "", date: date(Int(today) + meal.day + 7 * week), quantity: quantity / 4 }
+  })
 }
 
 fn dates(today: Weekday, days: [Day]) -> Dates {
@@ -109,7 +118,10 @@ fn cook_slowly(pace: Pace, edit shelf: List<Lot>) -> Map<(Text, Int), Int> {
     if pace.plan.closed.has(today) { continue }
     if pace.cooking_days.has(Weekday.all[today.weekday() - 1]) { parts_wanted += pace.weekly_need }
     for meal in pace.plan.meals {
-      if is_on_the_menu(meal.timing, today) { parts_wanted += meal.amount * parts_per_unit }
+      ready = meal.takes.first_where(it => it.date == today)?.quantity else 0
+      if is_on_the_menu(meal.timing, today) and ready < meal.amount {
+        parts_wanted += (meal.amount - ready) * parts_per_unit
+      }
     }
 
     if day == 0 {

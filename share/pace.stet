@@ -6,6 +6,7 @@ import ./units { Count }
 pub type Weekday = monday | tuesday | wednesday | thursday | friday | saturday | sunday
 pub type CookingDays = List<Weekday> where 1 <= it.size <= 7, "Choose at least one day."
 
+// `taken_today` is what was taken for no meal. The plan has the other takes.
 pub data Pace {
   today: Date,
   weekly_need: Count,

@@ -1,4 +1,4 @@
-import ./food_plan { MealNeed, Timing }
+import ./food_plan { MealNeed, MealTake, Timing }
 import ./units { Quantity }
 
 fn on_wednesday(weekly_need: Count, cooking_days: CookingDays, taken_today: Size = 0) -> Pace {
@@ -64,4 +64,27 @@ test "today's takes come off its share and meals together, down to nothing" {
   (taken, rest) = each((0, 8), (5, 3), (9, 0))
   pace = Pace { ..on_wednesday(14, every_day, taken_today: taken), plan }
   expect running_totals(pace)[..2] == [rest, rest + 8]
+}
+
+// ## With takes for meals
+
+fn taken_ahead(meal: MealNeed, day: Int, quantity: Size) -> MealNeed {
+  MealNeed {
+    ..meal,
+    takes: meal.takes + [MealTake { meal_id: "stew", date: march(day), quantity }],
+  }
+}
+
+test "a take for a meal comes off just that meal on that date, down to nothing" {
+  (day, (taken, rest)) = (each(3, 4), each((4, 2), (6, 0), (99, 0)))
+  weekly = stew(6, Timing { date: march(day), is_weekly: true })
+  plan = FoodPlan { meals: [taken_ahead(weekly, day, taken), stew(5, Timing { date: march(day) })] }
+  pace = Pace { ..on_wednesday(14, every_day), plan }
+  expect pace.need_in(2) == 4 + 5 + rest and pace.need_in(9) == 18 + 5 + rest + 6
+}
+
+test "a take for a date that has passed, is skipped or closed, or has no meal, changes no need" {
+  meal = stew(6, Timing { date: march(1), is_weekly: true, skipped: [march(8)] })
+  plan = FoodPlan { meals: [taken_ahead(meal, each(1, 4, 8, 15), 5)], closed: [march(15)] }
+  expect Pace { ..on_wednesday(7, every_day), plan }.need_in(20) == 19 + 6
 }
