@@ -68,6 +68,12 @@ fn Timing.times_in(self, closed: Dates, today: Date, days: Days) -> Int {
 
 fn weeks_begun(days: Int) -> Int { (max(0, days) + 6) / 7 }
 
+// One date of one meal, which food can be taken for.
+pub data MealDay { meal_id: Text, date: Date }
+
+// Food can be taken for a meal in this many days, of which today is the first.
+pub const days_to_take_for = 7
+
 // All of the food that has been taken for one meal on one date.
 pub data MealTake { meal_id: Text, date: Date, quantity: Size }
 
@@ -126,7 +132,11 @@ spec fn taken_for(takes: [MealTake], day: Int) -> Int {
 }
 
 spec fn amount_on(meal: MealNeed, closed: Dates, day: Int) -> Int {
-  if is_cooked_on(meal.timing, closed, day) { max(0, meal.amount - taken_for(meal.takes, day)) } else { 0 }
+  if is_cooked_on(meal.timing, closed, day) {
+    max(0, meal.amount - taken_for(meal.takes, day))
+  } else {
+    0
+  }
 }
 
 pub spec fn need_on(plan: FoodPlan, day: Int) -> Int {

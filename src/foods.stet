@@ -76,7 +76,7 @@ export mutation remove(edit db: State, edit tx: Tx, id: Text) {
     fail calls.invalid("{food.name} can't be removed while some is on the shelves.")
   }
 
-  if planned.meals_with(db, id, db.today(tx.now)).first() is some(meal) {
+  if planned.meals_with(db, id, db.today(tx.now)).first() is some((_, meal)) {
     fail calls.invalid("{food.name} can't be removed while it's planned for {meal.name}.")
   }
 

@@ -4,6 +4,7 @@ import fields
 import time { YearMonth }
 import server/backend { Now, Tx, User }
 import ../share/entry_kinds { EntryKind }
+import ../share/food_plan { MealDay }
 import ../share/units { Unit }
 import ./access
 import ./account
@@ -193,6 +194,7 @@ pub fn save(
   quantity: Difference,
   note: Str = "",
   put_back_id: Text? = none,
+  for_meal: MealDay? = none,
 ) -> Text {
   entry = Entry {
     kind,
@@ -204,6 +206,7 @@ pub fn save(
     at: tx.now,
     day: db.today(tx.now),
     put_back_id,
+    for_meal,
   }
 
   id = tx.new_id()

@@ -85,11 +85,11 @@ pub fn usual_pace(db: State, food_id: Str, today: Date) -> Pace {
   claim result.today == today
     and result.weekly_need == (db.foods.row(food_id)?.weekly_need else 0)
     and result.cooking_days == db.schedule.cooking_days
-    and result.taken_today == logged_takes(db, food_id, today)
+    and result.taken_today == logged_takes(db, food_id, today, :for_no_meal)
     and result.plan == planned.for_food(db, food_id, today)
 
   weekly_need = db.foods.get(food_id)?.weekly_need else 0
-  taken_today = taken_on(db, food_id, today)
+  taken_today = taken_on(db, food_id, today, :for_no_meal)
   Pace {
     today,
     weekly_need,
@@ -133,35 +133,52 @@ pub spec fn is_lot_of(db: State, food_id: Str, lot: Lot, put_back: Bool) -> Bool
     and lot.units + aside + gone == saved.received
 }
 
-pub fn taken_on(db: State, food_id: Str, day: Date) -> Int {
-  claim result == logged_takes(db, food_id, day)
+// A total of what's taken has all of the takes, but only those for no meal come off today's need.
+pub type WhichTakes = all | for_no_meal
 
-  taken_between(db, food_id, db.start_of(day), db.start_of(day, offset: 1))
+pub fn taken_on(db: State, food_id: Str, day: Date, which: WhichTakes) -> Int {
+  claim result == logged_takes(db, food_id, day, which)
+
+  taken_between(db, food_id, db.start_of(day), db.start_of(day, offset: 1), which)
 }
 
 // Today is the last of those days.
 pub fn taken_in_last_days(db: State, food_id: Str, today: Date, days: Int) -> Int {
-  taken_between(db, food_id, db.start_of(today, offset: 1 - days), db.start_of(today, offset: 1))
+  taken_between(
+    db,
+    food_id,
+    db.start_of(today, offset: 1 - days),
+    db.start_of(today, offset: 1),
+    :all,
+  )
 }
 
-fn taken_between(db: State, food_id: Str, start: Moment, end: Moment) -> Int {
-  spec takes = takes_between(db, food_id, start, end)
+fn taken_between(db: State, food_id: Str, start: Moment, end: Moment, which: WhichTakes) -> Int {
+  spec takes = takes_between(db, food_id, start, end, which)
   claim result == takes.sum(row => row.1.quantity)
 
   var total = 0
   for day in utc_day(start)..=utc_day(end) {
     invariant total == takes.sum(row => if utc_day(row.1.at) < day { row.1.quantity } else { 0 })
 
-    total += part_taken_on(db, food_id, start, end, day)
+    total += part_taken_on(db, food_id, start, end, which, day)
   }
 
   total
 }
 
 // The part of those takes that falls on one day of UTC, which is how the index files them.
-fn part_taken_on(db: State, food_id: Str, start: Moment, end: Moment, day: Int) -> Int {
-  claim result == takes_between(db, food_id, start, end)
-    .sum(row => if utc_day(row.1.at) == day { row.1.quantity } else { 0 })
+fn part_taken_on(
+  db: State,
+  food_id: Str,
+  start: Moment,
+  end: Moment,
+  which: WhichTakes,
+  day: Int,
+) -> Int {
+  claim result
+    == takes_between(db, food_id, start, end, which)
+      .sum(row => if utc_day(row.1.at) == day { row.1.quantity } else { 0 })
 
   found = db.entries.all_with_key(it => it.food_and_utc_day, (Text(food_id), day)).to_list()
   spec wanted =
@@ -169,20 +186,30 @@ fn part_taken_on(db: State, food_id: Str, start: Moment, end: Moment, day: Int) 
   prove every row in found { wanted.has(row) }
   prove every row in wanted { found.has(row) }
   proof same_members_sorted(found, wanted, (a, b) => a.0 < b.0)
-  found.sum(((_, entry)) => if start <= entry.at < end { entry.amount_of(:taken) } else { 0 })
+  found.sum(((_, entry)) => {
+    counts = start <= entry.at < end and (which is :all or entry.for_meal is none)
+    if counts { entry.amount_of(:taken) } else { 0 }
+  })
 }
 
 // This reads the whole log, so an entry that the index missed would count.
-pub spec fn logged_takes(db: State, food_id: Str, day: Date) -> Int {
-  takes_between(db, food_id, db.start_of(day), db.start_of(day, offset: 1))
+pub spec fn logged_takes(db: State, food_id: Str, day: Date, which: WhichTakes) -> Int {
+  takes_between(db, food_id, db.start_of(day), db.start_of(day, offset: 1), which)
     .sum(((_, entry)) => entry.quantity)
 }
 
-pub spec fn takes_between(db: State, food_id: Str, start: Moment, end: Moment) -> [(Text, Entry)] {
+pub spec fn takes_between(
+  db: State,
+  food_id: Str,
+  start: Moment,
+  end: Moment,
+  which: WhichTakes,
+) -> [(Text, Entry)] {
   db.entries.entries().filter(((_, entry)) => {
     entry.kind is :taken
       and entry.undone_by is none
       and entry.food_id == food_id
       and start <= entry.at < end
+      and (which is :all or entry.for_meal is none)
   })
 }

@@ -17,14 +17,14 @@ import ./state { State }
 // that need, so it belongs to the food. `first_short_day` is none unless it's in the next seven.
 pub data Stock {
   food: ListedFood,
-  taken_today: Size,
+  taken_for_no_meal: Size,  // today
   deliveries: List<ShelvedDelivery>,
   needed_again: Int,
   first_short_day: Date?,
 }
 
 // A food's screen plays the forecast itself, so it needs all of these as they were at one moment.
-pub data FoodPage { kitchen: Kitchen, stock: Stock, plan: FoodPlan }
+pub data FoodPage { kitchen: Kitchen, stock: Stock, plan: FoodPlan, taken_today: Size }
 
 export query kitchen(user: User, db: State, now: Now) -> Kitchen {
   claim succeeds
@@ -62,7 +62,9 @@ export query all(user: User, db: State, now: Now) -> List<Stock> {
 
 export query one(user: User, db: State, now: Now, food_id: Text) -> FoodPage {
   claim if succeeds {
-    result.stock.food.id == food_id and is_true_to_the_day(db, db.today(now), result)
+    result.stock.food.id == food_id
+      and is_true_to_the_day(db, db.today(now), result.kitchen, result.stock, result.plan)
+      and result.taken_today == outlook.logged_takes(db, food_id, db.today(now), :all)
   }
 
   today = db.today(now)
@@ -70,6 +72,7 @@ export query one(user: User, db: State, now: Now, food_id: Text) -> FoodPage {
     kitchen: kitchen_on(db, user, today),
     stock: stock_of(db, user, food_id, today),
     plan: planned.for_food(db, food_id, today),
+    taken_today: outlook.taken_on(db, food_id, today, :all),
   }
 }
 
@@ -89,7 +92,7 @@ fn stock_of(db: State, user: User, food_id: Str, today: Date) -> Stock {
 
   days_until_short = forecast.short_in_week(usual, outlooks, 0).find_where(it => it > 0)
   first_short_day = days_until_short.map(days => Date.from_day_number(today.day_number() + days))
-  Stock { food, taken_today: usual.taken_today, deliveries, needed_again, first_short_day }
+  Stock { food, taken_for_no_meal: usual.taken_today, deliveries, needed_again, first_short_day }
 }
 
 fn deliveries_of(
@@ -149,16 +152,22 @@ fn deliveries_of(
 
 // ## What a stock has to show
 
-spec fn is_true_to_the_day(db: State, today: Date, page: FoodPage) -> Bool {
-  page.kitchen.today == today
-    and page.kitchen.cooking_days == db.schedule.cooking_days
-    and page.plan == planned.for_food(db, page.stock.food.id, today)
-    and is_true_to_the_shelves(db, today, page.stock)
+spec fn is_true_to_the_day(
+  db: State,
+  today: Date,
+  kitchen: Kitchen,
+  stock: Stock,
+  plan: FoodPlan,
+) -> Bool {
+  kitchen.today == today
+    and kitchen.cooking_days == db.schedule.cooking_days
+    and plan == planned.for_food(db, stock.food.id, today)
+    and is_true_to_the_shelves(db, today, stock)
 }
 
 spec fn is_true_to_the_shelves(db: State, today: Date, stock: Stock) -> Bool {
   stock.food.weekly_need == db.foods.row(stock.food.id)?.weekly_need
-    and stock.taken_today == outlook.logged_takes(db, stock.food.id, today)
+    and stock.taken_for_no_meal == outlook.logged_takes(db, stock.food.id, today, :for_no_meal)
     and lists_the_shelf(db, stock.food.id, today, stock.deliveries)
     and says_what_is_needed_again(db, today, stock)
     and outlook.is_first_short_day(db, stock.food.id, today, 0, stock.first_short_day)
@@ -206,13 +215,13 @@ pub proof fn a_foods_screen_gives_the_servers_figures(
   plan: FoodPlan,
   need: Count,
 ) {
-  require is_true_to_the_day(db, today, FoodPage { kitchen, stock, plan })
+  require is_true_to_the_day(db, today, kitchen, stock, plan)
   require (stock.food.weekly_need else 0) == need
 
-  require shelf.replay(kitchen, need, stock.taken_today, plan, stock.deliveries) returns _
+  require shelf.replay(kitchen, need, stock.taken_for_no_meal, plan, stock.deliveries) returns _
   require outlook.of_food(db, stock.food.id, today) returns _
 
-  spec drawn = shelf.replay(kitchen, need, stock.taken_today, plan, stock.deliveries)
+  spec drawn = shelf.replay(kitchen, need, stock.taken_for_no_meal, plan, stock.deliveries)
   spec served = outlook.of_food(db, stock.food.id, today)
 
   // Each line of the timeline is one of the server's, at the same pace, and so has the same days.

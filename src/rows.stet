@@ -4,7 +4,7 @@ import unicode
 import server/store
 import ../share/entry_kinds { EntryKind }
 import ../share/food_names
-import ../share/food_plan { Timing }
+import ../share/food_plan { MealDay, Timing }
 import ../share/pace { CookingDays }
 import ../share/units { Count, Quantity, Unit }
 
@@ -149,6 +149,9 @@ pub data Entry {
 
   // If this threw out food that was set aside, the entry that put it back in the same change.
   put_back_id: Text? = none,
+
+  // If this is a take for a meal, `note` has the name that the meal had then.
+  for_meal: MealDay? = none,
 } where quantity > 0 or kind is :corrected
 
 pub fn Entry.amount_of(self, kind: EntryKind) -> Int {
@@ -162,12 +165,17 @@ pub fn Entry.amount_uncollected(self) -> Int {
   if @put_back_id is none { 0 } else { @amount_of(:thrown_out) }
 }
 
-pub data EntryIndexes { day: store.Index<Date>, food_and_utc_day: store.Index<(Text, Int)> }
+pub data EntryIndexes {
+  day: store.Index<Date>,
+  food_and_utc_day: store.Index<(Text, Int)>,
+  food_and_meal_date: store.Index<(Text, Date)>,
+}
 
 pub EntryIndexes is store.Indexes<Text, Entry> {
   fn add_keys(edit self, _id: Text, entry: Entry) {
     @day.add(entry.day)
     @food_and_utc_day.add((entry.food_id, utc_day(entry.at)))
+    if entry.for_meal is some(meal) { @food_and_meal_date.add((entry.food_id, meal.date)) }
   }
 }
 

@@ -111,7 +111,8 @@ test "takes count by the kitchen's clock, whichever zone they were noted in" (jo
       (today, days) = (place.day_of_march(hours), taken_at.map(it => place.day_of_march(it)))
       stock = ann.send(Server.pantry.all())[0]
       expect ann.send(Server.pantry.kitchen()).today == march(1).plus_days(today - 1)
-      expect stock.taken_today == days.count(day => day == today)
+      expect stock.taken_for_no_meal == days.count(day => day == today)
+      expect ann.send(Server.pantry.one(milk)).taken_today == stock.taken_for_no_meal
       expect stock.food.taken_this_week == days.count(day => day > today - 7)
     }
   })

@@ -2,11 +2,12 @@
 import calls
 import time { Date }
 import server/backend { Tx }
+import ../share/food_plan { MealDay, days_to_take_for }
 import ../share/units { Count, Quantity, Unit }
 import ./access
 import ./deliveries { Note }
 import ./log
-import ./rows { Delivery }
+import ./rows { Delivery, Meal }
 import ./state { State }
 import ./state_rules { max_new_entries }
 
@@ -14,7 +15,12 @@ import ./state_rules { max_new_entries }
 pub data Pick { delivery_id: Text, quantity: Count? }
 
 // Takes all of the picks or none of them, and returns the ids of their entries in the log.
-export mutation take_food(edit db: State, edit tx: Tx, picks: List<Pick>) -> List<Text> {
+export mutation take_food(
+  edit db: State,
+  edit tx: Tx,
+  picks: List<Pick>,
+  for_meal: MealDay? = none,
+) -> List<Text> {
   var entry_ids = List<Text>()
   for i, pick in picks {
     invariant every id: Text {
@@ -31,17 +37,58 @@ export mutation take_food(edit db: State, edit tx: Tx, picks: List<Pick>) -> Lis
       fail calls.invalid("Take from at most {max_new_entries} deliveries at a time.")
     }
 
-    entry_ids.push(take_from(edit db, edit tx, pick.delivery_id, quantity, "picks[{i}].quantity"))
+    entry_ids.push(
+      take_from(edit db, edit tx, pick.delivery_id, quantity, for_meal, "picks[{i}].quantity")
+    )
   }
 
   if entry_ids.is_empty() { fail calls.invalid("Enter how much you're taking.") }
   entry_ids
 }
 
-fn take_from(edit db: State, edit tx: Tx, id: Str, quantity: Quantity, field: Str) -> Text {
+fn take_from(
+  edit db: State,
+  edit tx: Tx,
+  id: Str,
+  quantity: Quantity,
+  for_meal: MealDay?,
+  field: Str,
+) -> Text {
   var delivery = delivery_to_take(db, id, quantity, db.today(tx.now), field)
+  meal = for_meal.map(it => meal_to_take_for(db, it, delivery.food_id, db.today(tx.now)))
   delivery.apply(:taken, quantity)
-  log.save(edit db, edit tx, id, delivery, :taken, quantity)
+  log.save(
+    edit db,
+    edit tx,
+    id,
+    delivery,
+    :taken,
+    quantity,
+    note: meal?.name else "",
+    for_meal: for_meal,
+  )
+}
+
+fn meal_to_take_for(db: State, chosen: MealDay, food_id: Str, today: Date) -> Meal {
+  (meal, date) = (access.meal(db, chosen.meal_id), chosen.date)
+  if not (0 <= time.days_between(today, date) < days_to_take_for) {
+    fail calls.invalid("Food can only be taken for a meal in the seven days from today.")
+  }
+
+  if not meal.timing.falls_on(date.day_number()) {
+    fail calls.invalid("{meal.name} isn't planned for that date now.")
+  }
+
+  if meal.timing.skipped.has(date) { fail calls.invalid("{meal.name} is skipped on that date.") }
+  if db.closed_dates.has(date) {
+    fail calls.invalid("The kitchen is closed on that date, so {meal.name} is off.")
+  }
+
+  if not meal.ingredients.any(it => it.food_id == food_id) {
+    fail calls.invalid("{meal.name} doesn't use {db.food_row(food_id).name} now.")
+  }
+
+  meal
 }
 
 fn delivery_to_take(db: State, id: Str, quantity: Quantity, today: Date, field: Str) -> Delivery {

@@ -66,12 +66,13 @@ spec fn lot_in(db: State, lot: Lot) -> Lot {
 
 proof fn takes_add_up_the_same(before: State, after: State, food_id: Str, day: Date) {
   require has_same_takes(before, after) and after.schedule == before.schedule
-  claim outlook.logged_takes(after, food_id, day) == outlook.logged_takes(before, food_id, day)
+  claim outlook.logged_takes(after, food_id, day, :for_no_meal)
+    == outlook.logged_takes(before, food_id, day, :for_no_meal)
 
   (start, end) = (before.start_of(day), before.start_of(day, offset: 1))
   prove after.start_of(day) == start and after.start_of(day, offset: 1) == end
-  earlier = outlook.takes_between(before, food_id, start, end)
-  later = outlook.takes_between(after, food_id, start, end)
+  earlier = outlook.takes_between(before, food_id, start, end, :for_no_meal)
+  later = outlook.takes_between(after, food_id, start, end, :for_no_meal)
   prove every row in earlier { later.has(row) }
   prove every row in later { earlier.has(row) }
   same_members_sorted(earlier, later, (a, b) => a.0 < b.0)

@@ -27,7 +27,7 @@ view FoodScreen(id: Text) at "/foods/{id}" in KitchenLayout {
     <hgroup>
       <h1>{@food.name}</h1>
       <p>
-        "{@food.unit.amount(@stock.taken_today)} taken today, and {@food.taken_this_week.with_commas()} in the last 7 days"
+        "{@food.unit.amount(@page.taken_today)} taken today, and {@food.taken_this_week.with_commas()} in the last 7 days"
       </p>
     </hgroup>
     <TakeButton stock={@stock} today={@kitchen.today}/>
@@ -64,7 +64,7 @@ view Forecast(stock: Stock, plan: FoodPlan, kitchen: Kitchen) {
     @typed_need
   }
 
-  live replay = shelf.replay(kitchen, @need else 0, stock.taken_today, plan, stock.deliveries)
+  live replay = shelf.replay(kitchen, @need else 0, stock.taken_for_no_meal, plan, stock.deliveries)
 
   <div class="card stack">
     <div class="row">

@@ -133,7 +133,9 @@ view ShortLine(pace: Pace, outlooks: List<Outlook>, days: List<Int>, unit: Unit)
     <div role="rowheader"><b>"Short"</b></div>
     <div role="cell" class="danger">
       <span>"{unit.amount(@by_day.sum())} "</span>
-      if days[0] > 0 { <small>"from {dates.short(date_of(pace, days[0]), pace.today)} "</small> }
+      if days[0] > 0 {
+        <small>"from {dates.short(date_of(pace, days[0]), pace.today)} "</small>
+      }
       <small>"through {dates.short(@last_date, pace.today)}"</small>
     </div>
     for i, short in @by_day key i {
