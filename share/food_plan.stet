@@ -80,7 +80,7 @@ pub data MealTake { meal_id: Text, date: Date, quantity: Size }
 // One meal's. No date comes twice, so no more than the meal's amount comes off any.
 pub type Takes = List<MealTake> where are_ascending(it.map(taken => taken.date))
 
-pub data MealNeed { name: Text, timing: Timing, amount: Quantity, takes: Takes = [] }
+pub data MealNeed { id: Text, name: Text, timing: Timing, amount: Quantity, takes: Takes = [] }
 pub data FoodPlan { meals: List<MealNeed> = [], closed: Dates = [] }
 
 // What the meals still need in the next `days` days, of which today is the first.
@@ -112,6 +112,26 @@ fn MealNeed.met_in(self, closed: Dates, today: Date, days: Days) -> Int {
     counts = 0 <= time.days_between(today, it.date) < days and @timing.is_on(closed, it.date)
     if counts { min(it.quantity, @amount) } else { 0 }
   })
+}
+
+pub fn quantity_taken(takes: [MealTake], meal_id: Str, date: Date) -> Int {
+  takes.sum(it => if it.meal_id == meal_id and it.date == date { it.quantity } else { 0 })
+}
+
+// A choice in the Take dialog. `needed` is what hasn't been taken for it yet.
+pub data OfferedMeal { day: MealDay, name: Text, needed: Int }
+
+// The meals that the food can be taken for, by date and then in the order that they were planned.
+pub fn FoodPlan.offered_meals(self, today: Date) -> List<OfferedMeal> {
+  List
+    .filled_by(days_to_take_for, i => Date.from_day_number(today.day_number() + i))
+    .flat_map(date => {
+      @meals.filter(it => it.timing.is_on(@closed, date)).map(meal => OfferedMeal {
+        day: MealDay { meal_id: meal.id, date },
+        name: meal.name,
+        needed: max(0, meal.amount - quantity_taken(meal.takes, meal.id, date)),
+      })
+    })
 }
 
 // ## What a single day's meals need

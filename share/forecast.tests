@@ -71,6 +71,7 @@ fn set_up(kitchen: Kitchen) -> (Pace, List<Lot>) {
   Kitchen { today, weekly_need, cooking_days, taken_today, lots, meals, closed } = kitchen
   plan = FoodPlan {
     meals: meals.map(it => MealNeed {
+      id: "",
       name: "",
       timing: Timing {
         date: date(Int(today) + it.day),

@@ -40,7 +40,9 @@ test "rounding loses nothing over many weeks" {
 
 fn march(day: Int) -> Date { Date.of(2027, 3, day) else panic("March has no such day") }
 
-fn stew(amount: Quantity, timing: Timing) -> MealNeed { MealNeed { name: "Stew", timing, amount } }
+fn stew(amount: Quantity, timing: Timing) -> MealNeed {
+  MealNeed { id: "stew", name: "Stew", timing, amount }
+}
 
 test "a meal is needed on top of its day's share, even on a day off, unless it has passed" {
   plan = FoodPlan { meals: [2, 4, 6].map(day => stew(10, Timing { date: march(day) })) }

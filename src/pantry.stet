@@ -1,7 +1,7 @@
 // What's on the shelves, and what the forecast makes of it.
 import time { Date }
 import server/backend { Now, User }
-import ../share/food_plan { FoodPlan }
+import ../share/food_plan { FoodPlan, OfferedMeal }
 import ../share/forecast { Lot }
 import ../share/shelf { Kitchen, ShelvedDelivery }
 import ../share/units { Count }
@@ -21,6 +21,7 @@ pub data Stock {
   deliveries: List<ShelvedDelivery>,
   needed_again: Int,
   first_short_day: Date?,
+  offered_meals: List<OfferedMeal>,
 }
 
 // A food's screen plays the forecast itself, so it needs all of these as they were at one moment.
@@ -92,7 +93,14 @@ fn stock_of(db: State, user: User, food_id: Str, today: Date) -> Stock {
 
   days_until_short = forecast.short_in_week(usual, outlooks, 0).find_where(it => it > 0)
   first_short_day = days_until_short.map(days => Date.from_day_number(today.day_number() + days))
-  Stock { food, taken_for_no_meal: usual.taken_today, deliveries, needed_again, first_short_day }
+  Stock {
+    food,
+    taken_for_no_meal: usual.taken_today,
+    deliveries,
+    needed_again,
+    first_short_day,
+    offered_meals: usual.plan.offered_meals(today),
+  }
 }
 
 fn deliveries_of(

@@ -29,6 +29,7 @@ pub fn meals_with(db: State, food_id: Str, today: Date) -> List<(Text, Meal)> {
 fn need_of(id: Str, meal: Meal, food_id: Str, takes: [MealTake]) -> MealNeed {
   amount = meal.ingredients.sum(it => if it.food_id == food_id { it.amount } else { 0 })
   MealNeed {
+    id,
     name: meal.name,
     timing: meal.timing,
     amount,

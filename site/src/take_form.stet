@@ -1,6 +1,7 @@
 // Noting what a cook takes of one food.
 import time { Date }
 import widgets/toasts
+import ../../share/food_plan { OfferedMeal }
 import ../../share/shelf { ShelvedDelivery }
 import ../../share/units { Unit }
 import ../../src/log
@@ -29,11 +30,14 @@ view TakeDialog(stock: Stock, today: Date, on.close) {
   // The lines are fixed when the dialog opens. If one went away with its delivery, what had been
   // typed in it would be dropped with no word, and not refused.
   var offered = fates.usable(stock)
+  var meal: OfferedMeal? = none
   live unit = stock.food.unit
 
   fn save(picks: List<Pick>) {
-    summary = "You took {@unit.amount(picks.sum(it => it.quantity else 0))} of {stock.food.name}."
-    entry_ids = await Server.shelves.take_food(picks)
+    amount = @unit.amount(picks.sum(it => it.quantity else 0))
+    purpose = @meal.map(it => " for {it.name}") else ""
+    summary = "You took {amount} of {stock.food.name}{purpose}."
+    entry_ids = await Server.shelves.take_food(picks, @meal?.day)
     offer_undo(summary, entry_ids)
   }
 
@@ -66,9 +70,44 @@ view TakeDialog(stock: Stock, today: Date, on.close) {
           />
         </div>
       }
+      <MealChooser meals={stock.offered_meals} chosen={edit @meal} unit={@unit} today={today}/>
       <DialogButtons accept="Take it" on.cancel={on.close()}/>
     </form>
   </FormDialog>
+}
+
+view MealChooser(meals: List<OfferedMeal>, edit chosen: OfferedMeal?, unit: Unit, today: Date) {
+  // A meal that's chosen stays so if it leaves the plan. The take would otherwise be saved for no
+  // meal with no word, and not refused.
+  live choices = if @chosen is some(kept) and not meals.any(it => it.day == kept.day) {
+    meals + [kept]
+  } else {
+    meals
+  }
+
+  if @choices.is_empty() { return }
+  <label>
+    "For a meal"
+    <select
+      value={@chosen.map(it => key_of(it)) else ""}
+      on.change={@chosen = @choices.first_where(it => key_of(it) == value)}
+    >
+      <option value="">"No meal"</option>
+      for i, meal in @choices key key_of(meal) {
+        state = if i < meals.size { need_of(meal, unit) } else { "plan has changed" }
+
+        <option value={key_of(meal)}>
+          "{dates.short(meal.day.date, today)}: {meal.name} ({state})"
+        </option>
+      }
+    </select>
+  </label>
+}
+
+fn key_of(meal: OfferedMeal) -> Text { "{meal.day.date} {meal.day.meal_id}" }
+
+fn need_of(meal: OfferedMeal, unit: Unit) -> Text {
+  if meal.needed == 0 { "all taken" } else { "needs {unit.amount(meal.needed)}" }
 }
 
 view Availability(current: ShelvedDelivery?, unit: Unit) {
