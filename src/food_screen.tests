@@ -6,6 +6,7 @@ import ./account { signed_in }
 import ./foods { add_food }
 import ./main { play }
 import ./meals { stew }
+import ./planned { Larder }
 import ./sample_kitchen { Sample, deliver, march, milk_kitchen, shelved, table_rows }
 import ./schedule { Schedule }
 import ./shelves { taking }
@@ -256,5 +257,22 @@ test "a phone shows through which date the short total runs, with no scrolling s
 
     tab.click("Later")
     expect tab.texts(css(".shortage .danger")) == ["42 kg from Mon, Mar 15 through Sun, Mar 28"]
+  })
+}
+
+test "the timeline shows what's taken for a meal, whose day off is still one for cooking" {
+  play(() => {
+    chicken = Larder("Chicken", :kg, 0, 50, use_by: 20)
+    usual = chicken.manager.send(Server.schedule.get())
+    _ = chicken.manager.send(Server.schedule.update(Edit.of(usual, Schedule {
+      ..usual,
+      cooking_days: [:monday],
+    })))
+
+    _ = chicken.ann.send(chicken.taking_for(chicken.plan("Stew", 21, 4, is_weekly: true), 4, 22))
+    tab = chicken.ann.open_tab("/foods/{chicken.food}")
+    expect tab.texts(css(".meal .due")) == ["21 22 taken", "21"]
+    expect drawn(tab, 1) == "..........21..."
+    expect tab.texts(css(".date:not(.closed) b")) == ["1", "4", "8", "11"]
   })
 }

@@ -3,17 +3,20 @@ import calls
 import time { Date }
 import extra/text_order
 import server/backend { Now, User }
+import ../share/food_plan { MealTake }
 import ../share/forecast
 import ../share/units { Unit }
 import ./meals { PlannedMeal }
 import ./outlook
+import ./planned
 import ./roles
 import ./state { State }
 
 pub data PlanDay { key date: Date, is_closed: Bool }
 
 // A meal whose day had passed may name a removed food, and a new time zone may bring that day back.
-pub data PlanFood { key id: Text, name: Text, unit: Unit, is_removed: Bool }
+// `takes` is here, and not in the meals, so that a take doesn't count as a change to one.
+pub data PlanFood { key id: Text, name: Text, unit: Unit, is_removed: Bool, takes: List<MealTake> }
 
 // `by_day` has what's short on each of the seven days.
 pub data ShortFood { food: PlanFood, by_day: List<Int>, total: Int, first_day: Date }
@@ -41,7 +44,7 @@ export query week(user: User, db: State, now: Now, wanted: Date? = none) -> Plan
   days = List
     .filled_by(7, i => day_after(first, i))
     .map(date => PlanDay { date, is_closed: db.closed_dates.has(date) })
-  foods = foods_by_name(db)
+  foods = foods_by_name(db, first)
   PlanWeek {
     today,
     is_manager: roles.is_manager(user.role),
@@ -66,7 +69,7 @@ spec fn lists_every_short_food(db: State, today: Date, shown: PlanWeek) -> Bool 
 
 fn day_after(first: Date, days: Int) -> Date { Date.from_day_number(first.day_number() + days) }
 
-fn foods_by_name(db: State) -> List<PlanFood> {
+fn foods_by_name(db: State, first: Date) -> List<PlanFood> {
   claim every id: Text {
     db.foods.row(id)?.is_removed != false or any it in result { it.id == id and not it.is_removed }
   }
@@ -78,6 +81,7 @@ fn foods_by_name(db: State) -> List<PlanFood> {
       name: food.name,
       unit: food.unit,
       is_removed: food.is_removed,
+      takes: planned.takes_from(db, id, first),
     })
     .sorted_by(it => text_order.sort_key(it.name))
 }

@@ -7,6 +7,7 @@ import ./foods { add_food }
 import ./main { play }
 import ./meals { MealDetails, line_of, stew }
 import ./people { invited }
+import ./planned { Larder }
 import ./sample_kitchen { Sample, deliver, march, milk_kitchen }
 import ./schedule { Schedule }
 
@@ -133,5 +134,44 @@ test "the shopping list fits a phone, and every link fits a tablet's top bar" {
     tab.resize(width, 800)
     parts: List<Text> = ["main", "nav", "#short li", "#short li > div", ".meal"]
     for part in parts { expect not tab.overflows_horizontally(css(part)) }
+  })
+}
+
+test "a meal isn't marked short of a food once all of that is taken for it" {
+  (taken, badges): (Int, Str) =
+    each((10, "10 kg taken"), (6, "6 kg taken"), (5, "5 kg taken 6 short that day"))
+  play(() => {
+    rice = Larder("Rice", :kg, 0, 10, use_by: 30)
+    (_, pudding) = (rice.plan("Pilaf", 10, 2), rice.plan("Pudding", 6, 2))
+    _ = rice.ann.send(rice.taking_for(pudding, 2, taken))
+    short = if taken == 10 { 10 } else { 6 }
+    tab = rice.ann.open_tab("/plan")
+    expect shopping_list(tab) == ["Rice | First short on Tue, Mar 2 | {short} kg"]
+    expect meals_shown(tab, "Tue, Mar 2")
+      == ["Pilaf", "10 kg of Rice {short} short that day", "Pudding", "6 kg of Rice {badges}"]
+  })
+}
+
+test "what's taken is shown for just its food and its date, even if that's skipped" {
+  play(() => {
+    rice = Larder("Rice", :kg, 0, 30, use_by: 30)
+    (meal, milk) =
+      (rice.plan("Pudding", 6, 4, is_weekly: true), add_food(rice.manager, "Milk", :liter, 0))
+    _ = rice.change(meal, MealDetails {
+      ..meal.details,
+      lines: meal.details.lines + [line_of(milk, 2)],
+    })
+
+    for quantity in [4, 1] { _ = rice.ann.send(rice.taking_for(meal, 4, quantity)) }
+    tab = rice.ann.open_tab("/plan?from=2027-03-04")
+    expect meals_shown(tab, "Thu, Mar 4")[2..]
+      == ["6 kg of Rice 5 kg taken", "2 liters of Milk 2 short that day"]
+    rice.manager.send(Server.meals.skip(meal.id, march(4)))
+    wait(5s)
+    expect meals_shown(tab, "Thu, Mar 4")[2..]
+      == ["Skipped", "6 kg of Rice 5 kg taken", "2 liters of Milk"]
+    tab.click("Later")
+    expect meals_shown(tab, "Thu, Mar 11")[2..]
+      == ["6 kg of Rice", "2 liters of Milk 2 short that day"]
   })
 }

@@ -4,7 +4,7 @@ import icons { Icon }
 import time { Date }
 import widgets/dialog
 import widgets/menus
-import ../../share/food_plan { Timing }
+import ../../share/food_plan { MealDay, Timing }
 import ../../src/closed_dates
 import ../../src/meals { Line, PlannedMeal }
 import ../../src/plan { PlanDay, PlanWeek }
@@ -65,19 +65,28 @@ view MealCard(week: PlanWeek, day: PlanDay, meal: PlannedMeal, on.open) {
         short =
           week.short_foods.first_where(it => it.food.id == line.food_id)?.by_day[@offset] else 0
 
-        <MealFood week={week} line={line} short={if @is_cooked { short } else { 0 }}/>
+        <MealFood
+          week={week}
+          day={MealDay { meal_id: meal.id, date: day.date }}
+          line={line}
+          short={if @is_cooked { short } else { 0 }}
+        />
       }
     </ul>
   </div>
 }
 
 // `short` is for the whole day, which may have a share and other meals too.
-view MealFood(week: PlanWeek, line: Line, short: Int) {
+view MealFood(week: PlanWeek, day: MealDay, line: Line, short: Int) {
   food = week.foods.first_where(it => it.id == line.food_id) else return
+  taken = food_plan.quantity_taken(food.takes, day.meal_id, day.date)
 
   <li>
     "{food.unit.amount(line.amount)} of " <a href="/foods/{food.id}">{food.name}</a>
-    if short > 0 {
+    if taken > 0 {
+      " " <span class="badge success">"{food.unit.amount(taken)} taken"</span>
+    }
+    if short > 0 and taken < line.amount {
       " " <span class="badge danger">"{short.with_commas()} short that day"</span>
     }
   </li>

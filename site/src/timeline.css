@@ -21,7 +21,7 @@
 .day.used { border-radius: 6px; background: var(--primary); color: var(--primary-foreground) }
 .day.too-late { border-inline-end: 8px solid var(--surplus); border-radius: 6px }
 .day.short { border-radius: 6px; background: var(--expired); color: var(--card) }
-.day.due { border: 1px solid var(--unknown); border-radius: 6px; padding-inline: 2px }
+.day.due { height: auto; min-height: 2.4rem; border: 1px solid var(--unknown); border-radius: 6px; padding-inline: 2px }
 .day small { font-weight: normal; color: var(--muted-foreground) }
 .meal b { max-width: 11rem; overflow-wrap: anywhere }
 

@@ -65,7 +65,7 @@ fn goes_on(pace: Pace, outlooks: [Outlook], days: Int) -> Bool {
 view DayHeading(pace: Pace, day: Int) {
   date = date_of(pace, day)
   is_closed = pace.plan.closed.has(date)
-  has_meal = pace.plan.need_in(date, 1) > 0
+  has_meal = pace.plan.meals.any(it => it.timing.is_on(pace.plan.closed, date))
 
   <div
     role="columnheader"
@@ -157,6 +157,7 @@ view MealLine(pace: Pace, meal: MealNeed, days: List<Int>) {
     </div>
     for date in @shown key date {
       is_due = meal.timing.falls_on(date.day_number())
+      taken = food_plan.quantity_taken(meal.takes, meal.id, date)
 
       <div role="cell" class="day" class.due={is_due}>
         if is_due and pace.plan.closed.has(date) {
@@ -166,6 +167,7 @@ view MealLine(pace: Pace, meal: MealNeed, days: List<Int>) {
         } else if is_due {
           {meal.amount.with_commas()}
         }
+        if is_due and taken > 0 { <small>" {taken.with_commas()} taken"</small> }
       </div>
     }
   </div>
