@@ -1,7 +1,7 @@
 // The log of all that has happened to the deliveries.
 import calls
 import fields
-import time { YearMonth }
+import time { Date, YearMonth }
 import server/backend { Now, Tx, User }
 import ../share/entry_kinds { EntryKind }
 import ../share/food_plan { MealDay }
@@ -11,7 +11,8 @@ import ./account
 import ./rows { Delivery, Difference, Entry }
 import ./state { State }
 
-// `food`, `author` and `undone_by` are names.
+// `food`, `author` and `undone_by` are names. A take for a meal has a `meal_date`, and that meal's
+// name as its `note`.
 pub data LoggedEntry {
   key id: Text,
   kind: EntryKind,
@@ -19,6 +20,7 @@ pub data LoggedEntry {
   unit: Unit,
   quantity: Int,
   note: Text,
+  meal_date: Date?,
   author: Text,
   at: Moment,
   undone_by: Text?,
@@ -108,6 +110,7 @@ fn logged(db: State, user: User, id: Str, entry: Entry) -> LoggedEntry {
     unit: food.unit,
     quantity: entry.quantity,
     note: entry.note,
+    meal_date: entry.for_meal?.date,
     author: account.name_of(db, entry.author_id),
     at: entry.at,
     undone_by: entry.undone_by.map(it => Text(account.name_of(db, it))),

@@ -1,4 +1,4 @@
-import calls { Edit }
+import calls { Edit, Seen }
 import test_server { NetworkMode }
 import test_tabs { BrowserTab, css }
 import server/scenarios { TestClient, wait }
@@ -8,7 +8,9 @@ import ./deliveries { Details }
 import ./foods { add_food }
 import ./giving
 import ./main { play }
+import ./meals { MealDetails }
 import ./people { invited }
+import ./planned { Larder }
 import ./rows { Food }
 import ./sample_kitchen { Sample, deliver, march, milk_kitchen, shelved, table_rows }
 import ./schedule { Schedule }
@@ -271,4 +273,24 @@ test "the parts have each of a month's entries once, and all of its totals" (
     expect for_month(user, db, now, none, part, part_size) fails calls.CallError(e)
       and e.kind is :not_found
   }
+}
+
+test "a take keeps the name and date that its meal had, and is found by that name" with test_tabs {
+  play(() => {
+    chicken = Larder("Chicken", :kg, 0, 21, use_by: 5)
+    meal = chicken.plan("Stew", 21, 4)
+    _ = chicken.ann.send(chicken.taking_for(meal, 4, 5))
+    curry = chicken.change(meal, MealDetails { ..meal.details, name: "Curry", date: march(5) })
+    _ = chicken.ann.send(chicken.taking_for(curry, 5, 2))
+    chicken.manager.send(Server.meals.remove(Seen.of(curry)))
+    tab = chicken.ann.open_tab("/log")
+    expect tab.is_visible("For Curry on Mar 5, 2027")
+    tab.type(css("[type=search]"), "stew")
+    wait(1s)
+    expect table_rows(tab)
+      == ["Chicken | Taken | 5 kg | ann | Mar 1, 2027, 9:00 AM | For Stew on Mar 4, 2027 | Undo"]
+    tab.click("Undo 5 kg of Chicken")
+    tab.click("Undo it")
+    expect chicken.free() == 19
+  })
 }

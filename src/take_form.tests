@@ -7,8 +7,9 @@ import ./foods { add_food }
 import ./giving
 import ./main { play }
 import ./meals { MealDetails, line_of, stew }
+import ./plan { meals_shown, shopping_list }
 import ./planned { Larder }
-import ./sample_kitchen { march }
+import ./sample_kitchen { march, table_rows }
 
 with scenarios, test_tabs
 
@@ -65,6 +66,38 @@ test "a take is for the meal that's chosen, and the next starts with none" {
     tab.click("Take Milk")
     expect choices(tab)[1..]
       == ["Wed, Mar 3: Pudding (needs 6 liters)", "Wed, Mar 3: Pudding (needs 1 liter)"]
+  })
+}
+
+test "chicken that's taken a day early is on Plan and in the Log, and can be undone" {
+  play(() => {
+    chicken = Larder("Chicken", :kg, 0, 21, use_by: 5)
+    _ = chicken.plan("Stew", 21, 4)
+    wait(48h)
+    tab = chicken.ann.open_tab("/")
+    tab.click("Take Chicken")
+    tab.type("Delivery 1, use by Fri, Mar 5", "21")
+    tab.type("For a meal", "Thu, Mar 4: Stew (needs 21 kg)")
+    tab.click("Take it")
+    tab.visit("/plan")
+    expect tab.is_visible("Nothing is short in these seven days.")
+    expect meals_shown(tab, "Thu, Mar 4") == ["Stew", "21 kg of Chicken 21 kg taken"]
+
+    tab.visit("/log")
+    entry = "Chicken | Taken | 21 kg | ann | Mar 3, 2027, 9:00 AM | For Stew on Mar 4, 2027"
+    expect table_rows(tab)[0] == "{entry} | Undo"
+    tab.click("Undo 21 kg of Chicken")
+    tab.click("Undo it")
+    expect table_rows(tab)[0] == "{entry} Undone by ann"
+    tab.visit("/")
+    expect tab.is_visible("21 will be used")
+
+    tab.click("Take Chicken")
+    tab.type("Delivery 1, use by Fri, Mar 5", "21")
+    tab.click("Take it")
+    tab.visit("/plan")
+    expect shopping_list(tab) == ["Chicken | First short on Thu, Mar 4 | 21 kg"]
+    expect meals_shown(tab, "Thu, Mar 4") == ["Stew", "21 kg of Chicken 21 short that day"]
   })
 }
 

@@ -42,8 +42,21 @@ view EntryCell(entry: LoggedEntry, field: Str, time_zone: Str) {
     "quantity" => if entry.undone_by is none { "{amount}" } else { <del>{amount}</del> }
     "author" => "{entry.author}"
     "at" => "{locale.date_time(entry.at, zone: time_zone)}"
-    "note" => if entry.undone_by is some(name) { <i>"Undone by {name}"</i> } else { "{entry.note}" }
+    "note" => <EntryNote entry={entry}/>
     else => if entry.may_undo { <UndoButton entry={entry}/> }
+  }
+}
+
+view EntryNote(entry: LoggedEntry) {
+  if entry.meal_date is some(date) {
+    <div>
+      "For {entry.note} on {locale.date(date)} "
+      if entry.undone_by is some(name) { <div><i>"Undone by {name}"</i></div> }
+    </div>
+  } else if entry.undone_by is some(name) {
+    <i>"Undone by {name}"</i>
+  } else {
+    "{entry.note}"
   }
 }
 
