@@ -1,11 +1,13 @@
 // What a take for a meal does to the forecast, and when one is refused.
 import calls { Edit, ExportCall, Seen }
+import tasks
 import test_tabs
 import server/scenarios { TestClient, kill, start, wait }
 import ../share/food_plan { MealDay }
 import ../share/shelf
 import ../share/units { Count, Quantity, Unit }
 import ./account { signed_in }
+import ./closed_dates
 import ./foods { add_food }
 import ./giving
 import ./log
@@ -13,6 +15,7 @@ import ./main { play }
 import ./meals { MealDetails, PlannedMeal, stew }
 import ./pantry
 import ./people { invited }
+import ./schedule { Schedule }
 import ./sample_kitchen { deliver, march, shelved }
 import ./shelves { Pick, taking }
 
@@ -168,5 +171,40 @@ test "a take is refused whole if its meal doesn't name one of its foods" {
     expect chicken.ann.send(Server.shelves.take_food(picks, chosen)) fails e
       and e.message == "Stew doesn't use Rice now."
     expect chicken.free() == 30
+  })
+}
+
+test "a take still counts if a new time zone puts its meal over seven days away" {
+  play(() => {
+    chicken = Larder("Chicken", :kg, 0, 30, use_by: 20)
+    _ = chicken.ann.send(chicken.taking_for(chicken.plan("Stew", 15, 7), 7, 10))
+    usual = chicken.manager.send(Server.schedule.get())
+    _ = chicken.manager.send(Server.schedule.update(Edit.of(usual, Schedule {
+      ..usual,
+      time_zone: "Pacific/Honolulu",
+    })))
+
+    page = chicken.ann.send(Server.pantry.one(chicken.food))
+    expect page.kitchen.today < march(1) and page.stock.offered_meals.is_empty()
+    expect chicken.left_over() == 15
+  })
+}
+
+test "when cooks take for a meal as a manager closes its date, each take counts or takes nothing" {
+  play(() => {
+    chicken = Larder("Chicken", :kg, 0, 30, use_by: 20)
+    (meal, cooks) = (chicken.plan("Stew", 15, 7), [copy chicken.ann, invited("bo").0])
+    simulate(only: [], () => {
+      replies = tasks.map_index(3, i => match i {
+        2 => chicken.manager.post_call(Server.closed_dates.close(march(7)))
+        else => cooks[i].post_call(chicken.taking_for(meal, 7, 4 + i))
+      })
+
+      expect replies[2].status() == 200
+      expect replies[..2].all(it => it.status() == 200 or it.contains("so Stew is off"))
+      taken = [0, 1].sum(i => if replies[i].status() == 200 { 4 + i } else { 0 })
+      chicken.manager.send(Server.closed_dates.reopen(march(7)))
+      expect chicken.free() == 30 - taken and chicken.needs([7]) == [15 - taken]
+    })
   })
 }

@@ -3,6 +3,7 @@
 import calls { Edit, Seen }
 import time
 import server/scenarios { TestClient, kill, start, wait }
+import ../share/food_plan { MealDay }
 import ../share/units { Count }
 import ./account { signed_in }
 import ./deliveries { Details }
@@ -11,7 +12,7 @@ import ./main { play }
 import ./meals { MealDetails, PlannedMeal, line_of }
 import ./people { invited }
 import ./sample_kitchen { deliver, march }
-import ./shelves { taking }
+import ./shelves { Pick, taking }
 
 // ## The model
 
@@ -46,6 +47,7 @@ data Exit {
   place: Place,
   day: Int,
   is_by_manager: Bool,
+  meal: (Text, Int)? = none,  // the id and the day of the dish that they were taken for
 }
 
 // A meal, which needs the same amount of each of its foods.
@@ -71,20 +73,32 @@ data Model {
   closed: List<Int> = [],
 }
 
+fn Model.is_served(self, dish: Dish, food: Int, day: Int) -> Bool {
+  dish.foods.has(food) and dish.is_due(day) and not dish.skipped.has(day) and not @closed.has(day)
+}
+
+fn Model.taken_for(self, dish: Dish, food: Int, day: Int) -> Int {
+  @exits
+    .filter(it => it.meal == (dish.id, day) and @crates[it.crate].food == food)
+    .sum(it => it.quantity)
+}
+
 // Cooks one unit at a time until every date has passed, and returns the crates as they'd be then,
 // and the day of each unit that was missing.
 fn Model.cook_ahead(self, food: Int) -> (List<Crate>, List<Int>) {
   weekly_need = @weekly_needs[food] else 0
   last_date = max(@today + 13, @crates.map(it => it.use_by).max() else 0)
-  takes =
-    @exits.filter(it => it.place is :taken and it.day == @today and @crates[it.crate].food == food)
+  takes = @exits.filter(it => {
+    it.place is :taken and it.meal is none and it.day == @today and @crates[it.crate].food == food
+  })
+
   var crates = copy @crates, sevenths = 0, missed = List<Int>()
   for day in @today..=last_date {
     if @closed.has(day) { continue }
     sevenths += weekly_need
     for dish in @dishes {
-      if dish.foods.has(food) and dish.is_due(day) and not dish.skipped.has(day) {
-        sevenths += 7 * dish.amount
+      if @is_served(dish, food, day) {
+        sevenths += 7 * max(0, dish.amount - @taken_for(dish, food, day))
       }
     }
 
@@ -161,6 +175,7 @@ data Recipe {
 type Step =
   | record(food: FoodIndex, quantity: Amount, days_left: Few)
   | move(Move, crate: Few, quantity: Amount)
+  | take_for(dish: Few, is_second_week: Bool, crate: Few, quantity: Few)
   | correct(crate: Few, quantity: Amount, days_from_yesterday: Few)
   | undo(exit: Few)
   | set_need(food: FoodIndex, need: Amount?)
@@ -216,6 +231,31 @@ fn Trial.take_turn(edit self, turn: Turn) {
         place: move.target,
         day: model.today,
         is_by_manager: is_manager,
+      })
+    }
+    :take_for(dish_choice, is_second_week, choice, more) => {
+      if model.dishes.is_empty() { return }
+      dish = copy model.dishes[dish_choice % model.dishes.size]
+      day = if is_second_week { dish.day + 7 } else { dish.day }
+      (index, quantity) = (choice % model.crates.size, 1 + more)
+      is_allowed = model.allows(is_manager, :cook, index, quantity)
+        and model.is_served(dish, model.crates[index].food, day)
+        and model.today <= day <= model.today + 6
+      call = Server.shelves.take_food(
+        [Pick { delivery_id: model.crates[index].id, quantity }],
+        MealDay { meal_id: dish.id, date: date_of(day) },
+      )
+      if not is_saved(client.post_call(call).status(), is_allowed) { return }
+      model.crates[index].move(quantity, :free, :taken)
+      model.exits.push(Exit {
+        entry_id: client.send(Server.log.for_month(none)).entries[0].id,
+        crate: index,
+        quantity,
+        source: :free,
+        place: :taken,
+        day: model.today,
+        is_by_manager: is_manager,
+        meal: (dish.id, day),
       })
     }
     :correct(choice, quantity, days_from_yesterday) => {
@@ -402,8 +442,29 @@ fn Trial.compare_short_days(self) {
   }
 }
 
+fn Trial.compare_takes_for_meals(self) {
+  (stocks, week) = (@cook.send(Server.pantry.all()), @cook.send(Server.plan.week()))
+  for food, id in @food_ids {
+    shown = week.foods.first_where(it => it.id == id) else panic("no food is removed")
+    var offered = List<MealDay>()
+    for day in @model.today..=@model.today + 6 {
+      for dish in @model.dishes {
+        expect shown.takes
+            .filter(it => it.meal_id == dish.id and it.date == date_of(day))
+            .sum(it => it.quantity)
+          == @model.taken_for(dish, food, day)
+        if @model.is_served(dish, food, day) {
+          offered.push(MealDay { meal_id: dish.id, date: date_of(day) })
+        }
+      }
+    }
+
+    expect stocks.first_where(it => it.food.id == id)?.offered_meals.map(it => it.day) == offered
+  }
+}
+
 // Without this, few generated steps would find anything that's set aside, is needed again, is
-// skipped or can be undone.
+// skipped, is taken for a meal or can be undone.
 const opening: List<Turn> = [
   Turn { is_manager: false, step: :record(0, 9, 2) },
   Turn { is_manager: false, step: :record(0, 9, 1) },
@@ -426,6 +487,18 @@ const opening: List<Turn> = [
     }),
   },
   Turn { is_manager: true, step: :skip(0, true, true) },
+  Turn { is_manager: false, step: :take_for(0, false, 0, 0) },
+  Turn {
+    is_manager: true,
+    step: :plan(Recipe {
+      food: 0,
+      has_both: false,
+      amount: 3,
+      days_from_yesterday: 3,
+      is_weekly: true,
+    }),
+  },
+  Turn { is_manager: false, step: :take_for(1, false, 0, 1) },
 ]
 
 test "the server agrees with a plain model of the kitchen" (turns: Turns) with scenarios {
@@ -441,6 +514,7 @@ test "the server agrees with a plain model of the kitchen" (turns: Turns) with s
       trial.take_turn(turn)
       trial.compare_shelves()
       trial.compare_short_days()
+      trial.compare_takes_for_meals()
     }
   })
 }
