@@ -1,5 +1,5 @@
 #!/usr/bin/env python3
-"""Gives the built server a year of the largest meals, with skips and closed dates, and reads it."""
+"""Gives the built server a year of the largest meals, with skips, closed dates and takes."""
 import datetime
 import time
 import urllib.error
@@ -8,6 +8,7 @@ from concurrent.futures import ThreadPoolExecutor
 from built_server import call, run
 
 FOODS, DELIVERIES, MEALS_A_DAY, WEEKLY_MEALS, AMOUNT = 20, 15, 3, 70, 100_000
+TAKES_A_MEAL = 10
 
 
 def add_meal(foods, day, is_weekly=False, amount=AMOUNT, name="é" * 60):
@@ -68,6 +69,33 @@ def check():
     assert first_short_days.count(str(days[5])) == FOODS
     meals = timed("pantry/one", food_id=foods[0])["plan"]["meals"]
     assert len(meals) == len(days) * MEALS_A_DAY + WEEKLY_MEALS
+    take_for_meals(foods, days)
+
+
+def take_for_meals(foods, days):
+    """Logs 60,000 entries, for each food of each meal of the second and third days."""
+    takes = [
+        (stock["deliveries"][0]["id"], meal["day"])
+        for stock in call("pantry/all")
+        for meal in stock["offered_meals"]
+        if meal["day"]["date"] in [str(day) for day in days[1:3]]
+    ]
+    assert len(takes) == len(foods) * 2 * MEALS_A_DAY
+
+    def take(delivery, meal):
+        picks = [{"delivery_id": delivery, "quantity": 1}] * 50
+        call("shelves/take_food", picks=picks, for_meal=meal)
+
+    with ThreadPoolExecutor(8) as cooks:
+        list(cooks.map(lambda each: take(*each), takes * TAKES_A_MEAL))
+
+    week = timed("plan/week", wanted=str(days[0]))
+    taken = [each["quantity"] for food in week["foods"] for each in food["takes"]]
+    assert taken == [50 * TAKES_A_MEAL] * len(takes)
+    short = (7 * MEALS_A_DAY - DELIVERIES) * AMOUNT
+    assert [food["total"] for food in week["short_foods"]] == [short] * FOODS
+    needs = [meal["needed"] for each in timed("pantry/all") for meal in each["offered_meals"]]
+    assert needs.count(AMOUNT - 50 * TAKES_A_MEAL) == len(takes)
 
 
 run(check)
