@@ -141,6 +141,12 @@ pub State is saved_state.Stored {
     )
     proved require kept_foods
 
+    kept_meals = tx.keeps_rule(
+      "a take is only for a meal that's on offer",
+      state_rules.takes_only_for_offered_meals(before, after, today),
+    )
+    proved require kept_meals
+
     kept_log = tx.keeps_rule(
       "an entry is in its author's name, and is only ever undone",
       state_rules.keeps_the_log(before, after, tx.user_id),

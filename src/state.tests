@@ -1,7 +1,7 @@
 // These tests break each rule on purpose. The mutations never do, so nothing else would notice if
 // one were weakened.
 import ../share/entry_kinds { EntryKind }
-import ../share/food_plan { Timing }
+import ../share/food_plan { MealDay, Timing }
 import ./rows { Ingredient }
 
 const monday = Date { year: 2027, month: 3, day: 1 }
@@ -295,4 +295,34 @@ test "no meal is planned with a removed food" {
   before.meals.put("stew", stew("rice", Timing { date: monday, is_weekly }))
   expect broken("mo", today: today, before: before, db => db.foods.put("rice", removed))
     == if is_weekly or today == monday { rule } else { "" }
+}
+
+// Returns the rule that's broken by an entry for the stew, some days after Monday.
+fn broken_by_taking_for(before: State, offset: Int, kind: EntryKind = :taken) -> Text {
+  date = monday.plus_days(offset) else panic("that's a real date")
+  broken("ann", before: before, db => {
+    force(edit db, "ann", kind, 1)
+    _ = db.entries.update("2", it => { it.for_meal = MealDay { meal_id: "stew", date } })
+  })
+}
+
+test "a take is only for a meal that's on offer" {
+  rule = "a take is only for a meal that's on offer"
+  var db = sample_state()
+  expect broken_by_taking_for(db, 0) == rule
+  db.meals.put("stew", stew("rice"))
+  expect broken_by_taking_for(db, 0) == rule
+  db.meals.put("stew", stew("milk", Timing { date: monday, is_weekly: true, skipped: [monday] }))
+  expect broken_by_taking_for(db, 0) == rule and broken_by_taking_for(db, 7) == rule
+  db.meals.put("stew", stew("milk", Timing {
+    date: Date { year: 2027, month: 2, day: 28 },
+    is_weekly: true,
+  }))
+
+  expect broken_by_taking_for(db, -1) == rule and broken_by_taking_for(db, 6) == ""
+  db.meals.put("stew", stew("milk"))
+  expect broken_by_taking_for(db, 0) == "" and broken_by_taking_for(db, 1) == rule
+  expect broken_by_taking_for(db, 0, kind: :thrown_out) == rule
+  db.closed_dates.put(monday, Closing {})
+  expect broken_by_taking_for(db, 0) == rule
 }

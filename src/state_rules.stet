@@ -1,6 +1,7 @@
 // The tests behind the rules in state.stet. Each compares the State before and after a change. In
 // `all_changes`, `was` is none for a new row, and `now` is none for one that's removed.
 import time { Date }
+import ../share/food_plan { MealDay }
 import ./outlook
 import ./rows { Delivery, Entry }
 import ./shortfall
@@ -152,6 +153,30 @@ pub fn plans_within_a_year(before: State, after: State, today: Date) -> Bool {
 
 fn is_within_a_year(date: Date, today: Date) -> Bool {
   today <= date and date.day_number() <= today.day_number() + 365
+}
+
+pub fn takes_only_for_offered_meals(before: State, after: State, today: Date) -> Bool {
+  after.entries.all_changes(before.entries, (_, was, now) => {
+    (none, some(saved)) = (was, now) else return true
+    chosen = saved.for_meal else return true
+    saved.kind is :taken and is_on_offer(before, chosen, saved.food_id, today)
+  })
+}
+
+pub fn is_on_offer(db: State, chosen: MealDay, food_id: Str, today: Date) -> Bool {
+  (meal, date) = (db.meals.get(chosen.meal_id) else return false, chosen.date)
+  since_first = date.day_number() - meal.timing.date.day_number()
+  is_due = if meal.timing.is_weekly {
+    since_first >= 0 and since_first % 7 == 0
+  } else {
+    since_first == 0
+  }
+
+  is_due
+    and today.day_number() <= date.day_number() <= today.day_number() + 6
+    and not meal.timing.skipped.has(date)
+    and not db.closed_dates.has(date)
+    and meal.ingredients.any(it => it.food_id == food_id)
 }
 
 pub fn keeps_the_log(before: State, after: State, user_id: Str) -> Bool {
