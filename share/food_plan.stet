@@ -49,6 +49,8 @@ pub fn Timing.falls_on(self, day: Int) -> Bool {
 
 // Whether the meal is on that date, and isn't skipped or off.
 pub fn Timing.is_on(self, closed: Dates, date: Date) -> Bool {
+  claim result == is_cooked_on(self, closed, date.day_number())
+
   @falls_on(date.day_number()) and not @skipped.has(date) and not closed.has(date)
 }
 
@@ -78,7 +80,16 @@ pub const days_to_take_for = 7
 pub data MealTake { meal_id: Text, date: Date, quantity: Size }
 
 // One meal's. No date comes twice, so no more than the meal's amount comes off any.
-pub type Takes = List<MealTake> where are_ascending(it.map(taken => taken.date))
+pub type Takes = List<MealTake> where are_in_date_order(it)
+
+// `meals_fit` isn't proved if this has a claim, or calls `are_ascending` on a list of the dates.
+pub fn are_in_date_order(takes: [MealTake]) -> Bool {
+  for at in 1..takes.size {
+    if takes[at].date <= takes[at - 1].date { return false }
+  }
+
+  true
+}
 
 pub data MealNeed { id: Text, name: Text, timing: Timing, amount: Quantity, takes: Takes = [] }
 pub data FoodPlan { meals: List<MealNeed> = [], closed: Dates = [] }
@@ -108,10 +119,23 @@ fn MealNeed.need_in(self, closed: Dates, today: Date, days: Days) -> Int {
 
 // How much of the meal's need in those days has been taken already.
 fn MealNeed.met_in(self, closed: Dates, today: Date, days: Days) -> Int {
-  @takes.sum(it => {
-    counts = 0 <= time.days_between(today, it.date) < days and @timing.is_on(closed, it.date)
-    if counts { min(it.quantity, @amount) } else { 0 }
-  })
+  claim result == met_within(self, closed, today, days)
+
+  var met = 0
+  for done, taken in @takes {
+    invariant met == @takes[..done].sum(it => met_by(it, self, closed, today, days))
+    invariant 0 <= met <= 100_000 * done
+
+    // Each take has a date of its own, so there can't be enough of them to overflow.
+    invariant done == @takes.size
+      or done <= @takes[done].date.day_number() - @takes[0].date.day_number()
+
+    if 0 <= time.days_between(today, taken.date) < days and @timing.is_on(closed, taken.date) {
+      met += min(taken.quantity, @amount)
+    }
+  }
+
+  met
 }
 
 pub fn quantity_taken(takes: [MealTake], meal_id: Str, date: Date) -> Int {
@@ -147,7 +171,7 @@ spec fn is_cooked_on(timing: Timing, closed: Dates, day: Int) -> Bool {
   is_due and not is_among(timing.skipped, day) and not is_among(closed, day)
 }
 
-spec fn taken_for(takes: [MealTake], day: Int) -> Int {
+pub spec fn taken_for(takes: [MealTake], day: Int) -> Int {
   takes.sum(it => if it.date.day_number() == day { it.quantity } else { 0 })
 }
 
@@ -176,6 +200,44 @@ spec fn one_meals_need(meal: MealNeed, closed: Dates, today: Date, days: Int) ->
   range_list(0, days).sum(offset => amount_on(meal, closed, today.day_number() + offset))
 }
 
+// ## What a take for a meal must never do
+
+spec fn has_take_on(meal: MealNeed, day: Int) -> Bool {
+  any it in meal.takes { it.date.day_number() == day }
+}
+
+spec fn whole_amount_on(meal: MealNeed, closed: Dates, day: Int) -> Int {
+  if is_cooked_on(meal.timing, closed, day) { meal.amount } else { 0 }
+}
+
+// However much is taken for other meals or other dates, a meal needs its whole amount. So a day's
+// meals never need less than nothing, which would come off its share.
+pub proof fn a_take_comes_off_no_other_meal_or_date(plan: FoodPlan, day: Int) {
+  claim need_on(plan, day) >= plan.meals.sum(it => if has_take_on(it, day) {
+    0
+  } else {
+    whole_amount_on(it, plan.closed, day)
+  })
+}
+
+pub proof fn a_day_with_no_takes_needs_its_whole_meals(plan: FoodPlan, day: Int) {
+  require every it in plan.meals { not has_take_on(it, day) }
+  claim need_on(plan, day) == plan.meals.sum(it => whole_amount_on(it, plan.closed, day))
+}
+
+// ## That the counting agrees with the calendar
+
+// How much of a meal's need in those days one of its takes has met.
+spec fn met_by(taken: MealTake, meal: MealNeed, closed: Dates, today: Date, days: Int) -> Int {
+  day = taken.date.day_number()
+  counts = 0 <= day - today.day_number() < days and is_cooked_on(meal.timing, closed, day)
+  if counts { min(taken.quantity, meal.amount) } else { 0 }
+}
+
+spec fn met_within(meal: MealNeed, closed: Dates, today: Date, days: Int) -> Int {
+  meal.takes.sum(it => met_by(it, meal, closed, today, days))
+}
+
 proof fn meals_add_up(plan: FoodPlan, today: Date, days: Days) {
   claim plan.meals.sum(it => one_meals_need(it, plan.closed, today, days))
     == need_day_by_day(plan, today, days)
@@ -190,13 +252,38 @@ proof fn meals_add_up(plan: FoodPlan, today: Date, days: Days) {
 }
 
 proof fn times_add_up(meal: MealNeed, closed: Dates, today: Date, days: Days) {
-  claim meal.amount * meal.timing.times_in(closed, today, days) - meal.met_in(closed, today, days)
+  claim meal.amount * meal.timing.times_in(closed, today, days)
+      - met_within(meal, closed, today, days)
     == one_meals_need(meal, closed, today, days)
   claim 0 <= meal.timing.times_in(closed, today, days) <= days
 
   if days == 0 { return }
   times_add_up(meal, closed, today, days - 1)
   each_day_adds_its_time(meal.timing, closed, today, days)
+  each_day_adds_its_take(meal, closed, today, days)
+}
+
+proof fn each_day_adds_its_take(meal: MealNeed, closed: Dates, today: Date, days: Days) {
+  require days > 0
+
+  spec day = today.day_number() + days - 1
+  spec met = min(meal.amount, taken_for(meal.takes, day))
+  claim met_within(meal, closed, today, days)
+    == met_within(meal, closed, today, days - 1)
+      + if is_cooked_on(meal.timing, closed, day) { met } else { 0 }
+
+  a_date_has_one_take(meal.takes, day, meal.amount)
+}
+
+proof fn a_date_has_one_take(takes: [MealTake], day: Int, amount: Quantity) {
+  require every i in 1..takes.size { takes[i - 1].date.day_number() < takes[i].date.day_number() }
+  claim takes.sum(it => if it.date.day_number() == day { min(it.quantity, amount) } else { 0 })
+    == min(amount, taken_for(takes, day))
+  claim if takes.size > 0 and takes[takes.size - 1].date.day_number() < day {
+    taken_for(takes, day) == 0
+  }
+
+  if takes.size > 0 { a_date_has_one_take(takes[..takes.size - 1], day, amount) }
 }
 
 proof fn each_day_adds_its_time(timing: Timing, closed: Dates, today: Date, days: Days) {

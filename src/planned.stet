@@ -1,10 +1,19 @@
 // Reads one food's part of the plan from the saved rows, for its forecast.
 import time { Date }
-import ../share/food_plan { Dates, FoodPlan, MealNeed, MealTake }
+import ../share/food_plan { Dates, FoodPlan, MealDay, MealNeed, MealTake }
 import ./rows { Entry, Meal }
 import ./state { State }
 
 pub fn for_food(db: State, food_id: Str, today: Date) -> FoodPlan {
+  // A meal gets all that was taken for it on each date, and nothing else.
+  claim every meal in result.meals {
+    every date: Date {
+      date < today
+        or food_plan.taken_for(meal.takes, date.day_number())
+          == logged_for(db, food_id, MealDay { meal_id: meal.id, date })
+    }
+  }
+
   takes = takes_from(db, food_id, today)
   FoodPlan {
     meals: meals_with(db, food_id, today).map(((id, meal)) => need_of(id, meal, food_id, takes)),
@@ -39,26 +48,81 @@ fn need_of(id: Str, meal: Meal, food_id: Str, takes: [MealTake]) -> MealNeed {
 
 // How much of a food has been taken for each meal on each date from `first` on, earliest first.
 pub fn takes_from(db: State, food_id: Str, first: Date) -> List<MealTake> {
+  claim every day: MealDay {
+    day.date < first or total_for(result, day) == logged_for(db, food_id, day)
+  }
+
   add_up(entries_for_meals(db, food_id, first))
 }
 
 fn entries_for_meals(db: State, food_id: Str, first: Date) -> List<(Text, Entry)> {
+  spec wanted = logged_from(db, food_id, first)
+  claim result == wanted
+
+  by_id = all_for_meals(db, food_id, first)
+  listed = by_id.map((id, entry) => (id, entry)).sorted_by(row => row.0)
+  found = listed.filter(row => row.1.kind is :taken and row.1.undone_by is none)
+  prove every row in wanted { by_id.get(row.0) == row.1 }
+  prove every row in wanted { listed.has(row) }
+  prove every row in wanted { found.has(row) }
+  prove every row in listed { by_id.get(row.0) == row.1 }
+  prove every row in listed { db.entries.entries().has(row) }
+  prove every row in found {
+    is_standing_take(row.1, food_id) and row.1.for_meal is some(day) and first <= day.date
+  }
+
+  prove every row in found { wanted.has(row) }
+  prove wanted.strictly_sorted((a, b) => a.0 < b.0)
+  prove listed.strictly_sorted((a, b) => a.0 < b.0)
+  proof same_members_sorted(found, wanted, (a, b) => a.0 < b.0)
+  found
+}
+
+// These include the takes that were undone.
+fn all_for_meals(db: State, food_id: Str, first: Date) -> Map<Text, Entry> {
+  claim every id, entry in result { db.entries.row(id) == entry }
+  claim every _, entry in result {
+    entry.food_id == food_id and entry.for_meal is some(day) and first <= day.date
+  }
+
+  claim every id: Text {
+    if db.entries.row(id) is some(entry)
+        and entry.food_id == food_id
+        and entry.for_meal is some(day)
+        and first <= day.date {
+      result.has(id)
+    }
+  }
+
   db.entries
-    .all_by(it => it.food_and_meal_date)
-    .from((Text(food_id), first))
-    .through((Text(food_id), Date { year: 9999, month: 12, day: 31 }))
-    .to_list()
-    .filter(row => row.1.kind is :taken and row.1.undone_by is none)
+    .all_by(it => it.food_and_meal_day)
+    .under(food_id)
+    .from((Text(food_id), first.day_number()))
+    .to_map()
 }
 
 fn add_up(entries: [(Text, Entry)]) -> List<MealTake> {
+  claim every day: MealDay {
+    total_for(result, day) == entries.sum(row => part_for(row.1, day))
+  }
+
   var totals = Map<(Text, Date), Size>()
-  for (_, entry) in entries {
+  for done, (_, entry) in entries {
+    invariant every day: MealDay {
+      (totals.get((day.meal_id, day.date)) else 0)
+        == entries[..done].sum(row => part_for(row.1, day))
+    }
+
     meal = entry.for_meal else continue
     totals.get_or_insert((meal.meal_id, meal.date), 0) += entry.quantity
   }
 
-  totals.map((key, quantity) => MealTake { meal_id: key.0, date: key.1, quantity })
+  takes = totals.map((key, quantity) => MealTake { meal_id: key.0, date: key.1, quantity })
+  prove every day: MealDay {
+    total_for(takes, day) == (totals.get((day.meal_id, day.date)) else 0)
+  }
+
+  takes.sorted_by(it => it.date)
 }
 
 fn closed_from(db: State, today: Date) -> Dates {
@@ -67,4 +131,30 @@ fn closed_from(db: State, today: Date) -> Dates {
   }
 
   db.closed_dates.all().to_list().map(row => row.0).filter(date => today <= date)
+}
+
+// ## What the log says was taken for meals
+// These read the whole log, so an entry that the index missed would count.
+
+spec fn logged_for(db: State, food_id: Str, day: MealDay) -> Int {
+  db.entries.entries()
+    .sum(row => if is_standing_take(row.1, food_id) { part_for(row.1, day) } else { 0 })
+}
+
+pub spec fn logged_from(db: State, food_id: Str, first: Date) -> [(Text, Entry)] {
+  db.entries.entries().filter(row => {
+    is_standing_take(row.1, food_id) and row.1.for_meal is some(day) and first <= day.date
+  })
+}
+
+spec fn is_standing_take(entry: Entry, food_id: Str) -> Bool {
+  entry.kind is :taken and entry.undone_by is none and entry.food_id == food_id
+}
+
+spec fn part_for(entry: Entry, day: MealDay) -> Int {
+  if entry.for_meal == day { entry.quantity } else { 0 }
+}
+
+spec fn total_for(takes: [MealTake], day: MealDay) -> Int {
+  takes.sum(it => if it.meal_id == day.meal_id and it.date == day.date { it.quantity } else { 0 })
 }

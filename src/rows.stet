@@ -168,14 +168,16 @@ pub fn Entry.amount_uncollected(self) -> Int {
 pub data EntryIndexes {
   day: store.Index<Date>,
   food_and_utc_day: store.Index<(Text, Int)>,
-  food_and_meal_date: store.Index<(Text, Date)>,
+  food_and_meal_day: store.Index<(Text, Int)>,
 }
 
 pub EntryIndexes is store.Indexes<Text, Entry> {
   fn add_keys(edit self, _id: Text, entry: Entry) {
     @day.add(entry.day)
     @food_and_utc_day.add((entry.food_id, utc_day(entry.at)))
-    if entry.for_meal is some(meal) { @food_and_meal_date.add((entry.food_id, meal.date)) }
+    if entry.for_meal is some(meal) {
+      @food_and_meal_day.add((entry.food_id, meal.date.day_number()))
+    }
   }
 }
 

@@ -21,6 +21,9 @@ export mutation take_food(
   picks: List<Pick>,
   for_meal: MealDay? = none,
 ) -> List<Text> {
+  // So it stops no manager's open form.
+  claim identical(db.meals, (old db).meals)
+
   var entry_ids = List<Text>()
   for i, pick in picks {
     invariant every id: Text {
@@ -70,6 +73,9 @@ fn take_from(
 }
 
 fn meal_to_take_for(db: State, chosen: MealDay, food_id: Str, today: Date) -> Meal {
+  claim succeeds == state_rules.is_on_offer(db, chosen, food_id, today)
+  claim if succeeds { db.meals.row(chosen.meal_id) == result }
+
   (meal, date) = (access.meal(db, chosen.meal_id), chosen.date)
   if not (0 <= time.days_between(today, date) < days_to_take_for) {
     fail calls.invalid("Food can only be taken for a meal in the seven days from today.")

@@ -2,6 +2,7 @@
 import time { Date }
 import ../share/forecast { Lot }
 import ./outlook
+import ./planned
 import ./state { State }
 
 // How many fewer units of that delivery's food the forecast uses after a change.
@@ -14,6 +15,7 @@ pub fn between(before: State, after: State, id: Str, today: Date) -> Int {
     if only_marks_surplus(before, after, id, today) {
       pace = outlook.usual_pace(before, food_id, today)
       takes_add_up_the_same(before, after, food_id, today)
+      meals_have_the_same_takes(before, after, food_id, today)
       prove outlook.usual_pace(after, food_id, today) == pace
       prove every kept in fewer {
         outlook.is_on_shelf(before, food_id, lot_in(before, kept.lot))
@@ -73,6 +75,18 @@ proof fn takes_add_up_the_same(before: State, after: State, food_id: Str, day: D
   prove after.start_of(day) == start and after.start_of(day, offset: 1) == end
   earlier = outlook.takes_between(before, food_id, start, end, :for_no_meal)
   later = outlook.takes_between(after, food_id, start, end, :for_no_meal)
+  prove every row in earlier { later.has(row) }
+  prove every row in later { earlier.has(row) }
+  same_members_sorted(earlier, later, (a, b) => a.0 < b.0)
+}
+
+proof fn meals_have_the_same_takes(before: State, after: State, food_id: Str, today: Date) {
+  require has_same_takes(before, after)
+
+  spec earlier = planned.logged_from(before, food_id, today)
+  spec later = planned.logged_from(after, food_id, today)
+  claim earlier == later
+
   prove every row in earlier { later.has(row) }
   prove every row in later { earlier.has(row) }
   same_members_sorted(earlier, later, (a, b) => a.0 < b.0)
