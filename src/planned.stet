@@ -52,37 +52,51 @@ pub fn takes_from(db: State, food_id: Str, first: Date) -> List<MealTake> {
     day.date < first or total_for(result, day) == logged_for(db, food_id, day)
   }
 
-  add_up(entries_for_meals(db, food_id, first))
+  add_up(single_takes(db, food_id, first))
 }
 
-fn entries_for_meals(db: State, food_id: Str, first: Date) -> List<(Text, Entry)> {
-  spec wanted = logged_from(db, food_id, first)
+// One for each entry. Whole entries would fill a request's memory several times sooner.
+fn single_takes(db: State, food_id: Str, first: Date) -> List<MealTake> {
+  claim result == logged_from(db, food_id, first).map(row => take_of(row.1))
+
+  standing_ids(db, food_id, first)
+    .map(id => take_of(db.entries.get(id) else panic("it was just found")))
+}
+
+fn take_of(entry: Entry) -> MealTake {
+  day = entry.for_meal else panic("the index has only takes for meals")
+  MealTake { meal_id: day.meal_id, date: day.date, quantity: entry.quantity }
+}
+
+fn standing_ids(db: State, food_id: Str, first: Date) -> List<Text> {
+  spec wanted = logged_from(db, food_id, first).map(row => row.0)
   claim result == wanted
 
-  by_id = all_for_meals(db, food_id, first)
-  listed = by_id.map((id, entry) => (id, entry)).sorted_by(row => row.0)
-  found = listed.filter(row => row.1.kind is :taken and row.1.undone_by is none)
-  prove every row in wanted { by_id.get(row.0) == row.1 }
-  prove every row in wanted { listed.has(row) }
-  prove every row in wanted { found.has(row) }
-  prove every row in listed { by_id.get(row.0) == row.1 }
-  prove every row in listed { db.entries.entries().has(row) }
-  prove every row in found {
-    is_standing_take(row.1, food_id) and row.1.for_meal is some(day) and first <= day.date
-  }
-
-  prove every row in found { wanted.has(row) }
-  prove wanted.strictly_sorted((a, b) => a.0 < b.0)
-  prove listed.strictly_sorted((a, b) => a.0 < b.0)
-  proof same_members_sorted(found, wanted, (a, b) => a.0 < b.0)
+  ids = in_order(indexed_ids(db, food_id, first))
+  found = ids.filter(id => db.entries.get(id) is some(entry) and entry.amount_of(:taken) > 0)
+  prove every id in wanted { found.has(id) }
+  prove every id in found { wanted.has(id) }
+  proof same_members_sorted(found, wanted, (a, b) => a < b)
   found
 }
 
+fn in_order(take ids: List<Text>) -> List<Text> {
+  claim result.strictly_sorted((a, b) => a < b)
+  claim every id: Text { result.has(id) == ids.has(id) }
+
+  var sorted = ids
+  sorted.sort()
+  sorted.dedup()  // No id comes twice, but a proof doesn't know that of a range of an index.
+  sorted
+}
+
 // These include the takes that were undone.
-fn all_for_meals(db: State, food_id: Str, first: Date) -> Map<Text, Entry> {
-  claim every id, entry in result { db.entries.row(id) == entry }
-  claim every _, entry in result {
-    entry.food_id == food_id and entry.for_meal is some(day) and first <= day.date
+fn indexed_ids(db: State, food_id: Str, first: Date) -> List<Text> {
+  claim every id in result {
+    db.entries.row(id) is some(entry)
+      and entry.food_id == food_id
+      and entry.for_meal is some(day)
+      and first <= day.date
   }
 
   claim every id: Text {
@@ -98,23 +112,19 @@ fn all_for_meals(db: State, food_id: Str, first: Date) -> Map<Text, Entry> {
     .all_by(it => it.food_and_meal_day)
     .under(food_id)
     .from((Text(food_id), first.day_number()))
-    .to_map()
+    .keys()
 }
 
-fn add_up(entries: [(Text, Entry)]) -> List<MealTake> {
-  claim every day: MealDay {
-    total_for(result, day) == entries.sum(row => part_for(row.1, day))
-  }
+fn add_up(singles: [MealTake]) -> List<MealTake> {
+  claim every day: MealDay { total_for(result, day) == total_for(singles, day) }
 
   var totals = Map<(Text, Date), Size>()
-  for done, (_, entry) in entries {
+  for done, single in singles {
     invariant every day: MealDay {
-      (totals.get((day.meal_id, day.date)) else 0)
-        == entries[..done].sum(row => part_for(row.1, day))
+      (totals.get((day.meal_id, day.date)) else 0) == total_for(singles[..done], day)
     }
 
-    meal = entry.for_meal else continue
-    totals.get_or_insert((meal.meal_id, meal.date), 0) += entry.quantity
+    totals.get_or_insert((single.meal_id, single.date), 0) += single.quantity
   }
 
   takes = totals.map((key, quantity) => MealTake { meal_id: key.0, date: key.1, quantity })
