@@ -2,8 +2,8 @@
 
 A shared pantry list for a community kitchen. It plays each food's usual pace forward, earliest dates first, with the meals that are planned, to show how much of each delivery will expire before anyone gets to it, and where the kitchen will run short.
 
-- **Pantry:** cooks record deliveries and note what they take. Each food has a day-by-day forecast, where the manager can try another weekly need before saving it.
-- **Plan:** seven days at a time, with their meals and closed dates, and a shopping list of what runs short. Everyone sees it, and only managers change it.
+- **Pantry:** cooks record deliveries and note what they take, which can be for one meal of the next seven days. Each food has a day-by-day forecast, where the manager can try another weekly need before saving it.
+- **Plan:** seven days at a time, with their meals and closed dates, what has been taken for each meal, and a shopping list of what runs short. Everyone sees it, and only managers change it.
 - **Surplus:** the manager sets aside what will be left over, and notes who it was given to. Cooks can't take it. If some is needed again, the screen says how much, and a hand-over that would leave the kitchen short asks first.
 - **Normal week:** how much of each food a week needs, and which days the kitchen cooks.
 - **Log:** who did what, with Undo for mistakes, and each month's totals.
@@ -22,11 +22,13 @@ Sign in at http://127.0.0.1:8080 as that first manager, and invite the cooks fro
 - No unit is used after its date, or counted twice.
 - The earliest dates go first, no more is used than is needed, and nothing is left over that was needed in time.
 - On every day, what's used plus what's short is exactly what's needed. On a short day, every free unit that's still good has been used by that night.
-- A closed date needs nothing. Any other day needs its meals that aren't skipped, and an even share if it's a cooking day. Today's takes come off today's need alone, down to nothing. The running total is rounded to the nearest unit, with halves going up.
+- A closed date needs nothing. Any other day needs its meals that aren't skipped, and an even share if it's a cooking day. Today's takes for no meal come off today's need alone, down to nothing. The running total is rounded to the nearest unit, with halves going up.
+- What's taken for a meal comes off that meal's amount on that date, down to nothing, and never off another meal, another date or a share. On a date with no such takes, each meal needs its whole amount.
 - With an empty plan, any seven days in a row after today need exactly the weekly need. So do the seven from today, if nothing is taken yet or the kitchen doesn't cook today.
 
 **Proved of the figures that people are shown** (src/outlook.stet, src/pantry.stet and site/src/fates.stet):
-- The forecast gets each of a food's deliveries once, without what's taken, set aside, given away or thrown out. It goes by the saved need and cooking days, and by all of that food's takes today that weren't undone. It gets every closed date from today on, and each meal that names the food and is weekly, today or later, once. Reading that meal's amount and dates from its row is only tested.
+- The forecast gets each of a food's deliveries once, without what's taken, set aside, given away or thrown out. It goes by the saved need and cooking days, and by all of that food's takes today that were for no meal and weren't undone. It gets every closed date from today on, and each meal that names the food and is weekly, today or later, once. Each of those meals gets just what the log has as taken of that food for it, on each date from today on, and not undone. Reading that meal's amount and dates from its row is only tested.
+- What a food's screen gives as taken today has the takes for meals too.
 - The pantry lists every food that isn't removed. A food lists each delivery that's on its shelf once. Its surplus is what the forecast leaves of that very delivery, or none once its date has passed or if the food has no weekly need.
 - The Pantry's first short day is the forecast's, within seven days. Plan lists every food that's short in its seven days and isn't removed, and the function that makes each line gives the forecast's figures. The list's order, and which days and meals Plan shows, are only tested.
 - What's needed again is how many more units the forecast would use with all that's set aside put back, or none if nothing is set aside.
@@ -40,13 +42,14 @@ Sign in at http://127.0.0.1:8080 as that first manager, and invite the cooks fro
 - Only a delivery's surplus is set aside, and the forecast then uses as much of that food as it did before, for meals too. A later change can still leave the kitchen short.
 - A food isn't removed while any is on the shelves, and gets none back afterward. Nor is it removed while a meal that's weekly, today or later names it, and no meal is added or changed to have a removed food.
 - A new date in the plan is from today to 365 days ahead.
+- A take is only for a meal that names its food, on one of that meal's dates in the seven from today that isn't skipped or closed.
 - A cook corrects only their own deliveries, and undoes only their own entries.
 - Each delivery's counts agree with the log, whose entries are never removed or rewritten, only marked as undone. A new entry has today's date and its delivery's food.
 - No change adds more than 50 entries. Nothing limits how many changes there are.
 
 **Checked on every hand-over** (src/giving.stet): its shortfall is worked out from the rows that would be saved, and it's proved to be refused if that's more than was confirmed. That claim is about this one route, which is the only one that gives food away. That the page sends the number that the manager saw is only tested.
 
-**Proved to be accepted** (src/shelves.stet, giving.stet and log.stet): while a delivery is good, the check on each line of a take passes any amount that's free, and a manager can set aside any of its surplus and hand over any of that, once they've confirmed any shortfall. The log offers to undo an entry just when the server would accept that. Which entries those are is only tested. Undoing a gift, or a throwing out that's recorded as of set-aside food, sets all of it aside again and frees none.
+**Proved to be accepted** (src/shelves.stet, giving.stet and log.stet): while a delivery is good, the check on each line of a take passes any amount that's free, the check on its meal passes any that's on offer, and a manager can set aside any of its surplus and hand over any of that, once they've confirmed any shortfall. The log offers to undo an entry just when the server would accept that. Which entries those are is only tested. Undoing a gift, or a throwing out that's recorded as of set-aside food, sets all of it aside again and frees none. A take changes no meal's row.
 
 **Proved of the Log** (src/log.stet): no reply has more than 10,000 entries. That a month's parts have each of its entries once is only tested.
 
@@ -60,7 +63,8 @@ Sign in at http://127.0.0.1:8080 as that first manager, and invite the cooks fro
 - That the other requests are accepted when they should be, and that they and takes are saved as they were asked for. src/routes.tests compares the server with a plain model over generated days.
 - That a request is saved just once, through races, lost replies and crashes.
 - That a meal's change or removal doesn't overwrite another manager's, that its foods differ, and that changing the plan puts nothing back.
-- That a dialog saves what it showed, whatever others change while it's open (src/open_dialogs.tests), and that a take is undone whole.
+- Which meals the Take dialog lists, what Plan shows as taken and marks as short for a meal, and the meal's name and date in the Log.
+- That a dialog saves what it showed, whatever others change while it's open (src/open_dialogs.tests and take_form.tests), and that a take is undone whole.
 - That the first of two deliveries with one date is used first, the takes of the last 7 days, and each month's totals.
 - That no name which is typed makes a second food by its capitals or its spaces.
 - That strangers see nothing, only managers manage people, and cooks see no email addresses. No table is private, since the whole kitchen shares them all.
@@ -72,10 +76,11 @@ Nobody has a quota, so these are what the server can bear. The figures are from 
 - It reads the whole month for its totals, in about 0.3 s for each million entries. A month of 5 million opened. A request gets 10 s, so one of some 30 million wouldn't.
 - Every entry stays in memory, at about 300 MB for each million, and they have to fit in half of the server's.
 - The forecast reads one food's entries for a day all at once. That worked with 500,000 in a day, and not with a million. The screens that list foods then fail until that day is a week old, though the Log still opens.
+- It also reads all of a food's takes for meals from today on. That took 3 s with 300,000, and failed with 500,000. Those screens then fail until the meals' dates have passed, and the takes are a week old.
 - With 1,095 one-off and 70 weekly meals of 20 foods each, every second week skipped and 351 dates closed, the Pantry and Plan take about 1 s (test/full_plan.py). That grows with the meals times the closed dates. Meals that have passed are kept, and are read too.
 
 ## Stet's parts
-The page uses the starter's look, data_table and its pagination, dialog, toasts, tabs, menus, tooltips, combobox and icons. The timeline doesn't use data_table, since it's a chart whose rows have to stay in date order, and in line with the days on a phone. Weekly needs don't use its grid, since each is a form that has to notice another manager's change. The shopping list doesn't use it either, since it has one order, and a line for each food reads better on a phone than a card. A meal's foods use the combobox, but not its MultiSelect, since each has an amount. There are no shortcuts, as cooks will mostly be on phones and tablets.
+The page uses the starter's look, data_table and its pagination, dialog, toasts, tabs, menus, tooltips, combobox and icons. The timeline doesn't use data_table, since it's a chart whose rows have to stay in date order, and in line with the days on a phone. Weekly needs don't use its grid, since each is a form that has to notice another manager's change. The shopping list doesn't use it either, since it has one order, and a line for each food reads better on a phone than a card. A meal's foods use the combobox, but not its MultiSelect, since each has an amount. The Take dialog's meal is a plain select and not the combobox, since a week has few to choose from, and a phone needs no keyboard for it. There are no shortcuts, as cooks will mostly be on phones and tablets.
 
 ## Putting it online
 Stet's pages are experimental, and `stet doc KNOWN.pages` lists their known bugs.
