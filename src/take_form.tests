@@ -138,7 +138,7 @@ test "a take is refused if its meal stops being offered while the dialog is open
 
     wait(5s)
     expect tab.value("For a meal") == chosen
-      and choices(tab).last() == "Sun, Mar 7: Stew (plan has changed)"
+      and choices(tab).last() == "Sun, Mar 7: Stew (no longer offered)"
     tab.click("Take it")
     expect tab.is_visible(meanwhile.refusal) and chicken.free() == free
 
@@ -148,6 +148,33 @@ test "a take is refused if its meal stops being offered while the dialog is open
     )
     tab.click("Take it")
     expect chicken.free() == free - 15
+  })
+}
+
+test "a real select goes on showing the chosen meal as the choices move, and as its day passes" {
+  play(() => {
+    milk = Larder("Milk", :liter, 14, 30, use_by: 5)
+    _ = (milk.plan("Pudding", 6, 1), milk.plan("Soup", 1, 3), milk.plan("Custard", 2, 4))
+    wait(14h + 55m)
+    tab = milk.ann.open_tab("/")
+    tab.click("Take Milk")
+    tab.type("Delivery 1, use by Fri, Mar 5", "4")
+    tab.type("For a meal", "Mon, Mar 1: Pudding (needs 6 liters)")
+    chosen = tab.value("For a meal")
+    expect not tab.overflows_horizontally(css("dialog"))  // This makes the test run in Chromium.
+    milk.manager.send(Server.closed_dates.close(march(1)))
+    wait(5s)
+    expect choices(tab)[3].contains("Pudding") and tab.value("For a meal") == chosen
+    milk.manager.send(Server.closed_dates.reopen(march(1)))
+    wait(5s)
+    expect choices(tab)[1].contains("Pudding") and tab.value("For a meal") == chosen
+
+    wait(11m)
+    expect choices(tab)[3] == "Mon, Mar 1: Pudding (no longer offered)"
+      and tab.value("For a meal") == chosen
+    tab.click("Take it")
+    expect tab.is_visible("Food can only be taken for a meal in the seven days from today.")
+    expect milk.free() == 30
   })
 }
 

@@ -94,7 +94,7 @@ view MealChooser(meals: List<OfferedMeal>, edit chosen: OfferedMeal?, unit: Unit
     >
       <option value="">"No meal"</option>
       for i, meal in @choices key key_of(meal) {
-        state = if i < meals.size { need_of(meal, unit) } else { "plan has changed" }
+        state = if i < meals.size { need_of(meal, unit) } else { "no longer offered" }
 
         <option value={key_of(meal)}>
           "{dates.short(meal.day.date, today)}: {meal.name} ({state})"
