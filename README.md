@@ -22,15 +22,21 @@ Sign in at http://127.0.0.1:8080 as that first manager, and invite the cooks fro
 - No unit is used after its date, or counted twice.
 - The earliest dates go first, no more is used than is needed, and nothing is left over that was needed in time.
 - On every day, what's used plus what's short is exactly what's needed. On a short day, every free unit that's still good has been used by that night.
-- A closed date needs nothing. Any other day needs its meals that aren't skipped, and an even share if it's a cooking day. Today's takes for no meal come off today's need alone, down to nothing. The running total is rounded to the nearest unit, with halves going up.
+- A closed date needs nothing. Any other day needs its meals that aren't skipped, and an even share if it's a cooking day.
+- Today's takes for no meal come off today's need alone, down to nothing.
 - What's taken for a meal comes off that meal's amount on that date, down to nothing, and never off another meal, another date or a share. On a date with no such takes, each meal needs its whole amount.
+- After the takes have come off, the running total is rounded to the nearest unit, with halves going up. So a take for no meal, or for one of today's, can still move a later day's figure by one unit.
 - With an empty plan, any seven days in a row after today need exactly the weekly need. So do the seven from today, if nothing is taken yet or the kitchen doesn't cook today.
 
 **Proved of the figures that people are shown** (src/outlook.stet, src/pantry.stet and site/src/fates.stet):
-- The forecast gets each of a food's deliveries once, without what's taken, set aside, given away or thrown out. It goes by the saved need and cooking days, and by all of that food's takes today that were for no meal and weren't undone. It gets every closed date from today on, and each meal that names the food and is weekly, today or later, once. Each of those meals gets just what the log has as taken of that food for it, on each date from today on, and not undone. Reading that meal's amount and dates from its row is only tested.
+- The forecast gets each of a food's deliveries once, without what's taken, set aside, given away or thrown out.
+- It goes by the saved need and cooking days, and by all of that food's takes today that were for no meal and weren't undone.
+- Every closed date from today on is found, and so is each meal that names the food and is weekly, today or later. Handing those to the forecast, with each meal's amount and dates, is only tested.
+- For each meal that it has, the forecast counts just what the log has as taken for that meal and date, and not undone.
 - What a food's screen gives as taken today has the takes for meals too.
 - The pantry lists every food that isn't removed. A food lists each delivery that's on its shelf once. Its surplus is what the forecast leaves of that very delivery, or none once its date has passed or if the food has no weekly need.
-- The Pantry's first short day is the forecast's, within seven days. Plan lists every food that's short in its seven days and isn't removed, and the function that makes each line gives the forecast's figures. The list's order, and which days and meals Plan shows, are only tested.
+- The Pantry's first short day is the forecast's, within seven days.
+- Plan lists every food that's short in its seven days and isn't removed. Each one's total and first short day are worked out from the forecast. Putting those in the list, its order, and which days and meals Plan shows are only tested.
 - What's needed again is how many more units the forecast would use with all that's set aside put back, or none if nothing is set aside.
 - At the saved need, the forecast that a food's screen works out has the server's days and leftovers.
 - The page counts each unit on the shelf under just one heading, such as "will be used" or "left over".
@@ -47,9 +53,14 @@ Sign in at http://127.0.0.1:8080 as that first manager, and invite the cooks fro
 - Each delivery's counts agree with the log, whose entries are never removed or rewritten, only marked as undone. A new entry has today's date and its delivery's food.
 - No change adds more than 50 entries. Nothing limits how many changes there are.
 
-**Checked on every hand-over** (src/giving.stet): its shortfall is worked out from the rows that would be saved, and it's proved to be refused if that's more than was confirmed. That claim is about this one route, which is the only one that gives food away. That the page sends the number that the manager saw is only tested.
+**Checked on every hand-over** (src/giving.stet): it's proved to be refused if it leaves the kitchen shorter than the manager has confirmed. That counts all other set-aside food as if it were put back. The claim covers the one request that gives food away. That the page sends the number that the manager saw is only tested.
 
-**Proved to be accepted** (src/shelves.stet, giving.stet and log.stet): while a delivery is good, the check on each line of a take passes any amount that's free, the check on its meal passes any that's on offer, and a manager can set aside any of its surplus and hand over any of that, once they've confirmed any shortfall. The log offers to undo an entry just when the server would accept that. Which entries those are is only tested. Undoing a gift, or a throwing out that's recorded as of set-aside food, sets all of it aside again and frees none. A take changes no meal's row.
+**Proved of taking, giving and undoing** (src/shelves.stet, giving.stet and log.stet):
+- A take's checks pass any amount that's free and still good, and any meal that it may be for. That the whole take is then accepted is only tested.
+- A take changes no meal.
+- While a delivery is good, a manager can set aside any of its surplus. They can hand over any of that, once they've confirmed any shortfall.
+- The Log offers to undo an entry just when the server would accept that. Which entries those are is only tested.
+- Undoing a gift in the Log sets all of it aside again, and frees none. So does undoing an entry that says set-aside food was thrown out.
 
 **Proved of the Log** (src/log.stet): no reply has more than 10,000 entries. That a month's parts have each of its entries once is only tested.
 
@@ -60,11 +71,11 @@ Sign in at http://127.0.0.1:8080 as that first manager, and invite the cooks fro
 - They end at the figures. Passing those to a view and drawing them is only tested.
 
 **Only tested:**
-- That the other requests are accepted when they should be, and that they and takes are saved as they were asked for. src/routes.tests compares the server with a plain model over generated days.
+- That takes and the other requests are accepted when they should be, and are saved as they were asked for. src/routes.tests compares the server with a plain model over generated days.
 - That a request is saved just once, through races, lost replies and crashes.
 - That a meal's change or removal doesn't overwrite another manager's, that its foods differ, and that changing the plan puts nothing back.
 - Which meals the Take dialog lists, what Plan shows as taken and marks as short for a meal, and the meal's name and date in the Log.
-- That a dialog saves what it showed, whatever others change while it's open (src/open_dialogs.tests and take_form.tests), and that a take is undone whole.
+- That a dialog saves what it showed, whatever others change while it's open (src/open_dialogs.tests and take_form.tests), and that a take is undone whole. REVIEWS.md has two cases where a dialog closes instead.
 - That the first of two deliveries with one date is used first, the takes of the last 7 days, and each month's totals.
 - That no name which is typed makes a second food by its capitals or its spaces.
 - That strangers see nothing, only managers manage people, and cooks see no email addresses. No table is private, since the whole kitchen shares them all.
