@@ -39,3 +39,47 @@ Each of these follows a rule or a limit that's written down, and each was seen.
 6. **A take that's noted after the food's date is refused, even from a manager.** Food that was cooked on its last evening and noted the next morning has to be logged as thrown out, unless a manager changes its date.
 7. **One cook's script can stop everyone's Pantry, Plan and Normal week.** A million takes of one unit for a meal were accepted in 47 s, and those screens' queries then failed for lack of memory. README.md says that this lasts a week. With 540,000 they answered, in up to 4 s.
 8. **A disabled manager's invitations still work.** One invited a second address as a manager, and was then disabled. The link still made a working manager. People does list the invitation, so it can be deleted.
+
+## 8 January 2027, a second review, at c4d580e
+
+### What was tried
+This looked where the first review didn't. It ran on the built server with Chromium, apart from the scenes.
+- Data from three earlier releases (f0512d9, f619a33 and a5d295c), upgraded under an open Take dialog, and going back to two of them. Store files that were cut short, damaged, missing, reached through a link or opened by a second server.
+- Invitations that were repeated, withdrawn, disabled or sent to odd addresses, a mail relay that was down over a restart, password changes, and Back after signing out.
+- Open dialogs through an outage, a session's end and a phone's rotation. In scenes, the take, delivery and surplus dialogs through a lost reply, a repeat, a late request and midnight.
+- The meal form by keyboard, and eight ways for two managers' changes to meet in it. The Log's search, filters and months, and two Undo toasts at once.
+- Every main screen at seven widths from 320 to 1,366 px, three of them in print, and browsers in five other languages and time zones.
+- 1,500 foods with 6,000 deliveries, 1,100 meals and a full part of the Log. Each query took under 1 s, and each screen opened in under 3 s, except Surplus, which took 10 s (4 s with 300 foods).
+
+`stet deploy` isn't installed here, so README.md's Dockerfile and backup weren't tried.
+
+The program lost no saved data, and let nobody do what they may not. The three bugs are small, and all in the page.
+
+### Bugs, worst first
+**1. A delivery is confirmed in one unit and saved in another.**
+- Input: Rice is counted in bags. Ann opens Record a delivery, and enters Rice, 12 and a date. A manager changes Rice's unit to kg. Ann presses Record 4 s later.
+- Right: the dialog shows kg before she saves, as an open meal form does, or it refuses. NOTES.md says that a dialog saves the amount that it was filled in with, or is refused. The message afterward should say what was saved.
+- Seen: the dialog still says "bags", and the message is "Recorded 12 bags of Rice." The Log has 12 kg, so she has no reason to correct it.
+
+**2. The Take dialog hides a digit of a large amount, even on a wide screen.**
+- Input: Rolls has 2,000 portions. At 1,280 px, a cook opens Take and types 1200.
+- Right: the field shows 1200. Amounts go up to 100,000, and the dialog gives hers nowhere else.
+- Seen: it reads "200 portions" while she's in the field, and "1… portions" once she leaves it. 1,200 are taken. It's cut off at every width that was tried, though 150 fits. The first review's bug 2 is in another field, and only on a phone.
+
+**3. A meal that was saved leaves a warning that it may not have been.**
+- Input: in Plan a meal, a manager types a name, then "oil" for the food Oil, and presses Enter. They enter the amount, and save.
+- Right: there's no warning, since the field took Oil and nothing was lost. There's none after "Oil" and Enter, or "oil" and Tab.
+- Seen: Enter brings up "This page has changed, and your text may not have been saved. You had typed: “oil”". The meal is saved, but the warning stays, even on other screens, until it's dismissed. At 700 px it covers the message that the meal was planned. Planning it again would double its need.
+
+### More cases of the first review's bugs
+- Its bug 1: the Log's "Undo this entry?" closes if someone's new entry pushes that row onto the next page. A notice says so, and nothing is undone.
+- Its bug 3: the food is also named by its id if this manager removes it while the other changes its amount.
+
+### For the owner to decide
+Each of these was seen, and no written rule forbids it.
+1. **A curly apostrophe, which an iPhone types by default, makes a second food.** The pantry had Goat's cheese, and 7 kg were recorded as Goat’s cheese. The dialog suggested the first and said that it would add a new food, but the names look alike. Plan then listed 7 kg as short, while the delivery had no forecast. Should they count as one name?
+2. **A cook's slip in a correction can put good food out of reach.** Ann corrected a date to 20 January 2026, meaning 2027, and wasn't asked. All 30 liters were then past their date, and neither her take nor her second correction was accepted. Only a manager can mend that. Should a correction to a passed date ask first?
+3. **A correction down to what's been taken can't be corrected again.** With 5 of 50 kg taken, the delivery was corrected to 5, as by a slip for 55. It left the food's screen, and its Correct went with it. The way back is to undo the take, or to record a second delivery.
+4. **Today's meal still asks for food that was taken for no meal.** Stew today needed 21 kg, and a cook took 21 and left the choice at No meal. The forecast counted the need as met, but the Take dialog still offered "Stew (needs 21 kg)", and Plan showed none as taken. A second cook may take it again.
+5. **A new unit rewrites the Log.** After Apples went from crates to kg, an earlier gift of 40 crates read "40 kg", in its entry and in the month's totals. The form says that no amounts are converted, but not that the record of past gifts changes too.
+6. **Nobody is told of an invitation that can't be mailed.** The relay refused one address, and couldn't take another that had an accent. Both invitations were accepted, and People shows them as invited, like those that arrived. Only the server's log says otherwise.
