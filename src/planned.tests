@@ -62,7 +62,7 @@ pub fn Larder.free(self) -> Int { shelved(@ann, @crate)?.free else 0 }
 pub fn Larder.left_over(self) -> Int { shelved(@ann, @crate)?.surplus else 0 }
 
 // What each of those days still needs, as the food's screen works it out.
-fn Larder.needs(self, days: [Int]) -> List<Int> {
+pub fn Larder.needs(self, days: [Int]) -> List<Int> {
   page = @ann.send(Server.pantry.one(@food))
   need = page.stock.food.weekly_need else 0
   pace = shelf.replay(page.kitchen, need, page.stock.taken_for_no_meal, page.plan, []).pace
