@@ -5,7 +5,7 @@ import ./rows { Entry, Meal }
 import ./state { State }
 
 pub fn for_food(db: State, food_id: Str, today: Date) -> FoodPlan {
-  // A meal gets all that was taken for it on each date, and nothing else.
+  // A meal gets all that was taken for it on each date and lasts until then, and nothing else.
   claim every meal in result.meals {
     every date: Date {
       date < today
@@ -143,12 +143,34 @@ fn closed_from(db: State, today: Date) -> Dates {
   db.closed_dates.all().to_list().map(row => row.0).filter(date => today <= date)
 }
 
+// ## What must never happen
+
+// However much was taken for a meal, none of it counts if all that was taken is too old by then.
+pub proof fn old_food_covers_no_meal(db: State, food_id: Str, today: Date, date: Date) {
+  require today <= date and for_food(db, food_id, today) returns _
+  require every row in db.entries.entries() {
+    if row.1.food_id == food_id and row.1.for_meal?.date == date {
+      db.deliveries.row(row.1.delivery_id) is some(saved) and saved.use_by < date
+    }
+  }
+
+  claim every meal in for_food(db, food_id, today).meals {
+    food_plan.taken_for(meal.takes, date.day_number()) == 0
+  }
+}
+
 // ## What the log says was taken for meals
 // These read the whole log, so an entry that the index missed would count.
 
 spec fn logged_for(db: State, food_id: Str, day: MealDay) -> Int {
-  db.entries.entries()
-    .sum(row => if is_standing_take(row.1, food_id) { part_for(row.1, day) } else { 0 })
+  db.entries.entries().sum(row => {
+    counts = is_standing_take(row.1, food_id) and is_good_on(db, row.1.delivery_id, day.date)
+    if counts { part_for(row.1, day) } else { 0 }
+  })
+}
+
+spec fn is_good_on(db: State, delivery_id: Str, date: Date) -> Bool {
+  db.deliveries.row(delivery_id) is some(saved) and date.day_number() <= saved.use_by.day_number()
 }
 
 pub spec fn logged_from(db: State, food_id: Str, first: Date) -> [(Text, Entry)] {

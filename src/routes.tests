@@ -77,9 +77,11 @@ fn Model.is_served(self, dish: Dish, food: Int, day: Int) -> Bool {
   dish.foods.has(food) and dish.is_due(day) and not dish.skipped.has(day) and not @closed.has(day)
 }
 
-fn Model.taken_for(self, dish: Dish, food: Int, day: Int) -> Int {
+// What was taken for a dish and will still be good on its day, or else what won't.
+fn Model.taken_for(self, dish: Dish, food: Int, day: Int, lasts: Bool = true) -> Int {
   @exits
     .filter(it => it.meal == (dish.id, day) and @crates[it.crate].food == food)
+    .filter(it => (@crates[it.crate].use_by >= day) == lasts)
     .sum(it => it.quantity)
 }
 
@@ -241,6 +243,7 @@ fn Trial.take_turn(edit self, turn: Turn) {
       is_allowed = model.allows(is_manager, :cook, index, quantity)
         and model.is_served(dish, model.crates[index].food, day)
         and model.today <= day <= model.today + 6
+        and day <= model.crates[index].use_by
       call = Server.shelves.take_food(
         [Pick { delivery_id: model.crates[index].id, quantity }],
         MealDay { meal_id: dish.id, date: date_of(day) },

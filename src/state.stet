@@ -147,6 +147,12 @@ pub State is saved_state.Stored {
     )
     proved require kept_meals
 
+    kept_fresh = tx.keeps_rule(
+      "what's taken for a meal lasts until that meal",
+      state_rules.takes_only_what_lasts(before, after),
+    )
+    proved require kept_fresh
+
     kept_log = tx.keeps_rule(
       "an entry is in its author's name, and is only ever undone",
       state_rules.keeps_the_log(before, after, tx.user_id),

@@ -309,6 +309,7 @@ fn broken_by_taking_for(before: State, offset: Int, kind: EntryKind = :taken) ->
 test "a take is only for a meal that's on offer" {
   rule = "a take is only for a meal that's on offer"
   var db = sample_state()
+  _ = db.deliveries.update("crate", it => { it.use_by = Date { year: 2027, month: 3, day: 31 } })
   expect broken_by_taking_for(db, 0) == rule
   db.meals.put("stew", stew("rice"))
   expect broken_by_taking_for(db, 0) == rule
@@ -325,4 +326,12 @@ test "a take is only for a meal that's on offer" {
   expect broken_by_taking_for(db, 0, kind: :thrown_out) == rule
   db.closed_dates.put(monday, Closing {})
   expect broken_by_taking_for(db, 0) == rule
+}
+
+test "what's taken for a meal lasts until that meal" {
+  var db = sample_state()
+  db.meals.put("stew", stew("milk", Timing { date: tuesday }))
+  expect broken_by_taking_for(db, 1) == "what's taken for a meal lasts until that meal"
+  _ = db.deliveries.update("crate", it => { it.use_by = tuesday })
+  expect broken_by_taking_for(db, 1) == ""
 }

@@ -163,6 +163,15 @@ pub fn takes_only_for_offered_meals(before: State, after: State, today: Date) ->
   })
 }
 
+// A later correction may still make it too old. It then doesn't count, as planned.stet claims.
+pub fn takes_only_what_lasts(before: State, after: State) -> Bool {
+  after.entries.all_changes(before.entries, (_, was, now) => {
+    (none, some(saved)) = (was, now) else return true
+    chosen = saved.for_meal else return true
+    after.deliveries.get(saved.delivery_id) is some(delivery) and chosen.date <= delivery.use_by
+  })
+}
+
 pub fn is_on_offer(db: State, chosen: MealDay, food_id: Str, today: Date) -> Bool {
   (meal, date) = (db.meals.get(chosen.meal_id) else return false, chosen.date)
   since_first = date.day_number() - meal.timing.date.day_number()
