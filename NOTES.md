@@ -1,7 +1,7 @@
 # Notes
 
 ## Open questions
-- **Should food be taken for a meal that comes after its use-by date?** For now it can be, while it's still good, since a cook may cook or freeze it at once. So chicken for use by Wednesday can be taken that day for Saturday's stew, with no warning, and Saturday is then not short of it.
+None.
 
 ## Rules that always hold
 ### Who may do what
@@ -38,6 +38,9 @@
 - A take for a meal never comes off another meal, another date or a day's share.
 - With no takes for meals, every figure is what the other rules give.
 - A take can only be for a meal that names its food, on a date in the seven from today when that meal isn't skipped or off. That's judged when saving.
+- A take for a meal is refused whole if any of its deliveries is for use before the meal's date, and the refusal gives that use-by date. That's judged when saving. A meal on the use-by date itself is fine.
+- No unit counts for a meal after its use-by date, whether it's on the shelf or already taken. Taken units go by their delivery's date on record now, even if that was corrected, or an earlier release saved the take.
+- Taken units that don't count stay off the shelves, and come off no other need.
 - A take isn't a change to its meal, so it doesn't stop a manager's open form.
 
 ### The forecast
@@ -50,7 +53,7 @@
 - It leaves nothing over that the kitchen would have needed in time.
 - It counts each delivery once, and only its units that are on the shelf and not set aside.
 - It spreads a week's need evenly over the days that the kitchen cooks, which are all seven until a manager chooses. Other days have no share.
-- A meal's amounts are needed on its day, on top of any share, unless that date is skipped. What was taken for that meal on that date comes off, down to nothing. Days that have passed need nothing.
+- A meal's amounts are needed on its day, on top of any share, unless that date is skipped. What was taken for that meal on that date, and lasts until then, comes off, down to nothing. Days that have passed need nothing.
 - A closed date needs nothing. Its share is dropped, and isn't moved to other days.
 - A food's screen gives the server's figures, unless the manager is trying a need that isn't saved.
 
@@ -88,14 +91,15 @@
 - A run of dates is closed whole or not at all, and is reopened a date at a time. A closed date's meals are kept, and shown as off. Takes and hand-overs are still allowed.
 - Closing, reopening, skipping or restoring a date that's already so changes nothing, and isn't refused.
 - A food is short on a day by that day's need, less what the forecast uses on it, even if it has nothing on the shelves.
-- Plan shows seven days, from today or from any later date. It marks a meal's foods that are short that day, unless the meal is skipped or off, or all of that food has been taken for it. It lists each food that's short in those days, with its total and its first short day among them, earliest first and then by name.
+- Plan shows seven days, from today or from any later date. It marks a meal's foods that are short that day, unless the meal is skipped or off, or all of that food has been taken for it and will last. It lists each food that's short in those days, with its total and its first short day among them, earliest first and then by name.
 - If a change of time zone brings back the day of a meal whose food has since been removed, the meal is shown, but that food isn't listed as short.
 - The Pantry gives a food's first short day, if that's within the seven from today.
 - A food's screen shows each day's meals, what's short and closed dates, at the need that's being tried, and each delivery's whole source. Its total of what's short is for the 14 days that are shown, and says through which date it runs, and from which if that isn't today.
 
 ### Taking food for a meal
 - Anyone can choose one meal for a whole take. None is chosen at first. The units leave the shelves at once, and may be more than the meal needs.
-- The take counts whenever that meal is on that date, at the meal's amount then. If the meal is moved, skipped, closed or removed, nothing goes back on the shelves, and the take comes off no other need.
+- Once a meal is chosen, the Take dialog marks the deliveries that won't last until then.
+- What lasts of the take counts whenever that meal is on that date, at the meal's amount then. If the meal is moved, skipped, closed or removed, nothing goes back on the shelves, and the take comes off no other need.
 - An open Take dialog follows the plan, but keeps the meal that was chosen, so that the take is refused and isn't saved for no meal.
-- Plan and a food's screen show all that has been taken for a meal on a date, even if that's more than it needs, or it's skipped or off.
-- The Log gives the meal's name and date as they were when the food was taken, even once that's undone. The take counts in every total of what's taken, on the day that it was made.
+- Plan and a food's screen show all that has been taken for a meal on a date, even if that's more than it needs, or it's skipped or off. They show apart what won't last until then.
+- The Log gives the meal's name and date as they were when the food was taken, even once that's undone. The take counts in every total of what's taken, on the day that it was made, whether or not it lasts.

@@ -76,8 +76,9 @@ pub data MealDay { meal_id: Text, date: Date }
 // Food can be taken for a meal in this many days, of which today is the first.
 pub const days_to_take_for = 7
 
-// All of the food that has been taken for one meal on one date.
-pub data MealTake { meal_id: Text, date: Date, quantity: Size }
+// All of the food that has been taken for one meal on one date. `quantity` is the part that counts
+// for it, and `not_lasting` is the rest, whose use-by date comes before the meal.
+pub data MealTake { meal_id: Text, date: Date, quantity: Size, not_lasting: Size = 0 }
 
 // One meal's. No date comes twice, so no more than the meal's amount comes off any.
 pub type Takes = List<MealTake> where are_in_date_order(it)
@@ -140,6 +141,10 @@ fn MealNeed.met_in(self, closed: Dates, today: Date, days: Days) -> Int {
 
 pub fn quantity_taken(takes: [MealTake], meal_id: Str, date: Date) -> Int {
   takes.sum(it => if it.meal_id == meal_id and it.date == date { it.quantity } else { 0 })
+}
+
+pub fn quantity_not_lasting(takes: [MealTake], meal_id: Str, date: Date) -> Int {
+  takes.sum(it => if it.meal_id == meal_id and it.date == date { it.not_lasting } else { 0 })
 }
 
 // A choice in the Take dialog. `needed` is what hasn't been taken for it yet.

@@ -57,15 +57,23 @@ pub fn takes_from(db: State, food_id: Str, first: Date) -> List<MealTake> {
 
 // One for each entry. Whole entries would fill a request's memory several times sooner.
 fn single_takes(db: State, food_id: Str, first: Date) -> List<MealTake> {
-  claim result == logged_from(db, food_id, first).map(row => take_of(row.1))
+  claim result == logged_from(db, food_id, first).map(row => take_of(db, row.1))
+  claim every day: MealDay {
+    total_for(result, day) == logged_from(db, food_id, first).sum(row => part_for(db, row.1, day))
+  }
 
   standing_ids(db, food_id, first)
-    .map(id => take_of(db.entries.get(id) else panic("it was just found")))
+    .map(id => take_of(db, db.entries.get(id) else panic("it was just found")))
 }
 
-fn take_of(entry: Entry) -> MealTake {
-  day = entry.for_meal else panic("the index has only takes for meals")
-  MealTake { meal_id: day.meal_id, date: day.date, quantity: entry.quantity }
+// This goes by the delivery's date as it is now, which may have been corrected since the take.
+fn take_of(db: State, entry: Entry) -> MealTake {
+  MealDay { meal_id, date } = entry.for_meal else panic("the index has only takes for meals")
+  if db.deliveries.get(entry.delivery_id) is some(delivery) and date <= delivery.use_by {
+    MealTake { meal_id, date, quantity: entry.quantity }
+  } else {
+    MealTake { meal_id, date, quantity: 0, not_lasting: entry.quantity }
+  }
 }
 
 fn standing_ids(db: State, food_id: Str, first: Date) -> List<Text> {
@@ -118,16 +126,25 @@ fn indexed_ids(db: State, food_id: Str, first: Date) -> List<Text> {
 fn add_up(singles: [MealTake]) -> List<MealTake> {
   claim every day: MealDay { total_for(result, day) == total_for(singles, day) }
 
-  var totals = Map<(Text, Date), Size>()
+  var totals = Map<(Text, Date), Size>(), not_lasting = Map<(Text, Date), Size>()
   for done, single in singles {
     invariant every day: MealDay {
       (totals.get((day.meal_id, day.date)) else 0) == total_for(singles[..done], day)
     }
 
     totals.get_or_insert((single.meal_id, single.date), 0) += single.quantity
+    if single.not_lasting > 0 {
+      not_lasting.get_or_insert((single.meal_id, single.date), 0) += single.not_lasting
+    }
   }
 
-  takes = totals.map((key, quantity) => MealTake { meal_id: key.0, date: key.1, quantity })
+  takes = totals.map((key, quantity) => MealTake {
+    meal_id: key.0,
+    date: key.1,
+    quantity,
+    not_lasting: not_lasting.get(key) else 0,
+  })
+
   prove every day: MealDay {
     total_for(takes, day) == (totals.get((day.meal_id, day.date)) else 0)
   }
@@ -163,10 +180,8 @@ pub proof fn old_food_covers_no_meal(db: State, food_id: Str, today: Date, date:
 // These read the whole log, so an entry that the index missed would count.
 
 spec fn logged_for(db: State, food_id: Str, day: MealDay) -> Int {
-  db.entries.entries().sum(row => {
-    counts = is_standing_take(row.1, food_id) and is_good_on(db, row.1.delivery_id, day.date)
-    if counts { part_for(row.1, day) } else { 0 }
-  })
+  db.entries.entries()
+    .sum(row => if is_standing_take(row.1, food_id) { part_for(db, row.1, day) } else { 0 })
 }
 
 spec fn is_good_on(db: State, delivery_id: Str, date: Date) -> Bool {
@@ -183,8 +198,9 @@ spec fn is_standing_take(entry: Entry, food_id: Str) -> Bool {
   entry.kind is :taken and entry.undone_by is none and entry.food_id == food_id
 }
 
-spec fn part_for(entry: Entry, day: MealDay) -> Int {
-  if entry.for_meal == day { entry.quantity } else { 0 }
+spec fn part_for(db: State, entry: Entry, day: MealDay) -> Int {
+  counts = entry.for_meal == day and is_good_on(db, entry.delivery_id, day.date)
+  if counts { entry.quantity } else { 0 }
 }
 
 spec fn total_for(takes: [MealTake], day: MealDay) -> Int {

@@ -452,10 +452,9 @@ fn Trial.compare_takes_for_meals(self) {
     var offered = List<MealDay>()
     for day in @model.today..=@model.today + 6 {
       for dish in @model.dishes {
-        expect shown.takes
-            .filter(it => it.meal_id == dish.id and it.date == date_of(day))
-            .sum(it => it.quantity)
-          == @model.taken_for(dish, food, day)
+        takes = shown.takes.filter(it => it.meal_id == dish.id and it.date == date_of(day))
+        expect takes.sum(it => it.quantity) == @model.taken_for(dish, food, day)
+        expect takes.sum(it => it.not_lasting) == @model.taken_for(dish, food, day, lasts: false)
         if @model.is_served(dish, food, day) {
           offered.push(MealDay { meal_id: dish.id, date: date_of(day) })
         }

@@ -59,6 +59,10 @@ fn take_from(
 ) -> Text {
   var delivery = delivery_to_take(db, id, quantity, db.today(tx.now), field)
   meal = for_meal.map(it => meal_to_take_for(db, it, delivery.food_id, db.today(tx.now)))
+  if for_meal is some(chosen) and meal is some(planned) {
+    check_lasts(delivery.use_by, chosen.date, planned.name, field)
+  }
+
   delivery.apply(:taken, quantity)
   log.save(
     edit db,
@@ -95,6 +99,14 @@ fn meal_to_take_for(db: State, chosen: MealDay, food_id: Str, today: Date) -> Me
   }
 
   meal
+}
+
+fn check_lasts(use_by: Date, meal_date: Date, meal_name: Str, field: Str) {
+  claim succeeds == (meal_date.day_number() <= use_by.day_number())
+
+  if meal_date <= use_by { return }
+  date = "{time.month_names[use_by.month - 1]} {use_by.day}"
+  fail calls.invalid("That's for use by {date}, so it won't last until {meal_name}.", field: field)
 }
 
 fn delivery_to_take(db: State, id: Str, quantity: Quantity, today: Date, field: Str) -> Delivery {

@@ -80,11 +80,15 @@ view MealCard(week: PlanWeek, day: PlanDay, meal: PlannedMeal, on.open) {
 view MealFood(week: PlanWeek, day: MealDay, line: Line, short: Int) {
   food = week.foods.first_where(it => it.id == line.food_id) else return
   taken = food_plan.quantity_taken(food.takes, day.meal_id, day.date)
+  not_lasting = food_plan.quantity_not_lasting(food.takes, day.meal_id, day.date)
 
   <li>
     "{food.unit.amount(line.amount)} of " <a href="/foods/{food.id}">{food.name}</a>
     if taken > 0 {
       " " <span class="badge success">"{food.unit.amount(taken)} taken"</span>
+    }
+    if not_lasting > 0 {
+      " " <span class="badge warning">"{food.unit.amount(not_lasting)} taken that won't last"</span>
     }
     if short > 0 and taken < line.amount {
       " " <span class="badge danger">"{short.with_commas()} short that day"</span>

@@ -2,4 +2,5 @@
 .pick :global(.use-by) { display: flex; flex-wrap: wrap; align-items: baseline; gap: 0 0.3em }
 .detail { margin: 0; font-size: 0.85rem; color: var(--muted-foreground); overflow-wrap: anywhere }
 .promised { font-weight: 600; color: var(--aside) }
+.too-early { font-weight: 600; color: var(--expired) }
 .pick :global(.field-error) { grid-column: 1 / -1 }

@@ -61,6 +61,9 @@ view TakeDialog(stock: Stock, today: Date, on.close) {
           <div>
             <UseBy day={use_by} today={today}/>
             <Availability current={current} unit={@unit}/>
+            if @meal is some(meal) and use_by < meal.day.date {
+              <p class="detail too-early">"Won't last until {dates.short(meal.day.date, today)}"</p>
+            }
           </div>
           <input type="hidden" name="picks[{i}].delivery_id" value={delivery.id}/>
           <QuantityInput

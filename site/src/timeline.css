@@ -23,6 +23,7 @@
 .day.short { border-radius: 6px; background: var(--expired); color: var(--card) }
 .day.due { height: auto; min-height: 2.4rem; border: 1px solid var(--unknown); border-radius: 6px; padding-inline: 2px }
 .day small { font-weight: normal; color: var(--muted-foreground) }
+.day .not-lasting { color: var(--expired) }
 .meal b { max-width: 11rem; overflow-wrap: anywhere }
 
 /* On a phone, a line's words go above its days, which leaves room for a week of them. */

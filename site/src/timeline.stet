@@ -158,6 +158,7 @@ view MealLine(pace: Pace, meal: MealNeed, days: List<Int>) {
     for date in @shown key date {
       is_due = meal.timing.falls_on(date.day_number())
       taken = food_plan.quantity_taken(meal.takes, meal.id, date)
+      not_lasting = food_plan.quantity_not_lasting(meal.takes, meal.id, date)
 
       <div role="cell" class="day" class.due={is_due}>
         if is_due and pace.plan.closed.has(date) {
@@ -168,6 +169,9 @@ view MealLine(pace: Pace, meal: MealNeed, days: List<Int>) {
           {meal.amount.with_commas()}
         }
         if is_due and taken > 0 { <small>" {taken.with_commas()} taken"</small> }
+        if is_due and not_lasting > 0 {
+          <small class="not-lasting">" {not_lasting.with_commas()} won't last"</small>
+        }
       </div>
     }
   </div>
