@@ -12,7 +12,7 @@ import ./shelves { taking }
 with scenarios, test_tabs
 
 // As many foods as a page of a table has rows, each with a delivery.
-fn add_a_page_of_foods(manager: TestClient, use_by: Int) {
+pub fn add_a_page_of_foods(manager: TestClient, use_by: Int) {
   for i in 0..25 {
     _ = deliver(manager, add_food(manager, "Beans {i}", :can, 0), 1, march(use_by))
   }
