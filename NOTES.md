@@ -16,6 +16,9 @@ None.
 - Only a manager can set or change a person's name, their own or anyone's.
 - Only a manager can enter a weekly need, change or remove a food, choose the cooking days and the time zone, or manage people. A manager can also do all that a cook can, to anyone's deliveries and entries.
 
+### Dialogs
+- Whatever others change in the pantry, the plan or the Log, an open dialog stays, and saves what it showed or says why it can't. That holds wherever its row or button goes, even on the screen of a food that's removed.
+
 ### The shelves
 - Nobody can take units that are set aside, even from a screen that was opened earlier.
 - No more leaves a delivery than arrived in it.
@@ -72,7 +75,8 @@ None.
 - In a food's name that's typed, a run of spaces counts as one. Saved names stay until they're edited, so two foods may still differ only in their spaces. A delivery then goes to the one whose exact name was picked or typed, or else to the one with single spaces.
 - Changing a food's unit only changes the word, and converts no amounts.
 - A take can be from up to 50 deliveries. It's saved whole or not at all, and so is the Undo that's offered just after it.
-- A dialog saves the amount and the food that it was filled in with, or is refused, whatever others have done meanwhile. One that sets aside, puts back, hands over or throws out stays open even if its button has gone.
+- A dialog saves the amount and the food that it was filled in with, or is refused, whatever others have done meanwhile.
+- A manager who's made a cook loses the People screen at once, with any dialog that's open there.
 - Food can be thrown out before its date. What's set aside can only be thrown out by a manager, before or after its date. That takes one step, and gives no warning.
 - A delivery can't be corrected to less than the log accounts for, or be removed once any of it is taken, set aside or thrown out.
 - A take, a gift or a throwing out can be undone, once, unless its food has been removed.

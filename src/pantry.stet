@@ -1,4 +1,5 @@
 // What's on the shelves, and what the forecast makes of it.
+import calls
 import time { Date }
 import server/backend { Now, User }
 import ../share/food_plan { FoodPlan, OfferedMeal }
@@ -25,7 +26,14 @@ pub data Stock {
 }
 
 // A food's screen plays the forecast itself, so it needs all of these as they were at one moment.
-pub data FoodPage { kitchen: Kitchen, stock: Stock, plan: FoodPlan, taken_today: Size }
+// A removed food has a page too, since a refusal would take away the screen and its open dialog.
+pub data FoodPage {
+  kitchen: Kitchen,
+  stock: Stock,
+  plan: FoodPlan,
+  taken_today: Size,
+  is_removed: Bool,
+}
 
 export query kitchen(user: User, db: State, now: Now) -> Kitchen {
   claim succeeds
@@ -68,12 +76,14 @@ export query one(user: User, db: State, now: Now, food_id: Text) -> FoodPage {
       and result.taken_today == outlook.logged_takes(db, food_id, db.today(now), :all)
   }
 
+  saved = db.foods.get(food_id) else fail calls.not_found("That food isn't in the pantry any more.")
   today = db.today(now)
   FoodPage {
     kitchen: kitchen_on(db, user, today),
     stock: stock_of(db, user, food_id, today),
     plan: planned.for_food(db, food_id, today),
     taken_today: outlook.taken_on(db, food_id, today, :all),
+    is_removed: saved.is_removed,
   }
 }
 
@@ -82,7 +92,7 @@ fn stock_of(db: State, user: User, food_id: Str, today: Date) -> Stock {
     result.food.id == food_id and is_true_to_the_shelves(db, today, result)
   }
 
-  food = foods.listed(db, food_id, access.food(db, food_id), today)
+  food = foods.listed(db, food_id, db.food_row(food_id), today)
   (usual, outlooks) = (outlook.usual_pace(db, food_id, today), outlook.of_food(db, food_id, today))
   deliveries = deliveries_of(db, user, food_id, today, outlook.left_over(outlooks))
   needed_again = if deliveries.any(it => it.set_aside > 0) {

@@ -3,7 +3,6 @@ import test_tabs { css }
 import server/scenarios { TestClient, wait }
 import ./foods { add_food }
 import ./giving
-import ./log
 import ./main { play }
 import ./planned { Larder }
 import ./sample_kitchen { deliver, march, shelved }
@@ -61,5 +60,18 @@ test "the question about an Undo stays when a new entry pushes its row off the p
     expect tab.count(css("tbody button")) == 0
     tab.click("Undo it")
     expect milk.free() == 9
+  })
+}
+
+test "a removed food's screen says so, as does that of a food that there never was" {
+  play(() => {
+    oil = Larder("Oil", :liter, 0, 20, use_by: 20)
+    _ = oil.ann.send(taking(oil.crate, 20))
+    oil.manager.send(Server.foods.remove(oil.food))
+    for id in [copy oil.food, "nothing"] {
+      tab = oil.ann.open_tab("/foods/{id}")
+      expect tab.texts(css("h1")) == ["That food isn't in the pantry any more."]
+      expect tab.is_visible("Go to the pantry") and tab.count(css("main button")) == 0
+    }
   })
 }

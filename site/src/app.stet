@@ -7,6 +7,7 @@ import ./account_screen
 import ./food_screen
 import ./log_screen
 import ./pantry_screen
+import ./parts { Refusal }
 import ./people_screen
 import ./plan_screen
 import ./reset_screens
@@ -20,13 +21,10 @@ const config = site.Config {}
 // This takes a screen's place if there's no such address, or if a query that the screen awaits is
 // refused.
 view ErrorPage(error: CallError) at else in Layout {
-  <div class="visitor stack">
-    // If a session has just ended, the layout is already offering a sign-in.
-    if error.kind is :signed_out and not Server.session_ended {
-      <SignInForm/>
-    } else {
-      <h1>{error.message}</h1>
-      <a href="/">"Go to the pantry"</a>
-    }
-  </div>
+  // If a session has just ended, the layout is already offering a sign-in.
+  if error.kind is :signed_out and not Server.session_ended {
+    <div class="visitor stack"><SignInForm/></div>
+  } else {
+    <Refusal message={error.message}/>
+  }
 }

@@ -5,19 +5,12 @@ import icons { Icon }
 import widgets/dialog
 import widgets/menus
 import ../../share/shelf { ShelvedDelivery }
-import ../../share/units { Unit }
 import ../../src/deliveries { Details, Recorded }
+import ../../src/pantry { Stock }
 import ./parts { DialogButtons, Field, FormDialog, QuantityField }
 
-pub view CorrectionMenu(delivery: ShelvedDelivery, unit: Unit, use_by: Str) {
-  live details = Details {
-    quantity: delivery.received,
-    use_by: delivery.use_by,
-    source: delivery.source,
-  }
-
-  live decision = calls.deciding_on(Recorded { id: delivery.id, details: @details })
-  var is_editing = false
+pub view CorrectionMenu(delivery: ShelvedDelivery, use_by: Str, on.open) {
+  live decision = calls.deciding_on(Recorded { id: delivery.id, details: details_of(delivery) })
 
   fn remove() {
     detail = "This is for one that never came. If it has spoiled, throw it out instead."
@@ -33,37 +26,35 @@ pub view CorrectionMenu(delivery: ShelvedDelivery, unit: Unit, use_by: Str) {
 
   <menus.Menu class="ghost icon" aria-label="Fix the delivery for {use_by}">
     view label() { <Icon name={icons.pencil}/> }
-    <menus.MenuItem on.click={@is_editing = true}>"Correct the details"</menus.MenuItem>
+    <menus.MenuItem on.click={on.open()}>"Correct the details"</menus.MenuItem>
     <menus.MenuItem on.click={await remove()}>"Recorded by mistake"</menus.MenuItem>
   </menus.Menu>
-  if @is_editing {
-    <CorrectionDialog
-      id={delivery.id}
-      details={@details}
-      unit={unit}
-      on.close={@is_editing = false}
-    />
-  }
 }
 
-view CorrectionDialog(id: Str, details: Details, unit: Unit, on.close) {
-  var draft = Draft.of(details)
+pub view CorrectionDialog(opened: ShelvedDelivery, stock: Stock, on.close) {
+  live saved = details_of(stock.deliveries.first_where(it => it.id == opened.id) else opened)
+  live unit = stock.food.unit
+  var draft = Draft.of(@saved)
 
   <FormDialog title="Correct a delivery" on.close={on.close()}>
     <form
       edits={edit @draft}
-      key={id}
+      key={opened.id}
       on.submit={
-        await Server.deliveries.correct(id, form)
+        await Server.deliveries.correct(opened.id, form)
         on.close()
       }
     >
       <div class="pair">
-        <QuantityField label="How much came" unit={unit} value={edit @draft.quantity} required/>
+        <QuantityField label="How much came" unit={@unit} value={edit @draft.quantity} required/>
         <Field label="Use by" type="date" value={edit @draft.use_by} required/>
       </div>
       <Field label="From (optional)" value={edit @draft.source}/>
       <DialogButtons accept="Save the correction" on.cancel={on.close()}/>
     </form>
   </FormDialog>
+}
+
+fn details_of(delivery: ShelvedDelivery) -> Details {
+  Details { quantity: delivery.received, use_by: delivery.use_by, source: delivery.source }
 }

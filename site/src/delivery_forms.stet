@@ -10,19 +10,13 @@ import ../../src/foods { FoodName, ListedFood, Naming }
 import ./food_forms { UnitField }
 import ./parts { DialogButtons, Field, FormDialog, QuantityField }
 
-pub view RecordButton(food_name: Str = "") {
-  live known = Server.foods.list()
-  var is_open = false
-
-  <button class="primary" on.click={@is_open = true}>
+pub view RecordButton(on.open) {
+  <button class="primary" on.click={on.open()}>
     <Icon name={icons.truck}/>"Record a delivery"
   </button>
-  if @is_open and @known is some(known) {
-    <RecordDialog known={known} food_name={food_name} on.close={@is_open = false}/>
-  }
 }
 
-view RecordDialog(known: List<ListedFood>, food_name: Str, on.close) {
+pub view RecordDialog(known: List<ListedFood>, food_name: Str = "", on.close) {
   var typed = Text(food_name)
   var new_unit = Unit.kg
 

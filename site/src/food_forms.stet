@@ -67,9 +67,7 @@ pub view UnitField(...select) {
   </label>
 }
 
-pub view FoodMenu(food: ListedFood) {
-  var is_editing = false
-
+pub view FoodMenu(food: ListedFood, on.open) {
   fn remove() {
     if await dialog.confirm(
       "Remove {food.name}?",
@@ -83,15 +81,12 @@ pub view FoodMenu(food: ListedFood) {
 
   <menus.Menu class="ghost icon" aria-label="More for {food.name}">
     view label() { <Icon name={icons.ellipsis}/> }
-    <menus.MenuItem on.click={@is_editing = true}>"Change name or unit"</menus.MenuItem>
+    <menus.MenuItem on.click={on.open()}>"Change name or unit"</menus.MenuItem>
     <menus.MenuItem on.click={await remove()}>"Remove"</menus.MenuItem>
   </menus.Menu>
-  if @is_editing {
-    <RenameDialog food={food} on.close={@is_editing = false}/>
-  }
 }
 
-view RenameDialog(food: ListedFood, on.close) {
+pub view RenameDialog(food: ListedFood, on.close) {
   var draft = Draft.of(Naming { name: food.name, unit: food.unit })
 
   <FormDialog title="Change {food.name}" on.close={on.close()}>

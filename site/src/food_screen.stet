@@ -3,40 +3,66 @@ import ../../share/food_plan { FoodPlan }
 import ../../share/shelf { Kitchen, Replay, ShelvedDelivery }
 import ../../share/units { Count }
 import ../../src/foods { ListedFood }
-import ../../src/pantry { Stock }
-import ./correction_form { CorrectionMenu }
+import ../../src/pantry { FoodPage, Stock }
+import ./correction_form { CorrectionDialog, CorrectionMenu }
 import ./dates { UseBy }
-import ./delivery_forms { RecordButton }
+import ./delivery_forms { RecordButton, RecordDialog }
 import ./fates { FateBar }
 import ./food_forms { NeedForm }
 import ./layout { KitchenLayout }
 import ./moves { Move, MoveButtons, MoveDialog, OpenMove }
 import ./needed_again { NeededAgain }
-import ./take_form { TakeButton }
+import ./parts { Refusal }
+import ./take_form { TakeButton, TakeDialog }
 import ./timeline { Timeline }
+
+type OpenDialog = taking | recording | moving(OpenMove) | correcting(ShelvedDelivery)
 
 view FoodScreen(id: Text) at "/foods/{id}" in KitchenLayout {
   live page = await Server.pantry.one(id)
-  live kitchen = @page.kitchen
+  live known = Server.foods.list()
   live stock = @page.stock
-  live food = @stock.food
-  var opened: OpenMove? = none
+  live today = @page.kitchen.today
+  var opened: OpenDialog? = none
 
-  <title>{@food.name}</title>
+  <title>{@stock.food.name}</title>
+  if @page.is_removed {
+    <Refusal message="That food isn't in the pantry any more."/>
+  } else {
+    <FoodDetails page={@page} on.open={@opened = value}/>
+  }
+  if @opened is some(opened) {
+    match opened {
+      :taking => <TakeDialog stock={@stock} today={@today} on.close={@opened = none}/>
+      :recording => if @known is some(known) {
+        <RecordDialog known={known} food_name={@stock.food.name} on.close={@opened = none}/>
+      }
+      :moving(move) => {
+        <MoveDialog opened={move} stocks={[@stock]} today={@today} on.close={@opened = none}/>
+      }
+      :correcting(delivery) => {
+        <CorrectionDialog opened={delivery} stock={@stock} on.close={@opened = none}/>
+      }
+    }
+  }
+}
+
+view FoodDetails(page: FoodPage, on.open: OpenDialog) {
+  live kitchen = page.kitchen
+  live stock = page.stock
+  live food = @stock.food
+
   <header>
     <hgroup>
       <h1>{@food.name}</h1>
       <p>
-        "{@food.unit.amount(@page.taken_today)} taken today, and {@food.taken_this_week.with_commas()} in the last 7 days"
+        "{@food.unit.amount(page.taken_today)} taken today, and {@food.taken_this_week.with_commas()} in the last 7 days"
       </p>
     </hgroup>
-    <TakeButton stock={@stock} today={@kitchen.today}/>
-    <RecordButton food_name={@food.name}/>
+    <TakeButton stock={@stock} on.open={on.open(:taking)}/>
+    <RecordButton on.open={on.open(:recording)}/>
   </header>
-  if @opened is some(opened) {
-    <MoveDialog opened={opened} stocks={[@stock]} today={@kitchen.today} on.close={@opened = none}/>
-  }
-  <Forecast stock={@stock} plan={@page.plan} kitchen={@kitchen}/>
+  <Forecast stock={@stock} plan={page.plan} kitchen={@kitchen}/>
   if not @stock.deliveries.is_empty() {
     <section>
       <h2>"On the shelves"</h2>
@@ -47,7 +73,7 @@ view FoodScreen(id: Text) at "/foods/{id}" in KitchenLayout {
             food={@food}
             delivery={delivery}
             kitchen={@kitchen}
-            on.open={@opened = value}
+            on.open={on.open(value)}
           />
         }
       </ul>
@@ -113,7 +139,12 @@ fn verdict(stock: Stock, replay: Replay, has_need: Bool) -> Text {
   "{left_over.with_commas()} of {stock.food.unit.amount(total)} will be left over."
 }
 
-view DeliveryRow(food: ListedFood, delivery: ShelvedDelivery, kitchen: Kitchen, on.open: OpenMove) {
+view DeliveryRow(
+  food: ListedFood,
+  delivery: ShelvedDelivery,
+  kitchen: Kitchen,
+  on.open: OpenDialog,
+) {
   <li class="shelved">
     <div>
       <UseBy day={delivery.use_by} today={kitchen.today}/>
@@ -129,13 +160,13 @@ view DeliveryRow(food: ListedFood, delivery: ShelvedDelivery, kitchen: Kitchen, 
         food={food}
         delivery={delivery}
         kitchen={kitchen}
-        on.open={on.open(value)}
+        on.open={on.open(:moving(value))}
       />
       if delivery.may_correct {
         <CorrectionMenu
           delivery={delivery}
-          unit={food.unit}
           use_by={dates.short(delivery.use_by, kitchen.today)}
+          on.open={on.open(:correcting(delivery))}
         />
       }
     </div>

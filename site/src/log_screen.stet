@@ -4,9 +4,9 @@ import locale
 import time { YearMonth }
 import extra/data_table/pagination
 import widgets/tabs
-import ../../src/log { MonthLog, PartSize }
+import ../../src/log { LoggedEntry, MonthLog, PartSize }
 import ./layout { KitchenLayout }
-import ./log_tables { EntriesTable, TotalsTable }
+import ./log_tables { EntriesTable, TotalsTable, UndoDialog }
 
 table Tab | label: Str {
   entries | "Entries"
@@ -22,6 +22,7 @@ view LogScreen(
   live page = await Server.log.for_month(@month, @part, part_size)
   live name = "{locale.month_name(@page.month.month)} {@page.month.year}"
   var shown = Tab.entries
+  var undoing: LoggedEntry? = none
 
   <title>"Log"</title>
   <header>
@@ -37,6 +38,7 @@ view LogScreen(
       </a>
     }
   </header>
+  if @undoing is some(entry) { <UndoDialog entry={entry} on.close={@undoing = none}/> }
   <tabs.Tabs id="log" aria-label="Log" items={Tab.all} selected={@shown} on.select={@shown = value}>
     view label(tab) { {tab.label} }
   </tabs.Tabs>
@@ -50,7 +52,12 @@ view LogScreen(
             on.choose={(@month, @part) = (@page.month, value)}
           />
         }
-        <EntriesTable entries={@page.entries} part={@part} time_zone={@page.time_zone}/>
+        <EntriesTable
+          entries={@page.entries}
+          part={@part}
+          time_zone={@page.time_zone}
+          on.undo={@undoing = value}
+        />
       }
       :totals => <TotalsTable totals={@page.totals}/>
     }

@@ -1,11 +1,16 @@
 // The tables on the log's screen.
 import locale
 import extra/data_table { DataTable, FilterOption, column }
-import widgets/dialog
 import ../../share/entry_kinds { EntryKind }
 import ../../src/log { FoodTotals, LoggedEntry }
+import ./parts { DialogButtons, FormDialog }
 
-pub view EntriesTable(entries: List<LoggedEntry>, part: Size, time_zone: Str) {
+pub view EntriesTable(
+  entries: List<LoggedEntry>,
+  part: Size,
+  time_zone: Str,
+  on.undo: LoggedEntry,
+) {
   live kinds = EntryKind.all.map(kind => FilterOption { value: kind.name, label: kind.label })
   live columns = [
     column("food", "Food", filter: true, cell_class: "wrap"),
@@ -27,12 +32,12 @@ pub view EntriesTable(entries: List<LoggedEntry>, part: Size, time_zone: Str) {
 
   <DataTable table={@table} label="Entries" empty="Nothing was noted in this month.">
     view cell(entry, field) {
-      <EntryCell entry={entry} field={field} time_zone={time_zone}/>
+      <EntryCell entry={entry} field={field} time_zone={time_zone} on.undo={on.undo(entry)}/>
     }
   </DataTable>
 }
 
-view EntryCell(entry: LoggedEntry, field: Str, time_zone: Str) {
+view EntryCell(entry: LoggedEntry, field: Str, time_zone: Str, on.undo) {
   sign = if entry.kind is :corrected and entry.quantity > 0 { "+" } else { "" }
   amount = "{sign}{entry.unit.amount(entry.quantity)}"
 
@@ -43,7 +48,11 @@ view EntryCell(entry: LoggedEntry, field: Str, time_zone: Str) {
     "author" => "{entry.author}"
     "at" => "{locale.date_time(entry.at, zone: time_zone)}"
     "note" => <EntryNote entry={entry}/>
-    else => if entry.may_undo { <UndoButton entry={entry}/> }
+    else => if entry.may_undo {
+      <button class="ghost small" aria-label="Undo {amount} of {entry.food}" on.click={on.undo()}>
+        "Undo"
+      </button>
+    }
   }
 }
 
@@ -60,25 +69,20 @@ view EntryNote(entry: LoggedEntry) {
   }
 }
 
-// This asks first, since food that's past its date couldn't be noted as taken again.
-view UndoButton(entry: LoggedEntry) {
-  live what = "{entry.unit.amount(entry.quantity)} of {entry.food}"
-
-  <button
-    class="ghost small"
-    aria-label="Undo {@what}"
-    on.click={
-      if await dialog.confirm(
-        "Undo this entry?",
-        detail: "That returns {@what} to the shelves.",
-        accept: "Undo it",
-      ) {
+// Undo asks first, since food that's past its date couldn't be noted as taken again. It doesn't use
+// `dialog.confirm`, which would withdraw the question if the button's row left the page.
+pub view UndoDialog(entry: LoggedEntry, on.close) {
+  <FormDialog title="Undo this entry?" on.close={on.close()}>
+    <form
+      on.submit={
         await Server.log.undo(entry.id)
+        on.close()
       }
-    }
-  >
-    "Undo"
-  </button>
+    >
+      <p>"That returns {entry.unit.amount(entry.quantity)} of {entry.food} to the shelves."</p>
+      <DialogButtons accept="Undo it" on.cancel={on.close()}/>
+    </form>
+  </FormDialog>
 }
 
 pub view TotalsTable(totals: List<FoodTotals>) {

@@ -61,8 +61,6 @@ pub view MoveButtons(
   }
 }
 
-// The screen draws this, since a change of plan can take away the button and its whole card. The
-// dialog then stays, and its save is refused with the reason.
 pub view MoveDialog(opened: OpenMove, stocks: [Stock], today: Date, on.close) {
   live move = opened.move
   live stock = stocks.first_where(it => it.food.id == opened.food.id)

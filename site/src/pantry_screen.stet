@@ -7,23 +7,31 @@ import extra/data_table { column }
 import ../../share/shelf { Kitchen }
 import ../../src/pantry { Stock }
 import ./dates { UseBy }
-import ./delivery_forms { RecordButton }
+import ./delivery_forms { RecordButton, RecordDialog }
 import ./fates { Fate, FateBar }
 import ./layout { KitchenLayout }
 import ./parts { FoodLink }
 import ./pile_cards
 import ./reminders { Reminders }
-import ./take_form { TakeButton }
+import ./take_form { TakeButton, TakeDialog }
 
 view PantryScreen() at "/" in KitchenLayout {
   live kitchen = await Server.pantry.kitchen()
   live stocks = await Server.pantry.all()
+  var is_recording = false
+  var taking: Stock? = none
 
   <title>"Pantry"</title>
   <header>
     <hgroup><h1>"Pantry"</h1><p>{locale.date(@kitchen.today, :full)}</p></hgroup>
-    <RecordButton/>
+    <RecordButton on.open={@is_recording = true}/>
   </header>
+  if @is_recording {
+    <RecordDialog known={@stocks.map(it => it.food)} on.close={@is_recording = false}/>
+  }
+  if @taking is some(opened) {
+    <TakeDialog stock={latest(@stocks, opened)} today={@kitchen.today} on.close={@taking = none}/>
+  }
   if @stocks.is_empty() {
     <EmptyPantry is_manager={@kitchen.is_manager}/>
   } else {
@@ -33,8 +41,14 @@ view PantryScreen() at "/" in KitchenLayout {
       <Tally stocks={@stocks} fate={:expired} label="Past its date"/>
     </div>
     <Reminders stocks={@stocks} kitchen={@kitchen}/>
-    <StockTable stocks={@stocks} kitchen={@kitchen}/>
+    <StockTable stocks={@stocks} kitchen={@kitchen} on.open={@taking = value}/>
   }
+}
+
+// A food that has since been removed has nothing on the shelves, and no meals.
+fn latest(stocks: [Stock], opened: Stock) -> Stock {
+  stocks.first_where(it => it.food.id == opened.food.id)
+    else Stock { ..opened, deliveries: [], offered_meals: [] }
 }
 
 // This counts deliveries, since liters and loaves can't be added up.
@@ -82,7 +96,7 @@ fn Line.new(stock: Stock) -> Line {
   }
 }
 
-view StockTable(stocks: List<Stock>, kitchen: Kitchen) {
+view StockTable(stocks: List<Stock>, kitchen: Kitchen, on.open: Stock) {
   live columns = [
     column("name", "Food", cell_class: "wrap"),
     column("available", "Can be taken", searchable: false),
@@ -101,14 +115,14 @@ view StockTable(stocks: List<Stock>, kitchen: Kitchen) {
     <data_table.Search table={@table} label="Find a food"/>
     <data_table.Table table={@table} label="Foods">
       view cell(line, field) {
-        <StockCell line={line} field={field} kitchen={kitchen}/>
+        <StockCell line={line} field={field} kitchen={kitchen} on.open={on.open(line.stock)}/>
       }
     </data_table.Table>
     if @table.page_count > 1 { <data_table.Footer table={@table}/> }
   </div>
 }
 
-view StockCell(line: Line, field: Str, kitchen: Kitchen) {
+view StockCell(line: Line, field: Str, kitchen: Kitchen, on.open) {
   food = line.stock.food
 
   match field {
@@ -116,7 +130,7 @@ view StockCell(line: Line, field: Str, kitchen: Kitchen) {
     "available" => "{food.unit.amount(line.available)}"
     "next_date" => if line.next_date is some(day) { <UseBy day={day} today={kitchen.today}/> }
     "outlook" => <StockOutlook stock={line.stock} today={kitchen.today}/>
-    else => <TakeButton stock={line.stock} today={kitchen.today}/>
+    else => <TakeButton stock={line.stock} on.open={on.open()}/>
   }
 }
 

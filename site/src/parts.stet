@@ -11,6 +11,13 @@ pub view FoodLink(food: ListedFood) {
 // the div.
 pub view Field(label: Str, ...input) {<div><label>{label} <input .../></label></div>}
 
+// Takes the place of what a screen can't show.
+pub view Refusal(message: Str) {
+  <div class="visitor stack"><h1>{message}</h1><a href="/">"Go to the pantry"</a></div>
+}
+
+// A screen draws its own dialogs, and a button only tells it which to open. One that was drawn
+// beside its button would close unsaved when someone else's change took that button away.
 pub view FormDialog(title: Str, on.close, children: view()) {
   <dialog.Dialog class="form-dialog" aria-label={title} on.close={on.close()}>
     <div class="stack"><h2>{title}</h2>children()</div>

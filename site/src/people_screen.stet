@@ -8,14 +8,23 @@ import ./parts { DialogButtons, Field, FormDialog }
 
 view PeopleScreen() at "/people" in KitchenLayout {
   live everyone = await Server.people.list()
+  var renaming: Person? = none
 
   <title>"People"</title>
   <header>
     <hgroup><h1>"People"</h1><p>"Only those whom a manager invites can see the pantry."</p></hgroup>
   </header>
+  if @renaming is some(opened) {
+    <RenameDialog
+      person={@everyone.first_where(it => it.id == opened.id) else opened}
+      on.close={@renaming = none}
+    />
+  }
   <div class="with-aside">
     <ul class="list">
-      for person in @everyone { <PersonRow person={person}/> }
+      for person in @everyone {
+        <PersonRow person={person} on.open={@renaming = person}/>
+      }
     </ul>
     <InviteForm/>
   </div>
@@ -43,7 +52,7 @@ view InviteForm() {
   </form>
 }
 
-view PersonRow(person: Person) {
+view PersonRow(person: Person, on.open) {
   <li tabindex="-1">
     <Avatar name={person.name}/>
     <div>
@@ -54,20 +63,9 @@ view PersonRow(person: Person) {
         if person.is_disabled { ", disabled" }
       </small>
     </div>
-    <RenameButton person={person}/>
+    <button class="small" aria-label="Rename {person.email}" on.click={on.open()}>"Rename"</button>
     if person.may_change { <PersonButtons person={person}/> }
   </li>
-}
-
-view RenameButton(person: Person) {
-  var is_open = false
-
-  <button class="small" aria-label="Rename {person.email}" on.click={@is_open = true}>
-    "Rename"
-  </button>
-  if @is_open {
-    <RenameDialog person={person} on.close={@is_open = false}/>
-  }
 }
 
 view RenameDialog(person: Person, on.close) {

@@ -11,22 +11,17 @@ import ./dates { UseBy }
 import ./fates
 import ./parts { DialogButtons, FormDialog, QuantityInput }
 
-pub view TakeButton(stock: Stock, today: Date) {
-  var is_open = false
-
+pub view TakeButton(stock: Stock, on.open) {
   <button
     aria-label="Take {stock.food.name}"
     disabled={fates.usable(stock).is_empty()}
-    on.click={@is_open = true}
+    on.click={on.open()}
   >
     "Take"
   </button>
-  if @is_open {
-    <TakeDialog stock={stock} today={today} on.close={@is_open = false}/>
-  }
 }
 
-view TakeDialog(stock: Stock, today: Date, on.close) {
+pub view TakeDialog(stock: Stock, today: Date, on.close) {
   // The lines are fixed when the dialog opens. If one went away with its delivery, what had been
   // typed in it would be dropped with no word, and not refused.
   var offered = fates.usable(stock)

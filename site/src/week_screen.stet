@@ -4,7 +4,7 @@ import extra/data_table { column }
 import ../../src/account
 import ../../src/foods { ListedFood }
 import ../../src/schedule
-import ./food_forms { FoodMenu, NeedForm, NewFoodDialog }
+import ./food_forms { FoodMenu, NeedForm, NewFoodDialog, RenameDialog }
 import ./layout { KitchenLayout }
 import ./parts { FoodLink }
 import ./schedule_form { ScheduleForm, ScheduleSummary }
@@ -14,6 +14,7 @@ view WeekScreen() at "/week" in KitchenLayout {
   live days = await Server.schedule.get()
   live listed = await Server.foods.list()
   var is_adding = false
+  var renaming: ListedFood? = none
 
   <title>"A normal week"</title>
   <header>
@@ -24,13 +25,19 @@ view WeekScreen() at "/week" in KitchenLayout {
     <button on.click={@is_adding = true}><Icon name={icons.plus}/>"Add a food"</button>
   </header>
   if @is_adding { <NewFoodDialog on.close={@is_adding = false}/> }
+  if @renaming is some(opened) {
+    <RenameDialog
+      food={@listed.first_where(it => it.id == opened.id) else opened}
+      on.close={@renaming = none}
+    />
+  }
   <div class="with-aside">
-    <NeedsTable listed={@listed} is_manager={@me.is_manager}/>
+    <NeedsTable listed={@listed} is_manager={@me.is_manager} on.open={@renaming = value}/>
     if @me.is_manager { <ScheduleForm saved={@days}/> } else { <ScheduleSummary saved={@days}/> }
   </div>
 }
 
-view NeedsTable(listed: List<ListedFood>, is_manager: Bool) {
+view NeedsTable(listed: List<ListedFood>, is_manager: Bool, on.open: ListedFood) {
   live columns = [
     column("name", "Food", cell_class: "wrap"),
     column("weekly_need", "A week needs"),
@@ -48,7 +55,7 @@ view NeedsTable(listed: List<ListedFood>, is_manager: Bool) {
           "weekly_need" if is_manager => <NeedForm food={food}/>
           "weekly_need" => "{food.weekly_need.map(need => food.unit.amount(need)) else "Not set"}"
           "taken_this_week" => "{food.unit.amount(food.taken_this_week)}"
-          else => <FoodMenu food={food}/>
+          else => <FoodMenu food={food} on.open={on.open(food)}/>
         }
       }
     </data_table.Table>
