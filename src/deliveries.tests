@@ -1,7 +1,7 @@
 import test_tabs { BrowserTab, css, role }
 import server/scenarios { wait }
 import ./account { signed_in }
-import ./foods { add_food }
+import ./foods { add_food, change_unit }
 import ./giving
 import ./main { play }
 import ./people { invited }
@@ -78,6 +78,31 @@ test "12 bunches aren't saved as 12 crates if someone else adds that food first"
     tab.type("How much", "1")
     tab.click("Record")
     expect tab.is_visible("Recorded 1 crate of Kale.")
+  })
+}
+
+test "a delivery is refused if its food's unit has changed, and is then saved in the new one"
+    with test_tabs {
+  has_heard = each(true, false)
+  play(() => {
+    (manager, ann) = (signed_in("admin"), invited("ann").0)
+    rice = add_food(manager, "Rice", :bag, 3)
+    tab = ann.open_tab("/")
+    tab.click("Record a delivery")
+    tab.type("Which food", "Rice")
+    tab.type("How much", "12")
+    tab.type("Use by", "2027-03-09")
+    change_unit(manager, rice, :kg)
+    if has_heard { wait(5s) }
+    tab.click("Record")
+    expect manager.send(Server.log.for_month(none)).entries.is_empty()
+    expect tab.is_visible("Rice is counted in kg now. Check the amount, and save again.")
+    expect tab.value("How much") == "12" and tab.texts(css("dialog .input")) == ["kg"]
+
+    tab.click("Record")
+    expect tab.is_visible("Recorded 12 kg of Rice.")
+    tab.visit("/log")
+    expect table_rows(tab) == ["Rice | Delivered | 12 kg | ann | Mar 1, 2027, 9:00 AM"]
   })
 }
 

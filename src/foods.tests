@@ -15,6 +15,12 @@ pub fn add_food(manager: TestClient, name: FoodName, unit: Unit, weekly_need: Co
   id
 }
 
+pub fn change_unit(manager: TestClient, id: Str, unit: Unit) {
+  food = manager.send(Server.foods.list()).first_where(it => it.id == id) else panic("not listed")
+  was = Naming { name: food.name, unit: food.unit }
+  _ = manager.send(Server.foods.rename(id, Edit.of(was, Naming { ..was, unit })))
+}
+
 test "the manager adds a food, enters its need, renames it and removes it" with test_tabs {
   play(() => {
     manager = signed_in("admin")
