@@ -1,8 +1,9 @@
-// Tries every dialog with the changes that take away whatever opened it. Add any new one here.
+// Tries every dialog with the changes that take away whatever opened it, and with a change of its
+// food's unit. Add any new one here.
 import calls { Seen }
 import test_tabs { BrowserTab, css }
 import server/scenarios { TestClient, wait }
-import ./foods { add_food }
+import ./foods { add_food, change_unit }
 import ./giving
 import ./log
 import ./main { play }
@@ -188,5 +189,32 @@ test "every dialog stays open whatever becomes of its button, and then saves or 
       expect scene.facts().has(dialog.fact) and not earlier.has(dialog.fact)
       expect tab.count(css("dialog[open]")) == 0
     }
+  })
+}
+
+fn in_kg(fact: Str) -> Text { fact.replace("liters", "kg").replace("liter", "kg") }
+
+test "no amount is saved in a unit that its dialog didn't show" {
+  set_time_limit(5m)
+  (dialog, has_heard) = (each(Dialog.all), each(true, false))
+  play(() => {
+    scene = Scene()
+    tab = scene.open(dialog)
+    if tab.count(css("dialog [inputmode=numeric]")) == 0 { return }
+    earlier = scene.facts()
+    change_unit(scene.kitchen.manager, scene.kitchen.milk, :kg)
+    if has_heard { wait(10s) }
+    is_stale = tab.texts(css("dialog .input")).has("liters")
+    expect is_stale or has_heard
+
+    if is_stale {
+      tab.click(dialog.accept)
+      expect scene.facts() == earlier.map(in_kg)
+      expect tab.has_text(css("dialog"), "Milk is counted in kg now.")
+    }
+
+    expect tab.texts(css("dialog .input")).all(it => it == "kg")
+    tab.click(dialog.accept)
+    expect scene.facts().has(in_kg(dialog.fact)) and not tab.screen().contains("liter")
   })
 }
