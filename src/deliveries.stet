@@ -2,7 +2,7 @@
 import calls { Edit, Seen }
 import time { Date }
 import server/backend { Tx }
-import ../share/units { Quantity }
+import ../share/units { Quantity, Unit }
 import ./access
 import ./foods { Naming }
 import ./log
@@ -15,7 +15,17 @@ pub data Recorded { id: Text, details: Details }
 pub type FoodChoice = known(id: Text) | unlisted(Naming)
 
 // Returns the delivery's id.
-export mutation record(edit db: State, edit tx: Tx, food: FoodChoice, details: Details) -> Text {
+export mutation record(
+  edit db: State,
+  edit tx: Tx,
+  food: FoodChoice,
+  details: Details,
+  shown_unit: Unit? = none,
+) -> Text {
+  claim if succeeds and shown_unit is some(unit) {
+    db.deliveries.row(result) is some(saved) and db.foods.row(saved.food_id)?.unit == unit
+  }
+
   Details { quantity, use_by, source } = details
   if use_by < db.today(tx.now) {
     fail calls.invalid("That date has already passed.", field: "use_by")
@@ -27,6 +37,7 @@ export mutation record(edit db: State, edit tx: Tx, food: FoodChoice, details: D
   }
 
   _ = access.food(db, food_id)
+  access.check_unit(db, food_id, shown_unit)
   id = tx.new_id()
   if db.deliveries.has(id) { panic("a new id isn't in use") }
   delivery = Delivery(food_id, use_by, source, recorded_by: tx.user_id, received: quantity)
@@ -34,8 +45,15 @@ export mutation record(edit db: State, edit tx: Tx, food: FoodChoice, details: D
   id
 }
 
-export mutation correct(edit db: State, edit tx: Tx, id: Text, change: Edit<Details>) -> Details {
+export mutation correct(
+  edit db: State,
+  edit tx: Tx,
+  id: Text,
+  change: Edit<Details>,
+  shown_unit: Unit? = none,
+) -> Details {
   saved = access.delivery_to_correct(db, tx, id)
+  access.check_unit(db, saved.food_id, shown_unit)
   details = change.over(details_of(saved))
   if details == details_of(saved) { return details }
 

@@ -13,17 +13,25 @@ import ./shortfall
 import ./state { State }
 
 // The forecast is worked out afresh, since cooks may have taken some since the manager looked.
-export mutation set_aside(edit db: State, edit tx: Tx, id: Text, quantity: Quantity) {
+export mutation set_aside(
+  edit db: State,
+  edit tx: Tx,
+  id: Text,
+  quantity: Quantity,
+  shown_unit: Unit? = none,
+) {
   // The rules would hold if everything were refused, so this says just what is accepted.
   spec today = old db.today(tx.now)
   claim succeeds
     == (roles.is_manager(old tx.role)
       and access.is_still_good(old db, id, today)
+      and has_unit(old db, id, shown_unit)
       and quantity <= outlook.surplus(old db, id, today))
   claim if succeeds { units_aside(db, id) == units_aside(old db, id) + quantity }
 
   access.check_manager(tx, "set food aside")
   var delivery = access.delivery(db, id)
+  access.check_unit(db, delivery.food_id, shown_unit)
   check_still_good(db, tx, delivery)
   surplus = outlook.surplus(db, id, db.today(tx.now))
   if quantity > surplus {
@@ -35,9 +43,15 @@ export mutation set_aside(edit db: State, edit tx: Tx, id: Text, quantity: Quant
   _ = log.save(edit db, edit tx, id, delivery, :set_aside, quantity)
 }
 
-export mutation put_back(edit db: State, edit tx: Tx, id: Text, quantity: Quantity) {
+export mutation put_back(
+  edit db: State,
+  edit tx: Tx,
+  id: Text,
+  quantity: Quantity,
+  shown_unit: Unit? = none,
+) {
   access.check_manager(tx, "put back food that's set aside")
-  _ = release(edit db, edit tx, id, quantity)
+  _ = release(edit db, edit tx, id, quantity, shown_unit)
 }
 
 // The food may be needed again by now. It may also be promised, so the manager can confirm that.
@@ -48,16 +62,19 @@ export mutation hand_over(
   quantity: Quantity,
   recipient: Note,
   confirmed_shortfall: Size = 0,
+  shown_unit: Unit? = none,
 ) {
   spec today = old db.today(tx.now)
   spec can_give = roles.is_manager(old tx.role)
     and access.is_still_good(old db, id, today)
+    and has_unit(old db, id, shown_unit)
     and quantity <= units_aside(old db, id)
   claim succeeds == (can_give and shortfall.of_gift(old db, db, id, today) <= confirmed_shortfall)
   claim if can_give { units_aside(db, id) == units_aside(old db, id) - quantity }
 
   access.check_manager(tx, "give food away")
   var delivery = access.delivery(db, id)
+  access.check_unit(db, delivery.food_id, shown_unit)
   check_still_good(db, tx, delivery)
   check_set_aside(delivery, quantity, db.unit_of(delivery))
   used_before = outlook.units_used(db, delivery.food_id, db.today(tx.now), put_back: true)
@@ -72,9 +89,16 @@ export mutation hand_over(
 
 // For food that has spoiled, or that nobody collected in time. It's one change, so no cook can take
 // it in between.
-export mutation throw_out(edit db: State, edit tx: Tx, id: Text, quantity: Quantity, reason: Note) {
+export mutation throw_out(
+  edit db: State,
+  edit tx: Tx,
+  id: Text,
+  quantity: Quantity,
+  reason: Note,
+  shown_unit: Unit? = none,
+) {
   access.check_manager(tx, "throw out food that's set aside")
-  (released, put_back_id) = release(edit db, edit tx, id, quantity)
+  (released, put_back_id) = release(edit db, edit tx, id, quantity, shown_unit)
   var delivery = released
   delivery.throw_out_uncollected(quantity)
   _ = log.save(
@@ -90,8 +114,15 @@ export mutation throw_out(edit db: State, edit tx: Tx, id: Text, quantity: Quant
 }
 
 // Returns the delivery as it's saved, and the id of the entry.
-fn release(edit db: State, edit tx: Tx, id: Str, quantity: Quantity) -> (Delivery, Text) {
+fn release(
+  edit db: State,
+  edit tx: Tx,
+  id: Str,
+  quantity: Quantity,
+  shown_unit: Unit?,
+) -> (Delivery, Text) {
   var delivery = access.delivery(db, id)
+  access.check_unit(db, delivery.food_id, shown_unit)
   check_set_aside(delivery, quantity, db.unit_of(delivery))
   delivery.apply(:put_back, quantity)
   entry_id = log.save(edit db, edit tx, id, delivery, :put_back, quantity)
@@ -99,6 +130,10 @@ fn release(edit db: State, edit tx: Tx, id: Str, quantity: Quantity) -> (Deliver
 }
 
 spec fn units_aside(db: State, id: Str) -> Int { db.deliveries.row(id)?.set_aside else 0 }
+
+spec fn has_unit(db: State, id: Str, shown_unit: Unit?) -> Bool {
+  db.deliveries.row(id) is some(saved) and access.is_counted_in(db, saved.food_id, shown_unit)
+}
 
 fn check_still_good(db: State, tx: Tx, delivery: Delivery) {
   if delivery.use_by < db.today(tx.now) {

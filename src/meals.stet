@@ -3,7 +3,7 @@ import calls { Edit, Seen }
 import time { Date }
 import server/backend { Tx }
 import ../share/food_plan { Timing }
-import ../share/units { Quantity }
+import ../share/units { Quantity, Unit }
 import ./access
 import ./rows { Ingredient, Ingredients, Meal }
 import ./state { State }
@@ -25,12 +25,18 @@ pub data MealDetails {
 
 pub data PlannedMeal { key id: Text, details: MealDetails }
 
-// Returns the meal's id.
-export mutation add(edit db: State, edit tx: Tx, details: MealDetails) -> Text {
+// `shown_units` has the unit that the form shows for each food, by id. Returns the meal's id.
+export mutation add(
+  edit db: State,
+  edit tx: Tx,
+  details: MealDetails,
+  shown_units: Map<Text, Unit> = Map(),
+) -> Text {
   access.check_manager(tx, "plan a meal")
   MealDetails { name, date, is_weekly, lines, .. } = details
   food_plan.check_in_reach(date, db.today(tx.now), "date")
-  meal = Meal { name, timing: Timing { date, is_weekly }, ingredients: ingredients_of(db, lines) }
+  ingredients = ingredients_of(db, lines, shown_units)
+  meal = Meal { name, timing: Timing { date, is_weekly }, ingredients }
   id = tx.new_id()
   db.meals.insert(id, meal)
   id
@@ -41,6 +47,7 @@ export mutation update(
   edit tx: Tx,
   id: Text,
   change: Edit<MealDetails>,
+  shown_units: Map<Text, Unit> = Map(),
 ) -> MealDetails {
   access.check_manager(tx, "change a meal")
   saved = access.meal(db, id)
@@ -48,7 +55,8 @@ export mutation update(
   if date != saved.timing.date { food_plan.check_in_reach(date, db.today(tx.now), "date") }
   moved = Timing { date, is_weekly }
   skipped = saved.timing.skipped.filter(it => is_weekly and moved.falls_on(it.day_number()))
-  meal = Meal { name, timing: Timing { ..moved, skipped }, ingredients: ingredients_of(db, lines) }
+  ingredients = ingredients_of(db, lines, shown_units)
+  meal = Meal { name, timing: Timing { ..moved, skipped }, ingredients }
   db.meals.put(id, meal)
   details_of(meal)
 }
@@ -87,7 +95,7 @@ pub fn details_of(meal: Meal) -> MealDetails {
   MealDetails { name: meal.name, date, is_weekly, lines, skipped }
 }
 
-fn ingredients_of(db: State, lines: Lines) -> Ingredients {
+fn ingredients_of(db: State, lines: Lines, shown_units: Map<Text, Unit>) -> Ingredients {
   claim if succeeds {
     every it in result { db.foods.row(it.food_id)?.is_removed == false }
   }
@@ -105,6 +113,7 @@ fn ingredients_of(db: State, lines: Lines) -> Ingredients {
       fail calls.invalid("This meal already has {food.name}.", field: field)
     }
 
+    access.check_unit(db, food_id, shown_units.get(food_id))
     ingredients.push(Ingredient { food_id, amount: line.amount })
   }
 

@@ -20,6 +20,7 @@ export mutation take_food(
   edit tx: Tx,
   picks: List<Pick>,
   for_meal: MealDay? = none,
+  shown_unit: Unit? = none,
 ) -> List<Text> {
   // So it stops no manager's open form.
   claim identical(db.meals, (old db).meals)
@@ -41,7 +42,15 @@ export mutation take_food(
     }
 
     entry_ids.push(
-      take_from(edit db, edit tx, pick.delivery_id, quantity, for_meal, "picks[{i}].quantity")
+      take_from(
+        edit db,
+        edit tx,
+        pick.delivery_id,
+        quantity,
+        for_meal,
+        shown_unit,
+        "picks[{i}].quantity",
+      )
     )
   }
 
@@ -55,9 +64,11 @@ fn take_from(
   id: Str,
   quantity: Quantity,
   for_meal: MealDay?,
+  shown_unit: Unit?,
   field: Str,
 ) -> Text {
   var delivery = delivery_to_take(db, id, quantity, db.today(tx.now), field)
+  access.check_unit(db, delivery.food_id, shown_unit)
   meal = for_meal.map(it => meal_to_take_for(db, it, delivery.food_id, db.today(tx.now)))
   if for_meal is some(chosen) and meal is some(planned) {
     check_lasts(delivery.use_by, chosen.date, planned.name, field)
@@ -124,8 +135,16 @@ fn delivery_to_take(db: State, id: Str, quantity: Quantity, today: Date, field: 
 }
 
 // Food can spoil early, so this doesn't wait for its date.
-export mutation throw_out(edit db: State, edit tx: Tx, id: Text, quantity: Quantity, reason: Note) {
+export mutation throw_out(
+  edit db: State,
+  edit tx: Tx,
+  id: Text,
+  quantity: Quantity,
+  reason: Note,
+  shown_unit: Unit? = none,
+) {
   var delivery = access.delivery(db, id)
+  access.check_unit(db, delivery.food_id, shown_unit)
   check_free(delivery, quantity, db.unit_of(delivery), "quantity")
   delivery.apply(:thrown_out, quantity)
   _ = log.save(edit db, edit tx, id, delivery, :thrown_out, quantity, note: reason)

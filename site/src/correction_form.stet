@@ -41,7 +41,7 @@ pub view CorrectionDialog(opened: ShelvedDelivery, stock: Stock, on.close) {
       edits={edit @draft}
       key={opened.id}
       on.submit={
-        await Server.deliveries.correct(opened.id, form)
+        await Server.deliveries.correct(opened.id, form, shown_unit: @unit)
         on.close()
       }
     >

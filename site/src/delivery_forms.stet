@@ -4,6 +4,7 @@ import text_search
 import widgets/combobox
 import widgets/toasts
 import ../../share/food_names
+import ../../share/unit_change
 import ../../share/units { Unit }
 import ../../src/deliveries { Details, FoodChoice }
 import ../../src/foods { FoodName, ListedFood, Naming }
@@ -20,23 +21,31 @@ pub view RecordDialog(known: List<ListedFood>, food_name: Str = "", on.close) {
   var typed = Text(food_name)
   var new_unit = Unit.kg
 
-  // The food is settled as its name is entered, since it may then be renamed or removed. One that
-  // someone else adds meanwhile will only do if it's counted in the same unit.
+  // The food and its unit are settled as its name is entered, since it may then be changed or
+  // removed. One that someone else adds meanwhile will only do if it's counted in the same unit.
   var entered = named(known, food_name)
   live added = named(known.filter(food => food.unit == @new_unit), @typed)
   live chosen = if @entered is none { @added } else { @entered }
   live unit = @chosen?.unit else @new_unit
 
   fn record(name: FoodName, details: Details) {
+    food = copy @chosen
     summary =
-      "Recorded {@unit.amount(details.quantity)} of {food_names.tidy(@chosen?.name else name)}."
-    choice: FoodChoice = if @chosen is some(food) {
-      :known(food.id)
+      "Recorded {@unit.amount(details.quantity)} of {food_names.tidy(food?.name else name)}."
+    choice: FoodChoice = if food is some(listed) {
+      :known(listed.id)
     } else {
       :unlisted(Naming { name, unit: @unit })
     }
 
-    _ = await Server.deliveries.record(choice, details)
+    _ = await Server.deliveries.record(choice, details, @unit) catch refusal {
+      if unit_change.unit_in(refusal) is some(saved_unit) {
+        @entered = food.map(it => ListedFood { ..it, unit: saved_unit })
+      }
+
+      fail refusal
+    }
+
     toasts.show(summary, kind: :success)
   }
 

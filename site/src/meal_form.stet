@@ -7,6 +7,7 @@ import time { Date }
 import widgets/combobox { Option }
 import widgets/toasts
 import ../../share/food_names
+import ../../share/units { Unit }
 import ../../src/meals { Line, MealDetails, PlannedMeal }
 import ../../src/plan { PlanFood, PlanWeek }
 import ./dates
@@ -20,7 +21,7 @@ pub view NewMealDialog(week: PlanWeek, date: Date, on.close) {
 
   fn save(details: MealDetails) {
     summary = "Planned {details.name} for {dates.short(details.date, week.today)}."
-    _ = await Server.meals.add(details)
+    _ = await Server.meals.add(details, shown_units(@draft, week.foods))
     toasts.show(summary, kind: :success)
   }
 
@@ -52,7 +53,7 @@ pub view ChangeMealDialog(week: PlanWeek, opened: PlannedMeal, on.close) {
       edits={edit @draft}
       key={opened.id}
       on.submit={
-        await Server.meals.update(opened.id, form)
+        await Server.meals.update(opened.id, form, shown_units: shown_units(@draft, week.foods))
         toasts.show("The meal is changed.", kind: :success)
         on.close()
       }
@@ -74,6 +75,11 @@ pub view ChangeMealDialog(week: PlanWeek, opened: PlannedMeal, on.close) {
       <DialogButtons accept="Save the meal" on.cancel={on.close()}/>
     </form>
   </FormDialog>
+}
+
+fn shown_units(meal: Draft<MealDetails>, foods: [PlanFood]) -> Map<Text, Unit> {
+  chosen = foods.filter(food => meal.lines.any(line => (line.food_id.value() else none) == food.id))
+  Map.of(chosen, food => (food.id, food.unit))
 }
 
 view MealFields(edit meal: Draft<MealDetails>, foods: List<PlanFood>) {

@@ -95,11 +95,11 @@ pub view MoveDialog(opened: OpenMove, stocks: [Stock], today: Date, on.close) {
 // Returns false if the manager was warned, and canceled.
 fn send(move: Move, food: ListedFood, id: Text, quantity: Quantity, note: Note) -> Bool {
   match move {
-    :set_aside => await Server.giving.set_aside(id, quantity)
-    :put_back => await Server.giving.put_back(id, quantity)
+    :set_aside => await Server.giving.set_aside(id, quantity, food.unit)
+    :put_back => await Server.giving.put_back(id, quantity, food.unit)
     :hand_over => return await hand_over(food, id, quantity, note)
-    :throw_out => await Server.shelves.throw_out(id, quantity, note)
-    :throw_out_uncollected => await Server.giving.throw_out(id, quantity, note)
+    :throw_out => await Server.shelves.throw_out(id, quantity, note, food.unit)
+    :throw_out_uncollected => await Server.giving.throw_out(id, quantity, note, food.unit)
   }
 
   true
@@ -109,7 +109,7 @@ fn send(move: Move, food: ListedFood, id: Text, quantity: Quantity, note: Note) 
 fn hand_over(food: ListedFood, id: Text, quantity: Quantity, recipient: Note) -> Bool {
   var confirmed: Size = 0
   loop {
-    await Server.giving.hand_over(id, quantity, recipient, confirmed) catch refusal {
+    await Server.giving.hand_over(id, quantity, recipient, confirmed, food.unit) catch refusal {
       shortfall = shortfall_warning.units_in(refusal) else fail refusal
       if not await dialog.confirm(
         "This leaves the kitchen {food.unit.amount(shortfall)} short",

@@ -32,7 +32,7 @@ pub view TakeDialog(stock: Stock, today: Date, on.close) {
     amount = @unit.amount(picks.sum(it => it.quantity else 0))
     purpose = @meal.map(it => " for {it.name}") else ""
     summary = "You took {amount} of {stock.food.name}{purpose}."
-    entry_ids = await Server.shelves.take_food(picks, @meal?.day)
+    entry_ids = await Server.shelves.take_food(picks, @meal?.day, @unit)
     offer_undo(summary, entry_ids)
   }
 
