@@ -1,10 +1,13 @@
 import test_tabs { css, role }
 import server/saved_state
-import server/scenarios { TestClient }
+import server/scenarios { TestClient, wait }
 import ./account { signed_in }
 import ./main { play }
+import ./meals { stew }
 import ./people { invited }
 import ./roles { Role }
+import ./sample_kitchen { march }
+import ./plan
 
 with scenarios
 
@@ -79,6 +82,37 @@ test "a name with two spaces is the same food as with one" with test_tabs {
     tab.type("Use by", "2027-03-02")
     tab.click("Record")
     expect tab.is_visible("Recorded 3 liters of Oat milk.")
+  })
+}
+
+test "a name with a phone's curly apostrophe is the same food as with a straight one"
+    with test_tabs {
+  play(() => {
+    (manager, ann) = (signed_in("admin"), invited("ann").0)
+    cheese = add_food(manager, "Goat's cheese", :kg, 0)
+    _ = manager.send(Server.meals.add(stew(cheese, 7, march(3))))
+    tab = ann.open_tab("/")
+    tab.click("Record a delivery")
+    tab.type("Which food", "goat’s cheese")
+    expect not tab.has_text(css("dialog"), "will be added")
+    expect tab.texts(role(:option)) == ["Goat's cheese"]
+    tab.type("How much", "7")
+    tab.type("Use by", "2027-03-06")
+    tab.click("Record")
+    expect tab.is_visible("Recorded 7 kg of Goat's cheese.")
+    expect ann.send(Server.foods.list()).map(it => it.name) == ["Goat's cheese"]
+    expect ann.send(Server.plan.week()).short_foods.is_empty()
+
+    (rice, curly) = (add_food(manager, "Rice", :kg, none), Naming { name: "Goat’s cheese" })
+    expect manager.send(Server.foods.add(curly)) fails e
+      and e.message == "The pantry already has Goat's cheese."
+    expect manager.send(Server.foods.rename(rice, Edit.of(Naming { name: "Rice" }, curly))) fails e
+      and e.message == "The pantry already has Goat's cheese."
+    _ = add_food(manager, "Goats cheese", :kg, none)
+
+    tab.type("Find a food", "goat’s")
+    wait(1s)
+    expect tab.texts(css("tbody .food-name")) == ["Goat's cheese"]
   })
 }
 
