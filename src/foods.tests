@@ -151,27 +151,48 @@ table Product     | first: Str | second: Str {
   oat_milk        | "Oat"      | "milk"
   oat_bran        | "Oat"      | "bran"
   split_elsewhere | "Oatm"     | "ilk"
+  goats_cheese    | "Goat's"   | `"cheese"`
+  goats_plural    | "Goats"    | `"cheese"`
 }
 
-data Spelling { product: Product, gap: Gap, is_in_capitals: Bool }
+table Marks | apostrophe: Str | quote: Str {
+  straight  | "'"             | `"`
+  opening   | "‘"             | "“"
+  closing   | "’"             | "”"
+  mixed     | "’"             | `"`
+}
+
+data Spelling { product: Product, gap: Gap, marks: Marks, is_in_capitals: Bool }
 
 fn Spelling.name(self) -> FoodName {
   name = "{@product.first}{@gap.text}{@product.second}"
+    .replace("'", @marks.apostrophe)
+    .replace(`"`, @marks.quote)
   if @is_in_capitals { name.upper_ascii() } else { name }
 }
 
-// An earlier release saved names as they were typed, so some may differ only in their spaces.
+fn Spelling.differs_only_in_capitals(self, other: Spelling) -> Bool {
+  @name().equals_no_case_ascii(other.name())
+}
+
+// Earlier releases saved names as they were typed, so some may differ only in spaces or in marks.
+fn as_saved(earlier: [Spelling]) -> List<Spelling> {
+  var saved = List<Spelling>()
+  for it in earlier {
+    if not saved.any(other => other.differs_only_in_capitals(it)) { saved.push(it) }
+  }
+
+  saved
+}
+
 test "a typed name has single spaces and makes no twin, whatever names are saved" (
   earlier: List<Spelling>,
   typed: Spelling,
   is_new: Bool,
 ) {
-  var db = State {}, saved = List<Spelling>()
-  for it in earlier {
-    if saved.any(other => other.product == it.product and other.gap == it.gap) { continue }
-    db.foods.put("{saved.size}", Food { name: it.name(), unit: :kg })
-    saved.push(it)
-  }
+  var db = State {}
+  saved = as_saved(earlier)
+  for i, it in saved { db.foods.put("{i}", Food { name: it.name(), unit: :kg }) }
 
   var tx = saved_state.fake_tx("mo", Moment.epoch(), Role.manager.rank())
   (naming, plain) = (Naming { name: typed.name(), unit: :tub }, Spelling { ..typed, gap: :one })
@@ -185,13 +206,32 @@ test "a typed name has single spaces and makes no twin, whatever names are saved
   own = saved[0]
   change = Edit.of(Naming { name: own.name() }, naming)
   renamed = some(rename(edit db, edit tx, "0", change).name) catch _ { none }
-  has_that_name = own.product == typed.product and own.gap is :one
+  has_that_name = own.differs_only_in_capitals(plain)
   expect renamed
-    == if typed == own {
+    == if typed.name() == own.name() {
       own.name()
     } else if has_that_name or twins.all(it => it == own) {
       plain.name()
     } else {
       none
     }
+}
+
+test "a delivery goes to the food of that exact name, or else to the most plainly written" (
+  earlier: List<Spelling>,
+  typed: Spelling,
+) {
+  saved = as_saved(earlier)
+  twins = saved.filter(it => it.product == typed.product)
+  found = food_names.find(saved.map(it => Text(it.name())), typed.name()).map(i => copy saved[i])
+  expect found?.product == twins.first()?.product
+  chosen = found else return
+  if twins.any(it => it.name() == typed.name()) {
+    expect chosen.name() == typed.name()
+    return
+  }
+
+  for plainer in [Spelling { ..chosen, marks: :straight }, Spelling { ..chosen, gap: :one }] {
+    expect twins.all(it => it == chosen or not it.differs_only_in_capitals(plainer))
+  }
 }
