@@ -74,6 +74,7 @@ None.
 - A new delivery can't have a date that has passed, though a correction can give it one.
 - Two foods can't have the same name, whatever their capitals. A food can only be removed when none of it is on the shelves, and its entries stay in the log.
 - In a food's name that's typed, a run of spaces counts as one. Saved names stay until they're edited, so two foods may still differ only in their spaces. A delivery then goes to the one whose exact name was picked or typed, or else to the one with single spaces.
+- When foods' names are compared, ‘ and ’ count as ', and “ and ” as ". A name is saved with the marks that were typed. Two saved foods that differ only in this way both stay usable, and a delivery goes to the one whose exact name was picked or typed, or else to the one with straight marks.
 - Changing a food's unit only changes the word, and converts no amounts. Record a delivery keeps the unit that the food had when it was named, until a save is refused. Other dialogs show a new unit as soon as their page hears of it.
 - A take can be from up to 50 deliveries. It's saved whole or not at all, and so is the Undo that's offered just after it.
 - A dialog saves the amount and the food that it was filled in with, or is refused, whatever others have done meanwhile.

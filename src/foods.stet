@@ -84,16 +84,16 @@ export mutation remove(edit db: State, edit tx: Tx, id: Text) {
 }
 
 // Tidies a name for the food `id`, and refuses one that another food has. A food can keep the name
-// that it has, even if an earlier release let that differ from another's only in its spaces.
+// that it has, in any capitals, even if an earlier release gave another food one with the same key.
 fn free_name(db: State, id: Str, typed: FoodName) -> FoodName {
-  (own, wanted) = (db.foods.get(id)?.name, food_names.key_of(typed))
+  (own, tidied) = (db.foods.get(id)?.name, food_names.tidy(typed))
   if own == typed { return typed }
-  if own.map(name => unicode.name_key(name)) != wanted {
-    for row in db.foods.all_with_key(it => it.tidy_name, wanted) {
+  if own.map(name => unicode.name_key(name)) != unicode.name_key(tidied) {
+    for row in db.foods.all_with_key(it => it.tidy_name, food_names.key_of(typed)) {
       if row.key() == id { continue }
       fail calls.invalid("The pantry already has {row.value().name}.", field: "name")
     }
   }
 
-  FoodName.of(food_names.tidy(typed)) else fail calls.invalid("Enter a name.", field: "name")
+  FoodName.of(tidied) else fail calls.invalid("Enter a name.", field: "name")
 }

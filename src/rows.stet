@@ -26,7 +26,8 @@ pub data Schedule {
 // A food that's removed keeps its row, since the log still names it.
 pub data Food { name: FoodName, unit: Unit, weekly_need: Count? = none, is_removed: Bool = false }
 
-// `tidy_name` can't be unique, since an earlier release saved names that differ only in spaces.
+// `tidy_name` can't be unique, since earlier releases saved names that differ only in spaces, or
+// in straight and curly marks.
 pub data FoodIndexes { name: store.Index<Text>, tidy_name: store.Index<Text> }
 
 pub FoodIndexes is store.Indexes<Text, Food> {
