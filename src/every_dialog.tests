@@ -18,9 +18,9 @@ with scenarios, test_tabs
 
 // Bo, a second manager, has taken 2 of Friday's milk, and 1 is set aside. There's no rice, a stew
 // is planned for Saturday, and Cy is invited.
-data Scene { kitchen: Sample, bo: TestClient, bo_id: Text, rice: Text, meal: PlannedMeal }
+pub data Scene { kitchen: Sample, bo: TestClient, bo_id: Text, rice: Text, meal: PlannedMeal }
 
-fn Scene.new() -> Scene {
+pub fn Scene.new() -> Scene {
   (kitchen, (bo, bo_id)) = (milk_kitchen(), invited("bo", :manager))
   bo.send(Server.giving.set_aside(kitchen.late, 1))
   _ = bo.send(taking(kitchen.late, 2))
@@ -45,7 +45,7 @@ fn Scene.facts(self) -> List<Text> {
     + manager.send(Server.people.list()).map(it => "{it.email} is {it.name}")
 }
 
-table Dialog       | screen: Str | accept: Str           | fact: Str {
+pub table Dialog   | screen: Str | accept: Str           | fact: Str {
   take_in_pantry   | "/"         | "Take it"             | "Taken 3 liters of Milk"
   record_in_pantry | "/"         | "Record"              | "Delivered 12 liters of Milk"
   take_milk        | "/foods/ID" | "Take it"             | "Taken 3 liters of Milk"
@@ -68,9 +68,11 @@ table Dialog       | screen: Str | accept: Str           | fact: Str {
   rename_person    | "/people"   | "Change name"         | "cy@example.com is Cyril"
 }
 
+pub const with_amounts: List<Dialog> = [:take_in_pantry, :record_in_pantry, :take_milk, :record_milk, :correct, :throw_out, :put_back, :set_aside, :hand_over, :uncollected, :plan_meal, :change_meal]
+
 // Returns Bo's tab, where the dialog is filled in and ready to save.
-fn Scene.open(self, dialog: Dialog) -> BrowserTab {
-  tab = @bo.open_tab(dialog.screen.replace("ID", @kitchen.milk))
+pub fn Scene.open(self, dialog: Dialog, browser: Str = "") -> BrowserTab {
+  tab = @bo.open_tab(dialog.screen.replace("ID", @kitchen.milk), browser: browser)
   match dialog {
     :take_in_pantry | :take_milk => {
       tab.click("Take Milk")
@@ -124,6 +126,7 @@ fn Scene.open(self, dialog: Dialog) -> BrowserTab {
     }
   }
 
+  expect with_amounts.has(dialog) == (tab.count(css("dialog [inputmode=numeric]")) > 0)
   tab
 }
 
@@ -196,11 +199,10 @@ fn in_kg(fact: Str) -> Text { fact.replace("liters", "kg").replace("liter", "kg"
 
 test "no amount is saved in a unit that its dialog didn't show" {
   set_time_limit(5m)
-  (dialog, has_heard) = (each(Dialog.all), each(true, false))
+  (dialog, has_heard) = (each(with_amounts), each(true, false))
   play(() => {
     scene = Scene()
     tab = scene.open(dialog)
-    if tab.count(css("dialog [inputmode=numeric]")) == 0 { return }
     earlier = scene.facts()
     change_unit(scene.kitchen.manager, scene.kitchen.milk, :kg)
     if has_heard { wait(10s) }
