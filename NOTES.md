@@ -63,6 +63,7 @@ None.
 
 ## Other rules
 - Amounts are whole numbers of a food's unit, up to 100,000. The forecast rounds its running total to the nearest unit, with halves going up, after the takes have come off. So at 1 a week, it needs a unit on the fourth day.
+- Every field for an amount shows all of its digits, with any unit, on screens from 360 px wide.
 - What has been taken today for no meal comes off today's share and what its meals still need, together, down to nothing. Taking more or less than that doesn't change other days' needs, though it can change which of them are rounded up.
 - Of two deliveries with the same date, the one that was recorded first is used first.
 - Of a food with no weekly need, what meals use "will be used". The rest has no forecast, and can't be set aside. A need of 0 means that the rest will be left over.

@@ -5,6 +5,7 @@
 :root {
   --radius: 10px;
   --font-size: 15px;
+  --amount-width: 11rem; /* room for 100,000 beside the longest unit */
   --font-heading: "Iowan Old Style", Charter, Georgia, serif;
 }
 
@@ -24,16 +25,17 @@ main.flow > section { border-top: 1px solid var(--border) }
 .with-aside { display: grid; gap: 2rem; align-items: start; grid-template-columns: minmax(0, 1fr) }
 @media (width >= 60rem) { .with-aside { grid-template-columns: minmax(0, 1fr) 20rem } }
 
-.form-dialog { width: 28rem; text-align: start; white-space: normal; font-weight: normal }
+.form-dialog { width: 31rem; text-align: start; white-space: normal; font-weight: normal }
 .form-dialog p { margin: 0 }
 .pair { display: grid; grid-template-columns: repeat(2, minmax(0, 1fr)); gap: 1rem }
+.pair:has([inputmode=numeric]) { grid-template-columns: repeat(auto-fit, minmax(var(--amount-width), 1fr)) }
 .need { justify-content: end }
-.need > label { width: 9.5rem; flex: none }
+.need > label { width: var(--amount-width); flex: none }
 .need > .field-error { order: 1; flex-basis: 100%; white-space: normal }
 
 @media (width < 40rem) {
   .need { justify-content: start }
-  .need > label { width: 6.6rem }
+  td:has(.need) { flex-basis: 100% }
 }
 
 .food-name { font: 600 1.1rem var(--font-heading); overflow-wrap: anywhere }

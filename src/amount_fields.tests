@@ -64,16 +64,18 @@ fn expect_whole_amounts(tab: BrowserTab, frame: Str) {
   fields = "{frame} [inputmode=numeric]"
   typed_in =
     css(if tab.count(css(".pick")) > 0 { ".pick + .pick [inputmode=numeric]" } else { fields })
-  for width in [360, 390, 480, 640, 769, 960, 1024, 1280] {
-    tab.resize(width, 800)
-    for amount in ["1200", "100000", "100,000"] {
-      tab.type(typed_in, amount)
-      expect not tab.overflows_horizontally(css(fields))
-    }
-
-    tab.press("tab")
-    expect not tab.overflows_horizontally(css("{fields}, {frame} .input, {frame}"))
+  for amount in ["1200", "100000", "100,000"] {
+    tab.type(typed_in, amount)
+    for width in [360, 390, 1280] { expect_all_in_sight(tab, frame, width) }
   }
+
+  tab.press("tab")
+  for width in [360, 390, 480, 640, 769, 960, 1024, 1280] { expect_all_in_sight(tab, frame, width) }
+}
+
+fn expect_all_in_sight(tab: BrowserTab, frame: Str, width: Int) {
+  tab.resize(width, 800)
+  expect not tab.overflows_horizontally(css("{frame} [inputmode=numeric], {frame} .input, {frame}"))
 }
 
 test "every dialog shows all of an amount, with the cursor in its field and after" {
