@@ -14,7 +14,7 @@ TAKES_A_MEAL = 10
 def add_meal(foods, day, is_weekly=False, amount=AMOUNT, name="é" * 60):
     lines = [{"id": food, "food_id": food, "amount": amount} for food in foods]
     details = {"name": name, "date": str(day), "is_weekly": is_weekly, "lines": lines}
-    return call("meals/add", details=details)
+    return call("meals/add", details=details, shown_units={food: "kg" for food in foods})
 
 
 def is_refused(*arguments, **options):
@@ -84,7 +84,7 @@ def take_for_meals(foods, days):
 
     def take(delivery, meal):
         picks = [{"delivery_id": delivery, "quantity": 1}] * 50
-        call("shelves/take_food", picks=picks, for_meal=meal)
+        call("shelves/take_food", picks=picks, for_meal=meal, shown_unit="kg")
 
     with ThreadPoolExecutor(8) as cooks:
         list(cooks.map(lambda each: take(*each), takes * TAKES_A_MEAL))
@@ -96,6 +96,22 @@ def take_for_meals(foods, days):
     assert [food["total"] for food in week["short_foods"]] == [short] * FOODS
     needs = [meal["needed"] for each in timed("pantry/all") for meal in each["offered_meals"]]
     assert needs.count(AMOUNT - 50 * TAKES_A_MEAL) == len(takes)
+    correct_dates({delivery for delivery, _ in takes}, days, len(takes))
+
+
+def correct_dates(deliveries, days, take_count):
+    """What was taken for the third day's meals then doesn't last, which is half of it."""
+    was = {"quantity": AMOUNT, "use_by": "9999-12-31", "source": ""}
+    for delivery in deliveries:
+        change = {"was": was, "now": was | {"use_by": str(days[1])}}
+        call("deliveries/correct", id=delivery, change=change, shown_unit="kg")
+
+    week = timed("plan/week", wanted=str(days[0]))
+    takes = [each for food in week["foods"] for each in food["takes"]]
+    assert len(takes) == take_count
+    for each in takes:
+        lasting = 50 * TAKES_A_MEAL if each["date"] == str(days[1]) else 0
+        assert (each["quantity"], each["not_lasting"]) == (lasting, 50 * TAKES_A_MEAL - lasting)
 
 
 run(check)
