@@ -18,7 +18,7 @@ None.
 
 ### Dialogs
 - Whatever others change in the pantry, the plan or the Log, an open dialog stays, and saves what it showed or says why it can't. That holds wherever its row or button goes, even on the screen of a food that's removed.
-- No amount is saved in a unit that its dialog didn't show, even if that page hasn't heard of a change of unit. The refusal names the new unit, and the dialog then shows that, keeps what was typed, and can be saved.
+- No amount that's entered in a dialog is saved in a unit that it didn't show, even if that page hasn't heard of a change of unit. The refusal names the new unit, and the dialog then shows that, keeps what was typed, and can be saved.
 
 ### The shelves
 - Nobody can take units that are set aside, even from a screen that was opened earlier.

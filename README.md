@@ -2,8 +2,8 @@
 
 A shared pantry list for a community kitchen. It plays each food's usual pace forward, earliest dates first, with the meals that are planned, to show how much of each delivery will expire before anyone gets to it, and where the kitchen will run short.
 
-- **Pantry:** cooks record deliveries and note what they take, which can be for one meal of the next seven days. Each food has a day-by-day forecast, where the manager can try another weekly need before saving it.
-- **Plan:** seven days at a time, with their meals and closed dates, what has been taken for each meal, and a shopping list of what runs short. Everyone sees it, and only managers change it.
+- **Pantry:** cooks record deliveries and note what they take, which can be for one meal of the next seven days if it will last until then. Each food has a day-by-day forecast, where the manager can try another weekly need before saving it.
+- **Plan:** seven days at a time, with their meals and closed dates, what has been taken for each meal and whether it will last, and a shopping list of what runs short. Everyone sees it, and only managers change it.
 - **Surplus:** the manager sets aside what will be left over, and notes who it was given to. Cooks can't take it. If some is needed again, the screen says how much, and a hand-over that would leave the kitchen short asks first.
 - **Normal week:** how much of each food a week needs, and which days the kitchen cooks.
 - **Log:** who did what, with Undo for mistakes, and each month's totals.
@@ -32,7 +32,7 @@ Sign in at http://127.0.0.1:8080 as that first manager, and invite the cooks fro
 - The forecast gets each of a food's deliveries once, without what's taken, set aside, given away or thrown out.
 - It goes by the saved need and cooking days, and by all of that food's takes today that were for no meal and weren't undone.
 - Every closed date from today on is found, and so is each meal that names the food and is weekly, today or later. Handing those to the forecast, with each meal's amount and dates, is only tested.
-- For each meal that it has, the forecast counts just what the log has as taken for that meal and date, and not undone.
+- For each meal that it has, the forecast counts just what the log has as taken for that meal and date, and not undone, from deliveries whose date on record is that day or later. So food that's too old by then covers none of the meal, even if its date was corrected after the take.
 - What a food's screen gives as taken today has the takes for meals too.
 - The pantry lists every food that isn't removed. A food lists each delivery that's on its shelf once. Its surplus is what the forecast leaves of that very delivery, or none once its date has passed or if the food has no weekly need.
 - The Pantry's first short day is the forecast's, within seven days.
@@ -48,7 +48,7 @@ Sign in at http://127.0.0.1:8080 as that first manager, and invite the cooks fro
 - Only a delivery's surplus is set aside, and the forecast then uses as much of that food as it did before, for meals too. A later change can still leave the kitchen short.
 - A food isn't removed while any is on the shelves, and gets none back afterward. Nor is it removed while a meal that's weekly, today or later names it, and no meal is added or changed to have a removed food.
 - A new date in the plan is from today to 365 days ahead.
-- A take is only for a meal that names its food, on one of that meal's dates in the seven from today that isn't skipped or closed.
+- A take is only for a meal that names its food, on one of that meal's dates in the seven from today that isn't skipped or closed. It's only from deliveries that last until that date.
 - A cook corrects only their own deliveries, and undoes only their own entries.
 - Each delivery's counts agree with the log, whose entries are never removed or rewritten, only marked as undone. A new entry has today's date and its delivery's food.
 - No change adds more than 50 entries. Nothing limits how many changes there are.
@@ -56,11 +56,13 @@ Sign in at http://127.0.0.1:8080 as that first manager, and invite the cooks fro
 **Checked on every hand-over** (src/giving.stet): it's proved to be refused if it leaves the kitchen shorter than the manager has confirmed. That counts all other set-aside food as if it were put back. The claim covers the one request that gives food away. That the page sends the number that the manager saw is only tested.
 
 **Proved of taking, giving and undoing** (src/shelves.stet, giving.stet and log.stet):
-- A take's checks pass any amount that's free and still good, and any meal that it may be for. That the whole take is then accepted is only tested.
+- A take's checks pass any amount that's free and still good, and any meal that it may be for, up to and on the use-by date. That the whole take is then accepted is only tested.
 - A take changes no meal.
-- While a delivery is good, a manager can set aside any of its surplus. They can hand over any of that, once they've confirmed any shortfall.
+- While a delivery is good, a manager can set aside any of its surplus. They can hand over any of that, once they've confirmed any shortfall. Both are refused if the request names a unit that the food doesn't have.
 - The Log offers to undo an entry just when the server would accept that. Which entries those are is only tested.
 - Undoing a gift in the Log sets all of it aside again, and frees none. So does undoing an entry that says set-aside food was thrown out.
+
+**Proved of recording** (src/deliveries.stet): a delivery whose request names a unit is only saved if its food has that unit.
 
 **Proved of the Log** (src/log.stet): no reply has more than 10,000 entries. That a month's parts have each of its entries once is only tested.
 
@@ -74,10 +76,12 @@ Sign in at http://127.0.0.1:8080 as that first manager, and invite the cooks fro
 - That takes and the other requests are accepted when they should be, and are saved as they were asked for. src/routes.tests compares the server with a plain model over generated days.
 - That a request is saved just once, through races, lost replies and crashes.
 - That a meal's change or removal doesn't overwrite another manager's, that its foods differ, and that changing the plan puts nothing back.
-- Which meals the Take dialog lists, what Plan shows as taken and marks as short for a meal, and the meal's name and date in the Log.
-- That a dialog saves what it showed, whatever others change while it's open (src/open_dialogs.tests and take_form.tests), and that a take is undone whole. REVIEWS.md has two cases where a dialog closes instead.
+- Which meals the Take dialog lists and which deliveries it marks, what Plan and a food's screen show as taken or as not lasting, what Plan marks as short for a meal, and the meal's name and date in the Log.
+- That a dialog saves what it showed, whatever others change while it's open (src/open_dialogs.tests and take_form.tests), and that a take is undone whole.
+- That every dialog stays open when its row or button goes, and that each sends the unit that it shows and is refused if that has changed (src/every_dialog.tests).
+- That every field for an amount shows all of its digits, in Chromium at widths from 360 to 1,280 px (src/amount_fields.tests).
 - That the first of two deliveries with one date is used first, the takes of the last 7 days, and each month's totals.
-- That no name which is typed makes a second food by its capitals or its spaces.
+- That no name which is typed makes a second food by its capitals, its spaces or its curly marks, and which food a name then means.
 - That strangers see nothing, only managers manage people, and cooks see no email addresses. No table is private, since the whole kitchen shares them all.
 - The rest of the page.
 
@@ -91,7 +95,7 @@ Nobody has a quota, so these are what the server can bear. The figures are from 
 - With 1,095 one-off and 70 weekly meals of 20 foods each, every second week skipped and 351 dates closed, the Pantry and Plan take about 1 s (test/full_plan.py). That grows with the meals times the closed dates. Meals that have passed are kept, and are read too.
 
 ## Stet's parts
-The page uses the starter's look, data_table and its pagination, dialog, toasts, tabs, menus, tooltips, combobox and icons. The timeline doesn't use data_table, since it's a chart whose rows have to stay in date order, and in line with the days on a phone. Weekly needs don't use its grid, since each is a form that has to notice another manager's change. The shopping list doesn't use it either, since it has one order, and a line for each food reads better on a phone than a card. A meal's foods use the combobox, but not its MultiSelect, since each has an amount. The Take dialog's meal is a plain select and not the combobox, since a week has few to choose from, and a phone needs no keyboard for it. There are no shortcuts, as cooks will mostly be on phones and tablets.
+The page uses the starter's look, data_table and its pagination, dialog, toasts, tabs, menus, tooltips, combobox and icons. The timeline doesn't use data_table, since it's a chart whose rows have to stay in date order, and in line with the days on a phone. Weekly needs don't use its grid, since each is a form that has to notice another manager's change. The shopping list doesn't use it either, since it has one order, and a line for each food reads better on a phone than a card. A meal's foods use the combobox, but not its MultiSelect, since each has an amount. The Take dialog's meal is a plain select and not the combobox, since a week has few to choose from, and a phone needs no keyboard for it. The Log's Undo asks in an ordinary dialog, since `dialog.confirm` withdraws its question when the button's row leaves the page. There are no shortcuts, as cooks will mostly be on phones and tablets.
 
 ## Putting it online
 Stet's pages are experimental, and `stet doc KNOWN.pages` lists their known bugs.
