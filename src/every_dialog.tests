@@ -68,7 +68,10 @@ pub table Dialog   | screen: Str | accept: Str           | fact: Str {
   rename_person    | "/people"   | "Change name"         | "cy@example.com is Cyril"
 }
 
-pub const with_amounts: List<Dialog> = [:take_in_pantry, :record_in_pantry, :take_milk, :record_milk, :correct, :throw_out, :put_back, :set_aside, :hand_over, :uncollected, :plan_meal, :change_meal]
+pub const with_amounts: List<Dialog> = [
+  :take_in_pantry, :record_in_pantry, :take_milk, :record_milk, :correct, :throw_out, :put_back,
+  :set_aside, :hand_over, :uncollected, :plan_meal, :change_meal,
+]
 
 // Returns Bo's tab, where the dialog is filled in and ready to save.
 pub fn Scene.open(self, dialog: Dialog, browser: Str = "") -> BrowserTab {
