@@ -15,7 +15,7 @@ A shared pantry list for a community kitchen. It plays each food's usual pace fo
 
 Sign in at http://127.0.0.1:8080 as that first manager, and invite the cooks from People, in the menu under your name. With SMTP=log their links are printed, and not mailed. The server also starts with no settings, but then nobody can sign in. Any manager can rename anyone there, and demote or disable another manager.
 
-`stet test` runs the tests, which need Node 22.15 or later and Chromium, and `stet prove` checks the proofs. NOTES.md has the rules and the open questions. Start reading at share/forecast.stet and src/state.stet.
+`stet test` runs the tests, which need Node 22.15 or later and Chromium, and `stet prove` checks the proofs. NOTES.md has the rules. Start reading at share/forecast.stet and src/state.stet.
 
 ## What's proved and what's tested
 **Proved of the forecast,** for any pace, plan and deliveries (share/forecast.stet, pace.stet and food_plan.stet):
@@ -86,7 +86,15 @@ Sign in at http://127.0.0.1:8080 as that first manager, and invite the cooks fro
 - The rest of the page.
 
 ## Limits
-Nobody has a quota, so these are what the server can bear. The figures are from one run on an 8-core machine.
+These may surprise you:
+- An invitation still works after its sender is disabled or demoted, and People doesn't show that one couldn't be mailed.
+- Closing a run of dates asks no question, and they reopen one at a time.
+- A moved meal doesn't keep what was taken for it.
+- A delivery that's corrected down to what has left it can't be corrected again from its food's screen.
+- A new unit also changes the Log's earlier entries.
+- The meal form may name a food by its id when two managers' changes meet, or warn of unsaved text that was saved.
+
+Nobody has a quota, so the rest are what the server can bear. The figures are from one run on an 8-core machine.
 - The Log shows 10,000 of a month's entries at a time, and a search covers just those.
 - It reads the whole month for its totals, in about 0.3 s for each million entries. A month of 5 million opened. A request gets 10 s, so one of some 30 million wouldn't.
 - Every entry stays in memory, at about 300 MB for each million, and they have to fit in half of the server's.
