@@ -2,16 +2,15 @@ import server/access_test { Customer }
 import server/scenarios { anonymous }
 import server/two_worlds
 import ./account { signed_in }
-import ./foods { Naming, add_food }
-import ./main { play }
-import ./meals { stew }
-import ./people { invited }
-import ./sample_kitchen { Sample, deliver, march, milk_kitchen, shelved }
-import ./shelves { taking }
+import ./foods { Naming }
 import ./giving
-import ./pantry
-import ./plan
 import ./log
+import ./main { play }
+import ./pantry
+import ./people { invited }
+import ./plan
+import ./sample_kitchen { Sample, add_food, deliver, march, milk_kitchen, shelved, stew, taking }
+import ./meals
 
 // This finds each export by itself. It fails if a visitor or someone who has left can use one, or
 // if a cook can use what's only for managers. The pantry itself is shared.

@@ -3,9 +3,8 @@ import test_tabs { BrowserTab, css, open_blank_tab }
 import server/scenarios { TestClient }
 import ../share/units { Unit }
 import ./every_dialog { Scene, with_amounts }
-import ./foods { add_food, change_unit }
 import ./main { play }
-import ./planned { Larder }
+import ./sample_kitchen { Larder, add_food, change_unit }
 
 with scenarios, test_tabs
 

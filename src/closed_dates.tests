@@ -1,16 +1,14 @@
 import test_tabs
 import server/scenarios { TestClient, kill, start }
 import ./account { signed_in }
-import ./foods { add_food }
 import ./giving
 import ./main { play }
 import ./meal_form { choose_for_stew }
-import ./meals { stew }
+import ./page_steps { meals_shown, shopping_list }
 import ./pantry
 import ./people { invited }
-import ./plan { meals_shown, shopping_list }
-import ./sample_kitchen { Sample, deliver, march, milk_kitchen, shelved }
-import ./shelves { taking }
+import ./sample_kitchen { Sample, add_food, deliver, march, milk_kitchen, shelved, stew, taking }
+import ./meals
 
 with scenarios
 

@@ -1,12 +1,13 @@
 import test_tabs { BrowserTab, css, role }
 import server/scenarios { wait }
 import ./account { signed_in }
-import ./foods { add_food, change_unit }
 import ./giving
 import ./main { play }
+import ./page_steps { table_rows }
 import ./people { invited }
-import ./sample_kitchen { Sample, deliver, march, milk_kitchen, shelved, table_rows }
-import ./shelves { taking }
+import ./sample_kitchen {
+  Sample, add_food, change_unit, deliver, march, milk_kitchen, shelved, taking,
+}
 
 with scenarios
 

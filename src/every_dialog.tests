@@ -3,16 +3,17 @@
 import calls { Seen }
 import test_tabs { BrowserTab, css }
 import server/scenarios { TestClient, wait }
-import ./foods { add_food, change_unit }
 import ./giving
 import ./log
 import ./main { play }
-import ./meals { PlannedMeal, stew }
+import ./meals { PlannedMeal }
 import ./people { invited }
-import ./sample_kitchen { Sample, march, milk_kitchen }
-import ./shelves { taking }
-import ./vanishing_rows { add_a_page_of_foods }
 import ./plan
+import ./sample_kitchen {
+  Sample, add_a_page_of_foods, add_food, change_unit, march, milk_kitchen, stew, taking,
+}
+import ./shelves
+import ./foods
 
 with scenarios, test_tabs
 

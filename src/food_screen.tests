@@ -3,15 +3,16 @@ import test_tabs { BrowserTab, css, role }
 import server/scenarios { wait }
 import ../share/units { Count }
 import ./account { signed_in }
-import ./foods { add_food }
-import ./main { play }
-import ./meals { stew }
-import ./planned { Larder }
-import ./sample_kitchen { Sample, deliver, march, milk_kitchen, shelved, table_rows }
-import ./schedule { Schedule }
-import ./shelves { taking }
 import ./closed_dates
 import ./giving
+import ./main { play }
+import ./page_steps { table_rows }
+import ./sample_kitchen {
+  Larder, Sample, add_food, deliver, march, milk_kitchen, shelved, stew, taking,
+}
+import ./schedule { Schedule }
+import ./meals
+import ./foods
 
 with scenarios, test_tabs
 

@@ -3,26 +3,13 @@ import server/saved_state
 import server/scenarios { TestClient, wait }
 import ./account { signed_in }
 import ./main { play }
-import ./meals { stew }
 import ./people { invited }
-import ./roles { Role }
-import ./sample_kitchen { march }
 import ./plan
+import ./roles { Role }
+import ./sample_kitchen { add_food, march, stew }
+import ./meals
 
 with scenarios
-
-// Returns the new food's id.
-pub fn add_food(manager: TestClient, name: FoodName, unit: Unit, weekly_need: Count?) -> Text {
-  id = manager.send(Server.foods.add(Naming { name, unit }))
-  _ = manager.send(Server.foods.set_weekly_need(id, Edit<Count?>.of(none, weekly_need)))
-  id
-}
-
-pub fn change_unit(manager: TestClient, id: Str, unit: Unit) {
-  food = manager.send(Server.foods.list()).first_where(it => it.id == id) else panic("not listed")
-  was = Naming { name: food.name, unit: food.unit }
-  _ = manager.send(Server.foods.rename(id, Edit.of(was, Naming { ..was, unit })))
-}
 
 test "the manager adds a food, enters its need, renames it and removes it" with test_tabs {
   play(() => {

@@ -2,13 +2,13 @@ import calls { ExportCall }
 import tasks
 import test_tabs { BrowserTab, css }
 import server/scenarios { kill, start, wait }
-import ./foods { add_food }
 import ./log
 import ./main { play }
-import ./meals { stew }
+import ./page_steps { table_rows }
 import ./people { invited }
-import ./sample_kitchen { Sample, deliver, march, milk_kitchen, shelved, table_rows }
-import ./shelves { taking }
+import ./sample_kitchen { Sample, add_food, deliver, march, milk_kitchen, shelved, stew, taking }
+import ./meals
+import ./shelves
 
 with scenarios
 

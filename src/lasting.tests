@@ -6,10 +6,9 @@ import ../share/units { Quantity }
 import ./deliveries { Details }
 import ./log
 import ./main { play }
-import ./plan { meals_shown, shopping_list }
-import ./planned { Larder }
-import ./sample_kitchen { deliver, march, shelved }
-import ./shelves { taking }
+import ./page_steps { meals_shown, shopping_list }
+import ./sample_kitchen { Larder, deliver, march, shelved, taking }
+import ./plan
 
 with scenarios, test_tabs
 

@@ -5,16 +5,16 @@ import server/scenarios { TestClient, wait }
 import ../share/units { Quantity }
 import ./account { signed_in }
 import ./deliveries { Details }
-import ./foods { add_food }
 import ./giving
 import ./main { play }
 import ./meals { MealDetails }
+import ./page_steps { table_rows }
 import ./people { invited }
-import ./planned { Larder }
 import ./rows { Food }
-import ./sample_kitchen { Sample, deliver, march, milk_kitchen, shelved, table_rows }
+import ./sample_kitchen { Larder, Sample, add_food, deliver, march, milk_kitchen, shelved, taking }
 import ./schedule { Schedule }
-import ./shelves { Pick, taking }
+import ./shelves { Pick }
+import ./foods
 
 with scenarios
 

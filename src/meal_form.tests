@@ -2,12 +2,13 @@ import calls { Edit }
 import test_tabs { BrowserTab, css }
 import server/scenarios { TestClient, wait }
 import ./account { signed_in }
-import ./foods { add_food }
 import ./main { play }
-import ./meals { MealDetails, line_of, stew }
+import ./meals { MealDetails }
+import ./page_steps { meals_shown, shopping_list }
 import ./people { invited }
-import ./plan { meals_shown, shopping_list }
-import ./sample_kitchen { Sample, deliver, march, milk_kitchen, shelved }
+import ./sample_kitchen { Sample, add_food, deliver, line_of, march, milk_kitchen, shelved, stew }
+import ./plan
+import ./foods
 
 with scenarios, test_tabs
 

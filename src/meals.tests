@@ -1,23 +1,16 @@
 import tasks
 import server/scenarios { TestClient, kill, start, wait }
 import ./account { signed_in }
-import ./foods { add_food }
 import ./log
 import ./main { play }
 import ./pantry
 import ./people { invited }
-import ./sample_kitchen { Sample, deliver, march, milk_kitchen, shelved }
-import ./shelves { taking }
+import ./sample_kitchen {
+  Sample, add_food, deliver, line_of, march, milk_kitchen, shelved, stew, taking,
+}
+import ./foods
 
 with scenarios
-
-pub fn line_of(food_id: Str, amount: Quantity) -> Line {
-  Line { id: food_id, food_id: Text(food_id), amount }
-}
-
-pub fn stew(food_id: Str, amount: Quantity, date: Date, is_weekly: Bool = false) -> MealDetails {
-  MealDetails { name: "Stew", date, is_weekly, lines: [line_of(food_id, amount)] }
-}
 
 fn timings(client: TestClient, food_id: Str) -> List<Timing> {
   client.send(Server.pantry.one(food_id)).plan.meals.map(it => it.timing)

@@ -4,12 +4,11 @@ import calls { Edit }
 import test_tabs { BrowserTab, css }
 import server/scenarios { TestClient, wait }
 import ./deliveries { Details }
-import ./foods { Naming, add_food }
+import ./foods { Naming }
 import ./giving
 import ./log
 import ./main { play }
-import ./sample_kitchen { Sample, march, milk_kitchen }
-import ./shelves { taking }
+import ./sample_kitchen { Sample, add_food, march, milk_kitchen, taking }
 
 with scenarios, test_tabs
 

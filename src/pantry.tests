@@ -2,12 +2,11 @@ import calls { Edit }
 import test_tabs { css }
 import server/scenarios { wait }
 import ./account { signed_in }
-import ./foods { add_food }
 import ./main { play }
+import ./page_steps { table_rows }
 import ./people { invited }
-import ./sample_kitchen { Sample, deliver, march, milk_kitchen, shelved, table_rows }
+import ./sample_kitchen { Sample, add_food, deliver, march, milk_kitchen, shelved, taking }
 import ./schedule { Schedule }
-import ./shelves { taking }
 
 with scenarios
 

@@ -2,10 +2,11 @@ import test_tabs { open_tab }
 import server/scenarios { TestClient, anonymous, checkpoint }
 import ./account { mailed_code, signed_in }
 import ./main { play }
+import ./page_steps { table_rows }
 import ./people
 import ./reset
 import ./roles { Role }
-import ./sample_kitchen { milk_kitchen, table_rows }
+import ./sample_kitchen { milk_kitchen }
 
 // Returns someone whom the first manager has invited, and their account's id.
 pub fn invited(name: Str, role: Role = :cook) -> (TestClient, Text) {

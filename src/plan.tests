@@ -3,25 +3,15 @@ import test_tabs { BrowserTab, css }
 import server/scenarios { wait }
 import ./account { signed_in }
 import ./closed_dates
-import ./foods { add_food }
 import ./main { play }
-import ./meals { MealDetails, line_of, stew }
+import ./meals { MealDetails }
+import ./page_steps { meals_shown, shopping_list }
 import ./people { invited }
-import ./planned { Larder }
-import ./sample_kitchen { Sample, deliver, march, milk_kitchen }
+import ./sample_kitchen { Larder, Sample, add_food, deliver, line_of, march, milk_kitchen, stew }
 import ./schedule { Schedule }
+import ./foods
 
 with scenarios, test_tabs
-
-pub fn shopping_list(tab: BrowserTab) -> List<Text> {
-  tab.texts(css("#short a, #short small, #short strong")).chunks(3).map(it => it.join(" | "))
-}
-
-// The names, badges and foods of one day's meals.
-pub fn meals_shown(tab: BrowserTab, day: Str) -> List<Text> {
-  meal = "[aria-label='{day}'] .meal"
-  tab.texts(css("{meal} h3, {meal} > .row > .badge, {meal} li"))
-}
 
 test "with an empty plan, Plan and the Pantry say where each food runs short" {
   play(() => {

@@ -4,72 +4,18 @@ import tasks
 import test_tabs
 import server/scenarios { TestClient, kill, start, wait }
 import ../share/food_plan { MealDay }
-import ../share/shelf
-import ../share/units { Count, Quantity, Unit }
-import ./account { signed_in }
 import ./closed_dates
-import ./foods { add_food }
 import ./giving
 import ./log
 import ./main { play }
-import ./meals { MealDetails, PlannedMeal, stew }
+import ./meals { MealDetails }
 import ./pantry
 import ./people { invited }
+import ./sample_kitchen { Larder, add_food, deliver, march, taking }
 import ./schedule { Schedule }
-import ./sample_kitchen { deliver, march, shelved }
-import ./shelves { Pick, taking }
+import ./shelves { Pick }
 
 with scenarios
-
-// A kitchen with one delivery of one food. Its days are those of March.
-pub data Larder { manager: TestClient, ann: TestClient, food: Text, crate: Text }
-
-pub fn Larder.new(name: Str, unit: Unit, need: Count, quantity: Quantity, use_by: Int) -> Larder {
-  (manager, ann) = (signed_in("admin"), invited("ann").0)
-  food = add_food(manager, Text(name), unit, need)
-  Larder { manager, ann, food, crate: deliver(ann, food, quantity, march(use_by)) }
-}
-
-pub fn Larder.plan(
-  self,
-  name: Str,
-  amount: Quantity,
-  day: Int,
-  is_weekly: Bool = false,
-) -> PlannedMeal {
-  details = MealDetails { ..stew(@food, amount, march(day), is_weekly: is_weekly), name }
-  PlannedMeal { id: @manager.send(Server.meals.add(details)), details }
-}
-
-pub fn Larder.change(self, meal: PlannedMeal, details: MealDetails) -> PlannedMeal {
-  PlannedMeal {
-    ..meal,
-    details: @manager.send(Server.meals.update(meal.id, Edit.of(meal.details, details))),
-  }
-}
-
-pub fn Larder.taking_for(
-  self,
-  meal: PlannedMeal,
-  day: Int,
-  quantity: Count,
-) -> ExportCall<List<Text>> {
-  chosen = MealDay { meal_id: meal.id, date: march(day) }
-  Server.shelves.take_food([Pick { delivery_id: @crate, quantity }], chosen)
-}
-
-pub fn Larder.free(self) -> Int { shelved(@ann, @crate)?.free else 0 }
-pub fn Larder.left_over(self) -> Int { shelved(@ann, @crate)?.surplus else 0 }
-
-// What each of those days still needs, as the food's screen works it out.
-pub fn Larder.needs(self, days: [Int]) -> List<Int> {
-  page = @ann.send(Server.pantry.one(@food))
-  need = page.stock.food.weekly_need else 0
-  pace = shelf.replay(page.kitchen, need, page.stock.taken_for_no_meal, page.plan, []).pace
-  days.map(
-    day => pace.need_in(day - Int(pace.today.day) + 1) - pace.need_in(day - Int(pace.today.day))
-  )
-}
 
 test "a take for a meal comes off that meal, and too much changes no other need" with test_tabs {
   play(() => {

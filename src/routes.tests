@@ -7,12 +7,11 @@ import ../share/food_plan { MealDay }
 import ../share/units { Count }
 import ./account { signed_in }
 import ./deliveries { Details }
-import ./foods { add_food }
 import ./main { play }
-import ./meals { MealDetails, PlannedMeal, line_of }
+import ./meals { MealDetails, PlannedMeal }
 import ./people { invited }
-import ./sample_kitchen { deliver, march }
-import ./shelves { Pick, taking }
+import ./sample_kitchen { add_food, deliver, line_of, march, taking }
+import ./shelves { Pick }
 
 // ## The model
 

@@ -4,8 +4,7 @@ import ./account { sign_in_by_form, signed_in }
 import ./main { play }
 import ./pantry
 import ./people { invited }
-import ./sample_kitchen { Sample, deliver, march, milk_kitchen, shelved }
-import ./shelves { taking }
+import ./sample_kitchen { Sample, deliver, march, milk_kitchen, shelved, taking }
 
 with scenarios
 

@@ -3,18 +3,15 @@ import tasks
 import test_tabs { css }
 import server/scenarios { TestClient, kill, start, wait }
 import ./deliveries { Details }
-import ./main { play }
-import ./people { invited }
-import ./sample_kitchen { Sample, deliver, march, milk_kitchen, shelved, table_rows }
-import ./schedule { Schedule }
 import ./foods
 import ./log
+import ./main { play }
+import ./page_steps { table_rows }
+import ./people { invited }
+import ./sample_kitchen { Sample, deliver, march, milk_kitchen, shelved, taking }
+import ./schedule { Schedule }
 
 with scenarios
-
-pub fn taking(delivery_id: Str, quantity: Count) -> ExportCall<List<Text>> {
-  Server.shelves.take_food([Pick { delivery_id, quantity }])
-}
 
 test "a cook takes from two deliveries, and the forecast follows on every screen" with test_tabs {
   play(() => {

@@ -2,16 +2,15 @@ import tasks
 import test_tabs { BrowserTab, css }
 import server/scenarios { TestClient, wait }
 import ./account { signed_in }
-import ./foods { add_food }
 import ./giving
-import ./main { play }
-import ./meals { stew }
-import ./people { invited }
-import ./plan { meals_shown, shopping_list }
-import ./sample_kitchen { deliver, march, shelved }
-import ./shelves { taking }
 import ./log
+import ./main { play }
+import ./page_steps { meals_shown, shopping_list }
 import ./pantry
+import ./people { invited }
+import ./sample_kitchen { add_food, deliver, march, shelved, stew, taking }
+import ./shelves
+import ./meals
 
 with scenarios
 

@@ -3,13 +3,11 @@ import calls { Seen }
 import test_tabs { BrowserTab, css }
 import server/scenarios { wait }
 import ./closed_dates
-import ./foods { add_food }
 import ./giving
 import ./main { play }
-import ./meals { MealDetails, line_of, stew }
-import ./plan { meals_shown, shopping_list }
-import ./planned { Larder }
-import ./sample_kitchen { march, table_rows }
+import ./meals { MealDetails }
+import ./page_steps { meals_shown, shopping_list, table_rows }
+import ./sample_kitchen { Larder, add_food, line_of, march, stew }
 
 with scenarios, test_tabs
 

@@ -1,21 +1,12 @@
 // A dialog outlasts the row or the button that opened it.
 import test_tabs { css }
 import server/scenarios { TestClient, wait }
-import ./foods { add_food }
 import ./giving
 import ./main { play }
-import ./planned { Larder }
-import ./sample_kitchen { deliver, march, shelved }
-import ./shelves { taking }
+import ./sample_kitchen { Larder, add_a_page_of_foods, deliver, march, shelved, taking }
+import ./foods
 
 with scenarios, test_tabs
-
-// As many foods as a page of a table has rows, each with a delivery.
-pub fn add_a_page_of_foods(manager: TestClient, use_by: Int) {
-  for i in 0..25 {
-    _ = deliver(manager, add_food(manager, "Beans {i}", :can, 0), 1, march(use_by))
-  }
-}
 
 test "Take stays open when its food is sorted onto the Pantry's next page" {
   play(() => {
