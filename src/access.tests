@@ -6,11 +6,11 @@ import ./foods { Naming }
 import ./giving
 import ./log
 import ./main { play }
+import ./meals
 import ./pantry
 import ./people { invited }
 import ./plan
 import ./sample_kitchen { Sample, add_food, deliver, march, milk_kitchen, shelved, stew, taking }
-import ./meals
 
 // This finds each export by itself. It fails if a visitor or someone who has left can use one, or
 // if a cook can use what's only for managers. The pantry itself is shared.

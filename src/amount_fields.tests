@@ -4,6 +4,7 @@ import server/scenarios { TestClient }
 import ../share/units { Unit }
 import ./every_dialog { Scene, with_amounts }
 import ./main { play }
+import ./page_steps { open_record }
 import ./sample_kitchen { Larder, add_food, change_unit }
 
 with scenarios, test_tabs
@@ -40,8 +41,7 @@ test "the Take dialog shows all of 1200 portions on a wide screen" {
 // Which one that is depends on the font.
 fn widest_unit(client: TestClient) -> Unit {
   tab = client.open_tab("/")
-  tab.click("Record a delivery")
-  tab.type("Which food", "Kale")
+  open_record(tab, "Kale")
   widths = Unit.all.map(unit => {
     tab.type("Counted in", unit.many)
     tab.bounding_box(css("dialog .input > span")).width

@@ -3,12 +3,11 @@ import server/scenarios { TestClient, kill, start }
 import ./account { signed_in }
 import ./giving
 import ./main { play }
-import ./meal_form { choose_for_stew }
-import ./page_steps { meals_shown, shopping_list }
+import ./meals
+import ./page_steps { choose, meals_shown, shopping_list }
 import ./pantry
 import ./people { invited }
 import ./sample_kitchen { Sample, add_food, deliver, march, milk_kitchen, shelved, stew, taking }
-import ./meals
 
 with scenarios
 
@@ -77,7 +76,7 @@ test "a weekly meal is skipped and closed over, and then brought back" with test
     expect shopping_list(tab) == ["Chicken | First short on Thu, Mar 25 | 20 kg"]
     expect surpluses(manager, crates) == [10, 10]
     tab.visit("/plan?from=2027-03-08")
-    choose_for_stew(tab, "Thu, Mar 11", "Skip this date")
+    choose(tab, "More for Stew on Thu, Mar 11", "Skip this date")
     expect surpluses(manager, crates) == [10, 30]
     expect meals_shown(tab, "Thu, Mar 11") == ["Stew", "Weekly", "Skipped", "20 kg of Chicken"]
 
@@ -92,7 +91,7 @@ test "a weekly meal is skipped and closed over, and then brought back" with test
 
     tab.click("Reopen Thu, Mar 4")
     tab.click("Later")
-    choose_for_stew(tab, "Thu, Mar 11", "Restore this date")
+    choose(tab, "More for Stew on Thu, Mar 11", "Restore this date")
     expect surpluses(manager, crates) == [10, 10]
   })
 }

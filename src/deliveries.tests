@@ -3,7 +3,7 @@ import server/scenarios { wait }
 import ./account { signed_in }
 import ./giving
 import ./main { play }
-import ./page_steps { table_rows }
+import ./page_steps { choose, fill_in_delivery, open_record, table_rows }
 import ./people { invited }
 import ./sample_kitchen {
   Sample, add_food, change_unit, deliver, march, milk_kitchen, shelved, taking,
@@ -14,8 +14,7 @@ with scenarios
 test "a cook records more of a food, and is told of a date that has passed" with test_tabs {
   play(() => {
     tab = milk_kitchen().ann.open_tab("/")
-    tab.click("Record a delivery")
-    tab.type("Which food", "mil")
+    open_record(tab, "mil")
     tab.click(role(:option, "Milk"))
     tab.type("How much", "3")
     tab.type("Use by", "2027-02-28")
@@ -33,11 +32,7 @@ test "a cook records more of a food, and is told of a date that has passed" with
 test "a new food is added with its delivery, just once, though the reply is lost" with test_tabs {
   play(() => {
     tab = milk_kitchen().ann.open_tab("/")
-    tab.click("Record a delivery")
-    tab.type("Which food", "Kale")
-    tab.type("Counted in", "bunches")
-    tab.type("How much", "12")
-    tab.type("Use by", "2027-03-02")
+    fill_in_delivery(tab, "Kale", 12, march(2), counted_in: "bunches")
     tab.set_network(:lost_reply(1), only: "/_calls/deliveries/record")
     tab.click("Record")
     wait(45s)
@@ -51,10 +46,7 @@ test "a food is found by its name, whatever its capitals, in any alphabet" with 
     Sample { manager, ann, .. } = milk_kitchen()
     _ = add_food(manager, name, :tray, 3)
     tab = ann.open_tab("/")
-    tab.click("Record a delivery")
-    tab.type("Which food", typed)
-    tab.type("How much", "3")
-    tab.type("Use by", "2027-03-02")
+    fill_in_delivery(tab, typed, 3, march(2))
     tab.click("Record")
     expect tab.is_visible("Recorded 3 trays of {name}.")
   })
@@ -64,11 +56,7 @@ test "12 bunches aren't saved as 12 crates if someone else adds that food first"
   play(() => {
     Sample { manager, ann, .. } = milk_kitchen()
     tab = ann.open_tab("/")
-    tab.click("Record a delivery")
-    tab.type("Which food", "Kale")
-    tab.type("Counted in", "bunches")
-    tab.type("How much", "12")
-    tab.type("Use by", "2027-03-02")
+    fill_in_delivery(tab, "Kale", 12, march(2), counted_in: "bunches")
     _ = add_food(manager, "Kale", :crate, 3)
     wait(5s)
     tab.click("Record")
@@ -89,10 +77,7 @@ test "a delivery is refused if its food's unit has changed, and is then saved in
     (manager, ann) = (signed_in("admin"), invited("ann").0)
     rice = add_food(manager, "Rice", :bag, 3)
     tab = ann.open_tab("/")
-    tab.click("Record a delivery")
-    tab.type("Which food", "Rice")
-    tab.type("How much", "12")
-    tab.type("Use by", "2027-03-09")
+    fill_in_delivery(tab, "Rice", 12, march(9))
     change_unit(manager, rice, :kg)
     if has_heard { wait(5s) }
     tab.click("Record")
@@ -130,8 +115,7 @@ test "a cook corrects one of their deliveries, and removes another" with test_ta
     Sample { ann, milk, early, late, .. } = milk_kitchen()
     _ = ann.send(taking(late, 3))
     tab = ann.open_tab("/foods/{milk}")
-    tab.click("Fix the delivery for Fri, Mar 5")
-    tab.click("Correct the details")
+    choose(tab, "Fix the delivery for Fri, Mar 5", "Correct the details")
     tab.type("How much came", "2")
     tab.click("Save the correction")
     expect tab.is_visible("The log already accounts for 3 liters.")
@@ -140,8 +124,7 @@ test "a cook corrects one of their deliveries, and removes another" with test_ta
     tab.click("Save the correction")
     expect tab.is_visible("11 of 21 liters will be left over.")
 
-    tab.click("Fix the delivery for Wed, Mar 3")
-    tab.click("Recorded by mistake")
+    choose(tab, "Fix the delivery for Wed, Mar 3", "Recorded by mistake")
     tab.click("Remove it")
     expect tab.is_visible("6 of 16 liters will be left over.")
     expect ann.send(taking(early, 1)) fails e and e.message == "That delivery has been removed."
@@ -189,11 +172,6 @@ test "a delivery that has been corrected can't be changed from an old screen" {
   })
 }
 
-fn open_correction(tab: BrowserTab, use_by: Str) {
-  tab.click("Fix the delivery for {use_by}")
-  tab.click("Correct the details")
-}
-
 fn save_date(tab: BrowserTab, day: Int) {
   tab.type(css("[type=date]"), "{march(day)}")
   tab.click("Save the correction")
@@ -207,13 +185,13 @@ test "once a date has passed, only a manager can change it" with test_tabs {
     crate = deliver(ann, milk, 5, march(2))
     wait(24h)
     tab = ann.open_tab("/foods/{milk}")
-    open_correction(tab, "Tue, Mar 2")
+    choose(tab, "Fix the delivery for Tue, Mar 2", "Correct the details")
     save_date(tab, 3)
     wait(24h)
-    open_correction(tab, "Wed, Mar 3")
+    choose(tab, "Fix the delivery for Wed, Mar 3", "Correct the details")
     wait(24h)
     fresh_tab = ann.open_tab("/foods/{milk}")
-    open_correction(fresh_tab, "Wed, Mar 3")
+    choose(fresh_tab, "Fix the delivery for Wed, Mar 3", "Correct the details")
     for either in [fresh_tab, copy tab] {
       save_date(either, 5)
       expect either.is_visible("The date on record has passed, so ask a manager to change it.")
@@ -226,7 +204,7 @@ test "once a date has passed, only a manager can change it" with test_tabs {
     expect saved.received == 4 and saved.source == "Hill Dairy" and saved.is_expired
 
     office = manager.open_tab("/foods/{milk}")
-    open_correction(office, "Wed, Mar 3")
+    choose(office, "Fix the delivery for Wed, Mar 3", "Correct the details")
     save_date(office, 5)
     _ = ann.send(taking(crate, 4))
   })

@@ -7,6 +7,7 @@ import ./giving
 import ./log
 import ./main { play }
 import ./meals { PlannedMeal }
+import ./page_steps { choose, fill_in_delivery, fill_in_meal }
 import ./people { invited }
 import ./plan
 import ./sample_kitchen {
@@ -83,10 +84,7 @@ pub fn Scene.open(self, dialog: Dialog, browser: Str = "") -> BrowserTab {
       tab.type("Delivery 2, use by Fri, Mar 5", "3")
     }
     :record_in_pantry | :record_milk => {
-      tab.click("Record a delivery")
-      if dialog is :record_in_pantry { tab.type("Which food", "Milk") }
-      tab.type("How much", "12")
-      tab.type(css("[type=date]"), "2027-03-09")
+      fill_in_delivery(tab, if dialog is :record_in_pantry { "Milk" } else { none }, 12, march(9))
     }
     :correct => {
       choose(tab, "Fix the delivery for Fri, Mar 5", "Correct the details")
@@ -107,13 +105,7 @@ pub fn Scene.open(self, dialog: Dialog, browser: Str = "") -> BrowserTab {
       tab.type("Name", "Basmati")
     }
     :remove_food => choose(tab, "More for Rice", "Remove")
-    :plan_meal => {
-      tab.click("Plan a meal for Sun, Mar 7")
-      tab.type("Name", "Custard")
-      tab.type("Food 1", "Milk")
-      tab.click(css("[role=option]", text: "Milk"))
-      tab.type("Amount 1", "4")
-    }
+    :plan_meal => fill_in_meal(tab, "Sun, Mar 7", "Custard", "Milk", "4")
     :change_meal => {
       choose(tab, "More for Stew on Sat, Mar 6", "Change")
       tab.type("Amount 1", "7")
@@ -132,11 +124,6 @@ pub fn Scene.open(self, dialog: Dialog, browser: Str = "") -> BrowserTab {
 
   expect with_amounts.has(dialog) == (tab.count(css("dialog [inputmode=numeric]")) > 0)
   tab
-}
-
-fn choose(tab: BrowserTab, menu: Str, item: Str) {
-  tab.click(menu)
-  tab.click(item)
 }
 
 type Upheaval = rows_are_pushed_off_the_page | everything_is_removed | bo_is_made_a_cook

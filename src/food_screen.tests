@@ -8,9 +8,8 @@ import ./giving
 import ./main { play }
 import ./page_steps { table_rows }
 import ./sample_kitchen {
-  Larder, Sample, add_food, deliver, march, milk_kitchen, shelved, stew, taking,
+  Larder, Sample, add_food, deliver, march, milk_kitchen, set_cooking_days, shelved, stew, taking,
 }
-import ./schedule { Schedule }
 import ./meals
 import ./foods
 
@@ -48,9 +47,7 @@ test "the timeline shows each day's use, and tries a need before it's saved" {
 test "the timeline and the server both allow for closed days, today's takes and what's set aside" {
   play(() => {
     Sample { manager, ann, milk, early, late } = milk_kitchen()
-    usual = manager.send(Server.schedule.get())
-    twice_a_week = Schedule { ..usual, cooking_days: [:monday, :saturday] }
-    _ = manager.send(Server.schedule.update(Edit.of(usual, twice_a_week)))
+    set_cooking_days(manager, [:monday, :saturday])
     _ = ann.send(taking(early, 1))
     manager.send(Server.giving.set_aside(late, 3))
 
@@ -179,13 +176,7 @@ test "closed dates drop their share, and a meal is needed even on a day off" {
     expect drawn(tab, 1) == "1..2121......." and shelved(manager, loaves)?.surplus == 13
     expect tab.texts(css(".date.closed small, .date.closed b")) == ["Closed", "2", "Closed", "3"]
 
-    usual = manager.send(Server.schedule.get())
-    weekdays = Schedule {
-      ..usual,
-      cooking_days: [:monday, :tuesday, :wednesday, :thursday, :friday],
-    }
-
-    _ = manager.send(Server.schedule.update(Edit.of(usual, weekdays)))
+    set_cooking_days(manager, [:monday, :tuesday, :wednesday, :thursday, :friday])
     expect shelved(manager, loaves)?.surplus == 14
     _ = manager.send(Server.meals.add(stew(bread, 5, march(6))))
     wait(5s)
@@ -264,12 +255,7 @@ test "a phone shows through which date the short total runs, with no scrolling s
 test "the timeline shows what's taken for a meal, whose day off is still one for cooking" {
   play(() => {
     chicken = Larder("Chicken", :kg, 0, 50, use_by: 20)
-    usual = chicken.manager.send(Server.schedule.get())
-    _ = chicken.manager.send(Server.schedule.update(Edit.of(usual, Schedule {
-      ..usual,
-      cooking_days: [:monday],
-    })))
-
+    set_cooking_days(chicken.manager, [:monday])
     _ = chicken.ann.send(chicken.taking_for(chicken.plan("Stew", 21, 4, is_weekly: true), 4, 22))
     tab = chicken.ann.open_tab("/foods/{chicken.food}")
     expect tab.texts(css(".meal .due")) == ["21 22 taken", "21"]

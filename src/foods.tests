@@ -3,11 +3,12 @@ import server/saved_state
 import server/scenarios { TestClient, wait }
 import ./account { signed_in }
 import ./main { play }
+import ./meals
+import ./page_steps { choose, fill_in_details, open_record }
 import ./people { invited }
 import ./plan
 import ./roles { Role }
 import ./sample_kitchen { add_food, march, stew }
-import ./meals
 
 with scenarios
 
@@ -24,16 +25,14 @@ test "the manager adds a food, enters its need, renames it and removes it" with 
     tab.type("Weekly need for Bred", "40")
     tab.click("Save the need for Bred")
 
-    tab.click("More for Bred")
-    tab.click("Change name or unit")
+    choose(tab, "More for Bred", "Change name or unit")
     tab.type("Name", "Bread")
     tab.type("Counted in", "loaves")
     tab.click("Save")
     cooks_tab = invited("ann").0.open_tab("/week")
     expect cooks_tab.texts(css("tbody td, tbody th")) == ["Bread", "40 loaves", "0 loaves"]
 
-    tab.click("More for Bread")
-    tab.click("Remove")
+    choose(tab, "More for Bread", "Remove")
     tab.click("Remove it")
     expect manager.send(Server.foods.list()).is_empty()
   })
@@ -62,11 +61,9 @@ test "a name with two spaces is the same food as with one" with test_tabs {
       and e.message == "The pantry already has Oat milk."
 
     tab = manager.open_tab("/")
-    tab.click("Record a delivery")
-    tab.type("Which food", "oat  milk")
+    open_record(tab, "oat  milk")
     expect tab.texts(role(:option)) == ["Oat milk"]
-    tab.type("How much", "3")
-    tab.type("Use by", "2027-03-02")
+    fill_in_details(tab, 3, march(2))
     tab.click("Record")
     expect tab.is_visible("Recorded 3 liters of Oat milk.")
   })
@@ -79,12 +76,10 @@ test "a name with a phone's curly apostrophe is the same food as with a straight
     cheese = add_food(manager, "Goat's cheese", :kg, 0)
     _ = manager.send(Server.meals.add(stew(cheese, 7, march(3))))
     tab = ann.open_tab("/")
-    tab.click("Record a delivery")
-    tab.type("Which food", "goat’s cheese")
+    open_record(tab, "goat’s cheese")
     expect not tab.has_text(css("dialog"), "will be added")
     expect tab.texts(role(:option)) == ["Goat's cheese"]
-    tab.type("How much", "7")
-    tab.type("Use by", "2027-03-06")
+    fill_in_details(tab, 7, march(6))
     tab.click("Record")
     expect tab.is_visible("Recorded 7 kg of Goat's cheese.")
     expect ann.send(Server.foods.list()).map(it => it.name) == ["Goat's cheese"]

@@ -4,10 +4,10 @@ import test_tabs { BrowserTab, css }
 import server/scenarios { kill, start, wait }
 import ./log
 import ./main { play }
+import ./meals
 import ./page_steps { table_rows }
 import ./people { invited }
 import ./sample_kitchen { Sample, add_food, deliver, march, milk_kitchen, shelved, stew, taking }
-import ./meals
 import ./shelves
 
 with scenarios

@@ -5,16 +5,17 @@ import server/scenarios { TestClient, wait }
 import ../share/units { Quantity }
 import ./account { signed_in }
 import ./deliveries { Details }
+import ./foods
 import ./giving
 import ./main { play }
 import ./meals { MealDetails }
 import ./page_steps { table_rows }
 import ./people { invited }
 import ./rows { Food }
-import ./sample_kitchen { Larder, Sample, add_food, deliver, march, milk_kitchen, shelved, taking }
-import ./schedule { Schedule }
+import ./sample_kitchen {
+  Larder, Sample, add_food, deliver, march, milk_kitchen, set_time_zone, shelved, taking,
+}
 import ./shelves { Pick }
-import ./foods
 
 with scenarios
 
@@ -176,9 +177,7 @@ test "a month's totals count corrections, but not what was undone or other month
 test "a correction shows what changed, at the kitchen's time of day" with test_tabs {
   play(() => {
     Sample { manager, ann, early, .. } = milk_kitchen()
-    usual = manager.send(Server.schedule.get())
-    in_chicago = Schedule { ..usual, time_zone: "America/Chicago" }
-    _ = manager.send(Server.schedule.update(Edit.of(usual, in_chicago)))
+    set_time_zone(manager, "America/Chicago")
     was = Details { quantity: 5, use_by: march(3), source: "Food bank" }
     _ = ann.send(Server.deliveries.correct(early, Edit.of(was, Details { ..was, quantity: 7 })))
     expect table_rows(ann.open_tab("/log"))[0]

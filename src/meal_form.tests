@@ -2,32 +2,15 @@ import calls { Edit }
 import test_tabs { BrowserTab, css }
 import server/scenarios { TestClient, wait }
 import ./account { signed_in }
+import ./foods
 import ./main { play }
 import ./meals { MealDetails }
-import ./page_steps { meals_shown, shopping_list }
+import ./page_steps { choose, fill_in_line, fill_in_meal, meals_shown, shopping_list }
 import ./people { invited }
-import ./sample_kitchen { Sample, add_food, deliver, line_of, march, milk_kitchen, shelved, stew }
 import ./plan
-import ./foods
+import ./sample_kitchen { Sample, add_food, deliver, line_of, march, milk_kitchen, shelved, stew }
 
 with scenarios, test_tabs
-
-fn fill_in_stew(tab: BrowserTab, day: Str, food: Str, amount: Str) {
-  tab.click("Plan a meal for {day}")
-  tab.type("Name", "Stew")
-  fill_in_line(tab, 1, food, amount)
-}
-
-fn fill_in_line(tab: BrowserTab, number: Int, food: Str, amount: Str) {
-  tab.type("Food {number}", food)
-  tab.click(css("[role=option]", text: food))
-  tab.type("Amount {number}", amount)
-}
-
-pub fn choose_for_stew(tab: BrowserTab, day: Str, choice: Str) {
-  tab.click("More for Stew on {day}")
-  tab.click(choice)
-}
 
 fn saved_meals(client: TestClient) -> List<MealDetails> {
   client.send(Server.plan.week()).meals.map(it => it.details)
@@ -39,14 +22,14 @@ test "what a new meal uses can't be set aside from a screen opened earlier" {
     crate = deliver(manager, add_food(manager, "Chicken", :kg, 0), 21, march(4))
     (office, tab) = (manager.open_tab("/surplus"), bo.open_tab("/plan"))
     office.click("Set aside Chicken, use by Thu, Mar 4")
-    fill_in_stew(tab, "Thu, Mar 4", "Chicken", "21")
+    fill_in_meal(tab, "Thu, Mar 4", "Stew", "Chicken", "21")
     tab.click("Save the meal")
     expect shelved(bo, crate)?.surplus == 0 and shopping_list(tab).is_empty()
     wait(5s)
     office.click("Set it aside")
     expect office.is_visible("The forecast now leaves none of that over.")
 
-    choose_for_stew(tab, "Thu, Mar 4", "Change")
+    choose(tab, "More for Stew on Thu, Mar 4", "Change")
     tab.type("Date", "2027-03-05")
     tab.click("Save the meal")
     expect shelved(bo, crate)?.surplus == 21
@@ -63,7 +46,7 @@ test "the form says what's wrong with a meal, and saves it once that's mended" {
     Sample { manager, milk, .. } = milk_kitchen()
     rice = add_food(manager, "Rice", :kg, none)
     tab = manager.open_tab("/plan")
-    fill_in_stew(tab, "Tue, Mar 2", "Milk", "0")
+    fill_in_meal(tab, "Tue, Mar 2", "Stew", "Milk", "0")
     expect tab.is_disabled("Remove food 1")
     tab.click("Save the meal")
     expect tab.is_visible("Enter a whole number from 1 to 100,000.")
@@ -88,7 +71,7 @@ test "the form says what's wrong with a meal, and saves it once that's mended" {
         lines: [line_of(milk, 2), line_of(rice, 3)],
       },
     ]
-    choose_for_stew(tab, "Tue, Mar 2", "Change")
+    choose(tab, "More for Stew on Tue, Mar 2", "Change")
     expect tab.value("Food 2") == "Rice" and tab.value("Amount 2") == "3"
   })
 }
@@ -104,7 +87,7 @@ test "a food can be removed once its meal has passed, and an open form can't the
     }
 
     tab = manager.open_tab("/plan")
-    fill_in_stew(tab, "Thu, Mar 4", "Eggs", "2")
+    fill_in_meal(tab, "Thu, Mar 4", "Stew", "Eggs", "2")
     manager.send(Server.foods.remove(eggs))
     wait(5s)
     tab.click("Save the meal")
@@ -118,7 +101,7 @@ test "an open form doesn't undo another manager's change, even one that moves th
     Sample { manager, milk, .. } = milk_kitchen()
     id = manager.send(Server.meals.add(stew(milk, 1, march(4))))
     tab = invited("bo", :manager).0.open_tab("/plan")
-    choose_for_stew(tab, "Thu, Mar 4", "Change")
+    choose(tab, "More for Stew on Thu, Mar 4", "Change")
     tab.type("Amount 1", "7")
     moved = manager.send(
       Server.meals.update(id, Edit.of(stew(milk, 1, march(4)), stew(milk, 1, march(day))))
@@ -139,13 +122,13 @@ test "a meal isn't removed if it changed while the manager was being asked" {
     (once, weekly) = (stew(milk, 1, march(4)), stew(milk, 1, march(4), is_weekly: true))
     id = manager.send(Server.meals.add(once))
     tab = invited("bo", :manager).0.open_tab("/plan")
-    choose_for_stew(tab, "Thu, Mar 4", "Remove")
+    choose(tab, "More for Stew on Thu, Mar 4", "Remove")
     _ = manager.send(Server.meals.update(id, Edit.of(once, weekly)))
     wait(5s)
     tab.click("Remove it")
     expect saved_meals(manager) == [weekly]
     wait(5s)
-    choose_for_stew(tab, "Thu, Mar 4", "Remove")
+    choose(tab, "More for Stew on Thu, Mar 4", "Remove")
     expect tab.is_visible("Remove Stew from every week?")
     tab.click("Remove it")
     expect saved_meals(manager).is_empty()
@@ -159,7 +142,7 @@ test "the form says what becomes of a weekly meal's skips, and of a first date t
     manager.send(Server.meals.skip(id, march(18)))
     wait(24h * 7)
     tab = manager.open_tab("/plan")
-    choose_for_stew(tab, "Thu, Mar 11", "Change")
+    choose(tab, "More for Stew on Thu, Mar 11", "Change")
     expect tab.has_text(css("dialog"), "It stays skipped on Thu, Mar 18 only while")
     for is_warned in [true, false] {
       tab.click("Every week from that date")
@@ -180,7 +163,7 @@ test "a meal's foods are changed, and a skip that's made meanwhile is kept" {
     weekly = stew(milk, 1, march(4), is_weekly: true)
     id = manager.send(Server.meals.add(weekly))
     tab = invited("bo", :manager).0.open_tab("/plan")
-    choose_for_stew(tab, "Thu, Mar 4", "Change")
+    choose(tab, "More for Stew on Thu, Mar 4", "Change")
     fill_in_line(tab, 1, "Rice", "5")
     tab.click("Add another food")
     fill_in_line(tab, 2, "Milk", "6")

@@ -1,6 +1,7 @@
 import tasks
 import server/scenarios { TestClient, kill, start, wait }
 import ./account { signed_in }
+import ./foods
 import ./log
 import ./main { play }
 import ./pantry
@@ -8,7 +9,6 @@ import ./people { invited }
 import ./sample_kitchen {
   Sample, add_food, deliver, line_of, march, milk_kitchen, shelved, stew, taking,
 }
-import ./foods
 
 with scenarios
 

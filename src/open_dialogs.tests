@@ -8,6 +8,7 @@ import ./foods { Naming }
 import ./giving
 import ./log
 import ./main { play }
+import ./page_steps { fill_in_delivery }
 import ./sample_kitchen { Sample, add_food, march, milk_kitchen, taking }
 
 with scenarios, test_tabs
@@ -80,13 +81,8 @@ fn fill_in(tab: BrowserTab, dialog: Dialog) {
       tab.click("Take Milk")
       tab.type("Delivery 2, use by Fri, Mar 5", "3")
     }
-    :record_rice | :record_kale => {
-      tab.click("Record a delivery")
-      tab.type("Which food", if dialog is :record_rice { "Rice" } else { "Kale" })
-      if dialog is :record_kale { tab.type("Counted in", "bunches") }
-      tab.type("How much", "12")
-      tab.type(css("[type=date]"), "2027-03-09")
-    }
+    :record_rice => fill_in_delivery(tab, "Rice", 12, march(9))
+    :record_kale => fill_in_delivery(tab, "Kale", 12, march(9), counted_in: "bunches")
   }
 }
 

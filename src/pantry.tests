@@ -5,8 +5,9 @@ import ./account { signed_in }
 import ./main { play }
 import ./page_steps { table_rows }
 import ./people { invited }
-import ./sample_kitchen { Sample, add_food, deliver, march, milk_kitchen, shelved, taking }
-import ./schedule { Schedule }
+import ./sample_kitchen {
+  Sample, add_food, deliver, march, milk_kitchen, set_cooking_days, shelved, taking,
+}
 
 with scenarios
 
@@ -63,9 +64,7 @@ test "a slow food's only unit will be used once over half of one is needed by it
 test "half a unit is rounded up, after today's takes have come off today's share" {
   play(() => {
     manager = signed_in("admin")
-    usual = manager.send(Server.schedule.get())
-    twice_a_week = Schedule { ..usual, cooking_days: [:monday, :thursday] }
-    _ = manager.send(Server.schedule.update(Edit.of(usual, twice_a_week)))
+    set_cooking_days(manager, [:monday, :thursday])
     tubs = deliver(manager, add_food(manager, "Yogurt", :tub, 3), 5, march(1))
     expect shelved(manager, tubs)?.surplus == 3
     _ = invited("ann").0.send(taking(tubs, 1))

@@ -2,7 +2,7 @@ import test_tabs { open_tab }
 import server/scenarios { TestClient, anonymous, checkpoint }
 import ./account { mailed_code, signed_in }
 import ./main { play }
-import ./page_steps { table_rows }
+import ./page_steps { choose, table_rows }
 import ./people
 import ./reset
 import ./roles { Role }
@@ -24,8 +24,7 @@ fn id_of(staff: TestClient, name: Str) -> Text {
 test "a manager invites another, demotes them, and disables them" with scenarios, test_tabs {
   play(() => {
     (office, since) = (signed_in("admin").open_tab("/account"), checkpoint())
-    office.click("Account")
-    office.click("People")
+    choose(office, "Account", "People")
     office.type("Their name", "ann")
     office.type("Their email", "ann@example.com")
     office.type("Their role", "manager")

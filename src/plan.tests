@@ -3,13 +3,14 @@ import test_tabs { BrowserTab, css }
 import server/scenarios { wait }
 import ./account { signed_in }
 import ./closed_dates
+import ./foods
 import ./main { play }
 import ./meals { MealDetails }
 import ./page_steps { meals_shown, shopping_list }
 import ./people { invited }
-import ./sample_kitchen { Larder, Sample, add_food, deliver, line_of, march, milk_kitchen, stew }
-import ./schedule { Schedule }
-import ./foods
+import ./sample_kitchen {
+  Larder, Sample, add_food, deliver, line_of, march, milk_kitchen, set_time_zone, stew,
+}
 
 with scenarios, test_tabs
 
@@ -98,12 +99,7 @@ test "a meal that a new time zone brings back still names its removed food" {
     _ = manager.send(Server.meals.add(stew(eggs, 2, march(1))))
     wait(16h)
     manager.send(Server.foods.remove(eggs))
-    usual = manager.send(Server.schedule.get())
-    _ = manager.send(Server.schedule.update(Edit.of(usual, Schedule {
-      ..usual,
-      time_zone: "America/Chicago",
-    })))
-
+    set_time_zone(manager, "America/Chicago")
     tab = manager.open_tab("/plan")
     expect meals_shown(tab, "Mon, Mar 1") == ["Stew", "2 dozen of Eggs"]
       and shopping_list(tab).is_empty()

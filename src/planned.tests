@@ -9,10 +9,10 @@ import ./giving
 import ./log
 import ./main { play }
 import ./meals { MealDetails }
+import ./page_steps { choose }
 import ./pantry
 import ./people { invited }
-import ./sample_kitchen { Larder, add_food, deliver, march, taking }
-import ./schedule { Schedule }
+import ./sample_kitchen { Larder, add_food, deliver, march, set_time_zone, taking }
 import ./shelves { Pick }
 
 with scenarios
@@ -65,8 +65,7 @@ test "a take counts whenever its meal is on that date, and doesn't stop an open 
     var chili = beans.plan("Chili", 20, 4, is_weekly: true)
     expect beans.left_over() == 40
     office = beans.manager.open_tab("/plan")
-    office.click("More for Chili on Thu, Mar 4")
-    office.click("Change")
+    choose(office, "More for Chili on Thu, Mar 4", "Change")
     office.type("Amount 1", "25")
     _ = beans.ann.send(beans.taking_for(chili, 4, 20))
     expect beans.needs([4, 11, 18]) == [0, 20, 20] and beans.left_over() == 40
@@ -124,12 +123,7 @@ test "a take still counts if a new time zone puts its meal over seven days away"
   play(() => {
     chicken = Larder("Chicken", :kg, 0, 30, use_by: 20)
     _ = chicken.ann.send(chicken.taking_for(chicken.plan("Stew", 15, 7), 7, 10))
-    usual = chicken.manager.send(Server.schedule.get())
-    _ = chicken.manager.send(Server.schedule.update(Edit.of(usual, Schedule {
-      ..usual,
-      time_zone: "Pacific/Honolulu",
-    })))
-
+    set_time_zone(chicken.manager, "Pacific/Honolulu")
     page = chicken.ann.send(Server.pantry.one(chicken.food))
     expect page.kitchen.today < march(1) and page.stock.offered_meals.is_empty()
     expect chicken.left_over() == 15

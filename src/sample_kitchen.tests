@@ -4,6 +4,7 @@ import calls { Edit, ExportCall }
 import time { Date }
 import server/scenarios { TestClient }
 import ../share/food_plan { MealDay }
+import ../share/pace { CookingDays }
 import ../share/shelf { ShelvedDelivery }
 import ../share/units { Count, Quantity, Unit }
 import ./account { signed_in }
@@ -12,6 +13,7 @@ import ./foods { FoodName, Naming }
 import ./meals { Line, MealDetails, PlannedMeal }
 import ./pantry
 import ./people { invited }
+import ./schedule { Schedule }
 import ./shelves { Pick }
 
 pub fn march(day: Int) -> Date { Date.of(2027, 3, day) else panic("March has no such day") }
@@ -103,6 +105,19 @@ pub fn change_unit(manager: TestClient, id: Str, unit: Unit) {
   food = manager.send(Server.foods.list()).first_where(it => it.id == id) else panic("not listed")
   was = Naming { name: food.name, unit: food.unit }
   _ = manager.send(Server.foods.rename(id, Edit.of(was, Naming { ..was, unit })))
+}
+
+pub fn set_time_zone(manager: TestClient, time_zone: Str) {
+  change_schedule(manager, usual => Schedule { ..usual, time_zone })
+}
+
+pub fn set_cooking_days(manager: TestClient, cooking_days: CookingDays) {
+  change_schedule(manager, usual => Schedule { ..usual, cooking_days })
+}
+
+fn change_schedule(manager: TestClient, changed: fn(Schedule) -> Schedule) {
+  usual = manager.send(Server.schedule.get())
+  _ = manager.send(Server.schedule.update(Edit.of(usual, changed(usual))))
 }
 
 pub fn deliver(

@@ -4,7 +4,7 @@ import ./account { sign_in_by_form, signed_in }
 import ./main { play }
 import ./pantry
 import ./people { invited }
-import ./sample_kitchen { Sample, deliver, march, milk_kitchen, shelved, taking }
+import ./sample_kitchen { Sample, deliver, march, milk_kitchen, set_time_zone, shelved, taking }
 
 with scenarios
 
@@ -60,18 +60,12 @@ test "a manager who isn't on UTC is reminded until they choose a zone" with test
   })
 }
 
-fn move_to(zone: Str) {
-  manager = signed_in("admin")
-  usual = manager.send(Server.schedule.get())
-  _ = manager.send(Server.schedule.update(Edit.of(usual, Schedule { ..usual, time_zone: zone })))
-}
-
 test "choosing the zone after dinner doesn't make tomorrow's milk into surplus" {
   play(() => {
-    Sample { ann, early, late, .. } = milk_kitchen()
+    Sample { manager, ann, early, late, .. } = milk_kitchen()
     wait(16h)  // It's 19:00 on Monday in Chicago, and Tuesday in UTC.
     _ = ann.send(taking(early, 2))
-    move_to("America/Chicago")
+    set_time_zone(manager, "America/Chicago")
     wait(12h)
     expect shelved(ann, early)?.surplus == 0 and shelved(ann, late)?.surplus == 4
   })
@@ -97,7 +91,7 @@ type Journey = List<(Pause, Place)> where 8 <= it.size <= 12
 test "takes count by the kitchen's clock, whichever zone they were noted in" (journey: Journey) {
   set_time_limit(5m)
   play(() => {
-    Sample { ann, milk, .. } = milk_kitchen()
+    Sample { manager, ann, milk, .. } = milk_kitchen()
     crate = deliver(ann, milk, 12, march(31))
     var hours = 0, taken_at = List<Int>()
     for (pause, place) in journey {
@@ -105,7 +99,7 @@ test "takes count by the kitchen's clock, whichever zone they were noted in" (jo
       hours += pause
       _ = ann.send(taking(crate, 1))
       taken_at.push(hours)
-      move_to(place.zone)
+      set_time_zone(manager, place.zone)
 
       (today, days) = (place.day_of_march(hours), taken_at.map(it => place.day_of_march(it)))
       stock = ann.send(Server.pantry.all())[0]

@@ -8,8 +8,7 @@ import ./log
 import ./main { play }
 import ./page_steps { table_rows }
 import ./people { invited }
-import ./sample_kitchen { Sample, deliver, march, milk_kitchen, shelved, taking }
-import ./schedule { Schedule }
+import ./sample_kitchen { Sample, deliver, march, milk_kitchen, set_time_zone, shelved, taking }
 
 with scenarios
 
@@ -77,12 +76,7 @@ test "a take counts as recent for seven days" {
 test "food can be taken until midnight on its date, in the kitchen's time zone" {
   play(() => {
     Sample { manager, ann, early, .. } = milk_kitchen()
-    usual = manager.send(Server.schedule.get())
-    _ = manager.send(Server.schedule.update(Edit.of(usual, Schedule {
-      ..usual,
-      time_zone: "America/Chicago",
-    })))
-
+    set_time_zone(manager, "America/Chicago")
     wait(68h)  // It's 23:00 on Wednesday in Chicago, and Thursday in UTC.
     _ = ann.send(taking(early, 1))
     wait(1h)

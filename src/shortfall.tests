@@ -5,12 +5,12 @@ import ./account { signed_in }
 import ./giving
 import ./log
 import ./main { play }
+import ./meals
 import ./page_steps { meals_shown, shopping_list }
 import ./pantry
 import ./people { invited }
 import ./sample_kitchen { add_food, deliver, march, shelved, stew, taking }
 import ./shelves
-import ./meals
 
 with scenarios
 

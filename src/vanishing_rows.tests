@@ -3,6 +3,7 @@ import test_tabs { css }
 import server/scenarios { TestClient, wait }
 import ./giving
 import ./main { play }
+import ./page_steps { choose }
 import ./sample_kitchen { Larder, add_a_page_of_foods, deliver, march, shelved, taking }
 import ./foods
 
@@ -28,8 +29,7 @@ test "a cook's correction stays open when some is set aside, and is refused" {
   play(() => {
     milk = Larder("Milk", :liter, 0, 9, use_by: 5)
     tab = milk.ann.open_tab("/foods/{milk.food}")
-    tab.click("Fix the delivery for Fri, Mar 5")
-    tab.click("Correct the details")
+    choose(tab, "Fix the delivery for Fri, Mar 5", "Correct the details")
     tab.type("How much came", "19")
     milk.manager.send(Server.giving.set_aside(milk.crate, 1))
     wait(10s)
