@@ -192,164 +192,33 @@ type Step =
 data Turn { is_manager: Bool, step: Step }
 type Turns = List<Turn> where 15 <= it.size <= 25
 
+// A manager or the cook, with the ids of the kitchen's foods.
+data Actor { client: TestClient, is_manager: Bool, food_ids: List<Text> }
+
 data Trial { manager: TestClient, cook: TestClient, food_ids: List<Text>, model: Model }
 
+// Each step is tried on the server, and is made in the model if that allows it.
 fn Trial.take_turn(edit self, turn: Turn) {
-  Turn { is_manager, step } = turn
-  client = if is_manager { copy @manager } else { copy @cook }
+  client = if turn.is_manager { copy @manager } else { copy @cook }
+  actor = Actor { client, is_manager: turn.is_manager, food_ids: @food_ids }
   edit model = @model
-  match step {
-    :record(food, quantity, days_left) => {
-      use_by = model.today + days_left
-      id = deliver(client, @food_ids[food], quantity, march(use_by))
-      units = List.filled(quantity, Place.free)
-      model.crates.push(Crate { id, food, use_by, is_by_manager: is_manager, units })
+  match turn.step {
+    :record(food, quantity, days_left) => actor.record(edit model, food, quantity, days_left)
+    :move(move, crate, quantity) => actor.move(edit model, move, crate, quantity)
+    :take_for(dish, is_second_week, crate, more) => {
+      actor.take_for(edit model, dish, is_second_week, crate, quantity: 1 + more)
     }
-    :move(move, choice, quantity) => {
-      index = choice % model.crates.size
-      is_allowed = model.allows(is_manager, move, index, quantity)
-      id = copy model.crates[index].id
-      shortfall = if is_allowed and move is :hand_over {
-        model.shortfall(index, quantity)
-      } else {
-        0
-      }
-
-      if shortfall > 0 {
-        expect client.send(Server.giving.hand_over(id, quantity, "", shortfall - 1)) fails e
-          and e.message.starts_with("That leaves the kitchen {shortfall} short")
-      }
-
-      if not is_saved(send(client, move, id, quantity, shortfall), is_allowed) { return }
-      model.crates[index].move(quantity, move.source, move.target)
-      if move.target is :free | :aside { return }
-      entry_id = client.send(Server.log.for_month(none)).entries[0].id
-      model.exits.push(Exit {
-        entry_id,
-        crate: index,
-        quantity,
-        source: move.source,
-        place: move.target,
-        day: model.today,
-        is_by_manager: is_manager,
-      })
+    :correct(crate, quantity, days) => actor.correct(edit model, crate, quantity, days)
+    :undo(exit) => actor.undo(edit model, exit)
+    :set_need(food, amount) => actor.set_need(edit model, food, amount.map(it => Count(it * 2)))
+    :plan(recipe) => actor.plan(edit model, recipe)
+    :replan(dish, recipe) => actor.replan(edit model, dish, recipe)
+    :unplan(dish) => actor.unplan(edit model, dish)
+    :skip(dish, is_second_week, is_skipped) => {
+      actor.skip(edit model, dish, is_second_week, is_skipped)
     }
-    :take_for(dish_choice, is_second_week, choice, more) => {
-      if model.dishes.is_empty() { return }
-      dish = copy model.dishes[dish_choice % model.dishes.size]
-      day = if is_second_week { dish.day + 7 } else { dish.day }
-      (index, quantity) = (choice % model.crates.size, 1 + more)
-      is_allowed = model.allows(is_manager, :cook, index, quantity)
-        and model.is_served(dish, model.crates[index].food, day)
-        and model.today <= day <= model.today + 6
-        and day <= model.crates[index].use_by
-      call = Server.shelves.take_food(
-        [Pick { delivery_id: model.crates[index].id, quantity }],
-        MealDay { meal_id: dish.id, date: date_of(day) },
-      )
-      if not is_saved(client.post_call(call).status(), is_allowed) { return }
-      model.crates[index].move(quantity, :free, :taken)
-      model.exits.push(Exit {
-        entry_id: client.send(Server.log.for_month(none)).entries[0].id,
-        crate: index,
-        quantity,
-        source: :free,
-        place: :taken,
-        day: model.today,
-        is_by_manager: is_manager,
-        meal: (dish.id, day),
-      })
-    }
-    :correct(choice, quantity, days_from_yesterday) => {
-      edit crate = model.crates[choice % model.crates.size]
-      use_by = max(1, model.today - 1 + days_from_yesterday)
-      was = Details { quantity: crate.units.size, use_by: march(crate.use_by) }
-      call = Server.deliveries.correct(crate.id, Edit.of(was, Details {
-        quantity,
-        use_by: march(use_by),
-      }))
-
-      logged = crate.units.filter(it => it is not :free)
-      is_cooks = not crate.is_by_manager and not logged.any(it => it is :aside | :given_away)
-      moves_passed_date = crate.use_by < model.today and use_by != crate.use_by
-      is_allowed = (is_manager or (is_cooks and not moves_passed_date)) and quantity >= logged.size
-      if not is_saved(client.post_call(call).status(), is_allowed) { return }
-      crate.units = List.filled(quantity - logged.size, Place.free) + logged
-      crate.use_by = use_by
-    }
-    :undo(choice) => {
-      if model.exits.is_empty() { return }
-      exit = copy model.exits[choice % model.exits.size]
-      status = client.post_call(Server.log.undo(exit.entry_id)).status()
-      if not is_saved(status, is_manager or not exit.is_by_manager) { return }
-      model.crates[exit.crate].move(exit.quantity, exit.place, exit.source)
-      model.exits.retain(it => it != exit)
-    }
-    :set_need(food, amount) => {
-      need: Count? = amount.map(it => Count(it * 2))
-      call = Server.foods.set_weekly_need(
-        @food_ids[food],
-        Edit<Count?>.of(model.weekly_needs[food], need),
-      )
-      if is_saved(client.post_call(call).status(), is_manager) { model.weekly_needs[food] = need }
-    }
-    :plan(recipe) => {
-      dish = recipe.dish("", model.today)
-      reply = client.post_call(Server.meals.add(dish.details(@food_ids)))
-      if not is_saved(reply.status(), is_manager and dish.day >= model.today) { return }
-      id = client.send(Server.plan.week()).meals.last()?.id else panic("it's in this week")
-      model.dishes.push(Dish { ..dish, id })
-    }
-    :replan(choice, recipe) => {
-      if model.dishes.is_empty() { return }
-      edit dish = model.dishes[choice % model.dishes.size]
-      wanted = recipe.dish(dish.id, model.today)
-      call =
-        Server.meals.update(dish.id, Edit.of(dish.details(@food_ids), wanted.details(@food_ids)))
-      is_allowed = is_manager and (wanted.day == dish.day or wanted.day >= model.today)
-      if not is_saved(client.post_call(call).status(), is_allowed) { return }
-      dish = Dish {
-        ..wanted,
-        skipped: dish.skipped.filter(day => wanted.is_weekly and wanted.is_due(day)),
-      }
-    }
-    :unplan(choice) => {
-      if model.dishes.is_empty() { return }
-      dish = copy model.dishes[choice % model.dishes.size]
-      call =
-        Server.meals.remove(Seen.of(PlannedMeal { id: dish.id, details: dish.details(@food_ids) }))
-      if is_saved(client.post_call(call).status(), is_manager) {
-        model.dishes.retain(it => it != dish)
-      }
-    }
-    :skip(choice, is_second_week, is_skipped) => {
-      if model.dishes.is_empty() { return }
-      edit dish = model.dishes[choice % model.dishes.size]
-      day = if is_second_week { dish.day + 7 } else { dish.day }
-      call = if is_skipped {
-        Server.meals.skip(dish.id, date_of(day))
-      } else {
-        Server.meals.restore(dish.id, date_of(day))
-      }
-
-      is_allowed = is_manager and (not is_skipped or (dish.is_weekly and day >= model.today))
-      if not is_saved(client.post_call(call).status(), is_allowed) { return }
-      dish.skipped.retain(it => it != day)
-      if is_skipped { dish.skipped.push(day) }
-    }
-    :close(days_from_today, more_days) => {
-      first = model.today + days_from_today
-      call = Server.closed_dates.close(date_of(first), date_of(first + more_days))
-      if not is_saved(client.post_call(call).status(), is_manager) { return }
-      for day in first..=first + more_days { model.closed.push(day) }
-    }
-    :reopen(days_from_today) => {
-      day = model.today + days_from_today
-      call = Server.closed_dates.reopen(date_of(day))
-      if is_saved(client.post_call(call).status(), is_manager) {
-        model.closed.retain(it => it != day)
-      }
-    }
+    :close(days, more_days) => actor.close(edit model, days, more_days)
+    :reopen(days) => actor.reopen(edit model, days)
     :next_day => {
       wait(24h)
       model.today += 1
@@ -358,6 +227,191 @@ fn Trial.take_turn(edit self, turn: Turn) {
       kill()
       start([])
     }
+  }
+}
+
+// Returns whether the call was saved. A refusal has to be the route's own, and not a rule's 500.
+fn is_saved(status: Int, is_allowed: Bool) -> Bool {
+  expect status / 100 == if is_allowed { 2 } else { 4 }
+  is_allowed
+}
+
+// ## Steps on the shelves
+
+fn Actor.record(self, edit model: Model, food: FoodIndex, quantity: Amount, days_left: Few) {
+  use_by = model.today + days_left
+  id = deliver(@client, @food_ids[food], quantity, march(use_by))
+  units = List.filled(quantity, Place.free)
+  model.crates.push(Crate { id, food, use_by, is_by_manager: @is_manager, units })
+}
+
+fn Actor.move(self, edit model: Model, move: Move, choice: Few, quantity: Amount) {
+  index = choice % model.crates.size
+  is_allowed = model.allows(@is_manager, move, index, quantity)
+  id = copy model.crates[index].id
+  shortfall = if is_allowed and move is :hand_over { model.shortfall(index, quantity) } else { 0 }
+  if shortfall > 0 {
+    expect @client.send(Server.giving.hand_over(id, quantity, "", shortfall - 1)) fails e
+      and e.message.starts_with("That leaves the kitchen {shortfall} short")
+  }
+
+  if is_saved(send(@client, move, id, quantity, shortfall), is_allowed) {
+    @note_move(edit model, move, index, quantity)
+  }
+}
+
+// Returns the reply's status.
+fn send(client: TestClient, move: Move, id: Str, quantity: Amount, shortfall: Count) -> Int {
+  reply = match move {
+    :cook => client.post_call(taking(id, quantity))
+    :throw_out => client.post_call(Server.shelves.throw_out(id, quantity, ""))
+    :set_aside => client.post_call(Server.giving.set_aside(id, quantity))
+    :put_back => client.post_call(Server.giving.put_back(id, quantity))
+    :hand_over => client.post_call(Server.giving.hand_over(id, quantity, "", shortfall))
+    :throw_out_uncollected => client.post_call(Server.giving.throw_out(id, quantity, ""))
+  }
+
+  reply.status()
+}
+
+fn Actor.take_for(
+  self,
+  edit model: Model,
+  dish_choice: Few,
+  is_second_week: Bool,
+  choice: Few,
+  quantity: Amount,
+) {
+  if model.dishes.is_empty() { return }
+  dish = copy model.dishes[dish_choice % model.dishes.size]
+  (index, day) = (choice % model.crates.size, if is_second_week { dish.day + 7 } else { dish.day })
+  is_allowed = model.allows(@is_manager, :cook, index, quantity)
+    and model.is_served(dish, model.crates[index].food, day)
+    and model.today <= day <= model.today + 6
+    and day <= model.crates[index].use_by
+  call = Server.shelves.take_food(
+    [Pick { delivery_id: model.crates[index].id, quantity }],
+    MealDay { meal_id: dish.id, date: date_of(day) },
+  )
+  if is_saved(@client.post_call(call).status(), is_allowed) {
+    @note_move(edit model, :cook, index, quantity, meal: (dish.id, day))
+  }
+}
+
+// Makes the move that the server has just saved.
+fn Actor.note_move(
+  self,
+  edit model: Model,
+  move: Move,
+  index: Int,
+  quantity: Amount,
+  meal: (Text, Int)? = none,
+) {
+  model.crates[index].move(quantity, move.source, move.target)
+  if move.target is :free | :aside { return }
+  model.exits.push(Exit {
+    entry_id: @client.send(Server.log.for_month(none)).entries[0].id,
+    crate: index,
+    quantity,
+    source: move.source,
+    place: move.target,
+    day: model.today,
+    is_by_manager: @is_manager,
+    meal,
+  })
+}
+
+fn Actor.correct(self, edit model: Model, choice: Few, quantity: Amount, days_from_yesterday: Few) {
+  edit crate = model.crates[choice % model.crates.size]
+  use_by = max(1, model.today - 1 + days_from_yesterday)
+  was = Details { quantity: crate.units.size, use_by: march(crate.use_by) }
+  change = Edit.of(was, Details { quantity, use_by: march(use_by) })
+  call = Server.deliveries.correct(crate.id, change)
+
+  logged = crate.units.filter(it => it is not :free)
+  is_cooks = not crate.is_by_manager and not logged.any(it => it is :aside | :given_away)
+  moves_passed_date = crate.use_by < model.today and use_by != crate.use_by
+  is_allowed = (@is_manager or (is_cooks and not moves_passed_date)) and quantity >= logged.size
+  if not is_saved(@client.post_call(call).status(), is_allowed) { return }
+  crate.units = List.filled(quantity - logged.size, Place.free) + logged
+  crate.use_by = use_by
+}
+
+fn Actor.undo(self, edit model: Model, choice: Few) {
+  if model.exits.is_empty() { return }
+  exit = copy model.exits[choice % model.exits.size]
+  status = @client.post_call(Server.log.undo(exit.entry_id)).status()
+  if not is_saved(status, @is_manager or not exit.is_by_manager) { return }
+  model.crates[exit.crate].move(exit.quantity, exit.place, exit.source)
+  model.exits.retain(it => it != exit)
+}
+
+// ## Steps that change what's needed
+
+fn Actor.set_need(self, edit model: Model, food: FoodIndex, need: Count?) {
+  change = Edit<Count?>.of(model.weekly_needs[food], need)
+  call = Server.foods.set_weekly_need(@food_ids[food], change)
+  if is_saved(@client.post_call(call).status(), @is_manager) { model.weekly_needs[food] = need }
+}
+
+fn Actor.plan(self, edit model: Model, recipe: Recipe) {
+  dish = recipe.dish("", model.today)
+  reply = @client.post_call(Server.meals.add(dish.details(@food_ids)))
+  if not is_saved(reply.status(), @is_manager and dish.day >= model.today) { return }
+  id = @client.send(Server.plan.week()).meals.last()?.id else panic("it's in this week")
+  model.dishes.push(Dish { ..dish, id })
+}
+
+fn Actor.replan(self, edit model: Model, choice: Few, recipe: Recipe) {
+  if model.dishes.is_empty() { return }
+  edit dish = model.dishes[choice % model.dishes.size]
+  wanted = recipe.dish(dish.id, model.today)
+  call = Server.meals.update(dish.id, Edit.of(dish.details(@food_ids), wanted.details(@food_ids)))
+  is_allowed = @is_manager and (wanted.day == dish.day or wanted.day >= model.today)
+  if not is_saved(@client.post_call(call).status(), is_allowed) { return }
+  dish = Dish {
+    ..wanted,
+    skipped: dish.skipped.filter(day => wanted.is_weekly and wanted.is_due(day)),
+  }
+}
+
+fn Actor.unplan(self, edit model: Model, choice: Few) {
+  if model.dishes.is_empty() { return }
+  dish = copy model.dishes[choice % model.dishes.size]
+  call = Server.meals.remove(Seen.of(PlannedMeal { id: dish.id, details: dish.details(@food_ids) }))
+  if is_saved(@client.post_call(call).status(), @is_manager) {
+    model.dishes.retain(it => it != dish)
+  }
+}
+
+fn Actor.skip(self, edit model: Model, choice: Few, is_second_week: Bool, is_skipped: Bool) {
+  if model.dishes.is_empty() { return }
+  edit dish = model.dishes[choice % model.dishes.size]
+  day = if is_second_week { dish.day + 7 } else { dish.day }
+  call = if is_skipped {
+    Server.meals.skip(dish.id, date_of(day))
+  } else {
+    Server.meals.restore(dish.id, date_of(day))
+  }
+
+  is_allowed = @is_manager and (not is_skipped or (dish.is_weekly and day >= model.today))
+  if not is_saved(@client.post_call(call).status(), is_allowed) { return }
+  dish.skipped.retain(it => it != day)
+  if is_skipped { dish.skipped.push(day) }
+}
+
+fn Actor.close(self, edit model: Model, days_from_today: Few, more_days: Few) {
+  first = model.today + days_from_today
+  call = Server.closed_dates.close(date_of(first), date_of(first + more_days))
+  if not is_saved(@client.post_call(call).status(), @is_manager) { return }
+  for day in first..=first + more_days { model.closed.push(day) }
+}
+
+fn Actor.reopen(self, edit model: Model, days_from_today: Few) {
+  day = model.today + days_from_today
+  call = Server.closed_dates.reopen(date_of(day))
+  if is_saved(@client.post_call(call).status(), @is_manager) {
+    model.closed.retain(it => it != day)
   }
 }
 
@@ -379,25 +433,7 @@ fn Dish.details(self, food_ids: [Text]) -> MealDetails {
   }
 }
 
-// Returns the reply's status.
-fn send(client: TestClient, move: Move, id: Str, quantity: Amount, shortfall: Count) -> Int {
-  reply = match move {
-    :cook => client.post_call(taking(id, quantity))
-    :throw_out => client.post_call(Server.shelves.throw_out(id, quantity, ""))
-    :set_aside => client.post_call(Server.giving.set_aside(id, quantity))
-    :put_back => client.post_call(Server.giving.put_back(id, quantity))
-    :hand_over => client.post_call(Server.giving.hand_over(id, quantity, "", shortfall))
-    :throw_out_uncollected => client.post_call(Server.giving.throw_out(id, quantity, ""))
-  }
-
-  reply.status()
-}
-
-// Returns whether the call was saved. A refusal has to be the route's own, and not a rule's 500.
-fn is_saved(status: Int, is_allowed: Bool) -> Bool {
-  expect status / 100 == if is_allowed { 2 } else { 4 }
-  is_allowed
-}
+// ## Comparing the server with the model
 
 fn Trial.compare_shelves(self) {
   stocks = @cook.send(Server.pantry.all())
