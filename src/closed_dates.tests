@@ -1,4 +1,4 @@
-import test_tabs
+import test_tabs { css }
 import server/scenarios { TestClient, kill, start }
 import ./account { signed_in }
 import ./giving
@@ -47,6 +47,24 @@ test "a run is refused whole unless it goes forward, within today and 365 days a
     expect manager.send(Server.pantry.one(milk)).plan.closed.is_empty()
     manager.send(Server.closed_dates.close(march(1), Date { year: 2028, month: 2, day: 29 }))
     expect manager.send(Server.pantry.one(milk)).plan.closed.size == 366
+  })
+}
+
+test "the dialog says that a run goes backward, and closes it once that's mended" with test_tabs {
+  play(() => {
+    Sample { manager, milk, late, .. } = milk_kitchen()
+    tab = manager.open_tab("/plan")
+    tab.click("Close dates")
+    tab.type("First date", "2027-03-04")
+    tab.type("Last date (optional)", "2027-03-03")
+    tab.click("Close them")
+    expect tab.has_text(css("dialog[open]"), "That's before the first date.")
+
+    tab.type("Last date (optional)", "2027-03-05")
+    tab.click("Close them")
+    expect tab.is_visible("The closed dates are saved.")
+    expect manager.send(Server.pantry.one(milk)).plan.closed == [march(4), march(5)]
+    expect shelved(manager, late)?.surplus == 8
   })
 }
 

@@ -131,6 +131,31 @@ test "a cook corrects one of their deliveries, and removes another" with test_ta
   })
 }
 
+test "a correction is only logged if it changes something, even just the source" with test_tabs {
+  play(() => {
+    Sample { ann, milk, .. } = milk_kitchen()
+    (tab, log_tab) = (ann.open_tab("/foods/{milk}"), ann.open_tab("/log"))
+    earlier = table_rows(log_tab)
+    choose(tab, "Fix the delivery for Fri, Mar 5", "Correct the details")
+    tab.click("Save the correction")
+    wait(5s)
+    expect tab.count(css("dialog[open]")) == 0 and table_rows(log_tab) == earlier
+
+    choose(tab, "Fix the delivery for Fri, Mar 5", "Correct the details")
+    tab.type("From (optional)", "a".repeat(121))
+    tab.click("Save the correction")
+    expect tab.is_visible("Keep this to 120 characters.")
+    tab.type("From (optional)", "Valley Dairy")
+    tab.click("Save the correction")
+    wait(5s)
+    expect table_rows(log_tab)
+      == [
+        "Milk | Corrected | 0 liters | ann | Mar 1, 2027, 9:00 AM | Was 9 liters, use by 2027-03-05",
+      ] + earlier
+    expect tab.is_visible("9 liters came from Valley Dairy")
+  })
+}
+
 test "a cook can't correct another's delivery, or one that has some set aside" with test_tabs {
   play(() => {
     Sample { manager, ann, milk, late, .. } = milk_kitchen()

@@ -3,6 +3,7 @@
 import calls { Seen }
 import test_tabs { BrowserTab, css }
 import server/scenarios { TestClient, wait }
+import ./foods
 import ./giving
 import ./log
 import ./main { play }
@@ -10,11 +11,8 @@ import ./meals { PlannedMeal }
 import ./page_steps { choose, fill_in_delivery, fill_in_meal }
 import ./people { invited }
 import ./plan
-import ./sample_kitchen {
-  Sample, add_a_page_of_foods, add_food, change_unit, march, milk_kitchen, stew, taking,
-}
+import ./sample_kitchen { Sample, add_a_page_of_foods, add_food, change_unit, march, milk_kitchen, stew, taking }
 import ./shelves
-import ./foods
 
 with scenarios, test_tabs
 

@@ -4,14 +4,12 @@ import server/scenarios { wait }
 import ../share/units { Count }
 import ./account { signed_in }
 import ./closed_dates
+import ./foods
 import ./giving
 import ./main { play }
-import ./page_steps { table_rows }
-import ./sample_kitchen {
-  Larder, Sample, add_food, deliver, march, milk_kitchen, set_cooking_days, shelved, stew, taking,
-}
 import ./meals
-import ./foods
+import ./page_steps { table_rows }
+import ./sample_kitchen { Larder, Sample, add_food, deliver, march, milk_kitchen, set_cooking_days, shelved, stew, taking }
 
 with scenarios, test_tabs
 

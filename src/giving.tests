@@ -151,6 +151,25 @@ test "only what the forecast now leaves over can be set aside" {
   })
 }
 
+test "what's set aside stays so when its food's weekly need is emptied" with test_tabs {
+  play(() => {
+    Sample { manager, ann, late, .. } = milk_kitchen()
+    manager.send(Server.giving.set_aside(late, 4))
+    office = manager.open_tab("/week")
+    office.type("Weekly need for Milk", "")
+    office.click("Save the need for Milk")
+
+    tab = ann.open_tab("/week")
+    expect table_rows(tab) == ["Milk | Not set | 0 liters"]
+    tab.click("Pantry")
+    expect table_rows(tab)
+      == ["Milk | 10 liters | Wed, Mar 3 in 2 days | 10 with no forecast 4 set aside | Take"]
+    tab.click("Surplus")
+    expect tab.is_visible("The forecast leaves nothing over.")
+    expect amounts(tab, "aside") == ["4 liters"]
+  })
+}
+
 test "food can be given away on its date, and not after it" {
   play(() => {
     Sample { manager, late, .. } = milk_kitchen()

@@ -6,9 +6,9 @@ import ../share/units { Quantity }
 import ./deliveries { Details }
 import ./log
 import ./main { play }
-import ./page_steps { meals_shown, shopping_list }
-import ./sample_kitchen { Larder, deliver, march, shelved, taking }
+import ./page_steps { choose, meals_shown, shopping_list }
 import ./plan
+import ./sample_kitchen { Larder, deliver, march, shelved, taking }
 
 with scenarios, test_tabs
 
@@ -113,5 +113,27 @@ test "only the part of a take that lasts comes off its meal, and the rest off no
 
     milk.ann.send(Server.log.undo_take(entry_ids))
     expect milk.needs([4]) == [6] and milk.left_over() == 4 and second.left_over() == 26
+  })
+}
+
+test "one corrected date leaves a take lasting for one meal and not another, even once it's skipped" {
+  play(() => {
+    chicken = Larder("Chicken", :kg, 0, 30, use_by: 6)
+    (soup, weekly) = (chicken.plan("Soup", 3, 3), chicken.plan("Stew", 10, 5, is_weekly: true))
+    _ = chicken.ann.send(chicken.taking_for(soup, 3, 3))
+    _ = chicken.ann.send(chicken.taking_for(weekly, 5, 4))
+    redate(chicken, 30, was: 6, now: 4)
+    tab = chicken.manager.open_tab("/plan")
+    expect meals_shown(tab, "Wed, Mar 3") == ["Soup", "3 kg of Chicken 3 kg taken"]
+    expect meals_shown(tab, "Fri, Mar 5")
+      == ["Stew", "Weekly", "10 kg of Chicken 4 kg taken that won't last 10 short that day"]
+
+    choose(tab, "More for Stew on Fri, Mar 5", "Skip this date")
+    expect meals_shown(tab, "Fri, Mar 5")
+      == ["Stew", "Weekly", "Skipped", "10 kg of Chicken 4 kg taken that won't last"]
+    expect tab.is_visible("Nothing is short in these seven days.")
+    tab.visit("/foods/{chicken.food}")
+    expect tab.texts(css(".meal .due")) == ["3 3 taken", "Skipped 4 won't last", "10"]
+    expect tab.is_visible("23 of 23 kg will be left over.")
   })
 }

@@ -66,6 +66,25 @@ test "a take can be undone from its toast" with test_tabs {
   })
 }
 
+test "each of two toasts undoes its own take" with test_tabs {
+  play(() => {
+    Sample { ann, early, late, .. } = milk_kitchen()
+    tab = ann.open_tab("/")
+    for (line, quantity) in [("1, use by Wed, Mar 3", 1), ("2, use by Fri, Mar 5", 3)] {
+      tab.click("Take Milk")
+      tab.type("Delivery {line}", "{quantity}")
+      tab.click("Take it")
+    }
+
+    expect tab.count(css(".toast button", text: "Undo")) == 2
+    expect tab.has_text(css(".toast:last-child"), "You took 1 liter of Milk.")
+    tab.click(css(".toast:last-child button", text: "Undo"))
+    expect shelved(ann, early)?.free == 5 and shelved(ann, late)?.free == 6
+    expect tab.texts(css(".toast")).map(it => it.starts_with("You took 3 liters of Milk. Undo"))
+      == [true]
+  })
+}
+
 test "a take isn't left half undone if the signal drops just after Undo" with test_tabs {
   play(() => {
     Sample { manager, ann, early, late, .. } = milk_kitchen()

@@ -8,7 +8,9 @@ import ./meals { MealDetails }
 import ./page_steps { choose, fill_in_line, fill_in_meal, meals_shown, shopping_list }
 import ./people { invited }
 import ./plan
-import ./sample_kitchen { Sample, add_food, deliver, line_of, march, milk_kitchen, shelved, stew }
+import ./sample_kitchen {
+  Sample, add_food, change_unit, deliver, line_of, march, milk_kitchen, shelved, stew,
+}
 
 with scenarios, test_tabs
 
@@ -73,6 +75,25 @@ test "the form says what's wrong with a meal, and saves it once that's mended" {
     ]
     choose(tab, "More for Stew on Tue, Mar 2", "Change")
     expect tab.value("Food 2") == "Rice" and tab.value("Amount 2") == "3"
+  })
+}
+
+test "a meal is refused if its second food's unit has changed, and is then saved in the new one" {
+  play(() => {
+    manager = milk_kitchen().manager
+    rice = add_food(manager, "Rice", :bag, 0)
+    tab = manager.open_tab("/plan")
+    fill_in_meal(tab, "Thu, Mar 4", "Pudding", "Milk", "4")
+    tab.click("Add another food")
+    fill_in_line(tab, 2, "Rice", "2")
+    change_unit(manager, rice, :kg)
+    tab.click("Save the meal")
+    expect tab.is_visible("Rice is counted in kg now. Check the amount, and save again.")
+    expect saved_meals(manager).is_empty() and tab.texts(css("dialog .input")) == ["liters", "kg"]
+
+    tab.click("Save the meal")
+    expect meals_shown(tab, "Thu, Mar 4")
+      == ["Pudding", "4 liters of Milk", "2 kg of Rice 2 short that day"]
   })
 }
 

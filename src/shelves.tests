@@ -48,6 +48,21 @@ test "a cook who is about to take food sees a correction of its date" with test_
   })
 }
 
+test "a take is refused whole if one of its deliveries runs out while it's open" with test_tabs {
+  play(() => {
+    Sample { manager, ann, early, late, .. } = milk_kitchen()
+    tab = ann.open_tab("/")
+    tab.click("Take Milk")
+    tab.type("Delivery 1, use by Wed, Mar 3", "3")
+    tab.type("Delivery 2, use by Fri, Mar 5", "1")
+    _ = manager.send(taking(early, 5))
+    wait(10s)
+    tab.click("Take it")
+    expect tab.has_text(css("dialog[open]"), "None of that delivery is left.")
+    expect shelved(ann, late)?.free == 9
+  })
+}
+
 test "taking today's usual share doesn't change what will be left over" {
   play(() => {
     Sample { ann, early, late, .. } = milk_kitchen()

@@ -9,7 +9,9 @@ import ./meals
 import ./page_steps { meals_shown, shopping_list }
 import ./pantry
 import ./people { invited }
-import ./sample_kitchen { add_food, deliver, march, shelved, stew, taking }
+import ./sample_kitchen {
+  Sample, add_food, change_unit, deliver, march, milk_kitchen, shelved, stew, taking,
+}
 import ./shelves
 
 with scenarios
@@ -72,6 +74,27 @@ test "a shortfall is judged when saving, and again when it's confirmed" with tes
     office.click("Hand it over anyway")
     wait(45s)
     expect gifts(ann) == [14] and office.is_visible("Nothing is set aside.")
+  })
+}
+
+test "a shortfall that was confirmed in one unit is asked about again in the new one"
+    with test_tabs {
+  play(() => {
+    Sample { manager, ann, milk, early, late } = milk_kitchen()
+    manager.send(Server.giving.set_aside(late, 4))
+    ann.send(Server.shelves.throw_out(early, 5, ""))
+    office = manager.open_tab("/surplus")
+    hand_over(office, 4)
+    expect office.is_visible("This leaves the kitchen 4 liters short")
+    change_unit(manager, milk, :kg)
+    office.click("Hand it over anyway")
+    expect office.is_visible("Milk is counted in kg now. Check the amount, and save again.")
+    expect gifts(ann).is_empty()
+
+    office.click("Hand it over")
+    expect office.is_visible("This leaves the kitchen 4 kg short")
+    office.click("Hand it over anyway")
+    expect office.is_visible("Gave away 4 kg of Milk.") and gifts(ann) == [4]
   })
 }
 

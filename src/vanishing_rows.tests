@@ -1,11 +1,11 @@
 // A dialog outlasts the row or the button that opened it.
 import test_tabs { css }
 import server/scenarios { TestClient, wait }
+import ./foods
 import ./giving
 import ./main { play }
 import ./page_steps { choose }
 import ./sample_kitchen { Larder, add_a_page_of_foods, deliver, march, shelved, taking }
-import ./foods
 
 with scenarios, test_tabs
 
