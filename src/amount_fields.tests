@@ -2,7 +2,7 @@
 import test_tabs { BrowserTab, css, open_blank_tab }
 import server/scenarios { TestClient }
 import ../share/units { Unit }
-import ./every_dialog { Scene, with_amounts }
+import ./dialogs { Scene, with_milk }
 import ./main { play }
 import ./page_steps { open_record }
 import ./sample_kitchen { Larder, add_food, change_unit }
@@ -78,12 +78,12 @@ fn expect_all_in_sight(tab: BrowserTab, frame: Str, width: Int) {
 }
 
 test "every dialog shows all of an amount, with the cursor in its field and after" {
-  set_time_limit(8m)
-  (dialog, has_touch_screen) = (each(with_amounts), each(false, true))
+  set_time_limit(12m)
+  ((dialog, screen), has_touch_screen) = (each(with_milk), each(false, true))
   play(() => {
     scene = Scene()
     change_unit(scene.bo, scene.kitchen.milk, widest_unit(scene.bo))
-    expect_whole_amounts(scene.open(dialog, browser: device(has_touch_screen)), "dialog")
+    expect_whole_amounts(scene.open(dialog, screen, browser: device(has_touch_screen)), "dialog")
   })
 }
 

@@ -9,7 +9,9 @@ import ./giving
 import ./main { play }
 import ./meals
 import ./page_steps { table_rows }
-import ./sample_kitchen { Larder, Sample, add_food, deliver, march, milk_kitchen, set_cooking_days, shelved, stew, taking }
+import ./sample_kitchen {
+  Larder, Sample, add_food, deliver, march, milk_kitchen, set_cooking_days, shelved, stew, taking,
+}
 
 with scenarios, test_tabs
 
@@ -259,5 +261,18 @@ test "the timeline shows what's taken for a meal, whose day off is still one for
     expect tab.texts(css(".meal .due")) == ["21 22 taken", "21"]
     expect drawn(tab, 1) == "..........21..."
     expect tab.texts(css(".date:not(.closed) b")) == ["1", "4", "8", "11"]
+  })
+}
+
+test "a removed food's screen says so, as does that of a food that there never was" {
+  play(() => {
+    oil = Larder("Oil", :liter, 0, 20, use_by: 20)
+    _ = oil.ann.send(taking(oil.crate, 20))
+    oil.manager.send(Server.foods.remove(oil.food))
+    for id in [copy oil.food, "nothing"] {
+      tab = oil.ann.open_tab("/foods/{id}")
+      expect tab.texts(css("h1")) == ["That food isn't in the pantry any more."]
+      expect tab.is_visible("Go to the pantry") and tab.count(css("main button")) == 0
+    }
   })
 }

@@ -6,7 +6,9 @@ import ./log
 import ./main { play }
 import ./pantry
 import ./people { invited }
-import ./sample_kitchen { Sample, add_food, deliver, line_of, march, milk_kitchen, shelved, stew, taking }
+import ./sample_kitchen {
+  Sample, add_food, deliver, line_of, march, milk_kitchen, shelved, stew, taking,
+}
 
 with scenarios
 

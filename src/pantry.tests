@@ -5,7 +5,9 @@ import ./account { signed_in }
 import ./main { play }
 import ./page_steps { table_rows }
 import ./people { invited }
-import ./sample_kitchen { Sample, add_food, deliver, march, milk_kitchen, set_cooking_days, shelved, taking }
+import ./sample_kitchen {
+  Sample, add_food, deliver, march, milk_kitchen, set_cooking_days, shelved, taking,
+}
 
 with scenarios
 

@@ -8,7 +8,9 @@ import ./main { play }
 import ./meals { MealDetails }
 import ./page_steps { meals_shown, shopping_list }
 import ./people { invited }
-import ./sample_kitchen { Larder, Sample, add_food, deliver, line_of, march, milk_kitchen, set_time_zone, stew }
+import ./sample_kitchen {
+  Larder, Sample, add_food, deliver, line_of, march, milk_kitchen, set_time_zone, stew,
+}
 
 with scenarios, test_tabs
 
