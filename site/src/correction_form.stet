@@ -7,8 +7,11 @@ import widgets/menus
 import ../../share/shelf { ShelvedDelivery }
 import ../../src/deliveries { Details, Recorded }
 import ../../src/pantry { Stock }
-import ./parts { DialogButtons, Field, FormDialog, QuantityField }
+import ./dialogs { DialogButtons, FormDialog, latest }
+import ./parts { Field, QuantityField }
 
+// This asks from its row, as dialogs.stet allows, so that `decision` hears of any change that the
+// row has shown.
 pub view CorrectionMenu(delivery: ShelvedDelivery, use_by: Str, on.open) {
   live decision = calls.deciding_on(Recorded { id: delivery.id, details: details_of(delivery) })
 
@@ -32,7 +35,7 @@ pub view CorrectionMenu(delivery: ShelvedDelivery, use_by: Str, on.open) {
 }
 
 pub view CorrectionDialog(opened: ShelvedDelivery, stock: Stock, on.close) {
-  live saved = details_of(stock.deliveries.first_where(it => it.id == opened.id) else opened)
+  live saved = details_of(latest(stock.deliveries, opened, it => it.id))
   live unit = stock.food.unit
   var draft = Draft.of(@saved)
 

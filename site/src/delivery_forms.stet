@@ -8,8 +8,9 @@ import ../../share/unit_change
 import ../../share/units { Unit }
 import ../../src/deliveries { Details, FoodChoice }
 import ../../src/foods { FoodName, ListedFood, Naming }
+import ./dialogs { DialogButtons, FormDialog }
 import ./food_forms { UnitField }
-import ./parts { DialogButtons, Field, FormDialog, QuantityField }
+import ./parts { Field, QuantityField }
 
 pub view RecordButton(on.open) {
   <button class="primary" on.click={on.open()}>

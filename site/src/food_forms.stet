@@ -6,7 +6,8 @@ import widgets/menus
 import widgets/toasts
 import ../../share/units { Count, Unit }
 import ../../src/foods { ListedFood, Naming }
-import ./parts { DialogButtons, Field, FormDialog, QuantityInput }
+import ./dialogs { DialogButtons, FormDialog, latest }
+import ./parts { Field, QuantityInput }
 
 // `on.preview` hears each amount as it's typed, before it's saved.
 pub view NeedForm(food: ListedFood, on.preview: Count?) {
@@ -67,6 +68,7 @@ pub view UnitField(...select) {
   </label>
 }
 
+// This asks from its row, as dialogs.stet allows, since the question has no fields to keep.
 pub view FoodMenu(food: ListedFood, on.open) {
   fn remove() {
     if await dialog.confirm(
@@ -86,15 +88,16 @@ pub view FoodMenu(food: ListedFood, on.open) {
   </menus.Menu>
 }
 
-pub view RenameDialog(food: ListedFood, on.close) {
-  var draft = Draft.of(Naming { name: food.name, unit: food.unit })
+pub view RenameDialog(opened: ListedFood, listed: [ListedFood], on.close) {
+  live food = latest(listed, opened, it => it.id)
+  var draft = Draft.of(Naming { name: @food.name, unit: @food.unit })
 
-  <FormDialog title="Change {food.name}" on.close={on.close()}>
+  <FormDialog title="Change {@food.name}" on.close={on.close()}>
     <form
       edits={edit @draft}
-      key={food.id}
+      key={opened.id}
       on.submit={
-        await Server.foods.rename(food.id, form)
+        await Server.foods.rename(opened.id, form)
         on.close()
       }
     >

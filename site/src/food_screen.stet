@@ -16,7 +16,7 @@ import ./parts { Refusal }
 import ./take_form { TakeButton, TakeDialog }
 import ./timeline { Timeline }
 
-type OpenDialog = taking | recording | moving(OpenMove) | correcting(ShelvedDelivery)
+type OpenDialog = taking(Stock) | recording | moving(OpenMove) | correcting(ShelvedDelivery)
 
 view FoodScreen(id: Text) at "/foods/{id}" in KitchenLayout {
   live page = await Server.pantry.one(id)
@@ -33,7 +33,9 @@ view FoodScreen(id: Text) at "/foods/{id}" in KitchenLayout {
   }
   if @opened is some(opened) {
     match opened {
-      :taking => <TakeDialog stock={@stock} today={@today} on.close={@opened = none}/>
+      :taking(stock) => {
+        <TakeDialog opened={stock} stocks={[@stock]} today={@today} on.close={@opened = none}/>
+      }
       :recording => if @known is some(known) {
         <RecordDialog known={known} food_name={@stock.food.name} on.close={@opened = none}/>
       }
@@ -59,7 +61,7 @@ view FoodDetails(page: FoodPage, on.open: OpenDialog) {
         "{@food.unit.amount(page.taken_today)} taken today, and {@food.taken_this_week.with_commas()} in the last 7 days"
       </p>
     </hgroup>
-    <TakeButton stock={@stock} on.open={on.open(:taking)}/>
+    <TakeButton stock={@stock} on.open={on.open(:taking(@stock))}/>
     <RecordButton on.open={on.open(:recording)}/>
   </header>
   <Forecast stock={@stock} plan={page.plan} kitchen={@kitchen}/>

@@ -3,7 +3,7 @@ import locale
 import extra/data_table { DataTable, FilterOption, column }
 import ../../share/entry_kinds { EntryKind }
 import ../../src/log { FoodTotals, LoggedEntry }
-import ./parts { DialogButtons, FormDialog }
+import ./dialogs { DialogButtons, FormDialog }
 
 pub view EntriesTable(
   entries: List<LoggedEntry>,
@@ -69,8 +69,8 @@ view EntryNote(entry: LoggedEntry) {
   }
 }
 
-// Undo asks first, since food that's past its date couldn't be noted as taken again. It doesn't use
-// `dialog.confirm`, which would withdraw the question if the button's row left the page.
+// Undo asks first, since food that's past its date couldn't be noted as taken again. It's a plain
+// button and not a menu's item, so it can't ask from its row (dialogs.stet).
 pub view UndoDialog(entry: LoggedEntry, on.close) {
   <FormDialog title="Undo this entry?" on.close={on.close()}>
     <form

@@ -11,7 +11,8 @@ import ../../share/units { Unit }
 import ../../src/meals { Line, MealDetails, PlannedMeal }
 import ../../src/plan { PlanFood, PlanWeek }
 import ./dates
-import ./parts { DialogButtons, Field, FormDialog }
+import ./dialogs { DialogButtons, FormDialog, latest }
+import ./parts { Field }
 
 pub view NewMealDialog(week: PlanWeek, date: Date, on.close) {
   var draft = Draft<MealDetails>.blank().preset((edit new) => {
@@ -42,8 +43,7 @@ pub view NewMealDialog(week: PlanWeek, date: Date, on.close) {
 }
 
 pub view ChangeMealDialog(week: PlanWeek, opened: PlannedMeal, on.close) {
-  // If another manager takes the meal out of this week, the form stays and its save is refused.
-  live saved = week.meals.first_where(it => it.id == opened.id)?.details else opened.details
+  live saved = latest(week.meals, opened, it => it.id).details
   live skips = @saved.skipped.filter(it => it >= week.today).map(it => dates.short(it, week.today))
   var draft = Draft.of(@saved)
 

@@ -11,7 +11,8 @@ import ../../src/giving
 import ../../src/pantry { Stock }
 import ../../src/shelves
 import ./dates
-import ./parts { DialogButtons, Field, FormDialog, QuantityField }
+import ./dialogs { DialogButtons, FormDialog, latest }
+import ./parts { Field, QuantityField }
 
 pub table Move          | verb: Str               | accept: Str    | done: Str   | note_label: Str? {
   set_aside             | "Set aside"             | "Set it aside" | "Set aside" | none
@@ -63,10 +64,8 @@ pub view MoveButtons(
 
 pub view MoveDialog(opened: OpenMove, stocks: [Stock], today: Date, on.close) {
   live move = opened.move
-  live stock = stocks.first_where(it => it.food.id == opened.food.id)
-  live food = @stock?.food else opened.food
-  live current =
-    @stock?.deliveries.first_where(it => it.id == opened.delivery.id) else opened.delivery
+  live food = latest(stocks.map(it => it.food), opened.food, it => it.id)
+  live current = latest(stocks.flat_map(it => it.deliveries), opened.delivery, it => it.id)
 
   fn save(quantity: Quantity, note: Note = "") {
     summary = "{@move.done} {@food.unit.amount(quantity)} of {@food.name}."

@@ -30,7 +30,7 @@ view PantryScreen() at "/" in KitchenLayout {
     <RecordDialog known={@stocks.map(it => it.food)} on.close={@is_recording = false}/>
   }
   if @taking is some(opened) {
-    <TakeDialog stock={latest(@stocks, opened)} today={@kitchen.today} on.close={@taking = none}/>
+    <TakeDialog opened={opened} stocks={@stocks} today={@kitchen.today} on.close={@taking = none}/>
   }
   if @stocks.is_empty() {
     <EmptyPantry is_manager={@kitchen.is_manager}/>
@@ -43,12 +43,6 @@ view PantryScreen() at "/" in KitchenLayout {
     <Reminders stocks={@stocks} kitchen={@kitchen}/>
     <StockTable stocks={@stocks} kitchen={@kitchen} on.open={@taking = value}/>
   }
-}
-
-// A food that has since been removed has nothing on the shelves, and no meals.
-fn latest(stocks: [Stock], opened: Stock) -> Stock {
-  stocks.first_where(it => it.food.id == opened.food.id)
-    else Stock { ..opened, deliveries: [], offered_meals: [] }
 }
 
 // This counts deliveries, since liters and loaves can't be added up.

@@ -1,5 +1,4 @@
 // Small views that several screens use.
-import widgets/dialog
 import ../../share/units { Unit }
 import ../../src/foods { ListedFood }
 
@@ -14,21 +13,6 @@ pub view Field(label: Str, ...input) {<div><label>{label} <input .../></label></
 // Takes the place of what a screen can't show.
 pub view Refusal(message: Str) {
   <div class="visitor stack"><h1>{message}</h1><a href="/">"Go to the pantry"</a></div>
-}
-
-// A screen draws its own dialogs, and a button only tells it which to open. One that was drawn
-// beside its button would close unsaved when someone else's change took that button away.
-pub view FormDialog(title: Str, on.close, children: view()) {
-  <dialog.Dialog class="form-dialog" aria-label={title} on.close={on.close()}>
-    <div class="stack"><h2>{title}</h2>children()</div>
-  </dialog.Dialog>
-}
-
-pub view DialogButtons(accept: Str, on.cancel) {
-  <footer>
-    <button class="primary">{accept}</button>
-    <button type="button" class="ghost" on.click={on.cancel()}>"Cancel"</button>
-  </footer>
 }
 
 pub view QuantityField(label: Str, unit: Unit, ...input) {

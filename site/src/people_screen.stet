@@ -3,8 +3,9 @@ import avatar { Avatar }
 import editing { Draft }
 import ../../src/people { Person }
 import ../../src/roles { Role }
+import ./dialogs { DialogButtons, FormDialog, latest }
 import ./layout { KitchenLayout }
-import ./parts { DialogButtons, Field, FormDialog }
+import ./parts { Field }
 
 view PeopleScreen() at "/people" in KitchenLayout {
   live everyone = await Server.people.list()
@@ -15,10 +16,7 @@ view PeopleScreen() at "/people" in KitchenLayout {
     <hgroup><h1>"People"</h1><p>"Only those whom a manager invites can see the pantry."</p></hgroup>
   </header>
   if @renaming is some(opened) {
-    <RenameDialog
-      person={@everyone.first_where(it => it.id == opened.id) else opened}
-      on.close={@renaming = none}
-    />
+    <RenameDialog opened={opened} everyone={@everyone} on.close={@renaming = none}/>
   }
   <div class="with-aside">
     <ul class="list">
@@ -68,15 +66,16 @@ view PersonRow(person: Person, on.open) {
   </li>
 }
 
-view RenameDialog(person: Person, on.close) {
-  var draft = Draft.of(person.name)
+view RenameDialog(opened: Person, everyone: [Person], on.close) {
+  live person = latest(everyone, opened, it => it.id)
+  var draft = Draft.of(@person.name)
 
-  <FormDialog title="Rename {person.name}" on.close={on.close()}>
+  <FormDialog title="Rename {@person.name}" on.close={on.close()}>
     <form
       edits={edit @draft}
-      key={person.id}
+      key={opened.id}
       on.submit={
-        await Server.people.rename(person.id, form)
+        await Server.people.rename(opened.id, form)
         on.close()
       }
     >

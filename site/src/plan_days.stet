@@ -96,6 +96,8 @@ view MealFood(week: PlanWeek, day: MealDay, line: Line, short: Int) {
   </li>
 }
 
+// This asks from its row, as dialogs.stet allows, so that `decision` hears of any change that the
+// row has shown.
 view MealMenu(meal: PlannedMeal, date: Date, today: Date, on.open) {
   live decision = calls.deciding_on(meal)
 

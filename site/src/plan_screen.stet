@@ -7,16 +7,15 @@ import ../../src/closed_dates
 import ../../src/meals { PlannedMeal }
 import ../../src/plan { ShortFood }
 import ./dates
+import ./dialogs { DialogButtons, FormDialog }
 import ./layout { KitchenLayout }
 import ./meal_form { ChangeMealDialog, NewMealDialog }
-import ./parts { DialogButtons, Field, FormDialog }
+import ./parts { Field }
 import ./plan_days { DayRow }
 
 view PlanScreen(from: Date?) at "/plan" in KitchenLayout {
   live week = await Server.plan.week(from)
   live first = @week.days[0].date
-
-  // These are here, and not in a day's row, so that a form outlasts a change of its meal's day.
   var adding_on: Date? = none
   var changing: PlannedMeal? = none
   var is_closing = false

@@ -8,8 +8,9 @@ import ../../src/log
 import ../../src/pantry { Stock }
 import ../../src/shelves { Pick }
 import ./dates { UseBy }
+import ./dialogs { DialogButtons, FormDialog, latest }
 import ./fates
-import ./parts { DialogButtons, FormDialog, QuantityInput }
+import ./parts { QuantityInput }
 
 pub view TakeButton(stock: Stock, on.open) {
   <button
@@ -21,22 +22,26 @@ pub view TakeButton(stock: Stock, on.open) {
   </button>
 }
 
-pub view TakeDialog(stock: Stock, today: Date, on.close) {
+pub view TakeDialog(opened: Stock, stocks: [Stock], today: Date, on.close) {
+  // A food that has since been removed has nothing on the shelves, and no meals.
+  live stock =
+    latest(stocks, Stock { ..opened, deliveries: [], offered_meals: [] }, it => it.food.id)
+
   // The lines are fixed when the dialog opens. If one went away with its delivery, what had been
   // typed in it would be dropped with no word, and not refused.
-  var offered = fates.usable(stock)
+  var offered = fates.usable(@stock)
   var meal: OfferedMeal? = none
-  live unit = stock.food.unit
+  live unit = @stock.food.unit
 
   fn save(picks: List<Pick>) {
     amount = @unit.amount(picks.sum(it => it.quantity else 0))
     purpose = @meal.map(it => " for {it.name}") else ""
-    summary = "You took {amount} of {stock.food.name}{purpose}."
+    summary = "You took {amount} of {@stock.food.name}{purpose}."
     entry_ids = await Server.shelves.take_food(picks, @meal?.day, @unit)
     offer_undo(summary, entry_ids)
   }
 
-  <FormDialog title="How much {stock.food.name}?" on.close={on.close()}>
+  <FormDialog title="How much {@stock.food.name}?" on.close={on.close()}>
     // allow(unchecked-edit): it replaces nothing, and the server checks each amount afresh.
     <form
       data-never-store=""
@@ -49,7 +54,7 @@ pub view TakeDialog(stock: Stock, today: Date, on.close) {
         <p class="muted">"Start with the earliest date if you can."</p>
       }
       for i, delivery in @offered {
-        current = stock.deliveries.first_where(it => it.id == delivery.id)
+        current = @stock.deliveries.first_where(it => it.id == delivery.id)
         use_by = current?.use_by else delivery.use_by
 
         <div class="pick">
@@ -68,7 +73,7 @@ pub view TakeDialog(stock: Stock, today: Date, on.close) {
           />
         </div>
       }
-      <MealChooser meals={stock.offered_meals} chosen={edit @meal} unit={@unit} today={today}/>
+      <MealChooser meals={@stock.offered_meals} chosen={edit @meal} unit={@unit} today={today}/>
       <DialogButtons accept="Take it" on.cancel={on.close()}/>
     </form>
   </FormDialog>

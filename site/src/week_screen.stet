@@ -26,10 +26,7 @@ view WeekScreen() at "/week" in KitchenLayout {
   </header>
   if @is_adding { <NewFoodDialog on.close={@is_adding = false}/> }
   if @renaming is some(opened) {
-    <RenameDialog
-      food={@listed.first_where(it => it.id == opened.id) else opened}
-      on.close={@renaming = none}
-    />
+    <RenameDialog opened={opened} listed={@listed} on.close={@renaming = none}/>
   }
   <div class="with-aside">
     <NeedsTable listed={@listed} is_manager={@me.is_manager} on.open={@renaming = value}/>
