@@ -1,4 +1,5 @@
 // How a food's name is read, by the server and by the page.
+import text_search
 import unicode
 
 // Trims a name, and makes each run of spaces into one.
@@ -12,6 +13,9 @@ pub fn key_of(name: Str) -> Text {
     .replace("“", `"`)
     .replace("”", `"`)
 }
+
+// Whether a field for a food offers this name, given what has been typed in it so far.
+pub fn is_suggested(name: Str, typed: Str) -> Bool { text_search.contains(tidy(name), tidy(typed)) }
 
 // Finds the name that was meant. An earlier release may have saved several that have one key. Each
 // is found by its exact name, and otherwise straight marks win, and then single spaces.

@@ -70,6 +70,19 @@ test "12 bunches aren't saved as 12 crates if someone else adds that food first"
   })
 }
 
+test "a new food's unit is kept as its name is retyped, even through a listed food's"
+    with test_tabs {
+  play(() => {
+    tab = milk_kitchen().ann.open_tab("/")
+    fill_in_delivery(tab, "Powder", 2, march(9), counted_in: "tubs")
+    tab.type("Which food", "Milk")
+    expect tab.texts(css("dialog .input")) == ["liters"]
+    tab.type("Which food", "Milk  powder")
+    tab.click("Record")
+    expect tab.is_visible("Recorded 2 tubs of Milk powder.")
+  })
+}
+
 test "a delivery is refused if its food's unit has changed, and is then saved in the new one"
     with test_tabs {
   has_heard = each(true, false)

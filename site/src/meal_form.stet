@@ -2,7 +2,6 @@
 import editing { Draft }
 import icons { Icon }
 import locale
-import text_search
 import time { Date }
 import widgets/combobox { Option }
 import widgets/toasts
@@ -12,7 +11,7 @@ import ../../src/meals { Line, MealDetails, PlannedMeal }
 import ../../src/plan { PlanFood, PlanWeek }
 import ./dates
 import ./dialogs { DialogButtons, FormDialog, latest }
-import ./parts { Field }
+import ./parts { Field, QuantityInput }
 
 pub view NewMealDialog(week: PlanWeek, date: Date, on.close) {
   var draft = Draft<MealDetails>.blank().preset((edit new) => {
@@ -118,9 +117,7 @@ view LineFields(edit line: Draft<Line>, number: Str, foods: List<PlanFood>) {
   var typed = ""
   live chosen_id = @line.food_id.value() else none
   live chosen = foods.first_where(it => it.id == @chosen_id)
-  live matches = foods.filter(it => {
-    not it.is_removed and text_search.contains(food_names.tidy(it.name), food_names.tidy(@typed))
-  })
+  live matches = foods.filter(it => not it.is_removed and food_names.is_suggested(it.name, @typed))
 
   <div>
     <combobox.SelectField
@@ -135,18 +132,12 @@ view LineFields(edit line: Draft<Line>, number: Str, foods: List<PlanFood>) {
     />
   </div>
   <div>
-    <label>
-      <span class="input">
-        <input
-          aria-label="Amount {number}"
-          inputmode="numeric"
-          autocomplete="off"
-          required
-          value={edit @line.amount}
-        />
-        <span>{@chosen?.unit.many else ""}</span>
-      </span>
-    </label>
+    <QuantityInput
+      unit={@chosen?.unit}
+      aria-label="Amount {number}"
+      required
+      value={edit @line.amount}
+    />
   </div>
 }
 

@@ -19,12 +19,13 @@ pub view QuantityField(label: Str, unit: Unit, ...input) {
   <div><QuantityInput unit={unit} label={label} aria-label={label} .../></div>
 }
 
-// Even with no words, the label keeps a refusal from being drawn inside the box.
-pub view QuantityInput(unit: Unit, label: Str = "", ...input) {
+// Even with no words, the label keeps a refusal from being drawn inside the box. There's no unit
+// until a food is chosen.
+pub view QuantityInput(unit: Unit?, label: Str = "", ...input) {
   <label>
     {label}
     <span class="input">
-      <input inputmode="numeric" autocomplete="off" .../><span>{unit.many}</span>
+      <input inputmode="numeric" autocomplete="off" .../><span>{unit?.many else ""}</span>
     </span>
   </label>
 }
