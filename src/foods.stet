@@ -2,7 +2,6 @@
 import calls { Edit }
 import fields
 import time { Date }
-import unicode
 import server/backend { Now, Tx, User }
 import ../share/food_names
 import ../share/units { Count, Unit }
@@ -27,7 +26,7 @@ pub ListedFood is fields.Fields
 
 export query list(_user: User, db: State, now: Now) -> List<ListedFood> {
   today = db.today(now)
-  db.foods.all_by(it => it.name).map(row => listed(db, row.key(), row.value(), today))
+  db.foods.all_by(it => it.spelling).map(row => listed(db, row.key(), row.value(), today))
 }
 
 pub fn listed(db: State, id: Str, food: Food, today: Date) -> ListedFood {
@@ -83,17 +82,16 @@ export mutation remove(edit db: State, edit tx: Tx, id: Text) {
   db.foods.put(id, Food { ..food, is_removed: true })
 }
 
-// Tidies a name for the food `id`, and refuses one that another food has. A food can keep the name
-// that it has, in any capitals, even if an earlier release gave another food one with the same key.
+// Returns the name to save for the food `id`, and refuses one that's another food's.
 fn free_name(db: State, id: Str, typed: FoodName) -> FoodName {
-  (own, tidied) = (db.foods.get(id)?.name, food_names.tidy(typed))
-  if own == typed { return typed }
-  if own.map(name => unicode.name_key(name)) != unicode.name_key(tidied) {
-    for row in db.foods.all_with_key(it => it.tidy_name, food_names.key_of(typed)) {
+  saved = db.foods.get(id)?.name
+  name = food_names.to_save(typed, saved)
+  if not food_names.keeps_spelling(name, saved) {
+    for row in db.foods.all_with_key(it => it.identity, food_names.identity(name)) {
       if row.key() == id { continue }
       fail calls.invalid("The pantry already has {row.value().name}.", field: "name")
     }
   }
 
-  FoodName.of(tidied) else fail calls.invalid("Enter a name.", field: "name")
+  FoodName.of(name) else fail calls.invalid("Enter a name.", field: "name")
 }

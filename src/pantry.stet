@@ -66,7 +66,7 @@ export query all(user: User, db: State, now: Now) -> List<Stock> {
   }
 
   today = db.today(now)
-  db.foods.all_by(it => it.name).keys().map(id => stock_of(db, user, id, today))
+  db.foods.all_by(it => it.spelling).keys().map(id => stock_of(db, user, id, today))
 }
 
 export query one(user: User, db: State, now: Now, food_id: Text) -> FoodPage {

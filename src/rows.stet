@@ -1,6 +1,5 @@
 // The rows that the server saves. A form shows the message that follows each `where`.
 import time { Date }
-import unicode
 import server/store
 import ../share/entry_kinds { EntryKind }
 import ../share/food_names
@@ -26,15 +25,15 @@ pub data Schedule {
 // A food that's removed keeps its row, since the log still names it.
 pub data Food { name: FoodName, unit: Unit, weekly_need: Count? = none, is_removed: Bool = false }
 
-// `tidy_name` can't be unique, since earlier releases saved names that differ only in spaces, or
-// in straight and curly marks.
-pub data FoodIndexes { name: store.Index<Text>, tidy_name: store.Index<Text> }
+// share/food_names.stet says what these keys are, and why only the spelling can be unique. Foods
+// are listed in its order.
+pub data FoodIndexes { spelling: store.Index<Text>, identity: store.Index<Text> }
 
 pub FoodIndexes is store.Indexes<Text, Food> {
   fn add_keys(edit self, _id: Text, food: Food) {
     if food.is_removed { return }
-    @name.add_unique(unicode.name_key(food.name))
-    @tidy_name.add(food_names.key_of(food.name))
+    @spelling.add_unique(food_names.spelling(food.name))
+    @identity.add(food_names.identity(food.name))
   }
 }
 
