@@ -4,8 +4,6 @@ import calls
 import time { Date }
 import server/backend { Tx }
 import ../share/entry_kinds { EntryKind }
-import ../share/unit_change
-import ../share/units { Unit }
 import ./roles
 import ./rows { Delivery, Entry, Food, Meal }
 import ./state { State }
@@ -17,21 +15,6 @@ pub fn check_manager(tx: Tx, action: Str) {
 pub fn food(db: State, id: Str) -> Food {
   if db.foods.get(id) is some(saved) and not saved.is_removed { return saved }
   fail calls.not_found("That food isn't in the pantry any more.")
-}
-
-// A dialog sends the unit that it shows beside an amount, since a manager may have changed it. A
-// page from an earlier release sends none.
-pub fn check_unit(db: State, food_id: Str, shown_unit: Unit?) {
-  claim succeeds == is_counted_in(db, food_id, shown_unit)
-
-  if shown_unit is some(unit) and db.foods.get(food_id) is some(saved) and saved.unit != unit {
-    fail unit_change.of(saved.name, saved.unit)
-  }
-}
-
-pub spec fn is_counted_in(db: State, food_id: Str, shown_unit: Unit?) -> Bool {
-  saved = db.foods.row(food_id) else return true
-  shown_unit is none or shown_unit == saved.unit
 }
 
 pub fn meal(db: State, id: Str) -> Meal {
@@ -68,10 +51,8 @@ pub fn correction_refusal(user_id: Str, rank: Int, saved: Delivery) -> Str? {
   none
 }
 
-pub fn delivery_to_correct(db: State, tx: Tx, id: Str) -> Delivery {
-  saved = delivery(db, id)
+pub fn check_may_correct(tx: Tx, saved: Delivery) {
   if correction_refusal(tx.user_id, tx.role, saved) is some(reason) { fail calls.forbidden(reason) }
-  saved
 }
 
 // A cook could otherwise make expired food good again, and take it.

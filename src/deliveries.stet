@@ -4,6 +4,7 @@ import time { Date }
 import server/backend { Tx }
 import ../share/units { Quantity, Unit }
 import ./access
+import ./amounts
 import ./foods { Naming }
 import ./log
 import ./rows { Delivery }
@@ -37,7 +38,7 @@ export mutation record(
   }
 
   _ = access.food(db, food_id)
-  access.check_unit(db, food_id, shown_unit)
+  amounts.check_unit(db, food_id, shown_unit)
   id = tx.new_id()
   if db.deliveries.has(id) { panic("a new id isn't in use") }
   delivery = Delivery(food_id, use_by, source, recorded_by: tx.user_id, received: quantity)
@@ -52,8 +53,7 @@ export mutation correct(
   change: Edit<Details>,
   shown_unit: Unit? = none,
 ) -> Details {
-  saved = access.delivery_to_correct(db, tx, id)
-  access.check_unit(db, saved.food_id, shown_unit)
+  saved = amounts.checked_delivery(db, id, shown_unit, it => access.check_may_correct(tx, it))
   details = change.over(details_of(saved))
   if details == details_of(saved) { return details }
 
@@ -79,7 +79,8 @@ export mutation correct(
 // A delivery that never came is corrected to nothing, so that the log still has its story.
 export mutation remove(edit db: State, edit tx: Tx, seen: Seen<Recorded>) {
   id = seen.value.id
-  saved = access.delivery_to_correct(db, tx, id)
+  saved = access.delivery(db, id)
+  access.check_may_correct(tx, saved)
   seen.check_unchanged(Recorded { id, details: details_of(saved) })
   if saved.free() < saved.received {
     fail calls.invalid("That can't be removed, since some was taken, set aside or thrown out.")

@@ -8,6 +8,7 @@ import ./people { invited }
 import ./sample_kitchen {
   Sample, add_food, change_unit, deliver, march, milk_kitchen, shelved, taking,
 }
+import ./shelves { Pick }
 
 with scenarios
 
@@ -102,6 +103,20 @@ test "a delivery is refused if its food's unit has changed, and is then saved in
     expect tab.is_visible("Recorded 12 kg of Rice.")
     tab.visit("/log")
     expect table_rows(tab) == ["Rice | Delivered | 12 kg | ann | Mar 1, 2027, 9:00 AM"]
+  })
+}
+
+test "a take or a correction in the wrong unit is told first what else is wrong with it" {
+  play(() => {
+    Sample { ann, late, .. } = milk_kitchen()
+    too_much = [Pick { delivery_id: late, quantity: 10 }]
+    expect ann.send(Server.shelves.take_food(too_much, none, :kg)) fails e
+      and e.message == "That delivery has only 9 liters left."
+    unchanged = Edit.of(late_details(), late_details())
+    expect invited("bo").0.send(Server.deliveries.correct(late, unchanged, :kg)) fails e
+      and e.message == "Only a manager can correct someone else's delivery."
+    expect ann.send(Server.shelves.throw_out(late, 10, "", :kg)) fails e
+      and e.message.starts_with("Milk is counted in liters now.")
   })
 }
 

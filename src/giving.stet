@@ -4,6 +4,7 @@ import server/backend { Tx }
 import ../share/shortfall_warning
 import ../share/units { Quantity, Unit }
 import ./access
+import ./amounts
 import ./deliveries { Note }
 import ./log
 import ./outlook
@@ -25,13 +26,12 @@ export mutation set_aside(
   claim succeeds
     == (roles.is_manager(old tx.role)
       and access.is_still_good(old db, id, today)
-      and has_unit(old db, id, shown_unit)
+      and amounts.has_unit(old db, id, shown_unit)
       and quantity <= outlook.surplus(old db, id, today))
   claim if succeeds { units_aside(db, id) == units_aside(old db, id) + quantity }
 
   access.check_manager(tx, "set food aside")
-  var delivery = access.delivery(db, id)
-  access.check_unit(db, delivery.food_id, shown_unit)
+  var delivery = amounts.delivery(db, id, shown_unit)
   check_still_good(db, tx, delivery)
   surplus = outlook.surplus(db, id, db.today(tx.now))
   if quantity > surplus {
@@ -67,14 +67,13 @@ export mutation hand_over(
   spec today = old db.today(tx.now)
   spec can_give = roles.is_manager(old tx.role)
     and access.is_still_good(old db, id, today)
-    and has_unit(old db, id, shown_unit)
+    and amounts.has_unit(old db, id, shown_unit)
     and quantity <= units_aside(old db, id)
   claim succeeds == (can_give and shortfall.of_gift(old db, db, id, today) <= confirmed_shortfall)
   claim if can_give { units_aside(db, id) == units_aside(old db, id) - quantity }
 
   access.check_manager(tx, "give food away")
-  var delivery = access.delivery(db, id)
-  access.check_unit(db, delivery.food_id, shown_unit)
+  var delivery = amounts.delivery(db, id, shown_unit)
   check_still_good(db, tx, delivery)
   check_set_aside(delivery, quantity, db.unit_of(delivery))
   used_before = outlook.units_used(db, delivery.food_id, db.today(tx.now), put_back: true)
@@ -121,8 +120,7 @@ fn release(
   quantity: Quantity,
   shown_unit: Unit?,
 ) -> (Delivery, Text) {
-  var delivery = access.delivery(db, id)
-  access.check_unit(db, delivery.food_id, shown_unit)
+  var delivery = amounts.delivery(db, id, shown_unit)
   check_set_aside(delivery, quantity, db.unit_of(delivery))
   delivery.apply(:put_back, quantity)
   entry_id = log.save(edit db, edit tx, id, delivery, :put_back, quantity)
@@ -130,10 +128,6 @@ fn release(
 }
 
 spec fn units_aside(db: State, id: Str) -> Int { db.deliveries.row(id)?.set_aside else 0 }
-
-spec fn has_unit(db: State, id: Str, shown_unit: Unit?) -> Bool {
-  db.deliveries.row(id) is some(saved) and access.is_counted_in(db, saved.food_id, shown_unit)
-}
 
 fn check_still_good(db: State, tx: Tx, delivery: Delivery) {
   if delivery.use_by < db.today(tx.now) {

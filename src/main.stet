@@ -11,9 +11,23 @@ import server/config
 import server/earlier_pages
 import server/http
 import server/saved_state
+import ./access
+import ./amounts
+import ./deliveries
+import ./log
 import ./people
 import ./routes
 import ./state { database }
+
+// A request that changes a delivery can't forget to check the unit that its dialog showed. The
+// others that are listed take no amount.
+claim never uses access.delivery except [
+  amounts.checked_delivery,
+  deliveries.remove,
+  log.undo,
+  log.undo_take,
+  access.may_undo,
+]
 
 fn main() {
   system.private_file_modes()  // so that this machine's other users can't read what it saves

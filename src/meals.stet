@@ -5,6 +5,7 @@ import server/backend { Tx }
 import ../share/food_plan { Timing }
 import ../share/units { Quantity, Unit }
 import ./access
+import ./amounts
 import ./rows { Ingredient, Ingredients, Meal }
 import ./state { State }
 
@@ -113,7 +114,7 @@ fn ingredients_of(db: State, lines: Lines, shown_units: Map<Text, Unit>) -> Ingr
       fail calls.invalid("This meal already has {food.name}.", field: field)
     }
 
-    access.check_unit(db, food_id, shown_units.get(food_id))
+    amounts.check_unit(db, food_id, shown_units.get(food_id))
     ingredients.push(Ingredient { food_id, amount: line.amount })
   }
 

@@ -5,6 +5,7 @@ import server/backend { Tx }
 import ../share/food_plan { MealDay, days_to_take_for }
 import ../share/units { Count, Quantity, Unit }
 import ./access
+import ./amounts
 import ./deliveries { Note }
 import ./log
 import ./rows { Delivery, Meal }
@@ -67,24 +68,18 @@ fn take_from(
   shown_unit: Unit?,
   field: Str,
 ) -> Text {
-  var delivery = delivery_to_take(db, id, quantity, db.today(tx.now), field)
-  access.check_unit(db, delivery.food_id, shown_unit)
-  meal = for_meal.map(it => meal_to_take_for(db, it, delivery.food_id, db.today(tx.now)))
-  if for_meal is some(chosen) and meal is some(planned) {
-    check_lasts(delivery.use_by, chosen.date, planned.name, field)
+  today = db.today(tx.now)
+  var delivery = delivery_to_take(db, id, quantity, shown_unit, today, field)
+  note: Text = if for_meal is some(chosen) {
+    meal = meal_to_take_for(db, chosen, delivery.food_id, today)
+    check_lasts(delivery.use_by, chosen.date, meal.name, field)
+    meal.name
+  } else {
+    ""
   }
 
   delivery.apply(:taken, quantity)
-  log.save(
-    edit db,
-    edit tx,
-    id,
-    delivery,
-    :taken,
-    quantity,
-    note: meal?.name else "",
-    for_meal: for_meal,
-  )
+  log.save(edit db, edit tx, id, delivery, :taken, quantity, note: note, for_meal: for_meal)
 }
 
 fn meal_to_take_for(db: State, chosen: MealDay, food_id: Str, today: Date) -> Meal {
@@ -120,18 +115,28 @@ fn check_lasts(use_by: Date, meal_date: Date, meal_name: Str, field: Str) {
   fail calls.invalid("That's for use by {date}, so it won't last until {meal_name}.", field: field)
 }
 
-fn delivery_to_take(db: State, id: Str, quantity: Quantity, today: Date, field: Str) -> Delivery {
+fn delivery_to_take(
+  db: State,
+  id: Str,
+  quantity: Quantity,
+  shown_unit: Unit?,
+  today: Date,
+  field: Str,
+) -> Delivery {
   spec saved = db.deliveries.row(id)
-  claim succeeds == (access.is_still_good(db, id, today) and quantity <= (saved?.free() else 0))
+  claim succeeds
+    == (access.is_still_good(db, id, today)
+      and quantity <= (saved?.free() else 0)
+      and amounts.has_unit(db, id, shown_unit))
   claim if succeeds { saved == result }
 
-  delivery = access.delivery(db, id)
-  if delivery.use_by < today {
-    fail calls.invalid("That's past its date now, so it can't be used.", field: field)
-  }
+  amounts.checked_delivery(db, id, shown_unit, delivery => {
+    if delivery.use_by < today {
+      fail calls.invalid("That's past its date now, so it can't be used.", field: field)
+    }
 
-  check_free(delivery, quantity, db.unit_of(delivery), field)
-  delivery
+    check_free(delivery, quantity, db.unit_of(delivery), field)
+  })
 }
 
 // Food can spoil early, so this doesn't wait for its date.
@@ -143,8 +148,7 @@ export mutation throw_out(
   reason: Note,
   shown_unit: Unit? = none,
 ) {
-  var delivery = access.delivery(db, id)
-  access.check_unit(db, delivery.food_id, shown_unit)
+  var delivery = amounts.delivery(db, id, shown_unit)
   check_free(delivery, quantity, db.unit_of(delivery), "quantity")
   delivery.apply(:thrown_out, quantity)
   _ = log.save(edit db, edit tx, id, delivery, :thrown_out, quantity, note: reason)
