@@ -6,7 +6,7 @@ import ../share/units { Quantity, Unit }
 import ./access
 import ./amounts
 import ./foods { Naming }
-import ./log
+import ./new_entries { NewEntry }
 import ./rows { Delivery }
 import ./state { State }
 
@@ -42,7 +42,8 @@ export mutation record(
   id = tx.new_id()
   if db.deliveries.has(id) { panic("a new id isn't in use") }
   delivery = Delivery(food_id, use_by, source, recorded_by: tx.user_id, received: quantity)
-  _ = log.save(edit db, edit tx, id, delivery, :delivered, quantity, note: source)
+  entry = NewEntry { kind: :delivered, quantity, note: source }
+  _ = new_entries.save(edit db, edit tx, id, delivery, entry)
   id
 }
 
@@ -72,7 +73,8 @@ export mutation correct(
   corrected.use_by = use_by
   corrected.source = source
   note = "Was {unit.amount(saved.received)}, use by {saved.use_by}"
-  _ = log.save(edit db, edit tx, id, corrected, :corrected, quantity - saved.received, note: note)
+  entry = NewEntry { kind: :corrected, quantity: quantity - saved.received, note }
+  _ = new_entries.save(edit db, edit tx, id, corrected, entry)
   details
 }
 
@@ -88,7 +90,8 @@ export mutation remove(edit db: State, edit tx: Tx, seen: Seen<Recorded>) {
 
   var emptied = copy saved
   emptied.apply(:corrected, -saved.received)
-  _ = log.save(edit db, edit tx, id, emptied, :corrected, -saved.received, note: "Never came")
+  entry = NewEntry { kind: :corrected, quantity: -saved.received, note: "Never came" }
+  _ = new_entries.save(edit db, edit tx, id, emptied, entry)
 }
 
 fn details_of(saved: Delivery) -> Details {

@@ -9,6 +9,7 @@ import ./sample_kitchen {
   Sample, add_food, change_unit, deliver, march, milk_kitchen, shelved, taking,
 }
 import ./shelves { Pick }
+import ./log
 
 with scenarios
 

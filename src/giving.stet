@@ -6,7 +6,7 @@ import ../share/units { Quantity, Unit }
 import ./access
 import ./amounts
 import ./deliveries { Note }
-import ./log
+import ./new_entries { NewEntry }
 import ./outlook
 import ./roles
 import ./rows { Delivery }
@@ -40,7 +40,8 @@ export mutation set_aside(
   }
 
   delivery.apply(:set_aside, quantity)
-  _ = log.save(edit db, edit tx, id, delivery, :set_aside, quantity)
+  entry = NewEntry { kind: :set_aside, quantity }
+  _ = new_entries.save(edit db, edit tx, id, delivery, entry)
 }
 
 export mutation put_back(
@@ -78,7 +79,8 @@ export mutation hand_over(
   check_set_aside(delivery, quantity, db.unit_of(delivery))
   used_before = outlook.units_used(db, delivery.food_id, db.today(tx.now), put_back: true)
   delivery.apply(:given_away, quantity)
-  _ = log.save(edit db, edit tx, id, delivery, :given_away, quantity, note: recipient)
+  entry = NewEntry { kind: :given_away, quantity, note: recipient }
+  _ = new_entries.save(edit db, edit tx, id, delivery, entry)
 
   // This goes by the very rows that would be saved. If it fails, none of them are.
   short_by =
@@ -100,16 +102,8 @@ export mutation throw_out(
   (released, put_back_id) = release(edit db, edit tx, id, quantity, shown_unit)
   var delivery = released
   delivery.throw_out_uncollected(quantity)
-  _ = log.save(
-    edit db,
-    edit tx,
-    id,
-    delivery,
-    :thrown_out,
-    quantity,
-    note: reason,
-    put_back_id: put_back_id,
-  )
+  entry = NewEntry { kind: :thrown_out, quantity, note: reason, put_back_id }
+  _ = new_entries.save(edit db, edit tx, id, delivery, entry)
 }
 
 // Returns the delivery as it's saved, and the id of the entry.
@@ -123,7 +117,8 @@ fn release(
   var delivery = amounts.delivery(db, id, shown_unit)
   check_set_aside(delivery, quantity, db.unit_of(delivery))
   delivery.apply(:put_back, quantity)
-  entry_id = log.save(edit db, edit tx, id, delivery, :put_back, quantity)
+  entry = NewEntry { kind: :put_back, quantity }
+  entry_id = new_entries.save(edit db, edit tx, id, delivery, entry)
   (delivery, entry_id)
 }
 

@@ -7,7 +7,7 @@ import ../share/units { Count, Quantity, Unit }
 import ./access
 import ./amounts
 import ./deliveries { Note }
-import ./log
+import ./new_entries { NewEntry }
 import ./rows { Delivery, Meal }
 import ./state { State }
 import ./state_rules { max_new_entries }
@@ -79,7 +79,8 @@ fn take_from(
   }
 
   delivery.apply(:taken, quantity)
-  log.save(edit db, edit tx, id, delivery, :taken, quantity, note: note, for_meal: for_meal)
+  entry = NewEntry { kind: :taken, quantity, note, for_meal }
+  new_entries.save(edit db, edit tx, id, delivery, entry)
 }
 
 fn meal_to_take_for(db: State, chosen: MealDay, food_id: Str, today: Date) -> Meal {
@@ -151,7 +152,8 @@ export mutation throw_out(
   var delivery = amounts.delivery(db, id, shown_unit)
   check_free(delivery, quantity, db.unit_of(delivery), "quantity")
   delivery.apply(:thrown_out, quantity)
-  _ = log.save(edit db, edit tx, id, delivery, :thrown_out, quantity, note: reason)
+  entry = NewEntry { kind: :thrown_out, quantity, note: reason }
+  _ = new_entries.save(edit db, edit tx, id, delivery, entry)
 }
 
 fn check_free(delivery: Delivery, quantity: Quantity, unit: Unit, field: Str) {
