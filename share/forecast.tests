@@ -12,7 +12,7 @@ fn daily(units: Count) -> Pace {
     today: monday,
     weekly_need: units * 7,
     cooking_days: Weekday.all.map(day => day),
-    taken_today: 0,
+    taken_for_no_meal: 0,
   }
 }
 
@@ -61,14 +61,14 @@ data Kitchen {
   today: Weekday,
   weekly_need: Few,
   cooking_days: CookingDays,
-  taken_today: Few,
+  taken_for_no_meal: Few,
   lots: List<(Day, Few)>,
   meals: List<Meal>,
   closed: List<Day>,
 }
 
 fn set_up(kitchen: Kitchen) -> (Pace, List<Lot>) {
-  Kitchen { today, weekly_need, cooking_days, taken_today, lots, meals, closed } = kitchen
+  Kitchen { today, weekly_need, cooking_days, taken_for_no_meal, lots, meals, closed } = kitchen
   plan = FoodPlan {
     meals: meals.map(it => MealNeed {
       id: "",
@@ -85,7 +85,7 @@ fn set_up(kitchen: Kitchen) -> (Pace, List<Lot>) {
   }
 
   (
-    Pace { today: date(Int(today)), weekly_need, cooking_days, taken_today, plan },
+    Pace { today: date(Int(today)), weekly_need, cooking_days, taken_for_no_meal, plan },
     List.filled_by(lots.size, i => lot("{i}", Int(today) + lots[i].0, lots[i].1)),
   )
 }
@@ -126,7 +126,7 @@ fn cook_slowly(pace: Pace, edit shelf: List<Lot>) -> Map<(Text, Int), Int> {
     }
 
     if day == 0 {
-      parts_wanted = max(0, parts_wanted - pace.taken_today * parts_per_unit)
+      parts_wanted = max(0, parts_wanted - pace.taken_for_no_meal * parts_per_unit)
     }
 
     // A unit is fetched once half of it is wanted.

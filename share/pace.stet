@@ -6,12 +6,12 @@ import ./units { Count }
 pub type Weekday = monday | tuesday | wednesday | thursday | friday | saturday | sunday
 pub type CookingDays = List<Weekday> where 1 <= it.size <= 7, "Choose at least one day."
 
-// `taken_today` is what was taken for no meal. The plan has the other takes.
+// `taken_for_no_meal` is today's. The plan has the takes for meals.
 pub data Pace {
   today: Date,
   weekly_need: Count,
   cooking_days: CookingDays,
-  taken_today: Size,
+  taken_for_no_meal: Size,
   plan: FoodPlan = FoodPlan {},
 }
 
@@ -26,7 +26,7 @@ pub fn Pace.need_in(self, days: Int) -> Int {
 
   // Shares are counted in fractions of a unit, so that rounding loses nothing over a week.
   per_week = @per_week()
-  already_met = min(@taken_today * per_week, @parts_in(1))
+  already_met = min(@taken_for_no_meal * per_week, @parts_in(1))
   parts = @parts_in(days) - already_met
 
   // This is the nearest whole unit, and a half goes up.
@@ -90,7 +90,7 @@ pub proof fn need_only_grows(pace: Pace, fewer: Int, more: Int) {
 // Whichever day it is, and whichever days the kitchen cooks.
 pub proof fn a_week_needs_the_weekly_need(pace: Pace) {
   require pace.plan == FoodPlan {}
-  require pace.taken_today == 0 or not is_cooking_day(pace, 0)
+  require pace.taken_for_no_meal == 0 or not is_cooking_day(pace, 0)
   claim pace.need_in(7) == pace.weekly_need
 
   each_day_adds_its_parts(pace, 0)
@@ -144,7 +144,8 @@ pub spec fn need_before(pace: Pace, days: Int) -> Int {
   opaque
   if days <= 0 { return 0 }
   unit = days_per_week(pace)
-  (parts_before(pace, days) - min(pace.taken_today * unit, parts_before(pace, 1)) + unit / 2) / unit
+  (parts_before(pace, days) - min(pace.taken_for_no_meal * unit, parts_before(pace, 1)) + unit / 2)
+    / unit
 }
 
 pub proof fn a_closed_date_needs_nothing(pace: Pace, day: Size) {
@@ -155,7 +156,7 @@ pub proof fn a_closed_date_needs_nothing(pace: Pace, day: Size) {
 }
 
 pub proof fn a_day_off_needs_only_its_meals(pace: Pace, day: Size) {
-  spec taken = if day == 0 { pace.taken_today } else { 0 }
+  spec taken = if day == 0 { pace.taken_for_no_meal } else { 0 }
   claim if not is_cooking_day(pace, day) {
     need_on(pace, day) == max(0, meals_on(pace, day) - taken)
   }
@@ -183,7 +184,7 @@ pub proof fn today_needs_the_rest_of_its_share_and_meals(pace: Pace) {
 
   spec (need, days) = (pace.weekly_need, days_per_week(pace))
   spec share = need / days + if 2 * (need % days) >= days { 1 } else { 0 }
-  claim pace.need_in(1) == max(0, share + meals_on(pace, 0) - pace.taken_today)
+  claim pace.need_in(1) == max(0, share + meals_on(pace, 0) - pace.taken_for_no_meal)
 
   each_day_adds_its_parts(pace, 0)
 }
@@ -195,7 +196,7 @@ pub proof fn the_running_total_is_the_nearest_unit(pace: Pace, days: Size) {
 
   spec unit = days_per_week(pace)
   spec later = parts_before(pace, days) - parts_on(pace, 0)
-  spec exact = max(0, parts_on(pace, 0) - pace.taken_today * unit) + later
+  spec exact = max(0, parts_on(pace, 0) - pace.taken_for_no_meal * unit) + later
   claim -unit < 2 * (pace.need_in(days) * unit - exact) <= unit
 
   each_day_adds_its_parts(pace, 0)

@@ -1,8 +1,17 @@
 import ./food_plan { MealNeed, MealTake, Timing }
 import ./units { Quantity }
 
-fn on_wednesday(weekly_need: Count, cooking_days: CookingDays, taken_today: Size = 0) -> Pace {
-  Pace { today: Date { year: 2027, month: 3, day: 3 }, weekly_need, cooking_days, taken_today }
+fn on_wednesday(
+  weekly_need: Count,
+  cooking_days: CookingDays,
+  taken_for_no_meal: Size = 0,
+) -> Pace {
+  Pace {
+    today: Date { year: 2027, month: 3, day: 3 },
+    weekly_need,
+    cooking_days,
+    taken_for_no_meal,
+  }
 }
 
 fn running_totals(pace: Pace) -> List<Int> { List.filled_by(8, i => pace.need_in(i + 1)) }
@@ -23,13 +32,17 @@ test "a cooking day that's listed twice counts once" {
 }
 
 test "what's been taken today counts toward today's share, and no other day's" {
-  expect running_totals(on_wednesday(14, every_day, taken_today: 1)) == [1, 3, 5, 7, 9, 11, 13, 15]
-  expect running_totals(on_wednesday(14, every_day, taken_today: 9)) == [0, 2, 4, 6, 8, 10, 12, 14]
-  expect running_totals(on_wednesday(6, [:thursday], taken_today: 9)) == [0, 6, 6, 6, 6, 6, 6, 6]
+  expect running_totals(on_wednesday(14, every_day, taken_for_no_meal: 1))
+    == [1, 3, 5, 7, 9, 11, 13, 15]
+  expect running_totals(on_wednesday(14, every_day, taken_for_no_meal: 9))
+    == [0, 2, 4, 6, 8, 10, 12, 14]
+  expect running_totals(on_wednesday(6, [:thursday], taken_for_no_meal: 9))
+    == [0, 6, 6, 6, 6, 6, 6, 6]
 }
 
 test "a take covers today's fraction of a unit too, so the next whole one comes later" {
-  expect running_totals(on_wednesday(3, every_day, taken_today: 1)) == [0, 0, 1, 1, 2, 2, 3, 3]
+  expect running_totals(on_wednesday(3, every_day, taken_for_no_meal: 1))
+    == [0, 0, 1, 1, 2, 2, 3, 3]
 }
 
 test "rounding loses nothing over many weeks" {
@@ -64,7 +77,7 @@ test "a date that's both skipped and closed is only dropped once" {
 test "today's takes come off its share and meals together, down to nothing" {
   plan = FoodPlan { meals: [3, 4].map(day => stew(6, Timing { date: march(day) })) }
   (taken, rest) = each((0, 8), (5, 3), (9, 0))
-  pace = Pace { ..on_wednesday(14, every_day, taken_today: taken), plan }
+  pace = Pace { ..on_wednesday(14, every_day, taken_for_no_meal: taken), plan }
   expect running_totals(pace)[..2] == [rest, rest + 8]
 }
 

@@ -32,7 +32,7 @@ pub data Replay { pace: Pace, outlooks: List<Outlook> }
 pub fn replay(
   kitchen: Kitchen,
   weekly_need: Count,
-  taken_today: Size,
+  taken_for_no_meal: Size,
   plan: FoodPlan,
   deliveries: [ShelvedDelivery],
 ) -> Replay {
@@ -40,7 +40,7 @@ pub fn replay(
     today: kitchen.today,
     weekly_need,
     cooking_days: kitchen.cooking_days,
-    taken_today,
+    taken_for_no_meal,
     plan,
   }
 
@@ -60,7 +60,7 @@ pub fn replay(
     today: kitchen.today,
     weekly_need,
     cooking_days: kitchen.cooking_days,
-    taken_today,
+    taken_for_no_meal,
     plan,
   }
 

@@ -7,9 +7,9 @@ import ../share/food_names
 import ../share/units { Count, Unit }
 import ./access
 import ./outlook
-import ./planned
 import ./rows { Food }
 import ./state { State }
+import ./takes
 
 pub type FoodName = rows.FoodName
 pub data Naming { name: FoodName, unit: Unit = :kg }
@@ -31,7 +31,7 @@ export query list(_user: User, db: State, now: Now) -> List<ListedFood> {
 
 pub fn listed(db: State, id: Str, food: Food, today: Date) -> ListedFood {
   Food { name, unit, weekly_need, .. } = food
-  taken_this_week = outlook.taken_in_last_days(db, id, today, 7)
+  taken_this_week = takes.taken_in_last_days(db, id, today, 7)
   ListedFood { id, name, unit, weekly_need, taken_this_week }
 }
 
@@ -75,7 +75,7 @@ export mutation remove(edit db: State, edit tx: Tx, id: Text) {
     fail calls.invalid("{food.name} can't be removed while some is on the shelves.")
   }
 
-  if planned.meals_with(db, id, db.today(tx.now)).first() is some((_, meal)) {
+  if outlook.meals_with(db, id, db.today(tx.now)).first() is some((_, meal)) {
     fail calls.invalid("{food.name} can't be removed while it's planned for {meal.name}.")
   }
 

@@ -9,9 +9,9 @@ import ../share/units { Count }
 import ./access
 import ./foods { ListedFood }
 import ./outlook
-import ./planned
 import ./roles
 import ./state { State }
+import ./takes
 
 // The deliveries are in the order that the forecast uses them. `needed_again` is how many more
 // units it would use if all that's set aside were put back. Any of several deliveries might meet
@@ -31,7 +31,7 @@ pub data FoodPage {
   kitchen: Kitchen,
   stock: Stock,
   plan: FoodPlan,
-  taken_today: Size,
+  taken_today: Size,  // for meals too
   is_removed: Bool,
 }
 
@@ -73,7 +73,7 @@ export query one(user: User, db: State, now: Now, food_id: Text) -> FoodPage {
   claim if succeeds {
     result.stock.food.id == food_id
       and is_true_to_the_day(db, db.today(now), result.kitchen, result.stock, result.plan)
-      and result.taken_today == outlook.logged_takes(db, food_id, db.today(now), :all)
+      and result.taken_today == takes.logged_takes(db, food_id, db.today(now), :all)
   }
 
   saved = db.foods.get(food_id) else fail calls.not_found("That food isn't in the pantry any more.")
@@ -81,8 +81,8 @@ export query one(user: User, db: State, now: Now, food_id: Text) -> FoodPage {
   FoodPage {
     kitchen: kitchen_on(db, user, today),
     stock: stock_of(db, user, food_id, today),
-    plan: planned.for_food(db, food_id, today),
-    taken_today: outlook.taken_on(db, food_id, today, :all),
+    plan: outlook.plan_of(db, food_id, today),
+    taken_today: takes.taken_on(db, food_id, today, :all),
     is_removed: saved.is_removed,
   }
 }
@@ -105,7 +105,7 @@ fn stock_of(db: State, user: User, food_id: Str, today: Date) -> Stock {
   first_short_day = days_until_short.map(days => Date.from_day_number(today.day_number() + days))
   Stock {
     food,
-    taken_for_no_meal: usual.taken_today,
+    taken_for_no_meal: usual.taken_for_no_meal,
     deliveries,
     needed_again,
     first_short_day,
@@ -179,13 +179,13 @@ spec fn is_true_to_the_day(
 ) -> Bool {
   kitchen.today == today
     and kitchen.cooking_days == db.schedule.cooking_days
-    and plan == planned.for_food(db, stock.food.id, today)
+    and plan == outlook.plan_of(db, stock.food.id, today)
     and is_true_to_the_shelves(db, today, stock)
 }
 
 spec fn is_true_to_the_shelves(db: State, today: Date, stock: Stock) -> Bool {
   stock.food.weekly_need == db.foods.row(stock.food.id)?.weekly_need
-    and stock.taken_for_no_meal == outlook.logged_takes(db, stock.food.id, today, :for_no_meal)
+    and stock.taken_for_no_meal == takes.logged_takes(db, stock.food.id, today, :for_no_meal)
     and lists_the_shelf(db, stock.food.id, today, stock.deliveries)
     and says_what_is_needed_again(db, today, stock)
     and outlook.is_first_short_day(db, stock.food.id, today, 0, stock.first_short_day)

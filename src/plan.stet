@@ -8,9 +8,9 @@ import ../share/forecast
 import ../share/units { Unit }
 import ./meals { PlannedMeal }
 import ./outlook
-import ./planned
 import ./roles
 import ./state { State }
+import ./takes
 
 pub data PlanDay { key date: Date, is_closed: Bool }
 
@@ -81,7 +81,7 @@ fn foods_by_name(db: State, first: Date) -> List<PlanFood> {
       name: food.name,
       unit: food.unit,
       is_removed: food.is_removed,
-      takes: planned.takes_from(db, id, first),
+      takes: takes.for_meals(db, id, first),
     })
     .sorted_by(it => text_order.sort_key(it.name))
 }

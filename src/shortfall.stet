@@ -2,8 +2,8 @@
 import time { Date }
 import ../share/forecast { Lot }
 import ./outlook
-import ./planned
 import ./state { State }
+import ./takes
 
 // How many fewer units of that delivery's food the forecast uses after a change.
 pub fn between(before: State, after: State, id: Str, today: Date) -> Int {
@@ -68,13 +68,13 @@ spec fn lot_in(db: State, lot: Lot) -> Lot {
 
 proof fn takes_add_up_the_same(before: State, after: State, food_id: Str, day: Date) {
   require has_same_takes(before, after) and after.schedule == before.schedule
-  claim outlook.logged_takes(after, food_id, day, :for_no_meal)
-    == outlook.logged_takes(before, food_id, day, :for_no_meal)
+  claim takes.logged_takes(after, food_id, day, :for_no_meal)
+    == takes.logged_takes(before, food_id, day, :for_no_meal)
 
   (start, end) = (before.start_of(day), before.start_of(day, offset: 1))
   prove after.start_of(day) == start and after.start_of(day, offset: 1) == end
-  earlier = outlook.takes_between(before, food_id, start, end, :for_no_meal)
-  later = outlook.takes_between(after, food_id, start, end, :for_no_meal)
+  earlier = takes.takes_between(before, food_id, start, end, :for_no_meal)
+  later = takes.takes_between(after, food_id, start, end, :for_no_meal)
   prove every row in earlier { later.has(row) }
   prove every row in later { earlier.has(row) }
   same_members_sorted(earlier, later, (a, b) => a.0 < b.0)
@@ -83,8 +83,8 @@ proof fn takes_add_up_the_same(before: State, after: State, food_id: Str, day: D
 proof fn meals_have_the_same_takes(before: State, after: State, food_id: Str, today: Date) {
   require has_same_takes(before, after)
 
-  spec earlier = planned.logged_from(before, food_id, today)
-  spec later = planned.logged_from(after, food_id, today)
+  spec earlier = takes.logged_from(before, food_id, today)
+  spec later = takes.logged_from(after, food_id, today)
   claim earlier == later
 
   prove every row in earlier { later.has(row) }

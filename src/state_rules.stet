@@ -163,7 +163,7 @@ pub fn takes_only_for_offered_meals(before: State, after: State, today: Date) ->
   })
 }
 
-// A later correction may still make it too old. It then doesn't count, as planned.stet claims.
+// A later correction may still make it too old. It then doesn't count, as outlook.stet claims.
 pub fn takes_only_what_lasts(before: State, after: State) -> Bool {
   after.entries.all_changes(before.entries, (_, was, now) => {
     (none, some(saved)) = (was, now) else return true

@@ -1,53 +1,96 @@
-// Reads one food's part of the plan from the saved rows, for its forecast.
+// Reads from the log how much of a food has been taken: on some days, or for each meal.
 import time { Date }
-import ../share/food_plan { Dates, FoodPlan, MealDay, MealNeed, MealTake }
-import ./rows { Entry, Meal }
+import ../share/food_plan { MealDay, MealTake }
+import ./rows { Entry, utc_day }
 import ./state { State }
 
-pub fn for_food(db: State, food_id: Str, today: Date) -> FoodPlan {
-  // A meal gets all that was taken for it on each date and lasts until then, and nothing else.
-  claim every meal in result.meals {
-    every date: Date {
-      date < today
-        or food_plan.taken_for(meal.takes, date.day_number())
-          == logged_for(db, food_id, MealDay { meal_id: meal.id, date })
-    }
-  }
+// ## By the day that it was taken
 
-  takes = takes_from(db, food_id, today)
-  FoodPlan {
-    meals: meals_with(db, food_id, today).map(((id, meal)) => need_of(id, meal, food_id, takes)),
-    closed: closed_from(db, today),
-  }
+// A total of what's taken has all of the takes, but only those for no meal come off today's need.
+pub type WhichTakes = all | for_no_meal
+
+pub fn taken_on(db: State, food_id: Str, day: Date, which: WhichTakes) -> Int {
+  claim result == logged_takes(db, food_id, day, which)
+
+  taken_between(db, food_id, db.start_of(day), db.start_of(day, offset: 1), which)
 }
 
-// The meals that name a food, and are weekly, today or later, with their ids.
-pub fn meals_with(db: State, food_id: Str, today: Date) -> List<(Text, Meal)> {
-  // This reads the whole table, so a meal that the index missed would count.
-  spec naming =
-    db.meals.entries().filter(row => any it in row.1.ingredients { it.food_id == food_id })
-  claim result == naming.filter(row => row.1.timing.is_weekly or today <= row.1.timing.date)
-
-  found = db.meals.all_with_key(it => it.food, food_id).to_list()
-  prove every row in found { naming.has(row) }
-  prove every row in naming { found.has(row) }
-  proof same_members_sorted(found, naming, (a, b) => a.0 < b.0)
-  found.filter(row => row.1.is_to_come(today))
+// Today is the last of those days.
+pub fn taken_in_last_days(db: State, food_id: Str, today: Date, days: Int) -> Int {
+  taken_between(
+    db,
+    food_id,
+    db.start_of(today, offset: 1 - days),
+    db.start_of(today, offset: 1),
+    :all,
+  )
 }
 
-fn need_of(id: Str, meal: Meal, food_id: Str, takes: [MealTake]) -> MealNeed {
-  amount = meal.ingredients.sum(it => if it.food_id == food_id { it.amount } else { 0 })
-  MealNeed {
-    id,
-    name: meal.name,
-    timing: meal.timing,
-    amount,
-    takes: takes.filter(it => it.meal_id == id),
+fn taken_between(db: State, food_id: Str, start: Moment, end: Moment, which: WhichTakes) -> Int {
+  spec takes = takes_between(db, food_id, start, end, which)
+  claim result == takes.sum(row => row.1.quantity)
+
+  var total = 0
+  for day in utc_day(start)..=utc_day(end) {
+    invariant total == takes.sum(row => if utc_day(row.1.at) < day { row.1.quantity } else { 0 })
+
+    total += part_taken_on(db, food_id, start, end, which, day)
   }
+
+  total
 }
+
+// The part of those takes that falls on one day of UTC, which is how the index files them.
+fn part_taken_on(
+  db: State,
+  food_id: Str,
+  start: Moment,
+  end: Moment,
+  which: WhichTakes,
+  day: Int,
+) -> Int {
+  claim result
+    == takes_between(db, food_id, start, end, which)
+      .sum(row => if utc_day(row.1.at) == day { row.1.quantity } else { 0 })
+
+  found = db.entries.all_with_key(it => it.food_and_utc_day, (Text(food_id), day)).to_list()
+  spec wanted =
+    db.entries.entries().filter(row => row.1.food_id == food_id and utc_day(row.1.at) == day)
+  prove every row in found { wanted.has(row) }
+  prove every row in wanted { found.has(row) }
+  proof same_members_sorted(found, wanted, (a, b) => a.0 < b.0)
+  found.sum(((_, entry)) => {
+    counts = start <= entry.at < end and (which is :all or entry.for_meal is none)
+    if counts { entry.amount_of(:taken) } else { 0 }
+  })
+}
+
+// This reads the whole log, so an entry that the index missed would count.
+pub spec fn logged_takes(db: State, food_id: Str, day: Date, which: WhichTakes) -> Int {
+  takes_between(db, food_id, db.start_of(day), db.start_of(day, offset: 1), which)
+    .sum(((_, entry)) => entry.quantity)
+}
+
+pub spec fn takes_between(
+  db: State,
+  food_id: Str,
+  start: Moment,
+  end: Moment,
+  which: WhichTakes,
+) -> [(Text, Entry)] {
+  db.entries.entries().filter(((_, entry)) => {
+    entry.kind is :taken
+      and entry.undone_by is none
+      and entry.food_id == food_id
+      and start <= entry.at < end
+      and (which is :all or entry.for_meal is none)
+  })
+}
+
+// ## By the meal that it was taken for
 
 // How much of a food has been taken for each meal on each date from `first` on, earliest first.
-pub fn takes_from(db: State, food_id: Str, first: Date) -> List<MealTake> {
+pub fn for_meals(db: State, food_id: Str, first: Date) -> List<MealTake> {
   claim every day: MealDay {
     day.date < first or total_for(result, day) == logged_for(db, food_id, day)
   }
@@ -152,34 +195,10 @@ fn add_up(singles: [MealTake]) -> List<MealTake> {
   takes.sorted_by(it => it.date)
 }
 
-fn closed_from(db: State, today: Date) -> Dates {
-  claim every date: Date {
-    result.has(date) == (today <= date and db.closed_dates.row(date) is not none)
-  }
-
-  db.closed_dates.all().to_list().map(row => row.0).filter(date => today <= date)
-}
-
-// ## What must never happen
-
-// However much was taken for a meal, none of it counts if all that was taken is too old by then.
-pub proof fn old_food_covers_no_meal(db: State, food_id: Str, today: Date, date: Date) {
-  require today <= date and for_food(db, food_id, today) returns _
-  require every row in db.entries.entries() {
-    if row.1.food_id == food_id and row.1.for_meal?.date == date {
-      db.deliveries.row(row.1.delivery_id) is some(saved) and saved.use_by < date
-    }
-  }
-
-  claim every meal in for_food(db, food_id, today).meals {
-    food_plan.taken_for(meal.takes, date.day_number()) == 0
-  }
-}
-
 // ## What the log says was taken for meals
 // These read the whole log, so an entry that the index missed would count.
 
-spec fn logged_for(db: State, food_id: Str, day: MealDay) -> Int {
+pub spec fn logged_for(db: State, food_id: Str, day: MealDay) -> Int {
   db.entries.entries()
     .sum(row => if is_standing_take(row.1, food_id) { part_for(db, row.1, day) } else { 0 })
 }
