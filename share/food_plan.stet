@@ -76,15 +76,15 @@ pub data MealDay { meal_id: Text, date: Date }
 // Food can be taken for a meal in this many days, of which today is the first.
 pub const days_to_take_for = 7
 
-// All of the food that has been taken for one meal on one date. `quantity` is the part that counts
+// All of one food that has been taken for one meal on one date. `quantity` is the part that counts
 // for it, and `not_lasting` is the rest, whose use-by date comes before the meal.
-pub data MealTake { meal_id: Text, date: Date, quantity: Size, not_lasting: Size = 0 }
+pub data MealTotal { meal_id: Text, date: Date, quantity: Size, not_lasting: Size = 0 }
 
 // One meal's. No date comes twice, so no more than the meal's amount comes off any.
-pub type Takes = List<MealTake> where are_in_date_order(it)
+pub type Takes = List<MealTotal> where are_in_date_order(it)
 
 // `meals_fit` isn't proved if this has a claim, or calls `are_ascending` on a list of the dates.
-pub fn are_in_date_order(takes: [MealTake]) -> Bool {
+pub fn are_in_date_order(takes: [MealTotal]) -> Bool {
   for at in 1..takes.size {
     if takes[at].date <= takes[at - 1].date { return false }
   }
@@ -139,12 +139,10 @@ fn MealNeed.met_in(self, closed: Dates, today: Date, days: Days) -> Int {
   met
 }
 
-pub fn quantity_taken(takes: [MealTake], meal_id: Str, date: Date) -> Int {
-  takes.sum(it => if it.meal_id == meal_id and it.date == date { it.quantity } else { 0 })
-}
-
-pub fn quantity_not_lasting(takes: [MealTake], meal_id: Str, date: Date) -> Int {
-  takes.sum(it => if it.meal_id == meal_id and it.date == date { it.not_lasting } else { 0 })
+// A list has at most one total for each meal and date.
+pub fn total_for(totals: [MealTotal], meal_id: Str, date: Date) -> MealTotal {
+  totals.first_where(it => it.meal_id == meal_id and it.date == date)
+    else MealTotal { meal_id, date, quantity: 0 }
 }
 
 // A choice in the Take dialog. `needed` is what hasn't been taken for it yet.
@@ -158,7 +156,7 @@ pub fn FoodPlan.offered_meals(self, today: Date) -> List<OfferedMeal> {
       @meals.filter(it => it.timing.is_on(@closed, date)).map(meal => OfferedMeal {
         day: MealDay { meal_id: meal.id, date },
         name: meal.name,
-        needed: max(0, meal.amount - quantity_taken(meal.takes, meal.id, date)),
+        needed: max(0, meal.amount - total_for(meal.takes, meal.id, date).quantity),
       })
     })
 }
@@ -176,7 +174,7 @@ spec fn is_cooked_on(timing: Timing, closed: Dates, day: Int) -> Bool {
   is_due and not is_among(timing.skipped, day) and not is_among(closed, day)
 }
 
-pub spec fn taken_for(takes: [MealTake], day: Int) -> Int {
+pub spec fn taken_for(takes: [MealTotal], day: Int) -> Int {
   takes.sum(it => if it.date.day_number() == day { it.quantity } else { 0 })
 }
 
@@ -233,7 +231,7 @@ pub proof fn a_day_with_no_takes_needs_its_whole_meals(plan: FoodPlan, day: Int)
 // ## That the counting agrees with the calendar
 
 // How much of a meal's need in those days one of its takes has met.
-spec fn met_by(taken: MealTake, meal: MealNeed, closed: Dates, today: Date, days: Int) -> Int {
+spec fn met_by(taken: MealTotal, meal: MealNeed, closed: Dates, today: Date, days: Int) -> Int {
   day = taken.date.day_number()
   counts = 0 <= day - today.day_number() < days and is_cooked_on(meal.timing, closed, day)
   if counts { min(taken.quantity, meal.amount) } else { 0 }
@@ -280,7 +278,7 @@ proof fn each_day_adds_its_take(meal: MealNeed, closed: Dates, today: Date, days
   a_date_has_one_take(meal.takes, day, meal.amount)
 }
 
-proof fn a_date_has_one_take(takes: [MealTake], day: Int, amount: Quantity) {
+proof fn a_date_has_one_take(takes: [MealTotal], day: Int, amount: Quantity) {
   require every i in 1..takes.size { takes[i - 1].date.day_number() < takes[i].date.day_number() }
   claim takes.sum(it => if it.date.day_number() == day { min(it.quantity, amount) } else { 0 })
     == min(amount, taken_for(takes, day))

@@ -1,4 +1,4 @@
-import ./food_plan { Dates, FoodPlan, MealNeed, MealTake, Timing }
+import ./food_plan { Dates, FoodPlan, MealNeed, MealTotal, Timing }
 import ./pace { CookingDays, Weekday }
 
 const monday = Date { year: 2027, month: 3, day: 1 }
@@ -90,10 +90,10 @@ fn set_up(kitchen: Kitchen) -> (Pace, List<Lot>) {
   )
 }
 
-fn takes_of(today: Weekday, meal: Meal) -> List<MealTake> {
+fn takes_of(today: Weekday, meal: Meal) -> List<MealTotal> {
   [-1, 0, 1, 2].filter_map(week => {
     (_, quantity) = try meal.takes.first_where(it => it.0 == week)
-    MealTake { meal_id: "", date: date(Int(today) + meal.day + 7 * week), quantity: quantity / 4 }
+    MealTotal { meal_id: "", date: date(Int(today) + meal.day + 7 * week), quantity: quantity / 4 }
   })
 }
 

@@ -1,4 +1,4 @@
-import ./food_plan { MealNeed, MealTake, Timing }
+import ./food_plan { MealNeed, MealTotal, Timing }
 import ./units { Quantity }
 
 fn on_wednesday(
@@ -86,7 +86,7 @@ test "today's takes come off its share and meals together, down to nothing" {
 fn taken_ahead(meal: MealNeed, day: Int, quantity: Size) -> MealNeed {
   MealNeed {
     ..meal,
-    takes: meal.takes + [MealTake { meal_id: "stew", date: march(day), quantity }],
+    takes: meal.takes + [MealTotal { meal_id: "stew", date: march(day), quantity }],
   }
 }
 

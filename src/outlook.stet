@@ -1,7 +1,7 @@
 // Feeds the saved rows to the forecast. The claims read those rows for themselves, with none of the
 // indexes or methods that the code uses.
 import time { Date }
-import ../share/food_plan { Dates, FoodPlan, MealDay, MealNeed, MealTake }
+import ../share/food_plan { Dates, FoodPlan, MealDay, MealNeed, MealTotal }
 import ../share/forecast { Lot, Outlook }
 import ../share/pace { Pace }
 import ../share/units { Count }
@@ -166,7 +166,7 @@ pub fn meals_with(db: State, food_id: Str, today: Date) -> List<(Text, Meal)> {
   found.filter(row => row.1.is_to_come(today))
 }
 
-fn need_of(id: Str, meal: Meal, food_id: Str, totals: [MealTake]) -> MealNeed {
+fn need_of(id: Str, meal: Meal, food_id: Str, totals: [MealTotal]) -> MealNeed {
   amount = meal.ingredients.sum(it => if it.food_id == food_id { it.amount } else { 0 })
   MealNeed {
     id,

@@ -3,7 +3,7 @@ import calls
 import time { Date }
 import extra/text_order
 import server/backend { Now, User }
-import ../share/food_plan { MealTake }
+import ../share/food_plan { MealTotal }
 import ../share/forecast
 import ../share/units { Unit }
 import ./meals { PlannedMeal }
@@ -16,7 +16,7 @@ pub data PlanDay { key date: Date, is_closed: Bool }
 
 // A meal whose day had passed may name a removed food, and a new time zone may bring that day back.
 // `takes` is here, and not in the meals, so that a take doesn't count as a change to one.
-pub data PlanFood { key id: Text, name: Text, unit: Unit, is_removed: Bool, takes: List<MealTake> }
+pub data PlanFood { key id: Text, name: Text, unit: Unit, is_removed: Bool, takes: List<MealTotal> }
 
 // `by_day` has what's short on each of the seven days.
 pub data ShortFood { food: PlanFood, by_day: List<Int>, total: Int, first_day: Date }

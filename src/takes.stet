@@ -1,6 +1,6 @@
 // Reads from the log how much of a food has been taken: on some days, or for each meal.
 import time { Date }
-import ../share/food_plan { MealDay, MealTake }
+import ../share/food_plan { MealDay, MealTotal }
 import ./rows { Entry, utc_day }
 import ./state { State }
 
@@ -90,19 +90,22 @@ pub spec fn takes_between(
 // ## By the meal that it was taken for
 
 // How much of a food has been taken for each meal on each date from `first` on, earliest first.
-pub fn for_meals(db: State, food_id: Str, first: Date) -> List<MealTake> {
+pub fn for_meals(db: State, food_id: Str, first: Date) -> List<MealTotal> {
   claim every day: MealDay {
-    day.date < first or total_for(result, day) == logged_for(db, food_id, day)
+    day.date < first or lasting_total(result, day) == logged_for(db, food_id, day)
   }
 
   add_up(single_takes(db, food_id, first))
 }
 
-// One for each entry. Whole entries would fill a request's memory several times sooner.
-fn single_takes(db: State, food_id: Str, first: Date) -> List<MealTake> {
+// One entry of the log. Whole entries would fill a request's memory several times sooner.
+data SingleTake { day: MealDay, quantity: Size, lasts: Bool }
+
+fn single_takes(db: State, food_id: Str, first: Date) -> List<SingleTake> {
   claim result == logged_from(db, food_id, first).map(row => take_of(db, row.1))
   claim every day: MealDay {
-    total_for(result, day) == logged_from(db, food_id, first).sum(row => part_for(db, row.1, day))
+    lasting_singles(result, day)
+      == logged_from(db, food_id, first).sum(row => part_for(db, row.1, day))
   }
 
   standing_ids(db, food_id, first)
@@ -110,13 +113,10 @@ fn single_takes(db: State, food_id: Str, first: Date) -> List<MealTake> {
 }
 
 // This goes by the delivery's date as it is now, which may have been corrected since the take.
-fn take_of(db: State, entry: Entry) -> MealTake {
-  MealDay { meal_id, date } = entry.for_meal else panic("the index has only takes for meals")
-  if db.deliveries.get(entry.delivery_id) is some(delivery) and date <= delivery.use_by {
-    MealTake { meal_id, date, quantity: entry.quantity }
-  } else {
-    MealTake { meal_id, date, quantity: 0, not_lasting: entry.quantity }
-  }
+fn take_of(db: State, entry: Entry) -> SingleTake {
+  day = entry.for_meal else panic("the index has only takes for meals")
+  lasts = db.deliveries.get(entry.delivery_id) is some(delivery) and day.date <= delivery.use_by
+  SingleTake { day, quantity: entry.quantity, lasts }
 }
 
 fn standing_ids(db: State, food_id: Str, first: Date) -> List<Text> {
@@ -166,33 +166,33 @@ fn indexed_ids(db: State, food_id: Str, first: Date) -> List<Text> {
     .keys()
 }
 
-fn add_up(singles: [MealTake]) -> List<MealTake> {
-  claim every day: MealDay { total_for(result, day) == total_for(singles, day) }
+data Sums { lasting: Size = 0, not_lasting: Size = 0 }
 
-  var totals = Map<(Text, Date), Size>(), not_lasting = Map<(Text, Date), Size>()
+fn add_up(singles: [SingleTake]) -> List<MealTotal> {
+  claim every day: MealDay { lasting_total(result, day) == lasting_singles(singles, day) }
+
+  var by_day = Map<MealDay, Sums>()
   for done, single in singles {
     invariant every day: MealDay {
-      (totals.get((day.meal_id, day.date)) else 0) == total_for(singles[..done], day)
+      (by_day.get(day)?.lasting else 0) == lasting_singles(singles[..done], day)
     }
 
-    totals.get_or_insert((single.meal_id, single.date), 0) += single.quantity
-    if single.not_lasting > 0 {
-      not_lasting.get_or_insert((single.meal_id, single.date), 0) += single.not_lasting
-    }
+    edit sums = by_day.get_or_insert(single.day, Sums {})
+    if single.lasts { sums.lasting += single.quantity } else { sums.not_lasting += single.quantity }
   }
 
-  takes = totals.map((key, quantity) => MealTake {
-    meal_id: key.0,
-    date: key.1,
-    quantity,
-    not_lasting: not_lasting.get(key) else 0,
+  totals = by_day.map((day, sums) => MealTotal {
+    meal_id: day.meal_id,
+    date: day.date,
+    quantity: sums.lasting,
+    not_lasting: sums.not_lasting,
   })
 
   prove every day: MealDay {
-    total_for(takes, day) == (totals.get((day.meal_id, day.date)) else 0)
+    lasting_total(totals, day) == (by_day.get(day)?.lasting else 0)
   }
 
-  takes.sorted_by(it => it.date)
+  totals.sorted_by(it => it.date)
 }
 
 // ## What the log says was taken for meals
@@ -222,6 +222,10 @@ spec fn part_for(db: State, entry: Entry, day: MealDay) -> Int {
   if counts { entry.quantity } else { 0 }
 }
 
-spec fn total_for(takes: [MealTake], day: MealDay) -> Int {
-  takes.sum(it => if it.meal_id == day.meal_id and it.date == day.date { it.quantity } else { 0 })
+spec fn lasting_total(totals: [MealTotal], day: MealDay) -> Int {
+  totals.sum(it => if it.meal_id == day.meal_id and it.date == day.date { it.quantity } else { 0 })
+}
+
+spec fn lasting_singles(singles: [SingleTake], day: MealDay) -> Int {
+  singles.sum(it => if it.day == day and it.lasts { it.quantity } else { 0 })
 }

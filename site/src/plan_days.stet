@@ -4,7 +4,7 @@ import icons { Icon }
 import time { Date }
 import widgets/dialog
 import widgets/menus
-import ../../share/food_plan { MealDay, Timing }
+import ../../share/food_plan { MealDay, MealTotal, Timing }
 import ../../src/closed_dates
 import ../../src/meals { Line, PlannedMeal }
 import ../../src/plan { PlanDay, PlanWeek }
@@ -79,8 +79,8 @@ view MealCard(week: PlanWeek, day: PlanDay, meal: PlannedMeal, on.open) {
 // `short` is for the whole day, which may have a share and other meals too.
 view MealFood(week: PlanWeek, day: MealDay, line: Line, short: Int) {
   food = week.foods.first_where(it => it.id == line.food_id) else return
-  taken = food_plan.quantity_taken(food.takes, day.meal_id, day.date)
-  not_lasting = food_plan.quantity_not_lasting(food.takes, day.meal_id, day.date)
+  MealTotal { quantity: taken, not_lasting, .. } =
+    food_plan.total_for(food.takes, day.meal_id, day.date)
 
   <li>
     "{food.unit.amount(line.amount)} of " <a href="/foods/{food.id}">{food.name}</a>

@@ -3,7 +3,7 @@
 import icons { Icon }
 import locale
 import time { Date }
-import ../../share/food_plan { MealNeed }
+import ../../share/food_plan { MealNeed, MealTotal }
 import ../../share/forecast { Outlook }
 import ../../share/pace { Pace }
 import ../../share/units { Unit }
@@ -157,8 +157,8 @@ view MealLine(pace: Pace, meal: MealNeed, days: List<Int>) {
     </div>
     for date in @shown key date {
       is_due = meal.timing.falls_on(date.day_number())
-      taken = food_plan.quantity_taken(meal.takes, meal.id, date)
-      not_lasting = food_plan.quantity_not_lasting(meal.takes, meal.id, date)
+      MealTotal { quantity: taken, not_lasting, .. } =
+        food_plan.total_for(meal.takes, meal.id, date)
 
       <div role="cell" class="day" class.due={is_due}>
         if is_due and pace.plan.closed.has(date) {
