@@ -1,89 +1,79 @@
 # Will We Use It
 
-A shared pantry list for a community kitchen. It plays each food's usual pace forward, earliest dates first, with the meals that are planned, to show how much of each delivery will expire before anyone gets to it, and where the kitchen will run short.
+This is a shared pantry list for a community kitchen, which its people use in a browser. Cooks record each delivery with its use-by date, and note what they take. A manager enters how much of each food a normal week needs, and plans any extra meals. The app then forecasts how much of each delivery will still be there when its date comes. That's the *surplus*, which the manager can set aside and give away while it's still good.
 
-- **Pantry:** cooks record deliveries and note what they take, which can be for one meal of the next seven days if it will last until then. Each food has a day-by-day forecast, where the manager can try another weekly need before saving it.
-- **Plan:** seven days at a time, with their meals and closed dates, what has been taken for each meal and whether it will last, and a shopping list of what runs short. Everyone sees it, and only managers change it.
-- **Surplus:** the manager sets aside what will be left over, and notes who it was given to. Cooks can't take it. If some is needed again, the screen says how much, and a hand-over that would leave the kitchen short asks first.
-- **Normal week:** how much of each food a week needs, and which days the kitchen cooks.
-- **Log:** who did what, with Undo for mistakes, and each month's totals.
+It has five main screens:
+- **Pantry** lists the foods, and is where cooks record and take them. Each food's name leads to its forecast, day by day.
+- **Plan** shows seven days of meals and closed dates, with a shopping list of what will run short.
+- **Surplus** lists what will be left over, and is where a manager sets it aside and hands it over.
+- **Normal week** has each food's weekly need, the days that the kitchen cooks and its time zone.
+- **Log** says who did what, with Undo for mistakes and each month's totals.
 
-## Starting it
+## Try it
+Run these in the project's folder. They build the server, and start it with a new, empty folder for its data.
 
     stet build
-    ADMIN_EMAIL=you@example.com ADMIN_PASSWORD=a-long-password SMTP=log MAIL_FROM=kitchen@example.com tmp/main
+    DATA=$(mktemp -d) ADMIN_EMAIL=you@example.com ADMIN_PASSWORD=a-long-password SMTP=log MAIL_FROM=kitchen@example.com tmp/main
 
-Sign in at http://127.0.0.1:8080 as that first manager, and invite the cooks from People, in the menu under your name. With SMTP=log their links are printed, and not mailed. The server also starts with no settings, but then nobody can sign in. Any manager can rename anyone there, and demote or disable another manager.
+Open http://127.0.0.1:8080, and sign in as you@example.com with a-long-password. You're the first manager, and the shelves are empty. Below, "today" is the date under the Pantry's heading, which goes by UTC until you choose a time zone. The figures are the same on any day, so long as that date doesn't change before you finish.
 
-`stet test` runs the tests, which need Node 22.15 or later and Chromium, and `stet prove` checks the proofs. NOTES.md has the rules. Start reading at share/forecast.stet and src/state.stet.
+1. Go to **Normal week**, and press **Add a food**. Enter the name Milk, choose liters, and press **Add**.
+2. Type 14 in Milk's row, under "A week needs", and press **Save**. The kitchen cooks on all seven days, so it needs 2 liters a day.
+3. Go to **Pantry**, and press **Record a delivery**. Enter Milk, 5 liters and the date two days after today, and press **Record**. Then record 9 liters for use by four days after today.
+4. Milk's row now says "14 liters", "10 will be used" and "4 left over". That's because today and the next four days need 10 liters, and the rest will then be past its date.
+5. Press **Take**, type 2 for the earlier delivery, and press **Take it**. The row says "12 liters", "8 will be used" and still "4 left over", since you took just what today needed.
+6. Go to **Surplus**, which shows "4 liters of 9 on the shelf". Press **Set aside**, and then **Set it aside**. The 4 liters move to "Set aside to give away".
+7. Back in the Pantry, Milk's row says "8 liters", "8 will be used" and "4 set aside". Nobody can take those 4 now.
 
-## What's proved and what's tested
-**Proved of the forecast,** for any pace, plan and deliveries (share/forecast.stet, pace.stet and food_plan.stet):
-- No unit is used after its date, or counted twice.
-- The earliest dates go first, no more is used than is needed, and nothing is left over that was needed in time.
-- On every day, what's used plus what's short is exactly what's needed. On a short day, every free unit that's still good has been used by that night.
-- A closed date needs nothing. Any other day needs its meals that aren't skipped, and an even share if it's a cooking day.
-- Today's takes for no meal come off today's need alone, down to nothing.
-- What's taken for a meal comes off that meal's amount on that date, down to nothing, and never off another meal, another date or a share. On a date with no such takes, each meal needs its whole amount.
-- After the takes have come off, the running total is rounded to the nearest unit, with halves going up. So a take for no meal, or for one of today's, can still move a later day's figure by one unit.
-- With an empty plan, any seven days in a row after today need exactly the weekly need. So do the seven from today, if nothing is taken yet or the kitchen doesn't cook today.
+Stop the server with Ctrl-C. To keep a real kitchen's data, leave out `DATA=…`, and it's saved in the folder data/. Invite cooks and other managers from People, in the menu under your name. With SMTP=log, their links are printed and not mailed. Any manager can rename anyone there, and demote or disable another manager.
 
-**Proved of the figures that people are shown** (src/outlook.stet, src/pantry.stet and site/src/fates.stet):
-- The forecast gets each of a food's deliveries once, without what's taken, set aside, given away or thrown out.
-- It goes by the saved need and cooking days, and by all of that food's takes today that were for no meal and weren't undone.
-- Every closed date from today on is found, and so is each meal that names the food and is weekly, today or later. Handing those to the forecast, with each meal's amount and dates, is only tested.
-- For each meal that it has, the forecast counts just what the log has as taken for that meal and date, and not undone, from deliveries whose date on record is that day or later. So food that's too old by then covers none of the meal, even if its date was corrected after the take.
-- What a food's screen gives as taken today has the takes for meals too.
-- The pantry lists every food that isn't removed. A food lists each delivery that's on its shelf once. Its surplus is what the forecast leaves of that very delivery, or none once its date has passed or if the food has no weekly need.
-- The Pantry's first short day is the forecast's, within seven days.
-- Plan lists every food that's short in its seven days and isn't removed. Each one's total and first short day are worked out from the forecast. Putting those in the list, its order, and which days and meals Plan shows are only tested.
-- What's needed again is how many more units the forecast would use with all that's set aside put back, or none if nothing is set aside.
-- At the saved need, the forecast that a food's screen works out has the server's days and leftovers.
-- The page counts each unit on the shelf under just one heading, such as "will be used" or "left over".
+## How the forecast works
+A food's weekly need is spread evenly over the days that the kitchen cooks, and one day's part is called its *share*. A day needs its share and its planned meals, unless a manager has closed that date. What cooks have already taken for today, or for a meal, comes off that need.
 
-**Proved of every change that the server can save,** and checked on each save too (src/state.stet and rows.stet):
-- Nobody takes units that were set aside, and a cook can't throw them out or correct them away. No more leaves a delivery than came in it.
-- Only a manager can change what's set aside or given away, a person's name, a weekly need, the plan, the cooking days or the time zone.
-- Nothing is taken, set aside or handed over after the date that's on record. Once that date has passed, only a manager can change it. Undoing a gift, or the throwing out of set-aside food, doesn't count as setting aside, here or in the next line.
-- Only a delivery's surplus is set aside, and the forecast then uses as much of that food as it did before, for meals too. A later change can still leave the kitchen short.
-- A food isn't removed while any is on the shelves, and gets none back afterward. Nor is it removed while a meal that's weekly, today or later names it, and no meal is added or changed to have a removed food.
-- A new date in the plan is from today to 365 days ahead.
-- A take is only for a meal that names its food, on one of that meal's dates in the seven from today that isn't skipped or closed. It's only from deliveries that last until that date.
-- A cook corrects only their own deliveries, and undoes only their own entries.
-- Each delivery's counts agree with the log, whose entries are never removed or rewritten, only marked as undone. A new entry has today's date and its delivery's food.
-- No change adds more than 50 entries. Nothing limits how many changes there are.
+The forecast meets each day's need from the *free* units, which are those on the shelves that aren't set aside. It uses the earliest dates first. Units that it doesn't reach by their date are *left over*, and a need that it can't meet is *short*. Only what's left over can be set aside, so to give away more, lower the weekly need or change the plan.
 
-**Checked on every hand-over** (src/giving.stet): it's proved to be refused if it leaves the kitchen shorter than the manager has confirmed. That counts all other set-aside food as if it were put back. The claim covers the one request that gives food away. That the page sends the number that the manager saw is only tested.
+Amounts are whole numbers. Once the takes have come off, the running total of what's needed is rounded to the nearest unit, with halves going up. So at 1 a week, the kitchen needs a unit on the fourth day. It also means that a take for today can move a later day's figure by one unit.
 
-**Proved of taking, giving and undoing** (src/shelves.stet, giving.stet and log.stet):
-- A take's checks pass any amount that's free and still good, and any meal that it may be for, up to and on the use-by date. That the whole take is then accepted is only tested.
-- A take changes no meal.
-- While a delivery is good, a manager can set aside any of its surplus. They can hand over any of that, once they've confirmed any shortfall. Both are refused if the request names a unit that the food doesn't have.
-- The Log offers to undo an entry just when the server would accept that. Which entries those are is only tested.
-- Undoing a gift in the Log sets all of it aside again, and frees none. So does undoing an entry that says set-aside food was thrown out.
+NOTES.md has the rest of the rules.
 
-**Proved of recording** (src/deliveries.stet): a delivery whose request names a unit is only saved if its food has that unit.
+## What's proved and what's only tested
+A rule that's *proved* holds for every input, and `stet prove` checks that. A rule that's *tested* holds in the cases that `stet test` tries, which needs Node 22.15 or later and Chromium.
 
-**Proved of the Log** (src/log.stet): no reply has more than 10,000 entries. That a month's parts have each of its entries once is only tested.
+### Proved
+**The forecast** (in share/) never uses a unit after its date, and never counts one twice. It uses the earliest dates first, and leaves nothing over that was needed in time. On every day, what's used plus what's short is exactly what's needed, and no day is short while a free unit that's still good is left unused.
 
-**Where the proofs stop:**
-- They say nothing of a call that panics, which saves nothing. Working out a need is proved not to, for any date and up to a million meals of one food. They take Stet's word for its store, and for who is signed in.
-- They take today's date from `State.today`, and when it starts and ends from `State.start_of`. Those are only tested, over generated changes of time zone.
-- Of rows that an earlier release saved, a start checks the counts and the foods, but not the entries' days and times, or that removed foods have no stock.
-- They end at the figures. Passing those to a view and drawing them is only tested.
+**Each day's need** is its share and its meals that aren't skipped, rounded as above, or nothing if it's closed. A take for a meal comes off only that meal on that date, and a take for no meal off only today. With nothing planned or closed, any seven days in a row after today need exactly the weekly need.
 
-**Only tested:**
-- That takes and the other requests are accepted when they should be, and are saved as they were asked for. src/routes.tests compares the server with a plain model over generated days.
-- That a request is saved just once, through races, lost replies and crashes.
-- That a meal's change or removal doesn't overwrite another manager's, that its foods differ, and that changing the plan puts nothing back.
-- Which meals the Take dialog lists and which deliveries it marks, what Plan and a food's screen show as taken or as not lasting, what Plan marks as short for a meal, and the meal's name and date in the Log.
-- That a dialog saves what it showed, whatever others change while it's open (src/open_dialogs.tests and take_form.tests), and that a take is undone whole.
-- That every dialog stays open when its row or button goes, and that each sends the unit that it shows and is refused if that has changed (src/every_dialog.tests).
-- That every field for an amount shows all of its digits, in Chromium at widths from 360 to 1,280 px (src/amount_fields.tests).
-- That the first of two deliveries with one date is used first, the takes of the last 7 days, and each month's totals.
-- That no name which is typed makes a second food by its capitals, its spaces or its curly marks, and which food a name then means.
-- That strangers see nothing, only managers manage people, and cooks see no email addresses. No table is private, since the whole kitchen shares them all.
-- The rest of the page.
+**The forecast starts from what's saved** (src/outlook.stet and takes.stet). It gets each delivery's free units once, the weekly need, the cooking days and the takes that weren't undone. Food that was taken for a meal counts only if it lasts until that meal, even if its date was corrected later. It's proved that the food's meals and the closed dates are all found, but handing those to the forecast is only tested.
+
+**The figures for the screens are the forecast's** (src/pantry.stet and plan.stet). The Pantry has every food and every delivery on the shelves, with the right surplus and first short day, and with how much set-aside food the kitchen needs again. At the saved need, a food's screen works out the same forecast as the server, and the page counts each unit under just one heading, such as "left over". Plan lists every food that runs short in its seven days, and works out its total from the forecast. Putting that total in the list is only tested.
+
+**Every change that the server can save keeps these rules** (src/state.stet), which are checked on each save too:
+- Nobody takes units that are set aside, and no more leaves a delivery than came in it.
+- Only surplus is set aside, so doing that leaves the kitchen no shorter. Nothing is taken, set aside or handed over after its date. Neither rule stops an Undo from returning food to what's set aside.
+- Only a manager changes what's set aside or given away, a weekly need, the plan, the cooking days, the time zone, a person's name or a use-by date that has passed. A cook corrects only their own deliveries, and undoes only their own entries.
+- A food isn't removed while it's on the shelves or a meal to come needs it. Once removed, it gets no stock and joins no meal.
+- A new date in the plan is from today to 365 days ahead. A take for a meal is for one that uses that food and is being cooked in the seven days from today, and the food lasts until then.
+- Each delivery's counts agree with the Log, whose entries are dated when they're made, and are never removed or rewritten, only marked as undone. No change adds more than 50.
+
+**Some requests are proved to do their job** (src/giving.stet, shelves.stet, deliveries.stet and log.stet):
+- While a delivery is good, a manager can set aside any of its surplus, and hand that over. Every hand-over is checked, and is refused if it would leave the kitchen shorter than the manager has confirmed, even with all other set-aside food put back.
+- A take's checks pass any amount that's free, still good and in its food's unit, and any meal that it may be for. That the whole take is then accepted is only tested. A take changes no meal.
+- A request to record, set aside or hand over is refused if it names a unit that the food doesn't have.
+- The Log offers Undo just when the server would accept it. Undoing a gift, or the throwing out of set-aside food, sets all of it aside again. No reply has more than 10,000 entries.
+
+### Where the proofs stop
+They end at the figures, so drawing those on the page is only tested. So is working out the kitchen's date from its time zone. They take Stet's word for its store and for who is signed in, and say nothing of a request that crashes, which saves nothing. They cover changes, so of the data that an earlier release saved, a start checks only that the counts and the foods agree with the Log.
+
+### Only tested
+- Requests are accepted when they should be, and are saved as they were asked for. src/routes.tests compares the server with a plain model of the kitchen over generated days.
+- A request is saved just once, through races, lost replies and crashes, and a take is undone whole.
+- Every dialog stays open while others make changes, and then saves what it showed, in the unit that it showed, or says why it can't. A hand-over sends the shortfall that its manager saw.
+- One manager's change to a meal doesn't overwrite another's, and changing the plan puts no set-aside food back.
+- A name that's typed makes no second food by its capitals, its spaces or its curly marks.
+- The first of two deliveries with one date is used first. The takes of the last 7 days and each month's totals are right, the Log shows each entry once, and the right entries can be undone.
+- Strangers see nothing, only managers manage people, and cooks see no email addresses.
+- The screens show the right meals, takes and lists, every field for an amount shows all of its digits, and the example above gives its figures.
 
 ## Limits
 These may surprise you:
@@ -103,7 +93,7 @@ Nobody has a quota, so the rest are what the server can bear. The figures are fr
 - With 1,095 one-off and 70 weekly meals of 20 foods each, every second week skipped and 351 dates closed, the Pantry and Plan take about 1 s (test/full_plan.py). That grows with the meals times the closed dates. Meals that have passed are kept, and are read too.
 
 ## Stet's parts
-The page uses the starter's look, data_table and its pagination, dialog, toasts, tabs, menus, tooltips, combobox and icons. The timeline doesn't use data_table, since it's a chart whose rows have to stay in date order, and in line with the days on a phone. Weekly needs don't use its grid, since each is a form that has to notice another manager's change. The shopping list doesn't use it either, since it has one order, and a line for each food reads better on a phone than a card. A meal's foods use the combobox, but not its MultiSelect, since each has an amount. The Take dialog's meal is a plain select and not the combobox, since a week has few to choose from, and a phone needs no keyboard for it. The Log's Undo asks in an ordinary dialog, since `dialog.confirm` withdraws its question when the button's row leaves the page. There are no shortcuts, as cooks will mostly be on phones and tablets.
+The page uses the starter's look, data_table and its pagination, dialog, toasts, tabs, menus, tooltips, combobox and icons. The timeline doesn't use data_table, since it's a chart whose rows have to stay in date order, and in line with the days on a phone. Weekly needs don't use its grid, since each is a form that has to notice another manager's change. The shopping list doesn't use it either, since it has one order, and a line for each food reads better on a phone than a card. A meal's foods use the combobox, but not its MultiSelect, since each has an amount. The Take dialog's meal is a plain select and not the combobox, since a week has few to choose from, and a phone needs no keyboard for it. The Log's Undo asks in an ordinary dialog, since `dialog.confirm` withdraws a button's question when its row leaves the page. There are no shortcuts, as cooks will mostly be on phones and tablets.
 
 ## Putting it online
 Stet's pages are experimental, and `stet doc KNOWN.pages` lists their known bugs.
